@@ -1,0 +1,62 @@
+// Everything that the operator has recorded or planned. This is what's saved, and it holds no
+// estimates: those are worked out from it each time, so they have nowhere to overwrite it.
+import json { Json }
+import ./feeding { FeedingTable }
+import ./sea { Normals }
+import ./units { Celsius, DailyKg, Day, FishCount, FishGrams, Losses, Pellet }
+
+pub type Name = Text where 1 <= it.size <= 60, "must be 1 to 60 characters"
+
+// The pellet size is recorded too, so that a later weighing can't move this feed to another silo.
+pub data Meal { kg: DailyKg, pellet: Pellet }
+
+// One pen's figures for one day.
+pub data Entry {
+  meal: Meal? = none,
+  losses: Losses? = none,
+  temperature: Celsius? = none,
+  sample: FishGrams? = none,
+  is_fasting: Bool = false,
+}
+
+pub data Pen { name: Name, entries: Map<Day, Entry> = Map() }
+
+// Fish are either stocked from outside, at a known weight, or transferred from another pen.
+pub type Origin = stocked(FishGrams) | pen(Size)
+
+// A pen is known by its position in the farm's list.
+pub data Movement { key id: Int, day: Day, origin: Origin, to: Size, count: FishCount }
+
+pub data Farm {
+  name: Name,
+  pens: List<Pen>,
+  movements: List<Movement> = [],
+  table: FeedingTable,
+  normals: Normals,
+} where movements.all(movement => movement.is_among(pens.size))
+
+pub Meal is Json
+pub Entry is Json
+pub Pen is Json
+pub Origin is Json
+pub Movement is Json
+pub Farm is Json
+
+pub fn Movement.is_among(self, pen_count: Size) -> Bool {
+  if @origin is :pen(from) and (from >= pen_count or from == @to) { return false }
+  @to < pen_count
+}
+
+pub fn Pen.entry(self, day: Day) -> Entry { @entries.get(day) else Entry {} }
+
+pub fn Pen.set_entry(edit self, day: Day, entry: Entry) {
+  claim @entry(day) == entry
+  claim every other: Day { other == day or @entry(other) == old @entry(other) }
+
+  if entry == Entry {} { _ = @entries.swap_remove(day) } else { @entries[day] = entry }
+}
+
+// Returns every day on which something is recorded about the fish, in no order.
+pub fn Farm.recorded_days(self) -> List<Day> {
+  @movements.map(movement => movement.day) + @pens.flat_map(pen => pen.entries.keys())
+}

@@ -1,0 +1,208 @@
+// Works out every pen's fish, weight and feed, one day after another, from the farm's records.
+//
+// Within a day, fish are first stocked and transferred, in the order that those were recorded. Then
+// the losses are taken out, then a sample is weighed, and last of all the fish are fed.
+import ./farm { Entry, Farm, Meal, Movement }
+import ./feeding { FeedingTable, Rate }
+import ./sea { Reading }
+import ./stock { Stock, Weighing }
+import ./units { Celsius, Day }
+
+// Where a day's feed figure comes from.
+pub type Basis = recorded | projected | fasting | empty
+
+pub data PenDay {
+  // These are the fish as they were at feeding time.
+  fish: Stock = Stock(),
+  evening: Stock = Stock(),
+  weighing: Weighing? = none,
+  latest_reading: Reading? = none,
+  temperature: Celsius = 0.0,
+  rate: Rate = 0.0,
+  // This is what the feeding table gives, whatever was really fed.
+  ration: Meal = Meal { kg: 0, pellet: :mm3 },
+  meal: Meal = Meal { kg: 0, pellet: :mm3 },
+  basis: Basis = :empty,
+}
+
+// A record that can't be true, given those before it.
+pub data Conflict { day: Day, pen: Size, reason: Reason }
+pub type Reason = too_few(has: Int, needs: Int) | nothing_to_feed | nothing_to_weigh
+
+// `days[i][pen]` is that pen on the day `first + i`.
+pub data Ledger { first: Day, days: List<List<PenDay>> }
+
+pub fn Ledger.on(self, day: Day) -> read List<PenDay> { @days[day - @first] }
+
+// Runs from the first record, or from `from` if that's earlier, through the last record or `to`.
+pub fn run(farm: Farm, from: Day, to: Day) -> Ledger {
+  claim if succeeds {
+    result.first <= from and to < result.first + result.days.size
+  }
+
+  claim if succeeds {
+    every day in farm.recorded_days() { result.first <= day }
+  }
+
+  claim if succeeds {
+    every i, pens in result.days {
+      follows(farm, result.first + i, day_before(farm, result.days, i), pens)
+    }
+  }
+
+  recorded = farm.recorded_days()
+  first = min(from, recorded.min() else from)
+  last = max(to, recorded.max() else to)
+  var days = List<List<PenDay>>()
+  for day in first..=last {
+    days.push(next_day(farm, day, day_before(farm, days, days.size)))
+  }
+
+  Ledger { first, days }
+}
+
+// Every pen is empty before the ledger's first day.
+fn day_before(farm: Farm, days: [List<PenDay>], index: Size) -> List<PenDay> {
+  if index == 0 { List.filled(farm.pens.size, PenDay {}) } else { days[index - 1] }
+}
+
+// Whether a day's counts change by just what's recorded, and its recorded figures are kept.
+spec fn follows(farm: Farm, day: Int, yesterday: [PenDay], today: [PenDay]) -> Bool {
+  Day.of(day) is some(known)
+    and yesterday.size == farm.pens.size
+    and today.size == farm.pens.size
+    and every i, pen in farm.pens {
+      entry = pen.entry(known)
+      moved = farm.movements.sum(movement => fish_moved(movement, day, i))
+      today[i].fish.count == yesterday[i].evening.count + moved - (entry.losses else 0)
+        and today[i].evening.count == today[i].fish.count
+        and honors(entry, today[i])
+    }
+}
+
+spec fn fish_moved(movement: Movement, day: Int, pen: Int) -> Int {
+  if movement.day != day { return 0 }
+  arrived = if movement.to == pen { movement.count } else { 0 }
+  left = if movement.origin is :pen(from) and from == pen { movement.count } else { 0 }
+  arrived - left
+}
+
+spec fn grams_stocked(movement: Movement, day: Int) -> Int {
+  if movement.day == day and movement.origin is :stocked(each) { movement.count * each } else { 0 }
+}
+
+// A recorded figure is used as it is, and only a blank one is projected.
+spec fn honors(entry: Entry, pen: PenDay) -> Bool {
+  (if entry.meal is some(meal) { pen.meal == meal })
+    and (pen.basis == :recorded) == (entry.meal is not none)
+    and (if entry.temperature is some(reading) { pen.temperature == reading })
+    and (if entry.sample is some(each) { pen.fish.grams == pen.fish.count * each })
+    and (if entry.meal is none and entry.is_fasting { pen.meal.kg == 0 })
+    and (if entry.meal is none and not entry.is_fasting { pen.meal == pen.ration })
+    and (if pen.fish.count == 0 { pen.meal.kg == 0 })
+}
+
+fn next_day(farm: Farm, day: Day, yesterday: [PenDay]) -> List<PenDay> {
+  require yesterday.size == farm.pens.size
+  claim if succeeds { follows(farm, day, yesterday, result) }
+
+  var stocks = yesterday.map(pen => pen.evening)
+  move_fish(edit stocks, farm.movements, day)
+
+  var today = List<PenDay>()
+  for i, pen in farm.pens {
+    tended = tend(
+      farm,
+      day,
+      pen.entry(day),
+      stocks[i],
+      yesterday[i].latest_reading,
+    ) catch Reason(reason) {
+      fail Conflict { day, pen: i, reason }
+    }
+
+    today.push(tended)
+  }
+
+  today
+}
+
+fn move_fish(edit stocks: List<Stock>, movements: [Movement], day: Day) {
+  proved require every movement in movements { movement.is_among(stocks.size) }
+  claim stocks.size == old stocks.size
+  claim if succeeds {
+    every i in 0..stocks.size {
+      stocks[i].count == (old stocks)[i].count + movements.sum(it => fish_moved(it, day, i))
+    }
+  }
+
+  // The farm's fish only get heavier here by what's stocked, so transfers neither add nor lose any.
+  claim if succeeds {
+    stocks.sum(it => it.grams)
+      == (old stocks).sum(it => it.grams) + movements.sum(it => grams_stocked(it, day))
+  }
+
+  for movement in movements {
+    if movement.day != day { continue }
+    match movement.origin {
+      :stocked(each) => stocks[movement.to].add(day, movement.count, each)
+      :pen(from) => {
+        has = stocks[from].count
+        if has < movement.count {
+          fail Conflict { day, pen: from, reason: :too_few(has, movement.count) }
+        }
+
+        transfer(edit stocks, from, movement.to, movement.count)
+      }
+    }
+  }
+}
+
+fn transfer(edit stocks: List<Stock>, from: Size, to: Size, count: units.FishCount) {
+  require from < stocks.size and to < stocks.size and count <= stocks[from].count
+  claim stocks.sum(it => it.count) == (old stocks).sum(it => it.count)
+  claim stocks.sum(it => it.grams) == (old stocks).sum(it => it.grams)
+
+  moved = stocks[from].take_out(count)
+  stocks[to].take_in(moved)
+}
+
+// One pen's day, once fish have been moved in and out of it.
+fn tend(farm: Farm, day: Day, entry: Entry, take stock: Stock, earlier: Reading?) -> PenDay {
+  claim if succeeds { result.fish.count == old stock.count - (entry.losses else 0) }
+  claim if succeeds {
+    result.evening.count == result.fish.count and honors(entry, result)
+  }
+
+  // Only a record that can't be true is refused.
+  claim if old stock.count > (entry.losses else 0) { succeeds }
+
+  losses = entry.losses else 0
+  if losses > stock.count { fail Reason.too_few(stock.count, losses) }
+  stock.lose(losses)
+
+  if stock.count == 0 and entry.sample is not none { fail Reason.nothing_to_weigh }
+  if stock.count == 0 and (entry.meal?.kg else 0) > 0 { fail Reason.nothing_to_feed }
+  weighing = entry.sample.map(measured => stock.weigh(day, measured))
+
+  latest_reading = entry.temperature.map(temperature => Reading { day, temperature }) else earlier
+  temperature = farm.normals.estimate(day, latest_reading)
+  band = farm.table.bands[farm.table.row_for(stock.fish_grams())]
+  rate = band.rate_at(temperature)
+  ration = Meal { kg: feeding.ration(stock.grams, rate), pellet: band.pellet }
+  basis = basis_of(entry, stock)
+  meal = entry.meal else if basis == :projected { ration } else { Meal { ..ration, kg: 0 } }
+
+  var evening = stock
+  if meal.kg > 0 {
+    evening.feed(meal.kg, feeding.growth(meal.kg, band.fcr), basis == :recorded)
+  }
+
+  PenDay { fish: stock, evening, weighing, latest_reading, temperature, rate, ration, meal, basis }
+}
+
+fn basis_of(entry: Entry, stock: Stock) -> Basis {
+  if entry.meal is not none { return :recorded }
+  if stock.count == 0 { return :empty }
+  if entry.is_fasting { :fasting } else { :projected }
+}

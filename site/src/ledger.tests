@@ -1,0 +1,69 @@
+import ./fixtures { fed, small_farm }
+
+const start: Day = 20_000
+
+fn five_days(farm: Farm, pen: Size) -> List<PenDay> {
+  run(farm, start, start + 4).days.map(pens => pens[pen])
+}
+
+fn transfer_of(count: units.FishCount, day: Day, from: Size, to: Size) -> Movement {
+  Movement { id: 9, day, origin: :pen(from), to, count }
+}
+
+test "rations follow the fish as they grow, and the pellet changes with them" {
+  days = five_days(small_farm(start), 0)
+  expect days.map(day => day.meal.kg) == [1000, 1010, 1020, 1030, 1039]
+  expect days.map(day => day.fish.fish_grams()) == [1000, 1010, 1020, 1030, 1039]
+  expect days.map(day => day.meal.pellet.millimeters) == ["6", "6", "6", "9", "9"]
+}
+
+test "recorded feed is what the fish grow on, and a fasting day has neither feed nor growth" {
+  var farm = small_farm(start)
+  farm.pens[0].set_entry(start, Entry { ..fed(500, :mm9), is_fasting: true })
+  farm.pens[0].set_entry(start + 1, Entry { is_fasting: true })
+  days = five_days(farm, 0)[..3]
+  expect days.map(day => day.basis) == [:recorded, :fasting, :projected]
+  expect days.map(day => day.meal.kg) == [500, 0, 1005]
+  expect days[0].meal.pellet == :mm9 and days[0].ration.kg == 1000
+}
+
+test "a cold reading lowers that pen's appetite on the days after it" {
+  var farm = small_farm(start)
+  farm.pens[0].set_entry(start, Entry { temperature: 4.0 })
+  expect five_days(farm, 0)[..2].map(day => day.meal.kg) == [400, 412]
+  expect five_days(farm, 1)[0].meal.kg == 1000
+}
+
+test "a sample replaces the estimate from that day on" {
+  var farm = small_farm(start)
+  farm.pens[0].set_entry(start + 2, Entry { sample: 1016 })
+  days = five_days(farm, 0)
+  expect days.map(day => day.fish.fish_grams()) == [1000, 1010, 1016, 1026, 1036]
+  expect days[2].weighing?.biological_fcr() == 1.26
+}
+
+test "fish can be lost in the pen that they were moved to that morning" {
+  var farm = small_farm(start)
+  farm.movements.push(transfer_of(40_000, start + 1, 0, 2))
+  farm.pens[2].set_entry(start + 1, Entry { losses: 10 })
+  pens = run(farm, start, start + 1).on(start + 1)
+  expect pens.map(pen => pen.fish.count) == [60_000, 50_000, 39_990]
+  expect pens.map(pen => pen.fish.fish_grams()) == [1010, 2016, 1010]
+}
+
+test "a record that can't be true is reported, even past the days asked for" {
+  var farm = small_farm(start)
+  farm.movements.push(transfer_of(50_000, start + 20, 1, 2))
+  farm.pens[1].set_entry(start + 3, Entry { losses: 1 })
+  expect run(farm, start, start) fails Conflict { pen: 1, reason: :too_few(49_999, 50_000), .. }
+}
+
+test "an empty pen can't be fed, weighed or lose fish" {
+  var farm = small_farm(start)
+  farm.pens[2].set_entry(start, fed(1, :mm6))
+  expect run(farm, start, start) fails Conflict { pen: 2, reason: :nothing_to_feed, .. }
+  farm.pens[2].set_entry(start, Entry { sample: 900 })
+  expect run(farm, start, start) fails Conflict { pen: 2, reason: :nothing_to_weigh, .. }
+  farm.pens[2].set_entry(start, Entry { losses: 1 })
+  expect run(farm, start, start) fails Conflict { pen: 2, reason: :too_few(0, 1), .. }
+}
