@@ -3,9 +3,7 @@
 import json { Json }
 import ./feeding { FeedingTable }
 import ./sea { Normals }
-import ./units { Celsius, DailyKg, Day, FishCount, FishGrams, Losses, Pellet }
-
-pub type Name = Text where 1 <= it.size <= 60, "must be 1 to 60 characters"
+import ./units { Celsius, DailyKg, Day, FishCount, FishGrams, Losses, Name, Pellet }
 
 // The pellet size is recorded too, so that a later weighing can't move this feed to another silo.
 pub data Meal { kg: DailyKg, pellet: Pellet }

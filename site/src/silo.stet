@@ -1,0 +1,130 @@
+// A silo on the barge, and the ways in which feed goes into it and out of it.
+import json { Json }
+import ./units { Day, LoadKg, Name, Pellet, SiloKg }
+
+// What someone found in a silo on one morning, before that day's deliveries and feeding.
+pub data Sounding { pellet: Pellet, kg: SiloKg }
+
+// A delivery is only a booking until it's marked as having arrived.
+pub data Delivery { key id: Int, day: Day, pellet: Pellet, kg: LoadKg, has_arrived: Bool = false }
+
+pub data Silo {
+  name: Name,
+  capacity: LoadKg,
+  soundings: Map<Day, Sounding> = Map(),
+  deliveries: List<Delivery> = [],
+}
+
+pub Sounding is Json
+pub Delivery is Json
+pub Silo is Json
+
+// A silo holds one size of pellet at a time. An empty one keeps the last size that it held, if any.
+pub data Contents { pellet: Pellet? = none, kg: Int = 0 } where kg >= 0
+
+// What became of a delivery. Only `fits`, `replaces` and part of `overflows` add feed.
+pub type Outcome =
+  | fits
+  | overflows(left_over: Int)
+  | blocked(by: Contents)
+  | overdue
+  | replaces(written_off: Contents)
+
+pub fn Contents.accepts(self, pellet: Pellet) -> Bool { @kg == 0 or @pellet == pellet }
+
+// A delivery that has arrived is a record, so it counts in full, whatever the silo was estimated to
+// hold. A booking counts only as far as it could really go in.
+pub fn Contents.unload(edit self, delivery: Delivery, capacity: Int, today: Day) -> Outcome {
+  // Two sizes are never mixed.
+  claim if @pellet != old @pellet { @pellet == delivery.pellet and @kg <= delivery.kg }
+  claim if @kg > old @kg { @pellet == delivery.pellet }
+  claim if delivery.has_arrived {
+    @pellet == delivery.pellet
+      and @kg == delivery.kg + if (old self).accepts(delivery.pellet) { old @kg } else { 0 }
+  }
+
+  claim if not delivery.has_arrived {
+    if delivery.day >= today and (old self).accepts(delivery.pellet) {
+      @kg == max(old @kg, min(old @kg + delivery.kg, capacity))
+    } else {
+      self == old self
+    }
+  }
+
+  before = copy self
+  if delivery.has_arrived {
+    is_same_feed = @accepts(delivery.pellet)
+    self = Contents {
+      pellet: delivery.pellet,
+      kg: delivery.kg + if is_same_feed { @kg } else { 0 },
+    }
+
+    return if is_same_feed { :fits } else { :replaces(before) }
+  }
+
+  if delivery.day < today { return :overdue }
+  if not @accepts(delivery.pellet) { return :blocked(before) }
+  taken = min(delivery.kg, max(capacity - @kg, 0))
+  self = Contents { pellet: delivery.pellet, kg: @kg + taken }
+  if taken == delivery.kg { :fits } else { :overflows(delivery.kg - taken) }
+}
+
+pub spec fn stored(silos: [Contents], pellet: Pellet) -> Int {
+  silos.sum(silo => if silo.pellet == pellet { silo.kg } else { 0 })
+}
+
+// Takes feed from the silos that hold this size, and returns how much was lacking. The emptiest
+// goes first, which frees it for the next delivery.
+pub fn draw(edit silos: List<Contents>, pellet: Pellet, wanted: Int) -> Int {
+  require wanted >= 0
+  claim silos.size == old silos.size
+  claim every i, was in old silos {
+    silos[i].pellet == was.pellet
+      and silos[i].kg <= was.kg
+      and (was.pellet == pellet or silos[i].kg == was.kg)
+  }
+
+  claim 0 <= result <= wanted
+  claim stored(silos, pellet) == stored(old silos, pellet) - (wanted - result)
+  claim every other: Pellet {
+    other == pellet or stored(silos, other) == stored(old silos, other)
+  }
+
+  claim if result > 0 {
+    every silo in silos { silo.pellet != pellet or silo.kg == 0 }
+  }
+
+  var lacking = wanted
+  while lacking > 0 {
+    invariant stored(silos, pellet) == stored(old silos, pellet) - (wanted - lacking)
+    invariant every other: Pellet {
+      other == pellet or stored(silos, other) == stored(old silos, other)
+    }
+
+    at = emptiest(silos, pellet) else break
+    taken = min(lacking, silos[at].kg)
+    silos[at].kg -= taken
+    lacking -= taken
+  }
+
+  lacking
+}
+
+fn emptiest(silos: [Contents], pellet: Pellet) -> Size? {
+  claim if result is some(at) {
+    at < silos.size and silos[at].pellet == pellet and silos[at].kg > 0
+  }
+
+  claim if result is none {
+    every silo in silos { silo.pellet != pellet or silo.kg == 0 }
+  }
+
+  var found: Size? = none
+  for i, silo in silos {
+    if silo.pellet != pellet or silo.kg == 0 { continue }
+    if found is some(best) and silos[best].kg <= silo.kg { continue }
+    found = i
+  }
+
+  found
+}
