@@ -3,6 +3,7 @@
 import json { Json }
 import ./feeding { FeedingTable }
 import ./sea { Normals }
+import ./silo { Silo }
 import ./units { Celsius, DailyKg, Day, FishCount, FishGrams, Losses, Name, Pellet }
 
 // The pellet size is recorded too, so that a later weighing can't move this feed to another silo.
@@ -29,6 +30,7 @@ pub data Farm {
   name: Name,
   pens: List<Pen>,
   movements: List<Movement> = [],
+  silos: List<Silo> = [],
   table: FeedingTable,
   normals: Normals,
 } where movements.all(movement => movement.is_among(pens.size))
@@ -54,7 +56,14 @@ pub fn Pen.set_entry(edit self, day: Day, entry: Entry) {
   if entry == Entry {} { _ = @entries.swap_remove(day) } else { @entries[day] = entry }
 }
 
-// Returns every day on which something is recorded about the fish, in no order.
+// Returns every day on which something is recorded or planned, in no order.
 pub fn Farm.recorded_days(self) -> List<Day> {
-  @movements.map(movement => movement.day) + @pens.flat_map(pen => pen.entries.keys())
+  var days = @movements.map(movement => movement.day)
+  for pen in @pens { days.append(pen.entries.keys()) }
+  for silo in @silos {
+    days.append(silo.soundings.keys())
+    days.append(silo.deliveries.map(delivery => delivery.day))
+  }
+
+  days
 }
