@@ -1,0 +1,55 @@
+import ./farm { Entry, Farm }
+import ./fixtures { small_farm }
+import ./ledger
+
+const today: Day = 20_000
+
+type Offset = Int where 0 <= it < 14
+
+fn forecast(farm: Farm, days: Int) -> Forecast {
+  barge.run(farm.silos, ledger.run(farm, today, today + days - 1), today)
+}
+
+test "each silo is empty, runs out or lasts" {
+  days = forecast(small_farm(today), 7).days
+  expect prospect(days, today, 0) == :lasts
+  expect prospect(days, today, 1) == :runs_out(today + 4)
+  expect prospect(days, today, 2) == :empty
+}
+
+test "an order is what's lacking, rounded up" {
+  days = forecast(small_farm(today), 6).days
+  expect order(days, today, :mm9)
+    == Order { pellet: :mm9, wanted: 9237, kg: 2300, short_from: today + 4 }
+  expect order(days, today, :mm6) == Order { pellet: :mm6, wanted: 3030, kg: 0, short_from: none }
+}
+
+test "a late delivery leaves the days before it to be ordered for" {
+  var farm = small_farm(today)
+  farm.silos[1].deliveries.push(Delivery { id: 1, day: today + 5, pellet: :mm9, kg: 15_000 })
+  expect order(forecast(farm, 7).days, today, :mm9).kg == 200
+}
+
+test "a proposal goes to a silo that can take it, and is no more than fits" {
+  farm = small_farm(today)
+  month = forecast(farm, 28)
+  expect propose(farm.silos, month, order(month.days, today, :mm9))
+    == some((Size(1), Delivery { id: 0, day: today + 4, pellet: :mm9, kg: 18_000 }))
+  expect propose(farm.silos, month, order(month.days, today, :mm6)) is none
+}
+
+test "booking the order feeds every pen, and a smaller one doesn't" (fasts: List<(Bool, Offset)>) {
+  var farm = small_farm(today)
+  for (is_north, offset) in fasts {
+    farm.pens[if is_north { 0 } else { 1 }].set_entry(today + offset, Entry { is_fasting: true })
+  }
+
+  wanted = order(forecast(farm, 14).days, today, :mm9)
+  day = wanted.short_from else return
+  farm.silos[2].capacity = 100_000
+  farm.silos[2].deliveries.push(Delivery { id: 1, day, pellet: :mm9, kg: wanted.kg })
+  expect order(forecast(farm, 14).days, today, :mm9).kg == 0
+  if wanted.kg == order_step_kg { return }
+  farm.silos[2].deliveries[0].kg -= order_step_kg
+  expect order(forecast(farm, 14).days, today, :mm9).kg == order_step_kg
+}
