@@ -8,7 +8,7 @@ pub type Rate = Hundredths where 0 <= it <= 10, "must be 0 to 10 %"
 // The feed conversion ratio: the kilograms of feed that make one kilogram of fish.
 pub type Fcr = Hundredths where 0.5 <= it <= 5, "must be 0.5 to 5"
 
-pub type BandGrams = Int where 0 <= it <= 20_000, "must be 0 to 20,000 g"
+pub type BandGrams = Int where 0 <= it <= 20_000, "must be 0 to 20 000 g"
 
 // The table has a column for every second degree, from 2 to 18 °C.
 pub const column_count = 9

@@ -1,0 +1,34 @@
+import ./fixtures { fed }
+import ./refusal { Refusal }
+
+const today: Day = 20_826
+const shown = PenDay { meal: Meal { kg: 900, pellet: :mm9 }, basis: :projected }
+
+fn type_today(measure: Measure, text: Str) -> Entry {
+  typed(Entry {}, measure, text, shown, today, today)
+}
+
+test "typed feed is recorded with the size that the sheet showed" {
+  expect type_today(:feed, "1 250") == fed(1250, :mm9)
+  expect type_today(:feed, "0") == fed(0, :mm9)
+  expect type_today(:temperature, " 6,4") == Entry { temperature: 6.4 }
+}
+
+test "fish come in whole numbers" {
+  expect type_today(:losses, each("2.5", "2,5", "-1", "many", "1e3")) fails Refusal { .. }
+}
+
+test "a day to come can be a fasting day, but takes no figures" {
+  expect typed(Entry {}, :feed, "Fast", shown, today + 1, today).is_fasting
+  expect typed(Entry {}, each(Measure.all), "5", shown, today + 1, today) fails Refusal { .. }
+}
+
+test "a blank clears only its own figure" {
+  entry = Entry { ..fed(5, :mm6), losses: 3 }
+  expect typed(entry, :feed, " ", shown, today, today) == Entry { losses: 3 }
+}
+
+test "confirming records the ration once its day has come" {
+  expect confirmed(Entry {}, shown, today, today) == fed(900, :mm9)
+  expect confirmed(Entry {}, shown, today + 1, today) == Entry {}
+}
