@@ -1,0 +1,88 @@
+// The open farm: where it's saved, the one way to change it, and what's projected from it.
+import json
+import locale
+import storage
+import extra/undo
+import widgets/toasts
+import ./rules/barge
+import ./rules/example
+import ./rules/farm { Farm }
+import ./rules/ledger
+import ./rules/refusal { Refusal }
+import ./rules/units { Day }
+
+pub const days_behind = 28
+pub const days_ahead = 180
+
+pub var today = current_day()
+var history = undo.History<Farm>.new(max_steps: 100)
+
+// Undo would erase another tab's work, so the history ends there.
+live saved = storage.slot(
+  "farm",
+  example.farm_on(@today),
+  from_text: read_farm,
+  on.outside_change: @history.clear(),
+)
+
+pub live farm: Farm = @saved.value
+pub live last_day: Day = @today + days_ahead
+
+pub live fish = ledger.run(@farm, @today - days_behind, @last_day) catch _ {
+  panic("a farm is checked before it's saved or opened")
+}
+
+pub live forecast = barge.run(@farm.silos, @fish, @today)
+
+pub live can_undo = @history.can_undo()
+pub live can_redo = @history.can_redo()
+
+// The page stays open on the barge overnight.
+task follow_the_date {
+  loop {
+    await sleep(1m)
+    @today = current_day()
+  }
+}
+
+fn current_day() -> Day {
+  date = locale.local_date(Clock.now()) else panic("the device has a time zone")
+  units.day_of(date) else panic("the device's clock is set to this century")
+}
+
+pub fn read_farm(text: Str) -> Farm? {
+  found = try json.try_decode<Farm>(text)
+  first = found.recorded_days().min() else return found
+  refusal.check_records(found, first) catch _ { return none }
+  found
+}
+
+// Makes the whole change, as one step for Undo, or else none of it.
+pub fn change(make_change: fn(edit Farm) fails Refusal) fails Refusal {
+  var revised = copy @farm
+  make_change(edit revised)
+  if revised == @farm { return }
+  refusal.check_records(revised, @today)
+  @history.record(@farm)
+  @saved.set(revised)
+}
+
+// The same, for a control that has no form to show a refusal in.
+pub fn try_change(make_change: fn(edit Farm) fails Refusal) -> ignorable Bool {
+  change(make_change) catch refused {
+    toasts.show(refused.message, kind: :error)
+    return false
+  }
+
+  true
+}
+
+pub fn undo_change() {
+  var revised = copy @farm
+  if @history.undo(edit revised) { @saved.set(revised) }
+}
+
+pub fn redo_change() {
+  var revised = copy @farm
+  if @history.redo(edit revised) { @saved.set(revised) }
+}

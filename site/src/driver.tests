@@ -1,0 +1,42 @@
+// Steps and questions that the page tests share.
+import json
+import test_tabs { BrowserTab, css, open_blank_tab }
+import ./rules/farm { Farm }
+import ./rules/fixtures
+import ./rules/units { Day }
+
+// A test's clock starts on this Monday, 1 March 2027.
+pub const today: Day = 20_878
+
+pub fn open_blank() -> BrowserTab {
+  tab = open_blank_tab()
+  tab.resize(1440, 900)
+  tab
+}
+
+pub fn open_farm(farm: Farm) -> BrowserTab {
+  tab = open_blank()
+  tab.store(:local, "farm", json.encode(farm))
+  tab.visit("/")
+  tab
+}
+
+pub fn open_small_farm() -> BrowserTab { open_farm(fixtures.small_farm(today)) }
+
+// The texts of whatever matches, with ordinary spaces in their numbers.
+pub fn shown(tab: BrowserTab, selector: Str) -> List<Text> {
+  tab.texts(css(selector)).map(text => text.replace("\u{202f}", " "))
+}
+
+pub fn cell(pen: Int, measure: Str, ahead: Int) -> Text {
+  css("#pens tr.line-{measure}[data-pen='{pen}'] td[data-ahead='{ahead}']")
+}
+
+// A row's figures for today and the days after it.
+pub fn figures(tab: BrowserTab, pen: Int, measure: Str, count: Size) -> List<Text> {
+  List.filled_by(count, ahead => tab.texts(cell(pen, measure, ahead)).join("|"))
+}
+
+pub fn has_class(tab: BrowserTab, target: Str, name: Str) -> Bool {
+  (tab.attribute(target, "class") else "").words().any(word => word == name)
+}

@@ -1,0 +1,46 @@
+// What each cell of the sheet holds.
+import ../rules/entries { Measure }
+import ../rules/farm { Entry }
+import ../rules/ledger { PenDay }
+import ../rules/units { Day }
+
+// A row of the sheet.
+pub data Line { pen: Size, measure: Measure }
+
+// `missing` is a day that has passed without its feed being recorded.
+pub type Kind = recorded | projected | missing | fasting | blank
+
+pub data Figure { text: Text, kind: Kind }
+
+pub fn lines(pen_count: Size, measures: [Measure]) -> List<Line> {
+  List.filled_by(pen_count * measures.size, i => Line {
+    pen: i / measures.size,
+    measure: measures[i % measures.size],
+  })
+}
+
+// Returns what would be typed to record this figure again, or "" if it isn't recorded.
+pub fn recorded_text(measure: Measure, entry: Entry) -> Text {
+  text = match measure {
+    :feed => entry.meal.map(meal => "{meal.kg}")
+    :losses => entry.losses.map(losses => "{losses}")
+    :temperature => entry.temperature.map(temperature => "{temperature}")
+    :weight => entry.sample.map(sample => "{sample}")
+  }
+
+  text else ""
+}
+
+pub fn figure(measure: Measure, entry: Entry, pen: PenDay, day: Day, today: Day) -> Figure {
+  recorded = recorded_text(measure, entry)
+  if not recorded.is_empty() { return Figure { text: recorded, kind: :recorded } }
+  if pen.basis == :empty { return Figure { text: "", kind: :blank } }
+
+  match measure {
+    :feed if pen.basis == :fasting => Figure { text: entries.fasting_word, kind: :fasting }
+    :feed => Figure { text: "{pen.meal.kg}", kind: if day < today { :missing } else { :projected } }
+    :losses => Figure { text: "", kind: :blank }
+    :temperature => Figure { text: "{pen.temperature}", kind: :projected }
+    :weight => Figure { text: "{pen.fish.fish_grams()}", kind: :projected }
+  }
+}

@@ -1,0 +1,122 @@
+/* The widths here decide how many days fit, which src/sheet/period.stet works out. */
+.sheet-screen {
+  --pen-width: 6.25rem;
+  --measure-width: 4.75rem;
+  --labels-width: calc(var(--pen-width) + var(--measure-width));
+  --today-tint: color-mix(in srgb, var(--salmon) 14%, transparent);
+  --week-line: color-mix(in srgb, var(--foreground) 20%, transparent);
+  display: grid;
+  grid-template-columns: minmax(0, 1fr);
+  align-items: start;
+  gap: 0.75rem;
+}
+
+.sheet {
+  border: 1px solid var(--border);
+  border-radius: var(--radius);
+  background: var(--card);
+}
+
+.toolbar, .turner {
+  display: flex;
+  flex-wrap: wrap;
+  align-items: center;
+}
+
+.toolbar { gap: 0.4rem; padding: 0.4rem 0.5rem }
+.turner { margin-right: auto }
+.turner h2 { margin: 0 0.5rem; font-size: 0.95rem }
+
+.days-table {
+  display: table;
+  width: 100%;
+  margin: 0;
+  table-layout: fixed;
+  border-collapse: separate;
+  border-spacing: 0;
+  font-size: 0.75rem;
+  font-variant-numeric: tabular-nums;
+
+  th, td { height: auto; padding: 0; border: 0; white-space: nowrap; vertical-align: middle }
+  tr { border: 0; background: none }
+  thead { position: sticky; top: 0; z-index: 3; background: var(--card) }
+  thead th { border-bottom: 1px solid var(--week-line) }
+  .corner { padding-left: 0.75rem }
+  .monday { border-left: 1px solid var(--week-line) }
+  .line-feed + tr ~ .line-feed > *, .line-feed + .line-feed > * { border-top: 1px solid var(--week-line) }
+
+  .day {
+    height: 2.4rem;
+    color: var(--foreground);
+    font-size: 0.75rem;
+    font-weight: 600;
+    line-height: 1.25;
+    text-align: center;
+
+    small { display: block; font-size: 0.68rem; font-weight: 400 }
+    &.today { border-radius: 6px 6px 0 0; background: var(--salmon); color: var(--fjord) }
+    &.today small { color: inherit; font-weight: 600 }
+  }
+
+  .pen {
+    padding: 0.25rem 0 0.25rem 0.75rem;
+    color: var(--foreground);
+    vertical-align: top;
+
+    strong, small { display: block; overflow: hidden; text-overflow: ellipsis }
+    strong { font-size: 0.875rem }
+    small { font-size: 0.72rem; font-weight: 400 }
+  }
+
+  .measure {
+    color: var(--foreground);
+    font-size: 0.72rem;
+    font-weight: 500;
+
+    small { font-size: 0.68rem; font-weight: 400 }
+  }
+
+  .figure { position: relative; height: 1.25rem; text-align: center }
+  .line-feed .figure { height: 1.7rem; font-size: 0.8rem }
+  .figure.today { background-color: var(--today-tint) }
+}
+
+.pen-column { width: var(--pen-width) }
+.measure-column { width: var(--measure-width) }
+
+.figure {
+  &.recorded { color: var(--foreground); font-weight: 600 }
+  &.projected, &.missing { color: var(--projection); font-style: italic }
+  &.missing { background-color: var(--warning-soft); color: var(--warning) }
+  &.short { background-color: var(--destructive-soft); color: var(--destructive) }
+
+  &.fasting {
+    background-image: repeating-linear-gradient(135deg, var(--accent) 0 3px, transparent 3px 6px);
+    color: var(--foreground);
+  }
+
+  &.fed::after {
+    content: "";
+    position: absolute;
+    inset: auto 0 1px;
+    height: 3px;
+    background: var(--pellet);
+  }
+
+  &.fed:not(.recorded)::after { opacity: 0.55 }
+}
+
+.line-weight .figure.recorded { border-radius: 4px; background-color: var(--selected) }
+
+@media (width >= 1100px) {
+  .sheet-screen { grid-template-columns: minmax(0, 1fr) 20.5rem }
+}
+
+@media (width < 700px) {
+  .sheet-screen { --pen-width: 4.25rem; --measure-width: 2.75rem }
+  .days-table .measure small { display: none }
+  .days-table .pen, .days-table .corner { padding-left: 0.4rem }
+  .days-table .pen small { font-size: 0.62rem }
+  .days-table .figure { height: 1.9rem }
+  .days-table .line-feed .figure { height: 2.2rem }
+}
