@@ -18,13 +18,20 @@ pub const west_coast = Normals {
   months: [6.8, 5.7, 5.4, 6.4, 8.8, 11.6, 14.0, 15.0, 13.9, 11.8, 9.8, 8.1],
 }
 
-pub fn Normals.on(self, day: Day) -> Celsius {
+pub fn Normals.on(self, day: Day) -> Celsius { rounded(@thousandths_on(day)) }
+
+// Sums are done in thousandths of a degree and rounded once, or a steady trend would wobble.
+fn Normals.thousandths_on(self, day: Day) -> Int {
   date = units.date_of(day)
   month = Int(date.month) - 1
   (from, to) = if date.day >= 15 { (month, (month + 1) % 12) } else { ((month + 11) % 12, month) }
   length = time.days_in_month(date.year, from + 1)
   elapsed = if date.day >= 15 { Int(date.day) - 15 } else { Int(date.day) + length - 15 }
-  Tenths.units(units.interpolate(@months[from].units, @months[to].units, elapsed, length))
+  units.interpolate(@months[from].units * 100, @months[to].units * 100, elapsed, length)
+}
+
+fn rounded(thousandths: Int) -> Celsius {
+  Tenths.units((thousandths + 50).floor_div(100).clamp(-20, 300))
 }
 
 // Returns the temperature on a day, given the latest reading up to and including that day.
@@ -33,8 +40,8 @@ pub fn Normals.estimate(self, day: Day, latest: Reading?) -> Celsius {
 
   reading = latest else return @on(day)
   if reading.day == day { return reading.temperature }
-  unusual_by = reading.temperature.units - @on(reading.day).units
+  unusual_by = reading.temperature.units * 100 - @thousandths_on(reading.day)
   age = (day - reading.day).clamp(0, days_to_normal)
   remaining = units.interpolate(unusual_by, 0, age, days_to_normal)
-  (@on(day) + Tenths.units(remaining)).clamp(-2.0, 30.0)
+  rounded(@thousandths_on(day) + remaining)
 }
