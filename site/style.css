@@ -11,7 +11,7 @@
   --projection: light-dark(#3d7188, #7fb2c8);
 }
 
-body { background: var(--page) }
+html, body { background: var(--page) }
 
 /* Each pellet size has one color, wherever it's shown. */
 .pellet-mm3 { --pellet: #c9a400 }
@@ -58,6 +58,10 @@ body { background: var(--page) }
     svg { color: var(--salmon) }
     small { color: #9dbcc8; font-size: 0.85rem; font-weight: 400 }
   }
+
+  .tools { display: flex; margin-left: auto }
+  .tools > button { color: white }
+  .tools > button:hover { background: #ffffff22 }
 }
 
 .app > main { padding: 0.75rem 1rem }

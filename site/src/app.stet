@@ -1,14 +1,55 @@
 import icons { Icon }
+import widgets/shortcuts
 import widgets/toasts
+import widgets/tooltips
 import ./book
 import ./sheet/screen { SheetScreen }
 
+type Command = undo | redo
+
+const commands = [
+  shortcuts.Command { id: Command.undo, label: "Undo", keys: "mod+z" },
+  shortcuts.Command { id: Command.redo, label: "Redo", keys: "mod+shift+z" },
+]
+
 view Page() {
-  <div class="app">
+  var listener = shortcuts.Listener()
+
+  <div
+    class="app"
+    on.keydown={
+      command = @listener.press(event, commands) else return
+      match command {
+        :undo => book.undo_change()
+        :redo => book.redo_change()
+      }
+    }
+  >
     <header class="masthead">
       <h1><Icon name={icons.fish}/>{book.farm.name} <small>" Feed sheet"</small></h1>
+      <div class="tools">
+        <button
+          class="ghost icon"
+          aria-label="Undo"
+          data-tip="Undo"
+          disabled={not book.can_undo}
+          on.click={book.undo_change()}
+        >
+          <Icon name={icons.undo_2}/>
+        </button>
+        <button
+          class="ghost icon"
+          aria-label="Redo"
+          data-tip="Redo"
+          disabled={not book.can_redo}
+          on.click={book.redo_change()}
+        >
+          <Icon name={icons.redo_2}/>
+        </button>
+      </div>
     </header>
     <main><SheetScreen/></main>
     <toasts.ToastList/>
+    <tooltips.Tooltips/>
   </div>
 }

@@ -40,3 +40,14 @@ pub fn figures(tab: BrowserTab, pen: Int, measure: Str, count: Size) -> List<Tex
 pub fn has_class(tab: BrowserTab, target: Str, name: Str) -> Bool {
   (tab.attribute(target, "class") else "").words().any(word => word == name)
 }
+
+// Types into a cell with the keyboard, as an operator would.
+pub fn enter(tab: BrowserTab, target: Str, text: Str) {
+  tab.double_click(target)
+  tab.type(css(".editor"), text)
+  tab.press("enter")
+}
+
+pub fn press_each(tab: BrowserTab, keys: Str) {
+  for key in keys.words() { tab.press(key) }
+}

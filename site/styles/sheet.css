@@ -108,6 +108,36 @@
 
 .line-weight .figure.recorded { border-radius: 4px; background-color: var(--selected) }
 
+#pens {
+  outline: none;
+  cursor: cell;
+  user-select: none;
+
+  th { cursor: default }
+  .day { cursor: pointer }
+  .figure { scroll-margin: 3rem 0; touch-action: manipulation }
+  [aria-selected="true"] { box-shadow: inset 0 0 0 2rem color-mix(in srgb, var(--ring) 16%, transparent) }
+  .current { outline: 2px solid var(--input); outline-offset: -2px }
+  &:focus-within .current { outline-color: var(--ring) }
+}
+
+.editor {
+  position: absolute;
+  inset: -3px -6px;
+  z-index: 2;
+  width: calc(100% + 12px);
+  height: calc(100% + 6px);
+  min-height: 0;
+  padding: 0;
+  border-radius: 4px;
+  background: var(--card);
+  color: var(--foreground);
+  font-size: 0.85rem;
+  font-style: normal;
+  font-weight: 600;
+  text-align: center;
+}
+
 @media (width >= 1100px) {
   .sheet-screen { grid-template-columns: minmax(0, 1fr) 20.5rem }
 }
@@ -117,6 +147,7 @@
   .days-table .measure small { display: none }
   .days-table .pen, .days-table .corner { padding-left: 0.4rem }
   .days-table .pen small { font-size: 0.62rem }
+  .editor { font-size: 1rem }
   .days-table .figure { height: 1.9rem }
   .days-table .line-feed .figure { height: 2.2rem }
 }

@@ -33,7 +33,7 @@ pub data Farm {
   silos: List<Silo> = [],
   table: FeedingTable,
   normals: Normals,
-} where movements.all(movement => movement.is_among(pens.size))
+} where pens.size >= 1 and movements.all(movement => movement.is_among(pens.size))
 
 pub Meal is Json
 pub Entry is Json

@@ -1,16 +1,36 @@
 // The grid of pens and days.
+import extra/data_table/cells { Cell }
 import ../book
 import ../parts { PelletBadge }
-import ../rules/entries { Measure }
 import ../rules/units { Day }
 import ../rules/words
+import ./commands
+import ./cursor
 import ./figures { Line }
 import ./period
+import ./typing { Editor }
 
-live lines = figures.lines(book.farm.pens.size, Measure.all)
+// Whether the pointer was pressed in a cell, and is selecting others as it moves.
+var is_selecting = false
+
+task end_selecting {
+  run while @is_selecting
+
+  await Window.wait_for(["pointerup", "pointercancel", "blur"])
+  @is_selecting = false
+}
 
 pub view PenGrid() {
-  <table id="pens" class="days-table" aria-label="Pens and days">
+  <table
+    id="pens"
+    class="days-table"
+    role="grid"
+    tabindex="0"
+    aria-label="Pens and days"
+    aria-multiselectable="true"
+    aria-activedescendant={cursor.id_of(cursor.cell)}
+    on.keydown={if not event.in_text_field and press(event) { event.prevent_default() }}
+  >
     <colgroup><col class="pen-column"/><col class="measure-column"/></colgroup>
     <thead>
       <tr>
@@ -19,23 +39,58 @@ pub view PenGrid() {
       </tr>
     </thead>
     <tbody>
-      for line in @lines key line {
+      for index, line in cursor.lines key line {
         <tr class="line-{line.measure.name}" data-pen={line.pen}>
-          if line.measure == :feed { <PenHeading pen={line.pen} rows={Measure.all.size}/> }
+          if line.measure == :feed { <PenHeading pen={line.pen} rows={cursor.measures.size}/> }
           <th scope="row" class="measure">
             {line.measure.label} <small>" {line.measure.unit}"</small>
           </th>
-          for day in period.days { <FigureCell line={line} day={day}/> }
+          for day in period.days { <FigureCell index={index} line={line} day={day}/> }
         </tr>
       }
     </tbody>
   </table>
 }
 
+// Returns whether the key meant something to the grid.
+fn press(key: KeyEvent) -> Bool {
+  is_command = key.ctrl or key.meta
+  if cells.move_for(key.key, is_command, false) is some(move) {
+    cursor.step(move, extend: key.shift)
+    Window.scroll_into_view(cursor.id_of(cursor.cell))
+    return true
+  }
+
+  if is_command or key.alt { return false }
+  match key.key {
+    "Enter" | "F2" => typing.begin(none)
+    "Delete" | "Backspace" => commands.clear()
+    else => {
+      if key.key.size != 1 or key.key[0] is not ('0'..='9' | '-') { return false }
+      typing.begin(key.key)
+    }
+  }
+
+  true
+}
+
+fn point_at(target: Cell, pointer: PointerEvent) {
+  if pointer.button != 0 or typing.is_in(target) { return }
+  typing.leave()
+  cursor.go_to(target, extend: pointer.shift)
+  @is_selecting = not pointer.touch
+}
+
 view DayHeading(day: Day) {
   date = units.date_of(day)
 
-  <th scope="col" class="day" class.today={day == book.today} class.monday={date.weekday() == 1}>
+  <th
+    scope="col"
+    class="day"
+    class.today={day == book.today}
+    class.monday={date.weekday() == 1}
+    on.click={cursor.select_day(day, event.shift)}
+  >
     <small>
       if day == book.today { "Today" } else { {words.weekday(day)} }
     </small>
@@ -58,22 +113,40 @@ view PenHeading(pen: Size, rows: Size) {
   </th>
 }
 
-view FigureCell(line: Line, day: Day) {
+view FigureCell(index: Size, line: Line, day: Day) {
+  // A finger has no double click, so it opens a cell by tapping it when it's already current.
+  var is_second_tap = false
+  live here = Cell { line: index, column: day }
+  live is_current = cursor.cell == @here
+  live is_selected = cursor.block.has(@here)
+
   entry = book.farm.pens.get(line.pen)?.entry(day) else return
   pen = book.fish.on(day)[line.pen]
   figure = figures.figure(line.measure, entry, pen, day, book.today)
   is_fed = line.measure == :feed and pen.meal.kg > 0
 
   <td
+    id={cursor.id_of(@here)}
     class="figure {figure.kind.name} pellet-{pen.meal.pellet.name}"
     class.fed={is_fed}
-    class.short={
-      is_fed and day >= book.today and book.forecast.on(day).demand(pen.meal.pellet).lacking > 0
-    }
+    class.short={is_fed and runs_short(pen.meal.pellet, day)}
     class.today={day == book.today}
     class.monday={units.date_of(day).weekday() == 1}
+    class.current={@is_current}
+    aria-selected={@is_selected}
     data-ahead={day - book.today}
+    on.pointerdown={
+      @is_second_tap = event.touch and @is_current
+      point_at(@here, event)
+    }
+    on.pointerenter={if @is_selecting { cursor.go_to(@here, extend: true) }}
+    on.click={if @is_second_tap { typing.begin(none) }}
+    on.dblclick={typing.begin(none)}
   >
-    {figure.text}
+    if typing.is_in(@here) { <Editor placeholder={figure.text}/> } else { {figure.text} }
   </td>
+}
+
+fn runs_short(pellet: units.Pellet, day: Day) -> Bool {
+  day >= book.today and book.forecast.on(day).demand(pellet).lacking > 0
 }

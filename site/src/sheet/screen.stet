@@ -1,6 +1,7 @@
 // The main screen, with the sheet and its toolbar.
 import icons { Icon }
 import ../rules/words
+import ./cursor
 import ./pens { PenGrid }
 import ./period
 
@@ -25,7 +26,7 @@ view Turner() {
     >
       <Icon name={icons.chevron_left}/>
     </button>
-    <button class="ghost small" on.click={period.follow_today()}>"Go to today"</button>
+    <button class="ghost small" on.click={cursor.go_to_today()}>"Go to today"</button>
     <button
       class="ghost icon small"
       aria-label="Later days"

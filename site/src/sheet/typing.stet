@@ -1,0 +1,90 @@
+// The field in which a cell's figure is typed.
+import extra/data_table/cells { Cell }
+import ../book
+import ../rules/entries
+import ../rules/units { Day }
+import ../rules/words
+import ./commands
+import ./cursor
+import ./figures { Line }
+import ./period
+
+// It has its own line and day, so that the text can't land in a cell that the cursor has moved to.
+data Draft { line: Line, day: Day, original: Text }
+
+var draft: Draft? = none
+var text = ""
+
+pub fn is_in(cell: Cell) -> Bool {
+  @draft is some(draft) and draft.day == cell.column and cursor.lines.get(cell.line) == draft.line
+}
+
+// Opens the current cell, with the key that was pressed or else with what's recorded there.
+pub fn begin(first_key: Str?) {
+  if is_in(cursor.cell) { return }
+  period.reveal_day(cursor.day)
+  entry = book.farm.pens[cursor.line.pen].entry(cursor.day)
+  is_fasting = cursor.line.measure == :feed and entry.is_fasting and entry.meal is none
+  original = if is_fasting {
+    Text(entries.fasting_word)
+  } else {
+    figures.recorded_text(cursor.line.measure, entry)
+  }
+
+  @text = first_key else original
+  @draft = Draft { line: cursor.line, day: cursor.day, original }
+}
+
+// Keeps what was typed if it can, and closes the field either way.
+pub fn leave() {
+  _ = keep()
+  @draft = none
+}
+
+// Returns false if the text was refused.
+fn keep() -> Bool {
+  open = @draft else return true
+  @text == open.original
+    or open.line.pen >= book.farm.pens.size
+    or commands.enter(open.line, open.day, @text)
+}
+
+fn close() {
+  @draft = none
+  Window.focus("pens")
+}
+
+fn press(key: KeyEvent) {
+  if key.key is not ("Escape" | "Enter" | "Tab" | "ArrowUp" | "ArrowDown") { return }
+  key.prevent_default()
+  if key.key != "Escape" and not keep() { return }
+  close()
+
+  match key.key {
+    "Enter" => if key.shift { cursor.step(:up) } else { cursor.step_along_round() }
+    "Tab" => cursor.step(if key.shift { :back } else { :forward })
+    "ArrowUp" => cursor.step(:up)
+    "ArrowDown" => cursor.step(:down)
+    else => {}
+  }
+
+  Window.scroll_into_view(cursor.id_of(cursor.cell))
+}
+
+pub view Editor(placeholder: Str) {
+  open = @draft else return
+  pen = book.farm.pens.get(open.line.pen) else return
+
+  <input
+    class="editor"
+    aria-label="{pen.name}, {open.line.measure.label}, {words.day(open.day)}"
+    inputmode="decimal"
+    enterkeyhint="next"
+    autocomplete="off"
+    autofocus
+    placeholder={placeholder}
+    value={edit @text}
+    on.keydown={press(event)}
+    on.blur={leave()}
+  />
+}

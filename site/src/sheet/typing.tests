@@ -1,0 +1,93 @@
+import test_tabs { css, open_tab }
+import ../driver { cell, enter, figures, has_class, open_small_farm, press_each, shown }
+
+with test_tabs
+
+test "the daily round is typed straight down, past the weights" {
+  tab = open_small_farm()
+  tab.click(cell(0, "feed", 0))
+  press_each(tab, "5 0 0 enter 2 0 enter 8 , 5 enter 9 0 0 enter")
+  expect figures(tab, 0, "feed", 2) == ["500", "854"]
+  expect figures(tab, 0, "weight", 2) == ["1000", "1005"]
+  expect figures(tab, 0, "temperature", 1) == ["8.5"]
+  expect figures(tab, 1, "feed", 1) == ["900"]
+  expect shown(tab, "th.pen small")[0] == "99 980 fish"
+  tab.reload()
+  expect figures(tab, 0, "losses", 1) == ["20"]
+}
+
+test "a sample resets the weight, and the pellet with it, but not the feed that's recorded" {
+  tab = open_small_farm()
+  enter(tab, cell(0, "feed", 0), "1000")
+  enter(tab, cell(0, "weight", 0), "1200")
+  expect figures(tab, 0, "weight", 2) == ["1200", "1208"]
+  expect figures(tab, 0, "feed", 2) == ["1000", "1208"]
+  expect has_class(tab, cell(0, "feed", 0), "pellet-mm6")
+  expect has_class(tab, cell(0, "feed", 1), "pellet-mm9")
+}
+
+test "a refused figure stays in its field to be corrected" {
+  tab = open_small_farm()
+  enter(tab, cell(1, "losses", 0), "50001")
+  expect shown(tab, ".toast")[0].contains("South would have 50 000 fish on Mon 1 Mar")
+  expect tab.value(css(".editor")) == "50001"
+  press_each(tab, "escape")
+  expect figures(tab, 1, "losses", 1) == [""]
+  expect tab.is_disabled("Undo")
+}
+
+test "tomorrow takes no figures, and an empty pen takes no feed" {
+  tab = open_small_farm()
+  enter(tab, cell(0, "feed", 1), "700")
+  expect tab.is_visible("Tue 2 Mar hasn't come yet, so nothing can be recorded for it.")
+  enter(tab, cell(2, "feed", 0), "700")
+  expect tab.is_visible("Spare would have no fish to feed on Mon 1 Mar.")
+  expect tab.is_disabled("Undo")
+}
+
+test "opening a projected cell and leaving it records nothing" {
+  tab = open_small_farm()
+  tab.click(cell(0, "feed", 0))
+  press_each(tab, "enter enter")
+  expect has_class(tab, cell(0, "feed", 0), "projected") and tab.is_disabled("Undo")
+}
+
+test "a click elsewhere keeps what was typed, in the cell that it was typed in" {
+  tab = open_small_farm()
+  tab.click(cell(0, "feed", 0))
+  press_each(tab, "7 7")
+  tab.click(cell(1, "feed", 0))
+  expect figures(tab, 0, "feed", 1) == ["77"] and figures(tab, 1, "feed", 1) == ["1000"]
+}
+
+test "Delete clears a block, and Undo brings it back in one step" {
+  tab = open_small_farm()
+  tab.click(cell(0, "feed", 0))
+  press_each(tab, "5 enter 6 enter 7 enter up up up shift+up delete")
+  expect figures(tab, 0, "feed", 1) == ["700"]
+  expect figures(tab, 0, "losses", 1) == [""]
+  tab.click("Undo")
+  expect figures(tab, 0, "feed", 1) == ["5"] and figures(tab, 0, "losses", 1) == ["6"]
+  tab.press("ctrl+shift+z")
+  expect figures(tab, 0, "losses", 1) == [""]
+}
+
+test "the arrows turn the sheet at its edge" {
+  tab = open_small_farm()
+  tab.click(cell(0, "feed", 0))
+  press_each(tab, "end right")
+  expect shown(tab, ".turner h2") == ["26 Feb – 18 Mar 2027"]
+  expect has_class(tab, cell(0, "feed", 17), "current")
+}
+
+test "two tabs keep each other's figures, and neither can undo the other's" {
+  first = open_small_farm()
+  second = open_tab("/")
+  first.click(cell(0, "losses", 0))
+  press_each(first, "4 enter 9")
+  enter(second, cell(1, "losses", 0), "12")
+  expect first.is_disabled("Undo")
+  first.press("enter")
+  expect figures(second, 0, "losses", 1) == ["4"] and figures(first, 1, "losses", 1) == ["12"]
+  expect figures(second, 0, "temperature", 1) == ["9.0"]
+}
