@@ -53,6 +53,7 @@
     line-height: 1.25;
     text-align: center;
 
+    button { display: block; width: 100%; min-height: 0; padding: 0; font: inherit; text-align: center; white-space: nowrap }
     small { display: block; font-size: 0.68rem; font-weight: 400 }
     &.today { border-radius: 6px 6px 0 0; background: var(--salmon); color: var(--fjord) }
     &.today small { color: inherit; font-weight: 600 }
@@ -114,7 +115,6 @@
   user-select: none;
 
   th { cursor: default }
-  .day { cursor: pointer }
   .figure { scroll-margin: 3rem 0; touch-action: manipulation }
   [aria-selected="true"] { box-shadow: inset 0 0 0 2rem color-mix(in srgb, var(--ring) 16%, transparent) }
   .current { outline: 2px solid var(--input); outline-offset: -2px }

@@ -1,13 +1,32 @@
 // The changes that are made through the sheet's cells. Each is one step for Undo.
+import extra/data_table/cells
+import extra/data_table/clipboard_text
+import widgets/toasts
 import ../book
 import ../rules/entries
 import ../rules/farm { Farm }
+import ../rules/refusal { refuse }
 import ../rules/units { Day }
 import ./cursor
-import ./figures { Line }
+import ./figures { Figure, Line }
+
+// Fasting and confirming apply to a pen's whole day, whichever of its rows are selected.
+live selected: List<(Size, Day)> = pen_days(cursor.selected_lines(), cursor.selected_days())
+
+pub live can_fast = @selected.any(((pen, day)) => book.fish.on(day)[pen].basis == :projected)
+pub live can_end_fast = @selected.any(((pen, day)) => book.fish.on(day)[pen].basis == :fasting)
+
+pub live can_confirm =
+  @selected.any(((pen, day)) => entries.can_confirm(book.fish.on(day)[pen], day, book.today))
+
+fn pen_days(lines: [Line], days: [Day]) -> List<(Size, Day)> {
+  var pairs = List<(Size, Day)>()
+  for pen in Set.of(lines.map(line => line.pen)) { pairs.append(days.map(day => (pen, day))) }
+  pairs
+}
 
 // Returns false, and says why, if the text is refused.
-pub fn enter(line: Line, day: Day, text: Str) -> Bool {
+pub fn write_cell(line: Line, day: Day, text: Str) -> Bool {
   book.try_change(farm => write(edit farm, line, day, text))
 }
 
@@ -17,6 +36,60 @@ pub fn clear() {
       for day in cursor.selected_days() { write(edit farm, line, day, "") }
     }
   })
+}
+
+// Makes every selected day a fasting day, or feeds them all again if they already are.
+pub fn toggle_fasting() {
+  is_fasting = @can_fast
+  book.try_change(farm => {
+    for (pen, day) in @selected {
+      if book.fish.on(day)[pen].basis == :empty { continue }
+      farm.pens[pen].set_entry(day, entries.fasting(farm.pens[pen].entry(day), is_fasting))
+    }
+  })
+}
+
+pub fn confirm_rations() {
+  book.try_change(farm => {
+    for (pen, day) in @selected {
+      shown = book.fish.on(day)[pen]
+      farm.pens[pen].set_entry(
+        day,
+        entries.confirmed(farm.pens[pen].entry(day), shown, day, book.today),
+      )
+    }
+  })
+}
+
+pub action copy_block() {
+  skip if running
+
+  days = cursor.selected_days()
+  rows = cursor.selected_lines().map(line => days.map(day => figure_at(line, day).text))
+  if not await Clipboard.write(clipboard_text.write(rows)) {
+    toasts.show("This browser wouldn't copy the cells.", kind: :error)
+  }
+}
+
+pub fn paste(text: Str) {
+  block = cursor.block
+  lines = List.filled_by(cursor.lines.size - block.top, i => Size(block.top + i))
+  room = book.last_day - block.left + 1
+  (height, width) = (block.bottom - block.top + 1, block.right - block.left + 1)
+  book.try_change(farm => {
+    rows = cells.paste(clipboard_text.read(text), lines, room, height, width)
+      else refuse("That has more cells than there's room for, so nothing was pasted.")
+    for row in rows {
+      for i, typed in row.texts {
+        write(edit farm, cursor.lines[row.row], block.left + i, typed)
+      }
+    }
+  })
+}
+
+pub fn figure_at(line: Line, day: Day) -> Figure {
+  entry = book.farm.pens[line.pen].entry(day)
+  figures.figure(line.measure, entry, book.fish.on(day)[line.pen], day, book.today)
 }
 
 fn write(edit farm: Farm, line: Line, day: Day, text: Str) {

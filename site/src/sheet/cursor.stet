@@ -7,7 +7,8 @@ import ../rules/units { Day }
 import ./figures { Line }
 import ./period
 
-pub live measures: List<Measure> = Measure.all
+pub var shows_only_feed = false
+pub live measures: List<Measure> = if @shows_only_feed { [:feed] } else { Measure.all }
 pub live lines = figures.lines(book.farm.pens.size, @measures)
 
 // The cursor is on today until it's moved.
@@ -37,6 +38,12 @@ pub fn select_day(which: Day, extend: Bool) {
   from = if extend { (@anchor else @cell).column } else { Size(which) }
   @anchor = Cell { line: @lines.size - 1, column: from }
   @chosen = Cell { line: 0, column: which }
+}
+
+pub fn show_only_feed(is_only_feed: Bool) {
+  (pen, column) = (@line.pen, @cell.column)
+  @shows_only_feed = is_only_feed
+  go_to(Cell { line: pen * @measures.size, column })
 }
 
 pub fn go_to_today() {

@@ -13,6 +13,9 @@ import ./typing { Editor }
 // Whether the pointer was pressed in a cell, and is selecting others as it moves.
 var is_selecting = false
 
+// A finger has no double click, so it opens a cell by tapping it when it's already current.
+var is_second_tap = false
+
 task end_selecting {
   run while @is_selecting
 
@@ -30,6 +33,8 @@ pub view PenGrid() {
     aria-multiselectable="true"
     aria-activedescendant={cursor.id_of(cursor.cell)}
     on.keydown={if not event.in_text_field and press(event) { event.prevent_default() }}
+    on.click={if replace(edit @is_second_tap, false) { typing.begin(none) }}
+    on.paste={if not event.in_text_field { commands.paste(event.text) }}
   >
     <colgroup><col class="pen-column"/><col class="measure-column"/></colgroup>
     <thead>
@@ -61,10 +66,17 @@ fn press(key: KeyEvent) -> Bool {
     return true
   }
 
+  if is_command and key.key == "c" {
+    commands.copy_block()
+    return true
+  }
+
   if is_command or key.alt { return false }
   match key.key {
     "Enter" | "F2" => typing.begin(none)
     "Delete" | "Backspace" => commands.clear()
+    "f" | "F" => commands.toggle_fasting()
+    "p" | "P" => commands.confirm_rations()
     else => {
       if key.key.size != 1 or key.key[0] is not ('0'..='9' | '-') { return false }
       typing.begin(key.key)
@@ -77,6 +89,7 @@ fn press(key: KeyEvent) -> Bool {
 fn point_at(target: Cell, pointer: PointerEvent) {
   if pointer.button != 0 or typing.is_in(target) { return }
   typing.leave()
+  @is_second_tap = pointer.touch and target == cursor.cell
   cursor.go_to(target, extend: pointer.shift)
   @is_selecting = not pointer.touch
 }
@@ -84,17 +97,21 @@ fn point_at(target: Cell, pointer: PointerEvent) {
 view DayHeading(day: Day) {
   date = units.date_of(day)
 
-  <th
-    scope="col"
-    class="day"
-    class.today={day == book.today}
-    class.monday={date.weekday() == 1}
-    on.click={cursor.select_day(day, event.shift)}
-  >
-    <small>
-      if day == book.today { "Today" } else { {words.weekday(day)} }
-    </small>
-    if day == period.first or date.day == 1 { {words.date(day)} } else { "{date.day}" }
+  <th scope="col" class="day" class.today={day == book.today} class.monday={date.weekday() == 1}>
+    <button
+      class="plain"
+      tabindex="-1"
+      aria-label={words.day(day)}
+      on.click={
+        cursor.select_day(day, event.shift)
+        Window.focus("pens")
+      }
+    >
+      <small>
+        if day == book.today { "Today" } else { {words.weekday(day)} }
+      </small>
+      if day == period.first or date.day == 1 { {words.date(day)} } else { "{date.day}" }
+    </button>
   </th>
 }
 
@@ -114,15 +131,14 @@ view PenHeading(pen: Size, rows: Size) {
 }
 
 view FigureCell(index: Size, line: Line, day: Day) {
-  // A finger has no double click, so it opens a cell by tapping it when it's already current.
-  var is_second_tap = false
   live here = Cell { line: index, column: day }
   live is_current = cursor.cell == @here
   live is_selected = cursor.block.has(@here)
 
-  entry = book.farm.pens.get(line.pen)?.entry(day) else return
+  if line.pen >= book.farm.pens.size { return }
+
   pen = book.fish.on(day)[line.pen]
-  figure = figures.figure(line.measure, entry, pen, day, book.today)
+  figure = commands.figure_at(line, day)
   is_fed = line.measure == :feed and pen.meal.kg > 0
 
   <td
@@ -135,12 +151,8 @@ view FigureCell(index: Size, line: Line, day: Day) {
     class.current={@is_current}
     aria-selected={@is_selected}
     data-ahead={day - book.today}
-    on.pointerdown={
-      @is_second_tap = event.touch and @is_current
-      point_at(@here, event)
-    }
+    on.pointerdown={point_at(@here, event)}
     on.pointerenter={if @is_selecting { cursor.go_to(@here, extend: true) }}
-    on.click={if @is_second_tap { typing.begin(none) }}
     on.dblclick={typing.begin(none)}
   >
     if typing.is_in(@here) { <Editor placeholder={figure.text}/> } else { {figure.text} }

@@ -1,6 +1,7 @@
 // The main screen, with the sheet and its toolbar.
 import icons { Icon }
 import ../rules/words
+import ./commands
 import ./cursor
 import ./pens { PenGrid }
 import ./period
@@ -8,7 +9,7 @@ import ./period
 pub view SheetScreen() {
   <div class="sheet-screen">
     <section class="sheet" aria-label="Feed sheet">
-      <div class="toolbar"><Turner/></div>
+      <div class="toolbar"><Turner/><BlockButtons/><RowChooser/></div>
       <PenGrid/>
     </section>
   </div>
@@ -36,5 +37,52 @@ view Turner() {
       <Icon name={icons.chevron_right}/>
     </button>
     <h2>"{words.date(period.first)} – {words.date_with_year(period.last)}"</h2>
+  </div>
+}
+
+view BlockButtons() {
+  <button
+    class="small"
+    data-tip="Records the projected ration as fed, in the selected days that have come"
+    data-tip-keys="P"
+    disabled={not commands.can_confirm}
+    on.click={
+      commands.confirm_rations()
+      Window.focus("pens")
+    }
+  >
+    <Icon name={icons.check}/>"Fed as planned"
+  </button>
+  <button
+    class="small"
+    data-tip="Applies to the selected pens and days"
+    data-tip-keys="F"
+    disabled={not commands.can_fast and not commands.can_end_fast}
+    on.click={
+      commands.toggle_fasting()
+      Window.focus("pens")
+    }
+  >
+    <Icon name={icons.ban}/>
+    if commands.can_end_fast and not commands.can_fast { "End fasting" } else { "Mark fasting" }
+  </button>
+}
+
+view RowChooser() {
+  <div class="segmented" role="group" aria-label="Rows">
+    <button
+      class="small"
+      aria-pressed={not cursor.shows_only_feed}
+      on.click={cursor.show_only_feed(false)}
+    >
+      "All rows"
+    </button>
+    <button
+      class="small"
+      aria-pressed={cursor.shows_only_feed}
+      on.click={cursor.show_only_feed(true)}
+    >
+      "Feed only"
+    </button>
   </div>
 }

@@ -46,7 +46,7 @@ fn keep() -> Bool {
   open = @draft else return true
   @text == open.original
     or open.line.pen >= book.farm.pens.size
-    or commands.enter(open.line, open.day, @text)
+    or commands.write_cell(open.line, open.day, @text)
 }
 
 fn close() {

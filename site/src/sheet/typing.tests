@@ -91,3 +91,13 @@ test "two tabs keep each other's figures, and neither can undo the other's" {
   expect figures(second, 0, "losses", 1) == ["4"] and figures(first, 1, "losses", 1) == ["12"]
   expect figures(second, 0, "temperature", 1) == ["9.0"]
 }
+
+test "a finger selects with one tap and types with a second" {
+  tab = driver.open_blank()
+  tab.add_touch_screen()
+  tab.visit("/")
+  tab.tap(cell(1, "losses", 0))
+  expect tab.count(css(".editor")) == 0
+  tab.tap(cell(1, "losses", 0))
+  expect tab.is_focused("Pen 2, Losses, Mon 1 Mar")
+}

@@ -1,0 +1,66 @@
+import test_tabs { css }
+import ../driver { cell, enter, figures, has_class, open_farm, open_small_farm, press_each, today }
+import ../rules/fixtures { fed, small_farm }
+
+with test_tabs
+
+test "fasting days put off the growth, and can be ended again" {
+  tab = open_small_farm()
+  tab.click(cell(0, "feed", 1))
+  press_each(tab, "shift+right f")
+  expect figures(tab, 0, "feed", 4) == ["1000", "fast", "fast", "1010"]
+  expect figures(tab, 1, "feed", 2) == ["1000", "1008"]
+  tab.click("End fasting")
+  expect figures(tab, 0, "feed", 4) == ["1000", "1010", "1020", "1030"]
+}
+
+test "a drag selects a block, and stops selecting when it's let go" {
+  tab = open_small_farm()
+  tab.drag(cell(0, "weight", 1), cell(1, "feed", 2))
+  tab.hover(cell(1, "feed", 5))
+  tab.click("Mark fasting")
+  expect figures(tab, 0, "feed", 4) == ["1000", "fast", "fast", "1010"]
+  expect figures(tab, 1, "feed", 4) == ["1000", "fast", "fast", "1008"]
+}
+
+test "fasting a whole day leaves recorded feed and empty pens alone" {
+  tab = open_small_farm()
+  enter(tab, cell(0, "feed", 0), "640")
+  tab.click("Mon 1 Mar")
+  tab.click("Mark fasting")
+  expect [0, 1, 2].flat_map(pen => figures(tab, pen, "feed", 1)) == ["640", "fast", ""]
+}
+
+test "Fed as planned fills only blank days that have come" {
+  var farm = small_farm(today - 2)
+  farm.pens[0].set_entry(today - 1, fed(0, :mm6))
+  tab = open_farm(farm)
+  tab.drag(cell(0, "feed", -2), cell(0, "feed", 1))
+  tab.click("Fed as planned")
+  expect tab.texts(css("#pens .recorded")) == ["1000", "0", "1010"]
+  expect has_class(tab, cell(0, "feed", 1), "projected") and tab.is_disabled("Fed as planned")
+}
+
+test "cells are copied to a spreadsheet and pasted from one" {
+  tab = open_farm(small_farm(today - 1))
+  tab.click(cell(0, "feed", -1))
+  tab.paste(css("#pens"), "900\t950\n3\t4\n9,5\t9,0\n")
+  expect tab.texts(css("#pens .recorded")) == ["900", "950", "3", "4", "9.5", "9.0"]
+  press_each(tab, "shift+right shift+down ctrl+c")
+  expect tab.copied()?.trim() == "900\t950\r\n3\t4"
+}
+
+test "a paste with one bad cell changes nothing" {
+  tab = open_small_farm()
+  tab.click(cell(0, "feed", 0))
+  tab.paste(css("#pens"), "900\n2.5")
+  expect tab.is_visible("Losses are a whole number of fish.")
+  expect tab.count(css("#pens .recorded")) == 0
+}
+
+test "with only the feed showing, the cursor stays with its pen" {
+  tab = open_small_farm()
+  tab.click(cell(1, "temperature", 0))
+  tab.click("Feed only")
+  expect tab.count(css("#pens tbody tr")) == 3 and has_class(tab, cell(1, "feed", 0), "current")
+}
