@@ -27,6 +27,22 @@
 .turner { margin-right: auto }
 .turner h2 { margin: 0 0.5rem; font-size: 0.95rem }
 
+.inspector {
+  display: flex;
+  align-items: center;
+  gap: 0 0.75rem;
+  min-height: 2rem;
+  margin: 0 0.5rem 0.4rem;
+  padding: 0 0.25rem 0 0.6rem;
+  border-radius: 6px;
+  background: var(--secondary);
+  font-size: 0.8rem;
+
+  strong { white-space: nowrap }
+  p { margin: 0 }
+  select { width: auto; height: 1.6rem; min-height: 0; margin-left: auto; padding-block: 0; font-size: inherit }
+}
+
 .days-table {
   display: table;
   width: 100%;
@@ -104,7 +120,29 @@
     background: var(--pellet);
   }
 
+  &.moved::before {
+    content: "";
+    position: absolute;
+    inset: 1px auto auto 1px;
+    border: 4px solid transparent;
+    border-top-color: var(--primary);
+    border-left-color: var(--primary);
+  }
+
   &.fed:not(.recorded)::after { opacity: 0.55 }
+}
+
+.new-size {
+  position: absolute;
+  inset: -2px auto auto 0;
+  z-index: 1;
+  padding: 0 0.3rem;
+  border-radius: 0 0 5px 5px;
+  background: color-mix(in srgb, var(--pellet) 75%, black);
+  color: white;
+  font-size: 0.65rem;
+  font-weight: 600;
+  pointer-events: none;
 }
 
 .line-weight .figure.recorded { border-radius: 4px; background-color: var(--selected) }
@@ -147,6 +185,8 @@
   .days-table .measure small { display: none }
   .days-table .pen, .days-table .corner { padding-left: 0.4rem }
   .days-table .pen small { font-size: 0.62rem }
+  .inspector { flex-wrap: wrap; align-content: start; min-height: 4.5rem; padding-block: 0.3rem }
+  .inspector p { order: 1; width: 100% }
   .editor { font-size: 1rem }
   .days-table .figure { height: 1.9rem }
   .days-table .line-feed .figure { height: 2.2rem }

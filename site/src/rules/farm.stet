@@ -47,6 +47,8 @@ pub fn Movement.is_among(self, pen_count: Size) -> Bool {
   @to < pen_count
 }
 
+pub fn Movement.touches(self, pen: Size) -> Bool { @to == pen or @origin == :pen(pen) }
+
 pub fn Pen.entry(self, day: Day) -> Entry { @entries.get(day) else Entry {} }
 
 pub fn Pen.set_entry(edit self, day: Day, entry: Entry) {

@@ -8,6 +8,7 @@ import ../rules/farm { Farm }
 import ../rules/refusal { refuse }
 import ../rules/units { Day }
 import ./cursor
+import ./explain
 import ./figures { Figure, Line }
 
 // Fasting and confirming apply to a pen's whole day, whichever of its rows are selected.
@@ -27,7 +28,12 @@ fn pen_days(lines: [Line], days: [Day]) -> List<(Size, Day)> {
 
 // Returns false, and says why, if the text is refused.
 pub fn write_cell(line: Line, day: Day, text: Str) -> Bool {
-  book.try_change(farm => write(edit farm, line, day, text))
+  if not book.try_change(farm => write(edit farm, line, day, text)) { return false }
+  if line.measure == :weight and book.fish.on(day)[line.pen].weighing is some(found) {
+    toasts.show(explain.weighing(found), duration: 10s)
+  }
+
+  true
 }
 
 pub fn clear() {

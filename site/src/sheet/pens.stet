@@ -146,6 +146,7 @@ view FigureCell(index: Size, line: Line, day: Day) {
     class="figure {figure.kind.name} pellet-{pen.meal.pellet.name}"
     class.fed={is_fed}
     class.short={is_fed and runs_short(pen.meal.pellet, day)}
+    class.moved={line.measure == :losses and has_movement(line.pen, day)}
     class.today={day == book.today}
     class.monday={units.date_of(day).weekday() == 1}
     class.current={@is_current}
@@ -156,9 +157,22 @@ view FigureCell(index: Size, line: Line, day: Day) {
     on.dblclick={typing.begin(none)}
   >
     if typing.is_in(@here) { <Editor placeholder={figure.text}/> } else { {figure.text} }
+    if line.measure == :losses and figure.kind == :blank and changes_size(line.pen, day) {
+      <span class="new-size">{pen.meal.pellet.label()}</span>
+    }
   </td>
 }
 
 fn runs_short(pellet: units.Pellet, day: Day) -> Bool {
   day >= book.today and book.forecast.on(day).demand(pellet).lacking > 0
+}
+
+fn has_movement(pen: Size, day: Day) -> Bool {
+  book.farm.movements.any(movement => movement.day == day and movement.touches(pen))
+}
+
+fn changes_size(pen: Size, day: Day) -> Bool {
+  if day <= book.today { return false }
+  before = book.fish.on(day - 1)[pen]
+  before.fish.count > 0 and before.meal.pellet != book.fish.on(day)[pen].meal.pellet
 }

@@ -3,6 +3,7 @@ import icons { Icon }
 import ../rules/words
 import ./commands
 import ./cursor
+import ./inspector { Inspector }
 import ./pens { PenGrid }
 import ./period
 
@@ -10,6 +11,7 @@ pub view SheetScreen() {
   <div class="sheet-screen">
     <section class="sheet" aria-label="Feed sheet">
       <div class="toolbar"><Turner/><BlockButtons/><RowChooser/></div>
+      <Inspector/>
       <PenGrid/>
     </section>
   </div>

@@ -1,0 +1,67 @@
+// Says in a sentence where a cell's figure comes from.
+import ../rules/farm { Entry, Farm, Movement }
+import ../rules/ledger { PenDay }
+import ../rules/stock { Weighing }
+import ../rules/units { Day }
+import ../rules/words { number }
+import ./figures { Line }
+
+pub fn cell(farm: Farm, line: Line, day: Day, pen: PenDay, today: Day) -> Text {
+  entry = farm.pens[line.pen].entry(day)
+  if line.measure == :losses { return count(farm, line.pen, day, pen) }
+  if pen.fish.count == 0 { return "There are no fish in this pen." }
+
+  match line.measure {
+    :temperature => temperature(entry, pen)
+    :weight => weight(pen, day <= today)
+    else => feed(pen, day < today)
+  }
+}
+
+fn feed(pen: PenDay, has_passed: Bool) -> Text {
+  sum = "{number(pen.fish.count)} fish × {number(pen.fish.fish_grams())} g × {pen.rate} %"
+  ration = "{number(pen.ration.kg)} kg of {pen.ration.pellet.label()}"
+  match pen.basis {
+    :recorded => "Fed {number(pen.meal.kg)} kg. At {pen.temperature} °C the table gives {ration}."
+    :fasting => "A fasting day, with no feed and no growth."
+    _ if has_passed => "No feed is recorded, so the table's {ration} is assumed."
+    else => "{sum} at {pen.temperature} °C = {ration}"
+  }
+}
+
+fn count(farm: Farm, index: Size, day: Day, pen: PenDay) -> Text {
+  var sentences = farm.movements
+    .filter(movement => movement.day == day and movement.touches(index))
+    .map(movement => "{describe(farm, movement)}.")
+  sentences.push("{number(pen.fish.count)} fish are left in the pen.")
+  sentences.join(" ")
+}
+
+pub fn describe(farm: Farm, movement: Movement) -> Text {
+  (fish, to) = (number(movement.count), farm.pens[movement.to].name)
+  match movement.origin {
+    :stocked(grams) => "{fish} fish of {number(grams)} g stocked in {to}"
+    :pen(from) => "{fish} fish moved from {farm.pens[from].name} to {to}"
+  }
+}
+
+fn temperature(entry: Entry, pen: PenDay) -> Text {
+  if entry.temperature is not none { return "Measured at {pen.temperature} °C." }
+  reading =
+    pen.latest_reading else return "This is the season's normal, until the pen has a reading."
+  "Estimated from {reading.temperature} °C on {words.date(reading.day)}, and the season's normal."
+}
+
+fn weight(pen: PenDay, has_come: Bool) -> Text {
+  if pen.weighing is some(found) { return weighing(found) }
+  estimate = "Estimated from the feed, for {words.tonnes(pen.fish.grams / 1000)} of fish in all."
+  if has_come { "{estimate} Type a sample's average to reset it." } else { estimate }
+}
+
+pub fn weighing(found: Weighing) -> Text {
+  comparison =
+    "Weighed at {number(found.measured)} g, against an estimate of {number(found.estimated)} g."
+  if found.tally.fed == 0 { return comparison }
+  fcr = found.biological_fcr() else return "{comparison} The feed made no growth."
+  "{comparison} Each kilogram of growth took {fcr} kg of feed."
+}

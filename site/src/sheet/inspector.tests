@@ -1,0 +1,48 @@
+import test_tabs { BrowserTab }
+import ../driver { cell, enter, has_class, open_farm, open_small_farm, shown, today }
+import ../rules/farm { Movement }
+import ../rules/fixtures { fed, small_farm }
+
+with test_tabs
+
+fn explained(tab: BrowserTab, target: Str) -> Text {
+  tab.click(target)
+  shown(tab, ".inspector p")[0]
+}
+
+test "a ration is shown with its working" {
+  tab = open_small_farm()
+  expect explained(tab, cell(0, "feed", 3))
+    == "100 000 fish × 1 030 g × 1.00 % at 10.0 °C = 1 030 kg of 9 mm"
+  expect shown(tab, ".inspector strong") == ["North, Thu 4 Mar"]
+  expect shown(tab, ".new-size") == ["9 mm"]
+}
+
+test "a sample says how efficiently the feed became growth" {
+  var farm = small_farm(today - 1)
+  farm.pens[0].set_entry(today - 1, fed(1000, :mm6))
+  tab = open_farm(farm)
+  enter(tab, cell(0, "weight", 0), "1008")
+  result = "Weighed at 1 008 g, against an estimate of 1 010 g. Each kilogram of growth took 1.25 kg of feed."
+  expect shown(tab, ".toast")[0].contains(result)
+  expect explained(tab, cell(0, "weight", 0)) == result
+}
+
+test "a transfer is marked and described in both pens" {
+  var farm = small_farm(today - 1)
+  farm.movements.push(Movement { id: 3, day: today, origin: :pen(0), to: 2, count: 30_000 })
+  tab = open_farm(farm)
+  expect [0, 1, 2].map(pen => has_class(tab, cell(pen, "losses", 0), "moved"))
+    == [true, false, true]
+  expect explained(tab, cell(0, "losses", 0))
+    == "30 000 fish moved from North to Spare. 70 000 fish are left in the pen."
+}
+
+test "the pellet that was really fed can be corrected, and retyping the amount keeps it" {
+  tab = open_small_farm()
+  enter(tab, cell(0, "feed", 0), "900")
+  tab.click(cell(0, "feed", 0))
+  tab.type("Pellet that was fed", "4.5 mm")
+  enter(tab, cell(0, "feed", 0), "950")
+  expect has_class(tab, cell(0, "feed", 0), "pellet-mm4_5")
+}
