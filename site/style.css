@@ -1,5 +1,6 @@
 @import "stet/look";
 @import "./styles/sheet.css";
+@import "./styles/lanes.css";
 
 @palette { color: #0d6e84; gray: cool }
 

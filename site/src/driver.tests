@@ -51,3 +51,11 @@ pub fn enter(tab: BrowserTab, target: Str, text: Str) {
 pub fn press_each(tab: BrowserTab, keys: Str) {
   for key in keys.words() { tab.press(key) }
 }
+
+// A silo's tonnes for this evening and the evenings after it.
+pub fn levels(tab: BrowserTab, silo: Int, count: Size) -> List<Text> {
+  List.filled_by(
+    count,
+    ahead => shown(tab, ".lane[data-silo='{silo}'] .level[data-ahead='{ahead}']").join("|"),
+  )
+}

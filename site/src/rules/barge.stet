@@ -27,6 +27,10 @@ pub data Forecast { first: Day, days: List<BargeDay> }
 
 pub fn Forecast.on(self, day: Day) -> read BargeDay { @days[day - @first] }
 
+pub fn Forecast.between(self, from: Day, through: Day) -> [BargeDay] {
+  @days[from - @first..through + 1 - @first]
+}
+
 pub fn run(silos: [Silo], fish: Ledger, today: Day) -> Forecast {
   claim result.first == fish.first and result.days.size == fish.days.size
   claim every i, day in result.days { is_fed_from_own_size(day, fish.days[i]) }

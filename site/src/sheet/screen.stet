@@ -1,6 +1,7 @@
 // The main screen, with the sheet and its toolbar.
 import icons { Icon }
 import ../rules/words
+import ../silos/lanes { SiloLanes }
 import ./commands
 import ./cursor
 import ./inspector { Inspector }
@@ -13,6 +14,7 @@ pub view SheetScreen() {
       <div class="toolbar"><Turner/><BlockButtons/><RowChooser/></div>
       <Inspector/>
       <PenGrid/>
+      <SiloLanes/>
     </section>
   </div>
 }

@@ -1,0 +1,45 @@
+import test_tabs { css }
+import ../driver { cell, enter, levels, open_farm, open_small_farm, press_each, shown, today }
+import ../rules/fixtures { small_farm }
+import ../rules/silo { Delivery }
+
+with test_tabs
+
+test "each lane shows the tonnes left every evening, and the day that it's empty" {
+  tab = open_small_farm()
+  expect levels(tab, 0, 5) == ["4.0", "3.0", "2.0", "2.0", "2.0"]
+  expect levels(tab, 1, 6) == ["6.0", "5.0", "4.0", "1.9", "empty", ""]
+  expect shown(tab, ".lane-name small") == ["Lasts past 28 Aug", "Empty Fri 5 Mar", "Empty now"]
+  expect shown(tab, ".totals .track span")[3..7] == ["0.0", "2.0", "2.0", "2.0"]
+}
+
+test "a lane's slope is drawn to the silo's capacity" {
+  tab = open_small_farm()
+  slope = css(".lane[data-silo='1'] .level[data-ahead='0'] line")
+  expect tab.attribute(slope, "y1")?.to_float() == 65.0
+  expect tab.attribute(slope, "y2")?.to_float() == 70.0
+}
+
+test "fasting days put off the empty date" {
+  tab = open_small_farm()
+  tab.click(cell(1, "feed", 1))
+  press_each(tab, "shift+right shift+right f")
+
+  // The 7 000 kg go 1 000 on Monday, 1 030 on Thursday, 2 047 on Friday and 2 063 on Saturday.
+  expect shown(tab, ".lane-name small")[1] == "Empty Sun 7 Mar"
+}
+
+test "recorded feed is drawn only from the silo that holds its size" {
+  tab = open_small_farm()
+  enter(tab, cell(0, "feed", 0), "6000")
+  expect levels(tab, 0, 1) == ["empty"] and levels(tab, 1, 1) == ["6.0"]
+}
+
+test "a delivery shows on its day, and raises the level" {
+  var farm = small_farm(today)
+  farm.silos[1].deliveries.push(Delivery { id: 1, day: today + 2, pellet: :mm9, kg: 10_000 })
+  tab = open_farm(farm)
+  expect tab.is_visible("10.0 t of 9 mm to Starboard on Wed 3 Mar")
+  expect levels(tab, 1, 3) == ["6.0", "5.0", "14.0"]
+  expect shown(tab, ".lane-name small")[1] == "Empty Wed 10 Mar"
+}

@@ -1,0 +1,35 @@
+// What the forecast means for the silos from today on, in words.
+import ../book
+import ../rules/barge { Arrival, BargeDay }
+import ../rules/orders { Prospect }
+import ../rules/silo { Contents }
+import ../rules/words
+
+pub live ahead: List<BargeDay> = book.forecast.between(book.today, book.last_day)
+
+pub live prospects: List<Prospect> =
+  List.filled_by(book.farm.silos.size, silo => orders.prospect(@ahead, book.today, silo))
+
+pub fn prospect_text(prospect: Prospect) -> Text {
+  match prospect {
+    :empty => "Empty now"
+    :runs_out(day) => "Empty {words.day(day)}"
+    :lasts => "Lasts past {words.date(book.last_day)}"
+  }
+}
+
+pub fn contents_text(contents: Contents) -> Text {
+  pellet = contents.pellet else return "nothing"
+  "{words.tonnes(contents.kg)} of {pellet.label()}"
+}
+
+// Returns what's wrong with a delivery, if anything is.
+pub fn trouble(arrival: Arrival) -> Text? {
+  match arrival.outcome {
+    :fits => none
+    :overflows(kg) => "{words.tonnes(kg)} of it won't fit, and isn't counted."
+    :blocked(by) => "It can't go in on top of {contents_text(by)}, so it isn't counted."
+    :overdue => "It isn't counted until it's marked as arrived."
+    :replaces(was) => "The {contents_text(was)} that the silo was thought to hold is written off."
+  }
+}
