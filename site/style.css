@@ -60,12 +60,27 @@ html, body { background: var(--page) }
     small { color: #9dbcc8; font-size: 0.85rem; font-weight: 400 }
   }
 
-  .tools { display: flex; margin-left: auto }
+  .tools { display: flex; align-items: center; margin-left: auto }
   .tools > button { color: white }
   .tools > button:hover { background: #ffffff22 }
+  .tools > .add, .tools > .add:hover { margin-right: 0.5rem; border: 0; background: var(--salmon); color: var(--fjord) }
 }
 
 .app > main { padding: 0.75rem 1rem }
+
+.form-dialog {
+  width: min(28rem, 100% - 1rem);
+
+  h2, p { margin: 0 }
+  footer .danger { margin-right: auto }
+}
+
+.pair {
+  display: grid;
+  grid-template-columns: repeat(2, minmax(0, 1fr));
+  align-items: start;
+  gap: 0.75rem;
+}
 
 @media (width < 700px) {
   .app > main { padding: 0.5rem }

@@ -3,6 +3,7 @@ import widgets/shortcuts
 import widgets/toasts
 import widgets/tooltips
 import ./book
+import ./forms/forms { AddMenu, OpenForm }
 import ./sheet/screen { SheetScreen }
 
 type Command = undo | redo
@@ -28,6 +29,7 @@ view Page() {
     <header class="masthead">
       <h1><Icon name={icons.fish}/>{book.farm.name} <small>" Feed sheet"</small></h1>
       <div class="tools">
+        <AddMenu/>
         <button
           class="ghost icon"
           aria-label="Undo"
@@ -49,6 +51,7 @@ view Page() {
       </div>
     </header>
     <main><SheetScreen/></main>
+    <OpenForm/>
     <toasts.ToastList/>
     <tooltips.Tooltips/>
   </div>

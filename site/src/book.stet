@@ -11,8 +11,8 @@ import ./rules/ledger
 import ./rules/refusal { Refusal }
 import ./rules/units { Day }
 
-pub const days_behind = 28
-pub const days_ahead = 180
+// The sheet can be turned back at least this far, even on a farm with no records.
+const days_behind = 28
 
 pub var today = current_day()
 var history = undo.History<Farm>.new(max_steps: 100)
@@ -26,7 +26,7 @@ live saved = storage.slot(
 )
 
 pub live farm: Farm = @saved.value
-pub live last_day: Day = @today + days_ahead
+pub live last_day: Day = @today + units.days_ahead
 
 pub live fish = ledger.run(@farm, @today - days_behind, @last_day) catch _ {
   panic("a farm is checked before it's saved or opened")

@@ -1,6 +1,6 @@
 // Steps and questions that the page tests share.
 import json
-import test_tabs { BrowserTab, css, open_blank_tab }
+import test_tabs { BrowserTab, css, open_blank_tab, role }
 import ./rules/farm { Farm }
 import ./rules/fixtures
 import ./rules/units { Day }
@@ -58,4 +58,9 @@ pub fn levels(tab: BrowserTab, silo: Int, count: Size) -> List<Text> {
     count,
     ahead => shown(tab, ".lane[data-silo='{silo}'] .level[data-ahead='{ahead}']").join("|"),
   )
+}
+
+pub fn add(tab: BrowserTab, what: Str) {
+  tab.click("Add")
+  tab.click(role(:menuitem, what))
 }

@@ -31,6 +31,11 @@ pub fn Forecast.between(self, from: Day, through: Day) -> [BargeDay] {
   @days[from - @first..through + 1 - @first]
 }
 
+pub fn Forecast.arrival(self, silo: Size, delivery: Delivery) -> Arrival? {
+  day = try @days.get(delivery.day - @first)
+  day.silos[silo].arrivals.first_where(arrival => arrival.delivery.id == delivery.id)
+}
+
 pub fn run(silos: [Silo], fish: Ledger, today: Day) -> Forecast {
   claim result.first == fish.first and result.days.size == fish.days.size
   claim every i, day in result.days { is_fed_from_own_size(day, fish.days[i]) }

@@ -8,6 +8,9 @@ pub type Day = Int where 10_957 <= it <= 47_481
 
 pub type Name = Text where 1 <= it.size <= 60, "can't be blank or very long"
 
+// How far the fish and the silos are projected.
+pub const days_ahead = 180
+
 pub const max_daily_kg = 100_000
 
 pub type FishCount = Int where 1 <= it <= 2_000_000, "must be 1 to 2 000 000 fish"

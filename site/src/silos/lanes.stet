@@ -1,8 +1,10 @@
 // A lane for each silo, under the sheet's days, that shows its level falling and its deliveries.
 import icons { Icon }
 import ../book
+import ../forms/forms
 import ../parts { PelletBadge }
 import ../rules/barge { Arrival, SiloDay }
+import ../rules/deliveries { Placed }
 import ../rules/silo { Silo }
 import ../rules/units { Day }
 import ../rules/words
@@ -39,7 +41,7 @@ view Lane(index: Size, silo: Silo) {
     <div class="track">
       for i, day in period.days key day { <Level silo={silo} day={day} state={days[i]}/> }
       for arrival in days.flat_map(day => day.arrivals) key arrival.delivery.id {
-        <DeliveryChip silo={silo} arrival={arrival}/>
+        <DeliveryChip index={index} silo={silo} arrival={arrival}/>
       }
     </div>
   </div>
@@ -78,7 +80,7 @@ view Level(silo: Silo, day: Day, state: SiloDay) {
 // How far the feed is below the top of the silo, in percent.
 fn depth(kg: Int, silo: Silo) -> F64 { F64(1000 - min(kg * 1000 / silo.capacity, 1000)) / 10.0 }
 
-view DeliveryChip(silo: Silo, arrival: Arrival) {
+view DeliveryChip(index: Size, silo: Silo, arrival: Arrival) {
   delivery = arrival.delivery
   load = "{words.tonnes(delivery.kg)} of {delivery.pellet.label()}"
 
@@ -88,6 +90,7 @@ view DeliveryChip(silo: Silo, arrival: Arrival) {
     class.troubled={outlook.trouble(arrival) is not none}
     style.left="{(F64(delivery.day - period.first) + 0.5) * 100.0 / F64(period.count)}%"
     aria-label="{load} to {silo.name} on {words.day(delivery.day)}"
+    on.click={forms.open(:delivery(Placed { silo: index, delivery }))}
   >
     <Icon name={if delivery.has_arrived { icons.check } else { icons.ship }}/>
     {words.tonnes(delivery.kg)}

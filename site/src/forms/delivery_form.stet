@@ -1,0 +1,95 @@
+// Books a delivery or changes one, and shows what it would do to its silo before it's saved.
+import time
+import ../book
+import ../rules/barge
+import ../rules/deliveries { Placed }
+import ../rules/orders
+import ../rules/refusal { refuse }
+import ../rules/silo { Delivery }
+import ../rules/units { LoadKg }
+import ../rules/words
+import ../silos/outlook
+import ./frame { DateField, FormDialog, PelletField, SiloField }
+
+data Effect { text: Text, is_trouble: Bool }
+
+pub view DeliveryForm(original: Placed?, on.close) {
+  var silo: Size = original?.silo else 0
+  var date: time.Date? = units.date_of(original?.delivery.day else book.today)
+  var pellet = original?.delivery.pellet else frame.usual_pellet(0)
+  var kg: LoadKg? = original?.delivery.kg
+  var has_arrived = original?.delivery.has_arrived else false
+  var problem = ""
+  live id = original?.delivery.id else deliveries.new_id
+  live is_new = @id == deliveries.new_id
+
+  fn entered() -> Placed {
+    load = @kg else refuse("Enter the amount.")
+    day = frame.chosen_day(@date)
+    Placed {
+      silo: @silo,
+      delivery: Delivery { id: @id, day, pellet: @pellet, kg: load, has_arrived: @has_arrived },
+    }
+  }
+
+  fn save() {
+    book.change(farm => deliveries.put(edit farm.silos, entered(), book.today)) catch refused {
+      @problem = refused.message
+      return
+    }
+
+    on.close()
+  }
+
+  fn delete() {
+    book.try_change(farm => deliveries.remove(edit farm.silos, @id))
+    on.close()
+  }
+
+  live effect: Effect? = effect_of(entered()) catch _ { none }
+
+  <FormDialog
+    title={if @is_new { "Add a delivery" } else { "Change this delivery" }}
+    accept="Save delivery"
+    problem={@problem}
+    on.submit={save()}
+    on.close={on.close()}
+  >
+    view extra() {
+      if not @is_new {
+        <button type="button" class="ghost danger" on.click={delete()}>"Delete"</button>
+      }
+    }
+    <div class="pair">
+      <SiloField
+        silo={edit @silo}
+        on.change={if original is none { @pellet = frame.usual_pellet(@silo) }}
+      />
+      <DateField date={edit @date}/>
+      <PelletField pellet={edit @pellet}/>
+      <label>"Amount (kg)" <input inputmode="numeric" required autofocus value={edit @kg}/></label>
+    </div>
+    <label><input type="checkbox" checked={edit @has_arrived}/>"It has arrived"</label>
+    if @effect is some(effect) {
+      <p class="alert effect" class.warning={effect.is_trouble} role="status">{effect.text}</p>
+    }
+  </FormDialog>
+}
+
+fn effect_of(placed: Placed) -> Effect? {
+  var silos = copy book.farm.silos
+  id = deliveries.put(edit silos, placed, book.today)
+  trial = barge.run(silos, book.fish, book.today)
+  arrival = try trial.arrival(placed.silo, Delivery { ..placed.delivery, id })
+  if outlook.trouble(arrival) is some(text) { return Effect { text, is_trouble: true } }
+
+  from = max(placed.delivery.day, book.today)
+  lasting = match orders.prospect(trial.between(from, book.last_day), from, placed.silo) {
+    :empty => "has been emptied since"
+    :runs_out(day) => "then runs empty on {words.day(day)}"
+    :lasts => "then lasts past {words.date(book.last_day)}"
+  }
+
+  text = "With these {words.tonnes(placed.delivery.kg)}, {silos[placed.silo].name} {lasting}."
+  Effect { text, is_trouble: false }
+}

@@ -1,0 +1,59 @@
+import test_tabs { BrowserTab, css }
+import ../driver { add, levels, open_small_farm, shown }
+
+with test_tabs
+
+fn fill_delivery(tab: BrowserTab, silo: Str, date: Str, kg: Str) {
+  add(tab, "Feed delivery")
+  tab.type("Silo", silo)
+  tab.type("Date", date)
+  tab.type("Amount (kg)", kg)
+}
+
+test "a delivery is previewed, booked, changed and deleted" {
+  tab = open_small_farm()
+  fill_delivery(tab, "Starboard", "2027-03-03", "10000")
+  expect shown(tab, ".effect") == ["With these 10.0 t, Starboard then runs empty on Wed 10 Mar."]
+  tab.click("Save delivery")
+  tab.click("10.0 t of 9 mm to Starboard on Wed 3 Mar")
+  tab.type("Silo", "Aft")
+  tab.click("Save delivery")
+  expect tab.count(css(".delivery")) == 1 and levels(tab, 2, 3) == ["", "", "10.0"]
+  tab.click("10.0 t of 9 mm to Aft on Wed 3 Mar")
+  tab.click("Delete")
+  expect tab.count(css(".delivery")) == 0
+}
+
+test "the form warns of a load that won't fit or would mix sizes" {
+  tab = open_small_farm()
+  fill_delivery(tab, "Port", "2027-03-02", "19000")
+  expect shown(tab, ".effect") == ["3.0 t of it won't fit, and isn't counted."]
+  tab.type("Pellet", "9 mm")
+  expect shown(tab, ".effect") == ["It can't go in on top of 4.0 t of 6 mm, so it isn't counted."]
+  tab.click("Save delivery")
+  expect levels(tab, 0, 2) == ["4.0", "3.0"] and tab.count(css(".delivery.troubled")) == 1
+}
+
+test "a delivery can't have arrived tomorrow, and a canceled form changes nothing" {
+  tab = open_small_farm()
+  fill_delivery(tab, "Port", "2027-03-02", "1000")
+  tab.click("It has arrived")
+  tab.click("Save delivery")
+  expect tab.is_visible("Tue 2 Mar hasn't come yet, so nothing can be recorded for it.")
+  tab.click("Cancel")
+  expect tab.is_disabled("Undo")
+  add(tab, "Feed delivery")
+  expect tab.value("Amount (kg)") == ""
+}
+
+test "a silo's level replaces the estimate, up to its capacity" {
+  tab = open_small_farm()
+  add(tab, "Silo level")
+  tab.type("Silo", "Starboard")
+  tab.type("Amount (kg)", "20001")
+  tab.click("Save level")
+  expect shown(tab, "dialog .alert") == ["Starboard holds 20 000 kg at most."]
+  tab.type("Amount (kg)", "2500")
+  tab.click("Save level")
+  expect levels(tab, 1, 3) == ["1.5", "0.5", "empty"]
+}

@@ -1,0 +1,53 @@
+// Records what was found in a silo, which replaces its estimated level from that morning on.
+import time
+import ../book
+import ../rules/refusal { check_has_come, refuse }
+import ../rules/silo { Sounding }
+import ../rules/units { SiloKg }
+import ../rules/words
+import ./frame { DateField, FormDialog, PelletField, SiloField }
+
+pub view SoundingForm(first_choice: Size, on.close) {
+  var silo = first_choice
+  var date: time.Date? = units.date_of(book.today)
+  var pellet = frame.usual_pellet(first_choice)
+  var kg: SiloKg? = none
+  var problem = ""
+
+  fn save() {
+    book.change(farm => {
+      day = frame.chosen_day(@date)
+      check_has_come(day, book.today)
+      found = @kg else refuse("Enter the amount.")
+      edit chosen = farm.silos.get(@silo) else refuse("That silo has been removed.")
+      if found > chosen.capacity {
+        refuse("{chosen.name} holds {words.number(chosen.capacity)} kg at most.")
+      }
+
+      chosen.soundings[day] = Sounding { pellet: @pellet, kg: found }
+    }) catch refused {
+      @problem = refused.message
+      return
+    }
+
+    on.close()
+  }
+
+  <FormDialog
+    title="Record a silo's level"
+    accept="Save level"
+    problem={@problem}
+    on.submit={save()}
+    on.close={on.close()}
+  >
+    <p class="muted">
+      "Enter what it held in the morning, before that day's deliveries and feeding."
+    </p>
+    <div class="pair">
+      <SiloField silo={edit @silo} on.change={@pellet = frame.usual_pellet(@silo)}/>
+      <DateField date={edit @date}/>
+      <PelletField pellet={edit @pellet}/>
+      <label>"Amount (kg)" <input inputmode="numeric" required autofocus value={edit @kg}/></label>
+    </div>
+  </FormDialog>
+}
