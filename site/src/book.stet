@@ -5,16 +5,22 @@ import storage
 import extra/undo
 import widgets/toasts
 import ./rules/barge
+import ./rules/deliveries
 import ./rules/example
 import ./rules/farm { Farm }
 import ./rules/ledger
 import ./rules/refusal { Refusal }
+import ./rules/silo { Silo }
 import ./rules/units { Day }
 
 // The sheet can be turned back at least this far, even on a farm with no records.
 const days_behind = 28
 
+// A delivery that's being dragged, and the day that it's over.
+pub data Trial { id: Int, day: Day }
+
 pub var today = current_day()
+pub var trial: Trial? = none
 var history = undo.History<Farm>.new(max_steps: 100)
 
 // Undo would erase another tab's work, so the history ends there.
@@ -32,7 +38,7 @@ pub live fish = ledger.run(@farm, @today - days_behind, @last_day) catch _ {
   panic("a farm is checked before it's saved or opened")
 }
 
-pub live forecast = barge.run(@farm.silos, @fish, @today)
+pub live forecast = barge.run(silos_with(@farm, @trial), @fish, @today)
 
 pub live can_undo = @history.can_undo()
 pub live can_redo = @history.can_redo()
@@ -49,6 +55,14 @@ fn current_day() -> Day {
   date = locale.local_date(Clock.now()) else panic("the device has a time zone")
   units.day_of(date) else panic("the device's clock is set to this century")
 }
+
+fn silos_with(base: Farm, moving: Trial?) -> List<Silo> {
+  var silos = base.silos
+  if moving is some(held) { deliveries.move(edit silos, held.id, held.day) }
+  silos
+}
+
+pub fn try_out(moving: Trial?) { @trial = moving }
 
 pub fn read_farm(text: Str) -> Farm? {
   found = try json.try_decode<Farm>(text)

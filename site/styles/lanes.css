@@ -85,6 +85,7 @@
   white-space: nowrap;
 
   svg { width: 0.8rem; height: 0.8rem }
+  &:not(.arrived) { cursor: grab; touch-action: none }
   &.arrived { border-color: var(--pellet); background: var(--card); box-shadow: none; color: var(--foreground) }
   &.troubled { background: var(--destructive-fill); color: var(--destructive-foreground) }
 }

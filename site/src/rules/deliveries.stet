@@ -41,3 +41,25 @@ pub fn put(edit silos: List<Silo>, placed: Placed, today: Day) -> ignorable Int 
 pub fn remove(edit silos: List<Silo>, id: Int) {
   for edit silo in silos { silo.deliveries.retain(delivery => delivery.id != id) }
 }
+
+// Moves a booking to another day. A delivery that has arrived is a record, and stays where it is.
+pub fn move(edit silos: List<Silo>, id: Int, day: Day) {
+  for edit silo in silos {
+    silo.deliveries = silo.deliveries.map(delivery => moved(delivery, id, day))
+  }
+}
+
+fn moved(delivery: Delivery, id: Int, day: Day) -> Delivery {
+  claim result == Delivery { ..delivery, day: result.day }
+  claim if delivery.has_arrived or delivery.id != id {
+    result == delivery
+  } else {
+    result.day == day
+  }
+
+  if delivery.id == id and not delivery.has_arrived {
+    Delivery { ..delivery, day }
+  } else {
+    delivery
+  }
+}

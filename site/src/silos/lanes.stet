@@ -9,13 +9,14 @@ import ../rules/silo { Silo }
 import ../rules/units { Day }
 import ../rules/words
 import ../sheet/period
+import ./moving
 import ./outlook
 
 pub view SiloLanes() {
   <section class="lanes" aria-label="Silos by day">
     <div class="lane totals">
       <h3>"All pens " <small>"t a day"</small></h3>
-      <div class="track">
+      <div class="track" id="daily-totals">
         for day in period.days {
           <span class.today={day == book.today}>
             {words.in_tonnes(book.fish.on(day).sum(pen => pen.meal.kg))}
@@ -40,7 +41,10 @@ view Lane(index: Size, silo: Silo) {
     </div>
     <div class="track">
       for i, day in period.days key day { <Level silo={silo} day={day} state={days[i]}/> }
-      for arrival in days.flat_map(day => day.arrivals) key arrival.delivery.id {
+
+      // They keep one order, since a chip that changed places with another would lose the focus.
+      arrivals = days.flat_map(day => day.arrivals).sorted_by(arrival => arrival.delivery.id)
+      for arrival in arrivals key arrival.delivery.id {
         <DeliveryChip index={index} silo={silo} arrival={arrival}/>
       }
     </div>
@@ -90,7 +94,17 @@ view DeliveryChip(index: Size, silo: Silo, arrival: Arrival) {
     class.troubled={outlook.trouble(arrival) is not none}
     style.left="{(F64(delivery.day - period.first) + 0.5) * 100.0 / F64(period.count)}%"
     aria-label="{load} to {silo.name} on {words.day(delivery.day)}"
+    data-tip={
+      if not delivery.has_arrived and not moving.drag.is_lifted {
+        "Drag to another day, or click to change"
+      } else {
+        none
+      }
+    }
     on.click={forms.open(:delivery(Placed { silo: index, delivery }))}
+    on.pointerdown={moving.press(delivery, event)}
+    on.keydown.left.prevent={moving.nudge(delivery, -1)}
+    on.keydown.right.prevent={moving.nudge(delivery, 1)}
   >
     <Icon name={if delivery.has_arrived { icons.check } else { icons.ship }}/>
     {words.tonnes(delivery.kg)}
