@@ -1,6 +1,7 @@
 @import "stet/look";
 @import "./styles/sheet.css";
 @import "./styles/lanes.css";
+@import "./styles/barge.css";
 
 @palette { color: #0d6e84; gray: cool }
 
@@ -67,6 +68,25 @@ html, body { background: var(--page) }
 }
 
 .app > main { padding: 0.75rem 1rem }
+
+.panel {
+  padding: 0.75rem 1rem;
+  border: 1px solid var(--border);
+  border-radius: var(--radius);
+  background: var(--card);
+
+  > header {
+    display: flex;
+    flex-wrap: wrap;
+    align-items: center;
+    justify-content: space-between;
+    gap: 0.5rem;
+    margin-bottom: 0.5rem;
+  }
+
+  h2 { margin: 0; font-size: 1rem }
+  hgroup p { margin: 0; color: var(--muted-foreground); font-size: 0.8rem }
+}
 
 .form-dialog {
   width: min(28rem, 100% - 1rem);

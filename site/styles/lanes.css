@@ -45,17 +45,15 @@
 
 .level {
   position: relative;
-  height: 3.25rem;
+  height: 3.5rem;
 
-  svg { position: absolute; inset: 0; width: 100%; height: 100% }
-  polygon { fill: var(--pellet); opacity: 0.25 }
+  svg { position: absolute; inset: 0.25rem 0 auto; width: 100%; height: 2.2rem; overflow: visible }
+  polygon { fill: var(--pellet); opacity: 0.3; shape-rendering: crispEdges }
   line { stroke: var(--pellet); stroke-width: 2; vector-effect: non-scaling-stroke }
-  span { position: absolute; inset: auto 0 1px; text-align: center }
+  span { position: absolute; inset: auto 0 2px; line-height: 0.9rem; text-align: center }
   &.sounded span { font-weight: 700; text-decoration: underline }
-  &:not(.runs-out) span { text-shadow: 0 0 3px var(--card), 0 0 2px var(--card) }
 
   &.runs-out span {
-    bottom: 3px;
     border-radius: 4px;
     background: var(--fjord);
     color: white;

@@ -86,8 +86,8 @@ fn effect_of(placed: Placed) -> Effect? {
   from = max(placed.delivery.day, book.today)
   lasting = match orders.prospect(trial.between(from, book.last_day), from, placed.silo) {
     :empty => "has been emptied since"
-    :runs_out(day) => "then runs empty on {words.day(day)}"
-    :lasts => "then lasts past {words.date(book.last_day)}"
+    :runs_out(day) => "runs empty on {words.day(day)}"
+    :lasts => "lasts past {words.date(book.last_day)}"
   }
 
   text = "With these {words.tonnes(placed.delivery.kg)}, {silos[placed.silo].name} {lasting}."

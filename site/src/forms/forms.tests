@@ -13,7 +13,7 @@ fn fill_delivery(tab: BrowserTab, silo: Str, date: Str, kg: Str) {
 test "a delivery is previewed, booked, changed and deleted" {
   tab = open_small_farm()
   fill_delivery(tab, "Starboard", "2027-03-03", "10000")
-  expect shown(tab, ".effect") == ["With these 10.0 t, Starboard then runs empty on Wed 10 Mar."]
+  expect shown(tab, ".effect") == ["With these 10.0 t, Starboard runs empty on Wed 10 Mar."]
   tab.click("Save delivery")
   tab.click("10.0 t of 9 mm to Starboard on Wed 3 Mar")
   tab.type("Silo", "Aft")

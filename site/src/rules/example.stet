@@ -9,7 +9,6 @@ import ./feeding
 import ./sea
 
 const days_at_sea = 84
-const capacity = 60_000
 
 // How many fish each pen was stocked with, and about what they should weigh today.
 const cohorts: [(units.FishCount, Int); 4] = [
@@ -103,24 +102,25 @@ fn record_samples(edit made: Farm, today: Day) {
 // Each silo was sounded a week ago, and held enough for a chosen number of days.
 fn silos_for(fish: Ledger, today: Day) -> List<Silo> {
   sounded = today - 7
-  var silos: List<Silo> = [
-    sounded_silo(1, sounded, :mm4_5, eaten(fish, :mm4_5, sounded, today + 30) + 1500),
-    sounded_silo(2, sounded, :mm6, eaten(fish, :mm6, sounded, today + 9)),
-    sounded_silo(3, sounded, :mm9, eaten(fish, :mm9, sounded, today + 3)),
-    sounded_silo(4, sounded, :mm9, 500),
+  found = [
+    sounding(:mm4_5, eaten(fish, :mm4_5, sounded, today + 30) + 4000),
+    sounding(:mm6, eaten(fish, :mm6, sounded, today + 9)),
+    sounding(:mm9, eaten(fish, :mm9, sounded, today + 3)),
+    sounding(:mm9, 500),
   ]
 
-  kg = min(eaten(fish, :mm9, today + 3, today + 13), capacity - 1000) / 1000 * 1000
-  silos[3].deliveries.push(Delivery { id: 1, day: today - 3, pellet: :mm9, kg, has_arrived: true })
-  silos[1].deliveries.push(Delivery { id: 2, day: today + 6, pellet: :mm6, kg: 24_000 })
+  arrived = eaten(fish, :mm9, today + 3, today + 13) / 1000 * 1000
+  capacity = max(found.map(it => it.kg).max() else 0, arrived + 500).ceil_div(10_000) * 10_000
+  var silos = List.filled_by(found.size, i => Silo { name: "Silo {i + 1}", capacity })
+  for i, edit silo in silos { silo.soundings[sounded] = found[i] }
+  silos[3].deliveries = [
+    Delivery { id: 1, day: today - 3, pellet: :mm9, kg: arrived, has_arrived: true },
+  ]
+  silos[1].deliveries = [Delivery { id: 2, day: today + 6, pellet: :mm6, kg: capacity * 7 / 10 }]
   silos
 }
 
-fn sounded_silo(number: Int, day: Day, pellet: Pellet, kg: Int) -> Silo {
-  var made = Silo { name: "Silo {number}", capacity }
-  made.soundings[day] = Sounding { pellet, kg: min(kg, capacity).ceil_div(100) * 100 }
-  made
-}
+fn sounding(pellet: Pellet, kg: Int) -> Sounding { Sounding { pellet, kg: kg.ceil_div(100) * 100 } }
 
 fn eaten(fish: Ledger, pellet: Pellet, from: Day, until: Day) -> Int {
   var kg = 0

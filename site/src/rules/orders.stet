@@ -1,6 +1,7 @@
 // Reads the forecast for what the operator has to act on: when each silo is empty, and what to
 // order.
 import ./barge { BargeDay, Forecast }
+import ./deliveries
 import ./silo { Delivery, Silo }
 import ./units { Day, Pellet }
 
@@ -68,5 +69,5 @@ pub fn propose(silos: [Silo], forecast: Forecast, wanted: Order) -> (Size, Deliv
 
   room = rooms[best] / order_step_kg * order_step_kg
   kg = min(wanted.kg, if room > 0 { room } else { silos[best].capacity })
-  (best, Delivery { id: 0, day, pellet, kg })
+  (best, Delivery { id: deliveries.new_id, day, pellet, kg })
 }

@@ -2,6 +2,8 @@
 import icons { Icon }
 import ../rules/words
 import ../silos/lanes { SiloLanes }
+import ../silos/ordering { OrderList }
+import ../silos/picture { BargePicture }
 import ./commands
 import ./cursor
 import ./inspector { Inspector }
@@ -16,6 +18,10 @@ pub view SheetScreen() {
       <PenGrid/>
       <SiloLanes/>
     </section>
+    <aside>
+      <BargePicture/>
+      <OrderList/>
+    </aside>
   </div>
 }
 
