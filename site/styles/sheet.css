@@ -145,7 +145,7 @@
   pointer-events: none;
 }
 
-.line-weight .figure.recorded { border-radius: 4px; background-color: var(--selected) }
+.line-weight .figure.recorded, .figure.sample { border-radius: 4px; background-color: var(--selected) }
 
 #pens {
   outline: none;

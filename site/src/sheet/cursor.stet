@@ -41,10 +41,12 @@ pub fn select_day(which: Day, extend: Bool) {
 }
 
 pub fn show_only_feed(is_only_feed: Bool) {
-  (pen, column) = (@line.pen, @cell.column)
+  (pen, which) = (@line.pen, @day)
   @shows_only_feed = is_only_feed
-  go_to(Cell { line: pen * @measures.size, column })
+  go_to_feed(pen, which)
 }
+
+pub fn go_to_feed(pen: Size, which: Day) { go_to(Cell { line: pen * @measures.size, column: which }) }
 
 pub fn go_to_today() {
   period.follow_today()

@@ -7,6 +7,8 @@ import ../silos/picture { BargePicture }
 import ./commands
 import ./cursor
 import ./inspector { Inspector }
+import ./key { Key }
+import ./notices { Notices }
 import ./pens { PenGrid }
 import ./period
 
@@ -21,6 +23,8 @@ pub view SheetScreen() {
     <aside>
       <BargePicture/>
       <OrderList/>
+      <Notices/>
+      <Key/>
     </aside>
   </div>
 }

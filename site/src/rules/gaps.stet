@@ -1,0 +1,31 @@
+// Finds where the records are missing or disagree, which makes the forecast less sure.
+import ./barge { Forecast }
+import ./ledger { Ledger }
+import ./silo { Silo }
+import ./units { Day, Pellet }
+
+pub const days_to_check = 14
+
+// Returns the pens and days of the last two weeks that have no feed recorded, oldest first.
+pub fn unrecorded_feed(fish: Ledger, today: Day) -> List<(Size, Day)> {
+  var found = List<(Size, Day)>()
+  for day in today - days_to_check..today {
+    for pen, state in fish.on(day) {
+      if state.basis == :projected { found.push((pen, day)) }
+    }
+  }
+
+  found
+}
+
+// Returns the kilograms of one size that were fed lately though no silo had them. A sounding of that
+// size settles whatever came before it.
+pub fn fed_from_nowhere(silos: [Silo], forecast: Forecast, pellet: Pellet, today: Day) -> Int {
+  var kg = 0
+  for day in today - days_to_check..=today {
+    if silos.any(silo => silo.soundings.get(day)?.pellet == pellet) { kg = 0 }
+    if day < today { kg += forecast.on(day).demand(pellet).lacking }
+  }
+
+  kg
+}

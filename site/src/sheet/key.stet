@@ -1,0 +1,14 @@
+// A key to the sheet's marks and keys.
+pub view Key() {
+  <details class="panel key" open>
+    <summary>"Reading the sheet"</summary>
+    <dl>
+      <dt class="figure recorded">"840"</dt><dd>"Recorded. Pick a cell and type."</dd>
+      <dt class="figure projected">"852"</dt><dd>"Projected from the feeding table"</dd>
+      <dt class="figure projected short">"860"</dt><dd>"No silo has enough of its size"</dd>
+      <dt class="figure fasting">"fast"</dt><dd>"Select days and press " <kbd>"F"</kbd></dd>
+      <dt class="figure recorded sample">"1420"</dt><dd>"A sample, typed as a weight"</dd>
+      <dt class="lane-sample">"12.4"</dt><dd>"Tonnes in a silo that evening"</dd>
+    </dl>
+  </details>
+}

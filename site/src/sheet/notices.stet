@@ -1,0 +1,78 @@
+// What the operator should look at, since the forecast depends on it.
+import ../book
+import ../forms/forms
+import ../rules/deliveries { Placed }
+import ../rules/gaps
+import ../rules/silo { Delivery }
+import ../rules/units { Pellet }
+import ../rules/words
+import ../silos/outlook
+import ./cursor
+
+live awaited = deliveries.all(book.farm.silos)
+  .filter(it => not it.delivery.has_arrived)
+  .sorted_by(it => it.delivery.day)
+
+pub view Notices() {
+  <ul class="notices" aria-label="Needs attention">
+    <UnrecordedFeed/>
+    for placed in @awaited key placed.delivery.id { <Booking placed={placed}/> }
+    for pellet in Pellet.all { <FedFromNowhere pellet={pellet}/> }
+  </ul>
+}
+
+view Notice(text: Str, button: Str, on.click) {
+  <li class="warning">
+    <p>{text}</p><button class="small" on.click={on.click()}>{button}</button>
+  </li>
+}
+
+view UnrecordedFeed() {
+  missing = gaps.unrecorded_feed(book.fish, book.today)
+  (pen, day) = missing.first() else return
+
+  <Notice
+    text="{missing.size.with_noun("feed figure is", "feed figures are")} missing from the last two weeks. The table's rations are assumed."
+    button="Show"
+    on.click={
+      cursor.go_to_feed(pen, day)
+      Window.focus("pens")
+    }
+  />
+}
+
+view Booking(placed: Placed) {
+  delivery = placed.delivery
+  silo = book.farm.silos.get(placed.silo) else return
+  load = "{words.tonnes(delivery.kg)} of {delivery.pellet.label()} for {silo.name}"
+  trouble = book.forecast.arrival(placed.silo, delivery).map(outlook.trouble) else none
+
+  if delivery.day == book.today and trouble is none {
+    <Notice text="{load} is due today." button="It has arrived" on.click={mark_arrived(placed)}/>
+  } else if trouble is some(why) {
+    <Notice
+      text="{load}, {words.day(delivery.day)}. {why}"
+      button="Change"
+      on.click={forms.open(:delivery(placed))}
+    />
+  }
+}
+
+fn mark_arrived(placed: Placed) {
+  arrived = Placed { ..placed, delivery: Delivery { ..placed.delivery, has_arrived: true } }
+  book.try_change(farm => deliveries.put(edit farm.silos, arrived, book.today))
+}
+
+view FedFromNowhere(pellet: Pellet) {
+  kg = gaps.fed_from_nowhere(book.farm.silos, book.forecast, pellet, book.today)
+
+  if kg == 0 or book.farm.silos.is_empty() { return }
+
+  likeliest = outlook.ahead[0].silos.find_where(silo => silo.morning.pellet == pellet) else 0
+
+  <Notice
+    text="The pens have had {words.tonnes(kg)} more {pellet.label()} than the silos held. Is a delivery or a level missing?"
+    button="Enter level"
+    on.click={forms.open(:sounding(likeliest))}
+  />
+}
