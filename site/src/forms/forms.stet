@@ -3,22 +3,48 @@ import icons { Icon }
 import widgets/menus
 import ../book
 import ../rules/deliveries { Placed }
+import ../rules/farm { Movement }
 import ./delivery_form { DeliveryForm }
+import ./movement_form { MovementForm }
 import ./sounding_form { SoundingForm }
 
-pub type Form = new_delivery | delivery(Placed) | sounding(silo: Size)
+pub type Form =
+  | new_stocking
+  | new_transfer
+  | movement(Movement)
+  | new_delivery
+  | delivery(Placed)
+  | sounding(silo: Size)
 
 var current: Form? = none
 
 pub fn open(form: Form) { @current = form }
 
+fn close() { @current = none }
+
 pub view OpenForm() {
   form = @current else return
 
   match form {
-    :new_delivery => <DeliveryForm original={none} on.close={@current = none}/>
-    :delivery(placed) => <DeliveryForm original={placed} on.close={@current = none}/>
-    :sounding(silo) => <SoundingForm first_choice={silo} on.close={@current = none}/>
+    :new_stocking => <MovementForm
+      key={form}
+      is_transfer={false}
+      original={none}
+      on.close={close()}
+    />
+    :new_transfer => <MovementForm
+      key={form}
+      is_transfer={true}
+      original={none}
+      on.close={close()}
+    />
+    :movement(original) => {
+      is_transfer = original.origin is :pen(_)
+      <MovementForm key={form} is_transfer={is_transfer} original={original} on.close={close()}/>
+    }
+    :new_delivery => <DeliveryForm key={form} original={none} on.close={close()}/>
+    :delivery(placed) => <DeliveryForm key={form} original={placed} on.close={close()}/>
+    :sounding(silo) => <SoundingForm key={form} first_choice={silo} on.close={close()}/>
   }
 }
 
@@ -32,6 +58,12 @@ pub view AddMenu() {
     </menus.MenuItem>
     <menus.MenuItem disabled={has_no_silo} on.click={open(:sounding(0))}>
       <Icon name={icons.ruler}/>"Silo level"
+    </menus.MenuItem>
+    <menus.MenuItem on.click={open(:new_stocking)}>
+      <Icon name={icons.fish}/>"Stocking"
+    </menus.MenuItem>
+    <menus.MenuItem disabled={book.farm.pens.size < 2} on.click={open(:new_transfer)}>
+      <Icon name={icons.arrow_right_left}/>"Transfer"
     </menus.MenuItem>
   </menus.Menu>
 }

@@ -53,6 +53,15 @@ pub view SiloField(edit silo: Size, on.change) {
   </label>
 }
 
+pub view PenField(label: Str, edit pen: Size) {
+  <label>
+    {label}
+    <select value={edit @pen}>
+      for index, choice in book.farm.pens key index { <option value={index}>{choice.name}</option> }
+    </select>
+  </label>
+}
+
 pub fn chosen_day(date: time.Date?) -> Day {
   units.day_of(date else refuse("Choose a date.")) else refuse("Check the date's year.")
 }

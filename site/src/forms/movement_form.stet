@@ -1,0 +1,95 @@
+// Records a stocking or a transfer, or changes one, and shows the pens as it would leave them.
+import time
+import ../book
+import ../rules/farm { Movement, Origin }
+import ../rules/ledger
+import ../rules/movements
+import ../rules/refusal { refuse }
+import ../rules/units { FishCount, FishGrams }
+import ../rules/words
+import ./frame { DateField, FormDialog, PenField }
+
+pub view MovementForm(is_transfer: Bool, original: Movement?, on.close) {
+  var date: time.Date? = units.date_of(original?.day else book.today)
+  var from: Size = if original?.origin is some(:pen(pen)) { pen } else { 0 }
+  var to: Size = original?.to else first_empty_pen() else book.farm.pens.size - 1
+  var count: FishCount? = original?.count
+  var grams: FishGrams? = if original?.origin is some(:stocked(each)) { each } else { none }
+  var problem = ""
+
+  fn entered() -> Movement {
+    origin: Origin = if is_transfer {
+      :pen(@from)
+    } else {
+      :stocked(@grams else refuse("Enter their weight."))
+    }
+
+    fish = @count else refuse("Enter the number of fish.")
+    id = original?.id else movements.new_id
+    Movement { id, day: frame.chosen_day(@date), origin, to: @to, count: fish }
+  }
+
+  fn save() {
+    book.change(farm => movements.put(edit farm, entered(), book.today)) catch refused {
+      @problem = refused.message
+      return
+    }
+
+    on.close()
+  }
+
+  live effect: List<Text> = pens_after(entered()) catch _ { [] }
+
+  <FormDialog
+    title={if is_transfer { "Transfer fish" } else { "Stock a pen" }}
+    accept={if is_transfer { "Save transfer" } else { "Save stocking" }}
+    problem={@problem}
+    on.submit={save()}
+    on.close={on.close()}
+  >
+    <div class="pair">
+      if is_transfer { <PenField label="From" pen={edit @from}/> }
+      <PenField label={if is_transfer { "To" } else { "Pen" }} pen={edit @to}/>
+      <DateField date={edit @date}/>
+      <label>
+        "Number of fish" <input inputmode="numeric" required autofocus value={edit @count}/>
+      </label>
+      if not is_transfer {
+        <label>
+          "Average weight (g)" <input inputmode="numeric" required value={edit @grams}/>
+        </label>
+      }
+    </div>
+    if not @effect.is_empty() {
+      <div class="alert effect" role="status">
+        <div>
+          for line in @effect { <p>{line}</p> }
+        </div>
+      </div>
+    }
+  </FormDialog>
+}
+
+fn first_empty_pen() -> Size? {
+  book.fish.on(book.today).find_where(pen => pen.fish.count == 0)
+}
+
+fn pens_after(movement: Movement) -> List<Text> {
+  var trial = copy book.farm
+  movements.put(edit trial, movement, book.today)
+  fish = ledger.run(trial, movement.day, movement.day)
+  var lines = List<Text>()
+  for index, pen in fish.on(movement.day) {
+    if not movement.touches(index) { continue }
+    (name, count) = (trial.pens[index].name, words.number(pen.fish.count))
+    lines.push(
+      if pen.fish.count == 0 {
+        "{name} is then empty."
+      } else {
+        "{name} then has {count} fish of {words.number(pen.fish.fish_grams())} g."
+      }
+    )
+  }
+
+  lines
+}
