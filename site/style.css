@@ -61,6 +61,10 @@ html, body { background: var(--page) }
     small { color: #9dbcc8; font-size: 0.85rem; font-weight: 400 }
   }
 
+  [role="tablist"] { align-self: stretch; margin: 0; border: 0; box-shadow: none }
+  [role="tab"] { height: auto; color: #b7d0d9 }
+  [role="tab"]:hover { color: white }
+  [role="tab"][aria-selected="true"] { border-color: var(--salmon); color: white }
   .tools { display: flex; align-items: center; margin-left: auto }
   .tools > button { color: white }
   .tools > button:hover { background: #ffffff22 }
@@ -68,6 +72,7 @@ html, body { background: var(--page) }
 }
 
 .app > main { padding: 0.75rem 1rem }
+.app [role="tabpanel"] { margin: 0; padding: 0 }
 
 .panel {
   padding: 0.75rem 1rem;
@@ -88,6 +93,9 @@ html, body { background: var(--page) }
   hgroup p { margin: 0; color: var(--muted-foreground); font-size: 0.8rem }
 }
 
+.actions { display: flex; justify-content: end }
+.logbook { max-width: 60rem; margin-inline: auto }
+
 .form-dialog {
   width: min(28rem, 100% - 1rem);
 
@@ -104,4 +112,7 @@ html, body { background: var(--page) }
 
 @media (width < 700px) {
   .app > main { padding: 0.5rem }
+  .masthead { gap: 0; padding: 0.4rem 0.5rem 0 }
+  .masthead h1 small { display: none }
+  .masthead [role="tablist"] { order: 1; width: 100% }
 }

@@ -1,10 +1,19 @@
 import icons { Icon }
 import widgets/shortcuts
+import widgets/tabs
 import widgets/toasts
 import widgets/tooltips
 import ./book
 import ./forms/forms { AddMenu, OpenForm }
+import ./logbook { Logbook }
 import ./sheet/screen { SheetScreen }
+
+table Screen | label: Str {
+  sheet | "Sheet"
+  logbook | "Logbook"
+}
+
+var screen = Screen.sheet
 
 type Command = undo | redo
 
@@ -28,6 +37,9 @@ view Page() {
   >
     <header class="masthead">
       <h1><Icon name={icons.fish}/>{book.farm.name} <small>" Feed sheet"</small></h1>
+      <tabs.Tabs id="screens" aria-label="Screens" items={Screen.all} selected={@screen} on.select={@screen = value}>
+        view label(tab) { {tab.label} }
+      </tabs.Tabs>
       <div class="tools">
         <AddMenu/>
         <button
@@ -50,7 +62,14 @@ view Page() {
         </button>
       </div>
     </header>
-    <main><SheetScreen/></main>
+    <main>
+      <tabs.Panel id="screens">
+        match @screen {
+          :sheet => <SheetScreen/>
+          :logbook => <Logbook/>
+        }
+      </tabs.Panel>
+    </main>
     <OpenForm/>
     <toasts.ToastList/>
     <tooltips.Tooltips/>

@@ -1,0 +1,49 @@
+import test_tabs { BrowserTab, css, role }
+import ./driver { levels, open_farm, shown, today }
+import ./rules/farm { Movement }
+import ./rules/fixtures { small_farm }
+import ./rules/silo { Delivery }
+
+with test_tabs
+
+fn open_logbook() -> BrowserTab {
+  var farm = small_farm(today - 2)
+  farm.movements.push(Movement { id: 3, day: today - 1, origin: :pen(0), to: 2, count: 400 })
+  farm.silos[2].deliveries.push(Delivery { id: 1, day: today + 3, pellet: :mm9, kg: 8000 })
+  tab = open_farm(farm)
+  tab.click(role(:tab, "Logbook"))
+  tab
+}
+
+test "the logbook lists every record, newest first" {
+  expect shown(open_logbook(), ".logbook td.wrap") == [
+    "8 000 kg of 9 mm to Aft",
+    "400 fish moved from North to Spare",
+    "100 000 fish of 1 000 g stocked in North",
+    "50 000 fish of 2 000 g stocked in South",
+    "5 000 kg of 6 mm found in Port",
+    "7 000 kg of 9 mm found in Starboard",
+  ]
+}
+
+test "a record is corrected in place" {
+  tab = open_logbook()
+  tab.click(css("[aria-label^='Change'][aria-label$='stocked in North']"))
+  tab.type("Number of fish", "90000")
+  tab.click("Save stocking")
+  tab.click(role(:tab, "Sheet"))
+  expect shown(tab, "th.pen small") == ["89 600 fish", "50 000 fish", "400 fish"]
+}
+
+test "a stocking can't be deleted while a transfer depends on it" {
+  tab = open_logbook()
+  stocking = css("[aria-label^='Delete'][aria-label$='stocked in North']")
+  tab.click(stocking)
+  expect tab.is_visible("North would have 0 fish on Sun 28 Feb, so 400 can't leave it.")
+  tab.click("Delete 400 fish moved from North to Spare")
+  tab.click(stocking)
+  tab.click(css("[aria-label^='Delete'][aria-label$='found in Starboard']"))
+  tab.click(role(:tab, "Sheet"))
+  expect shown(tab, "th.pen small") == ["No fish", "50 000 fish", "No fish"]
+  expect levels(tab, 0, 1) == ["5.0"] and levels(tab, 1, 1) == [""]
+}
