@@ -2,6 +2,7 @@
 @import "./styles/sheet.css";
 @import "./styles/lanes.css";
 @import "./styles/barge.css";
+@import "./styles/growth.css";
 
 @palette { color: #0d6e84; gray: cool }
 

@@ -5,15 +5,17 @@ import widgets/toasts
 import widgets/tooltips
 import ./book
 import ./forms/forms { AddMenu, OpenForm }
+import ./growth/growth { GrowthScreen }
 import ./logbook { Logbook }
-import ./sheet/screen { SheetScreen }
+import ./sheet/sheet { SheetScreen }
 
 table Screen | label: Str {
   sheet | "Sheet"
+  growth | "Growth"
   logbook | "Logbook"
 }
 
-var screen = Screen.sheet
+var current = Screen.sheet
 
 type Command = undo | redo
 
@@ -37,7 +39,7 @@ view Page() {
   >
     <header class="masthead">
       <h1><Icon name={icons.fish}/>{book.farm.name} <small>" Feed sheet"</small></h1>
-      <tabs.Tabs id="screens" aria-label="Screens" items={Screen.all} selected={@screen} on.select={@screen = value}>
+      <tabs.Tabs id="screens" aria-label="Screens" items={Screen.all} selected={@current} on.select={@current = value}>
         view label(tab) { {tab.label} }
       </tabs.Tabs>
       <div class="tools">
@@ -64,8 +66,9 @@ view Page() {
     </header>
     <main>
       <tabs.Panel id="screens">
-        match @screen {
+        match @current {
           :sheet => <SheetScreen/>
+          :growth => <GrowthScreen/>
           :logbook => <Logbook/>
         }
       </tabs.Panel>

@@ -10,8 +10,9 @@ pub fn number(value: Int) -> Text { value.with_commas().replace(",", narrow_spac
 
 // To the nearest tenth of a tonne, without the unit.
 pub fn in_tonnes(kg: Int) -> Text {
-  tenths = (kg + 50) / 100
-  "{number(tenths / 10)}.{tenths % 10}"
+  tenths = (kg.abs() + 50) / 100
+  sign = if kg <= -50 { "-" } else { "" }
+  "{sign}{number(tenths / 10)}.{tenths % 10}"
 }
 
 // An amount that would round to nothing is given in kilograms.
@@ -46,6 +47,7 @@ pub fn read_whole(text: Str) -> Int? {
 pub fn read_tenths(text: Str) -> Tenths? { Tenths.read(text.trim().replace(",", ".")) }
 
 expect tonnes(12_349) == "12.3 t" and tonnes(950) == "1.0 t" and tonnes(7) == "7 kg"
+expect tonnes(-1250) == "-1.3 t"
 expect day(20_826) == "Fri 8 Jan"
 expect read_tenths("6,8") == 6.8 and read_tenths("6.85") is none
 expect read_whole("1 250") == 1250 and read_whole("1,250") is none

@@ -1,0 +1,37 @@
+import test_tabs { BrowserTab, css, role }
+import ../driver { open_farm, shown, today }
+import ../rules/farm { Entry, Farm }
+import ../rules/fixtures { fed, small_farm }
+
+with test_tabs
+
+fn open_growth(farm: Farm) -> BrowserTab {
+  tab = open_farm(farm)
+  tab.click(role(:tab, "Growth"))
+  tab
+}
+
+test "each pen has its fish, weight and next pellet size" {
+  var farm = small_farm(today)
+  farm.pens[1].set_entry(today, Entry { losses: 500 })
+  tab = open_growth(farm)
+  expect shown(tab, ".pens-today hgroup p") == ["149 500 fish, weighing 199.0 t in all"]
+  expect shown(tab, ".pens-today tbody td").chunks(7).map(row => row.join("|")) == [
+    "North|100 000|1 000 g|100.0 t|0|6 mm|9 mm from Thu 4 Mar",
+    "South|49 500|2 000 g|99.0 t|500|9 mm|None in 180 days",
+    "Spare|0||0.0 t|0||",
+  ]
+  expect tab.is_visible("No samples yet. Type one in a pen's Weight row on the sheet.")
+}
+
+test "a weighing shows the feed, the growth and both conversion ratios" {
+  var farm = small_farm(today - 2)
+  farm.pens[0].set_entry(today - 2, Entry { ..fed(2000, :mm6), losses: 500 })
+  farm.pens[0].set_entry(today, Entry { sample: 1025 })
+  tab = open_growth(farm)
+
+  // 99 500 fish gained 25 g each on 2 000 kg and an assumed 1 015 kg, and 500 kg of fish died.
+  expect shown(tab, ".weighings tbody td").join("|")
+    == "1 Mar 2027|North|1 025 g|1 030 g|2|3.0 t (1.0 t assumed)|2.5 t|1.21|1.00|1.52"
+  expect tab.count(css(".weighings .badge.warning")) == 1
+}

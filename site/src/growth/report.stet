@@ -1,0 +1,92 @@
+// The rows of the tables of pens and of weighings.
+import fields
+import time
+import ../rules/farm { Farm }
+import ../rules/ledger { Ledger }
+import ../rules/units { Day, Hundredths, Pellet }
+import ../rules/words
+
+pub data PenRow {
+  number: Int,
+  name: Text,
+  fish: Int,
+  grams: Int?,
+  biomass_kg: Int,
+  lost_lately: Int,
+  pellet: Pellet?,
+  next_size: Text,
+}
+
+pub data WeighingRow {
+  number: Int,
+  date: time.Date,
+  pen: Text,
+  days: Int,
+  measured: Int,
+  estimated: Int,
+  fed_kg: Int,
+  assumed_kg: Int,
+  growth_kg: Int,
+  expected: Hundredths?,
+  biological: Hundredths?,
+  economic: Hundredths?,
+}
+
+pub PenRow is fields.Fields
+pub WeighingRow is fields.Fields
+
+pub fn pens(farm: Farm, fish: Ledger, today: Day) -> List<PenRow> {
+  var rows = List<PenRow>()
+  for number, pen in farm.pens {
+    now = fish.on(today)[number]
+    has_fish = now.fish.count > 0
+    rows.push(PenRow {
+      number,
+      name: pen.name,
+      fish: now.fish.count,
+      grams: if has_fish { now.fish.fish_grams() } else { none },
+      biomass_kg: now.fish.grams / 1000,
+      lost_lately: List.filled_by(7, ago => Int(pen.entry(today - ago).losses else 0)).sum(),
+      pellet: if has_fish { now.meal.pellet } else { none },
+      next_size: if has_fish { next_size(fish, number, today) } else { "" },
+    })
+  }
+
+  rows
+}
+
+fn next_size(fish: Ledger, pen: Size, today: Day) -> Text {
+  current = fish.on(today)[pen].meal.pellet
+  for day in today + 1..=today + units.days_ahead {
+    pellet = fish.on(day)[pen].meal.pellet
+    if pellet != current { return "{pellet.label()} from {words.day(day)}" }
+  }
+
+  "None in {units.days_ahead} days"
+}
+
+pub fn weighings(farm: Farm, fish: Ledger) -> List<WeighingRow> {
+  var rows = List<WeighingRow>()
+  for index, states in fish.days {
+    day: Day = fish.first + index
+    for number, state in states {
+      found = state.weighing else continue
+      rows.push(WeighingRow {
+        number,
+        date: units.date_of(day),
+        pen: farm.pens[number].name,
+        days: day - (found.tally.since else day),
+        measured: found.measured,
+        estimated: found.estimated,
+        fed_kg: found.tally.fed / 1000,
+        assumed_kg: found.tally.assumed / 1000,
+        growth_kg: found.growth() / 1000,
+        expected: found.expected_fcr(),
+        biological: found.biological_fcr(),
+        economic: found.economic_fcr(),
+      })
+    }
+  }
+
+  rows
+}

@@ -1,0 +1,7 @@
+.growth-screen {
+  display: grid;
+  grid-template-columns: minmax(0, 1fr);
+  gap: 0.75rem;
+  max-width: 72rem;
+  margin-inline: auto;
+}
