@@ -4,10 +4,12 @@ import ../book
 import ../parts { PelletBadge }
 import ../rules/units { Hundredths }
 import ../rules/words { number, tonnes }
+import ./chart { WeightChart }
 import ./report { PenRow, WeighingRow }
 
 pub view GrowthScreen() {
   <div class="growth-screen">
+    <WeightChart/>
     <Pens/>
     <Weighings/>
   </div>

@@ -35,3 +35,20 @@ test "a weighing shows the feed, the growth and both conversion ratios" {
     == "1 Mar 2027|North|1 025 g|1 030 g|2|3.0 t (1.0 t assumed)|2.5 t|1.21|1.00|1.52"
   expect tab.count(css(".weighings .badge.warning")) == 1
 }
+
+test "the chart draws each pen's weights, its samples and the pellet sizes" {
+  // The fish fast throughout, so the chart is 2 000 g high, and its 121 days are 878 wide.
+  var farm = small_farm(today - 1)
+  for day in today - 1..=today + 120 {
+    for pen in 0..2 { farm.pens[pen].set_entry(day, Entry { is_fasting: true }) }
+  }
+
+  farm.pens[0].set_entry(today, Entry { sample: 1500, is_fasting: true })
+  tab = open_growth(farm)
+  expect tab.attribute(css(".pen-line[data-pen='0'] .so-far"), "d") == "M52.0 170.0L59.3 95.0"
+  expect tab.attribute(css(".pen-line[data-pen='1'] .ahead"), "d")?.ends_with("L930.0 20.0") == true
+  expect tab.attribute(css(".pen-line[data-pen='2'] .ahead"), "d") == ""
+  expect tab.attribute(css(".chart circle"), "cy")?.to_float() == 95.0
+  expect shown(tab, ".chart .name") == ["South 2 000 g", "North 1 500 g"]
+  expect tab.attribute(css(".zone.pellet-mm6 rect"), "y")?.to_float() == 165.5
+}
