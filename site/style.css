@@ -3,6 +3,7 @@
 @import "./styles/lanes.css";
 @import "./styles/barge.css";
 @import "./styles/growth.css";
+@import "./styles/setup.css";
 
 @palette { color: #0d6e84; gray: cool }
 
@@ -65,7 +66,7 @@ html, body { background: var(--page) }
   [role="tablist"] { align-self: stretch; margin: 0; border: 0; box-shadow: none }
   [role="tab"] { height: auto; color: #b7d0d9 }
   [role="tab"]:hover { color: white }
-  [role="tab"][aria-selected="true"] { border-color: var(--salmon); color: white }
+  [role="tab"][aria-selected="true"] { border-color: var(--salmon); box-shadow: inset 0 -3px var(--salmon); color: white }
   .tools { display: flex; align-items: center; margin-left: auto }
   .tools > button { color: white }
   .tools > button:hover { background: #ffffff22 }
@@ -76,6 +77,7 @@ html, body { background: var(--page) }
 .app [role="tabpanel"] { margin: 0; padding: 0 }
 
 .panel {
+  --background: var(--card);
   padding: 0.75rem 1rem;
   border: 1px solid var(--border);
   border-radius: var(--radius);

@@ -1,4 +1,5 @@
 import icons { Icon }
+import widgets/dialog
 import widgets/shortcuts
 import widgets/tabs
 import widgets/toasts
@@ -7,12 +8,14 @@ import ./book
 import ./forms/forms { AddMenu, OpenForm }
 import ./growth/growth { GrowthScreen }
 import ./logbook { Logbook }
+import ./setup/setup { SetupScreen }
 import ./sheet/sheet { SheetScreen }
 
 table Screen | label: Str {
   sheet | "Sheet"
   growth | "Growth"
   logbook | "Logbook"
+  setup | "Farm"
 }
 
 var current = Screen.sheet
@@ -70,10 +73,12 @@ view Page() {
           :sheet => <SheetScreen/>
           :growth => <GrowthScreen/>
           :logbook => <Logbook/>
+          :setup => <SetupScreen/>
         }
       </tabs.Panel>
     </main>
     <OpenForm/>
+    <dialog.ConfirmDialog/>
     <toasts.ToastList/>
     <tooltips.Tooltips/>
   </div>

@@ -32,10 +32,8 @@
   .feed { fill: color-mix(in srgb, var(--pellet) 80%, var(--steel)) }
   .size { font-size: 10px; font-weight: 600 }
   .tonnes { font-size: 13px; font-weight: 700 }
-  .tonnes.narrow { font-size: 9.5px }
   .plate text { fill: #9dbcc8; font-size: 9.5px }
   .plate .date { fill: white; font-size: 13px; font-weight: 700 }
-  .plate.narrow .date { font-size: 9px }
 }
 
 .orders {

@@ -26,7 +26,7 @@ view Pens() {
     data_table.column("pellet", "Pellet"),
     data_table.column("next_size", "Next size", sortable: false),
   ]
-  live table = data_table.table(@rows, row => "{row.number}", @columns)
+  live table = data_table.table(@rows, row => "{row.number}", @columns, is_paged: false)
 
   <section class="panel pens-today">
     <header>

@@ -11,39 +11,40 @@ const deck_left = 34.0
 const deck_width = 262.0
 const silo_top = 40.0
 const silo_height = 70.0
+const silos_in_a_section = 5
 
 pub view BargePicture() {
-  silos = book.farm.silos
-  states = book.forecast.on(cursor.day).silos
-  pitch = min(deck_width / F64(max(silos.size, 1)), 66.0)
-  left = deck_left + (deck_width - pitch * F64(silos.size)) / 2.0
+  count = book.farm.silos.size
+  sections = max(count.ceil_div(silos_in_a_section), 1)
 
   <figure class="barge">
-    <svg viewBox="0 0 328 190" role="group" aria-label="The barge's silos">
-      <Fjord/>
-      <path class="hull" d="M8 126 H322 L310 166 H18 Z"/>
-      <path class="rail" d="M8 126 H322"/>
-      <path class="wheelhouse" d="M11 126 V98 H29 L32 108 V126 Z M19 98 V82"/>
-      <rect class="window" x="15" y="102" width="12" height="7" rx="1"/>
-      for index, silo in silos key index {
-        <g transform="translate({left + pitch * (F64(index) + 0.5)} 0)" data-silo={index}>
-          <Tank silo={silo} contents={states[index].morning} width={pitch * 0.72}/>
-          <Plate prospect={outlook.prospects[index]} is_narrow={pitch < 50.0}/>
-        </g>
-      }
-      <path
-        class="wave"
-        d="M0 163 q20 -5 41 0 t41 0 t41 0 t41 0 t41 0 t41 0 t41 0 t41 0 V190 H0 Z"
-      />
-    </svg>
+    for i in 0..sections { <Section first={count * i / sections} end={count * (i + 1) / sections}/> }
     <figcaption>
-      if cursor.day == book.today {
-        "The barge this morning"
-      } else {
-        "The barge on the morning of {words.day(cursor.day)}"
-      }
+      if cursor.day == book.today { "The barge this morning" } else { "The barge on the morning of {words.day(cursor.day)}" }
     </figcaption>
   </figure>
+}
+
+view Section(first: Int, end: Int) {
+  states = book.forecast.on(cursor.day).silos
+  pitch = min(deck_width / F64(max(end - first, 1)), 66.0)
+  left = deck_left + (deck_width - pitch * F64(end - first)) / 2.0
+
+  <svg viewBox="0 0 328 190" role="group" aria-label="The barge's silos">
+    <Fjord/>
+    <path class="hull" d="M8 126 H322 L310 166 H18 Z"/>
+    <path class="rail" d="M8 126 H322"/>
+    <path class="wheelhouse" d="M11 126 V98 H29 L32 108 V126 Z M19 98 V82"/>
+    <rect class="window" x="15" y="102" width="12" height="7" rx="1"/>
+    for index in first..end {
+      silo = book.farm.silos.get(index) else continue
+      <g transform="translate({left + pitch * (F64(index - first) + 0.5)} 0)" data-silo={index}>
+        <Tank silo={silo} contents={states[index].morning} width={pitch * 0.74}/>
+        <Plate prospect={outlook.prospects[index]}/>
+      </g>
+    }
+    <path class="wave" d="M0 163 q20 -5 41 0 t41 0 t41 0 t41 0 t41 0 t41 0 t41 0 t41 0 V190 H0 Z"/>
+  </svg>
 }
 
 view Fjord() {
@@ -74,7 +75,7 @@ view Tank(silo: Silo, contents: Contents, width: F64) {
       <path d={hopper}/>
     </g>
     <text class="size" y={silo_top + 13.0}>
-      if width < 36.0 { {pellet.millimeters} } else { {pellet.label()} }
+      {pellet.label()}
     </text>
   }
   <path
@@ -82,20 +83,20 @@ view Tank(silo: Silo, contents: Contents, width: F64) {
     d="M{-half} 126 V{silo_top} H{half} V126 M{-half} {bottom} L-4 125 M{half} {bottom} L4 125"
   />
   <path class="roof" d="M{-half - 1.5} {silo_top} L0 {silo_top - 7.0} L{half + 1.5} {silo_top} Z"/>
-  <text class="tonnes" class.narrow={width < 36.0} y={silo_top - 12.0}>
+  <text class="tonnes" y={silo_top - 12.0}>
     "{words.in_tonnes(contents.kg)} t"
   </text>
 }
 
 // The empty date, painted on the hull under its silo.
-view Plate(prospect: Prospect, is_narrow: Bool) {
+view Plate(prospect: Prospect) {
   (first, second) = match prospect {
     :empty => (Text("empty"), Text("now"))
     :runs_out(day) => (Text("empty"), words.date(day))
     :lasts => (Text("lasts"), "{units.days_ahead}+ d")
   }
 
-  <g class="plate" class.narrow={is_narrow}>
+  <g class="plate">
     <text y="139">{first}</text>
     <text class="date" y="153">{second}</text>
   </g>

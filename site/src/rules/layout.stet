@@ -1,0 +1,46 @@
+// Adds, names and removes the farm's pens and silos.
+import ./farm { Farm, Movement, Pen }
+import ./refusal { refuse }
+import ./silo { Silo }
+import ./units { Name }
+
+const usual_capacity = 50_000
+
+pub fn name_from(text: Str) -> Name {
+  Name.of(Text(text.trim())) else refuse("A name can't be blank, or longer than about 60 letters.")
+}
+
+pub fn add_pen(edit farm: Farm) {
+  farm.pens.push(Pen { name: unused_name("Pen", farm.pens.map(pen => Text(pen.name))) })
+}
+
+pub fn add_silo(edit farm: Farm) {
+  name = unused_name("Silo", farm.silos.map(silo => Text(silo.name)))
+  farm.silos.push(Silo { name, capacity: farm.silos.last()?.capacity else usual_capacity })
+}
+
+// Only a pen that has never had fish can go, since the counts of the others may rest on it.
+pub fn remove_pen(edit farm: Farm, index: Size) {
+  require index < farm.pens.size
+
+  if farm.pens.size == 1 { refuse("A farm needs at least one pen.") }
+  if farm.movements.any(movement => movement.touches(index)) {
+    refuse("{farm.pens[index].name} has had fish, so it has to stay in the records.")
+  }
+
+  farm.movements = farm.movements.map(movement => renumbered(movement, index))
+  _ = farm.pens.remove(index)
+}
+
+fn renumbered(movement: Movement, removed: Size) -> Movement {
+  var moved = movement
+  if moved.to > removed { moved.to -= 1 }
+  if moved.origin is :pen(from) and from > removed { moved.origin = :pen(from - 1) }
+  moved
+}
+
+fn unused_name(kind: Str, taken: [Text]) -> Name {
+  var number = taken.size + 1
+  while taken.has("{kind} {number}") { number += 1 }
+  "{kind} {number}"
+}

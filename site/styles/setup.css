@@ -1,0 +1,28 @@
+.setup-screen {
+  display: grid;
+  grid-template-columns: repeat(auto-fit, minmax(min(20rem, 100%), 1fr));
+  gap: 0.75rem;
+  max-width: 72rem;
+  margin-inline: auto;
+
+  .full-width { grid-column: 1 / -1; min-width: 0 }
+  p.muted { margin: 0.5rem 0 0; font-size: 0.8rem }
+}
+
+.setup-row {
+  display: flex;
+  gap: 0.5rem;
+  margin-top: 0.4rem;
+
+  > input, > .input { flex: 1; min-width: 0 }
+  .input input { width: 100%; min-width: 0; text-align: right }
+}
+
+.months {
+  display: grid;
+  grid-template-columns: repeat(4, minmax(0, 1fr));
+  gap: 0.5rem;
+
+  label { gap: 0.15rem; font-size: 0.78rem }
+  input { width: 100%; min-width: 0 }
+}
