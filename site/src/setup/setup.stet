@@ -6,12 +6,14 @@ import ../book
 import ../rules/layout
 import ../rules/refusal { refuse }
 import ../rules/units { Celsius }
+import ./table_editor { TableEditor }
 
 pub view SetupScreen() {
   <div class="setup-screen">
     <Pens/>
     <Silos/>
     <Normals/>
+    <TableEditor/>
   </div>
 }
 

@@ -1,0 +1,49 @@
+import test_tabs { BrowserTab, css, role }
+import ../driver { cell, figures, has_class, open_small_farm, press_each, shown }
+
+with test_tabs
+
+fn open_table() -> BrowserTab {
+  tab = open_small_farm()
+  tab.click(role(:tab, "Farm"))
+  tab
+}
+
+fn retype(tab: BrowserTab, text: Str, keys: Str) {
+  tab.click(css(".feeding-table td", text: text))
+  press_each(tab, keys)
+}
+
+test "the grid shows each rate under its own temperature" {
+  tab = open_table()
+  expect shown(tab, ".feeding-table th")[3..].join("|")
+    == "2 °C|4 °C|6 °C|8 °C|10 °C|12 °C|14 °C|16 °C|18 °C"
+  expect shown(tab, ".feeding-table tbody td")[..12].join("|")
+    == "0|6 mm|1.00|0.20|0.40|0.60|0.80|1.00|1.20|1.40|1.60|1.80"
+}
+
+test "a changed rate and a changed weight both reach the sheet" {
+  tab = open_table()
+  retype(tab, "1.25", "right right right right right 2 enter")
+  retype(tab, "1.25", "left left 1 0 0 5 enter")
+  tab.click(role(:tab, "Sheet"))
+  expect figures(tab, 0, "feed", 2) == ["1000", "2020"]
+  expect has_class(tab, cell(0, "feed", 1), "pellet-mm9")
+}
+
+test "the table can't be left with a gap, or a conversion of zero" {
+  tab = open_table()
+  retype(tab, "0", "5 0 enter")
+  expect tab.is_visible("The table has to start at 0 g, and no two rows can have the same weight.")
+  retype(tab, "1.25", "0 enter escape")
+  expect tab.is_disabled("Undo")
+}
+
+test "rows are added and removed at the end" {
+  tab = open_table()
+  tab.click("Add a row")
+  expect tab.count(css(".feeding-table .pellet")) == 3
+  tab.click("Remove the last row")
+  tab.click("Remove the last row")
+  expect tab.count(css(".feeding-table .pellet")) == 1 and tab.is_disabled("Remove the last row")
+}
