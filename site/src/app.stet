@@ -12,10 +12,10 @@ import ./setup/setup { SetupScreen }
 import ./sheet/sheet { SheetScreen }
 
 table Screen | label: Str {
-  sheet | "Sheet"
-  growth | "Growth"
-  logbook | "Logbook"
-  setup | "Farm"
+  sheet      | "Sheet"
+  growth     | "Growth"
+  logbook    | "Logbook"
+  setup      | "Farm"
 }
 
 var current = Screen.sheet
@@ -42,7 +42,13 @@ view Page() {
   >
     <header class="masthead">
       <h1><Icon name={icons.fish}/>{book.farm.name} <small>" Feed sheet"</small></h1>
-      <tabs.Tabs id="screens" aria-label="Screens" items={Screen.all} selected={@current} on.select={@current = value}>
+      <tabs.Tabs
+        id="screens"
+        aria-label="Screens"
+        items={Screen.all}
+        selected={@current}
+        on.select={@current = value}
+      >
         view label(tab) { {tab.label} }
       </tabs.Tabs>
       <div class="tools">

@@ -1,5 +1,4 @@
 // The open farm: where it's saved, the one way to change it, and what's projected from it.
-import json
 import locale
 import storage
 import extra/undo
@@ -8,6 +7,7 @@ import ./rules/barge
 import ./rules/deliveries
 import ./rules/example
 import ./rules/farm { Farm }
+import ./rules/files
 import ./rules/ledger
 import ./rules/refusal { Refusal }
 import ./rules/silo { Silo }
@@ -27,7 +27,7 @@ var history = undo.History<Farm>.new(max_steps: 100)
 live saved = storage.slot(
   "farm",
   example.farm_on(@today),
-  from_text: read_farm,
+  from_text: files.read_backup,
   on.outside_change: @history.clear(),
 )
 
@@ -40,6 +40,7 @@ pub live fish = ledger.run(@farm, @today - days_behind, @last_day) catch _ {
 
 pub live forecast = barge.run(silos_with(@farm, @trial), @fish, @today)
 
+pub live is_unreadable = @saved.is_unreadable
 pub live can_undo = @history.can_undo()
 pub live can_redo = @history.can_redo()
 
@@ -63,13 +64,6 @@ fn silos_with(base: Farm, moving: Trial?) -> List<Silo> {
 }
 
 pub fn try_out(moving: Trial?) { @trial = moving }
-
-pub fn read_farm(text: Str) -> Farm? {
-  found = try json.try_decode<Farm>(text)
-  first = found.recorded_days().min() else return found
-  refusal.check_records(found, first) catch _ { return none }
-  found
-}
 
 // Makes the whole change, as one step for Undo, or else none of it.
 pub fn change(make_change: fn(edit Farm) fails Refusal) fails Refusal {

@@ -26,3 +26,15 @@
   label { gap: 0.15rem; font-size: 0.78rem }
   input { width: 100%; min-width: 0 }
 }
+
+.keeping {
+  display: flex;
+  flex-wrap: wrap;
+  align-items: end;
+  justify-content: space-between;
+  gap: 0.5rem 1rem;
+
+  > p { width: 100% }
+  label.button { position: relative; display: inline-flex }
+  label.button:has(:focus-visible) { outline: 2px solid var(--ring) }
+}

@@ -1,6 +1,5 @@
 // Each pen's weight over time, against the pellet sizes that it grows through.
 import ../book
-import ../rules/units
 import ../rules/words
 import ./plot { Scale, bottom, left, right, top }
 
@@ -34,7 +33,9 @@ view Backdrop(scale: Scale) {
     (high, low) = (scale.y(zone.to_grams), scale.y(zone.from_grams))
     <g class="zone pellet-{zone.pellet.name}">
       <rect x={left} y={high} width={right - left} height={low - high}/>
-      if low - high >= 13.0 { <text x={right - 6.0} y={low - 4.0}>{zone.pellet.label()}</text> }
+      if low - high >= 13.0 {
+        <text x={right - 6.0} y={low - 4.0}>{zone.pellet.label()}</text>
+      }
     </g>
   }
   for grams in 0..=scale.heaviest by scale.step {

@@ -31,7 +31,9 @@ pub fn scale(fish: Ledger, today: Day) -> Scale {
   Scale { first, last, heaviest: heaviest.ceil_div(step) * step, step }
 }
 
-pub fn Scale.x(self, day: Day) -> F64 { left + (right - left) * F64(day - @first) / F64(@last - @first) }
+pub fn Scale.x(self, day: Day) -> F64 {
+  left + (right - left) * F64(day - @first) / F64(@last - @first)
+}
 
 pub fn Scale.y(self, grams: Int) -> F64 { bottom - (bottom - top) * F64(grams) / F64(@heaviest) }
 
@@ -69,7 +71,9 @@ pub fn Scale.labels(self, fish: Ledger) -> List<(Size, F64)> {
 }
 
 pub fn Scale.month_starts(self) -> List<Day> {
-  List.filled_by(@last - @first + 1, i => Day(@first + i)).filter(day => units.date_of(day).day == 1)
+  List
+    .filled_by(@last - @first + 1, i => Day(@first + i))
+    .filter(day => units.date_of(day).day == 1)
 }
 
 pub fn Scale.zones(self, table: FeedingTable) -> List<Zone> {

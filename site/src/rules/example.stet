@@ -35,6 +35,7 @@ fn stocked(today: Day) -> Farm {
     pens: List.filled_by(5, i => Pen { name: "Pen {i + 1}" }),
     table: feeding.standard,
     normals: sea.west_coast,
+    is_example: true,
   }
 
   for pen, (count, grams) in cohorts {

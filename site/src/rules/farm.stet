@@ -33,6 +33,7 @@ pub data Farm {
   silos: List<Silo> = [],
   table: FeedingTable,
   normals: Normals,
+  is_example: Bool = false,
 } where pens.size >= 1 and movements.all(movement => movement.is_among(pens.size))
 
 pub Meal is Json

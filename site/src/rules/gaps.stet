@@ -18,8 +18,8 @@ pub fn unrecorded_feed(fish: Ledger, today: Day) -> List<(Size, Day)> {
   found
 }
 
-// Returns the kilograms of one size that were fed lately though no silo had them. A sounding of that
-// size settles whatever came before it.
+// Returns the kilograms of one size that were fed lately though no silo had them. A sounding of
+// that size settles whatever came before it.
 pub fn fed_from_nowhere(silos: [Silo], forecast: Forecast, pellet: Pellet, today: Day) -> Int {
   var kg = 0
   for day in today - days_to_check..=today {

@@ -32,6 +32,14 @@ pub fn remove_pen(edit farm: Farm, index: Size) {
   _ = farm.pens.remove(index)
 }
 
+pub fn clear_records(edit farm: Farm) {
+  farm.movements.clear()
+  for edit pen in farm.pens { pen = Pen { name: pen.name } }
+  for edit silo in farm.silos { silo = Silo { name: silo.name, capacity: silo.capacity } }
+  if farm.is_example { farm.name = "My farm" }
+  farm.is_example = false
+}
+
 fn renumbered(movement: Movement, removed: Size) -> Movement {
   var moved = movement
   if moved.to > removed { moved.to -= 1 }

@@ -6,8 +6,8 @@ import ./units { Day }
 // A movement that hasn't been saved yet has this id.
 pub const new_id = 0
 
-// Adds a movement, or replaces the one that has its id. That keeps its place, since those on one day
-// happen in the order that they were recorded.
+// Adds a movement, or replaces the one that has its id. That keeps its place, since those on one
+// day happen in the order that they were recorded.
 pub fn put(edit farm: Farm, movement: Movement, today: Day) {
   check_has_come(movement.day, today)
   if movement.origin == :pen(movement.to) { refuse("Choose two different pens.") }

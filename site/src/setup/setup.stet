@@ -6,10 +6,12 @@ import ../book
 import ../rules/layout
 import ../rules/refusal { refuse }
 import ../rules/units { Celsius }
+import ./keeping { Keeping }
 import ./table_editor { TableEditor }
 
 pub view SetupScreen() {
   <div class="setup-screen">
+    <Keeping/>
     <Pens/>
     <Silos/>
     <Normals/>

@@ -120,7 +120,7 @@ fn add_row() {
   book.try_change(farm => {
     last = farm.table.bands[farm.table.bands.size - 1]
     from_grams = BandGrams.of(last.from_grams + 500) else refuse("The table already reaches 20 kg.")
-    farm.table = table_of(farm.table.bands + [Band { ..last, from_grams }])
+    farm.table.bands.push(Band { ..last, from_grams })
   })
 }
 

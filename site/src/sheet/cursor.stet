@@ -46,7 +46,9 @@ pub fn show_only_feed(is_only_feed: Bool) {
   go_to_feed(pen, which)
 }
 
-pub fn go_to_feed(pen: Size, which: Day) { go_to(Cell { line: pen * @measures.size, column: which }) }
+pub fn go_to_feed(pen: Size, which: Day) {
+  go_to(Cell { line: pen * @measures.size, column: which })
+}
 
 pub fn go_to_today() {
   period.follow_today()

@@ -6,6 +6,7 @@ import ../rules/gaps
 import ../rules/silo { Delivery }
 import ../rules/units { Pellet }
 import ../rules/words
+import ../setup/keeping
 import ../silos/outlook
 import ./cursor
 
@@ -15,6 +16,7 @@ live awaited = deliveries.all(book.farm.silos)
 
 pub view Notices() {
   <ul class="notices" aria-label="Needs attention">
+    <FirstSteps/>
     <UnrecordedFeed/>
     for placed in @awaited key placed.delivery.id { <Booking placed={placed}/> }
     for pellet in Pellet.all { <FedFromNowhere pellet={pellet}/> }
@@ -25,6 +27,39 @@ view Notice(text: Str, button: Str, on.click) {
   <li class="warning">
     <p>{text}</p><button class="small" on.click={on.click()}>{button}</button>
   </li>
+}
+
+view FirstSteps() {
+  silos = book.farm.silos
+
+  if book.is_unreadable {
+    <li class="warning">
+      <p>
+        "The saved records couldn't be read, so this is the example. Restore a backup under Farm."
+      </p>
+    </li>
+  } else if book.farm.is_example {
+    <Notice
+      text="This is an example farm, to try things on."
+      button="Start my own"
+      on.click={keeping.start_afresh()}
+    />
+  }
+  if book.farm.movements.is_empty() {
+    <Notice
+      text="There are no fish yet. Begin with what each pen holds."
+      button="Stock a pen"
+      on.click={forms.open(:new_stocking)}
+    />
+  }
+  if not silos.is_empty()
+      and silos.all(silo => silo.soundings.is_empty() and silo.deliveries.is_empty()) {
+    <Notice
+      text="The silos count as empty until you enter what they hold."
+      button="Enter level"
+      on.click={forms.open(:sounding(0))}
+    />
+  }
 }
 
 view UnrecordedFeed() {

@@ -18,9 +18,15 @@ pub view BargePicture() {
   sections = max(count.ceil_div(silos_in_a_section), 1)
 
   <figure class="barge">
-    for i in 0..sections { <Section first={count * i / sections} end={count * (i + 1) / sections}/> }
+    for i in 0..sections {
+      <Section first={count * i / sections} end={count * (i + 1) / sections}/>
+    }
     <figcaption>
-      if cursor.day == book.today { "The barge this morning" } else { "The barge on the morning of {words.day(cursor.day)}" }
+      if cursor.day == book.today {
+        "The barge this morning"
+      } else {
+        "The barge on the morning of {words.day(cursor.day)}"
+      }
     </figcaption>
   </figure>
 }
@@ -74,18 +80,14 @@ view Tank(silo: Silo, contents: Contents, width: F64) {
       <rect x={-half} y={bottom - filled} width={width} height={filled}/>
       <path d={hopper}/>
     </g>
-    <text class="size" y={silo_top + 13.0}>
-      {pellet.label()}
-    </text>
+    <text class="size" y={silo_top + 13.0}>{pellet.label()}</text>
   }
   <path
     class="frame"
     d="M{-half} 126 V{silo_top} H{half} V126 M{-half} {bottom} L-4 125 M{half} {bottom} L4 125"
   />
   <path class="roof" d="M{-half - 1.5} {silo_top} L0 {silo_top - 7.0} L{half + 1.5} {silo_top} Z"/>
-  <text class="tonnes" y={silo_top - 12.0}>
-    "{words.in_tonnes(contents.kg)} t"
-  </text>
+  <text class="tonnes" y={silo_top - 12.0}>"{words.in_tonnes(contents.kg)} t"</text>
 }
 
 // The empty date, painted on the hull under its silo.

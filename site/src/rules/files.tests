@@ -1,0 +1,35 @@
+import ./example
+import ./farm { Entry }
+import ./fixtures { fed, small_farm }
+
+const today: Day = 20_878
+
+test "a backup reads back as the same farm" {
+  farm = example.farm_on(today)
+  expect read_backup(backup(farm)) == farm
+}
+
+test "a backup that's been damaged is refused" {
+  text = backup(small_farm(today))
+  (was, now) = each(
+    (`"to":1`, `"to":7`),
+    (`"id":2`, `"id":1`),
+    (`"count":50000`, `"count":0.5`),
+    (`{"stocked":2000}`, `{"pen":2}`),
+    (`"from_grams":0`, `"from_grams":5`),
+  )
+  expect text.contains(was) and read_backup(text.replace(was, now)) is none
+}
+
+test "the spreadsheet never gives an estimate as a record" {
+  var farm = small_farm(today - 1)
+  farm.pens[0].set_entry(today - 1, Entry { ..fed(900, :mm6), losses: 0, temperature: 9.0 })
+  farm.pens[1].set_entry(today, Entry { sample: 2100, is_fasting: true })
+  text = daily_csv(farm, ledger.run(farm, today - 5, today + 5), today)
+  expect text.replace("\"", "").lines()[1..].map(line => Text(line.trim())) == [
+    "2027-02-28,North,100000,1000,,900,900,6,,0,9.0",
+    "2027-02-28,South,50000,2000,,,1000,9,,,",
+    "2027-03-01,North,100000,1009,,,908,6,,,",
+    "2027-03-01,South,50000,2016,2100,,1050,9,yes,,",
+  ]
+}
