@@ -9,6 +9,7 @@
 
 :root {
   --radius: 8px;
+  --background: var(--card);
   --fjord: #0b2c3a;
   --salmon: #ff8f6b;
   --page: light-dark(#eaf0f2, #0b1418);
@@ -77,7 +78,6 @@ html, body { background: var(--page) }
 .app [role="tabpanel"] { margin: 0; padding: 0 }
 
 .panel {
-  --background: var(--card);
   padding: 0.75rem 1rem;
   border: 1px solid var(--border);
   border-radius: var(--radius);

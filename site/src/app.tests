@@ -1,4 +1,4 @@
-import test_tabs { css, wait }
+import test_tabs { css, role, wait }
 import ./driver { cell, figures, has_class, open_blank, open_farm, open_small_farm, shown, today }
 import ./rules/fixtures { fed, small_farm }
 
@@ -44,4 +44,14 @@ test "the sheet turns by a week, and moves on at midnight" {
   tab.click("Go to today")
   wait(24h)
   expect shown(tab, ".turner h2") == ["26 Feb – 18 Mar 2027"]
+}
+
+test "every screen fits a phone" {
+  tab = open_blank()
+  tab.resize(360, 740)
+  tab.visit("/")
+  for name in ["Sheet", "Growth", "Logbook", "Farm"] {
+    tab.click(role(:tab, name))
+    expect not tab.overflows_horizontally(css("html"))
+  }
 }

@@ -98,3 +98,13 @@
   dd { margin: 0; color: var(--muted-foreground) }
   .lane-sample { border-top: 3px solid #8e66d988; color: var(--foreground) }
 }
+
+@media (width >= 1100px) {
+  .sheet-screen > aside { position: sticky; top: 0.75rem }
+}
+
+/* On a phone, the barge and anything that's wrong come before the long sheet. */
+@media (width < 700px) {
+  .sheet-screen > aside { display: contents }
+  .barge, .notices { order: -1 }
+}

@@ -6,6 +6,8 @@
   margin-inline: auto;
 }
 
+.weighings > :last-child { margin-top: 0.5rem }
+
 .chart {
   overflow-x: auto;
 

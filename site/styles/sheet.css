@@ -162,8 +162,9 @@
 .editor {
   position: absolute;
   inset: -3px -6px;
-  z-index: 2;
+  z-index: 4;
   width: calc(100% + 12px);
+  max-width: none;
   height: calc(100% + 6px);
   min-height: 0;
   padding: 0;
@@ -187,6 +188,9 @@
   .days-table .pen small { font-size: 0.62rem }
   .inspector { flex-wrap: wrap; align-content: start; min-height: 4.5rem; padding-block: 0.3rem }
   .inspector p { order: 1; width: 100% }
+  .toolbar > button svg { display: none }
+  .toolbar > button, .toolbar .segmented button { padding-inline: 0.45rem; font-size: 0.78rem }
+  .days-table .pellet { font-size: 0.65rem }
   .editor { font-size: 1rem }
   .days-table .figure { height: 1.9rem }
   .days-table .line-feed .figure { height: 2.2rem }

@@ -8,7 +8,7 @@ import ./words
 // The sheet has one row of each for every pen.
 pub table Measure | label: Str | unit: Str {
   feed            | "Feed"     | "kg"
-  losses          | "Losses"   | "fish"
+  losses          | "Losses"   | ""
   temperature     | "Water"    | "°C"
   weight          | "Weight"   | "g"
 }

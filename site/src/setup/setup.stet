@@ -65,12 +65,14 @@ view Silos() {
             value={silo.capacity}
             on.change={book.try_change(farm => farm.silos[index].capacity = value)}
           />
-          "kg"
+          <span>"kg"</span>
         </div>
         <RemoveButton name={silo.name} on.remove={remove_silo(index)}/>
       </div>
     }
-    <p class="muted">"A silo holds the pellet size of its latest delivery or level."</p>
+    <p class="muted">
+      "The number is its capacity. A silo holds the pellet size of its latest delivery or level."
+    </p>
   </section>
 }
 

@@ -70,13 +70,13 @@ pub view TableEditor() {
 fn columns() -> List<Column> {
   sizes = Pellet.all.map(pellet => FilterOption { value: pellet.name, label: pellet.label() })
   var all: List<Column> = [
-    data_table.column("from_grams", "From (g)", sortable: false, width: 90),
-    data_table.column("pellet", "Pellet", sortable: false, options: sizes, width: 110),
-    data_table.column("fcr", "FCR", sortable: false, width: 72),
+    data_table.column("from_grams", "From (g)", sortable: false, width: 96),
+    data_table.column("pellet", "Pellet", sortable: false, options: sizes, width: 130),
+    data_table.column("fcr", "FCR", sortable: false, width: 88),
   ]
 
   for degrees in 2..=18 by 2 {
-    all.push(data_table.column("at_{degrees}", "{degrees} °C", sortable: false, width: 72))
+    all.push(data_table.column("at_{degrees}", "{degrees} °C", sortable: false, width: 88))
   }
 
   all

@@ -15,7 +15,7 @@ import ./outlook
 pub view SiloLanes() {
   <section class="lanes" aria-label="Silos by day">
     <div class="lane totals">
-      <h3>"All pens " <small>"t a day"</small></h3>
+      <h3>"All pens " <small>"t/day"</small></h3>
       <div class="track" id="daily-totals">
         for day in period.days {
           <span class.today={day == book.today}>
