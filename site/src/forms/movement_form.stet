@@ -60,6 +60,10 @@ pub view MovementForm(is_transfer: Bool, original: Movement?, on.close) {
         </label>
       }
     </div>
+    if is_transfer and book.farm.pens.get(@from) is some(source) {
+      held = words.number(book.fish.on(book.today)[@from].fish.count)
+      <p class="muted">"{source.name} has {held} fish today. They move at its average weight."</p>
+    }
     if not @effect.is_empty() {
       <div class="alert effect" role="status">
         <div>

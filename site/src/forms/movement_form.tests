@@ -26,6 +26,7 @@ test "a transfer keeps the fish and their weight, and mixes the averages" {
   fill_transfer(tab, "South", "North", "25000")
   expect shown(tab, ".effect p")
     == ["North then has 125 000 fish of 1 200 g.", "South then has 25 000 fish of 2 000 g."]
+  expect shown(tab, "dialog .muted")[0].starts_with("South has 50 000 fish today.")
   tab.click("Save transfer")
   expect shown(tab, "th.pen small") == ["125 000 fish", "25 000 fish", "No fish"]
   expect figures(tab, 0, "feed", 1) == ["1500"] and figures(tab, 1, "feed", 1) == ["500"]

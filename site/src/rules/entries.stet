@@ -32,7 +32,10 @@ pub fn typed(
   }
 
   if text.is_blank() { return cleared(entry, measure) }
-  if measure == :feed and text.trim().lower_ascii() is "f" | "fast" { return fasting(entry, true) }
+  if measure == :feed and text.trim().lower_ascii() is "f" | "fast" {
+    return Entry { ..entry, meal: none, is_fasting: true }
+  }
+
   refusal.check_has_come(day, today)
 
   match measure {

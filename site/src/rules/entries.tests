@@ -23,6 +23,10 @@ test "a day to come can be a fasting day, but takes no figures" {
   expect typed(Entry {}, each(Measure.all), "5", shown, today + 1, today) fails Refusal { .. }
 }
 
+test "typing the word over a recorded figure makes it a fasting day" {
+  expect typed(fed(5, :mm6), :feed, "fast", shown, today, today) == Entry { is_fasting: true }
+}
+
 test "a blank clears only its own figure" {
   entry = Entry { ..fed(5, :mm6), losses: 3 }
   expect typed(entry, :feed, " ", shown, today, today) == Entry { losses: 3 }

@@ -64,3 +64,10 @@ test "with only the feed showing, the cursor stays with its pen" {
   tab.click("Feed only")
   expect tab.count(css("#pens tbody tr")) == 3 and has_class(tab, cell(1, "feed", 0), "current")
 }
+
+test "after the sheet is turned, the buttons act on a day that's in sight" {
+  tab = open_small_farm()
+  tab.click("Later days")
+  tab.click("Mark fasting")
+  expect has_class(tab, cell(0, "feed", 7), "fasting")
+}

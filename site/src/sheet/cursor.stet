@@ -50,6 +50,12 @@ pub fn go_to_feed(pen: Size, which: Day) {
   go_to(Cell { line: pen * @measures.size, column: which })
 }
 
+// The cursor goes along, so that no button or key acts on a day that's out of sight.
+pub fn turn_sheet(by_days: Int) {
+  period.turn(by_days)
+  go_to(Cell { ..@cell, column: (@day + by_days).clamp(period.first, period.last) })
+}
+
 pub fn go_to_today() {
   period.follow_today()
   go_to(Cell { ..@cell, column: book.today })

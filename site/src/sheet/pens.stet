@@ -34,6 +34,7 @@ pub view PenGrid() {
     aria-activedescendant={cursor.id_of(cursor.cell)}
     on.keydown={if not event.in_text_field and press(event) { event.prevent_default() }}
     on.click={if replace(edit @is_second_tap, false) { typing.begin(none) }}
+    on.pointercancel={@is_second_tap = false}
     on.paste={if not event.in_text_field { commands.paste(event.text) }}
   >
     <colgroup><col class="pen-column"/><col class="measure-column"/></colgroup>

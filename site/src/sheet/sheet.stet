@@ -37,7 +37,7 @@ view Turner() {
       class="ghost icon small"
       aria-label="Earlier days"
       disabled={period.first == period.earliest_first}
-      on.click={period.turn(-step)}
+      on.click={cursor.turn_sheet(-step)}
     >
       <Icon name={icons.chevron_left}/>
     </button>
@@ -46,7 +46,7 @@ view Turner() {
       class="ghost icon small"
       aria-label="Later days"
       disabled={period.first == period.latest_first}
-      on.click={period.turn(step)}
+      on.click={cursor.turn_sheet(step)}
     >
       <Icon name={icons.chevron_right}/>
     </button>
