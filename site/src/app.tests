@@ -55,3 +55,9 @@ test "every screen fits a phone" {
     expect not tab.overflows_horizontally(css("html"))
   }
 }
+
+test "clicking and typing at random never breaks the page" {
+  set_time_limit(5m)
+  tab = open_small_farm()
+  tab.run_random_steps(150)
+}

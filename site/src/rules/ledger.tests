@@ -67,3 +67,71 @@ test "an empty pen can't be fed, weighed or lose fish" {
   farm.pens[2].set_entry(start, Entry { losses: 1 })
   expect run(farm, start, start) fails Conflict { pen: 2, reason: :too_few(0, 1), .. }
 }
+
+type Pen3 = Size where it < 3
+type Offset = Int where 0 <= it < 4
+type Few = Int where 1 <= it <= 9
+
+type Step =
+  | stock(Offset, Pen3, Few, units.FishGrams)
+  | move(Offset, Pen3, Pen3, Few)
+  | lose(Offset, Pen3, Few)
+
+fn record(edit farm: Farm, step: Step) {
+  match step {
+    :stock(offset, to, count, grams) => farm.movements.push(Movement {
+      id: 0,
+      day: start + offset,
+      origin: :stocked(grams),
+      to,
+      count,
+    })
+    :move(offset, from, to, count) => if from != to {
+      farm.movements.push(transfer_of(count, start + offset, from, to))
+    }
+    :lose(offset, pen, losses) => farm.pens[pen].set_entry(start + offset, Entry { losses })
+  }
+}
+
+// Counts the fish with nothing but sums, and returns none if a pen would ever go below zero.
+fn counted_by_hand(farm: Farm) -> List<Int>? {
+  var counts = List.filled(3, 0)
+  for day in start..start + 4 {
+    for movement in farm.movements.filter(it => it.day == day) {
+      if movement.origin is :pen(from) { counts[from] -= movement.count }
+      counts[movement.to] += movement.count
+      if counts.any(count => count < 0) { return none }
+    }
+
+    for i, pen in farm.pens { counts[i] -= pen.entry(day).losses else 0 }
+    if counts.any(count => count < 0) { return none }
+  }
+
+  counts
+}
+
+test "records are refused exactly when a plain count would go below zero" (steps: List<Step>) {
+  var farm = Farm { ..small_farm(start), movements: [] }
+  for step in steps {
+    var trial = copy farm
+    record(edit trial, step)
+    counts = some(run(trial, start, start + 3).on(start + 3).map(pen => pen.fish.count)) catch _ {
+      none
+    }
+
+    expect counts == counted_by_hand(trial)
+    if counts is not none { farm = trial }
+  }
+}
+
+test "a transfer leaves that morning's fish and weight as they'd be without it" (
+  count: units.FishCount,
+  to: Pen3,
+) {
+  var farm = small_farm(start)
+  before = run(farm, start, start + 3).days[3]
+  farm.movements.push(transfer_of(min(count, 100_000), start + 3, 0, max(to, 1)))
+  after = run(farm, start, start + 3).days[3]
+  expect after.sum(pen => pen.fish.count) == 150_000
+  expect after.sum(pen => pen.fish.grams) == before.sum(pen => pen.fish.grams)
+}
