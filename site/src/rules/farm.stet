@@ -61,6 +61,11 @@ pub fn Pen.set_entry(edit self, day: Day, entry: Entry) {
 
 // Returns every day on which something is recorded or planned, in no order.
 pub fn Farm.recorded_days(self) -> List<Day> {
+  claim every movement in @movements { result.has(movement.day) }
+  claim every pen in @pens {
+    every day, _ in pen.entries { result.has(day) }
+  }
+
   var days = @movements.map(movement => movement.day)
   for pen in @pens { days.append(pen.entries.keys()) }
   for silo in @silos {

@@ -40,8 +40,15 @@ pub fn run(farm: Farm, from: Day, to: Day) -> Ledger {
     result.first <= from and to < result.first + result.days.size
   }
 
+  // No record is left out.
   claim if succeeds {
-    every day in farm.recorded_days() { result.first <= day }
+    every movement in farm.movements { spans(result, movement.day) }
+  }
+
+  claim if succeeds {
+    every pen in farm.pens {
+      every day, _ in pen.entries { spans(result, day) }
+    }
   }
 
   claim if succeeds {
@@ -59,6 +66,10 @@ pub fn run(farm: Farm, from: Day, to: Day) -> Ledger {
   }
 
   Ledger { first, days }
+}
+
+spec fn spans(ledger: Ledger, day: Int) -> Bool {
+  ledger.first <= day < ledger.first + ledger.days.size
 }
 
 // Every pen is empty before the ledger's first day.
