@@ -1,6 +1,9 @@
 import test_tabs { css, role, wait }
 import ./driver { cell, figures, has_class, open_blank, open_farm, open_small_farm, shown, today }
+import ./rules/farm { Entry, Farm, Movement, Pen }
 import ./rules/fixtures { fed, small_farm }
+import ./rules/layout
+import ./rules/silo { Delivery }
 
 with test_tabs
 
@@ -60,4 +63,53 @@ test "clicking and typing at random never breaks the page" {
   set_time_limit(5m)
   tab = open_small_farm()
   tab.run_random_steps(150)
+}
+
+// Twelve pens and eight silos, with every figure recorded for 18 months.
+fn full_cycle() -> Farm {
+  var farm = Farm { ..small_farm(today), pens: [Pen { name: "Pen 1" }], movements: [], silos: [] }
+  for _ in 1..12 { layout.add_pen(edit farm) }
+  for _ in 0..8 { layout.add_silo(edit farm) }
+  for to in 0..12 {
+    farm.movements.push(Movement {
+      id: to + 1,
+      day: today - 550,
+      origin: :stocked(100),
+      to,
+      count: 190_000,
+    })
+
+    for day in today - 550..today {
+      farm.pens[to].set_entry(day, Entry { ..fed(1400, :mm9), losses: 20, temperature: 9.5 })
+    }
+  }
+
+  for week in 0..78 {
+    for i, edit silo in farm.silos {
+      day = today - 550 + week * 7
+      silo.deliveries.push(Delivery {
+        id: 1 + week * 8 + i,
+        day,
+        pellet: :mm9,
+        kg: 15_000,
+        has_arrived: true,
+      })
+    }
+  }
+
+  farm.silos[0].deliveries.push(Delivery { id: 999, day: today + 2, pellet: :mm9, kg: 5000 })
+  farm
+}
+
+test "a large farm at the end of its cycle can still be worked on" {
+  set_time_limit(3m)
+  tab = open_farm(full_cycle())
+  expect shown(tab, "th.pen small")[11] == "179 000 fish"
+  tab.click(cell(11, "losses", 0))
+  tab.press("7")
+  expect tab.count(css(".editor")) == 1
+  tab.press("enter")
+  expect shown(tab, "th.pen small")[11] == "178 993 fish"
+  tab.press("left")
+  expect has_class(tab, cell(11, "temperature", -1), "current")
 }
