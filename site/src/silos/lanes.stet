@@ -44,8 +44,9 @@ view Lane(index: Size, silo: Silo) {
 
       // They keep one order, since a chip that changed places with another would lose the focus.
       arrivals = days.flat_map(day => day.arrivals).sorted_by(arrival => arrival.delivery.id)
-      for arrival in arrivals key arrival.delivery.id {
-        <DeliveryChip index={index} silo={silo} arrival={arrival}/>
+      for i, arrival in arrivals key arrival.delivery.id {
+        above = arrivals[..i].count(other => other.delivery.day == arrival.delivery.day)
+        <DeliveryChip index={index} silo={silo} arrival={arrival} above={above}/>
       }
     </div>
   </div>
@@ -84,7 +85,8 @@ view Level(silo: Silo, day: Day, state: SiloDay) {
 // How far the feed is below the top of the silo, in percent.
 fn depth(kg: Int, silo: Silo) -> F64 { F64(1000 - min(kg * 1000 / silo.capacity, 1000)) / 10.0 }
 
-view DeliveryChip(index: Size, silo: Silo, arrival: Arrival) {
+// `above` is how many other chips are stacked over this one, on the same day.
+view DeliveryChip(index: Size, silo: Silo, arrival: Arrival, above: Int) {
   delivery = arrival.delivery
   load = "{words.tonnes(delivery.kg)} of {delivery.pellet.label()}"
 
@@ -92,6 +94,7 @@ view DeliveryChip(index: Size, silo: Silo, arrival: Arrival) {
     class="plain delivery pellet-{delivery.pellet.name}"
     class.arrived={delivery.has_arrived}
     class.troubled={outlook.trouble(arrival) is not none}
+    style.margin-top="{above * 18}px"
     style.left="{(F64(delivery.day - period.first) + 0.5) * 100.0 / F64(period.count)}%"
     aria-label="{load} to {silo.name} on {words.day(delivery.day)}"
     data-tip={

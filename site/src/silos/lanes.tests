@@ -43,3 +43,14 @@ test "a delivery shows on its day, and raises the level" {
   expect levels(tab, 1, 3) == ["6.0", "5.0", "14.0"]
   expect shown(tab, ".lane-name small")[1] == "Empty Wed 10 Mar"
 }
+
+test "two deliveries on one day can both be reached" {
+  var farm = small_farm(today)
+  for id in 1..=2 {
+    farm.silos[2].deliveries.push(Delivery { id, day: today + 2, pellet: :mm12, kg: 1000 * id })
+  }
+
+  tab = open_farm(farm)
+  boxes = tab.bounding_boxes(css(".delivery"))
+  expect boxes[1].y - boxes[0].y >= 18.0 and levels(tab, 2, 3) == ["", "", "3.0"]
+}
