@@ -52,3 +52,12 @@ test "the chart draws each pen's weights, its samples and the pellet sizes" {
   expect shown(tab, ".chart .name") == ["South 2 000 g", "North 1 500 g"]
   expect tab.attribute(css(".zone.pellet-mm6 rect"), "y")?.to_float() == 165.5
 }
+
+test "the week's losses are today's and those of the six days before" {
+  var farm = small_farm(today - 7)
+  for (ago, losses) in [(7, 100), (6, 20), (0, 3)] {
+    farm.pens[0].set_entry(today - ago, Entry { losses })
+  }
+
+  expect shown(open_growth(farm), ".pens-today tbody td")[4] == "23"
+}

@@ -53,3 +53,12 @@ test "booking the order feeds every pen, and a smaller one doesn't" (fasts: List
   farm.silos[2].deliveries[0].kg -= order_step_kg
   expect order(forecast(farm, 14).days, today, :mm9).kg == order_step_kg
 }
+
+test "a new size is proposed for the empty silo, however much room the others have" {
+  var farm = small_farm(today)
+  farm.table.bands[1].pellet = :mm12
+  farm.silos[2].capacity = 3000
+  week = forecast(farm, 7)
+  expect propose(farm.silos, week, order(week.days, today, :mm12))
+    == some((Size(2), Delivery { id: 0, day: today, pellet: :mm12, kg: 3000 }))
+}

@@ -1,6 +1,6 @@
 import test_tabs { BrowserTab }
 import ../driver { cell, enter, has_class, open_farm, open_small_farm, shown, today }
-import ../rules/farm { Movement }
+import ../rules/farm { Entry, Movement }
 import ../rules/fixtures { fed, small_farm }
 
 with test_tabs
@@ -45,4 +45,18 @@ test "the pellet that was really fed can be corrected, and retyping the amount k
   tab.type("Pellet that was fed", "4.5 mm")
   enter(tab, cell(0, "feed", 0), "950")
   expect has_class(tab, cell(0, "feed", 0), "pellet-mm4_5")
+}
+
+test "recorded, missing and estimated figures each say what they are" {
+  var farm = small_farm(today - 1)
+  farm.pens[0].set_entry(today - 1, Entry { ..fed(750, :mm6), temperature: 8.0 })
+  tab = open_farm(farm)
+  expect explained(tab, cell(0, "feed", -1))
+    == "Fed 750 kg. At 8.0 °C the table gives 800 kg of 6 mm."
+  expect explained(tab, cell(1, "feed", -1))
+    == "No feed is recorded, so the table's 1 000 kg of 9 mm is assumed."
+  expect explained(tab, cell(0, "temperature", 2))
+    == "Estimated from 8.0 °C on 28 Feb, and the season's normal."
+  expect explained(tab, cell(1, "weight", 1))
+    == "Estimated from the feed, for 101.6 t of fish in all."
 }

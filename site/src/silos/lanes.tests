@@ -54,3 +54,11 @@ test "two deliveries on one day can both be reached" {
   boxes = tab.bounding_boxes(css(".delivery"))
   expect boxes[1].y - boxes[0].y >= 18.0 and levels(tab, 2, 3) == ["", "", "3.0"]
 }
+
+test "the day's total is what's really fed" {
+  tab = open_small_farm()
+  enter(tab, cell(0, "feed", 0), "300")
+  tab.click(cell(1, "feed", 1))
+  tab.press("f")
+  expect shown(tab, ".totals .track span")[4..6] == ["1.3", "1.0"]
+}
