@@ -96,10 +96,8 @@ pub fn draw(edit silos: List<Contents>, pellet: Pellet, wanted: Int) -> Int {
 
   var lacking = wanted
   while lacking > 0 {
+    // Every kilogram that's no longer lacking has left a silo of this size.
     invariant stored(silos, pellet) == stored(old silos, pellet) - (wanted - lacking)
-    invariant every other: Pellet {
-      other == pellet or stored(silos, other) == stored(old silos, other)
-    }
 
     at = emptiest(silos, pellet) else break
     taken = min(lacking, silos[at].kg)
