@@ -28,7 +28,7 @@ It opens on an example farm. **Start my own** clears that.
 ## Open questions
 
 - **Harvest.** The brief lets counts change only by stocking, losses and transfers, so there's no
-  harvest. Type harvested fish as losses. Weigh the pen first, and don't trust the next economic FCR.
+  harvest. Type harvested fish as losses. The next economic FCR then counts them as dead.
 - **Deaths to come** aren't projected, for the same reason, so an order errs a little on the high side.
   It has no other safety margin, and allows no lead time.
 
@@ -87,12 +87,11 @@ site/src/rules/ has the rules and their claims, with no vars or views. Begin wit
 the fish and barge.stet for the silos. book.stet holds the open farm, and the rest of site/src/ is
 the screens.
 
-The tables, dialogs, menus, tabs, toasts, tooltips, shortcuts, undo and dragging are Stet's own
-parts. These were left:
+The tables, dialogs, menus, tabs, toasts, tooltips, shortcuts, undo, file button and dragging are
+Stet's own parts. These were left:
 
 - **extra/data_table's `Grid`, for the main sheet.** It needs a record field for each column, and the
   sheet's columns are days that turn. The sheet has its own markup on that package's rules for cells
   and the clipboard. The feeding table does use `Grid`.
 - **extra/sortable's lists, for deliveries,** which move to a date and not to a place in an order. They
   use its `dragging` helper.
-- **uploads, for restoring a backup,** since that's one small file that's sent nowhere.

@@ -35,6 +35,4 @@
   gap: 0.5rem 1rem;
 
   > p { width: 100% }
-  label.button { position: relative; display: inline-flex }
-  label.button:has(:focus-visible) { outline: 2px solid var(--ring) }
 }

@@ -1,13 +1,12 @@
 // The farm's name, its backups, and starting afresh.
 import browser
+import uploads
 import widgets/dialog
 import widgets/toasts
 import ../book
 import ../rules/files
 import ../rules/layout
 import ../rules/units
-
-var files_read = 0
 
 pub view Keeping() {
   date = units.date_of(book.today)
@@ -24,16 +23,9 @@ pub view Keeping() {
       <button on.click={Files.download(File([files.backup(book.farm)], "feed-sheet-{date}.json"))}>
         "Download a backup"
       </button>
-      <label class="button">
+      <uploads.FileButton accept=".json" on.files={for file in value { restore(file) }}>
         "Restore a backup"
-        <input
-          class="sr-only"
-          type="file"
-          accept=".json"
-          key={@files_read}
-          on.change={for file in event.files { restore(file) }}
-        />
-      </label>
+      </uploads.FileButton>
       <button
         on.click={Files.download(
           File([files.daily_csv(book.farm, book.fish, book.today)], "feed-sheet-{date}.csv")
@@ -53,9 +45,6 @@ action restore(file: File) {
   queue if running
 
   text = await Files.read_text(file)
-
-  // A new key replaces the field, so that the same file can be chosen again.
-  @files_read += 1
   found = files.read_backup(text else "") else {
     toasts.show("That file isn't a feed sheet's backup, or it's damaged.", kind: :error)
     return
