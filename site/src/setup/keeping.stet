@@ -23,7 +23,11 @@ pub view Keeping() {
       <button on.click={Files.download(File([files.backup(book.farm)], "feed-sheet-{date}.json"))}>
         "Download a backup"
       </button>
-      <uploads.FileButton accept=".json" on.files={for file in value { restore(file) }}>
+      <uploads.FileButton
+        accept=".json"
+        multiple={false}
+        on.files={for file in value { restore(file) }}
+      >
         "Restore a backup"
       </uploads.FileButton>
       <button
