@@ -1,6 +1,6 @@
 // The farm's feeding table, which says what fish of each weight eat and how well they grow on it.
 import json { Json }
-import ./units { Celsius, DailyKg, Hundredths, Pellet }
+import ./units { Celsius, DailyKg, Hundredths, Pellet, is_nearest }
 
 // A day's feed, as a percentage of the weight of the fish.
 pub type Rate = Hundredths where 0 <= it <= 10, "must be 0 to 10 %"
@@ -33,6 +33,13 @@ pub fn covers_every_weight(bands: [Band]) -> Bool {
   true
 }
 
+// Whether fish of this weight have reached a row, and none of those after it.
+pub spec fn FeedingTable.is_row_for(self, row: Int, fish_grams: Int) -> Bool {
+  0 <= row < @bands.size
+    and @bands[row].from_grams <= fish_grams
+    and every later in row + 1..@bands.size { fish_grams < @bands[later].from_grams }
+}
+
 // Returns the position of the row for fish of this weight.
 pub fn FeedingTable.row_for(self, fish_grams: Int) -> Size {
   require fish_grams >= 0
@@ -45,6 +52,15 @@ pub fn FeedingTable.row_for(self, fish_grams: Int) -> Size {
 
 // Reads between the two nearest columns. Water beyond the table gets the column at that end.
 pub fn Band.rate_at(self, temperature: Celsius) -> Rate {
+  claim if temperature <= 2 { result == @rates[0] }
+  claim if temperature >= 18 { result == @rates[8] }
+  claim every at in 0..8 {
+    above = temperature.units - 20 * (at + 1)
+    if 0 <= above <= 20 {
+      is_nearest(result.units, @rates[at].units * (20 - above) + @rates[at + 1].units * above, 20)
+    }
+  }
+
   span = (column_count - 1) * tenths_per_column
   offset = (temperature.units - coldest_tenths).clamp(0, span)
   column = min(offset / tenths_per_column, column_count - 2)
@@ -57,8 +73,15 @@ pub fn Band.rate_at(self, temperature: Celsius) -> Rate {
 pub fn ration(grams: Int, rate: Rate) -> DailyKg {
   require grams >= 0
   claim if grams == 0 { result == 0 }
+  claim is_ration(result, grams, rate)
 
   min((grams * rate.units + 5_000_000) / 10_000_000, units.max_daily_kg)
+}
+
+// A rate's units are hundredths of a percent. No ration is more than could be recorded.
+pub spec fn is_ration(kg: Int, grams: Int, rate: Rate) -> Bool {
+  per_kg = 100 * 100 * 1000
+  is_nearest(kg, min(grams * rate.units, units.max_daily_kg * per_kg), per_kg)
 }
 
 // Returns the grams of fish that this much feed makes.

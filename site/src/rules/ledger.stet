@@ -61,7 +61,10 @@ pub fn run(farm: Farm, from: Day, to: Day) -> Ledger {
   first = min(from, recorded.min() else from)
   last = max(to, recorded.max() else to)
   var days = List<List<PenDay>>()
-  for day in first..=last {
+  for day in first..last + 1 {
+    invariant days.size == day - first
+    invariant every i, pens in days { follows(farm, first + i, day_before(farm, days, i), pens) }
+
     days.push(next_day(farm, day, day_before(farm, days, days.size)))
   }
 
@@ -77,8 +80,13 @@ fn day_before(farm: Farm, days: [List<PenDay>], index: Size) -> List<PenDay> {
   if index == 0 { List.filled(farm.pens.size, PenDay {}) } else { days[index - 1] }
 }
 
-// Whether a day's counts change by just what's recorded, and its recorded figures are kept.
+// Whether a day's counts change by just what's recorded, its recorded figures are kept, and the
+// others are projected by the rules.
 spec fn follows(farm: Farm, day: Int, yesterday: [PenDay], today: [PenDay]) -> Bool {
+  opaque
+
+  claim if result { today.size == farm.pens.size }
+
   Day.of(day) is some(known)
     and yesterday.size == farm.pens.size
     and today.size == farm.pens.size
@@ -87,8 +95,16 @@ spec fn follows(farm: Farm, day: Int, yesterday: [PenDay], today: [PenDay]) -> B
       moved = farm.movements.sum(movement => fish_moved(movement, day, i))
       today[i].fish.count == yesterday[i].evening.count + moved - (entry.losses else 0)
         and today[i].evening.count == today[i].fish.count
-        and honors(entry, today[i])
+        and is_tended(farm, known, entry, yesterday[i].latest_reading, today[i])
     }
+}
+
+spec fn is_tended(farm: Farm, day: Day, entry: Entry, earlier: Reading?, pen: PenDay) -> Bool {
+  opaque
+
+  honors(entry, pen)
+    and is_tempered(farm, day, entry, earlier, pen)
+    and is_rationed(farm.table, pen)
 }
 
 spec fn fish_moved(movement: Movement, day: Int, pen: Int) -> Int {
@@ -111,6 +127,28 @@ spec fn honors(entry: Entry, pen: PenDay) -> Bool {
     and (if entry.meal is none and entry.is_fasting { pen.meal.kg == 0 })
     and (if entry.meal is none and not entry.is_fasting { pen.meal == pen.ration })
     and (if pen.fish.count == 0 { pen.meal.kg == 0 })
+    and (if entry.meal is none { pen.meal.pellet == pen.ration.pellet })
+    and (pen.basis == :empty) == (entry.meal is none and pen.fish.count == 0)
+    and (pen.basis == :fasting) == (entry.meal is none and pen.fish.count > 0 and entry.is_fasting)
+}
+
+// The water's temperature is estimated from this pen's own latest reading.
+spec fn is_tempered(farm: Farm, day: Day, entry: Entry, earlier: Reading?, pen: PenDay) -> Bool {
+  if entry.temperature is some(temperature) {
+    pen.latest_reading == Reading { day, temperature }
+  } else {
+    pen.latest_reading == earlier and pen.temperature == farm.normals.estimate(day, earlier)
+  }
+}
+
+// The ration comes from the row for the fish's weight at feeding time, at the day's temperature.
+spec fn is_rationed(table: FeedingTable, pen: PenDay) -> Bool {
+  any row, band in table.bands {
+    table.is_row_for(row, pen.fish.average())
+      and pen.ration.pellet == band.pellet
+      and pen.rate == band.rate_at(pen.temperature)
+      and feeding.is_ration(pen.ration.kg, pen.fish.grams, pen.rate)
+  }
 }
 
 fn next_day(farm: Farm, day: Day, yesterday: [PenDay]) -> List<PenDay> {
@@ -122,6 +160,14 @@ fn next_day(farm: Farm, day: Day, yesterday: [PenDay]) -> List<PenDay> {
 
   var today = List<PenDay>()
   for i, pen in farm.pens {
+    invariant today.size == i
+    invariant every at, done in today {
+      entry = farm.pens[at].entry(day)
+      done.fish.count == stocks[at].count - (entry.losses else 0)
+        and done.evening.count == done.fish.count
+        and is_tended(farm, day, entry, yesterday[at].latest_reading, done)
+    }
+
     tended = tend(
       farm,
       day,
@@ -181,9 +227,8 @@ fn transfer(edit stocks: List<Stock>, from: Size, to: Size, count: units.FishCou
 // One pen's day, once fish have been moved in and out of it.
 fn tend(farm: Farm, day: Day, entry: Entry, take stock: Stock, earlier: Reading?) -> PenDay {
   claim if succeeds { result.fish.count == old stock.count - (entry.losses else 0) }
-  claim if succeeds {
-    result.evening.count == result.fish.count and honors(entry, result)
-  }
+  claim if succeeds { result.evening.count == result.fish.count }
+  claim if succeeds { is_tended(farm, day, entry, earlier, result) }
 
   // Only a record that can't be true is refused.
   claim if old stock.count > (entry.losses else 0) { succeeds }

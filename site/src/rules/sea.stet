@@ -37,6 +37,8 @@ fn rounded(thousandths: Int) -> Celsius {
 // Returns the temperature on a day, given the latest reading up to and including that day.
 pub fn Normals.estimate(self, day: Day, latest: Reading?) -> Celsius {
   claim if latest is some(reading) and reading.day == day { result == reading.temperature }
+  claim if latest is none { result == @on(day) }
+  claim if latest is some(reading) and day >= reading.day + 60 { result == @on(day) }
 
   reading = latest else return @on(day)
   if reading.day == day { return reading.temperature }

@@ -1,6 +1,6 @@
 // The fish in one pen. Other files can't write the count or the weight, so the functions here are
 // the only ways in which either can change.
-import ./units { Day, FishCount, FishGrams, Hundredths }
+import ./units { Day, FishCount, FishGrams, Hundredths, is_nearest }
 
 // What the fish have eaten and gained since they were stocked or last weighed, all in grams.
 pub data Tally {
@@ -30,6 +30,15 @@ pub fn Stock.new() -> Stock { Stock {} }
 // The average fish, to the nearest gram.
 pub fn Stock.fish_grams(self) -> Int {
   claim result >= 0
+  claim result == @average()
+
+  if @count == 0 { 0 } else { (@grams + @count / 2) / @count }
+}
+
+// The same for claims, which need a sum that can't overflow.
+pub spec fn Stock.average(self) -> Int {
+  claim result >= 0
+  claim if @count == 0 { result == 0 } else { is_nearest(result, @grams, @count) }
 
   if @count == 0 { 0 } else { (@grams + @count / 2) / @count }
 }

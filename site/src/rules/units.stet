@@ -40,6 +40,11 @@ pub fn date_of(day: Day) -> time.Date { time.Date.from_day_number(day) }
 
 pub fn day_of(date: time.Date) -> Day? { Day.of(date.day_number()) }
 
+// Whether no whole number is nearer to the fraction than `whole` is.
+pub spec fn is_nearest(whole: Int, numerator: Int, denominator: Int) -> Bool {
+  -denominator <= 2 * (whole * denominator - numerator) <= denominator
+}
+
 // Returns the value that's `step` of `steps` along the line from `from` to `to`, to the nearest
 // whole number.
 pub fn interpolate(from: Int, to: Int, step: Int, steps: Int) -> Int {
@@ -47,6 +52,7 @@ pub fn interpolate(from: Int, to: Int, step: Int, steps: Int) -> Int {
   claim min(from, to) <= result <= max(from, to)
   claim if step == 0 { result == from }
   claim if step == steps { result == to }
+  claim is_nearest(result, from * (steps - step) + to * step, steps)
 
   from + (2 * (to - from) * step + steps).floor_div(2 * steps)
 }
