@@ -87,8 +87,14 @@ pub spec fn is_ration(kg: Int, grams: Int, rate: Rate) -> Bool {
 // Returns the grams of fish that this much feed makes.
 pub fn growth(feed: DailyKg, fcr: Fcr) -> Int {
   claim result >= 0 and (result == 0) == (feed == 0)
+  claim is_growth(result, feed, fcr)
 
   feed * 100_000 / fcr.units
+}
+
+// Growth times the FCR is the feed, to within a gram of fish. An FCR's units are hundredths.
+pub spec fn is_growth(grams: Int, feed_kg: Int, fcr: Fcr) -> Bool {
+  grams * fcr.units <= feed_kg * 1000 * 100 < (grams + 1) * fcr.units
 }
 
 fn band(from_grams: BandGrams, pellet: Pellet, fcr: Fcr, take rates: List<Rate>) -> Band {

@@ -5,13 +5,15 @@
 import ./farm { Entry, Farm, Meal, Movement }
 import ./feeding { FeedingTable, Rate }
 import ./sea { Reading }
-import ./stock { Stock, Weighing }
+import ./stock { Stock, Weighing, weight_of }
 import ./units { Celsius, Day }
 
 // Where a day's feed figure comes from.
 pub type Basis = recorded | projected | fasting | empty
 
 pub data PenDay {
+  // These are the fish after the stockings and transfers, which only claims need.
+  morning: ProofOnly<Stock> = proof_only(Stock()),
   // These are the fish as they were at feeding time.
   fish: Stock = Stock(),
   evening: Stock = Stock(),
@@ -80,8 +82,7 @@ fn day_before(farm: Farm, days: [List<PenDay>], index: Size) -> List<PenDay> {
   if index == 0 { List.filled(farm.pens.size, PenDay {}) } else { days[index - 1] }
 }
 
-// Whether a day's counts change by just what's recorded, its recorded figures are kept, and the
-// others are projected by the rules.
+// Whether a day's counts and weights follow from the evening before and the day's records.
 spec fn follows(farm: Farm, day: Int, yesterday: [PenDay], today: [PenDay]) -> Bool {
   opaque
 
@@ -90,21 +91,60 @@ spec fn follows(farm: Farm, day: Int, yesterday: [PenDay], today: [PenDay]) -> B
   Day.of(day) is some(known)
     and yesterday.size == farm.pens.size
     and today.size == farm.pens.size
+    and are_moved(
+      yesterday.map(pen => pen.evening),
+      farm.movements,
+      day,
+      today.map(pen => pen.morning),
+    )
     and every i, pen in farm.pens {
-      entry = pen.entry(known)
-      moved = farm.movements.sum(movement => fish_moved(movement, day, i))
-      today[i].fish.count == yesterday[i].evening.count + moved - (entry.losses else 0)
-        and today[i].evening.count == today[i].fish.count
-        and is_tended(farm, known, entry, yesterday[i].latest_reading, today[i])
+      is_tended(farm, known, pen.entry(known), yesterday[i].latest_reading, today[i])
     }
+}
+
+// Each pen has last night's fish and those that came, less those that left. The farm's fish only
+// get heavier here by what's stocked, so transfers neither add nor lose any weight.
+spec fn are_moved(before: [Stock], movements: [Movement], day: Int, after: [Stock]) -> Bool {
+  after.size == before.size
+    and (every pen, stock in after {
+      stock.count == count_after(before, movements, day, pen)
+        and stock.grams == grams_after(before, movements, day, pen)
+    })
+    and after.sum(it => it.grams)
+      == before.sum(it => it.grams) + movements.sum(it => grams_stocked(it, day))
+}
+
+spec fn count_after(before: [Stock], movements: [Movement], day: Int, pen: Int) -> Int {
+  (before.get(pen)?.count else 0) + movements.sum(movement => fish_moved(movement, day, pen))
+}
+
+// Fish that move weigh their share of the pen, as the earlier movements have left it.
+spec fn grams_after(before: [Stock], movements: [Movement], day: Int, pen: Int) -> Int {
+  last = movements.last() else return before.get(pen)?.grams else 0
+  earlier = movements[..movements.size - 1]
+  had = grams_after(before, earlier, day, pen)
+  if last.day != day { return had }
+  carried = match last.origin {
+    :stocked(each) => last.count * each
+    :pen(from) => weight_of(
+      last.count,
+      count_after(before, earlier, day, from),
+      grams_after(before, earlier, day, from),
+    )
+  }
+
+  arrived = if last.to == pen { carried } else { 0 }
+  left = if last.origin is :pen(from) and from == pen { carried } else { 0 }
+  had + arrived - left
 }
 
 spec fn is_tended(farm: Farm, day: Day, entry: Entry, earlier: Reading?, pen: PenDay) -> Bool {
   opaque
 
   honors(entry, pen)
+    and is_thinned(entry, pen)
     and is_tempered(farm, day, entry, earlier, pen)
-    and is_rationed(farm.table, pen)
+    and is_fed(farm.table, pen)
 }
 
 spec fn fish_moved(movement: Movement, day: Int, pen: Int) -> Int {
@@ -132,6 +172,16 @@ spec fn honors(entry: Entry, pen: PenDay) -> Bool {
     and (pen.basis == :fasting) == (entry.meal is none and pen.fish.count > 0 and entry.is_fasting)
 }
 
+// The dead take their share of the weight with them, and the rest is the estimate. Only a sample
+// replaces that.
+spec fn is_thinned(entry: Entry, pen: PenDay) -> Bool {
+  losses = entry.losses else 0
+  estimate = pen.morning.grams - weight_of(losses, pen.morning.count, pen.morning.grams)
+  pen.fish.count == pen.morning.count - losses
+    and pen.weighing?.measured == entry.sample
+    and pen.fish.grams == estimate + (pen.weighing?.correction else 0)
+}
+
 // The water's temperature is estimated from this pen's own latest reading.
 spec fn is_tempered(farm: Farm, day: Day, entry: Entry, earlier: Reading?, pen: PenDay) -> Bool {
   if entry.temperature is some(temperature) {
@@ -141,13 +191,15 @@ spec fn is_tempered(farm: Farm, day: Day, entry: Entry, earlier: Reading?, pen: 
   }
 }
 
-// The ration comes from the row for the fish's weight at feeding time, at the day's temperature.
-spec fn is_rationed(table: FeedingTable, pen: PenDay) -> Bool {
-  any row, band in table.bands {
+// The ration comes from the row for the fish's weight at feeding time, at the day's temperature. By
+// evening the fish have grown on what they were really fed, at that row's FCR.
+spec fn is_fed(table: FeedingTable, pen: PenDay) -> Bool {
+  pen.evening.count == pen.fish.count and any row, band in table.bands {
     table.is_row_for(row, pen.fish.average())
       and pen.ration.pellet == band.pellet
       and pen.rate == band.rate_at(pen.temperature)
       and feeding.is_ration(pen.ration.kg, pen.fish.grams, pen.rate)
+      and feeding.is_growth(pen.evening.grams - pen.fish.grams, pen.meal.kg, band.fcr)
   }
 }
 
@@ -162,10 +214,8 @@ fn next_day(farm: Farm, day: Day, yesterday: [PenDay]) -> List<PenDay> {
   for i, pen in farm.pens {
     invariant today.size == i
     invariant every at, done in today {
-      entry = farm.pens[at].entry(day)
-      done.fish.count == stocks[at].count - (entry.losses else 0)
-        and done.evening.count == done.fish.count
-        and is_tended(farm, day, entry, yesterday[at].latest_reading, done)
+      identical(done.morning, stocks[at])
+        and is_tended(farm, day, farm.pens[at].entry(day), yesterday[at].latest_reading, done)
     }
 
     tended = tend(
@@ -181,25 +231,18 @@ fn next_day(farm: Farm, day: Day, yesterday: [PenDay]) -> List<PenDay> {
     today.push(tended)
   }
 
+  prove today.map(pen => pen.morning) == stocks
   today
 }
 
 fn move_fish(edit stocks: List<Stock>, movements: [Movement], day: Day) {
   proved require every movement in movements { movement.is_among(stocks.size) }
   claim stocks.size == old stocks.size
-  claim if succeeds {
-    every i in 0..stocks.size {
-      stocks[i].count == (old stocks)[i].count + movements.sum(it => fish_moved(it, day, i))
-    }
-  }
+  claim if succeeds { are_moved(old stocks, movements, day, stocks) }
 
-  // The farm's fish only get heavier here by what's stocked, so transfers neither add nor lose any.
-  claim if succeeds {
-    stocks.sum(it => it.grams)
-      == (old stocks).sum(it => it.grams) + movements.sum(it => grams_stocked(it, day))
-  }
+  for done, movement in movements {
+    invariant are_moved(old stocks, movements[..done], day, stocks)
 
-  for movement in movements {
     if movement.day != day { continue }
     match movement.origin {
       :stocked(each) => stocks[movement.to].add(day, movement.count, each)
@@ -226,13 +269,13 @@ fn transfer(edit stocks: List<Stock>, from: Size, to: Size, count: units.FishCou
 
 // One pen's day, once fish have been moved in and out of it.
 fn tend(farm: Farm, day: Day, entry: Entry, take stock: Stock, earlier: Reading?) -> PenDay {
-  claim if succeeds { result.fish.count == old stock.count - (entry.losses else 0) }
-  claim if succeeds { result.evening.count == result.fish.count }
+  claim if succeeds { identical(result.morning, old stock) }
   claim if succeeds { is_tended(farm, day, entry, earlier, result) }
 
   // Only a record that can't be true is refused.
   claim if old stock.count > (entry.losses else 0) { succeeds }
 
+  spec morning = stock
   losses = entry.losses else 0
   if losses > stock.count { fail Reason.too_few(stock.count, losses) }
   stock.lose(losses)
@@ -254,7 +297,18 @@ fn tend(farm: Farm, day: Day, entry: Entry, take stock: Stock, earlier: Reading?
     evening.feed(meal.kg, feeding.growth(meal.kg, band.fcr), basis == :recorded)
   }
 
-  PenDay { fish: stock, evening, weighing, latest_reading, temperature, rate, ration, meal, basis }
+  PenDay {
+    morning: proof_only(morning),
+    fish: stock,
+    evening,
+    weighing,
+    latest_reading,
+    temperature,
+    rate,
+    ration,
+    meal,
+    basis,
+  }
 }
 
 fn basis_of(entry: Entry, stock: Stock) -> Basis {

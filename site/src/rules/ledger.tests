@@ -51,6 +51,20 @@ test "fish can be lost in the pen that they were moved to that morning" {
   expect pens.map(pen => pen.fish.fish_grams()) == [1010, 2016, 1010]
 }
 
+test "the weight goes through two transfers in their order, then the dead, and then the feed" {
+  var farm = small_farm(start)
+  farm.movements.push(transfer_of(25_000, start, 1, 0))
+  farm.movements.push(transfer_of(5000, start, 0, 2))
+  farm.pens[2].set_entry(start, Entry { ..fed(50, :mm6), losses: 1000 })
+  pens = run(farm, start, start + 1).on(start)
+
+  // North mixes 100 t with 50 t from South, so the fish that it passes on weigh 1,200 g.
+  expect pens.map(pen => pen.fish.grams) == [144_000_000, 50_000_000, 4_800_000]
+
+  // The FCR is that of the fish's row, 1.25, whatever size they were given.
+  expect pens[2].evening.grams == 4_840_000
+}
+
 test "a record that can't be true is reported, even past the days asked for" {
   var farm = small_farm(start)
   farm.movements.push(transfer_of(50_000, start + 20, 1, 2))

@@ -49,10 +49,16 @@ pub fn Stock.add(edit self, day: Day, count: FishCount, each: FishGrams) {
   @take_in(Stock { count, grams: count * each, tally: Tally { since: day } })
 }
 
+// What some of a pen's fish weigh, rounded down to a gram in all.
+pub spec fn weight_of(fish: Int, pen_count: Int, pen_grams: Int) -> Int {
+  if pen_count <= 0 { 0 } else { pen_grams * fish / pen_count }
+}
+
 // The fish that die are taken to be of average weight.
 pub fn Stock.lose(edit self, count: Int) {
   require 0 <= count <= @count
   claim @count == old @count - count and @grams <= old @grams
+  claim @grams == old @grams - weight_of(count, old @count, old @grams)
 
   if count == 0 { return }
   lost = share(@grams, count, @count)
@@ -71,6 +77,7 @@ pub fn Stock.take_out(edit self, count: FishCount) -> Stock {
 
   // They weigh their share of the pen, rounded down to a gram in all.
   claim result.grams * old @count <= old @grams * count < (result.grams + 1) * old @count
+  claim result.grams == weight_of(count, old @count, old @grams)
 
   taken = Stock { count, grams: share(@grams, count, @count), tally: @tally.part(count, @count) }
 
@@ -157,6 +164,7 @@ fn share(total: Int, part: Int, whole: Int) -> Int {
   claim if total >= 0 { result * whole <= total * part < (result + 1) * whole }
   claim if total >= 0 { 0 <= result <= total }
   claim if part == whole { result == total }
+  claim result == weight_of(part, whole, total)
 
   Int(i128(total) * part / whole)
 }
