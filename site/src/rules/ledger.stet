@@ -2,6 +2,7 @@
 //
 // Within a day, fish are first stocked and transferred, in the order that those were recorded. Then
 // the losses are taken out, then a sample is weighed, and last of all the fish are fed.
+import ./census { agrees, agrees_on, count_on, net_moved }
 import ./farm { Entry, Farm, Meal, Movement }
 import ./feeding { FeedingTable, Rate }
 import ./sea { Reading }
@@ -38,6 +39,9 @@ pub fn Ledger.on(self, day: Day) -> read List<PenDay> { @days[day - @first] }
 
 // Runs from the first record, or from `from` if that's earlier, through the last record or `to`.
 pub fn run(farm: Farm, from: Day, to: Day) -> Ledger {
+  // Whether it's refused depends on the records alone, and not on the days that were asked for.
+  claim succeeds == agrees(farm)
+
   claim if succeeds {
     result.first <= from and to < result.first + result.days.size
   }
@@ -59,12 +63,30 @@ pub fn run(farm: Farm, from: Day, to: Day) -> Ledger {
     }
   }
 
+  claim if succeeds {
+    every i, pens in result.days { are_counted(farm, result.first + i, pens) }
+  }
+
   recorded = farm.recorded_days()
   first = min(from, recorded.min() else from)
   last = max(to, recorded.max() else to)
   var days = List<List<PenDay>>()
+  prove every day: Day { first <= day <= last or census.has_no_record(farm, day) }
+  prove every day: Day {
+    if day < first or day > last { agrees_on(farm, day) }
+  } by {
+    census.blank_day_agrees(farm, day)
+  }
+
+  prove every pen in 0..farm.pens.size { count_on(farm, pen, first - 1) == 0 } by {
+    census.starts_empty(farm, pen, first - 1)
+  }
+
   for day in first..last + 1 {
     invariant days.size == day - first
+    invariant every earlier: Day { earlier >= day or agrees_on(farm, earlier) }
+    invariant are_counted(farm, day - 1, day_before(farm, days, days.size))
+    invariant every i, pens in days { are_counted(farm, first + i, pens) }
     invariant every i, pens in days { follows(farm, first + i, day_before(farm, days, i), pens) }
 
     days.push(next_day(farm, day, day_before(farm, days, days.size)))
@@ -75,6 +97,11 @@ pub fn run(farm: Farm, from: Day, to: Day) -> Ledger {
 
 spec fn spans(ledger: Ledger, day: Int) -> Bool {
   ledger.first <= day < ledger.first + ledger.days.size
+}
+
+spec fn are_counted(farm: Farm, day: Int, pens: [PenDay]) -> Bool {
+  pens.size == farm.pens.size
+    and every at, pen in pens { pen.evening.count == count_on(farm, at, day) }
 }
 
 // Every pen is empty before the ledger's first day.
@@ -115,7 +142,7 @@ spec fn are_moved(before: [Stock], movements: [Movement], day: Int, after: [Stoc
 }
 
 spec fn count_after(before: [Stock], movements: [Movement], day: Int, pen: Int) -> Int {
-  (before.get(pen)?.count else 0) + movements.sum(movement => fish_moved(movement, day, pen))
+  (before.get(pen)?.count else 0) + net_moved(movements, day, pen)
 }
 
 // Fish that move weigh their share of the pen, as the earlier movements have left it.
@@ -145,13 +172,6 @@ spec fn is_tended(farm: Farm, day: Day, entry: Entry, earlier: Reading?, pen: Pe
     and is_thinned(entry, pen)
     and is_tempered(farm, day, entry, earlier, pen)
     and is_fed(farm.table, pen)
-}
-
-spec fn fish_moved(movement: Movement, day: Int, pen: Int) -> Int {
-  if movement.day != day { return 0 }
-  arrived = if movement.to == pen { movement.count } else { 0 }
-  left = if movement.origin is :pen(from) and from == pen { movement.count } else { 0 }
-  arrived - left
 }
 
 spec fn grams_stocked(movement: Movement, day: Int) -> Int {
@@ -205,7 +225,10 @@ spec fn is_fed(table: FeedingTable, pen: PenDay) -> Bool {
 
 fn next_day(farm: Farm, day: Day, yesterday: [PenDay]) -> List<PenDay> {
   require yesterday.size == farm.pens.size
+  proved require are_counted(farm, day - 1, yesterday)
+  claim succeeds == agrees_on(farm, day)
   claim if succeeds { follows(farm, day, yesterday, result) }
+  claim if succeeds { are_counted(farm, day, result) }
 
   var stocks = yesterday.map(pen => pen.evening)
   move_fish(edit stocks, farm.movements, day)
@@ -213,6 +236,11 @@ fn next_day(farm: Farm, day: Day, yesterday: [PenDay]) -> List<PenDay> {
   var today = List<PenDay>()
   for i, pen in farm.pens {
     invariant today.size == i
+    invariant every at, done in today {
+      census.is_possible(farm.pens[at].entry(day), stocks[at].count)
+        and done.evening.count == count_on(farm, at, day)
+    }
+
     invariant every at, done in today {
       identical(done.morning, stocks[at])
         and is_tended(farm, day, farm.pens[at].entry(day), yesterday[at].latest_reading, done)
@@ -239,9 +267,11 @@ fn move_fish(edit stocks: List<Stock>, movements: [Movement], day: Day) {
   proved require every movement in movements { movement.is_among(stocks.size) }
   claim stocks.size == old stocks.size
   claim if succeeds { are_moved(old stocks, movements, day, stocks) }
+  claim succeeds == every at in 0..movements.size { can_move(old stocks, movements, at, day) }
 
   for done, movement in movements {
     invariant are_moved(old stocks, movements[..done], day, stocks)
+    invariant every at in 0..done { can_move(old stocks, movements, at, day) }
 
     if movement.day != day { continue }
     match movement.origin {
@@ -258,6 +288,12 @@ fn move_fish(edit stocks: List<Stock>, movements: [Movement], day: Day) {
   }
 }
 
+spec fn can_move(before: [Stock], movements: [Movement], at: Int, day: Day) -> Bool {
+  if movements.get(at) is some(movement) and movement.day == day and movement.origin is :pen(from) {
+    movement.count <= count_after(before, movements[..at], day, from)
+  }
+}
+
 fn transfer(edit stocks: List<Stock>, from: Size, to: Size, count: units.FishCount) {
   require from < stocks.size and to < stocks.size and count <= stocks[from].count
   claim stocks.sum(it => it.count) == (old stocks).sum(it => it.count)
@@ -270,10 +306,14 @@ fn transfer(edit stocks: List<Stock>, from: Size, to: Size, count: units.FishCou
 // One pen's day, once fish have been moved in and out of it.
 fn tend(farm: Farm, day: Day, entry: Entry, take stock: Stock, earlier: Reading?) -> PenDay {
   claim if succeeds { identical(result.morning, old stock) }
+  claim if succeeds {
+    result.evening.count == old stock.count - (entry.losses else 0)
+  }
+
   claim if succeeds { is_tended(farm, day, entry, earlier, result) }
 
   // Only a record that can't be true is refused.
-  claim if old stock.count > (entry.losses else 0) { succeeds }
+  claim succeeds == census.is_possible(entry, old stock.count)
 
   spec morning = stock
   losses = entry.losses else 0
