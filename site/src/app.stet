@@ -10,6 +10,10 @@ import ./growth/growth { GrowthScreen }
 import ./logbook { Logbook }
 import ./setup/setup { SetupScreen }
 import ./sheet/sheet { SheetScreen }
+import ./silos/ordering
+
+// No handler saves a farm except through `book.save`, which only takes one whose records agree.
+claim never uses Storage.set except [book.save, ordering.choose_weeks]
 
 table Screen | label: Str {
   sheet      | "Sheet"

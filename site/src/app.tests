@@ -1,6 +1,7 @@
 import test_tabs { css, role, wait }
 import ./driver { cell, figures, has_class, open_blank, open_farm, open_small_farm, shown, today }
 import ./rules/farm { Entry, Farm, Movement, Pen }
+import ./rules/files
 import ./rules/fixtures { fed, small_farm }
 import ./rules/layout
 import ./rules/silo { Delivery }
@@ -63,6 +64,7 @@ test "clicking and typing at random never breaks the page" {
   set_time_limit(5m)
   tab = open_small_farm()
   tab.run_random_steps(150)
+  expect files.read_backup(tab.stored(:local, "farm") else "") is not none
 }
 
 // Twelve pens and eight silos, with every figure recorded for 18 months.

@@ -4,11 +4,11 @@ import storage
 import extra/undo
 import widgets/toasts
 import ./rules/barge
+import ./rules/checked { CheckedFarm }
 import ./rules/deliveries
 import ./rules/example
 import ./rules/farm { Farm }
 import ./rules/files
-import ./rules/ledger
 import ./rules/refusal { Refusal }
 import ./rules/silo { Silo }
 import ./rules/units { Day }
@@ -21,7 +21,7 @@ pub data Trial { id: Int, day: Day }
 
 pub var today = current_day()
 pub var trial: Trial? = none
-var history = undo.History<Farm>.new(max_steps: 100)
+var history = undo.History<CheckedFarm>.new(max_steps: 100)
 
 // Undo would erase another tab's work, so the history ends there.
 live saved = storage.slot(
@@ -34,10 +34,11 @@ live saved = storage.slot(
 pub live farm: Farm = @saved.value
 pub live last_day: Day = @today + units.days_ahead
 
-pub live fish = ledger.run(@farm, @today - days_behind, @last_day) catch _ {
-  panic("a farm is checked before it's saved or opened")
+live projection = checked.project(@farm, @today - days_behind, @last_day) catch _ {
+  panic("`save` and `read_backup` are proved to let through only a farm whose records agree")
 }
 
+pub live fish = @projection.fish
 pub live forecast = barge.run(silos_with(@farm, @trial), @fish, @today)
 
 pub live is_unreadable = @saved.is_unreadable
@@ -65,14 +66,16 @@ fn silos_with(base: Farm, moving: Trial?) -> List<Silo> {
 
 pub fn try_out(moving: Trial?) { @trial = moving }
 
+fn save(accepted: CheckedFarm) { @saved.set(accepted.farm) }
+
 // Makes the whole change, as one step for Undo, or else none of it.
 pub fn change(make_change: fn(edit Farm) fails Refusal) fails Refusal {
   var revised = copy @farm
   make_change(edit revised)
   if revised == @farm { return }
-  refusal.check_records(revised, @today)
-  @history.record(@farm)
-  @saved.set(revised)
+  accepted = checked.project(revised, @today, @today).checked
+  @history.record(@projection.checked)
+  save(accepted)
 }
 
 // The same, for a control that has no form to show a refusal in.
@@ -86,11 +89,11 @@ pub fn try_change(make_change: fn(edit Farm) fails Refusal) -> ignorable Bool {
 }
 
 pub fn undo_change() {
-  var revised = copy @farm
-  if @history.undo(edit revised) { @saved.set(revised) }
+  var revised = copy @projection.checked
+  if @history.undo(edit revised) { save(revised) }
 }
 
 pub fn redo_change() {
-  var revised = copy @farm
-  if @history.redo(edit revised) { @saved.set(revised) }
+  var revised = copy @projection.checked
+  if @history.redo(edit revised) { save(revised) }
 }

@@ -1,9 +1,11 @@
 import ./barge
+import ./checked
 import ./orders
 
 test "in every season the example has been fed from its silos, and has feed to order" {
   today: Day = 20_826 + 30 * each(0..13)
   made = farm_on(today)
+  expect checked.project(made, today, today) succeeds
   forecast = barge.run(made.silos, project(made, today), today)
   days = forecast.days[today - 7 - forecast.first..]
   expect days[..10].all(day => day.demands.all(demand => demand.lacking == 0))

@@ -1,25 +1,25 @@
 // The farm as text: a backup to restore, and the daily figures for a spreadsheet.
 import csv
 import json
-import ./deliveries
+import ./checked
 import ./farm { Farm }
 import ./ledger { Ledger }
-import ./refusal
 import ./units { Day }
 
 pub fn backup(farm: Farm) -> Text { json.encode(farm) }
 
 // Returns none unless the text is a farm whose records agree with each other.
 pub fn read_backup(text: Str) -> Farm? {
+  claim if result is some(found) { checked.is_sound(found) }
+  claim if json.try_decode<Farm>(text) is some(found) and checked.is_sound(found) {
+    result == found
+  }
+
   found = try json.try_decode<Farm>(text)
-  if has_repeats(found.movements.map(movement => movement.id)) { return none }
-  if has_repeats(deliveries.all(found.silos).map(placed => placed.delivery.id)) { return none }
-  first = found.recorded_days().min() else return found
-  refusal.check_records(found, first) catch _ { return none }
+  any_day = found.recorded_days().first() else units.first_day
+  _ = checked.project(found, any_day, any_day) catch _ { return none }
   found
 }
-
-fn has_repeats(ids: [Int]) -> Bool { Set.of(ids).size < ids.size }
 
 // A row for each pen and day so far. Recorded and estimated figures have separate columns.
 pub fn daily_csv(farm: Farm, fish: Ledger, today: Day) -> Text {

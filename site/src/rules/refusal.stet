@@ -1,6 +1,4 @@
 // Why a change to the farm isn't made, in words for the operator.
-import ./farm { Farm }
-import ./ledger { Conflict }
 import ./units { Day }
 import ./words
 
@@ -21,20 +19,5 @@ pub fn check_has_come(day: Day, today: Day) {
 
   if day < today - days_of_history {
     refuse("{words.date_with_year(day)} is over three years ago.")
-  }
-}
-
-// Refuses a farm whose records contradict each other.
-pub fn check_records(farm: Farm, today: Day) {
-  _ = ledger.run(farm, today, today) catch conflict { refuse(explain(conflict, farm)) }
-}
-
-fn explain(conflict: Conflict, farm: Farm) -> Text {
-  (pen, day) = (farm.pens[conflict.pen].name, words.day(conflict.day))
-  match conflict.reason {
-    :too_few(has, needs) =>
-      "{pen} would have {words.number(has)} fish on {day}, so {words.number(needs)} can't leave it."
-    :nothing_to_feed => "{pen} would have no fish to feed on {day}."
-    :nothing_to_weigh => "{pen} would have no fish to weigh on {day}."
   }
 }

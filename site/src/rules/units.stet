@@ -6,6 +6,8 @@ import time
 // A day is counted from 1 January 1970, and falls in the years 2000 to 2099.
 pub type Day = Int where 10_957 <= it <= 47_481
 
+pub const first_day: Day = 10_957
+
 pub type Name = Text where 1 <= it.size <= 60, "can't be blank or very long"
 
 // How far the fish and the silos are projected.

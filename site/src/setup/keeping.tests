@@ -1,5 +1,7 @@
-import test_tabs { css, role }
-import ../driver { open_blank, open_small_farm, shown }
+import test_tabs { BrowserTab, css, role }
+import ../driver { cell, enter, open_blank, open_farm, open_small_farm, shown, today }
+import ../rules/farm { Entry, Farm, Movement }
+import ../rules/fixtures { small_farm }
 
 with test_tabs
 
@@ -51,4 +53,43 @@ test "saved records that can't be read are reported, and not passed off as the e
   tab.store(:local, "farm", "\{broken")
   tab.visit("/")
   expect tab.has_text(css(".notices"), "The saved records couldn't be read")
+}
+
+fn choose_backup(tab: BrowserTab, farm: Farm) {
+  tab.click(role(:tab, "Farm"))
+  tab.add_file("farm.json", "application/json", files.backup(farm).bytes)
+  tab.type("Restore a backup", "farm.json")
+}
+
+fn saved_farm(tab: BrowserTab) -> Farm? { files.read_backup(try tab.stored(:local, "farm")) }
+
+test "records that disagree are neither opened nor restored" {
+  var farm = small_farm(today)
+  farm.pens[1].set_entry(today + 400, Entry { losses: 50_001 })
+  tab = open_farm(farm)
+  expect tab.has_text(css(".notices"), "The saved records couldn't be read")
+  choose_backup(tab, farm)
+  expect tab.is_visible("That file isn't a feed sheet's backup, or it's damaged.")
+  expect tab.is_disabled("Undo")
+}
+
+test "Undo and Redo go through a restore, and save each farm whole" {
+  var other = small_farm(today - 9)
+  other.pens[0].set_entry(today - 1, Entry { losses: 7 })
+  other.movements.push(Movement { id: 3, day: today, origin: :pen(1), to: 2, count: 50_000 })
+  var typed = small_farm(today)
+  typed.pens[1].set_entry(today, Entry { losses: 5 })
+
+  tab = open_small_farm()
+  enter(tab, cell(1, "losses", 0), "5")
+  choose_backup(tab, other)
+  tab.click("Restore")
+  tab.click(role(:tab, "Sheet"))
+  steps = [("Undo", typed), ("Undo", small_farm(today)), ("Redo", typed), ("Redo", other)]
+  for (button, expected) in steps {
+    tab.click(button)
+    expect saved_farm(tab) == expected
+  }
+
+  expect shown(tab, "th.pen small") == ["99 993 fish", "No fish", "50 000 fish"]
 }

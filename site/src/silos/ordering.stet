@@ -21,7 +21,7 @@ pub view OrderList() {
   <section class="panel orders" aria-label="To order">
     <header>
       <hgroup><h2>"To order"</h2><p>"to feed through {words.day(@through)}"</p></hgroup>
-      <select aria-label="Period to order for" value={@weeks.value} on.change={@weeks.set(value)}>
+      <select aria-label="Period to order for" value={@weeks.value} on.change={choose_weeks(value)}>
         for count in [1, 2, 3, 4, 6, 8, 12] {
           <option value={count}>{count.with_noun("week", "weeks")}</option>
         }
@@ -60,6 +60,8 @@ view OrderRow(order: Order) {
     }
   </li>
 }
+
+fn choose_weeks(count: Weeks) { @weeks.set(count) }
 
 fn start_booking(order: Order) {
   (silo, delivery) = orders.propose(book.farm.silos, book.forecast, order) else return
