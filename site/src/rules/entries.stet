@@ -2,7 +2,7 @@
 import ./farm { Entry, Meal }
 import ./ledger { PenDay }
 import ./refusal { refuse }
-import ./units { Celsius, DailyKg, Day, FishGrams, Losses }
+import ./units { Celsius, DailyKg, Day, FishGrams, Losses, Pellet }
 import ./words
 
 // The sheet has one row of each for every pen.
@@ -31,6 +31,17 @@ pub fn typed(
       and (measure == :weight or result.sample == entry.sample)
   }
 
+  claim if succeeds and measure != :feed { result.is_fasting == entry.is_fasting }
+  claim if text.is_blank() { succeeds and is_clear(result, measure) }
+  claim if means_fasting(measure, text) { succeeds and result.meal is none and result.is_fasting }
+
+  // Any other text is recorded as the number that it spells, if that's in range and the day is one
+  // that can have a record. Otherwise it's refused.
+  claim if not text.is_blank() and not means_fasting(measure, text) {
+    succeeds == (today - refusal.days_of_history <= day <= today and is_in_range(measure, text))
+      and if succeeds { records(result, measure, text, shown.meal.pellet) }
+  }
+
   if text.is_blank() { return cleared(entry, measure) }
   if measure == :feed and text.trim().lower_ascii() is "f" | "fast" {
     return Entry { ..entry, meal: none, is_fasting: true }
@@ -46,6 +57,40 @@ pub fn typed(
     :losses => Entry { ..entry, losses: read_losses(text) }
     :temperature => Entry { ..entry, temperature: read_temperature(text) }
     :weight => Entry { ..entry, sample: read_sample(text) }
+  }
+}
+
+spec fn means_fasting(measure: Measure, text: Str) -> Bool {
+  measure == :feed and not text.is_blank() and text.trim().lower_ascii() is "f" | "fast"
+}
+
+spec fn is_clear(entry: Entry, measure: Measure) -> Bool {
+  match measure {
+    :feed => entry.meal is none and not entry.is_fasting
+    :losses => entry.losses is none
+    :temperature => entry.temperature is none
+    :weight => entry.sample is none
+  }
+}
+
+spec fn is_in_range(measure: Measure, text: Str) -> Bool {
+  match measure {
+    :feed => words.read_whole(text) is some(0..=100_000)
+    :losses => words.read_whole(text) is some(0..=2_000_000)
+    :temperature => words.read_tenths(text) is some(degrees) and -2 <= degrees <= 30
+    :weight => words.read_whole(text) is some(1..=20_000)
+  }
+}
+
+spec fn records(entry: Entry, measure: Measure, text: Str, pellet: Pellet) -> Bool {
+  match measure {
+    :feed => entry.meal is some(meal)
+      and words.read_whole(text) == meal.kg
+      and meal.pellet == pellet
+      and not entry.is_fasting
+    :losses => entry.losses is some(fish) and words.read_whole(text) == fish
+    :temperature => entry.temperature is some(degrees) and words.read_tenths(text) == degrees
+    :weight => entry.sample is some(grams) and words.read_whole(text) == grams
   }
 }
 
@@ -74,6 +119,11 @@ pub fn can_confirm(shown: PenDay, day: Day, today: Day) -> Bool {
 pub fn confirmed(entry: Entry, shown: PenDay, day: Day, today: Day) -> Entry {
   claim keeps_records(entry, result)
   claim if day > today { result == entry }
+  claim if entry.meal is none and shown.basis == :projected and day <= today {
+    result == Entry { ..entry, meal: shown.meal }
+  } else {
+    result == entry
+  }
 
   if entry.meal is not none or not can_confirm(shown, day, today) { return entry }
   Entry { ..entry, meal: shown.meal }

@@ -36,3 +36,11 @@ test "confirming records the ration once its day has come" {
   expect confirmed(Entry {}, shown, today, today) == fed(900, :mm9)
   expect confirmed(Entry {}, shown, today + 1, today) == Entry {}
 }
+
+test "each figure is recorded as it was typed" (kg: DailyKg, degrees: Celsius, grams: FishGrams) {
+  expect type_today(:feed, words.number(kg)) == fed(kg, :mm9)
+  expect type_today(:losses, words.number(kg)) == Entry { losses: kg }
+  expect type_today(:weight, " {grams} ") == Entry { sample: grams }
+  expect type_today(:temperature, "{degrees}") == Entry { temperature: degrees }
+  expect type_today(:temperature, "{degrees}".replace(".", ",")) == Entry { temperature: degrees }
+}

@@ -55,6 +55,7 @@ pub fn Pen.entry(self, day: Day) -> Entry { @entries.get(day) else Entry {} }
 pub fn Pen.set_entry(edit self, day: Day, entry: Entry) {
   claim @entry(day) == entry
   claim every other: Day { other == day or @entry(other) == old @entry(other) }
+  claim @name == old @name
 
   if entry == Entry {} { _ = @entries.swap_remove(day) } else { @entries[day] = entry }
 }

@@ -11,7 +11,7 @@ pub fn refuse(message: Str) -> never fails Refusal { fail Refusal { message } }
 
 // A record is of something that has happened.
 pub fn check_has_come(day: Day, today: Day) {
-  claim if succeeds { day <= today }
+  claim succeeds == (today - days_of_history <= day <= today)
 
   if day > today {
     refuse("{words.day(day)} hasn't come yet, so nothing can be recorded for it.")

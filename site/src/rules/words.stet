@@ -44,6 +44,9 @@ pub fn read_whole(text: Str) -> Int? {
   text.replace(narrow_space, "").replace("\u{a0}", "").replace(" ", "").to_int()
 }
 
+// The claims about typing rest on `read_whole`, so this says what it reads.
+pub proof fn digits_are_read(value: Size) { claim read_whole("{value}") == value }
+
 pub fn read_tenths(text: Str) -> Tenths? { Tenths.read(text.trim().replace(",", ".")) }
 
 expect tonnes(12_349) == "12.3 t" and tonnes(950) == "1.0 t" and tonnes(7) == "7 kg"
