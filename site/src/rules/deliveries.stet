@@ -10,6 +10,10 @@ pub const new_id = 0
 pub data Placed { silo: Size, delivery: Delivery }
 
 pub fn all(silos: [Silo]) -> List<Placed> {
+  claim every index, silo in silos {
+    every delivery in silo.deliveries { result.has(Placed { silo: index, delivery }) }
+  }
+
   var found = List<Placed>()
   for index, silo in silos {
     found.append(silo.deliveries.map(delivery => Placed { silo: index, delivery }))
@@ -24,26 +28,98 @@ pub fn find(silos: [Silo], id: Int) -> Placed? {
 
 // Adds a delivery or replaces the one that has its id, and returns that id.
 pub fn put(edit silos: List<Silo>, placed: Placed, today: Day) -> ignorable Int {
+  claim succeeds == (placed.silo < silos.size and can_be_dated(placed.delivery, today))
+  claim if fails { identical(silos, old silos) }
+  claim if succeeds and placed.delivery.id != new_id { result == placed.delivery.id }
+  claim if succeeds { keeps_others(old silos, silos, result) }
+
+  // It's there once, as it was entered, and in no other silo.
+  claim if succeeds {
+    every at, silo in silos {
+      silo.deliveries.filter(it => it.id == result)
+        == if at == placed.silo { [Delivery { ..placed.delivery, id: result }] } else { [] }
+    }
+  }
+
+  // A new one replaces none, and is unloaded last on its day.
+  claim if succeeds and placed.delivery.id == new_id {
+    result != new_id
+      and is_added(old silos, silos, placed.silo, Delivery { ..placed.delivery, id: result })
+  }
+
   day = placed.delivery.day
   if placed.silo >= silos.size { refuse("That silo has been removed.") }
   if day > today + units.days_ahead { refuse("Deliveries can be booked up to 180 days ahead.") }
   if placed.delivery.has_arrived or day < today { check_has_come(day, today) }
 
-  highest = all(silos).map(it => it.delivery.id).max() else new_id
-  id = if placed.delivery.id == new_id { highest + 1 } else { placed.delivery.id }
+  id = if placed.delivery.id == new_id { unused_id(silos) } else { placed.delivery.id }
   remove(edit silos, id)
-  edit list = silos[placed.silo].deliveries
-  list.push(Delivery { ..placed.delivery, id })
-  list.sort_by(delivery => delivery.id)
+  prove every silo in silos { silo.deliveries.filter(it => it.id == id) == [] }
+  prove if placed.delivery.id == new_id {
+    every at, was in old silos { silos[at].deliveries == was.deliveries }
+  }
+
+  insert(edit silos[placed.silo].deliveries, Delivery { ..placed.delivery, id })
   id
 }
 
+// Those on one day are unloaded in the order that they were booked.
+fn insert(edit list: List<Delivery>, delivery: Delivery) {
+  proved require every other in list { other.id != delivery.id }
+  claim list.filter(it => it.id == delivery.id) == [delivery]
+  claim list.filter(it => it.id != delivery.id) == old list
+  claim if every other in old list { other.id < delivery.id } { list == old list + [delivery] }
+
+  list.insert(list.find_where(it => it.id > delivery.id) else list.size, delivery)
+}
+
+pub spec fn can_be_dated(delivery: Delivery, today: Day) -> Bool {
+  refusal.can_be_recorded(delivery.day, today)
+    or (not delivery.has_arrived and today < delivery.day <= today + units.days_ahead)
+}
+
+// Every silo has the levels that it had, and all its other deliveries in their order.
+spec fn keeps_others(before: [Silo], after: [Silo], id: Int) -> Bool {
+  after.size == before.size and every at, was in before {
+    identical(after[at], Silo { ..was, deliveries: after[at].deliveries })
+      and after[at].deliveries.filter(it => it.id != id) == was.deliveries.filter(it => it.id != id)
+  }
+}
+
+pub spec fn is_added(before: [Silo], after: [Silo], to: Size, delivery: Delivery) -> Bool {
+  after.size == before.size and every at, was in before {
+    identical(after[at], Silo { ..was, deliveries: after[at].deliveries })
+      and after[at].deliveries == was.deliveries + if at == to { [delivery] } else { [] }
+  }
+}
+
+pub fn unused_id(silos: [Silo]) -> Int {
+  claim result > new_id
+  claim every silo in silos {
+    every delivery in silo.deliveries { delivery.id < result }
+  }
+
+  max(all(silos).map(it => it.delivery.id).max() else new_id, new_id) + 1
+}
+
 pub fn remove(edit silos: List<Silo>, id: Int) {
+  claim silos.size == old silos.size
+  claim every at, was in old silos {
+    identical(silos[at], Silo { ..was, deliveries: silos[at].deliveries })
+      and silos[at].deliveries == was.deliveries.filter(delivery => delivery.id != id)
+  }
+
   for edit silo in silos { silo.deliveries.retain(delivery => delivery.id != id) }
 }
 
 // Moves a booking to another day. A delivery that has arrived is a record, and stays where it is.
 pub fn move(edit silos: List<Silo>, id: Int, day: Day) {
+  claim silos.size == old silos.size
+  claim every at, was in old silos {
+    identical(silos[at], Silo { ..was, deliveries: silos[at].deliveries })
+      and silos[at].deliveries == was.deliveries.map(delivery => moved(delivery, id, day))
+  }
+
   for edit silo in silos {
     silo.deliveries = silo.deliveries.map(delivery => moved(delivery, id, day))
   }

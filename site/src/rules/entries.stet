@@ -38,7 +38,7 @@ pub fn typed(
   // Any other text is recorded as the number that it spells, if that's in range and the day is one
   // that can have a record. Otherwise it's refused.
   claim if not text.is_blank() and not means_fasting(measure, text) {
-    succeeds == (today - refusal.days_of_history <= day <= today and is_in_range(measure, text))
+    succeeds == (refusal.can_be_recorded(day, today) and is_in_range(measure, text))
       and if succeeds { records(result, measure, text, shown.meal.pellet) }
   }
 

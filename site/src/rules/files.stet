@@ -2,8 +2,10 @@
 import csv
 import json
 import ./checked
-import ./farm { Farm }
+import ./deliveries
+import ./farm { Farm, Movement }
 import ./ledger { Ledger }
+import ./movements
 import ./units { Day }
 
 pub fn backup(farm: Farm) -> Text { json.encode(farm) }
@@ -11,14 +13,40 @@ pub fn backup(farm: Farm) -> Text { json.encode(farm) }
 // Returns none unless the text is a farm whose records agree with each other.
 pub fn read_backup(text: Str) -> Farm? {
   claim if result is some(found) { checked.is_sound(found) }
-  claim if json.try_decode<Farm>(text) is some(found) and checked.is_sound(found) {
+  claim if json.try_decode<Farm>(text) is some(found)
+      and checked.is_sound(found)
+      and not has_unnumbered(found) {
     result == found
   }
 
-  found = try json.try_decode<Farm>(text)
+  var found = try json.try_decode<Farm>(text)
+  if has_unnumbered(found) { number_records(edit found) }
   any_day = found.recorded_days().first() else units.first_day
   _ = checked.project(found, any_day, any_day) catch _ { return none }
   found
+}
+
+// A backup that was made elsewhere may count from 0. A form would take that record for a new one,
+// and so record it twice when it's corrected.
+fn has_unnumbered(farm: Farm) -> Bool {
+  farm.movements.any(movement => movement.id == movements.new_id)
+    or farm.silos.any(silo => silo.deliveries.any(delivery => delivery.id == deliveries.new_id))
+}
+
+fn number_records(edit farm: Farm) {
+  movement_id = movements.unused_id(farm.movements)
+  farm.movements = farm.movements.map(it => if it.id == movements.new_id {
+    Movement { ..it, id: movement_id }
+  } else {
+    it
+  })
+
+  delivery_id = deliveries.unused_id(farm.silos)
+  for edit silo in farm.silos {
+    for edit delivery in silo.deliveries {
+      if delivery.id == deliveries.new_id { delivery.id = delivery_id }
+    }
+  }
 }
 
 // A row for each pen and day so far. Recorded and estimated figures have separate columns.

@@ -1,6 +1,7 @@
 import ./example
 import ./farm { Entry }
 import ./fixtures { fed, small_farm }
+import ./silo { Delivery }
 
 const today: Day = 20_878
 
@@ -19,6 +20,18 @@ test "a backup that's been damaged is refused" {
     (`"from_grams":0`, `"from_grams":5`),
   )
   expect text.contains(was) and read_backup(text.replace(was, now)) is none
+}
+
+test "records that a backup numbers 0 can be corrected without being doubled" {
+  var made = small_farm(today)
+  made.movements[0].id = 0
+  made.silos[0].deliveries.push(Delivery { id: 0, day: today, pellet: :mm6, kg: 500 })
+  var farm = read_backup(backup(made)) else panic("its records agree")
+  movements.put(edit farm, Movement { ..farm.movements[0], count: 7 }, today)
+  delivery = Delivery { ..farm.silos[0].deliveries[0], kg: 600 }
+  deliveries.put(edit farm.silos, deliveries.Placed { silo: 0, delivery }, today)
+  expect farm.movements.map(it => Int(it.count)) == [7, 50_000]
+  expect farm.silos[0].deliveries.map(it => Int(it.kg)) == [600]
 }
 
 test "the spreadsheet never gives an estimate as a record" {

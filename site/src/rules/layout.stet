@@ -11,10 +11,18 @@ pub fn name_from(text: Str) -> Name {
 }
 
 pub fn add_pen(edit farm: Farm) {
+  claim identical(farm, Farm { ..old farm, pens: farm.pens })
+  claim farm.pens.last() is some(added)
+    and added.entries.is_empty()
+    and identical(farm.pens, old farm.pens + [added])
+
   farm.pens.push(Pen { name: unused_name("Pen", farm.pens.map(pen => Text(pen.name))) })
 }
 
 pub fn add_silo(edit farm: Farm) {
+  claim identical(farm, Farm { ..old farm, silos: farm.silos })
+  claim farm.silos.last() is some(added) and identical(farm.silos, old farm.silos + [added])
+
   name = unused_name("Silo", farm.silos.map(silo => Text(silo.name)))
   farm.silos.push(Silo { name, capacity: farm.silos.last()?.capacity else usual_capacity })
 }
@@ -22,6 +30,21 @@ pub fn add_silo(edit farm: Farm) {
 // Only a pen that has never had fish can go, since the counts of the others may rest on it.
 pub fn remove_pen(edit farm: Farm, index: Size) {
   require index < farm.pens.size
+  claim succeeds
+    == (old farm.pens.size > 1 and not (old farm.movements).any(it => it.touches(index)))
+  claim if fails { identical(farm, old farm) }
+  claim identical(farm, Farm { ..old farm, pens: farm.pens, movements: farm.movements })
+  claim if succeeds { identical(farm.pens, (old farm.pens).without(index)) }
+
+  // Every movement stays as it was, between the pens that it was between.
+  claim farm.movements.size == old farm.movements.size
+  claim if succeeds {
+    every at, was in old farm.movements { is_same_movement(was, farm.movements[at], index) }
+  }
+
+  claim every at, was in old farm.movements {
+    identical(farm.pens[farm.movements[at].to], (old farm.pens)[was.to])
+  }
 
   if farm.pens.size == 1 { refuse("A farm needs at least one pen.") }
   if farm.movements.any(movement => movement.touches(index)) {
@@ -30,6 +53,19 @@ pub fn remove_pen(edit farm: Farm, index: Size) {
 
   farm.movements = farm.movements.map(movement => renumbered(movement, index))
   _ = farm.pens.remove(index)
+}
+
+spec fn is_same_movement(was: Movement, now: Movement, removed: Size) -> Bool {
+  now == Movement { ..was, origin: now.origin, to: now.to }
+    and former_position(now.to, removed) == was.to
+    and match now.origin {
+      :stocked(_) => now.origin == was.origin
+      :pen(from) => was.origin is :pen(former) and former_position(from, removed) == former
+    }
+}
+
+spec fn former_position(pen: Size, removed: Size) -> Int {
+  if pen < removed { pen } else { pen + 1 }
 }
 
 pub fn clear_records(edit farm: Farm) {
