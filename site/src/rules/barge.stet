@@ -1,7 +1,7 @@
 // Follows the feed in every silo, one day after another. Each morning a sounding comes first, then
 // the deliveries, and then the pens are fed.
 import ./ledger { Ledger, PenDay }
-import ./silo { Contents, Delivery, Outcome, Silo, stored }
+import ./silo { Contents, Delivery, Level, Outcome, Silo, stored }
 import ./units { Day, Pellet }
 
 pub data Arrival { delivery: Delivery, outcome: Outcome }
@@ -28,6 +28,9 @@ pub data Forecast { first: Day, days: List<BargeDay> }
 pub fn Forecast.on(self, day: Day) -> read BargeDay { @days[day - @first] }
 
 pub fn Forecast.between(self, from: Day, through: Day) -> [BargeDay] {
+  claim result.size == through - from + 1
+  claim every ahead, day in result { day == @days[from + ahead - @first] }
+
   @days[from - @first..through + 1 - @first]
 }
 
@@ -37,12 +40,15 @@ pub fn Forecast.arrival(self, silo: Size, delivery: Delivery) -> Arrival? {
 }
 
 pub fn run(silos: [Silo], fish: Ledger, today: Day) -> Forecast {
-  claim result.first == fish.first and result.days.size == fish.days.size
-  claim every i, day in result.days { is_fed_from_own_size(day, fish.days[i]) }
+  claim is_forecast(result, silos, fish, today)
 
   var days = List<BargeDay>()
   var contents = List.filled(silos.size, Contents {})
   for i, pens in fish.days {
+    invariant days.size == i and contents.size == silos.size
+    invariant every at in 0..silos.size { contents[at] == night_before(days, i, at) }
+    invariant every done in 0..i { follows(days, done, silos, fish, today) }
+
     mornings =
       List.filled_by(silos.size, at => open(silos[at], contents[at], fish.first + i, today))
     day = feed_pens(mornings, pens)
@@ -53,18 +59,73 @@ pub fn run(silos: [Silo], fish: Ledger, today: Day) -> Forecast {
   Forecast { first: fish.first, days }
 }
 
-fn open(silo: Silo, last_night: Contents, day: Day, today: Day) -> SiloDay {
-  claim if silo.soundings.get(day) is some(found) {
-    result.dawn.kg == found.kg and result.dawn.pellet == found.pellet
+pub spec fn is_forecast(forecast: Forecast, silos: [Silo], fish: Ledger, today: Day) -> Bool {
+  forecast.first == fish.first
+    and forecast.days.size == fish.days.size
+    and every i in 0..fish.days.size { follows(forecast.days, i, silos, fish, today) }
+}
+
+// Whether a day's levels follow from the evening before, that day's records, and what the pens get.
+pub spec fn follows(days: [BargeDay], index: Int, silos: [Silo], fish: Ledger, today: Day) -> Bool {
+  days.get(index) is some(day)
+    and fish.days.get(index) is some(pens)
+    and day.silos.size == silos.size
+    and is_fed_from_own_size(day, pens)
+    and every at, silo in silos {
+      Day.of(fish.first + index) is some(date)
+        and is_opened(day.silos[at], silo, night_before(days, index, at), date, today)
+    }
+}
+
+// Every silo is empty before the first day.
+pub spec fn night_before(days: [BargeDay], index: Int, silo: Int) -> Contents {
+  yesterday = days.get(index - 1) else return Contents {}
+  yesterday.silos.get(silo)?.evening else Contents {}
+}
+
+// A morning is the recorded level, or else last night's, and then each of that day's deliveries
+// once.
+pub spec fn is_opened(
+  state: SiloDay,
+  silo: Silo,
+  last_night: Contents,
+  day: Day,
+  today: Day,
+) -> Bool {
+  due = silo.deliveries.filter(delivery => delivery.day == day)
+  (if silo.soundings.get(day) is some(found) {
+    state.dawn.kg == found.kg and state.dawn.pellet == found.pellet
   } else {
-    result.dawn == last_night
+    state.dawn == last_night
+  })
+    and state.arrivals.map(arrival => arrival.delivery) == due
+    and state.morning.level() == after_unloading(state.dawn.level(), due, silo.capacity, today)
+}
+
+pub spec fn after_unloading(dawn: Level, due: [Delivery], capacity: Int, today: Day) -> Level {
+  // No feed comes from nowhere, and no booking is counted past the brim.
+  claim if dawn.kg >= 0 { 0 <= result.kg <= dawn.kg + due.sum(delivery => delivery.kg) }
+  claim if due.all(delivery => not delivery.has_arrived) {
+    dawn.kg <= result.kg <= max(dawn.kg, capacity)
   }
+
+  last = due.last() else return dawn
+  silo.unloaded(after_unloading(dawn, due[..due.size - 1], capacity, today), last, capacity, today)
+}
+
+fn open(silo: Silo, last_night: Contents, day: Day, today: Day) -> SiloDay {
+  claim is_opened(result, silo, last_night, day, today)
 
   dawn = silo.soundings.get(day).map(found => Contents { pellet: found.pellet, kg: found.kg })
     else last_night
   var contents = dawn
   var arrivals = List<Arrival>()
-  for delivery in silo.deliveries {
+  for done, delivery in silo.deliveries {
+    spec unloaded = silo.deliveries[..done].filter(it => it.day == day)
+
+    invariant arrivals.map(arrival => arrival.delivery) == unloaded
+    invariant contents.level() == after_unloading(dawn.level(), unloaded, silo.capacity, today)
+
     if delivery.day != day { continue }
     arrivals.push(Arrival { delivery, outcome: contents.unload(delivery, silo.capacity, today) })
   }
@@ -74,7 +135,7 @@ fn open(silo: Silo, last_night: Contents, day: Day, today: Day) -> SiloDay {
 
 // For each size, what the pens were to get is what left the silos of that size, plus what they
 // lacked. They only lack any once all of those silos are empty, and feeding never fills a silo.
-spec fn is_fed_from_own_size(day: BargeDay, pens: [PenDay]) -> Bool {
+pub spec fn is_fed_from_own_size(day: BargeDay, pens: [PenDay]) -> Bool {
   day.demands.size == Pellet.all.size
     and (every silo in day.silos {
       silo.evening.pellet == silo.morning.pellet and silo.evening.kg <= silo.morning.kg
@@ -90,7 +151,7 @@ spec fn is_fed_from_own_size(day: BargeDay, pens: [PenDay]) -> Bool {
     }
 }
 
-spec fn is_met(
+pub spec fn is_met(
   demand: Demand,
   pellet: Pellet,
   pens: [PenDay],
@@ -101,6 +162,7 @@ spec fn is_met(
     and demand.wanted == stored(before, pellet) - stored(after, pellet) + demand.lacking
     and demand.lacking >= 0
     and (demand.lacking == 0 or every silo in after { silo.pellet != pellet or silo.kg == 0 })
+    and silo.is_drawn_in_turn(before, after, pellet)
 }
 
 fn kg_of(pen: PenDay, pellet: Pellet) -> Int {
@@ -109,17 +171,24 @@ fn kg_of(pen: PenDay, pellet: Pellet) -> Int {
 
 fn feed_pens(silos: [SiloDay], pens: [PenDay]) -> BargeDay {
   claim is_fed_from_own_size(result, pens)
+  claim result.silos.size == silos.size
+  claim every at, fed in result.silos { fed == SiloDay { ..silos[at], evening: fed.evening } }
 
   mornings = silos.map(it => it.morning)
   var contents = copy mornings
   var demands = List<Demand>()
   for done, pellet in Pellet.all {
-    invariant demands.size == done
+    invariant demands.size == done and contents.size == mornings.size
+    invariant every i, was in mornings {
+      contents[i].pellet == was.pellet and contents[i].kg <= was.kg
+    }
+
     invariant every at, size in Pellet.all {
       if at < done {
         is_met(demands[at], size, pens, mornings, contents)
       } else {
         stored(contents, size) == stored(mornings, size)
+          and every i, was in mornings { was.pellet != size or contents[i] == was }
       }
     }
 

@@ -31,3 +31,16 @@ test "a sounding resets the level, before that day's delivery is added" {
   farm.silos[0].deliveries.push(Delivery { id: 1, day: start + 1, pellet: :mm6, kg: 500 })
   expect levels(week(farm), 0)[..3] == [4000, 1490, 470]
 }
+
+test "a day's deliveries go in once each and in order, on top of what was left the night before" {
+  var farm = small_farm(start)
+  farm.silos[0].deliveries = [
+    Delivery { id: 1, day: start + 1, pellet: :mm6, kg: 10_000 },
+    Delivery { id: 2, day: start + 2, pellet: :mm6, kg: 300 },
+    Delivery { id: 3, day: start + 1, pellet: :mm6, kg: 7000 },
+  ]
+
+  days = week(farm)
+  expect days[..3].map(day => day.silos[0].morning.kg) == [5000, 20_000, 19_290]
+  expect days[1].silos[0].arrivals.map(it => it.outcome) == [:fits, :overflows(1000)]
+}

@@ -67,6 +67,11 @@ pub fn Farm.recorded_days(self) -> List<Day> {
     every day, _ in pen.entries { result.has(day) }
   }
 
+  claim every silo in @silos {
+    (every day, _ in silo.soundings { result.has(day) })
+      and every delivery in silo.deliveries { result.has(delivery.day) }
+  }
+
   var days = @movements.map(movement => movement.day)
   for pen in @pens { days.append(pen.entries.keys()) }
   for silo in @silos {

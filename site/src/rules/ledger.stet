@@ -58,6 +58,13 @@ pub fn run(farm: Farm, from: Day, to: Day) -> Ledger {
   }
 
   claim if succeeds {
+    every silo in farm.silos {
+      (every day, _ in silo.soundings { spans(result, day) })
+        and every delivery in silo.deliveries { spans(result, delivery.day) }
+    }
+  }
+
+  claim if succeeds {
     every i, pens in result.days {
       follows(farm, result.first + i, day_before(farm, result.days, i), pens)
     }

@@ -51,6 +51,17 @@ pub fn Contents.unload(edit self, delivery: Delivery, capacity: Int, today: Day)
     }
   }
 
+  claim @level() == unloaded((old self).level(), delivery, capacity, today)
+
+  // What the operator is told is what happened.
+  claim match result {
+    :fits => (old self).accepts(delivery.pellet) and @kg == old @kg + delivery.kg
+    :overflows(left_over) => left_over > 0 and @kg == old @kg + delivery.kg - left_over
+    :blocked(by) => self == by and by == old self and not by.accepts(delivery.pellet)
+    :overdue => self == old self and delivery.day < today
+    :replaces(was) => was == old self and not was.accepts(delivery.pellet) and delivery.has_arrived
+  }
+
   before = copy self
   if delivery.has_arrived {
     is_same_feed = @accepts(delivery.pellet)
@@ -67,6 +78,36 @@ pub fn Contents.unload(edit self, delivery: Delivery, capacity: Int, today: Day)
   taken = min(delivery.kg, max(capacity - @kg, 0))
   self = Contents { pellet: delivery.pellet, kg: @kg + taken }
   if taken == delivery.kg { :fits } else { :overflows(delivery.kg - taken) }
+}
+
+// A silo's contents for claims, whose sums have no limit.
+pub spec data Level { pellet: Pellet?, kg: Int }
+
+pub spec fn Contents.level(self) -> Level { Level { pellet: @pellet, kg: @kg } }
+
+pub spec fn unloaded(level: Level, delivery: Delivery, capacity: Int, today: Day) -> Level {
+  is_blocked = level.kg != 0 and level.pellet != delivery.pellet
+  if delivery.has_arrived {
+    Level { pellet: delivery.pellet, kg: delivery.kg + if is_blocked { 0 } else { level.kg } }
+  } else if is_blocked or delivery.day < today {
+    level
+  } else {
+    Level { pellet: delivery.pellet, kg: max(level.kg, min(level.kg + delivery.kg, capacity)) }
+  }
+}
+
+// Of two silos with this size, the fuller isn't touched until the emptier is finished. If they're
+// level, the one that's listed first goes first.
+pub spec fn is_drawn_in_turn(before: [Contents], after: [Contents], pellet: Pellet) -> Bool {
+  after.size == before.size and every i, first in before {
+    every j, second in before {
+      if first.pellet == pellet
+          and second.pellet == pellet
+          and (first.kg < second.kg or (first.kg == second.kg and i < j)) {
+        after[i].kg == 0 or after[j].kg == second.kg
+      }
+    }
+  }
 }
 
 pub spec fn stored(silos: [Contents], pellet: Pellet) -> Int {
@@ -94,10 +135,15 @@ pub fn draw(edit silos: List<Contents>, pellet: Pellet, wanted: Int) -> Int {
     every silo in silos { silo.pellet != pellet or silo.kg == 0 }
   }
 
+  claim is_drawn_in_turn(old silos, silos, pellet)
+
   var lacking = wanted
   while lacking > 0 {
     // Every kilogram that's no longer lacking has left a silo of this size.
     invariant stored(silos, pellet) == stored(old silos, pellet) - (wanted - lacking)
+    invariant is_drawn_in_turn(old silos, silos, pellet)
+    invariant lacking == 0
+      or every i, was in old silos { silos[i].kg == 0 or silos[i].kg == was.kg }
 
     at = emptiest(silos, pellet) else break
     taken = min(lacking, silos[at].kg)
@@ -111,6 +157,14 @@ pub fn draw(edit silos: List<Contents>, pellet: Pellet, wanted: Int) -> Int {
 fn emptiest(silos: [Contents], pellet: Pellet) -> Size? {
   claim if result is some(at) {
     at < silos.size and silos[at].pellet == pellet and silos[at].kg > 0
+  }
+
+  claim if result is some(at) {
+    every i, silo in silos {
+      if silo.pellet == pellet and silo.kg > 0 {
+        silos[at].kg < silo.kg or (silos[at].kg == silo.kg and at <= i)
+      }
+    }
   }
 
   claim if result is none {
