@@ -1,8 +1,8 @@
 // Reads the forecast for what the operator has to act on: when each silo is empty, and what to
 // order.
-import ./barge { BargeDay, Forecast }
+import ./barge { BargeDay }
 import ./deliveries
-import ./silo { Delivery, Silo }
+import ./silo { Contents, Delivery, Silo }
 import ./units { Day, Pellet }
 
 pub const order_step_kg = 100
@@ -50,24 +50,79 @@ pub fn order(days: [BargeDay], today: Day, pellet: Pellet) -> Order {
   }
 }
 
-// Proposes a silo and a load for the morning on which the feed would run short. The load is less
-// than the order if the silo has no room for it all.
-pub fn propose(silos: [Silo], forecast: Forecast, wanted: Order) -> (Size, Delivery)? {
-  (day, pellet) = (try wanted.short_from, wanted.pellet)
-  mornings = forecast.on(day).silos.map(it => it.morning)
-  rooms = List.filled_by(silos.size, at => silos[at].capacity - mornings[at].kg)
-  best = try List
+// Proposes a silo and a load for the first morning on which the feed would run short and a silo can
+// take some. `days` is the period to order for, and begins with today. The load is less than the
+// order if the silo has no room for it all.
+pub fn propose(silos: [Silo], days: [BargeDay], today: Day, pellet: Pellet) -> (Size, Delivery)? {
+  require days.all(day => day.silos.size == silos.size and day.demand(pellet).lacking >= 0)
+  claim if result is some((at, load)) {
+    load.id == deliveries.new_id
+      and load.pellet == pellet
+      and not load.has_arrived
+      and today <= load.day < today + days.size
+      and is_wanted(load, at, silos, days[load.day - today])
+  }
+
+  // It's all that the days from then on are short of, rounded up, or else it about fills the silo.
+  claim if result is some((at, load)) {
+    lacking = days[load.day - today..].sum(day => day.demand(pellet).lacking)
+    room = silos[at].capacity - days[load.day - today].silos[at].morning.kg
+    load.kg < lacking + order_step_kg and (load.kg >= lacking or load.kg > room - order_step_kg)
+  }
+
+  // No day is passed over on which a load would have helped.
+  claim every ahead, day in days {
+    if can_be_helped(day, silos, pellet) { result is some((_, load)) and load.day <= today + ahead }
+  }
+
+  for ahead, state in days {
+    if state.demand(pellet).lacking == 0 { continue }
+    day: Day = today + ahead
+    mornings = state.silos.map(it => it.morning)
+    best = choose_silo(silos, mornings, day, pellet) else continue
+    room = silos[best].capacity - mornings[best].kg
+    fitting = if room < order_step_kg { room } else { room / order_step_kg * order_step_kg }
+    kg = min(order(days[ahead..], day, pellet).kg, fitting)
+    return (best, Delivery { id: deliveries.new_id, day, pellet, kg })
+  }
+
+  none
+}
+
+// Whether the load's size is short on this day, and all of it can go into the silo.
+spec fn is_wanted(load: Delivery, at: Size, silos: [Silo], day: BargeDay) -> Bool {
+  day.demand(load.pellet).lacking > 0
+    and silos.get(at) is some(silo)
+    and day.silos.get(at) is some(state)
+    and can_take(state.morning, silo.capacity, load.pellet, load.kg)
+}
+
+spec fn can_be_helped(day: BargeDay, silos: [Silo], pellet: Pellet) -> Bool {
+  day.demand(pellet).lacking > 0
+    and any at, silo in silos { can_take(day.silos[at].morning, silo.capacity, pellet, 1) }
+}
+
+spec fn can_take(contents: Contents, capacity: Int, pellet: Pellet, kg: Int) -> Bool {
+  (contents.kg == 0 or contents.pellet == pellet) and contents.kg + kg <= capacity
+}
+
+// The best silo isn't booked for another size, has had this one, and has the most room.
+fn choose_silo(silos: [Silo], mornings: [Contents], day: Day, pellet: Pellet) -> Size? {
+  require mornings.size == silos.size
+  claim if result is some(at) {
+    at < silos.size and can_take(mornings[at], silos[at].capacity, pellet, 1)
+  } else {
+    every at, silo in silos { not can_take(mornings[at], silo.capacity, pellet, 1) }
+  }
+
+  List
     .filled_by(silos.size, at => Size(at))
+    .filter(at => mornings[at].accepts(pellet) and mornings[at].kg < silos[at].capacity)
     .max_by(
       at => (
-        mornings[at].accepts(pellet),
         not silos[at].deliveries.any(booked => booked.day >= day and booked.pellet != pellet),
         mornings[at].pellet == pellet,
-        rooms[at],
+        silos[at].capacity - mornings[at].kg,
       )
     )
-
-  room = rooms[best] / order_step_kg * order_step_kg
-  kg = min(wanted.kg, if room > 0 { room } else { silos[best].capacity })
-  (best, Delivery { id: deliveries.new_id, day, pellet, kg })
 }

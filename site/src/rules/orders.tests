@@ -1,3 +1,4 @@
+import ./barge { Forecast }
 import ./farm { Entry, Farm }
 import ./fixtures { small_farm }
 import ./ledger
@@ -33,9 +34,9 @@ test "a late delivery leaves the days before it to be ordered for" {
 test "a proposal goes to a silo that can take it, and is no more than fits" {
   farm = small_farm(today)
   month = forecast(farm, 28)
-  expect propose(farm.silos, month, order(month.days, today, :mm9))
+  expect propose(farm.silos, month.days, today, :mm9)
     == some((Size(1), Delivery { id: 0, day: today + 4, pellet: :mm9, kg: 18_000 }))
-  expect propose(farm.silos, month, order(month.days, today, :mm6)) is none
+  expect propose(farm.silos, month.days, today, :mm6) is none
 }
 
 test "booking the order feeds every pen, and a smaller one doesn't" (fasts: List<(Bool, Offset)>) {
@@ -59,6 +60,38 @@ test "a new size is proposed for the empty silo, however much room the others ha
   farm.table.bands[1].pellet = :mm12
   farm.silos[2].capacity = 3000
   week = forecast(farm, 7)
-  expect propose(farm.silos, week, order(week.days, today, :mm12))
+  expect propose(farm.silos, week.days, today, :mm12)
     == some((Size(2), Delivery { id: 0, day: today, pellet: :mm12, kg: 3000 }))
+}
+
+// Both pens go on to 12 mm, South at once and North after three days, with no empty silo for it.
+fn with_no_free_silo(port_kg: units.SiloKg) -> Farm {
+  var farm = small_farm(today)
+  farm.table.bands[1].pellet = :mm12
+  farm.silos.truncate(2)
+  farm.silos[0].soundings[today] = silo.Sounding { pellet: :mm6, kg: port_kg }
+  farm
+}
+
+test "nothing is proposed on top of another size" {
+  farm = with_no_free_silo(5000)
+  expect propose(farm.silos, forecast(farm, 7).days, today, :mm12) is none
+}
+
+test "a proposal waits for a silo to be emptied, and leaves out the days before that" {
+  farm = with_no_free_silo(2010)
+
+  // South eats 1,016 kg on the third day, and the two pens 2,054 kg on the fourth.
+  expect propose(farm.silos, forecast(farm, 4).days, today, :mm12)
+    == some((Size(0), Delivery { id: 0, day: today + 2, pellet: :mm12, kg: 3100 }))
+}
+
+test "a silo that's nearly full is offered just what fits, and a full one nothing until it has room" {
+  var farm = small_farm(today)
+  farm.silos.truncate(1)
+  farm.silos[0].soundings[today] = silo.Sounding { pellet: :mm6, kg: 600 }
+  (capacity, ahead, kg) = each((650, 0, 50), (600, 1, 600))
+  farm.silos[0].capacity = capacity
+  expect propose(farm.silos, forecast(farm, 3).days, today, :mm6)
+    == some((Size(0), Delivery { id: 0, day: today + ahead, pellet: :mm6, kg }))
 }

@@ -1,8 +1,10 @@
 // How much of each size to order, to feed the pens for a chosen number of weeks.
 import storage
+import widgets/toasts
 import ../book
 import ../forms/forms
 import ../parts { PelletBadge }
+import ../rules/barge { BargeDay }
 import ../rules/deliveries { Placed }
 import ../rules/orders { Order }
 import ../rules/units { Day, Pellet }
@@ -13,8 +15,10 @@ type Weeks = Int where 1 <= it <= 12
 live weeks = storage.slot("weeks to order for", Weeks(3))
 live through: Day = book.today + @weeks.value * 7 - 1
 
+live period: List<BargeDay> = book.forecast.between(book.today, @through)
+
 live sizes_in_use: List<Order> = Pellet.all
-  .map(pellet => orders.order(book.forecast.between(book.today, @through), book.today, pellet))
+  .map(pellet => orders.order(@period, book.today, pellet))
   .filter(order => order.wanted > 0)
 
 pub view OrderList() {
@@ -64,6 +68,10 @@ view OrderRow(order: Order) {
 fn choose_weeks(count: Weeks) { @weeks.set(count) }
 
 fn start_booking(order: Order) {
-  (silo, delivery) = orders.propose(book.farm.silos, book.forecast, order) else return
+  (silo, delivery) = orders.propose(book.farm.silos, @period, book.today, order.pellet) else {
+    toasts.show("No silo is free for {order.pellet.label()} while it's short.", kind: :error)
+    return
+  }
+
   forms.open(:delivery(Placed { silo, delivery }))
 }

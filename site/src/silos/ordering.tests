@@ -1,5 +1,6 @@
 import test_tabs { BrowserTab, css }
-import ../driver { cell, open_small_farm, press_each, shown }
+import ../driver { cell, open_farm, open_small_farm, press_each, shown, today }
+import ../rules/fixtures { small_farm }
 
 with test_tabs
 
@@ -36,6 +37,16 @@ test "booking the order covers it, and moving that delivery later opens a gap" {
   tab.focus("4.4 t of 9 mm to Starboard on Fri 5 Mar")
   press_each(tab, "right right")
   expect shown(tab, ".orders strong") == ["Covered", "2.3 t"]
+}
+
+test "Book says so if every silo holds another size" {
+  var farm = small_farm(today)
+  farm.table.bands[1].pellet = :mm12
+  farm.silos.truncate(2)
+  tab = open_farm(farm)
+  tab.click("Book 12 mm")
+  expect tab.is_visible("No silo is free for 12 mm while it's short.")
+  expect tab.count(css("dialog.form-dialog")) == 0
 }
 
 test "the picture shows the silos on the sheet's current day" {
