@@ -138,7 +138,9 @@ fn open(silo: Silo, last_night: Contents, day: Day, today: Day) -> SiloDay {
 pub spec fn is_fed_from_own_size(day: BargeDay, pens: [PenDay]) -> Bool {
   day.demands.size == Pellet.all.size
     and (every silo in day.silos {
-      silo.evening.pellet == silo.morning.pellet and silo.evening.kg <= silo.morning.kg
+      silo.evening.pellet == silo.morning.pellet
+        and silo.evening.kg <= silo.morning.kg
+        and (silo.morning.pellet is not none or silo.evening.kg == silo.morning.kg)
     })
     and every at, pellet in Pellet.all {
       is_met(
@@ -180,7 +182,9 @@ fn feed_pens(silos: [SiloDay], pens: [PenDay]) -> BargeDay {
   for done, pellet in Pellet.all {
     invariant demands.size == done and contents.size == mornings.size
     invariant every i, was in mornings {
-      contents[i].pellet == was.pellet and contents[i].kg <= was.kg
+      contents[i].pellet == was.pellet
+        and contents[i].kg <= was.kg
+        and (was.pellet is not none or contents[i].kg == was.kg)
     }
 
     invariant every at, size in Pellet.all {

@@ -1,9 +1,12 @@
 // Reads the forecast for what the operator has to act on: when each silo is empty, and what to
 // order.
-import ./barge { BargeDay }
-import ./deliveries
-import ./silo { Contents, Delivery, Silo }
+import ./barge { BargeDay, Forecast }
+import ./deliveries { Placed }
+import ./ledger { Ledger, PenDay }
+import ./silo { Contents, Delivery, Silo, stored }
 import ./units { Day, Pellet }
+
+part proofs/booking
 
 pub const order_step_kg = 100
 
@@ -50,10 +53,58 @@ pub fn order(days: [BargeDay], today: Day, pellet: Pellet) -> Order {
   }
 }
 
+// Returns what Book offers, for the period from today. A load that fits can still crowd out a later
+// booking, so it's tried in the forecast, and cut down to last until the next delivery if it does.
+pub fn offer(silos: [Silo], fish: Ledger, today: Day, through: Day, pellet: Pellet) -> Placed? {
+  require fish.first <= today <= through
+  claim if result is some(Placed { silo: at, delivery: load }) {
+    load.id == deliveries.new_id
+      and load.pellet == pellet
+      and not load.has_arrived
+      and today <= load.day <= through
+      and is_wanted(load, at, silos, barge.run(silos, fish, today).on(load.day))
+  }
+
+  claim if result is some(placed) { is_all_of_use(placed, silos, fish, today, through) }
+
+  forecast = barge.run(silos, fish, today)
+  (at, load) = try propose(silos, forecast.between(today, through), today, pellet)
+  whole = Placed { silo: at, delivery: load }
+  if is_all_of_use(whole, silos, fish, today, through) { return whole }
+
+  days = forecast.between(load.day, through)
+  quiet_days =
+    days[1..].find_where(day => day.silos.any(it => not it.arrivals.is_empty())) else days.size - 1
+  kg = min(load.kg, shortfall(days[..1 + quiet_days], pellet))
+  stopgap = Placed { silo: at, delivery: Delivery { ..load, kg } }
+  if is_all_of_use(stopgap, silos, fish, today, through) { stopgap } else { none }
+}
+
+// Whether booking a load lessens its size's shortfall in the period by all that it brings, apart
+// from the rounding, and adds to that of no other size.
+fn is_all_of_use(placed: Placed, silos: [Silo], fish: Ledger, today: Day, through: Day) -> Bool {
+  var booked: List<Silo> = copy silos
+  _ = deliveries.put(edit booked, placed, today) catch _ { return false }
+  (before, after) = (barge.run(silos, fish, today), barge.run(booked, fish, today))
+  Pellet.all.all(pellet => {
+    gain = shortfall(before.between(today, through), pellet)
+      - shortfall(after.between(today, through), pellet)
+    if pellet == placed.delivery.pellet {
+      gain > max(placed.delivery.kg - order_step_kg, 0)
+    } else {
+      gain >= 0
+    }
+  })
+}
+
+fn shortfall(days: [BargeDay], pellet: Pellet) -> Int {
+  days.sum(day => day.demand(pellet).lacking)
+}
+
 // Proposes a silo and a load for the first morning on which the feed would run short and a silo can
 // take some. `days` is the period to order for, and begins with today. The load is less than the
 // order if the silo has no room for it all.
-pub fn propose(silos: [Silo], days: [BargeDay], today: Day, pellet: Pellet) -> (Size, Delivery)? {
+fn propose(silos: [Silo], days: [BargeDay], today: Day, pellet: Pellet) -> (Size, Delivery)? {
   require days.all(day => day.silos.size == silos.size and day.demand(pellet).lacking >= 0)
   claim if result is some((at, load)) {
     load.id == deliveries.new_id
@@ -87,6 +138,41 @@ pub fn propose(silos: [Silo], days: [BargeDay], today: Day, pellet: Pellet) -> (
   }
 
   none
+}
+
+// Nothing on the page calls this. It takes the steps that Book and Save do, to prove that the offer
+// is accepted, and lessens that day's shortfall by the whole load or ends it. No other size on that
+// day is any the worse for it, and nor is any earlier day.
+pub fn booking_helps(
+  silos: [Silo],
+  fish: Ledger,
+  today: Day,
+  through: Day,
+  pellet: Pellet,
+) -> Bool {
+  require fish.first <= today <= through <= today + units.days_ahead
+  claim succeeds and result
+
+  before = barge.run(silos, fish, today)
+  Placed { silo: at, delivery: load } = offer(silos, fish, today, through, pellet) else return true
+  var booked: List<Silo> = copy silos
+  id = deliveries.put(edit booked, Placed { silo: at, delivery: load }, today)
+  after = barge.run(booked, fish, today)
+  proof booking_lessens_the_shortfall(silos, booked, fish, today, before, after, at, Delivery {
+    ..load,
+    id,
+  })
+
+  (was, now) = (before.on(load.day), after.on(load.day))
+  lacked = was.demand(pellet).lacking
+  lacked > 0
+    and now.demand(pellet).lacking == max(lacked - load.kg, 0)
+    and Pellet.all.all(
+      other => other == pellet or now.demand(other).lacking == was.demand(other).lacking
+    )
+    and every index in 0..load.day - fish.first {
+      Pellet.all.all(size => after.days[index].demand(size) == before.days[index].demand(size))
+    }
 }
 
 // Whether the load's size is short on this day, and all of it can go into the silo.

@@ -95,3 +95,65 @@ test "a silo that's nearly full is offered just what fits, and a full one nothin
   expect propose(farm.silos, forecast(farm, 3).days, today, :mm6)
     == some((Size(0), Delivery { id: 0, day: today + ahead, pellet: :mm6, kg }))
 }
+
+test "a load that would crowd out a later booking is cut down to last until that comes" {
+  var farm = small_farm(today)
+  farm.silos[1].deliveries.push(Delivery { id: 1, day: today + 5, pellet: :mm9, kg: 20_000 })
+  fish = ledger.run(farm, today, today + 27)
+  expect offer(farm.silos, fish, today, today + 27, :mm9)
+    == Placed { silo: 1, delivery: Delivery { id: 0, day: today + 4, pellet: :mm9, kg: 149 } }
+}
+
+test "a load that would block a booking of another size is cut down too" {
+  var farm = small_farm(today)
+  farm.table.bands[0].pellet = :mm12
+  farm.table.bands[1].from_grams = 1500
+  farm.silos = [Silo { name: "Only", capacity: 20_000 }]
+  farm.silos[0].deliveries.push(Delivery { id: 1, day: today + 2, pellet: :mm12, kg: 3000 })
+  expect offer(farm.silos, ledger.run(farm, today, today + 6), today, today + 6, :mm9)?.delivery.kg
+    == 2008
+}
+
+type Silo3 = Size where it < 3
+type Tonnes = Int where 1 <= it <= 9
+type Size3 = Size where it < 3
+type Booking = (Silo3, Offset, Size3, Tonnes)
+
+const sizes = [Pellet.mm6, :mm9, :mm12]
+
+fn lacking_in(farm: Farm, pellet: Pellet) -> Int {
+  forecast(farm, 14).days.sum(day => day.demand(pellet).lacking)
+}
+
+// Presses Book and Save three times, on a barge that has these silos and bookings.
+fn book_three_times(capacities: [Tonnes; 3], bookings: [Booking]) {
+  var farm = small_farm(today)
+  for at, edit silo in farm.silos { silo.capacity = capacities[at] * 1000 }
+  for (silo, offset, size, tonnes) in bookings {
+    delivery = Delivery { id: 0, day: today + offset, pellet: sizes[size], kg: tonnes * 1000 }
+    deliveries.put(edit farm.silos, Placed { silo, delivery }, today)
+  }
+
+  fish = ledger.run(farm, today, today + 13)
+  for _ in 0..3 {
+    expect booking_helps(farm.silos, fish, today, today + 13, :mm9)
+    offered = offer(farm.silos, fish, today, today + 13, :mm9)
+    expect (offered is none) == (propose(farm.silos, forecast(farm, 14).days, today, :mm9) is none)
+    placed = offered else break
+    (large, small) = (lacking_in(farm, :mm9), lacking_in(farm, :mm6))
+    deliveries.put(edit farm.silos, placed, today)
+    expect lacking_in(farm, :mm9) < large and lacking_in(farm, :mm6) <= small
+  }
+}
+
+test "a load is offered whenever a silo has room, and lessens the period's shortfall" (
+  capacities: [Tonnes; 3],
+  bookings: List<Booking>,
+) {
+  book_three_times(capacities, bookings)
+}
+
+// The whole load changed which silo was drawn first, and so more overflowed than it had brought.
+test "a load doesn't add to the shortfall by changing the silos' turns" {
+  book_three_times([1, 8, 4], [(1, 9, 1, 1), (1, 9, 1, 1), (2, 8, 1, 4), (2, 10, 1, 4)])
+}

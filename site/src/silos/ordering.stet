@@ -4,8 +4,6 @@ import widgets/toasts
 import ../book
 import ../forms/forms
 import ../parts { PelletBadge }
-import ../rules/barge { BargeDay }
-import ../rules/deliveries { Placed }
 import ../rules/orders { Order }
 import ../rules/units { Day, Pellet }
 import ../rules/words
@@ -15,10 +13,8 @@ type Weeks = Int where 1 <= it <= 12
 live weeks = storage.slot("weeks to order for", Weeks(3))
 live through: Day = book.today + @weeks.value * 7 - 1
 
-live period: List<BargeDay> = book.forecast.between(book.today, @through)
-
 live sizes_in_use: List<Order> = Pellet.all
-  .map(pellet => orders.order(@period, book.today, pellet))
+  .map(pellet => orders.order(book.forecast.between(book.today, @through), book.today, pellet))
   .filter(order => order.wanted > 0)
 
 pub view OrderList() {
@@ -68,10 +64,10 @@ view OrderRow(order: Order) {
 fn choose_weeks(count: Weeks) { @weeks.set(count) }
 
 fn start_booking(order: Order) {
-  (silo, delivery) = orders.propose(book.farm.silos, @period, book.today, order.pellet) else {
+  placed = orders.offer(book.farm.silos, book.fish, book.today, @through, order.pellet) else {
     toasts.show("No silo is free for {order.pellet.label()} while it's short.", kind: :error)
     return
   }
 
-  forms.open(:delivery(Placed { silo, delivery }))
+  forms.open(:delivery(placed))
 }
