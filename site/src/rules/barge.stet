@@ -160,7 +160,7 @@ pub spec fn is_met(
   before: [Contents],
   after: [Contents],
 ) -> Bool {
-  demand.wanted == pens.sum(pen => kg_of(pen, pellet))
+  demand.wanted == pens.filter(pen => pen.meal.pellet == pellet).sum(pen => pen.meal.kg)
     and demand.wanted == stored(before, pellet) - stored(after, pellet) + demand.lacking
     and demand.lacking >= 0
     and (demand.lacking == 0 or every silo in after { silo.pellet != pellet or silo.kg == 0 })

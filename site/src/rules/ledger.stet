@@ -113,6 +113,11 @@ spec fn are_counted(farm: Farm, day: Int, pens: [PenDay]) -> Bool {
 
 // Every pen is empty before the ledger's first day.
 fn day_before(farm: Farm, days: [List<PenDay>], index: Size) -> List<PenDay> {
+  claim if index > 0 { result == days[index - 1] }
+  claim if index == 0 {
+    every pen in result { pen.evening.count == 0 and pen.latest_reading is none }
+  }
+
   if index == 0 { List.filled(farm.pens.size, PenDay {}) } else { days[index - 1] }
 }
 
