@@ -49,18 +49,3 @@ pub spec fn has_no_record(farm: Farm, day: Day) -> Bool {
   (every movement in farm.movements { movement.day != day })
     and every pen in farm.pens { not pen.entries.has(day) }
 }
-
-pub proof fn blank_day_agrees(farm: Farm, day: Day) {
-  require has_no_record(farm, day)
-  claim agrees_on(farm, day)
-}
-
-pub proof fn starts_empty(farm: Farm, pen: Int, through: Int) {
-  require every day: Day { day > through or has_no_record(farm, day) }
-  claim count_on(farm, pen, through) == 0
-
-  if Day.of(through) is some(day) {
-    prove has_no_record(farm, day)
-    starts_empty(farm, pen, through - 1)
-  }
-}

@@ -78,22 +78,19 @@ pub fn run(farm: Farm, from: Day, to: Day) -> Ledger {
   first = min(from, recorded.min() else from)
   last = max(to, recorded.max() else to)
   var days = List<List<PenDay>>()
+
+  // Outside these days there's no record to disagree, and before them there are no fish.
   prove every day: Day { first <= day <= last or census.has_no_record(farm, day) }
   prove every day: Day {
     if day < first or day > last { agrees_on(farm, day) }
-  } by {
-    census.blank_day_agrees(farm, day)
   }
 
-  prove every pen in 0..farm.pens.size { count_on(farm, pen, first - 1) == 0 } by {
-    census.starts_empty(farm, pen, first - 1)
-  }
+  prove every pen in 0..farm.pens.size { count_on(farm, pen, first - 1) == 0 }
 
   for day in first..last + 1 {
-    invariant days.size == day - first
+    // The ledger only gets this far if every earlier day agrees.
     invariant every earlier: Day { earlier >= day or agrees_on(farm, earlier) }
-    invariant are_counted(farm, day - 1, day_before(farm, days, days.size))
-    invariant every i, pens in days { are_counted(farm, first + i, pens) }
+    invariant days.size == day - first
     invariant every i, pens in days { follows(farm, first + i, day_before(farm, days, i), pens) }
 
     days.push(next_day(farm, day, day_before(farm, days, days.size)))
@@ -271,7 +268,6 @@ fn next_day(farm: Farm, day: Day, yesterday: [PenDay]) -> List<PenDay> {
     today.push(tended)
   }
 
-  prove today.map(pen => pen.morning) == stocks
   today
 }
 

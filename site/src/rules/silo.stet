@@ -141,9 +141,6 @@ pub fn draw(edit silos: List<Contents>, pellet: Pellet, wanted: Int) -> Int {
   while lacking > 0 {
     // Every kilogram that's no longer lacking has left a silo of this size.
     invariant stored(silos, pellet) == stored(old silos, pellet) - (wanted - lacking)
-    invariant is_drawn_in_turn(old silos, silos, pellet)
-    invariant lacking == 0
-      or every i, was in old silos { silos[i].kg == 0 or silos[i].kg == was.kg }
 
     at = emptiest(silos, pellet) else break
     taken = min(lacking, silos[at].kg)

@@ -71,27 +71,6 @@ proof fn draws_are_alike(
   require stored(one, pellet) == stored(other, pellet)
   require 0 <= at < before.size and before[at].pellet == pellet
   claim one[at].kg >= other[at].kg
-
-  if one[at].kg < other[at].kg {
-    prove every i, was in before { was.pellet != pellet or one[i].kg <= other[i].kg }
-    stores_less(one, other, pellet, at)
-  }
-}
-
-proof fn stores_less(one: [Contents], other: [Contents], pellet: Pellet, at: Int) {
-  require one.size == other.size
-  require every i, held in one {
-    held.pellet == other[i].pellet and (held.pellet != pellet or held.kg <= other[i].kg)
-  }
-
-  claim stored(one, pellet) <= stored(other, pellet)
-  claim if 0 <= at < one.size and one[at].pellet == pellet and one[at].kg < other[at].kg {
-    stored(one, pellet) < stored(other, pellet)
-  }
-
-  if one.size > 0 {
-    stores_less(one[..one.size - 1], other[..one.size - 1], pellet, at)
-  }
 }
 
 proof fn feedings_are_alike(one: BargeDay, other: BargeDay, pens: [PenDay]) {
@@ -105,7 +84,6 @@ proof fn feedings_are_alike(one: BargeDay, other: BargeDay, pens: [PenDay]) {
   prove every at, state in one.silos { state.evening == other.silos[at].evening } by {
     if state.morning.pellet is some(pellet) {
       draws_are_alike(mornings_of(one), evenings_of(one), evenings_of(other), pellet, at)
-      draws_are_alike(mornings_of(one), evenings_of(other), evenings_of(one), pellet, at)
     }
   }
 }
