@@ -31,34 +31,64 @@ It opens on an example farm. **Start my own** clears that.
   harvest. Type harvested fish as losses. The next economic FCR then counts them as dead.
 - **Deaths to come** aren't projected, for the same reason, so an order errs a little on the high side.
   It has no other safety margin, and allows no lead time.
+- **A load that would crowd out a later booking.** Book takes the bookings as fixed, and cuts its load
+  down to last until the next delivery, however small that makes it. It may be better to move the
+  booking. If no silo is free on any short day, Book says so and offers nothing.
 
 ## The rules, and what's proved
 
-**Fish counts are whole numbers that change only through recorded stocking, losses or transfers.**
-It's proved that on every day each pen has the last day's count, plus what was stocked or moved in,
-less what was moved out or lost, and never less than zero. Every change is checked against all the
-records before it's saved, and refused if they'd disagree. That it's refused only then is tested
-against a plain count.
+The proofs are about the functions in site/src/rules/, and about calls that return, so they don't rule
+out a panic from an absurdly large sum. That the page draws their answers, and sends a key or a button
+to the right pen, day or silo, is only tested.
 
-**A transfer preserves total fish and total weight.** That's proved to the gram, and so is that the
-fish that move weigh their share of the pen.
+**Fish counts are whole numbers that change only through recorded stocking, losses or transfers.**
+It's proved that on every day each pen has all the fish that were stocked or moved in, less those
+that were moved out or lost, and never less than zero.
+
+**A transfer preserves total fish and total weight.** That's proved to the gram, for every day. So is
+each pen's weight from one evening to the next: fish that move or die take their share of it, only a
+sample replaces it, and it grows by that day's feed over the table's FCR.
 
 **Projections never overwrite recorded figures.** Projections aren't saved. It's proved that a
 recorded feed, temperature or sample is used just as it was entered, and that the functions behind
-Mark fasting and Fed as planned change no recorded figure. That the sheet sends a key or a button to
-the right cell is only tested.
+Mark fasting and Fed as planned change no recorded figure.
+
+**Rations.** It's proved that a ration has the pellet size of the table's row for the fish's weight,
+and that row's rate at the day's temperature, and is right to the nearest kilogram, up to 100 t. That
+temperature is the recorded one, or else the estimate from that pen's latest reading. The season's
+normal, and the drift back to it, are only tested.
 
 **Each pellet size is drawn only from silos that hold it.** It's proved that on every day, what the
-pens get of a size is what leaves the silos of that size, plus a shortfall that only arises once
-they're all empty, and that unloading never mixes two sizes. Carrying each level over to the next
-morning is only tested.
+pens get of a size is what leaves the silos of that size, the emptiest first, plus a shortfall that
+only arises once they're all empty. It's also proved that each morning is the recorded level or else
+the last evening's, and then each of that day's deliveries once, and that unloading never mixes two
+sizes.
 
-**Empty dates and orders.** Given those daily levels, it's proved that a silo's empty date is the
-first evening with nothing in it, and that an order is the period's shortfall, rounded up by less than
-100 kg. That booking an order removes the shortfall is only tested.
+**Empty dates and orders.** It's proved that a silo's empty date is the first evening with nothing in
+it, and that an order is the period's shortfall, rounded up by less than 100 kg.
 
-**Only tested,** mostly against figures worked out by hand: the size of rations and growth, the
-temperature estimate, FCR, backups, and all that the page draws.
+**Book.** It's proved that the load it offers can all go into its silo, and that saving it lessens
+that day's shortfall by the whole load or ends it, with no harm to an earlier day. That it lessens the
+whole period's shortfall, and adds to no other size's, is checked on every call, by trying it in the
+forecast. That there's an offer whenever a silo has room on a short day is only tested, and so is the
+choice among such silos.
+
+**A change touches only its own record.** It's proved that a typed figure is recorded as the number
+that was read, leaves the other three alone, and is refused only if it isn't a number in range or its
+day can't have a record. Reading plain digits is proved, and reading spaces and decimals is only tested.
+It's proved that saving or deleting a movement or a delivery, moving a booking, adding a pen or a silo,
+and removing a pen leave the other records as they were, each with its own pen or silo. The rest of
+Farm, a silo's level and a corrected pellet size are only tested.
+
+**The saved records always agree.** They agree if no pen gives up more fish than it has, and no empty
+pen is fed or weighed. Each change and each backup is checked when it's made or read, and it's proved
+that the check refuses just the farms that disagree, whatever the date, or in which it finds a repeated
+id. Finding those is only tested. It's also proved that no handler, including Undo, Redo and Restore,
+can save a farm that hasn't passed it. That the page opens what was saved rests on Stet's storage, and
+is tested, as is the example farm.
+
+**Only tested,** mostly against figures worked out by hand: a weighing's FCR, the notices, that a
+backup reads back the same, the CSV export, and two tabs at once.
 
 ## How the figures are worked out
 
@@ -84,8 +114,8 @@ temperature estimate, FCR, backups, and all that the page draws.
 ## The code
 
 site/src/rules/ has the rules and their claims, with no vars or views. Begin with ledger.stet for
-the fish and barge.stet for the silos. book.stet holds the open farm, and the rest of site/src/ is
-the screens.
+the fish and barge.stet for the silos. census.stet says what it means for records to agree. book.stet
+holds the open farm, and the rest of site/src/ is the screens.
 
 The tables, dialogs, menus, tabs, toasts, tooltips, shortcuts, undo, file button and dragging are
 Stet's own parts. These were left:
