@@ -10,7 +10,8 @@ import ./words
 pub type CheckedFarm { pub readonly farm: Farm }
   claim is_sound(@farm)
 
-pub data Projection { checked: CheckedFarm, fish: Ledger }
+// The ledger is large, so the page shares it and doesn't copy it.
+pub data Projection { checked: CheckedFarm, fish: Frozen<Ledger> }
 
 pub spec fn is_sound(farm: Farm) -> Bool { agrees(farm) and has_own_ids(farm) }
 
@@ -18,11 +19,11 @@ pub spec fn is_sound(farm: Farm) -> Bool { agrees(farm) and has_own_ids(farm) }
 pub fn project(farm: Farm, from: Day, to: Day) -> Projection fails Refusal {
   claim succeeds == is_sound(farm)
   claim if succeeds { identical(result.checked.farm, farm) }
-  claim if succeeds { result.fish == ledger.run(farm, from, to) }
+  claim if succeeds { result.fish.value == ledger.run(farm, from, to) }
 
   if not has_own_ids(farm) { refuse("Two records have the same number.") }
   fish = ledger.run(farm, from, to) catch conflict { refuse(explain(conflict, farm)) }
-  Projection { checked: CheckedFarm { farm }, fish }
+  Projection { checked: CheckedFarm { farm }, fish: Frozen.of(fish) }
 }
 
 fn has_own_ids(farm: Farm) -> Bool {
