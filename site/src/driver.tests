@@ -2,6 +2,7 @@
 import json
 import test_tabs { BrowserTab, css, open_blank_tab, role }
 import ./rules/farm { Farm }
+import ./rules/files
 import ./rules/fixtures
 import ./rules/units { Day }
 
@@ -22,6 +23,8 @@ pub fn open_farm(farm: Farm) -> BrowserTab {
 }
 
 pub fn open_small_farm() -> BrowserTab { open_farm(fixtures.small_farm(today)) }
+
+pub fn saved_farm(tab: BrowserTab) -> Farm? { files.read_backup(try tab.stored(:local, "farm")) }
 
 // The texts of whatever matches, with ordinary spaces in their numbers.
 pub fn shown(tab: BrowserTab, selector: Str) -> List<Text> {

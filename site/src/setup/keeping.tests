@@ -1,5 +1,5 @@
 import test_tabs { BrowserTab, css, role }
-import ../driver { cell, enter, open_blank, open_farm, open_small_farm, shown, today }
+import ../driver { cell, enter, open_blank, open_farm, open_small_farm, saved_farm, shown, today }
 import ../rules/farm { Entry, Farm, Movement }
 import ../rules/fixtures { small_farm }
 
@@ -60,8 +60,6 @@ fn choose_backup(tab: BrowserTab, farm: Farm) {
   tab.add_file("farm.json", "application/json", files.backup(farm).bytes)
   tab.type("Restore a backup", "farm.json")
 }
-
-fn saved_farm(tab: BrowserTab) -> Farm? { files.read_backup(try tab.stored(:local, "farm")) }
 
 test "records that disagree are neither opened nor restored" {
   var farm = small_farm(today)
