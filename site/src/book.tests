@@ -24,3 +24,44 @@ test "a tab that missed another's figure shows it, and then saves its own beside
   both.pens[0].set_entry(today, Entry { losses: 4 })
   expect saved_farm(tab) == both
 }
+
+type Way = cell | form | setup | undo | redo | clear
+
+fn change_by(tab: BrowserTab, way: Way) {
+  match way {
+    :cell => enter(tab, cell(0, "feed", 0), "400")
+    :form => {
+      driver.add(tab, "Silo level")
+      tab.type("Amount (kg)", "100")
+      tab.click("Save level")
+    }
+    :setup => {
+      tab.click(role(:tab, "Farm"))
+      tab.click("Add a pen")
+    }
+    :undo => tab.click("Undo")
+    :redo => tab.click("Redo")
+    :clear => {
+      tab.click(role(:tab, "Farm"))
+      tab.click("Clear all records")
+      tab.click("Clear")
+    }
+  }
+}
+
+// The tab may be behind because it was frozen, or because its own last save found no room.
+test "nothing that a tab does erases records that it hasn't shown" {
+  (way, was_full) = (each(Way.all), each(false, true))
+  tab = open_small_farm()
+  enter(tab, cell(0, "losses", 0), "1")
+  tab.set_storage_full(was_full)
+  enter(tab, cell(0, "losses", 0), "2")
+  tab.click("Undo")
+  tab.set_storage_full(false)
+
+  var theirs = small_farm(today)
+  theirs.pens[1].set_entry(today, Entry { losses: 12 })
+  tab.store(:local, "farm", files.backup(theirs), is_heard: was_full)
+  change_by(tab, way)
+  expect saved_farm(tab) == theirs
+}
