@@ -9,7 +9,7 @@ import ./rules/deliveries
 import ./rules/example
 import ./rules/farm { Farm }
 import ./rules/files
-import ./rules/refusal { Refusal }
+import ./rules/refusal { Refusal, refuse }
 import ./rules/silo { Silo }
 import ./rules/units { Day }
 
@@ -66,7 +66,17 @@ fn silos_with(base: Farm, moving: Trial?) -> List<Silo> {
 
 pub fn try_out(moving: Trial?) { @trial = moving }
 
-fn save(accepted: CheckedFarm) { @saved.set(accepted.farm) }
+// A tab that was frozen has missed what the others saved meanwhile, and mustn't write over that.
+fn save(accepted: CheckedFarm) fails Refusal {
+  shown = copy @farm
+  @saved.change(newest => {
+    if newest != shown {
+      refuse("Another tab has changed the records. Check them, and try again.")
+    }
+
+    newest = accepted.farm
+  })
+}
 
 // Makes the whole change, as one step for Undo, or else none of it.
 pub fn change(make_change: fn(edit Farm) fails Refusal) fails Refusal {
@@ -74,14 +84,15 @@ pub fn change(make_change: fn(edit Farm) fails Refusal) fails Refusal {
   make_change(edit revised)
   if revised == @farm { return }
   accepted = checked.project(revised, @today, @today).checked
-  @history.record(@projection.checked)
+  before = copy @projection.checked
   save(accepted)
+  @history.record(before)
 }
 
 // The same, for a control that has no form to show a refusal in.
 pub fn try_change(make_change: fn(edit Farm) fails Refusal) -> ignorable Bool {
   change(make_change) catch refused {
-    toasts.show(refused.message, kind: :error)
+    report(refused)
     return false
   }
 
@@ -90,10 +101,16 @@ pub fn try_change(make_change: fn(edit Farm) fails Refusal) -> ignorable Bool {
 
 pub fn undo_change() {
   var revised = copy @projection.checked
-  if @history.undo(edit revised) { save(revised) }
+  if @history.undo(edit revised) {
+    save(revised) catch refused { report(refused) }
+  }
 }
 
 pub fn redo_change() {
   var revised = copy @projection.checked
-  if @history.redo(edit revised) { save(revised) }
+  if @history.redo(edit revised) {
+    save(revised) catch refused { report(refused) }
+  }
 }
+
+fn report(refused: Refusal) { toasts.show(refused.message, kind: :error) }

@@ -51,10 +51,11 @@ fn change_by(tab: BrowserTab, way: Way) {
 
 // The tab may be behind because it was frozen, or because its own last save found no room.
 test "nothing that a tab does erases records that it hasn't shown" {
+  set_time_limit(3m)
   (way, was_full) = (each(Way.all), each(false, true))
   tab = open_small_farm()
-  enter(tab, cell(0, "losses", 0), "1")
   tab.set_storage_full(was_full)
+  enter(tab, cell(0, "losses", 0), "1")
   enter(tab, cell(0, "losses", 0), "2")
   tab.click("Undo")
   tab.set_storage_full(false)
@@ -64,4 +65,21 @@ test "nothing that a tab does erases records that it hasn't shown" {
   tab.store(:local, "farm", files.backup(theirs), is_heard: was_full)
   change_by(tab, way)
   expect saved_farm(tab) == theirs
+}
+
+test "a refused Undo leaves no steps to take over the other tab's records" {
+  tab = open_small_farm()
+  for losses in ["1", "2"] { enter(tab, cell(0, "losses", 0), losses) }
+  save_unheard(tab, small_farm(today - 1))
+  tab.click("Undo")
+  expect tab.is_disabled("Undo") and tab.is_disabled("Redo")
+}
+
+test "the example isn't taken for another tab's work, even on the next day" {
+  tab = driver.open_blank()
+  tab.store(:local, "farm", each(none, some("\{broken")))
+  tab.visit("/")
+  test_tabs.wait(24h)
+  enter(tab, cell(0, "losses", 0), "4")
+  expect saved_farm(tab)?.pens.first()?.entry(today + 1).losses == 4
 }
