@@ -1,5 +1,8 @@
 import test_tabs { BrowserTab, css }
-import ../driver { add, levels, open_small_farm, shown }
+import ../driver { add, levels, open_farm, open_small_farm, saved_farm, shown, today }
+import ../rules/files
+import ../rules/fixtures { small_farm }
+import ../rules/silo { Delivery }
 
 with test_tabs
 
@@ -56,4 +59,21 @@ test "a silo's level replaces the estimate, up to its capacity" {
   tab.type("Amount (kg)", "2500")
   tab.click("Save level")
   expect levels(tab, 1, 3) == ["1.5", "0.5", "empty"]
+}
+
+test "a form doesn't save over a delivery that has taken its number in another tab" {
+  var farm = small_farm(today)
+  farm.silos[2].deliveries.push(Delivery { id: 1, day: today + 1, pellet: :mm9, kg: 8000 })
+  tab = open_farm(farm)
+  tab.click(css(".delivery"))
+
+  farm.silos[2].deliveries.clear()
+  farm.silos[0].deliveries = [
+    Delivery { id: 1, day: today, pellet: :mm6, kg: 3000, has_arrived: true },
+  ]
+  tab.store(:local, "farm", files.backup(farm))
+  tab.click("Save delivery")
+  expect saved_farm(tab) == farm
+  expect shown(tab, "dialog .alert.danger")
+    == ["Another tab has changed this delivery. Close this, and open it again."]
 }
