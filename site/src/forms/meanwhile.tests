@@ -1,0 +1,142 @@
+import test_tabs { BrowserTab, css, role }
+import ../driver { add, cell, open_farm, saved_farm, today }
+import ../rules/deliveries
+import ../rules/farm { Entry, Farm, Movement, Pen }
+import ../rules/files
+import ../rules/fixtures { small_farm }
+import ../rules/layout
+import ../rules/movements
+import ../rules/silo { Delivery, Silo }
+
+with test_tabs
+
+// The first pen and the first silo are unused, so they can be removed, and the others move up.
+fn farm_in_use() -> Farm {
+  Farm {
+    ..small_farm(today),
+    pens: ["Unused", "North", "South", "East"].map(name => Pen { name }),
+    movements: List.filled_by(3, i => Movement {
+      id: i + 1,
+      day: today,
+      origin: :stocked(1000),
+      to: 3 - i,
+      count: 500 + i,
+    }),
+    silos: [
+      Silo { name: "Unused", capacity: 20_000 },
+      Silo {
+        name: "Port",
+        capacity: 20_000,
+        deliveries: [Delivery { id: 1, day: today, pellet: :mm6, kg: 800 }],
+      },
+      Silo { name: "Starboard", capacity: 20_000 },
+    ],
+  }
+}
+
+type Work = figure | stocking | transfer | correction | booking | rebooking | deletion | level
+
+// Stops just short of saving.
+fn begin(tab: BrowserTab, work: Work) {
+  match work {
+    :figure => {
+      tab.click(cell(1, "losses", 0))
+      tab.press("7")
+    }
+    :stocking => {
+      add(tab, "Stocking")
+      tab.type("Pen", "North")
+      tab.type("Average weight (g)", "100")
+    }
+    :transfer => {
+      add(tab, "Transfer")
+      tab.type("From", "North")
+      tab.type("To", "South")
+    }
+    :correction => {
+      tab.click(role(:tab, "Logbook"))
+      tab.click(css("[aria-label^='Change'][aria-label$='stocked in North']"))
+    }
+    :booking | :level => {
+      add(tab, if work == :level { "Silo level" } else { "Feed delivery" })
+      tab.type("Silo", "Port")
+    }
+    :rebooking | :deletion => tab.click(css(".delivery"))
+  }
+
+  if work is :stocking | :transfer | :correction { tab.type("Number of fish", "70") }
+  if work is :booking | :rebooking | :level { tab.type("Amount (kg)", "700") }
+}
+
+fn finish(tab: BrowserTab, work: Work) {
+  match work {
+    :figure => tab.press("enter")
+    :deletion => tab.click("Delete")
+    else => tab.click(css("dialog .primary"))
+  }
+}
+
+type Meanwhile = additions | removals | new_numbers | corrections
+
+fn happen(edit farm: Farm, meanwhile: Meanwhile) {
+  match meanwhile {
+    :additions => {
+      layout.add_pen(edit farm)
+      layout.add_silo(edit farm)
+      farm.pens[3].set_entry(today, Entry { losses: 2 })
+    }
+    :removals => {
+      layout.remove_pen(edit farm, 0)
+      _ = farm.silos.remove(0)
+    }
+    :new_numbers => {
+      movements.remove(edit farm, 3)
+      movements.put(edit farm, Movement { ..farm.movements[0], id: movements.new_id }, today)
+      delivery = Delivery { id: deliveries.new_id, day: today, pellet: :mm9, kg: 900 }
+      deliveries.remove(edit farm.silos, 1)
+      deliveries.put(edit farm.silos, deliveries.Placed { silo: 2, delivery }, today)
+    }
+    :corrections => {
+      farm.movements[2].origin = :stocked(1100)
+      farm.silos[1].deliveries[0].has_arrived = true
+    }
+  }
+}
+
+test "work that's left open is saved if another tab only adds to the farm" {
+  set_time_limit(3m)
+  work = each(Work.all)
+  alone = open_farm(farm_in_use())
+  begin(alone, work)
+  finish(alone, work)
+  var both = saved_farm(alone) else panic("the page saves a farm that it can read")
+  expect both != farm_in_use()
+  happen(edit both, :additions)
+  alone.close()
+
+  expect after_interruption(work, :additions) == both
+}
+
+test "work that's left open changes nothing once its pen, silo or record is another" {
+  set_time_limit(3m)
+  (work, meanwhile) = each(
+    Work.all.map(work => (work, Meanwhile.removals))
+      + [Work.correction, :rebooking, :deletion].flat_map(work => [
+        (work, Meanwhile.new_numbers),
+        (work, Meanwhile.corrections),
+      ])
+  )
+  var theirs = farm_in_use()
+  happen(edit theirs, meanwhile)
+  expect after_interruption(work, meanwhile) == theirs
+}
+
+fn after_interruption(work: Work, meanwhile: Meanwhile) -> Farm? {
+  var farm = farm_in_use()
+  tab = open_farm(farm)
+  begin(tab, work)
+  happen(edit farm, meanwhile)
+  tab.store(:local, "farm", files.backup(farm))
+  finish(tab, work)
+  saved_farm(tab)
+}
