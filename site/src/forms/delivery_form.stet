@@ -3,6 +3,7 @@ import time
 import ../book
 import ../rules/barge
 import ../rules/deliveries { Placed }
+import ../rules/meanwhile
 import ../rules/orders
 import ../rules/refusal { refuse }
 import ../rules/silo { Delivery }
@@ -14,6 +15,7 @@ import ./frame { DateField, FormDialog, PelletField, SiloField }
 data Effect { text: Text, is_trouble: Bool }
 
 pub view DeliveryForm(original: Placed?, on.close) {
+  var opened_on = copy book.farm
   var silo: Size = original?.silo else 0
   var date: time.Date? = units.date_of(original?.delivery.day else book.today)
   var pellet = original?.delivery.pellet else frame.usual_pellet(0)
@@ -32,17 +34,19 @@ pub view DeliveryForm(original: Placed?, on.close) {
     }
   }
 
-  fn save() {
-    book.change(farm => deliveries.put(edit farm.silos, entered(), book.today)) catch refused {
+  fn finish(is_deleted: Bool = false) {
+    book.change(farm => {
+      meanwhile.check_delivery(@opened_on, farm, @id)
+      if is_deleted {
+        deliveries.remove(edit farm.silos, @id)
+      } else {
+        deliveries.put(edit farm.silos, entered(), book.today)
+      }
+    }) catch refused {
       @problem = refused.message
       return
     }
 
-    on.close()
-  }
-
-  fn delete() {
-    book.try_change(farm => deliveries.remove(edit farm.silos, @id))
     on.close()
   }
 
@@ -52,12 +56,14 @@ pub view DeliveryForm(original: Placed?, on.close) {
     title={if @is_new { "Add a delivery" } else { "Change this delivery" }}
     accept="Save delivery"
     problem={@problem}
-    on.submit={save()}
+    on.submit={finish()}
     on.close={on.close()}
   >
     view extra() {
       if not @is_new {
-        <button type="button" class="ghost danger" on.click={delete()}>"Delete"</button>
+        <button type="button" class="ghost danger" on.click={finish(is_deleted: true)}>
+          "Delete"
+        </button>
       }
     }
     <div class="pair">

@@ -3,6 +3,7 @@ import time
 import ../book
 import ../rules/farm { Movement, Origin }
 import ../rules/ledger
+import ../rules/meanwhile
 import ../rules/movements
 import ../rules/refusal { refuse }
 import ../rules/units { FishCount, FishGrams }
@@ -10,6 +11,7 @@ import ../rules/words
 import ./frame { DateField, FormDialog, PenField }
 
 pub view MovementForm(is_transfer: Bool, original: Movement?, on.close) {
+  var opened_on = copy book.farm
   var date: time.Date? = units.date_of(original?.day else book.today)
   var from: Size = if original?.origin is some(:pen(pen)) { pen } else { 0 }
   var to: Size = original?.to else first_empty_pen() else book.farm.pens.size - 1
@@ -30,7 +32,11 @@ pub view MovementForm(is_transfer: Bool, original: Movement?, on.close) {
   }
 
   fn save() {
-    book.change(farm => movements.put(edit farm, entered(), book.today)) catch refused {
+    book.change(farm => {
+      movement = entered()
+      meanwhile.check_movement(@opened_on, farm, movement.id)
+      movements.put(edit farm, movement, book.today)
+    }) catch refused {
       @problem = refused.message
       return
     }

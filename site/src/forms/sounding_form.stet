@@ -1,6 +1,7 @@
 // Records what was found in a silo, which replaces its estimated level from that morning on.
 import time
 import ../book
+import ../rules/meanwhile
 import ../rules/refusal { check_has_come, refuse }
 import ../rules/silo { Sounding }
 import ../rules/units { SiloKg }
@@ -8,6 +9,7 @@ import ../rules/words
 import ./frame { DateField, FormDialog, PelletField, SiloField }
 
 pub view SoundingForm(first_choice: Size, on.close) {
+  var opened_on = copy book.farm
   var silo = first_choice
   var date: time.Date? = units.date_of(book.today)
   var pellet = frame.usual_pellet(first_choice)
@@ -16,6 +18,7 @@ pub view SoundingForm(first_choice: Size, on.close) {
 
   fn save() {
     book.change(farm => {
+      meanwhile.check_silos(@opened_on, farm)
       day = frame.chosen_day(@date)
       check_has_come(day, book.today)
       found = @kg else refuse("Enter the amount.")

@@ -1,5 +1,6 @@
 // The field in which a cell's figure is typed.
 import extra/data_table/cells { Cell }
+import widgets/toasts
 import ../book
 import ../rules/entries
 import ../rules/units { Day }
@@ -10,7 +11,8 @@ import ./figures { Line }
 import ./period
 
 // It has its own line and day, so that the text can't land in a cell that the cursor has moved to.
-data Draft { line: Line, day: Day, original: Text }
+// The name tells whether another tab has put a different pen in that line.
+data Draft { line: Line, pen_name: Text, day: Day, original: Text }
 
 var draft: Draft? = none
 var text = ""
@@ -23,7 +25,8 @@ pub fn is_in(cell: Cell) -> Bool {
 pub fn begin(first_key: Str?) {
   if is_in(cursor.cell) { return }
   period.reveal_day(cursor.day)
-  entry = book.farm.pens[cursor.line.pen].entry(cursor.day)
+  pen = book.farm.pens[cursor.line.pen]
+  entry = pen.entry(cursor.day)
   is_fasting = cursor.line.measure == :feed and entry.is_fasting and entry.meal is none
   original = if is_fasting {
     Text(entries.fasting_word)
@@ -32,7 +35,7 @@ pub fn begin(first_key: Str?) {
   }
 
   @text = first_key else original
-  @draft = Draft { line: cursor.line, day: cursor.day, original }
+  @draft = Draft { line: cursor.line, pen_name: pen.name, day: cursor.day, original }
 }
 
 // Keeps what was typed if it can, and closes the field either way.
@@ -44,9 +47,13 @@ pub fn leave() {
 // Returns false if the text was refused.
 fn keep() -> Bool {
   open = @draft else return true
-  @text == open.original
-    or open.line.pen >= book.farm.pens.size
-    or commands.write_cell(open.line, open.day, @text)
+  if @text == open.original { return true }
+  if book.farm.pens.get(open.line.pen)?.name != open.pen_name {
+    toasts.show("Another tab has changed the pens, so {@text} wasn't recorded.", kind: :error)
+    return true
+  }
+
+  commands.write_cell(open.line, open.day, @text)
 }
 
 fn close() {
