@@ -34,3 +34,34 @@ test "a figure that's being typed at midnight isn't lost" {
   press_each(tab, "5 enter")
   expect first_feed(tab) == 75
 }
+
+type Turn = midnight | narrowing | booking | later | earlier | arrows | end
+
+fn turn(tab: BrowserTab, how: Turn) {
+  match how {
+    :midnight => wait(24h)
+    :narrowing => tab.resize(390, 800)
+    :booking => if tab.count(css(".delivery")) == 1 { tab.press_in(css(".delivery"), "right") }
+    :later => tab.click("Later days")
+    :earlier => tab.click("Earlier days")
+    :arrows => tab.press_in(css("#pens"), "left")
+    :end => tab.press_in(css("#pens"), "end")
+  }
+}
+
+test "however the sheet turns, the cursor is in sight" {
+  set_time_limit(3m)
+  turns = each(Turn.all.map(how => List.filled(2, how)) + [Turn.all.reversed()])
+  tab = open_at_the_edge()
+  for how in turns {
+    turn(tab, how)
+    expect tab.count(css("#pens .current")) == 1
+  }
+}
+
+test "when the sheet turns by itself, what's being typed stays in its cell" {
+  tab = open_at_the_edge()
+  tab.press("7")
+  turn(tab, each(Turn.midnight, :narrowing))
+  expect tab.is_focused("North, Feed, Thu 25 Feb") and tab.value(css(".editor")) == "7"
+}
