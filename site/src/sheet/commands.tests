@@ -71,3 +71,19 @@ test "after the sheet is turned, the buttons act on a day that's in sight" {
   tab.click("Mark fasting")
   expect has_class(tab, cell(0, "feed", 7), "fasting")
 }
+
+test "a block that's copied and pasted back invents no weighing, reading or feed" {
+  tab = open_farm(small_farm(today - 3))
+  tab.drag(cell(0, "feed", -2), cell(0, "weight", -1))
+  tab.press("ctrl+c")
+  tab.paste(css("#pens"), tab.copied() else panic("the block was copied"))
+  expect tab.texts(css("#pens .recorded")) == []
+}
+
+test "pasting with no text on the clipboard, as when it has a picture, clears nothing" {
+  tab = open_small_farm()
+  enter(tab, cell(0, "feed", 0), "640")
+  tab.click(cell(0, "feed", 0))
+  tab.paste(css("#pens"), "")
+  expect figures(tab, 0, "feed", 1) == ["640"]
+}
