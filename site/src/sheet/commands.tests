@@ -1,5 +1,8 @@
 import test_tabs { css }
-import ../driver { cell, enter, figures, has_class, open_farm, open_small_farm, press_each, today }
+import ../driver {
+  cell, enter, figures, has_class, open_farm, open_small_farm, press_each, saved_farm, today,
+}
+import ../rules/farm { Entry }
 import ../rules/fixtures { fed, small_farm }
 
 with test_tabs
@@ -86,4 +89,35 @@ test "pasting with no text on the clipboard, as when it has a picture, clears no
   tab.click(cell(0, "feed", 0))
   tab.paste(css("#pens"), "")
   expect figures(tab, 0, "feed", 1) == ["640"]
+}
+
+// North has every figure recorded for two days. South has none, apart from its losses.
+fn half_recorded() -> Farm {
+  var farm = small_farm(today - 2)
+  for day in today - 2..today {
+    farm.pens[0].set_entry(day, Entry {
+      ..fed(900, :mm6),
+      losses: 3,
+      temperature: 9.0,
+      sample: 990,
+    })
+
+    farm.pens[1].set_entry(day, Entry { losses: 3 })
+  }
+
+  farm
+}
+
+test "only a recorded figure is pasted as one, whether over blanks or over records" {
+  set_time_limit(2m)
+  (first, last) = each(("feed", "weight"), ("feed", "feed"), ("temperature", "weight"))
+  (from, to) = each((0, 0), (1, 1), (1, 0))
+  tab = open_farm(half_recorded())
+  tab.drag(cell(from, first, -2), cell(from, last, -1))
+  tab.press("ctrl+c")
+  tab.click(cell(to, first, -2))
+  for text in [tab.copied() else panic("the block was copied"), ""] {
+    tab.paste(css("#pens"), text)
+    expect tab.count(css(".toast")) == 0 and saved_farm(tab) == half_recorded()
+  }
 }
