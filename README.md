@@ -16,7 +16,8 @@ It opens on an example farm. **Start my own** clears that.
 
 - **The daily round.** Pick today's first cell, and type the feed, the losses and the temperature,
   with Enter after each. **P** records the projected ration as fed. Blocks of cells can be copied to
-  and pasted from a spreadsheet. The line above the grid explains the current cell.
+  and pasted from a spreadsheet. An estimate is copied with a ~ before it, and pasting that changes
+  nothing. The line above the grid explains the current cell.
 - **A sample weighing** is typed in a Weight row. **Growth** then shows the feed conversion (FCR).
 - **Fasting.** Select days, or click a date for all the pens, and press **F**.
 - **Deliveries.** Press **Book** beside an amount to order. Drag a booking along its silo's lane, or

@@ -71,13 +71,15 @@ pub action copy_block() {
   skip if running
 
   days = cursor.selected_days()
-  rows = cursor.selected_lines().map(line => days.map(day => figure_at(line, day).text))
+  rows =
+    cursor.selected_lines().map(line => days.map(day => figure_at(line, day).copied(line.measure)))
   if not await Clipboard.write(clipboard_text.write(rows)) {
     toasts.show("This browser wouldn't copy the cells.", kind: :error)
   }
 }
 
 pub fn paste(text: Str) {
+  if text.is_empty() { return }
   block = cursor.block
   lines = List.filled_by(cursor.lines.size - block.top, i => Size(block.top + i))
   room = book.last_day - block.left + 1
@@ -87,6 +89,7 @@ pub fn paste(text: Str) {
       else refuse("That has more cells than there's room for, so nothing was pasted.")
     for row in rows {
       for i, typed in row.texts {
+        if typed.starts_with(figures.estimate_mark) { continue }
         write(edit farm, cursor.lines[row.row], block.left + i, typed)
       }
     }

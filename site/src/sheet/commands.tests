@@ -121,3 +121,11 @@ test "only a recorded figure is pasted as one, whether over blanks or over recor
     expect tab.count(css(".toast")) == 0 and saved_farm(tab) == half_recorded()
   }
 }
+
+test "estimates are marked when they're copied, but the rations from today on are plain" {
+  tab = open_farm(small_farm(today - 1))
+  tab.drag(cell(0, "feed", -1), cell(0, "weight", 1))
+  tab.press("ctrl+c")
+  expect clipboard_text.read(tab.copied() else "").map(row => row.join("|"))
+    == ["~1000|1010|1020", "||", "~10.0|~10.0|~10.0", "~1000|~1010|~1020"]
+}

@@ -31,6 +31,15 @@ pub fn recorded_text(measure: Measure, entry: Entry) -> Text {
   text else ""
 }
 
+// A copied estimate begins with this, so that it isn't pasted back as something that was measured.
+pub const estimate_mark = "~"
+
+// The rations from today on are a plan to do sums with, so they're copied as plain numbers.
+pub fn Figure.copied(self, measure: Measure) -> Text {
+  is_estimate = @kind == :missing or (@kind == :projected and measure != :feed)
+  if is_estimate { "{estimate_mark}{@text}" } else { @text }
+}
+
 pub fn figure(measure: Measure, entry: Entry, pen: PenDay, day: Day, today: Day) -> Figure {
   recorded = recorded_text(measure, entry)
   if not recorded.is_empty() { return Figure { text: recorded, kind: :recorded } }
