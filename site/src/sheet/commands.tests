@@ -129,3 +129,12 @@ test "estimates are marked when they're copied, but the rations from today on ar
   expect clipboard_text.read(tab.copied() else "").map(row => row.join("|"))
     == ["~1000|1010|1020", "||", "~10.0|~10.0|~10.0", "~1000|~1010|~1020"]
 }
+
+test "feed that's pasted with a sample has the size for the fish that were weighed" {
+  tab = open_farm(small_farm(today - 2))
+  tab.click(cell(0, "feed", -2))
+  tab.paste(css("#pens"), "1000\t1200\t1200\n\t\t\n\t\t\n\t1200\t\n")
+  expect [-2, -1, 0].map(ahead => has_class(tab, cell(0, "feed", ahead), "pellet-mm9"))
+    == [false, true, true]
+  expect driver.levels(tab, 0, 1) == ["4.0"]
+}
