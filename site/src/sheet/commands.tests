@@ -4,6 +4,7 @@ import ../driver {
 }
 import ../rules/farm { Entry }
 import ../rules/fixtures { fed, small_farm }
+import ../rules/ledger
 
 with test_tabs
 
@@ -137,4 +138,25 @@ test "feed that's pasted with a sample has the size for the fish that were weigh
   expect [-2, -1, 0].map(ahead => has_class(tab, cell(0, "feed", ahead), "pellet-mm9"))
     == [false, true, true]
   expect driver.levels(tab, 0, 1) == ["4.0"]
+}
+
+type Kg = Int where 0 <= it <= 4000
+
+// North changes size once it has eaten 3 t, which may be sooner or later than was projected.
+test "pasted feed is recorded as if it were typed a day at a time" (amounts: [Kg; 5]) {
+  var start = small_farm(today - 4)
+  start.pens[0].set_entry(today - 3, fed(10, :mm4_5))
+
+  var typed = copy start
+  for i, kg in amounts {
+    day: Day = today - 4 + i
+    shown = ledger.run(typed, day, day).on(day)[0]
+    entry = entries.typed(typed.pens[0].entry(day), :feed, "{kg}", shown, day, today)
+    typed.pens[0].set_entry(day, entry)
+  }
+
+  tab = open_farm(start)
+  tab.click(cell(0, "feed", -4))
+  tab.paste(css("#pens"), amounts.map(kg => "{kg}").join("\t"))
+  expect saved_farm(tab) == typed
 }
