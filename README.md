@@ -102,6 +102,7 @@ backup reads back the same, the CSV export, and two tabs at once.
 - A past day with no feed recorded is assumed to have had its ration, and is marked. Figures can't be
   recorded for a day to come, or for one over three years ago.
 - Recorded feed keeps the pellet size that the sheet showed, which can be corrected above the grid.
+  Pasted feed gets the table's size for the fish as the whole paste leaves them.
 - A weighing's FCR covers the time since the fish were last weighed or stocked. Fish that are moved
   take their share of the feed and growth with them.
 - A silo's day goes: its recorded level, deliveries, and then feeding. Of two silos with one size, the

@@ -3,6 +3,7 @@ import extra/data_table/cells
 import extra/data_table/clipboard_text
 import widgets/toasts
 import ../book
+import ../rules/checked
 import ../rules/entries
 import ../rules/farm { Farm }
 import ../rules/refusal { refuse }
@@ -93,7 +94,22 @@ pub fn paste(text: Str) {
         write(edit farm, cursor.lines[row.row], block.left + i, typed)
       }
     }
+
+    size_new_feed(edit farm)
   })
+}
+
+// A paste changes how the fish grew, so its feed gets the sizes that follow from all of it. Feed
+// that was already recorded keeps its own. A size has no effect on growth, so one pass is enough.
+fn size_new_feed(edit farm: Farm) {
+  fish = checked.project(farm, book.today, book.today).fish
+  for index, edit pen in farm.pens {
+    for day, edit entry in pen.entries {
+      if book.farm.pens[index].entry(day).meal is none and edit entry.meal is some(meal) {
+        meal.pellet = fish.on(day)[index].ration.pellet
+      }
+    }
+  }
 }
 
 pub fn figure_at(line: Line, day: Day) -> Figure {

@@ -143,7 +143,7 @@ test "feed that's pasted with a sample has the size for the fish that were weigh
 type Kg = Int where 0 <= it <= 4000
 
 // North changes size once it has eaten 3 t, which may be sooner or later than was projected.
-test "pasted feed is recorded as if it were typed a day at a time" (amounts: [Kg; 5]) {
+fn paste_and_type(amounts: [Kg; 5]) {
   var start = small_farm(today - 4)
   start.pens[0].set_entry(today - 3, fed(10, :mm4_5))
 
@@ -160,3 +160,9 @@ test "pasted feed is recorded as if it were typed a day at a time" (amounts: [Kg
   tab.paste(css("#pens"), amounts.map(kg => "{kg}").join("\t"))
   expect saved_farm(tab) == typed
 }
+
+test "pasted feed is recorded as if it were typed a day at a time" (amounts: [Kg; 5]) {
+  paste_and_type(amounts)
+}
+
+test "fish that are pasted no feed don't grow into the next size" { paste_and_type([0; 5]) }
