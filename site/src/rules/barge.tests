@@ -44,3 +44,15 @@ test "a day's deliveries go in once each and in order, on top of what was left t
   expect days[..3].map(day => day.silos[0].morning.kg) == [5000, 20_000, 19_290]
   expect days[1].silos[0].arrivals.map(it => it.outcome) == [:fits, :overflows(1000)]
 }
+
+test "a booking only gets the room that's left by what has arrived that day" {
+  var farm = small_farm(start)
+  farm.silos[2].deliveries = [
+    Delivery { id: 1, day: start, pellet: :mm12, kg: 15_000 },
+    Delivery { id: 2, day: start, pellet: :mm12, kg: 15_000, has_arrived: true },
+  ]
+
+  forecast = run(farm.silos, ledger.run(farm, start, start), start)
+  expect forecast.on(start).silos[2].morning.kg == 20_000
+  expect forecast.arrival(2, farm.silos[2].deliveries[0])?.outcome == :overflows(10_000)
+}
