@@ -116,6 +116,11 @@ pub spec fn after_unloading(dawn: Level, due: [Delivery], capacity: Int, today: 
 fn open(silo: Silo, last_night: Contents, day: Day, today: Day) -> SiloDay {
   claim is_opened(result, silo, last_night, day, today)
 
+  // Only what has really arrived can take a silo past its brim.
+  spec arrived = silo.deliveries.filter(it => it.day == day and it.has_arrived)
+  claim result.morning.kg
+    <= max(silo.capacity, after_unloading(result.dawn.level(), arrived, silo.capacity, today).kg)
+
   dawn = silo.soundings.get(day).map(found => Contents { pellet: found.pellet, kg: found.kg })
     else last_night
   var contents = dawn

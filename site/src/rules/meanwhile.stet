@@ -1,5 +1,5 @@
 // A form knows a pen or a silo by its position, and a record by its number. Another tab can give
-// those a new meaning while the form is open, so these compare the farm with the one it `opened_on`.
+// those a new meaning, so these compare the farm with the one that the form was opened on.
 import ./deliveries
 import ./farm { Farm }
 import ./refusal { refuse }
