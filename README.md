@@ -105,8 +105,8 @@ backup reads back the same, the CSV export, and two tabs at once.
   Pasted feed gets the table's size for the fish as the whole paste leaves them.
 - A weighing's FCR covers the time since the fish were last weighed or stocked. Fish that are moved
   take their share of the feed and growth with them.
-- A silo's day goes: its recorded level, deliveries, and then feeding. Of two silos with one size, the
-  emptier is used first.
+- A silo's day goes: its recorded level, deliveries that have arrived, bookings, and then feeding. Of
+  two silos with one size, the emptier is used first.
 - A booking counts only as far as it fits, not at all on top of another size, and not once its day
   has passed. One that's marked as arrived counts in full, and replaces any other size.
 - The projection runs 180 days ahead, and assumes that the fish get their rations even where the

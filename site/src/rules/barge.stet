@@ -84,7 +84,7 @@ pub spec fn night_before(days: [BargeDay], index: Int, silo: Int) -> Contents {
 }
 
 // A morning is the recorded level, or else last night's, and then each of that day's deliveries
-// once.
+// once. Those that have arrived are in the silo before any that's still to come.
 pub spec fn is_opened(
   state: SiloDay,
   silo: Silo,
@@ -92,14 +92,16 @@ pub spec fn is_opened(
   day: Day,
   today: Day,
 ) -> Bool {
-  due = silo.deliveries.filter(delivery => delivery.day == day)
+  arrived = silo.deliveries.filter(it => it.day == day and it.has_arrived)
+  booked = silo.deliveries.filter(it => it.day == day and not it.has_arrived)
+  recorded = after_unloading(state.dawn.level(), arrived, silo.capacity, today)
   (if silo.soundings.get(day) is some(found) {
     state.dawn.kg == found.kg and state.dawn.pellet == found.pellet
   } else {
     state.dawn == last_night
   })
-    and state.arrivals.map(arrival => arrival.delivery) == due
-    and state.morning.level() == after_unloading(state.dawn.level(), due, silo.capacity, today)
+    and state.arrivals.map(arrival => arrival.delivery) == arrived + booked
+    and state.morning.level() == after_unloading(recorded, booked, silo.capacity, today)
 }
 
 pub spec fn after_unloading(dawn: Level, due: [Delivery], capacity: Int, today: Day) -> Level {
@@ -124,18 +126,36 @@ fn open(silo: Silo, last_night: Contents, day: Day, today: Day) -> SiloDay {
   dawn = silo.soundings.get(day).map(found => Contents { pellet: found.pellet, kg: found.kg })
     else last_night
   var contents = dawn
+  var arrivals = unload_due(edit contents, silo, day, today, has_arrived: true)
+  arrivals.append(unload_due(edit contents, silo, day, today, has_arrived: false))
+  SiloDay { dawn, arrivals, morning: contents, evening: contents }
+}
+
+fn unload_due(
+  edit contents: Contents,
+  silo: Silo,
+  day: Day,
+  today: Day,
+  has_arrived: Bool,
+) -> List<Arrival> {
+  spec due = silo.deliveries.filter(it => it.day == day and it.has_arrived == has_arrived)
+  claim result.map(arrival => arrival.delivery) == due
+  claim contents.level() == after_unloading((old contents).level(), due, silo.capacity, today)
+
   var arrivals = List<Arrival>()
   for done, delivery in silo.deliveries {
-    spec unloaded = silo.deliveries[..done].filter(it => it.day == day)
+    spec unloaded =
+      silo.deliveries[..done].filter(it => it.day == day and it.has_arrived == has_arrived)
 
     invariant arrivals.map(arrival => arrival.delivery) == unloaded
-    invariant contents.level() == after_unloading(dawn.level(), unloaded, silo.capacity, today)
+    invariant contents.level()
+      == after_unloading((old contents).level(), unloaded, silo.capacity, today)
 
-    if delivery.day != day { continue }
+    if delivery.day != day or delivery.has_arrived != has_arrived { continue }
     arrivals.push(Arrival { delivery, outcome: contents.unload(delivery, silo.capacity, today) })
   }
 
-  SiloDay { dawn, arrivals, morning: contents, evening: contents }
+  arrivals
 }
 
 // For each size, what the pens were to get is what left the silos of that size, plus what they

@@ -41,7 +41,7 @@ pub fn put(edit silos: List<Silo>, placed: Placed, today: Day) -> ignorable Int 
     }
   }
 
-  // A new one replaces none, and is unloaded last on its day.
+  // A new one replaces none, and comes last in its silo's list.
   claim if succeeds and placed.delivery.id == new_id {
     result != new_id
       and is_added(old silos, silos, placed.silo, Delivery { ..placed.delivery, id: result })
@@ -63,7 +63,7 @@ pub fn put(edit silos: List<Silo>, placed: Placed, today: Day) -> ignorable Int 
   id
 }
 
-// Those on one day are unloaded in the order that they were booked.
+// A day's bookings are unloaded in the order that they were made.
 fn insert(edit list: List<Delivery>, delivery: Delivery) {
   proved require every other in list { other.id != delivery.id }
   claim list.filter(it => it.id == delivery.id) == [delivery]
