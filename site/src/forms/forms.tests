@@ -77,3 +77,14 @@ test "a form doesn't save over a delivery that has taken its number in another t
   expect shown(tab, "dialog .alert.danger")
     == ["Another tab has changed this delivery. Close this, and open it again."]
 }
+
+test "a delivery that has arrived is counted in full, with a warning if the silo can't hold it" {
+  tab = open_small_farm()
+  fill_delivery(tab, "Starboard", "2027-03-01", "120000")
+  tab.click("It has arrived")
+  expect shown(tab, ".effect.warning") == [
+    "It's counted in full, which is 107.0 t more than the silo holds. Check the amount and the level.",
+  ]
+  tab.click("Save delivery")
+  expect levels(tab, 1, 1) == ["126.0"] and tab.count(css(".delivery.troubled")) == 1
+}
