@@ -62,6 +62,9 @@ pub fn Contents.unload(edit self, delivery: Delivery, capacity: Int, today: Day)
     :replaces(was) => was == old self and not was.accepts(delivery.pellet) and delivery.has_arrived
   }
 
+  // No load is said to fit, or only to replace the old feed, if it leaves the silo past its brim.
+  claim if result is :fits | :replaces(_) { @kg <= capacity }
+
   before = copy self
   if delivery.has_arrived {
     is_same_feed = @accepts(delivery.pellet)
