@@ -108,7 +108,8 @@ backup reads back the same, the CSV export, and two tabs at once.
 - A silo's day goes: its recorded level, deliveries that have arrived, bookings, and then feeding. Of
   two silos with one size, the emptier is used first.
 - A booking counts only as far as it fits, not at all on top of another size, and not once its day
-  has passed. One that's marked as arrived counts in full, and replaces any other size.
+  has passed. One that's marked as arrived counts in full, and replaces any other size. If that's
+  more than the silo holds, the delivery is marked, and its form says so.
 - The projection runs 180 days ahead, and assumes that the fish get their rations even where the
   silos fall short.
 - Undo goes back 100 steps. It's cleared by a reload, or by a change in another tab.

@@ -22,13 +22,14 @@ pub Silo is Json
 // A silo holds one size of pellet at a time. An empty one keeps the last size that it held, if any.
 pub data Contents { pellet: Pellet? = none, kg: Int = 0 } where kg >= 0
 
-// What became of a delivery. Only `fits`, `replaces` and part of `overflows` add feed.
+// What became of a delivery. `blocked` and `overdue` add no feed, and `overflows` adds part of it.
 pub type Outcome =
   | fits
   | overflows(left_over: Int)
   | blocked(by: Contents)
   | overdue
   | replaces(written_off: Contents)
+  | overfills(excess: Int)
 
 pub fn Contents.accepts(self, pellet: Pellet) -> Bool { @kg == 0 or @pellet == pellet }
 
@@ -60,6 +61,7 @@ pub fn Contents.unload(edit self, delivery: Delivery, capacity: Int, today: Day)
     :blocked(by) => self == by and by == old self and not by.accepts(delivery.pellet)
     :overdue => self == old self and delivery.day < today
     :replaces(was) => was == old self and not was.accepts(delivery.pellet) and delivery.has_arrived
+    :overfills(excess) => excess > 0 and @kg == capacity + excess and delivery.has_arrived
   }
 
   // No load is said to fit, or only to replace the old feed, if it leaves the silo past its brim.
@@ -73,6 +75,7 @@ pub fn Contents.unload(edit self, delivery: Delivery, capacity: Int, today: Day)
       kg: delivery.kg + if is_same_feed { @kg } else { 0 },
     }
 
+    if @kg > capacity { return :overfills(@kg - capacity) }
     return if is_same_feed { :fits } else { :replaces(before) }
   }
 

@@ -38,7 +38,8 @@ test "a booking that never arrived isn't counted" {
 
 test "a delivery that has arrived overrules the estimate" {
   var silo = holding(700, :mm6)
-  expect silo.unload(Delivery { ..booking(500, :mm6), has_arrived: true }, 1000, today) == :fits
+  expect silo.unload(Delivery { ..booking(500, :mm6), has_arrived: true }, 1000, today)
+    == :overfills(200)
   expect silo.unload(Delivery { ..booking(400, :mm9), has_arrived: true }, 1000, today)
     == :replaces(holding(1200, :mm6))
   expect silo == holding(400, :mm9)
