@@ -46,3 +46,11 @@ test "the spreadsheet never gives an estimate as a record" {
     "2027-03-01,South,50000,2016,2100,,1050,9,yes,,",
   ]
 }
+
+test "a backup whose record has the largest number there is can be added to" {
+  var made = small_farm(today)
+  made.movements[0].id = Int.max_value()
+  var farm = read_backup(backup(made)) else panic("its records agree")
+  movements.put(edit farm, Movement { ..farm.movements[0], id: movements.new_id }, today)
+  expect farm.movements.size == 3
+}
