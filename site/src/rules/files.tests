@@ -54,3 +54,42 @@ test "a backup whose record has the largest number there is can be added to" {
   movements.put(edit farm, Movement { ..farm.movements[0], id: movements.new_id }, today)
   expect farm.movements.size == 3
 }
+
+fn without_numbers(farm: Farm) -> Farm {
+  var plain = copy farm
+  for edit movement in plain.movements { movement.id = 0 }
+  for edit silo in plain.silos {
+    for edit delivery in silo.deliveries { delivery.id = 0 }
+  }
+
+  plain
+}
+
+test "however a backup numbers its records, each is kept, and can be corrected or added to" (
+  ids: Set<Int>,
+) {
+  var made = Farm { ..small_farm(today), movements: [] }
+  for id in ids {
+    count = made.movements.size + 1
+    made.movements.push(Movement { id, day: today, origin: :stocked(100), to: 0, count })
+    made.silos[count % 3].deliveries.push(Delivery { id, day: today, pellet: :mm6, kg: count })
+  }
+
+  var farm = read_backup(backup(made)) else panic("its records agree")
+  expect without_numbers(farm) == without_numbers(made)
+  for movement in copy farm.movements {
+    for id in [movement.id, movements.new_id] {
+      movements.put(edit farm, Movement { ..movement, id }, today)
+    }
+  }
+
+  for placed in deliveries.all(farm.silos) {
+    for id in [placed.delivery.id, deliveries.new_id] {
+      delivery = Delivery { ..placed.delivery, id }
+      deliveries.put(edit farm.silos, deliveries.Placed { ..placed, delivery }, today)
+    }
+  }
+
+  expect farm.movements.size == 2 * ids.size and deliveries.all(farm.silos).size == 2 * ids.size
+  expect read_backup(backup(farm)).map(without_numbers) == without_numbers(farm)
+}
