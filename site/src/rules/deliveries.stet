@@ -93,7 +93,7 @@ pub spec fn is_added(before: [Silo], after: [Silo], to: Size, delivery: Delivery
   }
 }
 
-pub fn unused_id(silos: [Silo]) -> Int {
+fn unused_id(silos: [Silo]) -> Int {
   claim result > new_id
   claim every silo in silos {
     every delivery in silo.deliveries { delivery.id < result }

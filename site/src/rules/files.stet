@@ -3,10 +3,12 @@ import csv
 import json
 import ./checked
 import ./deliveries
-import ./farm { Farm, Movement }
+import ./farm { Farm }
 import ./ledger { Ledger }
 import ./movements
 import ./units { Day }
+
+const largest_id = 1 << 62
 
 pub fn backup(farm: Farm) -> Text { json.encode(farm) }
 
@@ -15,36 +17,33 @@ pub fn read_backup(text: Str) -> Farm? {
   claim if result is some(found) { checked.is_sound(found) }
   claim if json.try_decode<Farm>(text) is some(found)
       and checked.is_sound(found)
-      and not has_unnumbered(found) {
+      and not has_unusable_id(found) {
     result == found
   }
 
   var found = try json.try_decode<Farm>(text)
-  if has_unnumbered(found) { number_records(edit found) }
+  if has_unusable_id(found) { number_records(edit found) }
   any_day = found.recorded_days().first() else units.first_day
   _ = checked.project(found, any_day, any_day) catch _ { return none }
   found
 }
 
-// A backup that was made elsewhere may count from 0. A form would take that record for a new one,
-// and so record it twice when it's corrected.
-fn has_unnumbered(farm: Farm) -> Bool {
-  farm.movements.any(movement => movement.id == movements.new_id)
-    or farm.silos.any(silo => silo.deliveries.any(delivery => delivery.id == deliveries.new_id))
+// A backup that was made elsewhere may count from 0, which a form would take for a new record, or
+// have a number so large that there's no next one.
+fn has_unusable_id(farm: Farm) -> Bool {
+  farm.movements.any(it => it.id == movements.new_id or it.id > largest_id)
+    or deliveries.all(farm.silos)
+      .any(it => it.delivery.id == deliveries.new_id or it.delivery.id > largest_id)
 }
 
 fn number_records(edit farm: Farm) {
-  movement_id = movements.unused_id(farm.movements)
-  farm.movements = farm.movements.map(it => if it.id == movements.new_id {
-    Movement { ..it, id: movement_id }
-  } else {
-    it
-  })
+  for at, edit movement in farm.movements { movement.id = at + 1 }
 
-  delivery_id = deliveries.unused_id(farm.silos)
+  var last_id = 0
   for edit silo in farm.silos {
     for edit delivery in silo.deliveries {
-      if delivery.id == deliveries.new_id { delivery.id = delivery_id }
+      last_id += 1
+      delivery.id = last_id
     }
   }
 }

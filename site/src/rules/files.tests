@@ -1,5 +1,5 @@
 import ./example
-import ./farm { Entry }
+import ./farm { Entry, Movement }
 import ./fixtures { fed, small_farm }
 import ./silo { Delivery }
 

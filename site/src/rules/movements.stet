@@ -38,7 +38,7 @@ pub fn put(edit farm: Farm, movement: Movement, today: Day) {
   }
 }
 
-pub fn unused_id(movements: [Movement]) -> Int {
+fn unused_id(movements: [Movement]) -> Int {
   claim result > new_id and every movement in movements { movement.id < result }
 
   max(movements.map(it => it.id).max() else new_id, new_id) + 1
