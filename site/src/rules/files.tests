@@ -10,6 +10,17 @@ test "a backup reads back as the same farm" {
   expect read_backup(backup(farm)) == farm
 }
 
+// The page would open on the example if it saved something that it couldn't read.
+test "any name, figure or silo is written so that it reads back the same" (
+  name: units.Name,
+  pen: farm.Pen,
+  silos: List<silo.Silo>,
+) {
+  var made = Farm { ..small_farm(today), name, silos }
+  made.pens.push(pen)
+  expect json.try_decode<Farm>(backup(made)) == made
+}
+
 test "a backup that's been damaged is refused" {
   text = backup(small_farm(today))
   (was, now) = each(

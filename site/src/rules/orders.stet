@@ -38,6 +38,9 @@ pub fn prospect(days: [BargeDay], today: Day, silo: Size) -> Prospect {
 pub fn order(days: [BargeDay], today: Day, pellet: Pellet) -> Order {
   spec lacking = days.sum(day => day.demand(pellet).lacking)
   claim lacking <= result.kg < lacking + order_step_kg
+
+  // The page lists a size only if some of it is wanted, so a slip here could hide an order.
+  claim result.pellet == pellet and result.wanted == days.sum(day => day.demand(pellet).wanted)
   claim if result.short_from is some(first) {
     days[first - today].demand(pellet).lacking > 0
       and every earlier in days[..first - today] { earlier.demand(pellet).lacking <= 0 }
