@@ -29,12 +29,28 @@ It opens on an example farm. **Start my own** clears that.
 ## Open questions
 
 - **Harvest.** The brief lets counts change only by stocking, losses and transfers, so there's no
-  harvest. Type harvested fish as losses. The next economic FCR then counts them as dead.
+  harvest. Type harvested fish as losses. The next economic FCR then counts them as dead, and after a
+  large harvest it's blank.
 - **Deaths to come** aren't projected, for the same reason, so an order errs a little on the high side.
   It has no other safety margin, and allows no lead time.
 - **A load that would crowd out a later booking.** Book takes the bookings as fixed, and cuts its load
   down to last until the next delivery, however small that makes it. It may be better to move the
   booking. If no silo is free on any short day, Book says so and offers nothing.
+- **A silo that's empty this morning** says "Empty now" even if a load is booked for it, so moving that
+  load changes its lane but no date. It could give the day on which that load runs out.
+- **Feeding before a move.** Fish are moved before they're fed, so a pen can't be emptied on a day for
+  which it has feed or a sample. Record those in the pen that they went to, or date the move a
+  day later.
+- **Copied rations.** Those from today on are copied as plain numbers, to do sums with, so pasting one
+  onto a day that has come records it as fed. They could have a ~ like the other estimates.
+- **Norwegian numbers.** The sheet reads 1 250 and 6,5. The forms refuse 100 000 with its space, the
+  feeding table refuses 0,35, and copied cells and the CSV have decimal points.
+- **The browser is the only copy.** One that's killed, as in a power cut, can lose its last minute of
+  saves. If the saved farm can't be read, the next change puts it aside under the key `farm.unread`,
+  which the page has no way to fetch. Stet's `:unsent` storage outlasts a crash, but saved farms would
+  have to be moved to it.
+- **Removing a pen** that has never had fish takes its temperatures with it, with no question. Undo
+  brings them back.
 
 ## The rules, and what's proved
 
@@ -62,8 +78,8 @@ normal, and the drift back to it, are only tested.
 **Each pellet size is drawn only from silos that hold it.** It's proved that on every day, what the
 pens get of a size is what leaves the silos of that size, the emptiest first, plus a shortfall that
 only arises once they're all empty. It's also proved that each morning is the recorded level or else
-the last evening's, and then each of that day's deliveries once, and that unloading never mixes two
-sizes.
+the last evening's, and then each of that day's deliveries once, that unloading never mixes two
+sizes, that no booking takes a silo past its brim, and that no load is said to fit if it does.
 
 **Empty dates and orders.** It's proved that a silo's empty date is the first evening with nothing in
 it, and that an order is the period's shortfall, rounded up by less than 100 kg.
@@ -89,7 +105,7 @@ can save a farm that hasn't passed it. That the page opens what was saved rests 
 is tested, as is the example farm.
 
 **Only tested,** mostly against figures worked out by hand: a weighing's FCR, the notices, that a
-backup reads back the same, the CSV export, and two tabs at once.
+backup reads back the same, the CSV export, copying and pasting, and two tabs at once.
 
 ## How the figures are worked out
 
@@ -99,8 +115,8 @@ backup reads back the same, the CSV export, and two tabs at once.
   the two nearest temperatures. Growth is the feed divided by that row's FCR. Fasting fish neither
   eat nor lose weight.
 - Without a reading, a pen's temperature drifts from its last one to the season's normal in 60 days.
-- A past day with no feed recorded is assumed to have had its ration, and is marked. Figures can't be
-  recorded for a day to come, or for one over three years ago.
+- A past day with no feed recorded is assumed to have had its ration, and is marked. Nothing can be
+  recorded for a day to come, or typed for one over three years ago.
 - Recorded feed keeps the pellet size that the sheet showed, which can be corrected above the grid.
   Pasted feed gets the table's size for the fish as the whole paste leaves them.
 - A weighing's FCR covers the time since the fish were last weighed or stocked. Fish that are moved
@@ -113,6 +129,9 @@ backup reads back the same, the CSV export, and two tabs at once.
 - The projection runs 180 days ahead, and assumes that the fish get their rations even where the
   silos fall short.
 - Undo goes back 100 steps. It's cleared by a reload, or by a change in another tab.
+- A tab that has missed another's change refuses its own next one, and catches up. An open form or cell
+  is refused if another tab has changed its record, or has removed or renamed a pen or silo that it
+  offers.
 
 ## The code
 
