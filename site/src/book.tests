@@ -83,3 +83,14 @@ test "the example isn't taken for another tab's work, even on the next day" {
   enter(tab, cell(0, "losses", 0), "4")
   expect saved_farm(tab)?.pens.first()?.entry(today + 1).losses == 4
 }
+
+test "a figure that found no room is saved with the next one" {
+  tab = open_small_farm()
+  tab.set_storage_full(true)
+  enter(tab, cell(0, "losses", 0), "4")
+  expect tab.is_visible("Your changes couldn't be saved on this device.")
+  tab.set_storage_full(false)
+  enter(tab, cell(1, "losses", 0), "5")
+  tab.reload()
+  expect figures(tab, 0, "losses", 1) + figures(tab, 1, "losses", 1) == ["4", "5"]
+}

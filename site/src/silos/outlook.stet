@@ -31,7 +31,6 @@ pub fn trouble(arrival: Arrival) -> Text? {
     :blocked(by) => "It can't go in on top of {contents_text(by)}, so it isn't counted."
     :overdue => "It isn't counted until it's marked as arrived."
     :replaces(was) => "The {contents_text(was)} that the silo was thought to hold is written off."
-    :overfills(kg) =>
-      "It's counted in full, which is {words.tonnes(kg)} more than the silo holds. Check the amount and the level."
+    :overfills(kg) => "It's counted in full, which is {words.tonnes(kg)} more than the silo holds. Check the amount and the level."
   }
 }
