@@ -1,4 +1,4 @@
-import test_tabs { css }
+import test_tabs { BrowserTab, css }
 import ../driver {
   cell, enter, figures, has_class, open_farm, open_small_farm, press_each, saved_farm, today,
 }
@@ -166,3 +166,36 @@ test "pasted feed is recorded as if it were typed a day at a time" (amounts: [Kg
 }
 
 test "fish that are pasted no feed don't grow into the next size" { paste_and_type([0; 5]) }
+
+fn copy_from(tab: BrowserTab, target: Str) -> Text {
+  tab.click(target)
+  tab.press("ctrl+c")
+  tab.copied() else panic("the cell was copied")
+}
+
+fn paste_on(tab: BrowserTab, target: Str, text: Str) {
+  tab.click(target)
+  tab.paste(css("#pens"), text)
+}
+
+test "a copied ration neither replaces recorded feed nor becomes it, but a plain number does" {
+  var farm = small_farm(today)
+  farm.pens[0].set_entry(today, fed(640, :mm6))
+  tab = open_small_farm()
+  enter(tab, cell(0, "feed", 0), "640")
+  tomorrows = copy_from(tab, cell(0, "feed", 1))
+  paste_on(tab, cell(0, "feed", 0), tomorrows)
+  expect figures(tab, 0, "feed", 1) == ["640"] and saved_farm(tab) == farm
+  expect tomorrows.trim() == "~1006"
+
+  souths = copy_from(tab, cell(1, "feed", 0))
+  expect souths.trim() == "~1000"
+  for pen in [0, 1] {
+    paste_on(tab, cell(pen, "feed", 0), souths)
+    expect saved_farm(tab) == farm
+  }
+
+  paste_on(tab, cell(0, "feed", 0), "700")
+  farm.pens[0].set_entry(today, fed(700, :mm6))
+  expect saved_farm(tab) == farm
+}
