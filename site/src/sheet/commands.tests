@@ -199,3 +199,15 @@ test "a copied ration neither replaces recorded feed nor becomes it, but a plain
   farm.pens[0].set_entry(today, fed(700, :mm6))
   expect saved_farm(tab) == farm
 }
+
+test "no projection of today or later changes a record or a blank, wherever it's pasted" {
+  set_time_limit(2m)
+  measure = each("feed", "temperature", "weight")
+  tab = open_farm(half_recorded())
+  for ahead in [0, 1] {
+    text = copy_from(tab, cell(0, measure, ahead))
+    tab.drag(cell(0, "feed", -1), cell(1, "weight", 0))
+    tab.paste(css("#pens"), text)
+    expect tab.count(css(".toast")) == 0 and saved_farm(tab) == half_recorded()
+  }
+}

@@ -53,3 +53,20 @@ pub fn figure(measure: Measure, entry: Entry, pen: PenDay, day: Day, today: Day)
     :weight => Figure { text: "{pen.fish.fish_grams()}", kind: :projected }
   }
 }
+
+// Whatever the day, and whatever was projected for it, a cell is copied either with the mark or as
+// just what the operator entered there.
+pub proof fn only_entries_are_copied_plain(
+  measure: Measure,
+  entry: Entry,
+  pen: PenDay,
+  day: Day,
+  today: Day,
+) {
+  spec text = figure(measure, entry, pen, day, today).copied(measure)
+  spec recorded = recorded_text(measure, entry)
+  claim if not recorded.is_empty() { text == recorded }
+  claim text == recorded
+    or text.starts_with(estimate_mark)
+    or (measure == :feed and pen.basis == :fasting and text == entries.fasting_word)
+}
