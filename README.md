@@ -16,8 +16,8 @@ It opens on an example farm. **Start my own** clears that.
 
 - **The daily round.** Pick today's first cell, and type the feed, the losses and the temperature,
   with Enter after each. **P** records the projected ration as fed. Blocks of cells can be copied to
-  and pasted from a spreadsheet. An estimate is copied with a ~ before it, and pasting that changes
-  nothing. The line above the grid explains the current cell.
+  and pasted from a spreadsheet. An estimate or a projected ration is copied with a ~ before it, and
+  pasting that changes nothing. The line above the grid explains the current cell.
 - **A sample weighing** is typed in a Weight row. **Growth** then shows the feed conversion (FCR).
 - **Fasting.** Select days, or click a date for all the pens, and press **F**.
 - **Deliveries.** Press **Book** beside an amount to order. Drag a booking along its silo's lane, or
@@ -41,8 +41,6 @@ It opens on an example farm. **Start my own** clears that.
 - **Feeding before a move.** Fish are moved before they're fed, so a pen can't be emptied on a day for
   which it has feed or a sample. Record those in the pen that they went to, or date the move a
   day later.
-- **Copied rations.** Those from today on are copied as plain numbers, to do sums with, so pasting one
-  onto a day that has come records it as fed. They could have a ~ like the other estimates.
 - **Norwegian numbers.** The sheet reads 1 250 and 6,5. The forms refuse 100 000 with its space, the
   feeding table refuses 0,35, and copied cells and the CSV have decimal points.
 - **The browser is the only copy.** One that's killed, as in a power cut, can lose its last minute of
@@ -68,7 +66,9 @@ sample replaces it, and it grows by that day's feed over the table's FCR.
 
 **Projections never overwrite recorded figures.** Projections aren't saved. It's proved that a
 recorded feed, temperature or sample is used just as it was entered, and that the functions behind
-Mark fasting and Fed as planned change no recorded figure.
+Mark fasting and Fed as planned change no recorded figure. It's also proved that a cell is copied
+with a ~ unless it's blank, a fasting day or a recorded figure. That a paste skips whatever has the ~
+is only tested.
 
 **Rations.** It's proved that a ration has the pellet size of the table's row for the fish's weight,
 and that row's rate at the day's temperature, and is right to the nearest kilogram, up to 100 t. That

@@ -72,8 +72,7 @@ pub action copy_block() {
   skip if running
 
   days = cursor.selected_days()
-  rows =
-    cursor.selected_lines().map(line => days.map(day => figure_at(line, day).copied(line.measure)))
+  rows = cursor.selected_lines().map(line => days.map(day => figure_at(line, day).copied()))
   if not await Clipboard.write(clipboard_text.write(rows)) {
     toasts.show("This browser wouldn't copy the cells.", kind: :error)
   }

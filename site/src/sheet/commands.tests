@@ -123,12 +123,12 @@ test "only a recorded figure is pasted as one, whether over blanks or over recor
   }
 }
 
-test "estimates are marked when they're copied, but the rations from today on are plain" {
+test "estimates and projected rations are marked when they're copied" {
   tab = open_farm(small_farm(today - 1))
   tab.drag(cell(0, "feed", -1), cell(0, "weight", 1))
   tab.press("ctrl+c")
   expect clipboard_text.read(tab.copied() else "").map(row => row.join("|"))
-    == ["~1000|1010|1020", "||", "~10.0|~10.0|~10.0", "~1000|~1010|~1020"]
+    == ["~1000|~1010|~1020", "||", "~10.0|~10.0|~10.0", "~1000|~1010|~1020"]
 }
 
 test "feed that's pasted with a sample has the size for the fish that were weighed" {
@@ -186,10 +186,10 @@ test "a copied ration neither replaces recorded feed nor becomes it, but a plain
   tomorrows = copy_from(tab, cell(0, "feed", 1))
   paste_on(tab, cell(0, "feed", 0), tomorrows)
   expect figures(tab, 0, "feed", 1) == ["640"] and saved_farm(tab) == farm
-  expect tomorrows.trim() == "~1006"
+  expect clipboard_text.read(tomorrows) == [["~1006"]]
 
   souths = copy_from(tab, cell(1, "feed", 0))
-  expect souths.trim() == "~1000"
+  expect clipboard_text.read(souths) == [["~1000"]]
   for pen in [0, 1] {
     paste_on(tab, cell(pen, "feed", 0), souths)
     expect saved_farm(tab) == farm

@@ -34,10 +34,8 @@ pub fn recorded_text(measure: Measure, entry: Entry) -> Text {
 // A copied estimate begins with this, so that it isn't pasted back as something that was measured.
 pub const estimate_mark = "~"
 
-// The rations from today on are a plan to do sums with, so they're copied as plain numbers.
-pub fn Figure.copied(self, measure: Measure) -> Text {
-  is_estimate = @kind == :missing or (@kind == :projected and measure != :feed)
-  if is_estimate { "{estimate_mark}{@text}" } else { @text }
+pub fn Figure.copied(self) -> Text {
+  if @kind is :projected | :missing { "{estimate_mark}{@text}" } else { @text }
 }
 
 pub fn figure(measure: Measure, entry: Entry, pen: PenDay, day: Day, today: Day) -> Figure {
@@ -63,7 +61,7 @@ pub proof fn only_entries_are_copied_plain(
   day: Day,
   today: Day,
 ) {
-  spec text = figure(measure, entry, pen, day, today).copied(measure)
+  spec text = figure(measure, entry, pen, day, today).copied()
   spec recorded = recorded_text(measure, entry)
   claim if not recorded.is_empty() { text == recorded }
   claim text == recorded
