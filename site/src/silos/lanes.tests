@@ -1,4 +1,4 @@
-import test_tabs { css }
+import test_tabs { BrowserTab, css }
 import ../driver { cell, enter, levels, open_farm, open_small_farm, press_each, shown, today }
 import ../rules/fixtures { small_farm }
 import ../rules/silo { Delivery }
@@ -61,4 +61,50 @@ test "the day's total is what's really fed" {
   tab.click(cell(1, "feed", 1))
   tab.press("f")
   expect shown(tab, ".totals .track span")[4..6] == ["1.3", "1.0"]
+}
+
+fn open_with_booking(silo: Str, pellet: Str, date: Str, kg: Str) -> BrowserTab {
+  tab = open_small_farm()
+  driver.add(tab, "Feed delivery")
+  for (field, text) in [("Silo", silo), ("Pellet", pellet), ("Date", date), ("Amount (kg)", kg)] {
+    tab.type(field, text)
+  }
+
+  tab.click("Save delivery")
+  tab
+}
+
+fn label(tab: BrowserTab, silo: Size) -> Text { shown(tab, ".lane-name small")[silo] }
+
+test "an empty silo gives the dates of its booking, which follow a move" {
+  tab = open_with_booking("Aft", "9 mm", "2027-03-04", "10000")
+  expect label(tab, 2) == "Empty now, refilled Thu 4 Mar, empty again Wed 10 Mar"
+  tab.focus(css(".delivery"))
+  press_each(tab, "right right right right")
+  expect label(tab, 2) == "Empty now, refilled Mon 8 Mar, empty again Fri 12 Mar"
+  tab.click(css(".delivery"))
+  tab.click("Delete")
+  expect label(tab, 2) == "Empty now"
+}
+
+test "a booking is only named as a refill if it comes after the empty date" {
+  tab = open_with_booking("Starboard", "9 mm", "2027-03-08", "10000")
+  expect label(tab, 1) == "Empty Fri 5 Mar, refilled Mon 8 Mar, empty again Fri 12 Mar"
+  tab.focus(css(".delivery"))
+  press_each(tab, "left left left left")
+  expect label(tab, 1) == "Empty Wed 10 Mar"
+}
+
+test "a refill that no pen eats lasts past the projection" {
+  tab = open_with_booking("Aft", "6 mm", "2027-03-08", "5000")
+  expect label(tab, 2) == "Empty now, refilled Mon 8 Mar, lasts past 28 Aug"
+}
+
+test "a refill's empty date follows fasting and Undo" {
+  tab = open_with_booking("Starboard", "9 mm", "2027-03-08", "10000")
+  tab.click("Tue 9 Mar")
+  tab.click("Mark fasting")
+  expect label(tab, 1) == "Empty Fri 5 Mar, refilled Mon 8 Mar, empty again Sat 13 Mar"
+  tab.click("Undo")
+  expect label(tab, 1) == "Empty Fri 5 Mar, refilled Mon 8 Mar, empty again Fri 12 Mar"
 }

@@ -23,7 +23,8 @@ test "the empty date follows a drag, and the drop is one step for Undo" {
   tab = open_with_delivery(false)
   expect empty_date(tab) == "Empty Wed 10 Mar"
   hold_over(tab, 7)
-  expect empty_date(tab) == "Empty Fri 5 Mar" and tab.is_disabled("Undo")
+  expect empty_date(tab) == "Empty Fri 5 Mar, refilled Mon 8 Mar, empty again Fri 12 Mar"
+  expect tab.is_disabled("Undo")
   tab.pointer_up()
   expect tab.is_visible("10.0 t of 9 mm to Starboard on Mon 8 Mar")
     and tab.count(css("dialog")) == 0
