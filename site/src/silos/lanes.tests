@@ -1,6 +1,8 @@
 import test_tabs { BrowserTab, css }
 import ../driver { cell, enter, levels, open_farm, open_small_farm, press_each, shown, today }
+import ../rules/barge
 import ../rules/fixtures { small_farm }
+import ../rules/ledger
 import ../rules/silo { Delivery }
 
 with test_tabs
@@ -107,4 +109,61 @@ test "a refill's empty date follows fasting and Undo" {
   expect label(tab, 1) == "Empty Fri 5 Mar, refilled Mon 8 Mar, empty again Sat 13 Mar"
   tab.click("Undo")
   expect label(tab, 1) == "Empty Fri 5 Mar, refilled Mon 8 Mar, empty again Fri 12 Mar"
+}
+
+// A slow model of the label, which goes through the days and notes the first three things to
+// happen.
+fn expected_label(days: [SiloDay]) -> Text {
+  var events: List<Text> = if days[0].morning.kg == 0 { ["Empty now"] } else { [] }
+  for ahead, day in days {
+    date = words.day(today + ahead)
+    if events.size == 0 and day.evening.kg == 0 {
+      events.push("Empty {date}")
+    } else if events.size == 1 and day.morning.kg > day.dawn.kg {
+      events.push("refilled {date}")
+    }
+
+    if events.size == 2 and day.evening.kg == 0 { events.push("empty again {date}") }
+  }
+
+  if events.size == 0 { events.push("Lasts past 28 Aug") }
+  if events.size == 2 { events.push("lasts past 28 Aug") }
+  events.join(", ")
+}
+
+type SiloIndex = Int where 0 <= it <= 2
+type Ahead = Int where -1 <= it <= 12
+type Load = Int where 1 <= it <= 25_000
+data Booking { silo: SiloIndex, ahead: Ahead, is_small: Bool, kg: Load }
+
+fn check_labels(bookings: [Booking]) {
+  var farm = small_farm(today)
+  for i, it in bookings {
+    pellet: units.Pellet = if it.is_small { :mm6 } else { :mm9 }
+    farm.silos[it.silo].deliveries.push(Delivery {
+      id: i + 1,
+      day: today + it.ahead,
+      pellet,
+      kg: it.kg,
+    })
+  }
+
+  forecast = barge.run(farm.silos, ledger.run(farm, today, today + 180), today)
+  days = forecast.between(today, today + 180)
+  expect shown(open_farm(farm), ".lane-name small")
+    == [0, 1, 2].map(silo => expected_label(days.map(day => day.silos[silo])))
+}
+
+test "each label says when its silo is empty, refilled and empty again" (bookings: [Booking; 4]) {
+  set_time_limit(3m)
+  check_labels(bookings)
+}
+
+test "a refill may be eaten on its own day, come the morning after, or be one of several" {
+  check_labels([
+    Booking { silo: 1, ahead: 5, is_small: false, kg: 100 },
+    Booking { silo: 1, ahead: 6, is_small: false, kg: 9000 },
+    Booking { silo: 2, ahead: -1, is_small: false, kg: 9000 },
+    Booking { silo: 2, ahead: 12, is_small: true, kg: 1 },
+  ])
 }
