@@ -21,7 +21,8 @@ It opens on an example farm. **Start my own** clears that.
 - **A sample weighing** is typed in a Weight row. **Growth** then shows the feed conversion (FCR).
 - **Fasting.** Select days, or click a date for all the pens, and press **F**.
 - **Deliveries.** Press **Book** beside an amount to order. Drag a booking along its silo's lane, or
-  use the arrow keys, and the empty dates and amounts follow.
+  use the arrow keys, and the empty dates and amounts follow. If a silo gets feed after its empty date,
+  its lane also gives the first such day, and when it's empty again. The picture has just the first date.
 - **Add** records a stocking, a transfer, a delivery or a silo's level, and **Logbook** corrects them.
 - **Farm** has the pens, the silos, the feeding table, backups and a CSV export. The table and the
   usual temperatures that it comes with are made up to be plausible, so replace them with your own.
@@ -36,8 +37,6 @@ It opens on an example farm. **Start my own** clears that.
 - **A load that would crowd out a later booking.** Book takes the bookings as fixed, and cuts its load
   down to last until the next delivery, however small that makes it. It may be better to move the
   booking. If no silo is free on any short day, Book says so and offers nothing.
-- **A silo that's empty this morning** says "Empty now" even if a load is booked for it, so moving that
-  load changes its lane but no date. It could give the day on which that load runs out.
 - **Feeding before a move.** Fish are moved before they're fed, so a pen can't be emptied on a day for
   which it has feed or a sample. Record those in the pen that they went to, or date the move a
   day later.
@@ -82,7 +81,10 @@ the last evening's, and then each of that day's deliveries once, that unloading 
 sizes, that no booking takes a silo past its brim, and that no load is said to fit if it does.
 
 **Empty dates and orders.** It's proved that a silo's empty date is the first evening with nothing in
-it, and that an order is the period's shortfall, rounded up by less than 100 kg.
+it, and that an order is the period's shortfall, rounded up by less than 100 kg. It's also proved that
+a refill is the first morning after that date on which the silo has feed, that one is found whenever
+the projection has such a morning, and that its own empty date is the first evening from then on with
+nothing in the silo.
 
 **Book.** It's proved that the load it offers can all go into its silo, and that saving it lessens
 that day's shortfall by the whole load or ends it, with no harm to an earlier day. That it lessens the

@@ -32,8 +32,12 @@
   gap: 0 0.5rem;
   padding-left: 0.75rem;
 
-  strong { overflow: hidden; font-size: 0.875rem; text-overflow: ellipsis; white-space: nowrap }
-  small { width: 100%; font-size: 0.72rem }
+  /* A name and three lines of dates fit the lane, so that it keeps its height during a drag. */
+  line-height: 1.12;
+
+  strong { overflow: hidden; font-size: 0.875rem; line-height: 1rem; text-overflow: ellipsis; white-space: nowrap }
+  small { width: 100%; font-size: 0.72rem; line-height: inherit }
+  small span { display: inline-block }
 }
 
 .track {
@@ -45,7 +49,7 @@
 
 .level {
   position: relative;
-  height: 3.5rem;
+  min-height: 3.5rem;
 
   svg { position: absolute; inset: 0.25rem 0 auto; width: 100%; height: 2.2rem; overflow: visible }
   polygon { fill: var(--pellet); opacity: 0.3; shape-rendering: crispEdges }

@@ -13,6 +13,9 @@ pub const order_step_kg = 100
 // A silo runs out on the day that its last feed is used.
 pub type Prospect = empty | runs_out(Day) | lasts
 
+// Feed that goes into a silo after its empty date. `empty_again` is none if it lasts.
+pub data Refill { day: Day, empty_again: Day? }
+
 // `kg` is what has to be ordered on top of what's booked, to feed the pens through the period.
 pub data Order { key pellet: Pellet, wanted: Int, kg: Int, short_from: Day? }
 
@@ -32,6 +35,37 @@ pub fn prospect(days: [BargeDay], today: Day, silo: Size) -> Prospect {
   if days[0].silos[silo].morning.kg == 0 { return :empty }
   index = days.find_where(day => day.silos[silo].evening.kg == 0) else return :lasts
   :runs_out(today + index)
+}
+
+// Returns the silo's first refill. `days` begins with today.
+pub fn refill(days: [BargeDay], today: Day, silo: Size) -> Refill? {
+  require days.all(day => silo < day.silos.size)
+  claim if result is some(found) { has_feed_again(days, found.day - today, silo) }
+  claim every ahead in 0..days.size {
+    if has_feed_again(days, ahead, silo) { result is some(found) and found.day <= today + ahead }
+  }
+
+  claim if result is some(Refill { day: from, empty_again }) {
+    if empty_again is some(day) {
+      from <= day
+        and days[day - today].silos[silo].evening.kg == 0
+        and every earlier in days[from - today..day - today] { earlier.silos[silo].evening.kg > 0 }
+    } else {
+      every later in days[from - today..] { later.silos[silo].evening.kg > 0 }
+    }
+  }
+
+  next = 1 + try days.find_where(day => day.silos[silo].evening.kg == 0)
+  ahead = next + try days[next..].find_where(day => day.silos[silo].morning.kg > 0)
+  lasting = days[ahead..].find_where(day => day.silos[silo].evening.kg == 0)
+  Refill { day: today + ahead, empty_again: lasting.map(count => today + ahead + count) }
+}
+
+// Whether the silo has feed on this morning, though it was empty on an earlier evening.
+spec fn has_feed_again(days: [BargeDay], ahead: Int, silo: Size) -> Bool {
+  days.get(ahead) is some(day)
+    and day.silos[silo].morning.kg > 0
+    and any earlier in 0..ahead { days[earlier].silos[silo].evening.kg == 0 }
 }
 
 // `days` is the period to order for, and begins with today.

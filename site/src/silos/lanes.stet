@@ -5,6 +5,7 @@ import ../forms/forms
 import ../parts { PelletBadge }
 import ../rules/barge { Arrival, SiloDay }
 import ../rules/deliveries { Placed }
+import ../rules/orders
 import ../rules/silo { Silo }
 import ../rules/units { Day }
 import ../rules/words
@@ -30,6 +31,7 @@ pub view SiloLanes() {
 
 view Lane(index: Size, silo: Silo) {
   prospect = outlook.prospects.get(index) else return
+  dates = outlook.dates(prospect, orders.refill(outlook.ahead, book.today, index))
   days = period.days.map(day => book.forecast.on(day).silos[index])
   now = outlook.ahead[0].silos[index].morning
 
@@ -37,7 +39,11 @@ view Lane(index: Size, silo: Silo) {
     <div class="lane-name">
       <strong>{silo.name}</strong>
       if now.kg > 0 and now.pellet is some(pellet) { <PelletBadge pellet={pellet}/> }
-      <small>{outlook.prospect_text(prospect)}</small>
+      <small>
+        for i, phrase in dates key i {
+          if i < dates.size - 1 { <span>"{phrase},"</span> " " } else { <span>{phrase}</span> }
+        }
+      </small>
     </div>
     <div class="track">
       for i, day in period.days key day { <Level silo={silo} day={day} state={days[i]}/> }

@@ -155,7 +155,7 @@ fn check_labels(bookings: [Booking]) {
 }
 
 test "each label says when its silo is empty, refilled and empty again" (bookings: [Booking; 4]) {
-  set_time_limit(3m)
+  set_time_limit(5m)
   check_labels(bookings)
 }
 

@@ -1,7 +1,7 @@
 // What the forecast means for the silos from today on, in words.
 import ../book
 import ../rules/barge { Arrival, BargeDay }
-import ../rules/orders { Prospect }
+import ../rules/orders { Prospect, Refill }
 import ../rules/silo { Contents }
 import ../rules/words
 
@@ -10,12 +10,18 @@ pub live ahead: List<BargeDay> = book.forecast.between(book.today, book.last_day
 pub live prospects: List<Prospect> =
   List.filled_by(book.farm.silos.size, silo => orders.prospect(@ahead, book.today, silo))
 
-pub fn prospect_text(prospect: Prospect) -> Text {
-  match prospect {
+// A lane's label, as phrases that go with commas between them.
+pub fn dates(prospect: Prospect, refill: Refill?) -> List<Text> {
+  end = words.date(book.last_day)
+  first: Text = match prospect {
     :empty => "Empty now"
     :runs_out(day) => "Empty {words.day(day)}"
-    :lasts => "Lasts past {words.date(book.last_day)}"
+    :lasts => "Lasts past {end}"
   }
+
+  next = refill else return [first]
+  last = next.empty_again.map(day => "empty again {words.day(day)}") else "lasts past {end}"
+  [first, "refilled {words.day(next.day)}", last]
 }
 
 pub fn contents_text(contents: Contents) -> Text {
