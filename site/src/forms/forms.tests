@@ -88,3 +88,19 @@ test "a delivery that has arrived is counted in full, with a warning if the silo
   tab.click("Save delivery")
   expect levels(tab, 1, 1) == ["126.0"] and tab.count(css(".delivery.troubled")) == 1
 }
+
+test "a delivery and a level take spaces between thousands, and no comma" {
+  tab = open_small_farm()
+  fill_delivery(tab, "Aft", "2027-03-04", "10,000")
+  tab.click("Save delivery")
+  expect shown(tab, "dialog .alert") == ["A delivery is in whole kilograms, from 1 to 1 000 000."]
+  expect tab.is_disabled("Undo")
+  tab.type("Amount (kg)", "10 000")
+  tab.click("Save delivery")
+  expect shown(tab, ".delivery") == ["10.0 t"]
+
+  add(tab, "Silo level")
+  tab.type("Amount (kg)", "4 500")
+  tab.click("Save level")
+  expect levels(tab, 0, 1) == ["3.5"]
+}

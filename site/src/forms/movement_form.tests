@@ -57,3 +57,18 @@ test "an earlier transfer can't take fish that were lost later" {
   expect shown(tab, "dialog .danger")
     == ["South would have 0 fish on Mon 1 Mar, so 7 can't leave it."]
 }
+
+test "a stocking takes spaces between thousands, and no comma in its weight" {
+  tab = open_small_farm()
+  add(tab, "Stocking")
+  tab.type("Number of fish", "120 000")
+  tab.type("Average weight (g)", "12,500")
+  tab.click("Save stocking")
+  expect shown(tab, "dialog .danger") == ["The average weight is in whole grams, from 1 to 20 000."]
+  expect tab.is_disabled("Undo")
+  tab.type("Average weight (g)", "1 500")
+  tab.click("Save stocking")
+  expect shown(tab, "th.pen small")[2] == "120 000 fish"
+  expect figures(tab, 2, "feed", 1) == ["1800"]
+  expect driver.has_class(tab, cell(2, "feed", 0), "pellet-mm9")
+}

@@ -1,5 +1,5 @@
 import test_tabs { BrowserTab, css, role }
-import ../driver { figures, open_farm, open_small_farm, shown, today }
+import ../driver { figures, open_farm, open_small_farm, saved_farm, shown, today }
 import ../rules/farm { Movement, Pen }
 import ../rules/fixtures { small_farm }
 
@@ -66,4 +66,19 @@ test "the usual temperatures set the appetite where there's no reading" {
   change(tab, "March", "6")
   tab.click(role(:tab, "Sheet"))
   expect figures(tab, 0, "temperature", 1) == ["5.0"] and figures(tab, 0, "feed", 1) == ["500"]
+}
+
+test "a usual temperature takes a decimal comma, and a capacity takes a space" {
+  var farm = small_farm(today)
+  farm.normals.months[2] = 6.5
+  farm.silos[2].capacity = 25_000
+  tab = open_small_farm()
+  tab.click(role(:tab, "Farm"))
+  change(tab, "March", "6,5")
+  change(tab, "Capacity of Aft", "25 000")
+  expect saved_farm(tab) == farm
+  change(tab, "March", "6,55")
+  expect tab.is_visible("A temperature is from -2 to 30 °C, with one decimal at most.")
+  expect saved_farm(tab) == farm
+  expect tab.value("March") == "6.5" and tab.value("Capacity of Aft") == "25000"
 }

@@ -1,5 +1,5 @@
 import test_tabs { BrowserTab, css, role }
-import ../driver { cell, figures, has_class, open_small_farm, press_each, shown }
+import ../driver { cell, figures, has_class, open_small_farm, press_each, saved_farm, shown }
 
 with test_tabs
 
@@ -46,4 +46,24 @@ test "rows are added and removed at the end" {
   tab.click("Remove the last row")
   tab.click("Remove the last row")
   expect tab.count(css(".feeding-table .pellet")) == 1 and tab.is_disabled("Remove the last row")
+}
+
+test "a supplier's figures are pasted with their decimal commas" {
+  tab = open_table()
+  tab.click(css(".feeding-table td", text: "1.25"))
+  tab.paste(css(".feeding-table [role='grid']"), "1,30\t0,25\t0,45\t0,65\t0,85\t1,15")
+  expect shown(tab, ".feeding-table tbody td")[12..].join("|")
+    == "1030|9 mm|1.30|0.25|0.45|0.65|0.85|1.15|1.20|1.40|1.60|1.80"
+  tab.click(role(:tab, "Sheet"))
+  expect figures(tab, 1, "feed", 2) == ["1150", "1160"]
+  expect figures(tab, 1, "weight", 2) == ["2000", "2018"]
+}
+
+test "a row's weight takes a space between thousands, and no comma" {
+  tab = open_table()
+  retype(tab, "1030", "1 , 0 5 0 enter")
+  expect tab.has_text(css(".feeding-table"), "whole grams, from 0 to 20 000")
+  expect tab.is_disabled("Undo")
+  press_each(tab, "escape 1 space 0 5 0 enter")
+  expect saved_farm(tab)?.table.bands.last()?.from_grams == 1050
 }

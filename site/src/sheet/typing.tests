@@ -101,3 +101,10 @@ test "a finger selects with one tap and types with a second" {
   tab.tap(cell(1, "losses", 0))
   expect tab.is_focused("Pen 2, Losses, Mon 1 Mar")
 }
+
+test "a figure that begins with its decimal mark keeps it" {
+  tab = open_small_farm()
+  tab.click(cell(0, "temperature", 0))
+  press_each(tab, "{each(",", ".")} 5 enter")
+  expect figures(tab, 0, "temperature", 1) == ["0.5"]
+}
