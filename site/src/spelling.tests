@@ -1,0 +1,148 @@
+// Every field that takes a number is given the same texts, and has to read them in the same way.
+import test_tabs { BrowserTab, css, role }
+import ./driver { add, cell, enter, open_small_farm, saved_farm, today }
+import ./rules/farm { Farm }
+import ./rules/files
+import ./rules/fixtures { small_farm }
+import ./rules/units { Hundredths }
+
+with test_tabs
+
+type WholeField =
+  | feed
+  | pasted_feed
+  | losses
+  | sample
+  | stocked_fish
+  | stocked_grams
+  | moved_fish
+  | delivery
+  | level
+  | capacity
+  | row_weight
+  | pasted_row_weight
+
+type DecimalField = water | pasted_water | normal | fcr | rate | pasted_rate
+
+fn paste_in_sheet(tab: BrowserTab, measure: Str, text: Str) {
+  tab.click(cell(0, measure, 0))
+  tab.paste(css("#pens"), text)
+}
+
+fn send_form(tab: BrowserTab, form: Str, entries: [(Str, Str)]) {
+  add(tab, form)
+  for (field, text) in entries { tab.type(field, text) }
+  tab.click(css("dialog .primary"))
+}
+
+fn change_setting(tab: BrowserTab, field: Str, text: Str) {
+  tab.click(role(:tab, "Farm"))
+  tab.type(field, text)
+  tab.press("enter")
+}
+
+// The columns count from 1, and it's the second row that's changed.
+fn change_table(tab: BrowserTab, column: Int, text: Str, is_pasted: Bool) {
+  tab.click(role(:tab, "Farm"))
+  tab.click(css(".feeding-table td", text: "1030"))
+  for _ in 1..column { tab.press("right") }
+  if is_pasted {
+    tab.paste(css(".feeding-table [role='grid']"), text)
+  } else {
+    tab.press("enter")
+    tab.type(css(".feeding-table input"), text)
+    tab.press("enter")
+  }
+}
+
+fn WholeField.give(self, tab: BrowserTab, text: Str) {
+  (fish, grams, kg) = ("Number of fish", "Average weight (g)", "Amount (kg)")
+  match self {
+    :feed => enter(tab, cell(0, "feed", 0), text)
+    :pasted_feed => paste_in_sheet(tab, "feed", text)
+    :losses => enter(tab, cell(0, "losses", 0), text)
+    :sample => enter(tab, cell(0, "weight", 0), text)
+    :stocked_fish => send_form(tab, "Stocking", [(fish, text), (grams, "100")])
+    :stocked_grams => send_form(tab, "Stocking", [(fish, "100"), (grams, text)])
+    :moved_fish => send_form(tab, "Transfer", [(fish, text)])
+    :delivery => send_form(tab, "Feed delivery", [(kg, text)])
+    :level => send_form(tab, "Silo level", [(kg, text)])
+    :capacity => change_setting(tab, "Capacity of Aft", text)
+    :row_weight | :pasted_row_weight => change_table(tab, 1, text, self != :row_weight)
+  }
+}
+
+fn WholeField.found_in(self, farm: Farm) -> Int? {
+  (entry, movement) = (farm.pens[0].entry(today), try farm.movements.last())
+  match self {
+    :feed | :pasted_feed => Int(try entry.meal?.kg)
+    :losses => Int(try entry.losses)
+    :sample => Int(try entry.sample)
+    :stocked_fish | :moved_fish => Int(movement.count)
+    :stocked_grams => if movement.origin is :stocked(grams) { Int(grams) } else { none }
+    :delivery => Int(try farm.silos[0].deliveries.first()?.kg)
+    :level => Int(try farm.silos[0].soundings.get(today)?.kg)
+    :capacity => Int(farm.silos[2].capacity)
+    :row_weight | :pasted_row_weight => Int(farm.table.bands[1].from_grams)
+  }
+}
+
+fn DecimalField.give(self, tab: BrowserTab, text: Str) {
+  match self {
+    :water => enter(tab, cell(0, "temperature", 0), text)
+    :pasted_water => paste_in_sheet(tab, "temperature", text)
+    :normal => change_setting(tab, "March", text)
+    :fcr => change_table(tab, 3, text, false)
+    :rate | :pasted_rate => change_table(tab, 4, text, self != :rate)
+  }
+}
+
+fn DecimalField.found_in(self, farm: Farm) -> Hundredths? {
+  match self {
+    :water | :pasted_water =>
+      Hundredths.units(10 * (try farm.pens[0].entry(today).temperature).units)
+    :normal => Hundredths.units(10 * farm.normals.months[2].units)
+    :fcr => Hundredths.units(farm.table.bands[1].fcr.units)
+    :rate | :pasted_rate => Hundredths.units(farm.table.bands[1].rates[0].units)
+  }
+}
+
+// Returns what has been saved, and opens the small farm afresh.
+fn take_saved(tab: BrowserTab) -> Farm {
+  farm = saved_farm(tab) else panic("the saved farm can be read")
+  tab.store(:local, "farm", files.backup(small_farm(today)))
+  tab.reload()
+  farm
+}
+
+test "every field for whole numbers takes spaces between thousands, and refuses a decimal mark" {
+  set_time_limit(10m)
+  field = each(WholeField.all)
+  tab = open_small_farm()
+  for text in ["1 250", "1\u{a0}250", "1\u{202f}250", " 1\u{2009}250 "] {
+    field.give(tab, text)
+    expect field.found_in(take_saved(tab)) == 1250
+  }
+
+  for text in ["1,250", "1.250", "1250,0", "2 000 001"] {
+    field.give(tab, text)
+    expect tab.screen().contains("whole")
+    expect take_saved(tab) == small_farm(today)
+  }
+}
+
+test "every field for decimals takes a comma or a point as the mark, and never between thousands" {
+  set_time_limit(10m)
+  field = each(DecimalField.all)
+  tab = open_small_farm()
+  for text in ["1,5", "1.5", "1,500", " 1,5\u{a0}"] {
+    field.give(tab, text)
+    expect field.found_in(take_saved(tab)) == 1.5
+  }
+
+  for text in ["1,555", "0.001,5", "30,1"] {
+    field.give(tab, text)
+    expect tab.screen().contains("decimal")
+    expect take_saved(tab) == small_farm(today)
+  }
+}
