@@ -18,6 +18,9 @@ It opens on an example farm. **Start my own** clears that.
   with Enter after each. **P** records the projected ration as fed. Blocks of cells can be copied to
   and pasted from a spreadsheet. An estimate or a projected ration is copied with a ~ before it, and
   pasting that changes nothing. The line above the grid explains the current cell.
+- **Numbers** are read alike in every field. A space may set thousands apart, as in 120 000. A comma or
+  a point is always a decimal mark, so a field for whole numbers refuses both. The page shows, copies
+  and exports decimals with a point.
 - **A sample weighing** is typed in a Weight row. **Growth** then shows the feed conversion (FCR).
 - **Fasting.** Select days, or click a date for all the pens, and press **F**.
 - **Deliveries.** Press **Book** beside an amount to order. Drag a booking along its silo's lane, or
@@ -40,8 +43,6 @@ It opens on an example farm. **Start my own** clears that.
 - **Feeding before a move.** Fish are moved before they're fed, so a pen can't be emptied on a day for
   which it has feed or a sample. Record those in the pen that they went to, or date the move a
   day later.
-- **Norwegian numbers.** The sheet reads 1 250 and 6,5. The forms refuse 100 000 with its space, the
-  feeding table refuses 0,35, and copied cells and the CSV have decimal points.
 - **The browser is the only copy.** One that's killed, as in a power cut, can lose its last minute of
   saves. If the saved farm can't be read, the next change puts it aside under the key `farm.unread`,
   which the page has no way to fetch. Stet's `:unsent` storage outlasts a crash, but saved farms would
@@ -94,7 +95,10 @@ choice among such silos.
 
 **A change touches only its own record.** It's proved that a typed figure is recorded as the number
 that was read, leaves the other three alone, and is refused only if it isn't a number in range or its
-day can't have a record. Reading plain digits is proved, and reading spaces and decimals is only tested.
+day can't have a record. It's also proved that the readers for the forms, a capacity and a usual
+temperature give the number that the sheet would read, and refuse only what isn't a number in range.
+Reading plain digits is proved. Reading spaces and decimals, the feeding table's cells, and that each
+field uses its reader are only tested.
 It's proved that saving or deleting a movement or a delivery, moving a booking, adding a pen or a silo,
 and removing a pen leave the other records as they were, each with its own pen or silo. The rest of
 Farm, a silo's level and a corrected pellet size are only tested.

@@ -1,13 +1,13 @@
 // Books a delivery or changes one, and shows what it would do to its silo before it's saved.
 import time
 import ../book
+import ../rules/amounts
 import ../rules/barge
 import ../rules/deliveries { Placed }
 import ../rules/meanwhile
 import ../rules/orders
-import ../rules/refusal { refuse }
 import ../rules/silo { Delivery }
-import ../rules/units { LoadKg }
+import ../rules/units
 import ../rules/words
 import ../silos/outlook
 import ./frame { DateField, FormDialog, PelletField, SiloField }
@@ -19,14 +19,14 @@ pub view DeliveryForm(original: Placed?, on.close) {
   var silo: Size = original?.silo else 0
   var date: time.Date? = units.date_of(original?.delivery.day else book.today)
   var pellet = original?.delivery.pellet else frame.usual_pellet(0)
-  var kg: LoadKg? = original?.delivery.kg
+  var kg = original.map(it => "{it.delivery.kg}") else ""
   var has_arrived = original?.delivery.has_arrived else false
   var problem = ""
   live id = original?.delivery.id else deliveries.new_id
   live is_new = @id == deliveries.new_id
 
   fn entered() -> Placed {
-    load = @kg else refuse("Enter the amount.")
+    load = amounts.load_kg(@kg, "A delivery")
     day = frame.chosen_day(@date)
     Placed {
       silo: @silo,

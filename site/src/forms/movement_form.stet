@@ -1,12 +1,12 @@
 // Records a stocking or a transfer, or changes one, and shows the pens as it would leave them.
 import time
 import ../book
+import ../rules/amounts
 import ../rules/farm { Movement, Origin }
 import ../rules/ledger
 import ../rules/meanwhile
 import ../rules/movements
-import ../rules/refusal { refuse }
-import ../rules/units { FishCount, FishGrams }
+import ../rules/units
 import ../rules/words
 import ./frame { DateField, FormDialog, PenField }
 
@@ -15,18 +15,13 @@ pub view MovementForm(is_transfer: Bool, original: Movement?, on.close) {
   var date: time.Date? = units.date_of(original?.day else book.today)
   var from: Size = if original?.origin is some(:pen(pen)) { pen } else { 0 }
   var to: Size = original?.to else first_empty_pen() else book.farm.pens.size - 1
-  var count: FishCount? = original?.count
-  var grams: FishGrams? = if original?.origin is some(:stocked(each)) { each } else { none }
+  var count = original.map(it => "{it.count}") else ""
+  var grams = if original?.origin is some(:stocked(each)) { "{each}" } else { "" }
   var problem = ""
 
   fn entered() -> Movement {
-    origin: Origin = if is_transfer {
-      :pen(@from)
-    } else {
-      :stocked(@grams else refuse("Enter their weight."))
-    }
-
-    fish = @count else refuse("Enter the number of fish.")
+    fish = amounts.fish_count(@count)
+    origin: Origin = if is_transfer { :pen(@from) } else { :stocked(amounts.fish_grams(@grams)) }
     id = original?.id else movements.new_id
     Movement { id, day: frame.chosen_day(@date), origin, to: @to, count: fish }
   }

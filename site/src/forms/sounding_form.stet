@@ -1,10 +1,11 @@
 // Records what was found in a silo, which replaces its estimated level from that morning on.
 import time
 import ../book
+import ../rules/amounts
 import ../rules/meanwhile
 import ../rules/refusal { check_has_come, refuse }
 import ../rules/silo { Sounding }
-import ../rules/units { SiloKg }
+import ../rules/units
 import ../rules/words
 import ./frame { DateField, FormDialog, PelletField, SiloField }
 
@@ -13,7 +14,7 @@ pub view SoundingForm(first_choice: Size, on.close) {
   var silo = first_choice
   var date: time.Date? = units.date_of(book.today)
   var pellet = frame.usual_pellet(first_choice)
-  var kg: SiloKg? = none
+  var kg = ""
   var problem = ""
 
   fn save() {
@@ -21,7 +22,7 @@ pub view SoundingForm(first_choice: Size, on.close) {
       meanwhile.check_silos(@opened_on, farm)
       day = frame.chosen_day(@date)
       check_has_come(day, book.today)
-      found = @kg else refuse("Enter the amount.")
+      found = amounts.level_kg(@kg)
       edit chosen = farm.silos.get(@silo) else refuse("That silo has been removed.")
       if found > chosen.capacity {
         refuse("{chosen.name} holds {words.number(chosen.capacity)} kg at most.")

@@ -1,8 +1,9 @@
 // What typing in the sheet, and its buttons, do to a pen's entry for a day.
+import ./amounts
 import ./farm { Entry, Meal }
 import ./ledger { PenDay }
 import ./refusal { refuse }
-import ./units { Celsius, DailyKg, Day, FishGrams, Losses, Pellet }
+import ./units { DailyKg, Day, FishGrams, Losses, Pellet }
 import ./words
 
 // The sheet has one row of each for every pen.
@@ -55,7 +56,7 @@ pub fn typed(
       Entry { ..entry, meal, is_fasting: false }
     }
     :losses => Entry { ..entry, losses: read_losses(text) }
-    :temperature => Entry { ..entry, temperature: read_temperature(text) }
+    :temperature => Entry { ..entry, temperature: amounts.temperature(text) }
     :weight => Entry { ..entry, sample: read_sample(text) }
   }
 }
@@ -148,12 +149,4 @@ fn read_losses(text: Str) -> Losses {
 fn read_sample(text: Str) -> FishGrams {
   FishGrams.of(words.read_whole(text) else -1)
     else refuse("A sample is the average fish in whole grams, from 1 to 20 000.")
-}
-
-fn read_temperature(text: Str) -> Celsius {
-  if words.read_tenths(text) is some(tenths) and Celsius.of(tenths) is some(reading) {
-    return reading
-  }
-
-  refuse("A temperature is from -2 to 30 °C, with one decimal at most.")
 }

@@ -1,5 +1,6 @@
 import ./fixtures { fed }
 import ./refusal { Refusal }
+import ./units { Celsius }
 
 const today: Day = 20_826
 const shown = PenDay { meal: Meal { kg: 900, pellet: :mm9 }, basis: :projected }

@@ -1,7 +1,8 @@
 // How numbers and days are written, and read back. Thousands are set apart by a space, as they are
 // in Norway, so that a comma can only ever be a decimal mark.
 import time
-import ./units { Day, Tenths }
+import unicode
+import ./units { Day, Hundredths, Tenths }
 
 const narrow_space = "\u{202f}"
 const weekdays: [Str; 7] = ["Mon", "Tue", "Wed", "Thu", "Fri", "Sat", "Sun"]
@@ -41,13 +42,22 @@ pub fn days_ahead(count: Int) -> Text {
 }
 
 pub fn read_whole(text: Str) -> Int? {
-  text.replace(narrow_space, "").replace("\u{a0}", "").replace(" ", "").to_int()
+  text
+    .replace(narrow_space, "")
+    .replace("\u{2009}", "")
+    .replace("\u{a0}", "")
+    .replace(" ", "")
+    .to_int()
 }
 
 // The claims about typing rest on `read_whole`, so this says what it reads.
 pub proof fn digits_are_read(value: Size) { claim read_whole("{value}") == value }
 
-pub fn read_tenths(text: Str) -> Tenths? { Tenths.read(text.trim().replace(",", ".")) }
+pub fn read_tenths(text: Str) -> Tenths? { Tenths.read(with_point(text)) }
+
+pub fn read_hundredths(text: Str) -> Hundredths? { Hundredths.read(with_point(text)) }
+
+fn with_point(text: Str) -> Text { unicode.trim(text).replace(",", ".") }
 
 expect tonnes(12_349) == "12.3 t" and tonnes(950) == "1.0 t" and tonnes(7) == "7 kg"
 expect tonnes(-1250) == "-1.3 t"

@@ -3,9 +3,9 @@ import icons { Icon }
 import time
 import widgets/dialog
 import ../book
+import ../rules/amounts
 import ../rules/layout
 import ../rules/refusal { refuse }
-import ../rules/units { Celsius }
 import ./keeping { Keeping }
 import ./table_editor { TableEditor }
 
@@ -62,8 +62,8 @@ view Silos() {
           <input
             aria-label="Capacity of {silo.name}"
             inputmode="numeric"
-            value={silo.capacity}
-            on.change={book.try_change(farm => farm.silos[index].capacity = value)}
+            value="{silo.capacity}"
+            on.change={set_capacity(index, value)}
           />
           <span>"kg"</span>
         </div>
@@ -74,6 +74,10 @@ view Silos() {
       "The number is its capacity. A silo holds the pellet size of its latest delivery or level."
     </p>
   </section>
+}
+
+fn set_capacity(silo: Size, text: Str) {
+  book.try_change(farm => farm.silos[silo].capacity = amounts.load_kg(text, "A capacity"))
 }
 
 // It ignores the second half of a double click, which would hit the row that moves up.
@@ -123,13 +127,13 @@ view Normals() {
       for month, temperature in book.farm.normals.months key month {
         <label>
           {time.month_names[month]}
-          <input inputmode="decimal" value={temperature} on.change={set_normal(month, value)}/>
+          <input inputmode="decimal" value="{temperature}" on.change={set_normal(month, value)}/>
         </label>
       }
     </div>
   </section>
 }
 
-fn set_normal(month: Size, temperature: Celsius) {
-  book.try_change(farm => farm.normals.months[month] = temperature)
+fn set_normal(month: Size, text: Str) {
+  book.try_change(farm => farm.normals.months[month] = amounts.temperature(text))
 }

@@ -4,25 +4,26 @@ import extra/data_table { Column, FilterOption }
 import extra/data_table/grid
 import ../book
 import ../parts { PelletBadge }
-import ../rules/feeding { Band, BandGrams, Fcr, FeedingTable, Rate }
+import ../rules/feeding { Band, BandGrams, FeedingTable }
 import ../rules/refusal { refuse }
 import ../rules/units { Pellet }
+import ./table_cells { FcrCell, GramsCell, RateCell }
 
 // The grid needs a field for each column, so the rates are named by their temperatures.
 data Row {
   position: Int,
-  from_grams: BandGrams,
+  from_grams: GramsCell,
   pellet: Pellet,
-  fcr: Fcr,
-  at_2: Rate,
-  at_4: Rate,
-  at_6: Rate,
-  at_8: Rate,
-  at_10: Rate,
-  at_12: Rate,
-  at_14: Rate,
-  at_16: Rate,
-  at_18: Rate,
+  fcr: FcrCell,
+  at_2: RateCell,
+  at_4: RateCell,
+  at_6: RateCell,
+  at_8: RateCell,
+  at_10: RateCell,
+  at_12: RateCell,
+  at_14: RateCell,
+  at_16: RateCell,
+  at_18: RateCell,
 }
 
 Row is fields.Fields
@@ -63,20 +64,30 @@ pub view TableEditor() {
           "{@table.cell_text(row, field)}"
         }
       }
+      view editor(editing) {
+        options = editing.options.filter(option => option != size_with_comma())
+        <grid.Editor cursor={@cursor} editing={grid.Editing { ..editing, options }}/>
+      }
     </grid.Grid>
   </section>
 }
 
+// The grid reads a pasted size by its label, so this is among its choices, but isn't shown.
+fn size_with_comma() -> FilterOption { FilterOption { value: Pellet.mm4_5.name, label: "4,5 mm" } }
+
 fn columns() -> List<Column> {
-  sizes = Pellet.all.map(pellet => FilterOption { value: pellet.name, label: pellet.label() })
+  var sizes = Pellet.all.map(pellet => FilterOption { value: pellet.name, label: pellet.label() })
+  sizes.push(size_with_comma())
   var all: List<Column> = [
-    data_table.column("from_grams", "From (g)", sortable: false, width: 96),
+    data_table.column("from_grams", "From (g)", sortable: false, width: 96, numeric: true),
     data_table.column("pellet", "Pellet", sortable: false, options: sizes, width: 130),
-    data_table.column("fcr", "FCR", sortable: false, width: 88),
+    data_table.column("fcr", "FCR", sortable: false, width: 88, numeric: true),
   ]
 
   for degrees in 2..=18 by 2 {
-    all.push(data_table.column("at_{degrees}", "{degrees} °C", sortable: false, width: 88))
+    all.push(
+      data_table.column("at_{degrees}", "{degrees} °C", sortable: false, width: 88, numeric: true)
+    )
   }
 
   all
@@ -84,13 +95,12 @@ fn columns() -> List<Column> {
 
 fn row_of(position: Int, band: Band) -> Row {
   [at_2, at_4, at_6, at_8, at_10, at_12, at_14, at_16, at_18] =
-    band.rates else panic("a band has nine rates")
-  (from_grams, pellet, fcr) = (band.from_grams, band.pellet, band.fcr)
+    band.rates.map(value => RateCell { value }) else panic("a band has nine rates")
   Row {
     position,
-    from_grams,
-    pellet,
-    fcr,
+    from_grams: GramsCell { value: band.from_grams },
+    pellet: band.pellet,
+    fcr: FcrCell { value: band.fcr },
     at_2,
     at_4,
     at_6,
@@ -104,8 +114,8 @@ fn row_of(position: Int, band: Band) -> Row {
 }
 
 fn Row.band(self) -> Band {
-  rates: List<Rate> = [@at_2, @at_4, @at_6, @at_8, @at_10, @at_12, @at_14, @at_16, @at_18]
-  Band { from_grams: @from_grams, pellet: @pellet, fcr: @fcr, rates }
+  rates = [@at_2, @at_4, @at_6, @at_8, @at_10, @at_12, @at_14, @at_16, @at_18].map(it => it.value)
+  Band { from_grams: @from_grams.value, pellet: @pellet, fcr: @fcr.value, rates }
 }
 
 fn save(rows: [Row]) {

@@ -67,3 +67,17 @@ test "a row's weight takes a space between thousands, and no comma" {
   press_each(tab, "escape 1 space 0 5 0 enter")
   expect saved_farm(tab)?.table.bands.last()?.from_grams == 1050
 }
+
+test "a size is pasted with either decimal mark, and is offered and copied with a point" {
+  tab = open_table()
+  tab.click(css(".feeding-table td", text: "1030"))
+  tab.paste(css(".feeding-table [role='grid']"), "1 050\t{each("4,5", "4.5")} mm")
+  expect saved_farm(tab)?.table.bands.last()?.pellet == :mm4_5
+  tab.click(css(".feeding-table td", text: "4.5 mm"))
+  press_each(tab, "ctrl+c enter")
+  expect tab.copied()?.contains("4.5 mm") == true
+  expect tab.count(css(".feeding-table option")) == 5
+  tab.type(css(".feeding-table select"), "12 mm")
+  tab.press("enter")
+  expect saved_farm(tab)?.table.bands.last()?.pellet == :mm12
+}

@@ -91,7 +91,7 @@ fn press(key: KeyEvent) -> Bool {
     "f" | "F" => commands.toggle_fasting()
     "p" | "P" => commands.confirm_rations()
     else => {
-      if key.key.size != 1 or key.key[0] is not ('0'..='9' | '-') { return false }
+      if key.key.size != 1 or key.key[0] is not ('0'..='9' | '-' | ',' | '.') { return false }
       typing.begin(key.key)
     }
   }
