@@ -91,3 +91,24 @@ test "Undo and Redo go through a restore, and save each farm whole" {
 
   expect shown(tab, "th.pen small") == ["99 993 fish", "No fish", "50 000 fish"]
 }
+
+const download_unread = "Download the unreadable records"
+
+test "records that can't be read are downloaded from the warning, and later from Farm" {
+  tab = open_blank()
+  tab.store(:local, "farm", "\{broken")
+  tab.visit("/")
+  tab.click(css(".notices button", text: "Download them"))
+  enter(tab, cell(0, "feed", 0), "640")
+  tab.reload()
+  tab.click(role(:tab, "Farm"))
+  tab.click(download_unread)
+  expect tab.downloads().map(file => file.text()) == ["\{broken", "\{broken"]
+}
+
+test "a farm that reads well has no unreadable records to offer" {
+  tab = open_small_farm()
+  enter(tab, cell(0, "feed", 0), "640")
+  tab.click(role(:tab, "Farm"))
+  expect tab.is_visible("Download a backup") and not tab.is_visible(download_unread)
+}
