@@ -112,3 +112,59 @@ test "a farm that reads well has no unreadable records to offer" {
   tab.click(role(:tab, "Farm"))
   expect tab.is_visible("Download a backup") and not tab.is_visible(download_unread)
 }
+
+type Event = damage | unheard_damage | change | failed_change | clear | reload
+
+// Each is different, and has what a careless copy would lose.
+fn damaged(number: Int) -> Text { "\u{feff} \{\"name\":\"Vågen {number}\",\r\n" }
+
+fn expect_offer(tab: BrowserTab, text: Str) {
+  tab.click(download_unread)
+  expect tab.downloads().last()?.body == text.bytes
+}
+
+test "whatever follows, Farm offers the newest unreadable records, exactly as they were saved" {
+  set_time_limit(10m)
+  events = [each(Event.damage, Event.change, Event.failed_change), each(Event.all), Event.change]
+  tab = open_small_farm()
+  tab.click(role(:tab, "Farm"))
+  var newest = damaged(0)
+  tab.store(:local, "farm", newest)
+  expect_offer(tab, newest)
+  for i, event in events {
+    match event {
+      :damage | :unheard_damage => {
+        newest = damaged(i + 1)
+        tab.store(:local, "farm", newest, is_heard: event == :damage)
+      }
+      :change | :failed_change => {
+        tab.set_storage_full(event == :failed_change)
+        tab.click("Add a pen")
+        tab.set_storage_full(false)
+      }
+      :clear => {
+        tab.click("Clear all records")
+        tab.click("Clear")
+      }
+      :reload => {
+        tab.reload()
+        tab.click(role(:tab, "Farm"))
+      }
+    }
+
+    expect_offer(tab, newest)
+  }
+}
+
+test "the newest of many unreadable sets is offered, also in a tab that didn't put it aside" {
+  set_time_limit(3m)
+  first = open_small_farm()
+  second = test_tabs.open_tab("/")
+  for tab in [first, second] { tab.click(role(:tab, "Farm")) }
+  for number in 1..=11 {
+    first.store(:local, "farm", damaged(number))
+    first.click("Add a pen")
+  }
+
+  expect_offer(second, damaged(11))
+}
