@@ -29,6 +29,9 @@ It opens on an example farm. **Start my own** clears that.
 - **Add** records a stocking, a transfer, a delivery or a silo's level, and **Logbook** corrects them.
 - **Farm** has the pens, the silos, the feeding table, backups and a CSV export. The table and the
   usual temperatures that it comes with are made up to be plausible, so replace them with your own.
+- **Saved records that can't be read** give a warning, and the example is shown. The warning downloads
+  them exactly as they were saved, and so does **Farm** for as long as the browser has them. Of several
+  such sets, it's the newest. Once the file is repaired, restore it as a backup.
 
 ## Open questions
 
@@ -44,8 +47,7 @@ It opens on an example farm. **Start my own** clears that.
   which it has feed or a sample. Record those in the pen that they went to, or date the move a
   day later.
 - **The browser is the only copy.** One that's killed, as in a power cut, can lose its last minute of
-  saves. If the saved farm can't be read, the next change puts it aside under the key `farm.unread`,
-  which the page has no way to fetch. Stet's `:unsent` storage outlasts a crash, but saved farms would
+  saves. Stet's `:unsent` storage outlasts a crash, but saved farms would
   have to be moved to it.
 - **Removing a pen** that has never had fish takes its temperatures with it, with no question. Undo
   brings them back.
@@ -111,7 +113,8 @@ can save a farm that hasn't passed it. That the page opens what was saved rests 
 is tested, as is the example farm.
 
 **Only tested,** mostly against figures worked out by hand: a weighing's FCR, the notices, that a
-backup reads back the same, the CSV export, copying and pasting, and two tabs at once.
+backup reads back the same, the CSV export, pasting, downloading unreadable records, and two tabs at
+once.
 
 ## How the figures are worked out
 

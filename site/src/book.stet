@@ -13,6 +13,8 @@ import ./rules/refusal { Refusal, refuse }
 import ./rules/silo { Silo }
 import ./rules/units { Day }
 
+pub const storage_key = "farm"
+
 // The sheet can be turned back at least this far, even on a farm with no records.
 const days_behind = 28
 
@@ -25,7 +27,7 @@ var history = undo.History<CheckedFarm>.new(max_steps: 100)
 
 // Undo would erase another tab's work, so the history ends there.
 live saved = storage.slot(
-  "farm",
+  storage_key,
   example.farm_on(@today),
   from_text: files.read_backup,
   on.outside_change: @history.clear(),

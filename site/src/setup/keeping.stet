@@ -7,6 +7,7 @@ import ../book
 import ../rules/files
 import ../rules/layout
 import ../rules/units
+import ./unread { UnreadOffer }
 
 pub view Keeping() {
   date = units.date_of(book.today)
@@ -37,6 +38,7 @@ pub view Keeping() {
       >
         "Export as CSV"
       </button>
+      <UnreadOffer/>
       <button class="ghost danger" on.click={start_afresh()}>"Clear all records"</button>
     </div>
     <p class="muted">

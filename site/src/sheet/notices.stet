@@ -7,6 +7,7 @@ import ../rules/silo { Delivery }
 import ../rules/units { Pellet }
 import ../rules/words
 import ../setup/keeping
+import ../setup/unread
 import ../silos/outlook
 import ./cursor
 
@@ -33,11 +34,11 @@ view FirstSteps() {
   silos = book.farm.silos
 
   if book.is_unreadable {
-    <li class="warning">
-      <p>
-        "The saved records couldn't be read, so this is the example. Restore a backup under Farm."
-      </p>
-    </li>
+    <Notice
+      text="The saved records couldn't be read, so this is the example. Restore a backup under Farm."
+      button="Download them"
+      on.click={unread.download()}
+    />
   } else if book.farm.is_example {
     <Notice
       text="This is an example farm, to try things on."
