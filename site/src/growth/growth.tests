@@ -61,3 +61,12 @@ test "the week's losses are today's and those of the six days before" {
 
   expect shown(open_growth(farm), ".pens-today tbody td")[4] == "23"
 }
+
+test "the example's next sizes are shown whole" {
+  tab = driver.open_blank()
+  tab.resize(each(1440, 1100, 800), 900)
+  tab.visit("/")
+  tab.click(role(:tab, "Growth"))
+  expect tab.is_visible("9 mm from Mon 17 May")
+  expect not tab.overflows_horizontally(css(".pens-today td"))
+}
