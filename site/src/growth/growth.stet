@@ -24,7 +24,7 @@ view Pens() {
     data_table.column("biomass_kg", "Biomass"),
     data_table.column("lost_lately", "Lost in 7 days"),
     data_table.column("pellet", "Pellet"),
-    data_table.column("next_size", "Next size", sortable: false),
+    data_table.column("next_size", "Next size", sortable: false, width: 220),
   ]
   live table = data_table.table(@rows, row => "{row.number}", @columns, is_paged: false)
 
