@@ -32,6 +32,8 @@
   .feed { fill: color-mix(in srgb, var(--pellet) 80%, var(--steel)) }
   .size { font-size: 10px; font-weight: 600 }
   .tonnes { font-size: 13px; font-weight: 700 }
+  .name { display: grid; align-content: end; height: 100%; color: var(--ink); font-size: 10px; font-weight: 600; line-height: 12px; text-align: center }
+  .name span { display: -webkit-box; overflow: hidden; overflow-wrap: anywhere; -webkit-box-orient: vertical; -webkit-line-clamp: 2 }
   .plate text { fill: #9dbcc8; font-size: 9.5px }
   .plate .date { fill: white; font-size: 13px; font-weight: 700 }
 }

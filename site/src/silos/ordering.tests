@@ -1,6 +1,7 @@
 import test_tabs { BrowserTab, css }
 import ../driver { cell, open_farm, open_small_farm, press_each, shown, today }
 import ../rules/fixtures { small_farm }
+import ../rules/silo { Silo }
 
 with test_tabs
 
@@ -51,6 +52,7 @@ test "Book says so if every silo holds another size" {
 
 test "the picture shows the silos on the sheet's current day" {
   tab = open_small_farm()
+  expect shown(tab, ".barge .name") == ["Port", "Starboard", "Aft"]
   expect shown(tab, ".barge .tonnes") == ["5.0 t", "7.0 t", "0.0 t"]
   expect shown(tab, ".barge .size") == ["6 mm", "9 mm"]
   expect shown(tab, ".barge .date") == ["180+ d", "5 Mar", "now"]
@@ -58,4 +60,13 @@ test "the picture shows the silos on the sheet's current day" {
   tab.click(cell(0, "feed", 2))
   expect shown(tab, ".barge .tonnes") == ["3.0 t", "5.0 t", "0.0 t"]
   expect shown(tab, ".barge figcaption") == ["The barge on the morning of Wed 3 Mar"]
+}
+
+test "long names in the picture stay over their own silos" {
+  var farm = small_farm(today)
+  farm.silos =
+    List.filled_by(5, i => Silo { name: "Starboard forward silo number {i}", capacity: 100 })
+  boxes = open_farm(farm).bounding_boxes(css(".barge .name span"))
+  expect boxes.size == 5
+  for i in 1..5 { expect not boxes[i - 1].overlaps(boxes[i]) }
 }

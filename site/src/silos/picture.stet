@@ -36,7 +36,7 @@ view Section(first: Int, end: Int) {
   pitch = min(deck_width / F64(max(end - first, 1)), 66.0)
   left = deck_left + (deck_width - pitch * F64(end - first)) / 2.0
 
-  <svg viewBox="0 0 328 190" role="group" aria-label="The barge's silos">
+  <svg viewBox="0 -16 328 206" role="group" aria-label="The barge's silos">
     <Fjord/>
     <path class="hull" d="M8 126 H322 L310 166 H18 Z"/>
     <path class="rail" d="M8 126 H322"/>
@@ -46,6 +46,7 @@ view Section(first: Int, end: Int) {
       silo = book.farm.silos.get(index) else continue
       <g transform="translate({left + pitch * (F64(index - first) + 0.5)} 0)" data-silo={index}>
         <Tank silo={silo} contents={states[index].morning} width={pitch * 0.74}/>
+        <SiloName name={silo.name} width={pitch - 2.0}/>
         <Plate prospect={outlook.prospects[index]}/>
       </g>
     }
@@ -54,7 +55,7 @@ view Section(first: Int, end: Int) {
 }
 
 view Fjord() {
-  <rect class="sky" width="328" height="190"/>
+  <rect class="sky" y="-16" width="328" height="206"/>
   <path
     class="far-hills"
     d="M0 74 L38 22 L70 56 L118 8 L168 62 L206 30 L244 58 L290 14 L328 52 V150 H0 Z"
@@ -88,6 +89,13 @@ view Tank(silo: Silo, contents: Contents, width: F64) {
   />
   <path class="roof" d="M{-half - 1.5} {silo_top} L0 {silo_top - 7.0} L{half + 1.5} {silo_top} Z"/>
   <text class="tonnes" y={silo_top - 12.0}>"{words.in_tonnes(contents.kg)} t"</text>
+}
+
+// It's HTML, so that a long name wraps and stays clear of its neighbors.
+view SiloName(name: Str, width: F64) {
+  <foreignObject x={-width / 2.0} y="-14" width={width} height="29">
+    <div class="name"><span>{name}</span></div>
+  </foreignObject>
 }
 
 // The empty date, painted on the hull under its silo.
