@@ -35,22 +35,26 @@ It opens on an example farm. **Start my own** clears that.
 
 ## Open questions
 
-- **Harvest.** The brief lets counts change only by stocking, losses and transfers, so there's no
-  harvest. Type harvested fish as losses. The next economic FCR then counts them as dead, and after a
-  large harvest it's blank.
-- **Deaths to come** aren't projected, for the same reason, so an order errs a little on the high side.
-  It has no other safety margin, and allows no lead time.
-- **A load that would crowd out a later booking.** Book takes the bookings as fixed, and cuts its load
-  down to last until the next delivery, however small that makes it. It may be better to move the
-  booking. If no silo is free on any short day, Book says so and offers nothing.
-- **Feeding before a move.** Fish are moved before they're fed, so a pen can't be emptied on a day for
-  which it has feed or a sample. Record those in the pen that they went to, or date the move a
-  day later.
-- **The browser is the only copy.** One that's killed, as in a power cut, can lose its last minute of
-  saves. Stet's `:unsent` storage outlasts a crash, but saved farms would
-  have to be moved to it.
-- **Removing a pen** that has never had fish takes its temperatures with it, with no question. Undo
-  brings them back.
+- **Pasted blanks and fasting days.** Neither is an estimate, so each is pasted as it would be typed. A
+  whole column that's copied from tomorrow onto today thus clears today's losses, and a copied "fast"
+  replaces recorded feed. Undo brings them back. Should a paste leave those records alone too?
+
+## Limits
+
+- **Harvest is typed as losses** for now. The next economic FCR then counts those fish as dead, and
+  after a large harvest it's blank.
+- **Deaths to come aren't projected,** so an order errs a little on the high side. Orders have no margin
+  or lead time.
+- **Book leaves existing bookings alone,** and cuts its load down to last until the next delivery, even
+  if it's then small. If no silo is free on any short day, Book says so and offers nothing.
+- **Fish move before they're fed,** so a pen can't be emptied on a day for which it has feed or a
+  sample. Record those in the pen that they went to, or date the move a day later.
+- **A killed browser can lose its last minute of saves,** as in a power cut. It has the only copy.
+- **Removing a pen that never had fish asks no question.** Its temperatures go with it, and Undo brings
+  them back.
+- **A spreadsheet can't sum copied estimates or rations,** because of their ~.
+- **An unreadable set of records is kept only once.** If the very same text turns up again after
+  another set, it still counts as the older one once it has been saved over.
 
 ## The rules, and what's proved
 
@@ -145,8 +149,8 @@ once.
 ## The code
 
 site/src/rules/ has the rules and their claims, with no vars or views. Begin with ledger.stet for
-the fish and barge.stet for the silos. census.stet says what it means for records to agree. book.stet
-holds the open farm, and the rest of site/src/ is the screens.
+the fish and barge.stet for the silos. census.stet says what it means for records to agree, and
+words.stet how a number is read. book.stet holds the open farm, and the rest of site/src/ is the screens.
 
 The tables, dialogs, menus, tabs, toasts, tooltips, shortcuts, undo, file button and dragging are
 Stet's own parts. These were left:
