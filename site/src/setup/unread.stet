@@ -46,5 +46,7 @@ fn newest() -> Text? {
 
 // A longer number is a larger one.
 fn newest_aside() -> Text? {
-  Storage.keys(:local).filter(key => key.starts_with(first_aside)).max_by(key => (key.size, key[..]))
+  Storage.keys(:local)
+    .filter(key => key.starts_with(first_aside))
+    .max_by(key => (key.size, key[..]))
 }
