@@ -17,7 +17,8 @@ It opens on an example farm. **Start my own** clears that.
 - **The daily round.** Pick today's first cell, and type the feed, the losses and the temperature,
   with Enter after each. **P** records the projected ration as fed. Blocks of cells can be copied to
   and pasted from a spreadsheet. An estimate or a projected ration is copied with a ~ before it, and
-  pasting that changes nothing. The line above the grid explains the current cell.
+  pasting that changes nothing. A pasted blank or "fast" leaves a recorded figure alone. The line above
+  the grid explains the current cell.
 - **Numbers** are read alike in every field. A space may set thousands apart, as in 120 000. A comma or
   a point is always a decimal mark, so a field for whole numbers refuses both. The page shows, copies
   and exports decimals with a point.
@@ -26,7 +27,12 @@ It opens on an example farm. **Start my own** clears that.
 - **Deliveries.** Press **Book** beside an amount to order. Drag a booking along its silo's lane, or
   use the arrow keys, and the empty dates and amounts follow. If a silo gets feed after its empty date,
   its lane also gives the first such day, and when it's empty again. The picture has just the first date.
-- **Add** records a stocking, a transfer, a delivery or a silo's level, and **Logbook** corrects them.
+- **Add** records a stocking, a transfer, a harvest, a delivery or a silo's level, or plans a harvest.
+  **Logbook** corrects and deletes them.
+- **Harvests and plans** are marked in the pen's Feed row, where a click opens them, and **Growth** lists
+  and totals them. A plan's fast is a projection, which is copied as ~fast, and **F** makes it your own.
+  From a plan's day on, a notice offers to record the harvest, which replaces the plan. Notices also
+  say when a plan finds too few fish, and when recorded feed has broken its fast.
 - **Farm** has the pens, the silos, the feeding table, backups and a CSV export. The table and the
   usual temperatures that it comes with are made up to be plausible, so replace them with your own.
 - **Saved records that can't be read** give a warning, and the example is shown. The warning downloads
@@ -35,23 +41,22 @@ It opens on an example farm. **Start my own** clears that.
 
 ## Open questions
 
-- **Pasted blanks and fasting days.** Neither is an estimate, so each is pasted as it would be typed. A
-  whole column that's copied from tomorrow onto today thus clears today's losses, and a copied "fast"
-  replaces recorded feed. Undo brings them back. Should a paste leave those records alone too?
+- **A plan against a record that's dated after it.** A backup from a device whose clock was ahead can
+  hold losses, feed or the like for a day to come. If a plan would take the fish that such a record
+  needs, the record wins: the plan keeps its fast, takes no fish, and a notice says so. Should it take
+  the fish that the record leaves instead?
 
 ## Limits
 
-- **Harvest is typed as losses** for now. The next economic FCR then counts those fish as dead, and
-  after a large harvest it's blank.
 - **Deaths to come aren't projected,** so an order errs a little on the high side. Orders have no margin
   or lead time.
 - **Book leaves existing bookings alone,** and cuts its load down to last until the next delivery, even
   if it's then small. If no silo is free on any short day, Book says so and offers nothing.
 - **Fish move before they're fed,** so a pen can't be emptied on a day for which it has feed or a
-  sample. Record those in the pen that they went to, or date the move a day later.
+  sample. Record those in the pen that they went to, or date the move or the harvest a day later.
 - **A killed browser can lose its last minute of saves,** as in a power cut. It has the only copy.
-- **Removing a pen that never had fish asks no question.** Its temperatures go with it, and Undo brings
-  them back.
+- **Removing a pen that never had fish asks no question.** Its temperatures and plans go with it, and
+  Undo brings them back.
 - **A spreadsheet can't sum copied estimates or rations,** because of their ~.
 - **An unreadable set of records is kept only once.** If the very same text turns up again after
   another set, it still counts as the older one once it has been saved over.
@@ -62,13 +67,22 @@ The proofs are about the functions in site/src/rules/, and about calls that retu
 out a panic from an absurdly large sum. That the page draws their answers, and sends a key or a button
 to the right pen, day or silo, is only tested.
 
-**Fish counts are whole numbers that change only through recorded stocking, losses or transfers.**
+**Fish counts are whole numbers that change only through recorded stocking, losses, transfers or
+harvests.** Up to and including today, every fish that was stocked is in a pen, lost or in a recorded
+harvest.
 It's proved that on every day each pen has all the fish that were stocked or moved in, less those
 that were moved out or lost, and never less than zero.
 
 **A transfer preserves total fish and total weight.** That's proved to the gram, for every day. So is
 each pen's weight from one evening to the next: fish that move or die take their share of it, only a
 sample replaces it, and it grows by that day's feed over the table's FCR.
+
+**A harvest's estimated weight and the weight that stays add up to the pen's, to the gram.**
+
+**A plan never changes a recorded figure or a count up to today, and never causes a record or a backup
+to be refused.**
+
+**No feed is projected for a day in a plan's fast, or for fish that have left.**
 
 **Projections never overwrite recorded figures.** Projections aren't saved. It's proved that a
 recorded feed, temperature or sample is used just as it was entered, and that the functions behind
@@ -122,8 +136,9 @@ once.
 
 ## How the figures are worked out
 
-- A pen's day goes: stockings and transfers, losses, the sample, and then feeding. Fish that die or
-  move are of the pen's average weight.
+- A pen's day goes: stockings and transfers, losses, recorded harvests, the sample, feeding, and then
+  planned harvests. Those of one kind go in the order that they were entered. Fish that die, move or are
+  harvested are of the pen's average weight.
 - A ration is the biomass times the table's rate, from the row for the fish's weight, read between
   the two nearest temperatures. Growth is the feed divided by that row's FCR. Fasting fish neither
   eat nor lose weight.
@@ -133,7 +148,16 @@ once.
 - Recorded feed keeps the pellet size that the sheet showed, which can be corrected above the grid.
   Pasted feed gets the table's size for the fish as the whole paste leaves them.
 - A weighing's FCR covers the time since the fish were last weighed or stocked. Fish that are moved
-  take their share of the feed and growth with them.
+  or harvested take their share of the feed, growth and deaths with them.
+- The slaughterhouse's weight gives a harvest its two FCRs and its tonnes, and changes nothing for the
+  fish that stay. Without it, the tonnes go by the estimate.
+- A plan is for a day from today to the projection's end, and takes the fish that it asks for, or those
+  that are there. Once its day has passed it takes none, but keeps its fast.
+- A plan fasts the whole pen on its own day, and on the fewest days just before it whose temperatures
+  add up to its degree-days, but on no more than 14 of those. A day on which the pen is empty counts with
+  the temperature that it would show. Feed that's recorded in a fast counts as usual.
+- When a plan is changed, deleted or completed, its fasting days before today are marked, as F would
+  mark them. Until then they're projections, so the CSV's Fasting column leaves them out.
 - A silo's day goes: its recorded level, deliveries that have arrived, bookings, and then feeding. Of
   two silos with one size, the emptier is used first.
 - A booking counts only as far as it fits, not at all on top of another size, and not once its day
