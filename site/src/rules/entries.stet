@@ -44,9 +44,7 @@ pub fn typed(
   }
 
   if text.is_blank() { return cleared(entry, measure) }
-  if measure == :feed and text.trim().lower_ascii() is "f" | "fast" {
-    return Entry { ..entry, meal: none, is_fasting: true }
-  }
+  if asks_for_fasting(measure, text) { return Entry { ..entry, meal: none, is_fasting: true } }
 
   refusal.check_has_come(day, today)
 
@@ -59,6 +57,45 @@ pub fn typed(
     :temperature => Entry { ..entry, temperature: amounts.temperature(text) }
     :weight => Entry { ..entry, sample: read_sample(text) }
   }
+}
+
+// The same for a text that's pasted, except that only a number replaces a recorded figure.
+pub fn pasted(
+  entry: Entry,
+  measure: Measure,
+  text: Str,
+  shown: PenDay,
+  day: Day,
+  today: Day,
+) -> Entry {
+  claim if succeeds {
+    every kept: Measure {
+      if is_recorded(entry, kept) { is_recorded(result, kept) }
+    }
+  }
+
+  claim if is_recorded(entry, measure) and (text.is_blank() or means_fasting(measure, text)) {
+    succeeds and result == entry
+  }
+
+  if is_recorded(entry, measure) and (text.is_blank() or asks_for_fasting(measure, text)) {
+    return entry
+  }
+
+  typed(entry, measure, text, shown, day, today)
+}
+
+fn is_recorded(entry: Entry, measure: Measure) -> Bool {
+  match measure {
+    :feed => entry.meal is not none
+    :losses => entry.losses is not none
+    :temperature => entry.temperature is not none
+    :weight => entry.sample is not none
+  }
+}
+
+fn asks_for_fasting(measure: Measure, text: Str) -> Bool {
+  measure == :feed and text.trim().lower_ascii() is "f" | "fast"
 }
 
 spec fn means_fasting(measure: Measure, text: Str) -> Bool {

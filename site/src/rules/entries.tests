@@ -45,3 +45,18 @@ test "each figure is recorded as it was typed" (kg: DailyKg, degrees: Celsius, g
   expect type_today(:temperature, "{degrees}") == Entry { temperature: degrees }
   expect type_today(:temperature, "{degrees}".replace(".", ",")) == Entry { temperature: degrees }
 }
+
+test "a pasted blank or fast leaves a recorded figure alone, even a zero" {
+  entry = Entry { ..fed(0, :mm6), losses: 0, temperature: 0.0, sample: 900 }
+  for measure in Measure.all {
+    expect pasted(entry, measure, " ", shown, today, today) == entry
+  }
+
+  expect pasted(entry, :feed, each("fast", " F"), shown, today, today) == entry
+}
+
+test "where no feed is recorded, a pasted fast marks the day, and a blank ends that" {
+  marked = pasted(Entry { losses: 3 }, :feed, "fast", shown, today, today)
+  expect marked == Entry { losses: 3, is_fasting: true }
+  expect pasted(marked, :feed, "", shown, today, today) == Entry { losses: 3 }
+}

@@ -90,7 +90,7 @@ pub fn paste(text: Str) {
     for row in rows {
       for i, typed in row.texts {
         if typed.starts_with(figures.estimate_mark) { continue }
-        write(edit farm, cursor.lines[row.row], block.left + i, typed)
+        paste_cell(edit farm, cursor.lines[row.row], block.left + i, typed)
       }
     }
 
@@ -119,5 +119,11 @@ pub fn figure_at(line: Line, day: Day) -> Figure {
 fn write(edit farm: Farm, line: Line, day: Day, text: Str) {
   shown = book.fish.on(day)[line.pen]
   entry = entries.typed(farm.pens[line.pen].entry(day), line.measure, text, shown, day, book.today)
+  farm.pens[line.pen].set_entry(day, entry)
+}
+
+fn paste_cell(edit farm: Farm, line: Line, day: Day, text: Str) {
+  shown = book.fish.on(day)[line.pen]
+  entry = entries.pasted(farm.pens[line.pen].entry(day), line.measure, text, shown, day, book.today)
   farm.pens[line.pen].set_entry(day, entry)
 }

@@ -211,3 +211,16 @@ test "no projection of today or later changes a record or a blank, wherever it's
     expect tab.count(css(".toast")) == 0 and saved_farm(tab) == half_recorded()
   }
 }
+
+test "tomorrow's fasting column, pasted on today, leaves today's feed and losses" {
+  tab = open_small_farm()
+  enter(tab, cell(0, "feed", 0), "640")
+  enter(tab, cell(0, "losses", 0), "33")
+  tab.click(cell(0, "feed", 1))
+  press_each(tab, "f shift+down shift+down shift+down ctrl+c")
+  column = tab.copied() else panic("the column was copied")
+  expect clipboard_text.read(column) == [["fast"], [""], ["~10.0"], ["~1006"]]
+  paste_on(tab, cell(0, "feed", 0), column)
+  expect saved_farm(tab)?.pens.first()?.entry(today) == Entry { ..fed(640, :mm6), losses: 33 }
+  expect tab.count(css(".toast")) == 0
+}
