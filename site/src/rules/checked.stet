@@ -28,6 +28,7 @@ pub fn project(farm: Farm, from: Day, to: Day) -> Projection fails Refusal {
 
 fn has_own_ids(farm: Farm) -> Bool {
   not has_repeats(farm.movements.map(movement => movement.id))
+    and not has_repeats(farm.harvests.map(harvest => harvest.id))
     and not has_repeats(deliveries.all(farm.silos).map(placed => placed.delivery.id))
 }
 

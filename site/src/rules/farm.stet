@@ -26,21 +26,29 @@ pub type Origin = stocked(FishGrams) | pen(Size)
 // A pen is known by its position in the farm's list.
 pub data Movement { key id: Int, day: Day, origin: Origin, to: Size, count: FishCount }
 
+// Fish that have gone to slaughter. `weighed` is their average live weight, by the slaughterhouse.
+pub data Harvest { key id: Int, day: Day, pen: Size, count: FishCount, weighed: FishGrams? = none }
+
 pub data Farm {
   name: Name,
   pens: List<Pen>,
   movements: List<Movement> = [],
+  harvests: List<Harvest> = [],
   silos: List<Silo> = [],
   table: FeedingTable,
   normals: Normals,
   is_example: Bool = false,
-} where pens.size >= 1 and movements.all(movement => movement.is_among(pens.size))
+}
+  where pens.size >= 1
+    and movements.all(movement => movement.is_among(pens.size))
+    and harvests.all(harvest => harvest.pen < pens.size)
 
 pub Meal is Json
 pub Entry is Json
 pub Pen is Json
 pub Origin is Json
 pub Movement is Json
+pub Harvest is Json
 pub Farm is Json
 
 pub fn Movement.is_among(self, pen_count: Size) -> Bool {
@@ -63,6 +71,7 @@ pub fn Pen.set_entry(edit self, day: Day, entry: Entry) {
 // Returns every day on which something is recorded or planned, in no order.
 pub fn Farm.recorded_days(self) -> List<Day> {
   claim every movement in @movements { result.has(movement.day) }
+  claim every harvest in @harvests { result.has(harvest.day) }
   claim every pen in @pens {
     every day, _ in pen.entries { result.has(day) }
   }
@@ -73,6 +82,7 @@ pub fn Farm.recorded_days(self) -> List<Day> {
   }
 
   var days = @movements.map(movement => movement.day)
+  days.append(@harvests.map(harvest => harvest.day))
   for pen in @pens { days.append(pen.entries.keys()) }
   for silo in @silos {
     days.append(silo.soundings.keys())

@@ -4,6 +4,7 @@ import json
 import ./checked
 import ./deliveries
 import ./farm { Farm }
+import ./harvests
 import ./ledger { Ledger }
 import ./movements
 import ./units { Day }
@@ -32,12 +33,14 @@ pub fn read_backup(text: Str) -> Farm? {
 // have a number so large that there's no next one.
 fn has_unusable_id(farm: Farm) -> Bool {
   farm.movements.any(it => it.id == movements.new_id or it.id > largest_id)
+    or farm.harvests.any(it => it.id == harvests.new_id or it.id > largest_id)
     or deliveries.all(farm.silos)
       .any(it => it.delivery.id == deliveries.new_id or it.delivery.id > largest_id)
 }
 
 fn number_records(edit farm: Farm) {
   for at, edit movement in farm.movements { movement.id = at + 1 }
+  for at, edit harvest in farm.harvests { harvest.id = at + 1 }
 
   var last_id = 0
   for edit silo in farm.silos {

@@ -104,3 +104,10 @@ test "however a backup numbers its records, each is kept, and can be corrected o
   expect farm.movements.size == 2 * ids.size and deliveries.all(farm.silos).size == 2 * ids.size
   expect read_backup(backup(farm)).map(without_numbers) == without_numbers(farm)
 }
+
+// The small farm, as the page wrote it before it had harvests.
+const old_backup: [u8] = embed "old_backup.json"
+
+test "a backup from before there were harvests still opens" {
+  expect read_backup(old_backup.utf8_lossy()) == small_farm(today)
+}

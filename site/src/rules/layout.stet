@@ -1,5 +1,5 @@
 // Adds, names and removes the farm's pens and silos.
-import ./farm { Farm, Movement, Pen }
+import ./farm { Farm, Harvest, Movement, Pen }
 import ./refusal { refuse }
 import ./silo { Silo }
 import ./units { Name }
@@ -31,9 +31,17 @@ pub fn add_silo(edit farm: Farm) {
 pub fn remove_pen(edit farm: Farm, index: Size) {
   require index < farm.pens.size
   claim succeeds
-    == (old farm.pens.size > 1 and not (old farm.movements).any(it => it.touches(index)))
+    == (old farm.pens.size > 1
+      and not (old farm.movements).any(it => it.touches(index))
+      and not (old farm.harvests).any(it => it.pen == index))
   claim if fails { identical(farm, old farm) }
-  claim identical(farm, Farm { ..old farm, pens: farm.pens, movements: farm.movements })
+  claim identical(farm, Farm {
+    ..old farm,
+    pens: farm.pens,
+    movements: farm.movements,
+    harvests: farm.harvests,
+  })
+
   claim if succeeds { identical(farm.pens, (old farm.pens).without(index)) }
 
   // Every movement stays as it was, between the pens that it was between.
@@ -46,12 +54,23 @@ pub fn remove_pen(edit farm: Farm, index: Size) {
     identical(farm.pens[farm.movements[at].to], (old farm.pens)[was.to])
   }
 
+  // So does every harvest.
+  claim farm.harvests.size == old farm.harvests.size
+  claim if succeeds {
+    every at, was in old farm.harvests {
+      now = farm.harvests[at]
+      now == Harvest { ..was, pen: now.pen } and former_position(now.pen, index) == was.pen
+    }
+  }
+
   if farm.pens.size == 1 { refuse("A farm needs at least one pen.") }
-  if farm.movements.any(movement => movement.touches(index)) {
+  if farm.movements.any(movement => movement.touches(index))
+      or farm.harvests.any(it => it.pen == index) {
     refuse("{farm.pens[index].name} has had fish, so it has to stay in the records.")
   }
 
   farm.movements = farm.movements.map(movement => renumbered(movement, index))
+  farm.harvests = farm.harvests.map(it => Harvest { ..it, pen: new_position(it.pen, index) })
   _ = farm.pens.remove(index)
 }
 
@@ -70,6 +89,7 @@ spec fn former_position(pen: Size, removed: Size) -> Int {
 
 pub fn clear_records(edit farm: Farm) {
   farm.movements.clear()
+  farm.harvests.clear()
   for edit pen in farm.pens { pen = Pen { name: pen.name } }
   for edit silo in farm.silos { silo = Silo { name: silo.name, capacity: silo.capacity } }
   if farm.is_example { farm.name = "My farm" }
@@ -81,6 +101,10 @@ fn renumbered(movement: Movement, removed: Size) -> Movement {
   if moved.to > removed { moved.to -= 1 }
   if moved.origin is :pen(from) and from > removed { moved.origin = :pen(from - 1) }
   moved
+}
+
+fn new_position(pen: Size, removed: Size) -> Size {
+  if pen > removed { pen - 1 } else { pen }
 }
 
 fn unused_name(kind: Str, taken: [Text]) -> Name {

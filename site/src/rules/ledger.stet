@@ -1,9 +1,10 @@
 // Works out every pen's fish, weight and feed, one day after another, from the farm's records.
 //
 // Within a day, fish are first stocked and transferred, in the order that those were recorded. Then
-// the losses are taken out, then a sample is weighed, and last of all the fish are fed.
+// the losses are taken out, then the harvests, then a sample is weighed, and last of all the fish
+// are fed.
 import ./census { agrees, agrees_on, count_on, net_moved }
-import ./farm { Entry, Farm, Meal, Movement }
+import ./farm { Entry, Farm, Harvest, Meal, Movement }
 import ./feeding { FeedingTable, Rate }
 import ./sea { Reading }
 import ./stock { Stock, Weighing, weight_of }
@@ -12,9 +13,13 @@ import ./units { Celsius, Day }
 // Where a day's feed figure comes from.
 pub type Basis = recorded | projected | fasting | empty
 
+// The fish that left a pen in the harvest with this id.
+pub data Haul { id: Int, fish: Stock }
+
 pub data PenDay {
   // These are the fish after the stockings and transfers, which only claims need.
   morning: ProofOnly<Stock> = proof_only(Stock()),
+  harvested: List<Haul> = [],
   // These are the fish as they were at feeding time.
   fish: Stock = Stock(),
   evening: Stock = Stock(),
@@ -37,6 +42,11 @@ pub data Ledger { first: Day, days: List<List<PenDay>> }
 
 pub fn Ledger.on(self, day: Day) -> read List<PenDay> { @days[day - @first] }
 
+pub fn Ledger.harvested(self, harvest: Harvest) -> Stock {
+  @on(harvest.day)[harvest.pen].harvested.first_where(haul => haul.id == harvest.id)?.fish
+    else panic("a ledger has all of its farm's harvests")
+}
+
 // Runs from the first record, or from `from` if that's earlier, through the last record or `to`.
 pub fn run(farm: Farm, from: Day, to: Day) -> Ledger {
   // Whether it's refused depends on the records alone, and not on the days that were asked for.
@@ -49,6 +59,10 @@ pub fn run(farm: Farm, from: Day, to: Day) -> Ledger {
   // No record is left out.
   claim if succeeds {
     every movement in farm.movements { spans(result, movement.day) }
+  }
+
+  claim if succeeds {
+    every harvest in farm.harvests { spans(result, harvest.day) }
   }
 
   claim if succeeds {
@@ -134,7 +148,14 @@ spec fn follows(farm: Farm, day: Int, yesterday: [PenDay], today: [PenDay]) -> B
       today.map(pen => pen.morning),
     )
     and every i, pen in farm.pens {
-      is_tended(farm, known, pen.entry(known), yesterday[i].latest_reading, today[i])
+      is_tended(
+        farm,
+        known,
+        pen.entry(known),
+        census.harvests_of(farm, i, day),
+        yesterday[i].latest_reading,
+        today[i],
+      )
     }
 }
 
@@ -174,11 +195,18 @@ spec fn grams_after(before: [Stock], movements: [Movement], day: Int, pen: Int) 
   had + arrived - left
 }
 
-spec fn is_tended(farm: Farm, day: Day, entry: Entry, earlier: Reading?, pen: PenDay) -> Bool {
+spec fn is_tended(
+  farm: Farm,
+  day: Day,
+  entry: Entry,
+  harvests: [Harvest],
+  earlier: Reading?,
+  pen: PenDay,
+) -> Bool {
   opaque
 
   honors(entry, pen)
-    and is_thinned(entry, pen)
+    and is_thinned(entry, harvests, pen)
     and is_tempered(farm, day, entry, earlier, pen)
     and is_fed(farm.table, pen)
 }
@@ -201,15 +229,32 @@ spec fn honors(entry: Entry, pen: PenDay) -> Bool {
     and (pen.basis == :fasting) == (entry.meal is none and pen.fish.count > 0 and entry.is_fasting)
 }
 
-// The dead take their share of the weight with them, and the rest is the estimate. Only a sample
-// replaces that.
-spec fn is_thinned(entry: Entry, pen: PenDay) -> Bool {
+// The dead take their share of the weight with them, then each harvest does, and the rest is the
+// estimate. Only a sample replaces that.
+spec fn is_thinned(entry: Entry, harvests: [Harvest], pen: PenDay) -> Bool {
   losses = entry.losses else 0
-  estimate = pen.morning.grams - weight_of(losses, pen.morning.count, pen.morning.grams)
-  pen.fish.count == pen.morning.count - losses
+  alive = pen.morning.count - losses
+  alive_grams = pen.morning.grams - weight_of(losses, pen.morning.count, pen.morning.grams)
+  estimate = alive_grams - grams_in(pen.harvested)
+  are_harvested(harvests, alive, alive_grams, pen.harvested)
+    and pen.fish.count == alive - fish_in(pen.harvested)
     and pen.weighing?.measured == entry.sample
     and pen.fish.grams == estimate + (pen.weighing?.correction else 0)
 }
+
+// Each harvest has its own number of fish, which weigh their share of what the earlier ones left.
+spec fn are_harvested(harvests: [Harvest], count: Int, grams: Int, hauls: [Haul]) -> Bool {
+  hauls.size == harvests.size and every at, haul in hauls {
+    haul.id == harvests[at].id
+      and haul.fish.count == harvests[at].count
+      and haul.fish.grams
+        == weight_of(haul.fish.count, count - fish_in(hauls[..at]), grams - grams_in(hauls[..at]))
+  }
+}
+
+spec fn fish_in(hauls: [Haul]) -> Int { hauls.sum(haul => haul.fish.count) }
+
+spec fn grams_in(hauls: [Haul]) -> Int { hauls.sum(haul => haul.fish.grams) }
 
 // The water's temperature is estimated from this pen's own latest reading.
 spec fn is_tempered(farm: Farm, day: Day, entry: Entry, earlier: Reading?, pen: PenDay) -> Bool {
@@ -246,19 +291,30 @@ fn next_day(farm: Farm, day: Day, yesterday: [PenDay]) -> List<PenDay> {
   for i, pen in farm.pens {
     invariant today.size == i
     invariant every at, done in today {
-      census.is_possible(farm.pens[at].entry(day), stocks[at].count)
-        and done.evening.count == count_on(farm, at, day)
+      census.is_possible(
+        farm.pens[at].entry(day),
+        stocks[at].count,
+        census.fish_harvested(farm, at, day),
+      ) and done.evening.count == count_on(farm, at, day)
     }
 
     invariant every at, done in today {
       identical(done.morning, stocks[at])
-        and is_tended(farm, day, farm.pens[at].entry(day), yesterday[at].latest_reading, done)
+        and is_tended(
+          farm,
+          day,
+          farm.pens[at].entry(day),
+          census.harvests_of(farm, at, day),
+          yesterday[at].latest_reading,
+          done,
+        )
     }
 
     tended = tend(
       farm,
       day,
       pen.entry(day),
+      farm.harvests.filter(it => it.day == day and it.pen == i),
       stocks[i],
       yesterday[i].latest_reading,
     ) catch Reason(reason) {
@@ -312,21 +368,29 @@ fn transfer(edit stocks: List<Stock>, from: Size, to: Size, count: units.FishCou
 }
 
 // One pen's day, once fish have been moved in and out of it.
-fn tend(farm: Farm, day: Day, entry: Entry, take stock: Stock, earlier: Reading?) -> PenDay {
+fn tend(
+  farm: Farm,
+  day: Day,
+  entry: Entry,
+  harvests: [Harvest],
+  take stock: Stock,
+  earlier: Reading?,
+) -> PenDay {
   claim if succeeds { identical(result.morning, old stock) }
   claim if succeeds {
-    result.evening.count == old stock.count - (entry.losses else 0)
+    result.evening.count == old stock.count - (entry.losses else 0) - harvests.sum(it => it.count)
   }
 
-  claim if succeeds { is_tended(farm, day, entry, earlier, result) }
+  claim if succeeds { is_tended(farm, day, entry, harvests, earlier, result) }
 
   // Only a record that can't be true is refused.
-  claim succeeds == census.is_possible(entry, old stock.count)
+  claim succeeds == census.is_possible(entry, old stock.count, harvests.sum(it => it.count))
 
   spec morning = stock
   losses = entry.losses else 0
   if losses > stock.count { fail Reason.too_few(stock.count, losses) }
   stock.lose(losses)
+  harvested = take_harvests(edit stock, harvests)
 
   if stock.count == 0 and entry.sample is not none { fail Reason.nothing_to_weigh }
   if stock.count == 0 and (entry.meal?.kg else 0) > 0 { fail Reason.nothing_to_feed }
@@ -347,6 +411,7 @@ fn tend(farm: Farm, day: Day, entry: Entry, take stock: Stock, earlier: Reading?
 
   PenDay {
     morning: proof_only(morning),
+    harvested,
     fish: stock,
     evening,
     weighing,
@@ -357,6 +422,29 @@ fn tend(farm: Farm, day: Day, entry: Entry, take stock: Stock, earlier: Reading?
     meal,
     basis,
   }
+}
+
+fn take_harvests(edit stock: Stock, harvests: [Harvest]) -> List<Haul> {
+  claim succeeds == (harvests.sum(it => it.count) <= old stock.count)
+  claim if succeeds {
+    are_harvested(harvests, old stock.count, old stock.grams, result)
+  }
+
+  claim if succeeds { fish_in(result) == harvests.sum(it => it.count) }
+
+  // No fish and no gram goes missing.
+  claim if succeeds {
+    stock.count + fish_in(result) == old stock.count
+      and stock.grams + grams_in(result) == old stock.grams
+  }
+
+  var hauls = List<Haul>()
+  for harvest in harvests {
+    if harvest.count > stock.count { fail Reason.too_few(stock.count, harvest.count) }
+    hauls.push(Haul { id: harvest.id, fish: stock.take_out(harvest.count) })
+  }
+
+  hauls
 }
 
 fn basis_of(entry: Entry, stock: Stock) -> Basis {
