@@ -67,3 +67,29 @@ pub fn add(tab: BrowserTab, what: Str) {
   tab.click("Add")
   tab.click(role(:menuitem, what))
 }
+
+pub fn fill(tab: BrowserTab, fields: [(Str, Str)]) {
+  for (field, text) in fields { tab.type(field, text) }
+}
+
+pub fn go_to(tab: BrowserTab, screen: Str) { tab.click(role(:tab, screen)) }
+
+pub fn harvest_south(tab: BrowserTab, fish: Str, grams: Str = "") {
+  add(tab, "Harvest")
+  fill(tab, [("Pen", "South"), ("Number of fish", fish), ("Average weight (g)", grams)])
+  tab.click("Save harvest")
+}
+
+// Presses Change or Delete on the Logbook's one row that has these words.
+pub fn in_logbook(tab: BrowserTab, button: Str, words: Str) {
+  go_to(tab, "Logbook")
+  tab.click(css(".logbook [aria-label^='{button}'][aria-label*='{words}']"))
+}
+
+pub fn south_count(tab: BrowserTab) -> Text { shown(tab, "th.pen small")[1] }
+
+pub fn starboard_label(tab: BrowserTab) -> Text {
+  shown(tab, ".lane[data-silo='1'] .lane-name small")[0]
+}
+
+pub fn order_of_9_mm(tab: BrowserTab) -> Text { shown(tab, ".orders li strong")[1] }

@@ -1,4 +1,4 @@
-// Every stocking, transfer, delivery and silo level, to look up, correct or delete.
+// Every stocking, transfer, harvest, delivery and silo level, to look up, correct or delete.
 import fields
 import icons { Icon }
 import time
@@ -7,14 +7,15 @@ import ./book
 import ./forms/forms
 import ./rules/deliveries
 import ./rules/farm { Farm }
+import ./rules/harvests
 import ./rules/movements
 import ./rules/units { Day }
 import ./rules/words
 import ./sheet/explain
 
-type Kind = stocking | transfer | delivery | booking | level
+type Kind = stocking | transfer | harvest | delivery | booking | level
 
-// `number` is a movement's or a delivery's id, or the position of the silo for a level.
+// `number` is the record's id, or the position of the silo for a level.
 data Record { date: time.Date, kind: Kind, details: Text, number: Int }
 Record is fields.Fields
 
@@ -83,6 +84,16 @@ fn records(farm: Farm) -> List<Record> {
     number: movement.id,
   })
 
+  for harvest in farm.harvests {
+    details = explain.describe_harvest(farm, harvest)
+    found.push(Record {
+      date: units.date_of(harvest.day),
+      kind: :harvest,
+      details,
+      number: harvest.id,
+    })
+  }
+
   for index, silo in farm.silos {
     for delivery in silo.deliveries {
       details = "{words.number(delivery.kg)} kg of {delivery.pellet.label()} to {silo.name}"
@@ -100,16 +111,20 @@ fn records(farm: Farm) -> List<Record> {
 }
 
 fn change(record: Record) {
-  if record.kind is :stocking | :transfer {
-    forms.open(:movement(book.farm.movements.first_where(it => it.id == record.number) else return))
-  } else {
-    forms.open(:delivery(deliveries.find(book.farm.silos, record.number) else return))
-  }
+  id = record.number
+  forms.open(match record.kind {
+    :stocking | :transfer =>
+      :movement(book.farm.movements.first_where(it => it.id == id) else return)
+    :harvest => :harvest(book.farm.harvests.first_where(it => it.id == id) else return)
+    :delivery | :booking => :delivery(deliveries.find(book.farm.silos, id) else return)
+    :level => return
+  })
 }
 
 fn delete(record: Record) {
   book.try_change(farm => match record.kind {
     :stocking | :transfer => movements.remove(edit farm, record.number)
+    :harvest => harvests.remove(edit farm, record.number)
     :delivery | :booking => deliveries.remove(edit farm.silos, record.number)
     :level => _ = farm.silos[record.number].soundings.swap_remove(day_of(record))
   })

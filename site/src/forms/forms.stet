@@ -3,8 +3,9 @@ import icons { Icon }
 import widgets/menus
 import ../book
 import ../rules/deliveries { Placed }
-import ../rules/farm { Movement }
+import ../rules/farm { Harvest, Movement }
 import ./delivery_form { DeliveryForm }
+import ./harvest_form { HarvestForm }
 import ./movement_form { MovementForm }
 import ./sounding_form { SoundingForm }
 
@@ -12,6 +13,8 @@ pub type Form =
   | new_stocking
   | new_transfer
   | movement(Movement)
+  | new_harvest
+  | harvest(Harvest)
   | new_delivery
   | delivery(Placed)
   | sounding(silo: Size)
@@ -42,6 +45,8 @@ pub view OpenForm() {
       is_transfer = original.origin is :pen(_)
       <MovementForm key={form} is_transfer={is_transfer} original={original} on.close={close()}/>
     }
+    :new_harvest => <HarvestForm key={form} original={none} on.close={close()}/>
+    :harvest(original) => <HarvestForm key={form} original={original} on.close={close()}/>
     :new_delivery => <DeliveryForm key={form} original={none} on.close={close()}/>
     :delivery(placed) => <DeliveryForm key={form} original={placed} on.close={close()}/>
     :sounding(silo) => <SoundingForm key={form} first_choice={silo} on.close={close()}/>
@@ -64,6 +69,9 @@ pub view AddMenu() {
     </menus.MenuItem>
     <menus.MenuItem disabled={book.farm.pens.size < 2} on.click={open(:new_transfer)}>
       <Icon name={icons.arrow_right_left}/>"Transfer"
+    </menus.MenuItem>
+    <menus.MenuItem on.click={open(:new_harvest)}>
+      <Icon name={icons.anchor}/>"Harvest"
     </menus.MenuItem>
   </menus.Menu>
 }

@@ -70,3 +70,7 @@ pub fn chosen_day(date: time.Date?) -> Day {
 pub fn usual_pellet(silo: Size) -> Pellet {
   book.forecast.on(book.today).silos.get(silo)?.morning.pellet else :mm6
 }
+
+pub fn first_pen_with_fish() -> Size {
+  book.fish.on(book.today).find_where(pen => pen.fish.count > 0) else 0
+}

@@ -16,11 +16,17 @@ pub fn check_silos(opened_on: Farm, farm: Farm) {
   }
 }
 
-// A new movement or delivery is in neither farm, so it passes.
+// A new record is in neither farm, so it passes.
 pub fn check_movement(opened_on: Farm, farm: Farm, id: Int) {
   check_pens(opened_on, farm)
   was = opened_on.movements.first_where(it => it.id == id)
   if farm.movements.first_where(it => it.id == id) != was { refuse_for("this record") }
+}
+
+pub fn check_harvest(opened_on: Farm, farm: Farm, id: Int) {
+  check_pens(opened_on, farm)
+  was = opened_on.harvests.first_where(it => it.id == id)
+  if farm.harvests.first_where(it => it.id == id) != was { refuse_for("this harvest") }
 }
 
 pub fn check_delivery(opened_on: Farm, farm: Farm, id: Int) {

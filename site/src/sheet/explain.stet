@@ -1,5 +1,5 @@
 // Says in a sentence where a cell's figure comes from.
-import ../rules/farm { Entry, Farm, Movement }
+import ../rules/farm { Entry, Farm, Harvest, Movement }
 import ../rules/ledger { PenDay }
 import ../rules/stock { Weighing }
 import ../rules/units { Day }
@@ -33,6 +33,12 @@ fn count(farm: Farm, index: Size, day: Day, pen: PenDay) -> Text {
   var sentences = farm.movements
     .filter(movement => movement.day == day and movement.touches(index))
     .map(movement => "{describe(farm, movement)}.")
+  for harvest in farm.harvests {
+    if harvest.day == day and harvest.pen == index {
+      sentences.push("{describe_harvest(farm, harvest)}.")
+    }
+  }
+
   sentences.push("{number(pen.fish.count)} fish are left in the pen.")
   sentences.join(" ")
 }
@@ -43,6 +49,11 @@ pub fn describe(farm: Farm, movement: Movement) -> Text {
     :stocked(grams) => "{fish} fish of {number(grams)} g stocked in {to}"
     :pen(from) => "{fish} fish moved from {farm.pens[from].name} to {to}"
   }
+}
+
+pub fn describe_harvest(farm: Farm, harvest: Harvest) -> Text {
+  each = harvest.weighed.map(grams => " of {number(grams)} g") else ""
+  "{number(harvest.count)} fish{each} harvested from {farm.pens[harvest.pen].name}"
 }
 
 fn temperature(entry: Entry, pen: PenDay) -> Text {

@@ -1,0 +1,61 @@
+// Records a harvest, or changes one.
+import time
+import ../book
+import ../rules/amounts
+import ../rules/farm { Harvest }
+import ../rules/harvests
+import ../rules/meanwhile
+import ../rules/units { FishGrams }
+import ./frame { DateField, FormDialog, PenField }
+
+pub view HarvestForm(original: Harvest?, on.close) {
+  var opened_on = copy book.farm
+  var pen: Size = original?.pen else frame.first_pen_with_fish()
+  var date: time.Date? = units.date_of(original?.day else book.today)
+  var count = original.map(it => "{it.count}") else ""
+  var grams = if original?.weighed is some(each) { "{each}" } else { "" }
+  var problem = ""
+
+  fn entered() -> Harvest {
+    fish = amounts.fish_count(@count)
+    weighed: FishGrams? = if @grams.is_blank() { none } else { amounts.fish_grams(@grams) }
+    id = original?.id else harvests.new_id
+    Harvest { id, day: frame.chosen_day(@date), pen: @pen, count: fish, weighed }
+  }
+
+  fn save() {
+    book.change(farm => {
+      harvest = entered()
+      meanwhile.check_harvest(@opened_on, farm, harvest.id)
+      harvests.put(edit farm, harvest, book.today)
+    }) catch refused {
+      @problem = refused.message
+      return
+    }
+
+    on.close()
+  }
+
+  <FormDialog
+    title="Record a harvest"
+    accept="Save harvest"
+    problem={@problem}
+    on.submit={save()}
+    on.close={on.close()}
+  >
+    <div class="pair">
+      <PenField label="Pen" pen={edit @pen}/>
+      <DateField date={edit @date}/>
+      <label>
+        "Number of fish" <input inputmode="numeric" required autofocus value={edit @count}/>
+      </label>
+      <label>
+        "Average weight (g)" <input inputmode="numeric" placeholder="Optional" value={edit @grams}/>
+      </label>
+    </div>
+    <p class="muted">
+      "The weight is the slaughterhouse's live weight, and can be added later. "
+      "The fish leave after that day's losses, and before its sample and feeding."
+    </p>
+  </FormDialog>
+}
