@@ -93,3 +93,9 @@ pub fn starboard_label(tab: BrowserTab) -> Text {
 }
 
 pub fn order_of_9_mm(tab: BrowserTab) -> Text { shown(tab, ".orders li strong")[1] }
+
+// Growth's harvests, each as its cells with bars between them.
+pub fn harvest_rows(tab: BrowserTab) -> List<Text> {
+  go_to(tab, "Growth")
+  shown(tab, ".harvests tbody td").chunks(8).map(row => row.join("|"))
+}

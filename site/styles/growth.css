@@ -6,7 +6,7 @@
   margin-inline: auto;
 }
 
-.weighings > :last-child { margin-top: 0.5rem }
+.weighings > :last-child, .harvests > :last-child { margin-top: 0.5rem }
 
 .chart {
   overflow-x: auto;

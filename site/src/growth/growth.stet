@@ -5,13 +5,14 @@ import ../parts { PelletBadge }
 import ../rules/units { Hundredths }
 import ../rules/words { number, tonnes }
 import ./chart { WeightChart }
-import ./report { PenRow, WeighingRow }
+import ./report { HarvestRow, PenRow, WeighingRow }
 
 pub view GrowthScreen() {
   <div class="growth-screen">
     <WeightChart/>
     <Pens/>
     <Weighings/>
+    <Harvests/>
   </div>
 }
 
@@ -113,6 +114,56 @@ view WeighingCell(row: WeighingRow, field: Text) {
     else => "{ratio_text(row.economic)}"
   }
 }
+
+view Harvests() {
+  live rows = report.harvests(book.farm, book.fish)
+  live columns = [
+    data_table.column("date", "Date"),
+    data_table.column("pen", "Pen"),
+    data_table.column("fish", "Fish"),
+    data_table.column("estimated", "Estimate"),
+    data_table.column("weighed", "Slaughterhouse"),
+    data_table.column("grams", "Tonnes"),
+    data_table.column("biological", "FCR"),
+    data_table.column("economic", "Economic FCR"),
+  ]
+  live table = data_table.table(@rows, row => "{row.number}", @columns, default_sort: "-date")
+
+  <section class="panel harvests">
+    <header>
+      <hgroup>
+        <h2>"Harvests"</h2>
+        <p>"Done: {total(@rows)}"</p>
+      </hgroup>
+    </header>
+    <data_table.Table
+      table={@table}
+      label="Harvests"
+      cell={HarvestCell}
+      empty="No harvests yet. Use Add to record one."
+    />
+    <data_table.Footer table={@table}/>
+  </section>
+}
+
+fn total(rows: [HarvestRow]) -> Text {
+  "{number(rows.sum(row => row.fish))} fish, {tonnes(rows.sum(row => row.grams) / 1000)}"
+}
+
+view HarvestCell(row: HarvestRow, field: Text) {
+  match field {
+    "date" => "{words.date_with_year(row.date.day_number())}"
+    "pen" => "{row.pen}"
+    "fish" => "{number(row.fish)}"
+    "estimated" => "{weight_text(row.estimated)}"
+    "weighed" => "{weight_text(row.weighed)}"
+    "grams" => <strong>"{tonnes(row.grams / 1000)}"</strong>
+    "biological" => "{ratio_text(row.biological)}"
+    else => "{ratio_text(row.economic)}"
+  }
+}
+
+fn weight_text(grams: Int?) -> Text { grams.map(it => "{number(it)} g") else "–" }
 
 fn ratio_text(ratio: Hundredths?) -> Text { ratio.map(it => "{it}") else "–" }
 

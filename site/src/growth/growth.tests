@@ -1,5 +1,5 @@
 import test_tabs { BrowserTab, css, role }
-import ../driver { open_farm, shown, today }
+import ../driver { harvest_rows, harvest_south, open_farm, shown, today }
 import ../rules/farm { Entry, Farm }
 import ../rules/fixtures { fed, small_farm }
 
@@ -69,4 +69,30 @@ test "the example's next sizes are shown whole" {
   tab.click(role(:tab, "Growth"))
   expect tab.is_visible("9 mm from Mon 17 May")
   expect not tab.overflows_horizontally(css(".pens-today td"))
+}
+
+test "a harvest with no weight goes by its estimate, and has no FCR" {
+  tab = driver.open_small_farm()
+  harvest_south(tab, "20 000")
+  expect harvest_rows(tab) == ["1 Mar 2027|South|20 000|2 000 g|–|40.0 t|–|–"]
+  expect shown(tab, ".harvests hgroup p") == ["Done: 20 000 fish, 40.0 t"]
+  expect shown(tab, ".pens-today tbody td")[7..12].join("|") == "South|30 000|2 000 g|60.0 t|0"
+}
+
+test "the slaughterhouse's weight gives its fish both FCRs, and leaves those that stay alone" {
+  var farm = small_farm(today - 10)
+  farm.pens[1].set_entry(today - 5, Entry { losses: 500 })
+  tab = open_farm(farm)
+  if each(true, false) {
+    harvest_south(tab, "20 000", grams: "2150")
+    expect harvest_rows(tab) == ["1 Mar 2027|South|20 000|2 166 g|2 150 g|43.0 t|1.38|1.61"]
+    expect shown(tab, ".harvests hgroup p")[0] == "Done: 20 000 fish, 43.0 t"
+    expect shown(tab, ".pens-today tbody td")[7..10].join("|") == "South|29 500|2 166 g"
+  }
+
+  driver.go_to(tab, "Sheet")
+  driver.enter(tab, driver.cell(1, "weight", 0), "2180")
+  driver.go_to(tab, "Growth")
+  sample = shown(tab, ".weighings tbody td")
+  expect sample[7] == "1.15" and sample[9] == "1.30"
 }

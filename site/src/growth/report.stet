@@ -1,7 +1,7 @@
-// The rows of the tables of pens and of weighings.
+// The rows of the tables of pens, of weighings and of harvests.
 import fields
 import time
-import ../rules/farm { Farm }
+import ../rules/farm { Farm, Harvest }
 import ../rules/ledger { Ledger }
 import ../rules/units { Day, Hundredths, Pellet }
 import ../rules/words
@@ -32,8 +32,22 @@ pub data WeighingRow {
   economic: Hundredths?,
 }
 
+// `grams` is what the fish weigh in all, by the slaughterhouse's weight if there is one.
+pub data HarvestRow {
+  number: Int,
+  date: time.Date,
+  pen: Text,
+  fish: Int,
+  estimated: Int?,
+  weighed: Int? = none,
+  grams: Int,
+  biological: Hundredths? = none,
+  economic: Hundredths? = none,
+}
+
 pub PenRow is fields.Fields
 pub WeighingRow is fields.Fields
+pub HarvestRow is fields.Fields
 
 pub fn pens(farm: Farm, fish: Ledger, today: Day) -> List<PenRow> {
   var rows = List<PenRow>()
@@ -89,4 +103,25 @@ pub fn weighings(farm: Farm, fish: Ledger) -> List<WeighingRow> {
   }
 
   rows
+}
+
+pub fn harvests(farm: Farm, fish: Ledger) -> List<HarvestRow> {
+  farm.harvests.map(harvest => done_row(farm, fish, harvest))
+}
+
+fn done_row(farm: Farm, fish: Ledger, harvest: Harvest) -> HarvestRow {
+  var taken = fish.harvested(harvest)
+  estimated = taken.fish_grams()
+  found = harvest.weighed.map(grams => taken.weigh(harvest.day, grams))
+  HarvestRow {
+    number: harvest.id,
+    date: units.date_of(harvest.day),
+    pen: farm.pens[harvest.pen].name,
+    fish: taken.count,
+    estimated,
+    weighed: harvest.weighed.map(grams => Int(grams)),
+    grams: taken.grams,
+    biological: found?.biological_fcr(),
+    economic: found?.economic_fcr(),
+  }
 }

@@ -56,13 +56,14 @@ pub fn daily_csv(farm: Farm, fish: Ledger, today: Day) -> Text {
   var sheet = csv.Writer.for_people(',', [:general, :words])
   sheet.write_row([
     "Date", "Pen", "Fish", "Estimated weight (g)", "Sample (g)", "Feed (kg)", "Table's ration (kg)",
-    "Pellet (mm)", "Fasting", "Losses", "Water (°C)",
+    "Pellet (mm)", "Fasting", "Losses", "Water (°C)", "Harvested",
   ])
 
   for day in fish.first..=today {
     for index, pen in farm.pens {
       (entry, state) = (pen.entry(day), fish.on(day)[index])
-      if state.fish.count == 0 and not pen.entries.has(day) { continue }
+      harvested = state.harvested.sum(haul => haul.fish.count)
+      if state.fish.count == 0 and harvested == 0 and not pen.entries.has(day) { continue }
       sheet.write_row([
         "{units.date_of(day)}",
         pen.name,
@@ -75,6 +76,7 @@ pub fn daily_csv(farm: Farm, fish: Ledger, today: Day) -> Text {
         if state.basis == :fasting { "yes" } else { "" },
         entry.losses.map(losses => "{losses}") else "",
         entry.temperature.map(temperature => "{temperature}") else "",
+        if harvested > 0 { "{harvested}" } else { "" },
       ])
     }
   }

@@ -1,5 +1,5 @@
 import ./example
-import ./farm { Entry, Movement }
+import ./farm { Entry, Harvest, Movement }
 import ./fixtures { fed, small_farm }
 import ./silo { Delivery }
 
@@ -51,10 +51,10 @@ test "the spreadsheet never gives an estimate as a record" {
   farm.pens[1].set_entry(today, Entry { sample: 2100, is_fasting: true })
   text = daily_csv(farm, ledger.run(farm, today - 5, today + 5), today)
   expect text.replace("\"", "").lines()[1..].map(line => Text(line.trim())) == [
-    "2027-02-28,North,100000,1000,,900,900,6,,0,9.0",
-    "2027-02-28,South,50000,2000,,,1000,9,,,",
-    "2027-03-01,North,100000,1009,,,908,6,,,",
-    "2027-03-01,South,50000,2016,2100,,1050,9,yes,,",
+    "2027-02-28,North,100000,1000,,900,900,6,,0,9.0,",
+    "2027-02-28,South,50000,2000,,,1000,9,,,,",
+    "2027-03-01,North,100000,1009,,,908,6,,,,",
+    "2027-03-01,South,50000,2016,2100,,1050,9,yes,,,",
   ]
 }
 
@@ -110,4 +110,24 @@ const old_backup: [u8] = embed "old_backup.json"
 
 test "a backup from before there were harvests still opens" {
   expect read_backup(old_backup.utf8_lossy()) == small_farm(today)
+}
+
+test "the spreadsheet's last column has each day's harvests, even if they empty the pen" {
+  var farm = small_farm(today - 1)
+  farm.pens[1].set_entry(today - 1, Entry { losses: 10 })
+  farm.harvests = [
+    Harvest { id: 1, day: today - 1, pen: 1, count: 49_990 },
+    Harvest { id: 2, day: today, pen: 0, count: 60_000 },
+    Harvest { id: 3, day: today, pen: 0, count: 40_000 },
+  ]
+  lines = daily_csv(farm, ledger.run(farm, today, today), today)
+    .replace("\"", "")
+    .lines()
+    .map(line => Text(line.trim()))
+  expect lines[0].ends_with("Water (°C),Harvested")
+  expect lines[1..] == [
+    "2027-02-28,North,100000,1000,,,1000,6,,,,",
+    "2027-02-28,South,0,0,,,0,6,,10,,49990",
+    "2027-03-01,North,0,0,,,0,6,,,,100000",
+  ]
 }
