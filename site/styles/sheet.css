@@ -103,13 +103,18 @@
 
 .figure {
   &.recorded { color: var(--foreground); font-weight: 600 }
-  &.projected, &.missing { color: var(--projection); font-style: italic }
+  &.projected, &.missing, &.planned_fast { color: var(--projection); font-style: italic }
   &.missing { background-color: var(--warning-soft); color: var(--warning) }
   &.short { background-color: var(--destructive-soft); color: var(--destructive) }
 
   &.fasting {
     background-image: repeating-linear-gradient(135deg, var(--accent) 0 3px, transparent 3px 6px);
     color: var(--foreground);
+  }
+
+  &.planned_fast {
+    background-image: radial-gradient(color-mix(in srgb, var(--projection) 35%, transparent) 0.8px, transparent 1px);
+    background-size: 4px 4px;
   }
 
   &.fed::after {

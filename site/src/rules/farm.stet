@@ -4,7 +4,7 @@ import json { Json }
 import ./feeding { FeedingTable }
 import ./sea { Normals }
 import ./silo { Silo }
-import ./units { Celsius, DailyKg, Day, FishCount, FishGrams, Losses, Name, Pellet }
+import ./units { Celsius, DailyKg, Day, DegreeDays, FishCount, FishGrams, Losses, Name, Pellet }
 
 // The pellet size is recorded too, so that a later weighing can't move this feed to another silo.
 pub data Meal { kg: DailyKg, pellet: Pellet }
@@ -29,11 +29,15 @@ pub data Movement { key id: Int, day: Day, origin: Origin, to: Size, count: Fish
 // Fish that have gone to slaughter. `weighed` is their average live weight, by the slaughterhouse.
 pub data Harvest { key id: Int, day: Day, pen: Size, count: FishCount, weighed: FishGrams? = none }
 
+// A harvest that's planned, and the fast before it. With no count, it's for all the pen's fish.
+pub data Plan { key id: Int, day: Day, pen: Size, count: FishCount?, degree_days: DegreeDays }
+
 pub data Farm {
   name: Name,
   pens: List<Pen>,
   movements: List<Movement> = [],
   harvests: List<Harvest> = [],
+  plans: List<Plan> = [],
   silos: List<Silo> = [],
   table: FeedingTable,
   normals: Normals,
@@ -42,6 +46,7 @@ pub data Farm {
   where pens.size >= 1
     and movements.all(movement => movement.is_among(pens.size))
     and harvests.all(harvest => harvest.pen < pens.size)
+    and plans.all(plan => plan.pen < pens.size)
 
 pub Meal is Json
 pub Entry is Json
@@ -49,6 +54,7 @@ pub Pen is Json
 pub Origin is Json
 pub Movement is Json
 pub Harvest is Json
+pub Plan is Json
 pub Farm is Json
 
 pub fn Movement.is_among(self, pen_count: Size) -> Bool {
@@ -72,6 +78,7 @@ pub fn Pen.set_entry(edit self, day: Day, entry: Entry) {
 pub fn Farm.recorded_days(self) -> List<Day> {
   claim every movement in @movements { result.has(movement.day) }
   claim every harvest in @harvests { result.has(harvest.day) }
+  claim every plan in @plans { result.has(plan.day) }
   claim every pen in @pens {
     every day, _ in pen.entries { result.has(day) }
   }
@@ -83,6 +90,7 @@ pub fn Farm.recorded_days(self) -> List<Day> {
 
   var days = @movements.map(movement => movement.day)
   days.append(@harvests.map(harvest => harvest.day))
+  days.append(@plans.map(plan => plan.day))
   for pen in @pens { days.append(pen.entries.keys()) }
   for silo in @silos {
     days.append(silo.soundings.keys())

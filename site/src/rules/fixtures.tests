@@ -1,5 +1,5 @@
 // A small farm whose figures are easy to work out by hand.
-import ./farm { Entry, Farm, Meal, Movement, Pen }
+import ./farm { Entry, Farm, Meal, Movement, Pen, Plan }
 import ./feeding { Band, FeedingTable }
 import ./sea { Normals }
 import ./silo { Silo, Sounding }
@@ -35,3 +35,8 @@ pub fn small_farm(stocked_on: Day) -> Farm {
 }
 
 pub fn fed(kg: units.DailyKg, pellet: Pellet) -> Entry { Entry { meal: Meal { kg, pellet } } }
+
+// A plan for South, with the usual fast.
+pub fn plan_for(day: Day, count: units.FishCount? = none, id: Int = 1) -> Plan {
+  Plan { id, day, pen: 1, count, degree_days: 40 }
+}

@@ -5,13 +5,15 @@
 // are fed.
 import ./census { agrees, agrees_on, count_on, net_moved }
 import ./farm { Entry, Farm, Harvest, Meal, Movement }
+import ./fasting { Fast }
 import ./feeding { FeedingTable, Rate }
 import ./sea { Reading }
 import ./stock { Stock, Weighing, weight_of }
 import ./units { Celsius, Day }
 
-// Where a day's feed figure comes from.
-pub type Basis = recorded | projected | fasting | empty
+// Where a day's feed figure comes from. The operator marks a `fasting` day, and a plan projects a
+// `planned_fast`.
+pub type Basis = recorded | projected | fasting | planned_fast | empty
 
 // The fish that left a pen in the harvest with this id.
 pub data Haul { id: Int, fish: Stock }
@@ -38,7 +40,7 @@ pub data Conflict { day: Day, pen: Size, reason: Reason }
 pub type Reason = too_few(has: Int, needs: Int) | nothing_to_feed | nothing_to_weigh
 
 // `days[i][pen]` is that pen on the day `first + i`.
-pub data Ledger { first: Day, days: List<List<PenDay>> }
+pub data Ledger { first: Day, days: List<List<PenDay>>, fasts: List<Fast> }
 
 pub fn Ledger.on(self, day: Day) -> read List<PenDay> { @days[day - @first] }
 
@@ -66,6 +68,10 @@ pub fn run(farm: Farm, from: Day, to: Day) -> Ledger {
   }
 
   claim if succeeds {
+    every plan in farm.plans { spans(result, plan.day) }
+  }
+
+  claim if succeeds {
     every pen in farm.pens {
       every day, _ in pen.entries { spans(result, day) }
     }
@@ -80,7 +86,7 @@ pub fn run(farm: Farm, from: Day, to: Day) -> Ledger {
 
   claim if succeeds {
     every i, pens in result.days {
-      follows(farm, result.first + i, day_before(farm, result.days, i), pens)
+      follows(farm, result.fasts, result.first + i, day_before(farm, result.days, i), pens)
     }
   }
 
@@ -88,6 +94,13 @@ pub fn run(farm: Farm, from: Day, to: Day) -> Ledger {
     every i, pens in result.days { are_counted(farm, result.first + i, pens) }
   }
 
+  // Every plan has its fast.
+  claim if succeeds {
+    result.fasts.size == farm.plans.size
+      and every at, plan in farm.plans { fasting.is_fast_for(farm, plan, result.fasts[at]) }
+  }
+
+  fasts = farm.plans.map(plan => fasting.fast_for(farm, plan))
   recorded = farm.recorded_days()
   first = min(from, recorded.min() else from)
   last = max(to, recorded.max() else to)
@@ -105,12 +118,14 @@ pub fn run(farm: Farm, from: Day, to: Day) -> Ledger {
     // The ledger only gets this far if every earlier day agrees.
     invariant every earlier: Day { earlier >= day or agrees_on(farm, earlier) }
     invariant days.size == day - first
-    invariant every i, pens in days { follows(farm, first + i, day_before(farm, days, i), pens) }
+    invariant every i, pens in days {
+      follows(farm, fasts, first + i, day_before(farm, days, i), pens)
+    }
 
-    days.push(next_day(farm, day, day_before(farm, days, days.size)))
+    days.push(next_day(farm, fasts, day, day_before(farm, days, days.size)))
   }
 
-  Ledger { first, days }
+  Ledger { first, days, fasts }
 }
 
 spec fn spans(ledger: Ledger, day: Int) -> Bool {
@@ -133,7 +148,7 @@ fn day_before(farm: Farm, days: [List<PenDay>], index: Size) -> List<PenDay> {
 }
 
 // Whether a day's counts and weights follow from the evening before and the day's records.
-spec fn follows(farm: Farm, day: Int, yesterday: [PenDay], today: [PenDay]) -> Bool {
+spec fn follows(farm: Farm, fasts: [Fast], day: Int, yesterday: [PenDay], today: [PenDay]) -> Bool {
   opaque
 
   claim if result { today.size == farm.pens.size }
@@ -153,6 +168,7 @@ spec fn follows(farm: Farm, day: Int, yesterday: [PenDay], today: [PenDay]) -> B
         known,
         pen.entry(known),
         census.harvests_of(farm, i, day),
+        fasts.any(fast => fast.covers(i, known)),
         yesterday[i].latest_reading,
         today[i],
       )
@@ -200,12 +216,13 @@ spec fn is_tended(
   day: Day,
   entry: Entry,
   harvests: [Harvest],
+  is_in_fast: Bool,
   earlier: Reading?,
   pen: PenDay,
 ) -> Bool {
   opaque
 
-  honors(entry, pen)
+  honors(entry, is_in_fast, pen)
     and is_thinned(entry, harvests, pen)
     and is_tempered(farm, day, entry, earlier, pen)
     and is_fed(farm.table, pen)
@@ -216,17 +233,21 @@ spec fn grams_stocked(movement: Movement, day: Int) -> Int {
 }
 
 // A recorded figure is used as it is, and only a blank one is projected.
-spec fn honors(entry: Entry, pen: PenDay) -> Bool {
+spec fn honors(entry: Entry, is_in_fast: Bool, pen: PenDay) -> Bool {
   (if entry.meal is some(meal) { pen.meal == meal })
     and (pen.basis == :recorded) == (entry.meal is not none)
     and (if entry.temperature is some(reading) { pen.temperature == reading })
     and (if entry.sample is some(each) { pen.fish.grams == pen.fish.count * each })
-    and (if entry.meal is none and entry.is_fasting { pen.meal.kg == 0 })
-    and (if entry.meal is none and not entry.is_fasting { pen.meal == pen.ration })
+    and (if entry.meal is none and (entry.is_fasting or is_in_fast) { pen.meal.kg == 0 })
+    and (if entry.meal is none and not entry.is_fasting and not is_in_fast {
+      pen.meal == pen.ration
+    })
     and (if pen.fish.count == 0 { pen.meal.kg == 0 })
     and (if entry.meal is none { pen.meal.pellet == pen.ration.pellet })
     and (pen.basis == :empty) == (entry.meal is none and pen.fish.count == 0)
     and (pen.basis == :fasting) == (entry.meal is none and pen.fish.count > 0 and entry.is_fasting)
+    and (pen.basis == :planned_fast)
+      == (entry.meal is none and pen.fish.count > 0 and not entry.is_fasting and is_in_fast)
 }
 
 // The dead take their share of the weight with them, then each harvest does, and the rest is the
@@ -277,11 +298,11 @@ spec fn is_fed(table: FeedingTable, pen: PenDay) -> Bool {
   }
 }
 
-fn next_day(farm: Farm, day: Day, yesterday: [PenDay]) -> List<PenDay> {
+fn next_day(farm: Farm, fasts: [Fast], day: Day, yesterday: [PenDay]) -> List<PenDay> {
   require yesterday.size == farm.pens.size
   proved require are_counted(farm, day - 1, yesterday)
   claim succeeds == agrees_on(farm, day)
-  claim if succeeds { follows(farm, day, yesterday, result) }
+  claim if succeeds { follows(farm, fasts, day, yesterday, result) }
   claim if succeeds { are_counted(farm, day, result) }
 
   var stocks = yesterday.map(pen => pen.evening)
@@ -305,6 +326,7 @@ fn next_day(farm: Farm, day: Day, yesterday: [PenDay]) -> List<PenDay> {
           day,
           farm.pens[at].entry(day),
           census.harvests_of(farm, at, day),
+          fasts.any(fast => fast.covers(at, day)),
           yesterday[at].latest_reading,
           done,
         )
@@ -315,6 +337,7 @@ fn next_day(farm: Farm, day: Day, yesterday: [PenDay]) -> List<PenDay> {
       day,
       pen.entry(day),
       farm.harvests.filter(it => it.day == day and it.pen == i),
+      fasts.any(fast => fast.covers(i, day)),
       stocks[i],
       yesterday[i].latest_reading,
     ) catch Reason(reason) {
@@ -373,6 +396,7 @@ fn tend(
   day: Day,
   entry: Entry,
   harvests: [Harvest],
+  is_in_fast: Bool,
   take stock: Stock,
   earlier: Reading?,
 ) -> PenDay {
@@ -381,7 +405,9 @@ fn tend(
     result.evening.count == old stock.count - (entry.losses else 0) - harvests.sum(it => it.count)
   }
 
-  claim if succeeds { is_tended(farm, day, entry, harvests, earlier, result) }
+  claim if succeeds {
+    is_tended(farm, day, entry, harvests, is_in_fast, earlier, result)
+  }
 
   // Only a record that can't be true is refused.
   claim succeeds == census.is_possible(entry, old stock.count, harvests.sum(it => it.count))
@@ -401,7 +427,7 @@ fn tend(
   band = farm.table.bands[farm.table.row_for(stock.fish_grams())]
   rate = band.rate_at(temperature)
   ration = Meal { kg: feeding.ration(stock.grams, rate), pellet: band.pellet }
-  basis = basis_of(entry, stock)
+  basis = basis_of(entry, is_in_fast, stock)
   meal = entry.meal else if basis == :projected { ration } else { Meal { ..ration, kg: 0 } }
 
   var evening = stock
@@ -447,8 +473,9 @@ fn take_harvests(edit stock: Stock, harvests: [Harvest]) -> List<Haul> {
   hauls
 }
 
-fn basis_of(entry: Entry, stock: Stock) -> Basis {
+fn basis_of(entry: Entry, is_in_fast: Bool, stock: Stock) -> Basis {
   if entry.meal is not none { return :recorded }
   if stock.count == 0 { return :empty }
-  if entry.is_fasting { :fasting } else { :projected }
+  if entry.is_fasting { return :fasting }
+  if is_in_fast { :planned_fast } else { :projected }
 }

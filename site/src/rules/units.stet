@@ -18,6 +18,7 @@ pub const max_daily_kg = 100_000
 pub type FishCount = Int where 1 <= it <= 2_000_000, "must be 1 to 2 000 000 fish"
 pub type Losses = Int where 0 <= it <= 2_000_000, "must be 0 to 2 000 000 fish"
 pub type FishGrams = Int where 1 <= it <= 20_000, "must be 1 to 20 000 g"
+pub type DegreeDays = Int where 0 <= it <= 200, "must be 0 to 200 degree-days"
 pub type DailyKg = Int where 0 <= it <= max_daily_kg, "must be 0 to 100 000 kg"
 pub type SiloKg = Int where 0 <= it <= 1_000_000, "must be 0 to 1 000 000 kg"
 pub type LoadKg = Int where 1 <= it <= 1_000_000, "must be 1 to 1 000 000 kg"

@@ -15,7 +15,9 @@ import ./figures { Figure, Line }
 // Fasting and confirming apply to a pen's whole day, whichever of its rows are selected.
 live selected: List<(Size, Day)> = pen_days(cursor.selected_lines(), cursor.selected_days())
 
-pub live can_fast = @selected.any(((pen, day)) => book.fish.on(day)[pen].basis == :projected)
+pub live can_fast =
+  @selected.any(((pen, day)) => book.fish.on(day)[pen].basis is :projected | :planned_fast)
+
 pub live can_end_fast = @selected.any(((pen, day)) => book.fish.on(day)[pen].basis == :fasting)
 
 pub live can_confirm =
@@ -45,7 +47,8 @@ pub fn clear() {
   })
 }
 
-// Makes every selected day a fasting day, or feeds them all again if they already are.
+// Makes every selected day a fasting day, or feeds them all again if they already are. A plan's
+// fast is only a projection, so its days are marked like any others.
 pub fn toggle_fasting() {
   is_fasting = @can_fast
   book.try_change(farm => {

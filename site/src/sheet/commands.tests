@@ -224,3 +224,30 @@ test "tomorrow's fasting column, pasted on today, leaves today's feed and losses
   expect saved_farm(tab)?.pens.first()?.entry(today) == Entry { ..fed(640, :mm6), losses: 33 }
   expect tab.count(css(".toast")) == 0
 }
+
+fn with_plan() -> Farm {
+  Farm { ..small_farm(today), plans: [fixtures.plan_for(today + 7)] }
+}
+
+test "a plan's fast is copied as a projection, and only a plain fast marks a day" {
+  tab = open_farm(with_plan())
+  text = copy_from(tab, cell(1, "feed", 3))
+  expect clipboard_text.read(text) == [["~fast"]]
+  paste_on(tab, cell(0, "feed", 2), text)
+  expect saved_farm(tab) == with_plan()
+  paste_on(tab, cell(0, "feed", 2), "fast")
+  expect has_class(tab, cell(0, "feed", 2), "fasting")
+}
+
+test "a plan's fasting day names its plan, until F marks it as the operator's" {
+  tab = open_farm(with_plan())
+  thursday = cell(1, "feed", 3)
+  tab.click(thursday)
+  expect has_class(tab, thursday, "planned_fast")
+  expect tab.has_text(css(".inspector"), "the plan to harvest all the fish from South on Mon 8 Mar")
+  tab.press("f")
+  expect has_class(tab, thursday, "fasting")
+    and tab.is_visible("A fasting day, with no feed and no growth.")
+  tab.press("f")
+  expect has_class(tab, thursday, "planned_fast") and saved_farm(tab) == with_plan()
+}

@@ -1,12 +1,13 @@
 // Says in a sentence where a cell's figure comes from.
-import ../rules/farm { Entry, Farm, Harvest, Movement }
-import ../rules/ledger { PenDay }
+import ../rules/farm { Entry, Farm, Harvest, Movement, Plan }
+import ../rules/ledger { Ledger, PenDay }
 import ../rules/stock { Weighing }
 import ../rules/units { Day }
 import ../rules/words { number }
 import ./figures { Line }
 
-pub fn cell(farm: Farm, line: Line, day: Day, pen: PenDay, today: Day) -> Text {
+pub fn cell(farm: Farm, line: Line, day: Day, fish: Ledger, today: Day) -> Text {
+  pen = fish.on(day)[line.pen]
   entry = farm.pens[line.pen].entry(day)
   if line.measure == :losses { return count(farm, line.pen, day, pen) }
   if pen.fish.count == 0 { return "There are no fish in this pen." }
@@ -14,6 +15,7 @@ pub fn cell(farm: Farm, line: Line, day: Day, pen: PenDay, today: Day) -> Text {
   match line.measure {
     :temperature => temperature(entry, pen)
     :weight => weight(pen, day <= today)
+    _ if pen.basis == :planned_fast => planned_fast(farm, fish, line.pen, day)
     else => feed(pen, day < today)
   }
 }
@@ -27,6 +29,11 @@ fn feed(pen: PenDay, has_passed: Bool) -> Text {
     _ if has_passed => "No feed is recorded, so the table's {ration} is assumed."
     else => "{sum} at {pen.temperature} °C = {ration}"
   }
+}
+
+fn planned_fast(farm: Farm, fish: Ledger, pen: Size, day: Day) -> Text {
+  names = fish.fasts.filter(fast => fast.covers(pen, day)).map(fast => name_plan(farm, fast.plan))
+  "Fasting for {names.join(", and for ")}. Press F to mark the day as your own."
 }
 
 fn count(farm: Farm, index: Size, day: Day, pen: PenDay) -> Text {
@@ -54,6 +61,11 @@ pub fn describe(farm: Farm, movement: Movement) -> Text {
 pub fn describe_harvest(farm: Farm, harvest: Harvest) -> Text {
   each = harvest.weighed.map(grams => " of {number(grams)} g") else ""
   "{number(harvest.count)} fish{each} harvested from {farm.pens[harvest.pen].name}"
+}
+
+pub fn name_plan(farm: Farm, plan: Plan) -> Text {
+  fish = plan.count.map(count => number(count)) else "all the"
+  "the plan to harvest {fish} fish from {farm.pens[plan.pen].name} on {words.day(plan.day)}"
 }
 
 fn temperature(entry: Entry, pen: PenDay) -> Text {

@@ -8,7 +8,7 @@ import ../rules/units { Day }
 pub data Line { pen: Size, measure: Measure }
 
 // `missing` is a day that has passed without its feed being recorded.
-pub type Kind = recorded | projected | missing | fasting | blank
+pub type Kind = recorded | projected | missing | fasting | planned_fast | blank
 
 pub data Figure { text: Text, kind: Kind }
 
@@ -35,7 +35,7 @@ pub fn recorded_text(measure: Measure, entry: Entry) -> Text {
 pub const estimate_mark = "~"
 
 pub fn Figure.copied(self) -> Text {
-  if @kind is :projected | :missing { "{estimate_mark}{@text}" } else { @text }
+  if @kind is :projected | :missing | :planned_fast { "{estimate_mark}{@text}" } else { @text }
 }
 
 pub fn figure(measure: Measure, entry: Entry, pen: PenDay, day: Day, today: Day) -> Figure {
@@ -45,6 +45,10 @@ pub fn figure(measure: Measure, entry: Entry, pen: PenDay, day: Day, today: Day)
 
   match measure {
     :feed if pen.basis == :fasting => Figure { text: entries.fasting_word, kind: :fasting }
+    :feed if pen.basis == :planned_fast => Figure {
+      text: entries.fasting_word,
+      kind: :planned_fast,
+    }
     :feed => Figure { text: "{pen.meal.kg}", kind: if day < today { :missing } else { :projected } }
     :losses => Figure { text: "", kind: :blank }
     :temperature => Figure { text: "{pen.temperature}", kind: :projected }

@@ -8,11 +8,10 @@ import ./explain
 
 pub view Inspector() {
   pen = book.farm.pens[cursor.line.pen]
-  shown = book.fish.on(cursor.day)[cursor.line.pen]
 
   <div class="inspector">
     <strong>"{pen.name}, {words.day(cursor.day)}"</strong>
-    <p role="status">{explain.cell(book.farm, cursor.line, cursor.day, shown, book.today)}</p>
+    <p role="status">{explain.cell(book.farm, cursor.line, cursor.day, book.fish, book.today)}</p>
     if cursor.line.measure == :feed and pen.entry(cursor.day).meal is some(meal) {
       <select aria-label="Pellet that was fed" value={meal.pellet} on.change={set_pellet(value)}>
         for pellet in Pellet.all { <option value={pellet.name}>{pellet.label()}</option> }

@@ -7,6 +7,7 @@ pub view Key() {
       <dt class="figure projected">"852"</dt><dd>"Projected from the feeding table"</dd>
       <dt class="figure projected short">"860"</dt><dd>"No silo has enough of its size"</dd>
       <dt class="figure fasting">"fast"</dt><dd>"Select days and press " <kbd>"F"</kbd></dd>
+      <dt class="figure planned_fast">"fast"</dt><dd>"Projected before a planned harvest"</dd>
       <dt class="figure recorded sample">"1420"</dt><dd>"A sample, typed as a weight"</dd>
       <dt class="lane-sample">"12.4"</dt><dd>"Tonnes in a silo that evening"</dd>
     </dl>
