@@ -36,7 +36,7 @@ live saved = storage.slot(
 pub live farm: Farm = @saved.value
 pub live last_day: Day = @today + units.days_ahead
 
-live projection = checked.project(@farm, @today - days_behind, @last_day) catch _ {
+live projection = checked.project(@farm, @today - days_behind, @last_day, today: @today) catch _ {
   panic("`save` and `read_backup` are proved to let through only a farm whose records agree")
 }
 

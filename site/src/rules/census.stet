@@ -66,3 +66,7 @@ pub spec fn has_no_record(farm: Farm, day: Day) -> Bool {
     and (every harvest in farm.harvests { harvest.day != day })
     and every pen in farm.pens { not pen.entries.has(day) }
 }
+
+pub spec fn has_no_record_after(farm: Farm, last: Day) -> Bool {
+  every day: Day { day <= last or has_no_record(farm, day) }
+}

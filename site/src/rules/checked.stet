@@ -16,14 +16,23 @@ pub data Projection { checked: CheckedFarm, fish: Frozen<Ledger> }
 pub spec fn is_sound(farm: Farm) -> Bool { agrees(farm) and has_own_ids(farm) }
 
 // Refuses a farm whose records contradict each other. Working out its days is what checks it.
-pub fn project(farm: Farm, from: Day, to: Day) -> Projection fails Refusal {
+// Without `today`, no plan takes any fish.
+pub fn project(farm: Farm, from: Day, to: Day, today: Day? = none) -> Projection fails Refusal {
   claim succeeds == is_sound(farm)
   claim if succeeds { identical(result.checked.farm, farm) }
-  claim if succeeds { result.fish.value == ledger.run(farm, from, to) }
+  claim if succeeds { result.fish.value == work_out(farm, from, to, today) }
 
   if not has_own_ids(farm) { refuse("Two records have the same number.") }
-  fish = ledger.run(farm, from, to) catch conflict { refuse(explain(conflict, farm)) }
+  fish = work_out(farm, from, to, today) catch conflict { refuse(explain(conflict, farm)) }
   Projection { checked: CheckedFarm { farm }, fish: Frozen.of(fish) }
+}
+
+fn work_out(farm: Farm, from: Day, to: Day, today: Day?) -> Ledger {
+  if today is some(now) {
+    ledger.run_with_plans(farm, from, to, now)
+  } else {
+    ledger.run(farm, from, to)
+  }
 }
 
 fn has_own_ids(farm: Farm) -> Bool {

@@ -64,6 +64,10 @@ pub fn Movement.is_among(self, pen_count: Size) -> Bool {
 
 pub fn Movement.touches(self, pen: Size) -> Bool { @to == pen or @origin == :pen(pen) }
 
+pub fn Plan.takes_of(self, in_pen: Int) -> Int {
+  if @count is some(asked) { min(asked, in_pen) } else { in_pen }
+}
+
 pub fn Pen.entry(self, day: Day) -> Entry { @entries.get(day) else Entry {} }
 
 pub fn Pen.set_entry(edit self, day: Day, entry: Entry) {

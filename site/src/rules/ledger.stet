@@ -1,10 +1,10 @@
 // Works out every pen's fish, weight and feed, one day after another, from the farm's records.
 //
 // Within a day, fish are first stocked and transferred, in the order that those were recorded. Then
-// the losses are taken out, then the harvests, then a sample is weighed, and last of all the fish
-// are fed.
+// the losses are taken out, then the harvests, then a sample is weighed, and the fish are fed. Last
+// of all, the plans take theirs.
 import ./census { agrees, agrees_on, count_on, net_moved }
-import ./farm { Entry, Farm, Harvest, Meal, Movement }
+import ./farm { Entry, Farm, Harvest, Meal, Movement, Plan }
 import ./fasting { Fast }
 import ./feeding { FeedingTable, Rate }
 import ./sea { Reading }
@@ -15,7 +15,7 @@ import ./units { Celsius, Day }
 // `planned_fast`.
 pub type Basis = recorded | projected | fasting | planned_fast | empty
 
-// The fish that left a pen in the harvest with this id.
+// The fish that left a pen in the harvest, or the plan, with this id.
 pub data Haul { id: Int, fish: Stock }
 
 pub data PenDay {
@@ -25,6 +25,11 @@ pub data PenDay {
   // These are the fish as they were at feeding time.
   fish: Stock = Stock(),
   evening: Stock = Stock(),
+  planned: List<Haul> = [],
+  // These are the fish that the day's plans leave.
+  night: Stock = Stock(),
+  // This is how many fish plans have taken from the pen so far, which only claims need.
+  gone: ProofOnly<Int> = proof_only(0),
   weighing: Weighing? = none,
   latest_reading: Reading? = none,
   temperature: Celsius = 0.0,
@@ -39,8 +44,8 @@ pub data PenDay {
 pub data Conflict { day: Day, pen: Size, reason: Reason }
 pub type Reason = too_few(has: Int, needs: Int) | nothing_to_feed | nothing_to_weigh
 
-// `days[i][pen]` is that pen on the day `first + i`.
-pub data Ledger { first: Day, days: List<List<PenDay>>, fasts: List<Fast> }
+// `days[i][pen]` is that pen on the day `first + i`. Only the `counted` plans take fish.
+pub data Ledger { first: Day, days: List<List<PenDay>>, fasts: List<Fast>, counted: List<Plan> }
 
 pub fn Ledger.on(self, day: Day) -> read List<PenDay> { @days[day - @first] }
 
@@ -49,10 +54,52 @@ pub fn Ledger.harvested(self, harvest: Harvest) -> Stock {
     else panic("a ledger has all of its farm's harvests")
 }
 
-// Runs from the first record, or from `from` if that's earlier, through the last record or `to`.
-pub fn run(farm: Farm, from: Day, to: Day) -> Ledger {
-  // Whether it's refused depends on the records alone, and not on the days that were asked for.
+// Returns none if the plan isn't counted.
+pub fn Ledger.planned(self, plan: Plan) -> Stock? {
+  @on(plan.day)[plan.pen].planned.first_where(haul => haul.id == plan.id)?.fish
+}
+
+// Counts the plans whose day hasn't passed. A wrong clock can leave a record that's dated after one
+// of them, and needs its fish. Then the plan gives way, so that the record is never refused.
+pub fn run_with_plans(farm: Farm, from: Day, to: Day, today: Day) -> Ledger {
   claim succeeds == agrees(farm)
+  claim if succeeds { result == run(farm, from, to, counted: result.counted) }
+  claim if succeeds {
+    every plan in result.counted { farm.plans.has(plan) and plan.day >= today }
+  }
+
+  claim if succeeds and census.has_no_record_after(farm, today) {
+    result.counted == farm.plans.filter(plan => plan.day >= today)
+  }
+
+  // Up to and including today, a pen's fish follow from the records alone.
+  claim if succeeds {
+    every i, pens in result.days {
+      if result.first + i <= today {
+        every at, pen in pens { pen.fish.count == count_on(farm, at, result.first + i) }
+      }
+    }
+  }
+
+  var counted = farm.plans.filter(plan => plan.day >= today)
+  loop {
+    return run(farm, from, to, counted: counted) catch conflict {
+      at = counted.find_last_where(plan => plan.pen == conflict.pen and plan.day < conflict.day)
+        else return run(farm, from, to)
+      _ = counted.remove(at)
+      continue
+    }
+  }
+}
+
+// Runs from the first record, or from `from` if that's earlier, through the last record or `to`.
+pub fn run(farm: Farm, from: Day, to: Day, counted: [Plan] = []) -> Ledger {
+  // Whether it's refused depends on the records alone, and not on the days that were asked for,
+  // unless a record comes after a plan that's counted.
+  claim if succeeds { agrees(farm) and result.counted == counted }
+  claim if every plan in counted { census.has_no_record_after(farm, plan.day) } {
+    succeeds == agrees(farm)
+  }
 
   claim if succeeds {
     result.first <= from and to < result.first + result.days.size
@@ -86,12 +133,12 @@ pub fn run(farm: Farm, from: Day, to: Day) -> Ledger {
 
   claim if succeeds {
     every i, pens in result.days {
-      follows(farm, result.fasts, result.first + i, day_before(farm, result.days, i), pens)
+      follows(farm, result.fasts, counted, result.first + i, day_before(farm, result.days, i), pens)
     }
   }
 
   claim if succeeds {
-    every i, pens in result.days { are_counted(farm, result.first + i, pens) }
+    every i, pens in result.days { are_counted(farm, counted, result.first + i, pens) }
   }
 
   // Every plan has its fast.
@@ -119,36 +166,53 @@ pub fn run(farm: Farm, from: Day, to: Day) -> Ledger {
     invariant every earlier: Day { earlier >= day or agrees_on(farm, earlier) }
     invariant days.size == day - first
     invariant every i, pens in days {
-      follows(farm, fasts, first + i, day_before(farm, days, i), pens)
+      follows(farm, fasts, counted, first + i, day_before(farm, days, i), pens)
     }
 
-    days.push(next_day(farm, fasts, day, day_before(farm, days, days.size)))
+    days.push(next_day(farm, fasts, counted, day, day_before(farm, days, days.size)))
   }
 
-  Ledger { first, days, fasts }
+  Ledger { first, days, fasts, counted }
 }
 
 spec fn spans(ledger: Ledger, day: Int) -> Bool {
   ledger.first <= day < ledger.first + ledger.days.size
 }
 
-spec fn are_counted(farm: Farm, day: Int, pens: [PenDay]) -> Bool {
-  pens.size == farm.pens.size
-    and every at, pen in pens { pen.evening.count == count_on(farm, at, day) }
+// Each pen has the fish that the records give it, less those that plans have taken. None are taken
+// before the end of the first plan's day.
+spec fn are_counted(farm: Farm, counted: [Plan], day: Int, pens: [PenDay]) -> Bool {
+  pens.size == farm.pens.size and every at, pen in pens { is_counted(farm, counted, day, at, pen) }
+}
+
+spec fn is_counted(farm: Farm, counted: [Plan], day: Int, at: Int, pen: PenDay) -> Bool {
+  pen.gone >= 0
+    and pen.night.count + pen.gone == count_on(farm, at, day)
+    and (if every plan in counted { plan.day > day } { pen.gone == 0 })
+    and (if every plan in counted { plan.day >= day } { pen.fish.count == count_on(farm, at, day) })
 }
 
 // Every pen is empty before the ledger's first day.
 fn day_before(farm: Farm, days: [List<PenDay>], index: Size) -> List<PenDay> {
   claim if index > 0 { result == days[index - 1] }
   claim if index == 0 {
-    every pen in result { pen.evening.count == 0 and pen.latest_reading is none }
+    every pen in result {
+      pen.fish.count == 0 and pen.night.count == 0 and pen.gone == 0 and pen.latest_reading is none
+    }
   }
 
   if index == 0 { List.filled(farm.pens.size, PenDay {}) } else { days[index - 1] }
 }
 
 // Whether a day's counts and weights follow from the evening before and the day's records.
-spec fn follows(farm: Farm, fasts: [Fast], day: Int, yesterday: [PenDay], today: [PenDay]) -> Bool {
+spec fn follows(
+  farm: Farm,
+  fasts: [Fast],
+  counted: [Plan],
+  day: Int,
+  yesterday: [PenDay],
+  today: [PenDay],
+) -> Bool {
   opaque
 
   claim if result { today.size == farm.pens.size }
@@ -157,7 +221,7 @@ spec fn follows(farm: Farm, fasts: [Fast], day: Int, yesterday: [PenDay], today:
     and yesterday.size == farm.pens.size
     and today.size == farm.pens.size
     and are_moved(
-      yesterday.map(pen => pen.evening),
+      yesterday.map(pen => pen.night),
       farm.movements,
       day,
       today.map(pen => pen.morning),
@@ -172,6 +236,8 @@ spec fn follows(farm: Farm, fasts: [Fast], day: Int, yesterday: [PenDay], today:
         yesterday[i].latest_reading,
         today[i],
       )
+        and is_as_planned(counted.filter(it => it.day == day and it.pen == i), today[i])
+        and today[i].gone == yesterday[i].gone + fish_in(today[i].planned)
     }
 }
 
@@ -273,6 +339,24 @@ spec fn are_harvested(harvests: [Harvest], count: Int, grams: Int, hauls: [Haul]
   }
 }
 
+// The fish that plans take are gone by night, with their weight, and no others are.
+spec fn is_as_planned(plans: [Plan], pen: PenDay) -> Bool {
+  are_planned(plans, pen.evening.count, pen.evening.grams, pen.planned)
+    and pen.night.count + fish_in(pen.planned) == pen.evening.count
+    and pen.night.grams + grams_in(pen.planned) == pen.evening.grams
+}
+
+// Each plan takes what it asks for, or else all that the earlier ones left.
+spec fn are_planned(plans: [Plan], count: Int, grams: Int, hauls: [Haul]) -> Bool {
+  hauls.size == plans.size and every at, haul in hauls {
+    left = count - fish_in(hauls[..at])
+    haul.id == plans[at].id
+      and haul.fish.count
+        == (if plans[at].count is some(asked) and asked <= left { asked } else { left })
+      and haul.fish.grams == weight_of(haul.fish.count, left, grams - grams_in(hauls[..at]))
+  }
+}
+
 spec fn fish_in(hauls: [Haul]) -> Int { hauls.sum(haul => haul.fish.count) }
 
 spec fn grams_in(hauls: [Haul]) -> Int { hauls.sum(haul => haul.fish.grams) }
@@ -298,14 +382,24 @@ spec fn is_fed(table: FeedingTable, pen: PenDay) -> Bool {
   }
 }
 
-fn next_day(farm: Farm, fasts: [Fast], day: Day, yesterday: [PenDay]) -> List<PenDay> {
+fn next_day(
+  farm: Farm,
+  fasts: [Fast],
+  counted: [Plan],
+  day: Day,
+  yesterday: [PenDay],
+) -> List<PenDay> {
   require yesterday.size == farm.pens.size
-  proved require are_counted(farm, day - 1, yesterday)
-  claim succeeds == agrees_on(farm, day)
-  claim if succeeds { follows(farm, fasts, day, yesterday, result) }
-  claim if succeeds { are_counted(farm, day, result) }
+  proved require are_counted(farm, counted, day - 1, yesterday)
+  claim if succeeds { agrees_on(farm, day) }
+  claim if census.has_no_record(farm, day) or every plan in counted { plan.day >= day } {
+    succeeds == agrees_on(farm, day)
+  }
 
-  var stocks = yesterday.map(pen => pen.evening)
+  claim if succeeds { follows(farm, fasts, counted, day, yesterday, result) }
+  claim if succeeds { are_counted(farm, counted, day, result) }
+
+  var stocks = yesterday.map(pen => pen.night)
   move_fish(edit stocks, farm.movements, day)
 
   var today = List<PenDay>()
@@ -316,7 +410,7 @@ fn next_day(farm: Farm, fasts: [Fast], day: Day, yesterday: [PenDay]) -> List<Pe
         farm.pens[at].entry(day),
         stocks[at].count,
         census.fish_harvested(farm, at, day),
-      ) and done.evening.count == count_on(farm, at, day)
+      ) and is_counted(farm, counted, day, at, done)
     }
 
     invariant every at, done in today {
@@ -330,9 +424,11 @@ fn next_day(farm: Farm, fasts: [Fast], day: Day, yesterday: [PenDay]) -> List<Pe
           yesterday[at].latest_reading,
           done,
         )
+        and is_as_planned(counted.filter(it => it.day == day and it.pen == at), done)
+        and done.gone == yesterday[at].gone + fish_in(done.planned)
     }
 
-    tended = tend(
+    var tended = tend(
       farm,
       day,
       pen.entry(day),
@@ -344,6 +440,9 @@ fn next_day(farm: Farm, fasts: [Fast], day: Day, yesterday: [PenDay]) -> List<Pe
       fail Conflict { day, pen: i, reason }
     }
 
+    tended.planned =
+      take_planned(edit tended.night, counted.filter(it => it.day == day and it.pen == i))
+    tended.gone = proof_only(yesterday[i].gone + fish_in(tended.planned))
     today.push(tended)
   }
 
@@ -390,7 +489,7 @@ fn transfer(edit stocks: List<Stock>, from: Size, to: Size, count: units.FishCou
   stocks[to].take_in(moved)
 }
 
-// One pen's day, once fish have been moved in and out of it.
+// One pen's day, once fish have been moved in and out of it, and before any plan takes them.
 fn tend(
   farm: Farm,
   day: Day,
@@ -400,7 +499,11 @@ fn tend(
   take stock: Stock,
   earlier: Reading?,
 ) -> PenDay {
-  claim if succeeds { identical(result.morning, old stock) }
+  claim if succeeds {
+    identical(result.morning, old stock) and identical(result.night, result.evening)
+  }
+
+  claim if succeeds { result.fish.count == result.evening.count }
   claim if succeeds {
     result.evening.count == old stock.count - (entry.losses else 0) - harvests.sum(it => it.count)
   }
@@ -440,6 +543,7 @@ fn tend(
     harvested,
     fish: stock,
     evening,
+    night: evening,
     weighing,
     latest_reading,
     temperature,
@@ -468,6 +572,20 @@ fn take_harvests(edit stock: Stock, harvests: [Harvest]) -> List<Haul> {
   for harvest in harvests {
     if harvest.count > stock.count { fail Reason.too_few(stock.count, harvest.count) }
     hauls.push(Haul { id: harvest.id, fish: stock.take_out(harvest.count) })
+  }
+
+  hauls
+}
+
+fn take_planned(edit stock: Stock, plans: [Plan]) -> List<Haul> {
+  claim are_planned(plans, old stock.count, old stock.grams, result)
+  claim stock.count + fish_in(result) == old stock.count
+  claim stock.grams + grams_in(result) == old stock.grams
+
+  var hauls = List<Haul>()
+  for plan in plans {
+    count = plan.takes_of(stock.count)
+    hauls.push(Haul { id: plan.id, fish: if count > 0 { stock.take_out(count) } else { Stock() } })
   }
 
   hauls

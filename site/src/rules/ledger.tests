@@ -1,4 +1,4 @@
-import ./fixtures { fed, small_farm }
+import ./fixtures { fed, plan_for, small_farm }
 
 const start: Day = 20_000
 
@@ -148,4 +148,53 @@ test "a transfer leaves that morning's fish and weight as they'd be without it" 
   after = run(farm, start, start + 3).days[3]
   expect after.sum(pen => pen.fish.count) == 150_000
   expect after.sum(pen => pen.fish.grams) == before.sum(pen => pen.fish.grams)
+}
+
+fn fish_taken(farm: Farm, today: Day) -> List<Int?> {
+  fish = run_with_plans(farm, start, start + 9, today)
+  farm.plans.map(plan => fish.planned(plan)?.count)
+}
+
+test "a plan's fish leave at the end of its day, with what they've grown on it" {
+  var farm = Farm { ..small_farm(start), plans: [plan_for(start)] }
+  farm.pens[1].set_entry(start, fed(900, :mm9))
+  fish = run_with_plans(farm, start, start + 1, start)
+  expect fish.days.map(pens => (pens[1].fish.count, Int(pens[1].meal.kg)))
+    == [(50_000, 900), (0, 0)]
+  expect fish.planned(farm.plans[0])?.grams == 100_720_000
+}
+
+test "plans take what's there, by day and then in the order entered, unless their day has passed" {
+  var farm = small_farm(start)
+  farm.plans = [
+    plan_for(start + 3, count: 30_000, id: 9),
+    plan_for(start + 3, count: 30_000, id: 2),
+    plan_for(start + 3, id: 3),
+    plan_for(start + 1, count: 5000, id: 4),
+  ]
+  expect fish_taken(farm, start + 1) == [30_000, 15_000, 0, 5000]
+  expect fish_taken(farm, start + 2) == [30_000, 20_000, 0, none]
+}
+
+test "a plan for all takes more fish than could be typed" {
+  var farm = Farm { ..small_farm(start), plans: [plan_for(start)] }
+  farm.movements.push(Movement { ..farm.movements[1], id: 3, count: 2_000_000 })
+  expect fish_taken(farm, start) == [2_050_000]
+}
+
+test "a plan gives way to a later record only if that needs its fish" {
+  var farm = small_farm(start)
+  farm.plans = [
+    plan_for(start + 1, count: 49_000),
+    plan_for(start + 2, id: 2),
+    Plan { ..plan_for(start + 2, id: 3), pen: 0 },
+  ]
+  farm.pens[1].set_entry(start + 400, each(Entry { losses: 1000 }, fed(1, :mm9), Entry {
+    sample: 900,
+  }))
+
+  expect fish_taken(farm, start) == [49_000, none, 100_000]
+
+  farm.pens[1].set_entry(start + 400, Entry { losses: 50_001 })
+  expect fish_taken(farm, start) fails Conflict { reason: :too_few(50_000, 50_001), .. }
 }

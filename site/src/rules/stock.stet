@@ -70,8 +70,8 @@ pub fn Stock.lose(edit self, count: Int) {
 
 // Takes out fish of average weight. They take their part of the tally with them, so that a later
 // weighing in either pen compares the feed and the growth of the same fish.
-pub fn Stock.take_out(edit self, count: FishCount) -> Stock {
-  require count <= @count
+pub fn Stock.take_out(edit self, count: Int) -> Stock {
+  require 0 < count <= @count
   claim result.count == count and @count + result.count == old @count
   claim @grams + result.grams == old @grams
 
