@@ -38,6 +38,7 @@ fn work_out(farm: Farm, from: Day, to: Day, today: Day?) -> Ledger {
 fn has_own_ids(farm: Farm) -> Bool {
   not has_repeats(farm.movements.map(movement => movement.id))
     and not has_repeats(farm.harvests.map(harvest => harvest.id))
+    and not has_repeats(farm.plans.map(plan => plan.id))
     and not has_repeats(deliveries.all(farm.silos).map(placed => placed.delivery.id))
 }
 

@@ -7,6 +7,7 @@ import ./farm { Farm }
 import ./harvests
 import ./ledger { Ledger }
 import ./movements
+import ./plans
 import ./units { Day }
 
 const largest_id = 1 << 62
@@ -34,6 +35,7 @@ pub fn read_backup(text: Str) -> Farm? {
 fn has_unusable_id(farm: Farm) -> Bool {
   farm.movements.any(it => it.id == movements.new_id or it.id > largest_id)
     or farm.harvests.any(it => it.id == harvests.new_id or it.id > largest_id)
+    or farm.plans.any(it => it.id == plans.new_id or it.id > largest_id)
     or deliveries.all(farm.silos)
       .any(it => it.delivery.id == deliveries.new_id or it.delivery.id > largest_id)
 }
@@ -41,6 +43,7 @@ fn has_unusable_id(farm: Farm) -> Bool {
 fn number_records(edit farm: Farm) {
   for at, edit movement in farm.movements { movement.id = at + 1 }
   for at, edit harvest in farm.harvests { harvest.id = at + 1 }
+  for at, edit plan in farm.plans { plan.id = at + 1 }
 
   var last_id = 0
   for edit silo in farm.silos {

@@ -1,5 +1,5 @@
 // Adds, names and removes the farm's pens and silos.
-import ./farm { Farm, Harvest, Movement, Pen }
+import ./farm { Farm, Harvest, Movement, Pen, Plan }
 import ./refusal { refuse }
 import ./silo { Silo }
 import ./units { Name }
@@ -27,7 +27,8 @@ pub fn add_silo(edit farm: Farm) {
   farm.silos.push(Silo { name, capacity: farm.silos.last()?.capacity else usual_capacity })
 }
 
-// Only a pen that has never had fish can go, since the counts of the others may rest on it.
+// Only a pen that has never had fish can go, since the counts of the others may rest on it. Its
+// plans go with it.
 pub fn remove_pen(edit farm: Farm, index: Size) {
   require index < farm.pens.size
   claim succeeds
@@ -40,6 +41,7 @@ pub fn remove_pen(edit farm: Farm, index: Size) {
     pens: farm.pens,
     movements: farm.movements,
     harvests: farm.harvests,
+    plans: farm.plans,
   })
 
   claim if succeeds { identical(farm.pens, (old farm.pens).without(index)) }
@@ -63,6 +65,15 @@ pub fn remove_pen(edit farm: Farm, index: Size) {
     }
   }
 
+  // And so does every other pen's plan.
+  spec kept = (old farm.plans).filter(it => it.pen != index)
+  claim if succeeds {
+    farm.plans.size == kept.size and every at, was in kept {
+      now = farm.plans[at]
+      now == Plan { ..was, pen: now.pen } and former_position(now.pen, index) == was.pen
+    }
+  }
+
   if farm.pens.size == 1 { refuse("A farm needs at least one pen.") }
   if farm.movements.any(movement => movement.touches(index))
       or farm.harvests.any(it => it.pen == index) {
@@ -71,6 +82,9 @@ pub fn remove_pen(edit farm: Farm, index: Size) {
 
   farm.movements = farm.movements.map(movement => renumbered(movement, index))
   farm.harvests = farm.harvests.map(it => Harvest { ..it, pen: new_position(it.pen, index) })
+  farm.plans = farm.plans
+    .filter(it => it.pen != index)
+    .map(it => Plan { ..it, pen: new_position(it.pen, index) })
   _ = farm.pens.remove(index)
 }
 
@@ -90,6 +104,7 @@ spec fn former_position(pen: Size, removed: Size) -> Int {
 pub fn clear_records(edit farm: Farm) {
   farm.movements.clear()
   farm.harvests.clear()
+  farm.plans.clear()
   for edit pen in farm.pens { pen = Pen { name: pen.name } }
   for edit silo in farm.silos { silo = Silo { name: silo.name, capacity: silo.capacity } }
   if farm.is_example { farm.name = "My farm" }

@@ -59,6 +59,10 @@ pub fn Ledger.planned(self, plan: Plan) -> Stock? {
   @on(plan.day)[plan.pen].planned.first_where(haul => haul.id == plan.id)?.fish
 }
 
+pub fn Ledger.fast_of(self, plan_id: Int) -> Fast? {
+  @fasts.first_where(fast => fast.plan.id == plan_id)
+}
+
 // Counts the plans whose day hasn't passed. A wrong clock can leave a record that's dated after one
 // of them, and needs its fish. Then the plan gives way, so that the record is never refused.
 pub fn run_with_plans(farm: Farm, from: Day, to: Day, today: Day) -> Ledger {
