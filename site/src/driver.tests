@@ -99,3 +99,9 @@ pub fn harvest_rows(tab: BrowserTab) -> List<Text> {
   go_to(tab, "Growth")
   shown(tab, ".harvests tbody td").chunks(8).map(row => row.join("|"))
 }
+
+// Stops just short of saving.
+pub fn plan_south(tab: BrowserTab, date: Str, fish: Str = "") {
+  add(tab, "Planned harvest")
+  fill(tab, [("Pen", "South"), ("Date", date), ("Number of fish", fish)])
+}

@@ -1,4 +1,4 @@
-// Every stocking, transfer, harvest, delivery and silo level, to look up, correct or delete.
+// Every stocking, transfer, harvest, plan, delivery and silo level, to look up, correct or delete.
 import fields
 import icons { Icon }
 import time
@@ -9,11 +9,12 @@ import ./rules/deliveries
 import ./rules/farm { Farm }
 import ./rules/harvests
 import ./rules/movements
+import ./rules/plans
 import ./rules/units { Day }
 import ./rules/words
 import ./sheet/explain
 
-type Kind = stocking | transfer | harvest | delivery | booking | level
+type Kind = stocking | transfer | harvest | plan | delivery | booking | level
 
 // `number` is the record's id, or the position of the silo for a level.
 data Record { date: time.Date, kind: Kind, details: Text, number: Int }
@@ -30,7 +31,9 @@ pub view Logbook() {
 
   <section class="panel logbook">
     <header>
-      <hgroup><h2>"Logbook"</h2><p>"Fish and feed that came, went or are booked"</p></hgroup>
+      <hgroup>
+        <h2>"Logbook"</h2><p>"Fish and feed that came, went, or are planned or booked"</p>
+      </hgroup>
     </header>
     <DataTable
       table={@table}
@@ -94,6 +97,12 @@ fn records(farm: Farm) -> List<Record> {
     })
   }
 
+  for plan in farm.plans {
+    fast = plan.degree_days.with_noun("degree-day", "degree-days")
+    details = "Plan to {explain.aim_of(farm, plan)}, with a fast of {fast}"
+    found.push(Record { date: units.date_of(plan.day), kind: :plan, details, number: plan.id })
+  }
+
   for index, silo in farm.silos {
     for delivery in silo.deliveries {
       details = "{words.number(delivery.kg)} kg of {delivery.pellet.label()} to {silo.name}"
@@ -116,6 +125,7 @@ fn change(record: Record) {
     :stocking | :transfer =>
       :movement(book.farm.movements.first_where(it => it.id == id) else return)
     :harvest => :harvest(book.farm.harvests.first_where(it => it.id == id) else return)
+    :plan => :plan(book.farm.plans.first_where(it => it.id == id) else return)
     :delivery | :booking => :delivery(deliveries.find(book.farm.silos, id) else return)
     :level => return
   })
@@ -125,6 +135,7 @@ fn delete(record: Record) {
   book.try_change(farm => match record.kind {
     :stocking | :transfer => movements.remove(edit farm, record.number)
     :harvest => harvests.remove(edit farm, record.number)
+    :plan => plans.remove(edit farm, record.number, book.fish, book.today)
     :delivery | :booking => deliveries.remove(edit farm.silos, record.number)
     :level => _ = farm.silos[record.number].soundings.swap_remove(day_of(record))
   })

@@ -3,10 +3,11 @@ import icons { Icon }
 import widgets/menus
 import ../book
 import ../rules/deliveries { Placed }
-import ../rules/farm { Harvest, Movement }
+import ../rules/farm { Harvest, Movement, Plan }
 import ./delivery_form { DeliveryForm }
 import ./harvest_form { HarvestForm }
 import ./movement_form { MovementForm }
+import ./plan_form { PlanForm }
 import ./sounding_form { SoundingForm }
 
 pub type Form =
@@ -15,6 +16,8 @@ pub type Form =
   | movement(Movement)
   | new_harvest
   | harvest(Harvest)
+  | new_plan
+  | plan(Plan)
   | new_delivery
   | delivery(Placed)
   | sounding(silo: Size)
@@ -47,6 +50,8 @@ pub view OpenForm() {
     }
     :new_harvest => <HarvestForm key={form} original={none} on.close={close()}/>
     :harvest(original) => <HarvestForm key={form} original={original} on.close={close()}/>
+    :new_plan => <PlanForm key={form} original={none} on.close={close()}/>
+    :plan(original) => <PlanForm key={form} original={original} on.close={close()}/>
     :new_delivery => <DeliveryForm key={form} original={none} on.close={close()}/>
     :delivery(placed) => <DeliveryForm key={form} original={placed} on.close={close()}/>
     :sounding(silo) => <SoundingForm key={form} first_choice={silo} on.close={close()}/>
@@ -72,6 +77,9 @@ pub view AddMenu() {
     </menus.MenuItem>
     <menus.MenuItem on.click={open(:new_harvest)}>
       <Icon name={icons.anchor}/>"Harvest"
+    </menus.MenuItem>
+    <menus.MenuItem on.click={open(:new_plan)}>
+      <Icon name={icons.calendar_clock}/>"Planned harvest"
     </menus.MenuItem>
   </menus.Menu>
 }

@@ -2,7 +2,7 @@
 // tied to a number would go by the browser's language, so each is tied to text, and calls one of
 // these.
 import ./refusal { refuse }
-import ./units { Celsius, FishCount, FishGrams, LoadKg, SiloKg }
+import ./units { Celsius, DegreeDays, FishCount, FishGrams, LoadKg, SiloKg }
 import ./words { read_tenths, read_whole }
 
 pub fn fish_count(text: Str) -> FishCount {
@@ -19,6 +19,14 @@ pub fn fish_grams(text: Str) -> FishGrams {
 
   FishGrams.of(read_whole(text) else -1)
     else refuse("The average weight is in whole grams, from 1 to 20 000.")
+}
+
+pub fn degree_days(text: Str) -> DegreeDays {
+  claim succeeds == (read_whole(text) is some(0..=200))
+  claim if succeeds { read_whole(text) == result }
+
+  DegreeDays.of(read_whole(text) else -1)
+    else refuse("The fast is in whole degree-days, from 0 to 200.")
 }
 
 // `what` begins the refusal, as in "A delivery".

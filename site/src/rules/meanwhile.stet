@@ -29,6 +29,12 @@ pub fn check_harvest(opened_on: Farm, farm: Farm, id: Int) {
   if farm.harvests.first_where(it => it.id == id) != was { refuse_for("this harvest") }
 }
 
+pub fn check_plan(opened_on: Farm, farm: Farm, id: Int) {
+  check_pens(opened_on, farm)
+  was = opened_on.plans.first_where(it => it.id == id)
+  if farm.plans.first_where(it => it.id == id) != was { refuse_for("this plan") }
+}
+
 pub fn check_delivery(opened_on: Farm, farm: Farm, id: Int) {
   check_silos(opened_on, farm)
   was = deliveries.find(opened_on.silos, id)

@@ -32,7 +32,9 @@ fn feed(pen: PenDay, has_passed: Bool) -> Text {
 }
 
 fn planned_fast(farm: Farm, fish: Ledger, pen: Size, day: Day) -> Text {
-  names = fish.fasts.filter(fast => fast.covers(pen, day)).map(fast => name_plan(farm, fast.plan))
+  names = fish.fasts
+    .filter(fast => fast.covers(pen, day))
+    .map(fast => "the plan to {aim_of(farm, fast.plan)} on {words.day(fast.plan.day)}")
   "Fasting for {names.join(", and for ")}. Press F to mark the day as your own."
 }
 
@@ -63,9 +65,24 @@ pub fn describe_harvest(farm: Farm, harvest: Harvest) -> Text {
   "{number(harvest.count)} fish{each} harvested from {farm.pens[harvest.pen].name}"
 }
 
-pub fn name_plan(farm: Farm, plan: Plan) -> Text {
+// As in "harvest 500 fish from Pen 1", to follow the words "plan to".
+pub fn aim_of(farm: Farm, plan: Plan) -> Text {
   fish = plan.count.map(count => number(count)) else "all the"
-  "the plan to harvest {fish} fish from {farm.pens[plan.pen].name} on {words.day(plan.day)}"
+  "harvest {fish} fish from {farm.pens[plan.pen].name}"
+}
+
+// Returns why a plan doesn't get the fish that it asks for, if it doesn't.
+pub fn plan_trouble(farm: Farm, fish: Ledger, plan: Plan, today: Day) -> Text? {
+  pen = farm.pens[plan.pen].name
+  if plan.day < today { return "Its day has passed, so it isn't counted." }
+  taken = fish.planned(plan)
+    else return "It isn't counted, since {pen} has a later record that needs fish."
+  if taken.count == 0 { return "{pen} will have no fish left for it." }
+  if plan.count is some(asked) and asked > taken.count {
+    return "It asks for too many, and takes the {number(taken.count)} that will be left."
+  }
+
+  none
 }
 
 fn temperature(entry: Entry, pen: PenDay) -> Text {

@@ -1,0 +1,94 @@
+// Plans a harvest or changes a plan, and shows its fish and its fast before it's saved.
+import time
+import ../book
+import ../rules/amounts
+import ../rules/farm { Plan }
+import ../rules/ledger
+import ../rules/meanwhile
+import ../rules/plans
+import ../rules/units { FishCount }
+import ../rules/words { number }
+import ../sheet/explain
+import ./frame { DateField, FormDialog, PenField }
+
+data Preview { text: Text?, trouble: Text? }
+
+pub view PlanForm(original: Plan?, on.close) {
+  var opened_on = copy book.farm
+  var pen: Size = original?.pen else frame.first_pen_with_fish()
+  var date: time.Date? = units.date_of(original?.day else book.today)
+  var count = if original?.count is some(fish) { "{fish}" } else { "" }
+  var degree_days = "{original?.degree_days else plans.usual_degree_days}"
+  var problem = ""
+
+  fn entered() -> Plan {
+    is_all = @count.trim().lower_ascii() is "" | "all"
+    fish: FishCount? = if is_all { none } else { amounts.fish_count(@count) }
+    Plan {
+      id: original?.id else plans.new_id,
+      day: frame.chosen_day(@date),
+      pen: @pen,
+      count: fish,
+      degree_days: amounts.degree_days(@degree_days),
+    }
+  }
+
+  fn save() {
+    book.change(farm => {
+      plan = entered()
+      meanwhile.check_plan(@opened_on, farm, plan.id)
+      plans.put(edit farm, plan, book.fish, book.today)
+    }) catch refused {
+      @problem = refused.message
+      return
+    }
+
+    on.close()
+  }
+
+  live preview: Preview? = preview_of(entered()) catch _ { none }
+
+  <FormDialog
+    title={if original is none { "Plan a harvest" } else { "Change this plan" }}
+    accept="Save plan"
+    problem={@problem}
+    on.submit={save()}
+    on.close={on.close()}
+  >
+    <div class="pair">
+      <PenField label="Pen" pen={edit @pen}/>
+      <DateField date={edit @date}/>
+      <label>
+        "Number of fish"
+        <input inputmode="numeric" placeholder="All" autofocus value={edit @count}/>
+      </label>
+      <label>
+        "Fast (degree-days)" <input inputmode="numeric" required value={edit @degree_days}/>
+      </label>
+    </div>
+    <p class="muted">"Leave the number blank for all the fish. The whole pen fasts either way."</p>
+    if @preview is some(preview) {
+      <div class="alert effect" class.warning={preview.trouble is not none} role="status">
+        <div>
+          if preview.text is some(text) { <p>{text}</p> }
+          if preview.trouble is some(text) { <p>{text}</p> }
+        </div>
+      </div>
+    }
+  </FormDialog>
+}
+
+fn preview_of(entered: Plan) -> Preview? {
+  var trial = copy book.farm
+  id = plans.put(edit trial, entered, book.fish, book.today)
+  plan = Plan { ..entered, id }
+  fish = ledger.run_with_plans(trial, book.today, plan.day, book.today)
+  fast = try fish.fast_of(id)
+  trouble = explain.plan_trouble(trial, fish, plan, book.today)
+  if fish.planned(plan) is some(taken) and taken.count > 0 {
+    load = "{number(taken.count)} fish of {number(taken.fish_grams())} g, {words.tonnes(taken.grams / 1000)}"
+    return Preview { text: "{load}, fasting from {words.day(fast.first)}.", trouble }
+  }
+
+  Preview { text: none, trouble }
+}
