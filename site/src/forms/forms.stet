@@ -18,6 +18,7 @@ pub type Form =
   | harvest(Harvest)
   | new_plan
   | plan(Plan)
+  | completion(Plan)
   | new_delivery
   | delivery(Placed)
   | sounding(silo: Size)
@@ -48,10 +49,11 @@ pub view OpenForm() {
       is_transfer = original.origin is :pen(_)
       <MovementForm key={form} is_transfer={is_transfer} original={original} on.close={close()}/>
     }
-    :new_harvest => <HarvestForm key={form} original={none} on.close={close()}/>
+    :new_harvest => <HarvestForm key={form} on.close={close()}/>
     :harvest(original) => <HarvestForm key={form} original={original} on.close={close()}/>
     :new_plan => <PlanForm key={form} original={none} on.close={close()}/>
     :plan(original) => <PlanForm key={form} original={original} on.close={close()}/>
+    :completion(plan) => <HarvestForm key={form} completes={plan} on.close={close()}/>
     :new_delivery => <DeliveryForm key={form} original={none} on.close={close()}/>
     :delivery(placed) => <DeliveryForm key={form} original={placed} on.close={close()}/>
     :sounding(silo) => <SoundingForm key={form} first_choice={silo} on.close={close()}/>

@@ -1,18 +1,19 @@
-// Records a harvest, or changes one.
+// Records a harvest, or changes one. One that `completes` a plan starts from that, and replaces it.
 import time
 import ../book
 import ../rules/amounts
-import ../rules/farm { Harvest }
+import ../rules/farm { Harvest, Plan }
 import ../rules/harvests
 import ../rules/meanwhile
+import ../rules/plans
 import ../rules/units { FishGrams }
 import ./frame { DateField, FormDialog, PenField }
 
-pub view HarvestForm(original: Harvest?, on.close) {
+pub view HarvestForm(original: Harvest? = none, completes: Plan? = none, on.close) {
   var opened_on = copy book.farm
-  var pen: Size = original?.pen else frame.first_pen_with_fish()
-  var date: time.Date? = units.date_of(original?.day else book.today)
-  var count = original.map(it => "{it.count}") else ""
+  var pen: Size = original?.pen else completes?.pen else frame.first_pen_with_fish()
+  var date: time.Date? = units.date_of(original?.day else completes?.day else book.today)
+  var count = original.map(it => "{it.count}") else completes.map(fish_to_offer) else ""
   var grams = if original?.weighed is some(each) { "{each}" } else { "" }
   var problem = ""
 
@@ -27,7 +28,12 @@ pub view HarvestForm(original: Harvest?, on.close) {
     book.change(farm => {
       harvest = entered()
       meanwhile.check_harvest(@opened_on, farm, harvest.id)
-      harvests.put(edit farm, harvest, book.today)
+      if completes is some(plan) {
+        meanwhile.check_plan(@opened_on, farm, plan.id)
+        plans.complete(edit farm, plan.id, harvest, book.fish, book.today)
+      } else {
+        harvests.put(edit farm, harvest, book.today)
+      }
     }) catch refused {
       @problem = refused.message
       return
@@ -58,4 +64,11 @@ pub view HarvestForm(original: Harvest?, on.close) {
       "The fish leave after that day's losses, and before its sample and feeding."
     </p>
   </FormDialog>
+}
+
+// A plan whose day has passed takes nothing, so it's offered what it would have found on that day.
+fn fish_to_offer(plan: Plan) -> Text {
+  count =
+    book.fish.planned(plan)?.count else plan.takes_of(book.fish.on(plan.day)[plan.pen].fish.count)
+  if count > 0 { "{count}" } else { "" }
 }

@@ -1,9 +1,10 @@
-import test_tabs
+import test_tabs { BrowserTab, css }
 import ../driver {
-  cell, enter, figures, go_to, harvest_south, in_logbook, open_small_farm, order_of_9_mm,
+  cell, enter, figures, go_to, harvest_south, in_logbook, open_farm, open_small_farm, order_of_9_mm,
   saved_farm, shown, south_count, starboard_label, today,
 }
-import ../rules/fixtures { small_farm }
+import ../rules/farm { Farm }
+import ../rules/fixtures { plan_for, small_farm }
 
 with test_tabs
 
@@ -52,4 +53,68 @@ test "a harvest keeps its weight when it's opened again, and can be deleted and 
   tab.click("Undo")
   expect saved_farm(tab)?.harvests
     == [Harvest { id: 1, day: today, pen: 1, count: 300, weighed: 2150 }]
+}
+
+// How South's feed looks on each of these days: "f" if it's marked, "p" in a plan's fast, or "-".
+fn fasts(tab: BrowserTab, from: Int, through: Int) -> Text {
+  List
+    .filled_by(through - from + 1, i => {
+      feed = cell(1, "feed", from + i)
+      if driver.has_class(tab, feed, "fasting") { return "f" }
+      if driver.has_class(tab, feed, "planned_fast") { "p" } else { "-" }
+    })
+    .join("")
+}
+
+test "a plan is moved, moved back, missed and then completed, and its fast so far stays" {
+  set_time_limit(3m)
+  planned = Farm { ..small_farm(today), plans: [plan_for(today + 7)] }
+  tab = open_farm(planned)
+
+  // It's Saturday 6 March, and the days that are looked at begin with Wednesday the 3rd.
+  test_tabs.wait(24h * 5)
+  in_logbook(tab, "Change", "Plan to")
+  tab.type("Date", "2027-03-12")
+  tab.click("Save plan")
+  go_to(tab, "Sheet")
+  expect fasts(tab, -3, 7) == "-ff--ppppp-" and figures(tab, 1, "feed", 2) == ["1024", "1032"]
+  tab.click("Undo")
+  expect saved_farm(tab) == planned
+
+  // It's Tuesday the 9th. North lacks its feed for eight days, and South for only three.
+  test_tabs.wait(24h * 3)
+  expect south_count(tab) == "50 000 fish" and figures(tab, 1, "feed", 1) == ["1024"]
+  tab.click("Earlier days")
+  expect fasts(tab, -6, 0) == "-ppppp-"
+  expect shown(tab, ".notices p")[0].starts_with("11 feed figures are missing")
+  expect shown(tab, ".notices p")[1]
+    == "The plan to harvest all the fish from South, Mon 8 Mar. Its day has passed, so it isn't counted."
+
+  tab.click("Record it")
+  expect ["Pen", "Date", "Number of fish"].map(field => tab.value(field))
+    == ["1", "2027-03-08", "50000"]
+  tab.type("Average weight (g)", "2050")
+  tab.click("Save harvest")
+  expect south_count(tab) == "No fish" and saved_farm(tab)?.plans.size == 0
+  expect fasts(tab, -6, 0) == "-ffff--"
+  expect driver.harvest_rows(tab) == ["8 Mar 2027|South|50 000|2 048 g|2 050 g|102.5 t|1.21|1.21"]
+}
+
+test "a plan that's due offers the fish that it would take, and stays if the harvest is refused" {
+  var farm = Farm {
+    ..small_farm(today),
+    plans: [plan_for(today, count: 20_000), plan_for(today, id: 2)],
+  }
+
+  tab = open_farm(farm)
+  tab.click(css(".notices li:nth-child(2) button"))
+  expect tab.value("Number of fish") == "30000"
+  tab.type("Number of fish", "50 001")
+  tab.click("Save harvest")
+  expect saved_farm(tab) == farm
+  tab.type("Number of fish", "29 000")
+  tab.click("Save harvest")
+  farm.plans.truncate(1)
+  farm.harvests = [Harvest { id: 1, day: today, pen: 1, count: 29_000 }]
+  expect saved_farm(tab) == farm
 }

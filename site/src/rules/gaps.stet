@@ -1,5 +1,7 @@
 // Finds where the records are missing or disagree, which makes the forecast less sure.
 import ./barge { Forecast }
+import ./farm { Pen }
+import ./fasting { Fast }
 import ./ledger { Ledger }
 import ./silo { Silo }
 import ./units { Day, Pellet }
@@ -28,4 +30,19 @@ pub fn fed_from_nowhere(silos: [Silo], forecast: Forecast, pellet: Pellet, today
   }
 
   kg
+}
+
+// Returns the latest day of a fast on which the pen is recorded to have had any feed.
+pub fn day_broken(fast: Fast, pen: Pen) -> Day? {
+  claim (result is none)
+    == every day in fast.first..=fast.plan.day { (pen.entry(day).meal?.kg else 0) == 0 }
+  claim if result is some(day) {
+    fast.first <= day <= fast.plan.day and (pen.entry(day).meal?.kg else 0) > 0
+  }
+
+  for day in reverse fast.first..fast.plan.day + 1 {
+    if pen.entry(day).meal is some(meal) and meal.kg > 0 { return Day(day) }
+  }
+
+  none
 }

@@ -2,6 +2,7 @@
 import ../book
 import ../forms/forms
 import ../rules/deliveries { Placed }
+import ../rules/fasting { Fast }
 import ../rules/gaps
 import ../rules/silo { Delivery }
 import ../rules/units { Pellet }
@@ -10,15 +11,21 @@ import ../setup/keeping
 import ../setup/unread
 import ../silos/outlook
 import ./cursor
+import ./explain
 
 live awaited = deliveries.all(book.farm.silos)
   .filter(it => not it.delivery.has_arrived)
   .sorted_by(it => it.delivery.day)
 
+live fasts = (copy book.fish.fasts).sorted_by(it => it.plan.day)
+
 pub view Notices() {
   <ul class="notices" aria-label="Needs attention">
     <FirstSteps/>
     <UnrecordedFeed/>
+    for fast in @fasts key fast.plan.id {
+      <PlanNotices fast={fast}/>
+    }
     for placed in @awaited key placed.delivery.id { <Booking placed={placed}/> }
     for pellet in Pellet.all { <FedFromNowhere pellet={pellet}/> }
   </ul>
@@ -75,6 +82,37 @@ view UnrecordedFeed() {
       Window.focus("pens")
     }
   />
+}
+
+view PlanNotices(fast: Fast) {
+  plan = fast.plan
+
+  if not book.farm.plans.has(plan) { return }
+
+  name = "The plan to {explain.aim_of(book.farm, plan)}"
+  dated = "{name}, {words.day(plan.day)}."
+
+  if plan.day == book.today {
+    <Notice
+      text="{name} is due today."
+      button="Record it"
+      on.click={forms.open(:completion(plan))}
+    />
+  }
+  if explain.plan_trouble(book.farm, book.fish, plan, book.today) is some(why) {
+    if plan.day < book.today {
+      <Notice text="{dated} {why}" button="Record it" on.click={forms.open(:completion(plan))}/>
+    } else {
+      <Notice text="{dated} {why}" button="Change" on.click={forms.open(:plan(plan))}/>
+    }
+  }
+  if gaps.day_broken(fast, book.farm.pens[plan.pen]) is some(day) {
+    <Notice
+      text="{dated} Its fast was broken by feed on {words.day(day)}."
+      button="Change"
+      on.click={forms.open(:plan(plan))}
+    />
+  }
 }
 
 view Booking(placed: Placed) {

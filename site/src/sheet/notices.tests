@@ -1,6 +1,7 @@
 import test_tabs { css }
-import ../driver { cell, has_class, levels, open_farm, open_small_farm, shown, today }
-import ../rules/fixtures { fed, small_farm }
+import ../driver { cell, enter, has_class, levels, open_farm, open_small_farm, shown, today }
+import ../rules/farm { Farm }
+import ../rules/fixtures { fed, plan_for, small_farm }
 
 with test_tabs
 
@@ -44,4 +45,35 @@ test "feed that no silo held is pointed out until a level is entered" {
   tab.type("Amount (kg)", "3000")
   tab.click("Save level")
   expect tab.count(css(".notices li")) == 0 and levels(tab, 1, 1) == ["1.9"]
+}
+
+test "feed in a plan's fast counts as usual, and is pointed out unless it's zero" {
+  tab = open_farm(Farm { ..small_farm(today), plans: [plan_for(today)] })
+  due = "The plan to harvest all the fish from South is due today."
+  enter(tab, cell(1, "feed", 0), "900")
+  expect has_class(tab, cell(1, "feed", 0), "recorded") and levels(tab, 1, 1) == ["6.1"]
+  expect shown(tab, ".notices p") == [
+    due,
+    "The plan to harvest all the fish from South, Mon 1 Mar. Its fast was broken by feed on Mon 1 Mar.",
+  ]
+  expect driver.south_count(tab) == "50 000 fish"
+  expect driver.figures(tab, 1, "weight", 2) == ["2000", ""]
+  tab.click("Change")
+  expect shown(tab, ".effect p")[0].contains(" 100.7 t,")
+  tab.click("Cancel")
+  enter(tab, cell(1, "feed", 0), "0")
+  expect shown(tab, ".notices p") == [due]
+}
+
+test "losses are recorded though they leave a plan short, which is pointed out" {
+  var farm = small_farm(today)
+  farm.plans = [plan_for(today + 7, count: 30_000), plan_for(today + 9, count: 20_000, id: 2)]
+  tab = open_farm(farm)
+  expect driver.figures(tab, 1, "feed", 11)[2..].join("|") == "1016|{"fast|".repeat(7)}"
+  expect tab.count(css(".notices li")) == 0
+  enter(tab, cell(1, "losses", 0), "100")
+  expect driver.south_count(tab) == "49 900 fish"
+  expect shown(tab, ".notices p") == [
+    "The plan to harvest 20 000 fish from South, Wed 10 Mar. It asks for too many, and takes the 19 900 that will be left.",
+  ]
 }
