@@ -97,7 +97,7 @@ pub fn order_of_9_mm(tab: BrowserTab) -> Text { shown(tab, ".orders li strong")[
 // Growth's harvests, each as its cells with bars between them.
 pub fn harvest_rows(tab: BrowserTab) -> List<Text> {
   go_to(tab, "Growth")
-  shown(tab, ".harvests tbody td").chunks(8).map(row => row.join("|"))
+  shown(tab, ".harvests tbody td").chunks(9).map(row => row.join("|"))
 }
 
 // Stops just short of saving.

@@ -97,7 +97,8 @@ test "a plan is moved, moved back, missed and then completed, and its fast so fa
   tab.click("Save harvest")
   expect south_count(tab) == "No fish" and saved_farm(tab)?.plans.size == 0
   expect fasts(tab, -6, 0) == "-ffff--"
-  expect driver.harvest_rows(tab) == ["8 Mar 2027|South|50 000|2 048 g|2 050 g|102.5 t|1.21|1.21"]
+  expect driver.harvest_rows(tab)
+    == ["8 Mar 2027|South|Done|50 000|2 048 g|2 050 g|102.5 t|1.21|1.21"]
 }
 
 test "a plan that's due offers the fish that it would take, and stays if the harvest is refused" {

@@ -23,6 +23,9 @@ pub view WeightChart() {
             <tspan>" {words.number(book.fish.on(@scale.last)[pen].fish.fish_grams())} g"</tspan>
           </text>
         }
+        for i, (pen, x, y) in @scale.early_labels(book.fish, book.today) key i {
+          <text class="name" x={x + 6.0} y={y + 4.0}>{book.farm.pens[pen].name}</text>
+        }
       </svg>
     </div>
   </section>

@@ -120,6 +120,7 @@ view Harvests() {
   live columns = [
     data_table.column("date", "Date"),
     data_table.column("pen", "Pen"),
+    data_table.column("status", "Status"),
     data_table.column("fish", "Fish"),
     data_table.column("estimated", "Estimate"),
     data_table.column("weighed", "Slaughterhouse"),
@@ -127,33 +128,41 @@ view Harvests() {
     data_table.column("biological", "FCR"),
     data_table.column("economic", "Economic FCR"),
   ]
-  live table = data_table.table(@rows, row => "{row.number}", @columns, default_sort: "-date")
+  live table = data_table.table(
+    @rows,
+    row => "{row.status.name} {row.number}",
+    @columns,
+    default_sort: "-date",
+  )
 
   <section class="panel harvests">
     <header>
       <hgroup>
         <h2>"Harvests"</h2>
-        <p>"Done: {total(@rows)}"</p>
+        <p>{total(@rows, :done)}</p>
+        <p>{total(@rows, :planned)}</p>
       </hgroup>
     </header>
     <data_table.Table
       table={@table}
       label="Harvests"
       cell={HarvestCell}
-      empty="No harvests yet. Use Add to record one."
+      empty="No harvests yet. Use Add to record or plan one."
     />
     <data_table.Footer table={@table}/>
   </section>
 }
 
-fn total(rows: [HarvestRow]) -> Text {
-  "{number(rows.sum(row => row.fish))} fish, {tonnes(rows.sum(row => row.grams) / 1000)}"
+fn total(all: [HarvestRow], status: report.Status) -> Text {
+  rows = all.filter(row => row.status == status)
+  "{status.label}: {number(rows.sum(row => row.fish))} fish, {tonnes(rows.sum(row => row.grams) / 1000)}"
 }
 
 view HarvestCell(row: HarvestRow, field: Text) {
   match field {
     "date" => "{words.date_with_year(row.date.day_number())}"
     "pen" => "{row.pen}"
+    "status" => "{row.status.label}"
     "fish" => "{number(row.fish)}"
     "estimated" => "{weight_text(row.estimated)}"
     "weighed" => "{weight_text(row.weighed)}"

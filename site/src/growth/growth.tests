@@ -1,7 +1,7 @@
 import test_tabs { BrowserTab, css, role }
 import ../driver { harvest_rows, harvest_south, open_farm, shown, today }
-import ../rules/farm { Entry, Farm }
-import ../rules/fixtures { fed, small_farm }
+import ../rules/farm { Entry, Farm, Harvest }
+import ../rules/fixtures { fed, plan_for, small_farm }
 
 with test_tabs
 
@@ -74,8 +74,8 @@ test "the example's next sizes are shown whole" {
 test "a harvest with no weight goes by its estimate, and has no FCR" {
   tab = driver.open_small_farm()
   harvest_south(tab, "20 000")
-  expect harvest_rows(tab) == ["1 Mar 2027|South|20 000|2 000 g|–|40.0 t|–|–"]
-  expect shown(tab, ".harvests hgroup p") == ["Done: 20 000 fish, 40.0 t"]
+  expect harvest_rows(tab) == ["1 Mar 2027|South|Done|20 000|2 000 g|–|40.0 t|–|–"]
+  expect shown(tab, ".harvests hgroup p") == ["Done: 20 000 fish, 40.0 t", "Planned: 0 fish, 0.0 t"]
   expect shown(tab, ".pens-today tbody td")[7..12].join("|") == "South|30 000|2 000 g|60.0 t|0"
 }
 
@@ -85,7 +85,7 @@ test "the slaughterhouse's weight gives its fish both FCRs, and leaves those tha
   tab = open_farm(farm)
   if each(true, false) {
     harvest_south(tab, "20 000", grams: "2150")
-    expect harvest_rows(tab) == ["1 Mar 2027|South|20 000|2 166 g|2 150 g|43.0 t|1.38|1.61"]
+    expect harvest_rows(tab) == ["1 Mar 2027|South|Done|20 000|2 166 g|2 150 g|43.0 t|1.38|1.61"]
     expect shown(tab, ".harvests hgroup p")[0] == "Done: 20 000 fish, 43.0 t"
     expect shown(tab, ".pens-today tbody td")[7..10].join("|") == "South|29 500|2 166 g"
   }
@@ -95,4 +95,55 @@ test "the slaughterhouse's weight gives its fish both FCRs, and leaves those tha
   driver.go_to(tab, "Growth")
   sample = shown(tab, ".weighings tbody td")
   expect sample[7] == "1.15" and sample[9] == "1.30"
+}
+
+test "a pen that a plan empties has no next size, a line that ends, and no harvest in the CSV" {
+  tab = open_growth(Farm { ..small_farm(today), plans: [plan_for(today + 7)] })
+  expect shown(tab, ".pens-today tbody td")[7..14].join("|")
+    == "South|50 000|2 000 g|100.0 t|0|9 mm|None before harvest"
+
+  // The 8th is 7 of the chart's 120 days from its left edge.
+  path = tab.attribute(css(".pen-line[data-pen='1'] .ahead"), "d") else ""
+  expect path.cut_last('L').1?.starts_with("103.2 ") == true
+  expect shown(tab, ".chart .name")[1] == "South"
+
+  driver.go_to(tab, "Farm")
+  tab.click("Export as CSV")
+  expect tab.downloads()[0]
+    .text()
+    .replace("\"", "")
+    .trim()
+    .ends_with("South,50000,2000,,,1000,9,,,,")
+}
+
+test "plans are listed with the fish that they take, also after a reload or a restore" {
+  var farm = small_farm(today)
+  farm.plans = [plan_for(today + 7, count: 30_000), plan_for(today + 9, count: 20_000, id: 2)]
+  farm.pens[1].set_entry(today, Entry { losses: 100 })
+  rows: List<Text> = [
+    "10 Mar 2027|South|Planned|19 900|2 048 g|–|40.8 t|–|–",
+    "8 Mar 2027|South|Planned|30 000|2 048 g|–|61.5 t|–|–",
+  ]
+  tab = open_farm(farm)
+  expect harvest_rows(tab) == rows
+
+  driver.go_to(tab, "Farm")
+  for button in ["Download a backup", "Clear all records", "Clear"] { tab.click(button) }
+  tab.add_file("farm.json", "application/json", tab.downloads()[0].body)
+  tab.type("Restore a backup", "farm.json")
+  tab.click("Restore")
+  tab.reload()
+  expect harvest_rows(tab) == rows
+  expect shown(tab, ".harvests hgroup p")
+    == ["Done: 0 fish, 0.0 t", "Planned: 49 900 fish, 102.2 t"]
+}
+
+test "done and planned are totalled apart, and a plan whose day has passed is in neither" {
+  var farm = small_farm(today - 1)
+  farm.harvests = [Harvest { id: 1, day: today, pen: 1, count: 1000, weighed: 2500 }]
+  farm.plans = [plan_for(today - 1, count: 300), plan_for(today, count: 7000, id: 2)]
+  tab = open_farm(farm)
+  expect harvest_rows(tab)[2] == "28 Feb 2027|South|Not counted|0|–|–|0.0 t|–|–"
+  expect shown(tab, ".harvests hgroup p")
+    == ["Done: 1 000 fish, 2.5 t", "Planned: 7 000 fish, 14.0 t"]
 }

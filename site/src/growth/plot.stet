@@ -11,6 +11,7 @@ pub const bottom = 320.0
 const days_behind = 365
 const days_ahead = 120
 const label_height = 15.0
+const label_width = 60.0
 
 // The days and weights that the chart spans. `step` is the grams between its grid lines.
 pub data Scale { first: Day, last: Day, heaviest: Int, step: Int }
@@ -65,6 +66,27 @@ pub fn Scale.labels(self, fish: Ledger) -> List<(Size, F64)> {
   for (pen, grams) in weights {
     below_previous = placed.last().map(((_, y)) => y + label_height) else top
     placed.push((pen, max(@y(grams), below_previous)))
+  }
+
+  placed
+}
+
+// Returns each pen that a plan empties, with a place for its name by the end of its line.
+pub fn Scale.early_labels(self, fish: Ledger, today: Day) -> List<(Size, F64, F64)> {
+  var placed = List<(Size, F64, F64)>()
+  for day in today..@last {
+    for index, pen in fish.on(day) {
+      if pen.fish.count == 0 or pen.night.count > 0 { continue }
+      var y = @y(pen.fish.fish_grams())
+      while placed.any(
+        ((_, other_x, other_y)) => @x(day) - other_x < label_width
+          and (y - other_y).abs() < label_height
+      ) {
+        y += label_height
+      }
+
+      placed.push((index, @x(day), y))
+    }
   }
 
   placed

@@ -1,8 +1,9 @@
 // The rows of the tables of pens, of weighings and of harvests.
 import fields
 import time
-import ../rules/farm { Farm, Harvest }
+import ../rules/farm { Farm, Harvest, Plan }
 import ../rules/ledger { Ledger }
+import ../rules/stock { Stock }
 import ../rules/units { Day, Hundredths, Pellet }
 import ../rules/words
 
@@ -32,11 +33,18 @@ pub data WeighingRow {
   economic: Hundredths?,
 }
 
+pub table Status | label: Str {
+  done           | "Done"
+  planned        | "Planned"
+  not_counted    | "Not counted"
+}
+
 // `grams` is what the fish weigh in all, by the slaughterhouse's weight if there is one.
 pub data HarvestRow {
   number: Int,
   date: time.Date,
   pen: Text,
+  status: Status,
   fish: Int,
   estimated: Int?,
   weighed: Int? = none,
@@ -72,6 +80,7 @@ pub fn pens(farm: Farm, fish: Ledger, today: Day) -> List<PenRow> {
 fn next_size(fish: Ledger, pen: Size, today: Day) -> Text {
   current = fish.on(today)[pen].meal.pellet
   for day in today + 1..=today + units.days_ahead {
+    if fish.on(day)[pen].fish.count == 0 { return "None before harvest" }
     pellet = fish.on(day)[pen].meal.pellet
     if pellet != current { return "{pellet.label()} from {words.day(day)}" }
   }
@@ -107,6 +116,7 @@ pub fn weighings(farm: Farm, fish: Ledger) -> List<WeighingRow> {
 
 pub fn harvests(farm: Farm, fish: Ledger) -> List<HarvestRow> {
   farm.harvests.map(harvest => done_row(farm, fish, harvest))
+    + farm.plans.map(plan => planned_row(farm, fish, plan))
 }
 
 fn done_row(farm: Farm, fish: Ledger, harvest: Harvest) -> HarvestRow {
@@ -117,11 +127,26 @@ fn done_row(farm: Farm, fish: Ledger, harvest: Harvest) -> HarvestRow {
     number: harvest.id,
     date: units.date_of(harvest.day),
     pen: farm.pens[harvest.pen].name,
+    status: :done,
     fish: taken.count,
     estimated,
     weighed: harvest.weighed.map(grams => Int(grams)),
     grams: taken.grams,
     biological: found?.biological_fcr(),
     economic: found?.economic_fcr(),
+  }
+}
+
+fn planned_row(farm: Farm, fish: Ledger, plan: Plan) -> HarvestRow {
+  counted = fish.planned(plan)
+  taken = counted else Stock()
+  HarvestRow {
+    number: plan.id,
+    date: units.date_of(plan.day),
+    pen: farm.pens[plan.pen].name,
+    status: if counted is none { :not_counted } else { :planned },
+    fish: taken.count,
+    estimated: if taken.count > 0 { taken.fish_grams() } else { none },
+    grams: taken.grams,
   }
 }
