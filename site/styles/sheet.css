@@ -113,7 +113,7 @@
   }
 
   &.planned_fast {
-    background-image: radial-gradient(color-mix(in srgb, var(--projection) 35%, transparent) 0.8px, transparent 1px);
+    background-image: radial-gradient(color-mix(in srgb, var(--projection) 24%, transparent) 0.8px, transparent 1px);
     background-size: 4px 4px;
   }
 
@@ -136,6 +136,32 @@
 
   &.fed:not(.recorded)::after { opacity: 0.55 }
 }
+
+/* The marks go under the figure, and make their row taller, so they never hide it or each other. */
+.marks { display: flex; flex-wrap: wrap; justify-content: center; gap: 1px; padding-bottom: 5px }
+#pens .figure:has(.marks) { height: 3rem; vertical-align: bottom }
+
+.mark, .mark:hover {
+  display: flex;
+  flex: 1 0 1.1rem;
+  align-items: center;
+  justify-content: center;
+  max-width: 2rem;
+  height: 1rem;
+  min-width: 0;
+  min-height: 0;
+  padding: 0;
+  border: 1px solid var(--primary);
+  border-radius: 0.5rem;
+  background: var(--primary);
+  color: var(--primary-foreground);
+  cursor: pointer;
+
+  svg { width: 0.7rem; height: 0.7rem }
+  &.planned { border: 1px dashed var(--projection); background: var(--card); color: var(--projection) }
+}
+
+.key .mark { margin-inline: auto; cursor: default }
 
 .new-size {
   position: absolute;

@@ -1,4 +1,6 @@
 // A key to the sheet's marks and keys.
+import icons { Icon }
+
 pub view Key() {
   <details class="panel key" open>
     <summary>"Reading the sheet"</summary>
@@ -9,6 +11,10 @@ pub view Key() {
       <dt class="figure fasting">"fast"</dt><dd>"Select days and press " <kbd>"F"</kbd></dd>
       <dt class="figure planned_fast">"fast"</dt><dd>"Projected before a planned harvest"</dd>
       <dt class="figure recorded sample">"1420"</dt><dd>"A sample, typed as a weight"</dd>
+      <dt><span class="mark"><Icon name={icons.anchor}/></span></dt>
+      <dd>"A harvest. Click to open it."</dd>
+      <dt><span class="mark planned"><Icon name={icons.calendar_clock}/></span></dt>
+      <dd>"A planned harvest"</dd>
       <dt class="lane-sample">"12.4"</dt><dd>"Tonnes in a silo that evening"</dd>
     </dl>
   </details>

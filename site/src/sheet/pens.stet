@@ -7,6 +7,7 @@ import ../rules/words
 import ./commands
 import ./cursor
 import ./figures { Line }
+import ./marks { Marks }
 import ./period
 import ./typing { Editor }
 
@@ -170,6 +171,7 @@ view FigureCell(index: Size, line: Line, day: Day) {
     on.dblclick={typing.begin(none)}
   >
     if typing.is_in(@here) { <Editor placeholder={figure.text}/> } else { {figure.text} }
+    if line.measure == :feed { <Marks pen={line.pen} day={day}/> }
     if line.measure == :losses and figure.kind == :blank and changes_size(line.pen, day) {
       <span class="new-size">{pen.meal.pellet.label()}</span>
     }
@@ -187,5 +189,6 @@ fn has_movement(pen: Size, day: Day) -> Bool {
 fn changes_size(pen: Size, day: Day) -> Bool {
   if day <= book.today { return false }
   before = book.fish.on(day - 1)[pen]
-  before.fish.count > 0 and before.meal.pellet != book.fish.on(day)[pen].meal.pellet
+  now = book.fish.on(day)[pen]
+  before.fish.count > 0 and now.fish.count > 0 and before.meal.pellet != now.meal.pellet
 }
