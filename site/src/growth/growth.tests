@@ -1,6 +1,6 @@
 import test_tabs { BrowserTab, css, role }
 import ../driver { harvest_rows, harvest_south, open_farm, shown, today }
-import ../rules/farm { Entry, Farm, Harvest }
+import ../rules/farm { Entry, Farm, Harvest, Plan }
 import ../rules/fixtures { fed, plan_for, small_farm }
 
 with test_tabs
@@ -146,4 +146,14 @@ test "done and planned are totalled apart, and a plan whose day has passed is in
   expect harvest_rows(tab)[2] == "28 Feb 2027|South|Not counted|0|–|–|0.0 t|–|–"
   expect shown(tab, ".harvests hgroup p")
     == ["Done: 1 000 fish, 2.5 t", "Planned: 7 000 fish, 14.0 t"]
+}
+
+test "pens whose lines end together are named one just under the other" {
+  var farm = small_farm(today)
+  farm.movements[0].origin = :stocked(1990)
+  farm.plans = [plan_for(today + 1), Plan { ..plan_for(today, id: 2), pen: 0 }]
+  tab = open_growth(farm)
+  heights =
+    ["North", "South"].map(name => tab.attribute(css(".chart .name", text: name), "y")?.to_float())
+  expect heights == [21.5 + 4.0, 21.5 + 19.0]
 }

@@ -78,11 +78,9 @@ pub fn Scale.early_labels(self, fish: Ledger, today: Day) -> List<(Size, F64, F6
     for index, pen in fish.on(day) {
       if pen.fish.count == 0 or pen.night.count > 0 { continue }
       var y = @y(pen.fish.fish_grams())
-      while placed.any(
-        ((_, other_x, other_y)) => @x(day) - other_x < label_width
-          and (y - other_y).abs() < label_height
-      ) {
-        y += label_height
+      near = placed.filter(((_, x, _)) => @x(day) - x < label_width)
+      for (_, _, taken) in near.sorted_by(((_, _, height)) => height) {
+        if (y - taken).abs() < label_height { y = taken + label_height }
       }
 
       placed.push((index, @x(day), y))
