@@ -16,6 +16,9 @@ type WholeField =
   | stocked_fish
   | stocked_grams
   | moved_fish
+  | harvested_fish
+  | harvested_grams
+  | planned_fish
   | delivery
   | level
   | capacity
@@ -65,6 +68,9 @@ fn WholeField.give(self, tab: BrowserTab, text: Str) {
     :stocked_fish => send_form(tab, "Stocking", [(fish, text), (grams, "100")])
     :stocked_grams => send_form(tab, "Stocking", [(fish, "100"), (grams, text)])
     :moved_fish => send_form(tab, "Transfer", [(fish, text)])
+    :harvested_fish => send_form(tab, "Harvest", [(fish, text)])
+    :harvested_grams => send_form(tab, "Harvest", [(fish, "100"), (grams, text)])
+    :planned_fish => send_form(tab, "Planned harvest", [(fish, text)])
     :delivery => send_form(tab, "Feed delivery", [(kg, text)])
     :level => send_form(tab, "Silo level", [(kg, text)])
     :capacity => change_setting(tab, "Capacity of Aft", text)
@@ -80,6 +86,9 @@ fn WholeField.found_in(self, farm: Farm) -> Int? {
     :sample => Int(try entry.sample)
     :stocked_fish | :moved_fish => Int(movement.count)
     :stocked_grams => if movement.origin is :stocked(grams) { Int(grams) } else { none }
+    :harvested_fish => Int(try farm.harvests.first()?.count)
+    :harvested_grams => Int(try farm.harvests.first()?.weighed)
+    :planned_fish => Int(try farm.plans.first()?.count)
     :delivery => Int(try farm.silos[0].deliveries.first()?.kg)
     :level => Int(try farm.silos[0].soundings.get(today)?.kg)
     :capacity => Int(farm.silos[2].capacity)

@@ -1,9 +1,9 @@
 import test_tabs { BrowserTab, css, role }
 import ../driver { add, cell, open_farm, saved_farm, today }
 import ../rules/deliveries
-import ../rules/farm { Entry, Farm, Movement, Pen }
+import ../rules/farm { Entry, Farm, Harvest, Movement, Pen }
 import ../rules/files
-import ../rules/fixtures { small_farm }
+import ../rules/fixtures { plan_for, small_farm }
 import ../rules/layout
 import ../rules/movements
 import ../rules/silo { Delivery, Silo }
@@ -22,6 +22,8 @@ fn farm_in_use() -> Farm {
       to: 3 - i,
       count: 500 + i,
     }),
+    harvests: [Harvest { id: 1, day: today, pen: 2, count: 30 }],
+    plans: [plan_for(today, count: 40)],
     silos: [
       Silo { name: "Unused", capacity: 20_000 },
       Silo {
@@ -34,7 +36,20 @@ fn farm_in_use() -> Farm {
   }
 }
 
-type Work = figure | stocking | transfer | correction | booking | rebooking | deletion | level
+type Work =
+  | figure
+  | stocking
+  | transfer
+  | correction
+  | booking
+  | rebooking
+  | deletion
+  | level
+  | harvest
+  | changed_harvest
+  | plan
+  | changed_plan
+  | completion
 
 // Stops just short of saving.
 fn begin(tab: BrowserTab, work: Work) {
@@ -62,9 +77,17 @@ fn begin(tab: BrowserTab, work: Work) {
       tab.type("Silo", "Port")
     }
     :rebooking | :deletion => tab.click(css(".delivery"))
+    :harvest => add(tab, "Harvest")
+    :changed_harvest => tab.click("30 fish harvested from South")
+    :plan => add(tab, "Planned harvest")
+    :changed_plan => tab.click("Plan to harvest 40 fish from North")
+    :completion => tab.click("Record it")
   }
 
-  if work is :stocking | :transfer | :correction { tab.type("Number of fish", "70") }
+  if work is not (:figure | :booking | :rebooking | :deletion | :level) {
+    tab.type("Number of fish", "70")
+  }
+
   if work is :booking | :rebooking | :level { tab.type("Amount (kg)", "700") }
 }
 
@@ -95,10 +118,14 @@ fn happen(edit farm: Farm, meanwhile: Meanwhile) {
       delivery = Delivery { id: deliveries.new_id, day: today, pellet: :mm9, kg: 900 }
       deliveries.remove(edit farm.silos, 1)
       deliveries.put(edit farm.silos, deliveries.Placed { silo: 2, delivery }, today)
+      farm.harvests.clear()
+      farm.plans.clear()
     }
     :corrections => {
       farm.movements[2].origin = :stocked(1100)
       farm.silos[1].deliveries[0].has_arrived = true
+      farm.harvests[0].weighed = 1100
+      farm.plans[0].day += 1
     }
   }
 }
@@ -121,10 +148,14 @@ test "work that's left open changes nothing once its pen, silo or record is anot
   set_time_limit(3m)
   (work, meanwhile) = each(
     Work.all.map(work => (work, Meanwhile.removals))
-      + [Work.correction, :rebooking, :deletion].flat_map(work => [
-        (work, Meanwhile.new_numbers),
-        (work, Meanwhile.corrections),
-      ])
+      + [
+        Work.correction,
+        :rebooking,
+        :deletion,
+        :changed_harvest,
+        :changed_plan,
+        :completion,
+      ].flat_map(work => [(work, Meanwhile.new_numbers), (work, Meanwhile.corrections)])
   )
   var theirs = farm_in_use()
   happen(edit theirs, meanwhile)
