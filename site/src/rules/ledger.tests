@@ -90,6 +90,8 @@ type Step =
   | stock(Offset, Pen3, Few, units.FishGrams)
   | move(Offset, Pen3, Pen3, Few)
   | lose(Offset, Pen3, Few)
+  | harvest(Offset, Pen3, Few)
+  | plan(Offset, Pen3, Few?)
 
 fn record(edit farm: Farm, step: Step) {
   match step {
@@ -104,6 +106,12 @@ fn record(edit farm: Farm, step: Step) {
       farm.movements.push(transfer_of(count, start + offset, from, to))
     }
     :lose(offset, pen, losses) => farm.pens[pen].set_entry(start + offset, Entry { losses })
+    :harvest(offset, pen, count) =>
+      farm.harvests.push(Harvest { id: 0, day: start + offset, pen, count })
+    :plan(offset, pen, count) => farm.plans.push(Plan {
+      ..plan_for(start + offset, count: count.map(it => units.FishCount(it))),
+      pen,
+    })
   }
 }
 
@@ -118,6 +126,10 @@ fn counted_by_hand(farm: Farm) -> List<Int>? {
     }
 
     for i, pen in farm.pens { counts[i] -= pen.entry(day).losses else 0 }
+    for harvest in farm.harvests.filter(it => it.day == day) {
+      counts[harvest.pen] -= harvest.count
+    }
+
     if counts.any(count => count < 0) { return none }
   }
 
@@ -134,6 +146,10 @@ test "records are refused exactly when a plain count would go below zero" (steps
     }
 
     expect counts == counted_by_hand(trial)
+
+    // Plans make no difference to that, even when there are records after them.
+    expect ((run_with_plans(trial, start, start, start).days.size > 0) catch _ { false })
+      == (counts is not none)
     if counts is not none { farm = trial }
   }
 }
