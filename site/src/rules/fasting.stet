@@ -51,6 +51,8 @@ spec fn warmth(normals: Normals, pen: Pen, from: Int, until: Int) -> Int {
 
 // The ledger is proved to go by this reading too, so a fast counts the sheet's own temperatures.
 pub spec fn latest_reading(pen: Pen, through: Int) -> Reading? {
+  claim if result is some(reading) { reading.day <= through and pen.entries.has(reading.day) }
+
   day = try Day.of(through)
   temperature = pen.entry(day).temperature else return latest_reading(pen, through - 1)
   Reading { day, temperature }

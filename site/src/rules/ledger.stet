@@ -29,7 +29,7 @@ pub data PenDay {
   // These are the fish that the day's plans leave.
   night: Stock = Stock(),
   // This is how many fish plans have taken from the pen so far, which only claims need.
-  gone: ProofOnly<Int> = proof_only(0),
+  gone: Int = 0,
   weighing: Weighing? = none,
   latest_reading: Reading? = none,
   temperature: Celsius = 0.0,
@@ -87,6 +87,11 @@ pub fn run_with_plans(farm: Farm, from: Day, to: Day, today: Day) -> Ledger {
 
   var counted = farm.plans.filter(plan => plan.day >= today)
   loop {
+    invariant every plan in counted { farm.plans.has(plan) and plan.day >= today }
+    invariant if census.has_no_record_after(farm, today) and agrees(farm) {
+      counted == farm.plans.filter(plan => plan.day >= today)
+    }
+
     return run(farm, from, to, counted: counted) catch conflict {
       at = counted.find_last_where(plan => plan.pen == conflict.pen and plan.day < conflict.day)
         else return run(farm, from, to)
@@ -145,7 +150,11 @@ pub fn run(farm: Farm, from: Day, to: Day, counted: [Plan] = []) -> Ledger {
     every i, pens in result.days { are_counted(farm, counted, result.first + i, pens) }
   }
 
-  // Every plan has its fast.
+  // Every plan has its fast, which goes by the temperatures that the sheet shows.
+  claim if succeeds {
+    every i, pens in result.days { have_readings(farm, result.first + i, pens) }
+  }
+
   claim if succeeds {
     result.fasts.size == farm.plans.size
       and every at, plan in farm.plans { fasting.is_fast_for(farm, plan, result.fasts[at]) }
@@ -173,7 +182,23 @@ pub fn run(farm: Farm, from: Day, to: Day, counted: [Plan] = []) -> Ledger {
       follows(farm, fasts, counted, first + i, day_before(farm, days, i), pens)
     }
 
-    days.push(next_day(farm, fasts, counted, day, day_before(farm, days, days.size)))
+    invariant every i, pens in days { are_counted(farm, counted, first + i, pens) }
+    invariant every i, pens in days { have_readings(farm, first + i, pens) }
+
+    yesterday = latest_day(farm, days)
+    prove if days.size > 0 { are_counted(farm, counted, day - 1, days[days.size - 1]) }
+    prove if days.size > 0 { are_counted(farm, counted, day - 1, yesterday) }
+    prove if days.size == 0 { are_counted(farm, counted, day - 1, yesterday) }
+    prove if days.size == 0 {
+      every pen in farm.pens { fasting.latest_reading(pen, day - 1) is none }
+    }
+
+    prove if days.size > 0 { have_readings(farm, day - 1, yesterday) }
+    spec before = days
+    days.push(next_day(farm, fasts, counted, day, yesterday))
+    prove every i in 0..days.size {
+      identical(day_before(farm, days, i), day_before(farm, before, i))
+    }
   }
 
   Ledger { first, days, fasts, counted }
@@ -196,16 +221,22 @@ spec fn is_counted(farm: Farm, counted: [Plan], day: Int, at: Int, pen: PenDay) 
     and (if every plan in counted { plan.day >= day } { pen.fish.count == count_on(farm, at, day) })
 }
 
-// Every pen is empty before the ledger's first day.
-fn day_before(farm: Farm, days: [List<PenDay>], index: Size) -> List<PenDay> {
-  claim if index > 0 { result == days[index - 1] }
-  claim if index == 0 {
-    every pen in result {
-      pen.fish.count == 0 and pen.night.count == 0 and pen.gone == 0 and pen.latest_reading is none
-    }
+spec fn have_readings(farm: Farm, day: Int, pens: [PenDay]) -> Bool {
+  Day.of(day) is some(known) and pens.size == farm.pens.size and every at, pen in pens {
+    pen.latest_reading == fasting.latest_reading(farm.pens[at], day)
+      and pen.temperature == farm.normals.estimate(known, pen.latest_reading)
   }
+}
 
-  if index == 0 { List.filled(farm.pens.size, PenDay {}) } else { days[index - 1] }
+// Every pen is empty before the ledger's first day.
+spec fn day_before(farm: Farm, days: [List<PenDay>], index: Int) -> [PenDay] {
+  if days.get(index - 1) is some(pens) { pens } else { farm.pens.map(_ => PenDay {}) }
+}
+
+fn latest_day(farm: Farm, days: [List<PenDay>]) -> List<PenDay> {
+  claim identical(result, day_before(farm, days, days.size))
+
+  days.last() else farm.pens.map(_ => PenDay {})
 }
 
 // Whether a day's counts and weights follow from the evening before and the day's records.
@@ -386,6 +417,31 @@ spec fn is_fed(table: FeedingTable, pen: PenDay) -> Bool {
   }
 }
 
+// No feed is projected for a day in a plan's fast, or for a pen whose fish have all left. Any other
+// ration is for just the fish that are there.
+pub proof fn only_fish_that_eat_get_rations(
+  farm: Farm,
+  fasts: [Fast],
+  counted: [Plan],
+  day: Day,
+  yesterday: [PenDay],
+  today: [PenDay],
+  at: Size,
+) {
+  require follows(farm, fasts, counted, day, yesterday, today) and at < farm.pens.size
+
+  spec pen = today[at]
+  claim if pen.fish.count == 0 { pen.meal.kg == 0 }
+  claim if farm.pens[at].entry(day).meal is none and pen.meal.kg > 0 {
+    feeding.is_ration(pen.meal.kg, pen.fish.grams, pen.rate) and every fast in fasts {
+      fast.plan.pen != at or day < fast.first or day > fast.plan.day
+    }
+  }
+
+  claim pen.fish.count + fish_in(pen.harvested)
+    <= yesterday[at].night.count + net_moved(farm.movements, day, at)
+}
+
 fn next_day(
   farm: Farm,
   fasts: [Fast],
@@ -395,6 +451,10 @@ fn next_day(
 ) -> List<PenDay> {
   require yesterday.size == farm.pens.size
   proved require are_counted(farm, counted, day - 1, yesterday)
+  proved require every at, pen in yesterday {
+    pen.latest_reading == fasting.latest_reading(farm.pens[at], day - 1)
+  }
+
   claim if succeeds { agrees_on(farm, day) }
   claim if census.has_no_record(farm, day) or every plan in counted { plan.day >= day } {
     succeeds == agrees_on(farm, day)
@@ -402,6 +462,7 @@ fn next_day(
 
   claim if succeeds { follows(farm, fasts, counted, day, yesterday, result) }
   claim if succeeds { are_counted(farm, counted, day, result) }
+  claim if succeeds { have_readings(farm, day, result) }
 
   var stocks = yesterday.map(pen => pen.night)
   move_fish(edit stocks, farm.movements, day)
@@ -446,7 +507,7 @@ fn next_day(
 
     tended.planned =
       take_planned(edit tended.night, counted.filter(it => it.day == day and it.pen == i))
-    tended.gone = proof_only(yesterday[i].gone + fish_in(tended.planned))
+    tended.gone = yesterday[i].gone + tended.evening.count - tended.night.count
     today.push(tended)
   }
 
