@@ -508,6 +508,9 @@ fn next_day(
     tended.planned =
       take_planned(edit tended.night, counted.filter(it => it.day == day and it.pen == i))
     tended.gone = yesterday[i].gone + tended.evening.count - tended.night.count
+    prove if every plan in counted { plan.day > day } { tended.planned.is_empty() }
+    prove stocks[i].count == yesterday[i].night.count + net_moved(farm.movements, day, i)
+    prove is_counted(farm, counted, day, i, tended)
     today.push(tended)
   }
 
