@@ -164,6 +164,7 @@ pub fn run(farm: Farm, from: Day, to: Day, counted: [Plan] = []) -> Ledger {
   recorded = farm.recorded_days()
   first = min(from, recorded.min() else from)
   last = max(to, recorded.max() else to)
+  no_fish = farm.pens.map(_ => PenDay {})
   var days = List<List<PenDay>>()
 
   // Outside these days there's no record to disagree, and before them there are no fish.
@@ -185,7 +186,7 @@ pub fn run(farm: Farm, from: Day, to: Day, counted: [Plan] = []) -> Ledger {
     invariant every i, pens in days { are_counted(farm, counted, first + i, pens) }
     invariant every i, pens in days { have_readings(farm, first + i, pens) }
 
-    yesterday = latest_day(farm, days)
+    yesterday = if days.is_empty() { no_fish[..] } else { days[days.size - 1][..] }
     prove if days.size > 0 { are_counted(farm, counted, day - 1, days[days.size - 1]) }
     prove if days.size > 0 { are_counted(farm, counted, day - 1, yesterday) }
     prove if days.size == 0 { are_counted(farm, counted, day - 1, yesterday) }
@@ -231,12 +232,6 @@ spec fn have_readings(farm: Farm, day: Int, pens: [PenDay]) -> Bool {
 // Every pen is empty before the ledger's first day.
 spec fn day_before(farm: Farm, days: [List<PenDay>], index: Int) -> [PenDay] {
   if days.get(index - 1) is some(pens) { pens } else { farm.pens.map(_ => PenDay {}) }
-}
-
-fn latest_day(farm: Farm, days: [List<PenDay>]) -> List<PenDay> {
-  claim identical(result, day_before(farm, days, days.size))
-
-  days.last() else farm.pens.map(_ => PenDay {})
 }
 
 // Whether a day's counts and weights follow from the evening before and the day's records.
@@ -505,8 +500,8 @@ fn next_day(
       fail Conflict { day, pen: i, reason }
     }
 
-    tended.planned =
-      take_planned(edit tended.night, counted.filter(it => it.day == day and it.pen == i))
+    due = counted.filter(it => it.day == day and it.pen == i)
+    if not due.is_empty() { tended.planned = take_planned(edit tended.night, due) }
     tended.gone = yesterday[i].gone + tended.evening.count - tended.night.count
     prove if every plan in counted { plan.day > day } { tended.planned.is_empty() }
     prove stocks[i].count == yesterday[i].night.count + net_moved(farm.movements, day, i)
@@ -571,7 +566,10 @@ fn tend(
     identical(result.morning, old stock) and identical(result.night, result.evening)
   }
 
-  claim if succeeds { result.fish.count == result.evening.count }
+  claim if succeeds {
+    result.fish.count == result.evening.count and result.planned.is_empty()
+  }
+
   claim if succeeds {
     result.evening.count == old stock.count - (entry.losses else 0) - harvests.sum(it => it.count)
   }
