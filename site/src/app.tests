@@ -1,6 +1,6 @@
 import test_tabs { css, role, wait }
 import ./driver { cell, figures, has_class, open_blank, open_farm, open_small_farm, shown, today }
-import ./rules/farm { Entry, Farm, Movement, Pen }
+import ./rules/farm { Entry, Farm, Harvest, Movement, Pen, Plan }
 import ./rules/files
 import ./rules/fixtures { fed, small_farm }
 import ./rules/layout
@@ -114,4 +114,40 @@ test "a large farm at the end of its cycle can still be worked on" {
   expect shown(tab, "th.pen small")[11] == "178 993 fish"
   tab.press("left")
   expect has_class(tab, cell(11, "temperature", -1), "current")
+}
+
+test "a large farm with many harvests and plans can still be worked on, and fits a phone" {
+  set_time_limit(5m)
+  var farm = full_cycle()
+  farm.harvests = List.filled_by(120, i => Harvest {
+    id: i + 1,
+    day: today - i,
+    pen: i % 12,
+    count: 10_000,
+    weighed: 20_000,
+  })
+
+  farm.plans = List.filled_by(60, i => Plan {
+    id: i + 1,
+    day: today + 3 * i,
+    pen: i % 12,
+    count: 10_000,
+    degree_days: 200,
+  })
+
+  tab = open_farm(farm)
+  driver.add(tab, "Planned harvest")
+  driver.fill(tab, [("Date", "2027-08-28"), ("Number of fish", "2 000 000")])
+  expect shown(tab, ".effect p")[1]
+    == "It asks for too many, and takes the 29 000 that will be left."
+  tab.click("Save plan")
+  tab.resize(360, 740)
+  for name in ["Sheet", "Logbook", "Growth"] {
+    tab.click(role(:tab, name))
+    expect not tab.overflows_horizontally(css("html"))
+  }
+
+  totals = shown(tab, ".harvests hgroup p")
+  expect totals[0] == "Done: 1 200 000 fish, 24 000.0 t"
+  expect totals[1].starts_with("Planned: 629 000 fish")
 }
