@@ -29,10 +29,11 @@ It opens on an example farm. **Start my own** clears that.
   its lane also gives the first such day, and when it's empty again. The picture has just the first date.
 - **Add** records a stocking, a transfer, a harvest, a delivery or a silo's level, or plans a harvest.
   **Logbook** corrects and deletes them.
-- **Harvests and plans** are marked in the pen's Feed row, where a click opens them, and **Growth** lists
-  and totals them. A plan's fast is a projection, which is copied as ~fast, and **F** makes it your own.
-  From a plan's day on, a notice offers to record the harvest, which replaces the plan. Notices also
-  say when a plan finds too few fish, and when recorded feed has broken its fast.
+- **Harvests and plans** are marked in the pen's Feed row, where a click opens them, and **Growth**
+  lists and totals them. A plan with no number takes all the fish. A plan's fast is a projection,
+  which is copied as ~fast, and **F** makes it your own. From a plan's day on, a notice offers to
+  record the harvest, which replaces the plan. Notices also say when a plan finds too few fish, and
+  when recorded feed has broken its fast.
 - **Farm** has the pens, the silos, the feeding table, backups and a CSV export. The table and the
   usual temperatures that it comes with are made up to be plausible, so replace them with your own.
 - **Saved records that can't be read** give a warning, and the example is shown. The warning downloads
@@ -48,6 +49,8 @@ It opens on an example farm. **Start my own** clears that.
 
 ## Limits
 
+- **An older version of the page drops harvests and plans** if it saves, so reload any tab that has
+  been open since before this one.
 - **Deaths to come aren't projected,** so an order errs a little on the high side. Orders have no margin
   or lead time.
 - **Book leaves existing bookings alone,** and cuts its load down to last until the next delivery, even
@@ -69,26 +72,38 @@ to the right pen, day or silo, is only tested.
 
 **Fish counts are whole numbers that change only through recorded stocking, losses, transfers or
 harvests.** Up to and including today, every fish that was stocked is in a pen, lost or in a recorded
-harvest.
-It's proved that on every day each pen has all the fish that were stocked or moved in, less those
-that were moved out or lost, and never less than zero.
+harvest. It's proved that on those days each pen has all the fish that were stocked or moved in, less
+those that were moved out, lost or harvested, and never less than zero. On later days it has that,
+less what plans have taken.
 
 **A transfer preserves total fish and total weight.** That's proved to the gram, for every day. So is
-each pen's weight from one evening to the next: fish that move or die take their share of it, only a
-sample replaces it, and it grows by that day's feed over the table's FCR.
+each pen's weight from one evening to the next: fish that move, die or are harvested take their share of
+it, only a sample replaces it, and it grows by that day's feed over the table's FCR.
 
-**A harvest's estimated weight and the weight that stays add up to the pen's, to the gram.**
+**A harvest's estimated weight and the weight that stays add up to the pen's, to the gram.** That's
+proved, for plans too, and so is that the estimate is those fish's share of the pen.
 
 **A plan never changes a recorded figure or a count up to today, and never causes a record or a backup
-to be refused.**
+to be refused.** It's proved that the counts up to today, and whether the records agree, follow from the
+records alone, and that making, changing, deleting or completing a plan changes no pen's recorded feed,
+losses, temperature or sample. A backup whose plan is itself damaged, as by a repeated id or a pen that
+doesn't exist, is refused like any damaged one.
 
-**No feed is projected for a day in a plan's fast, or for fish that have left.**
+**No feed is projected for a day in a plan's fast, or for fish that have left.** That's proved. So is
+that a fast has the fewest days that reach its degree-days, or else 14, by the sheet's own temperatures,
+and that a plan takes what it asks for or what's there, and nothing once its day has passed. If no
+stocking, transfer, harvest, figure or marked day is dated after today, it's proved that every other
+plan is counted. With such a day, that's only tested.
+
+**Boats get delayed.** It's proved that changing, deleting or completing a plan marks just the days before
+today that the sheet showed as its fast, and takes no mark away, and that completing it replaces it with
+the harvest as that was entered.
 
 **Projections never overwrite recorded figures.** Projections aren't saved. It's proved that a
 recorded feed, temperature or sample is used just as it was entered, and that the functions behind
 Mark fasting and Fed as planned change no recorded figure. It's also proved that a cell is copied
-with a ~ unless it's blank, a fasting day or a recorded figure. That a paste skips whatever has the ~
-is only tested.
+with a ~ unless it's blank, a marked fasting day or a recorded figure, and that a pasted blank or
+"fast" leaves a recorded figure alone. That a paste skips whatever has the ~ is only tested.
 
 **Rations.** It's proved that a ration has the pellet size of the table's row for the fish's weight,
 and that row's rate at the day's temperature, and is right to the nearest kilogram, up to 100 t. That
@@ -119,9 +134,9 @@ day can't have a record. It's also proved that the readers for the forms, a capa
 temperature give the number that the sheet would read, and refuse only what isn't a number in range.
 Reading plain digits is proved. Reading spaces and decimals, the feeding table's cells, and that each
 field uses its reader are only tested.
-It's proved that saving or deleting a movement or a delivery, moving a booking, adding a pen or a silo,
-and removing a pen leave the other records as they were, each with its own pen or silo. The rest of
-Farm, a silo's level and a corrected pellet size are only tested.
+It's proved that saving or deleting a movement, a harvest or a delivery, moving a booking, adding a pen
+or a silo, and removing a pen leave the other records as they were, each with its own pen or silo. The
+rest of Farm, a silo's level and a corrected pellet size are only tested.
 
 **The saved records always agree.** They agree if no pen gives up more fish than it has, and no empty
 pen is fed or weighed. Each change and each backup is checked when it's made or read, and it's proved
@@ -130,9 +145,10 @@ id. Finding those is only tested. It's also proved that no handler, including Un
 can save a farm that hasn't passed it. That the page opens what was saved rests on Stet's storage, and
 is tested, as is the example farm.
 
-**Only tested,** mostly against figures worked out by hand: a weighing's FCR, the notices, that a
-backup reads back the same, the CSV export, pasting, downloading unreadable records, and two tabs at
-once.
+**Only tested,** mostly against figures worked out by hand: a weighing's or a harvest's FCR, Growth's
+rows and totals, a plan's preview, the fish that its notice offers to record, the notices, that a backup
+reads back the same, that an old one opens, the CSV export, the rest of pasting, downloading unreadable
+records, and two tabs at once. Harvests and plans are also tested against a slow model.
 
 ## How the figures are worked out
 
@@ -173,8 +189,9 @@ once.
 ## The code
 
 site/src/rules/ has the rules and their claims, with no vars or views. Begin with ledger.stet for
-the fish and barge.stet for the silos. census.stet says what it means for records to agree, and
-words.stet how a number is read. book.stet holds the open farm, and the rest of site/src/ is the screens.
+the fish and barge.stet for the silos. census.stet says what it means for records to agree, fasting.stet
+when a plan's fast begins, and words.stet how a number is read. book.stet holds the open farm, and the
+rest of site/src/ is the screens.
 
 The tables, dialogs, menus, tabs, toasts, tooltips, shortcuts, undo, file button and dragging are
 Stet's own parts. These were left:
