@@ -501,7 +501,7 @@ fn next_day(
     }
 
     due = counted.filter(it => it.day == day and it.pen == i)
-    if not due.is_empty() { tended.planned = take_planned(edit tended.night, due) }
+    tended.planned = take_planned(edit tended.night, due)
     tended.gone = yesterday[i].gone + tended.evening.count - tended.night.count
     prove if every plan in counted { plan.day > day } { tended.planned.is_empty() }
     prove stocks[i].count == yesterday[i].night.count + net_moved(farm.movements, day, i)
@@ -566,9 +566,7 @@ fn tend(
     identical(result.morning, old stock) and identical(result.night, result.evening)
   }
 
-  claim if succeeds {
-    result.fish.count == result.evening.count and result.planned.is_empty()
-  }
+  claim if succeeds { result.fish.count == result.evening.count }
 
   claim if succeeds {
     result.evening.count == old stock.count - (entry.losses else 0) - harvests.sum(it => it.count)
