@@ -29,6 +29,8 @@ It opens on an example farm. **Start my own** clears that.
   its lane also gives the first such day, and when it's empty again. The picture has just the first date.
 - **Add** records a stocking, a transfer, a harvest, a delivery or a silo's level, or plans a harvest.
   **Logbook** corrects and deletes them.
+- **Graded fish.** Give a transfer the wellboat's average weight, and the fish arrive at that. Left
+  blank, they move at their pen's average. It can be added, changed or cleared in **Logbook**.
 - **Harvests and plans** are marked in the pen's Feed row, where a click opens them, and **Growth**
   lists and totals them. A plan with no number takes all the fish. A plan's fast is a projection,
   which is copied as ~fast, and **F** makes it your own. From a plan's day on, a notice offers to
@@ -42,15 +44,22 @@ It opens on an example farm. **Start my own** clears that.
 
 ## Open questions
 
-- **A plan against a record that's dated after it.** A backup from a device whose clock was ahead can
-  hold losses, feed or the like for a day to come. If a plan would take the fish that such a record
-  needs, the record wins: the plan keeps its fast, takes no fish, and a notice says so. Should it take
-  the fish that the record leaves instead?
+- **A transfer's weight that its pen can't give.** A transfer has to preserve the total weight, so a
+  weight can't be used if no fish stay to have the rest, or if those that stay would have under a gram
+  each. An earlier correction or a plan's fast can bring that about later, so nothing is refused. The
+  weight stays saved, the fish move at their pen's average, and the form, Logbook, the sheet's
+  explanation and a notice say so. The notice ends once the pen that they went to is weighed or empty.
+  When a whole pen is moved, should its weight count as a sample instead?
 
 ## Limits
 
-- **An older version of the page drops harvests and plans** if it saves, so reload any tab that has
-  been open since before this one.
+- **An older version of the page drops transfers' weights** if it saves, and a still older one drops
+  harvests and plans, so reload any tab that has been open since before this one.
+- **A plan that gives way to a later record takes no fish.** A backup from a device whose clock was
+  ahead can hold losses, feed or the like for a day to come. If a plan would take the fish that such a
+  record needs, the plan keeps its fast and takes none, and a notice says so.
+- **A transfer's weight isn't checked for being likely.** The fish that stay get all the rest, so if
+  they're few, a small error makes them far too light or heavy. The form's preview shows it.
 - **Deaths to come aren't projected,** so an order errs a little on the high side. Orders have no margin
   or lead time.
 - **Book leaves existing bookings alone,** and cuts its load down to last until the next delivery, even
@@ -153,8 +162,10 @@ records, and two tabs at once. Harvests and plans are also tested against a slow
 ## How the figures are worked out
 
 - A pen's day goes: stockings and transfers, losses, recorded harvests, the sample, feeding, and then
-  planned harvests. Those of one kind go in the order that they were entered. Fish that die, move or are
-  harvested are of the pen's average weight.
+  planned harvests. Those of one kind go in the order that they were entered. Fish that die or are
+  harvested are of the pen's average weight, and so are those that move with no weight of their own.
+- Fish that move with a weight arrive at it, whatever is corrected before that, and those that stay have
+  the rest of their pen's weight. It isn't a sample, and counts as no growth in either pen.
 - A ration is the biomass times the table's rate, from the row for the fish's weight, read between
   the two nearest temperatures. Growth is the feed divided by that row's FCR. Fasting fish neither
   eat nor lose weight.
@@ -164,7 +175,7 @@ records, and two tabs at once. Harvests and plans are also tested against a slow
 - Recorded feed keeps the pellet size that the sheet showed, which can be corrected above the grid.
   Pasted feed gets the table's size for the fish as the whole paste leaves them.
 - A weighing's FCR covers the time since the fish were last weighed or stocked. Fish that are moved
-  or harvested take their share of the feed, growth and deaths with them.
+  or harvested take their share of the feed, growth and deaths with them, by their number.
 - The slaughterhouse's weight gives a harvest its two FCRs and its tonnes, and changes nothing for the
   fish that stay. Without it, the tonnes go by the estimate.
 - A plan is for a day from today to the projection's end, and takes the fish that it asks for, or those
