@@ -1,6 +1,6 @@
 import ./example
 import ./farm { Entry, Harvest, Movement }
-import ./fixtures { fed, small_farm }
+import ./fixtures { fed, graded, small_farm }
 import ./silo { Delivery }
 
 const today: Day = 20_878
@@ -28,6 +28,7 @@ test "a backup that's been damaged is refused" {
     (`"id":2`, `"id":1`),
     (`"count":50000`, `"count":0.5`),
     (`{"stocked":2000}`, `{"pen":2}`),
+    (`"count":50000`, `"count":50000,"weighed":2300`),
     (`"from_grams":0`, `"from_grams":5`),
   )
   expect text.contains(was) and read_backup(text.replace(was, now)) is none
@@ -110,6 +111,32 @@ const old_backup: [u8] = embed "old_backup.json"
 
 test "a backup from before there were harvests still opens" {
   expect read_backup(old_backup.utf8_lossy()) == small_farm(today)
+}
+
+// Both the transfers' text and the figures came from the page as it was then.
+test "a backup from before transfers had weights gives the same figures, to the gram" {
+  transfers = [
+    `{"id":3,"day":20872,"origin":{"pen":1},"to":0,"count":7001}`,
+    `{"id":4,"day":20872,"origin":{"pen":0},"to":2,"count":33333}`,
+    `{"id":5,"day":20876,"origin":{"pen":1},"to":2,"count":42999}`,
+  ]
+  text = old_backup.utf8_lossy()
+    .replace("20878", "20869")
+    .replace(`"count":50000}`, `"count":50000},` + transfers.join(","))
+  farm = read_backup(text) else panic("its records agree")
+  pens = ledger.run(farm, today, today).on(today)
+  expect pens.map(pen => (pen.fish.count, pen.fish.grams, Int(pen.meal.kg)))
+    == [(73_668, 84_764_952, 848), (0, 0, 0), (76_332, 130_746_648, 1307)]
+}
+
+test "a backup keeps a transfer's weight, even one that its pen can't give" (
+  weighed: units.FishGrams,
+  id: Int,
+) {
+  var made = small_farm(today)
+  made.movements = [made.movements[1], Movement { ..graded(today, 30_000, weighed), id }]
+  if id == 2 { made.movements[0].id = 1 }
+  expect read_backup(backup(made)).map(without_numbers) == without_numbers(made)
 }
 
 test "the spreadsheet's last column has each day's harvests, even if they empty the pen" {

@@ -36,6 +36,11 @@ pub fn small_farm(stocked_on: Day) -> Farm {
 
 pub fn fed(kg: units.DailyKg, pellet: Pellet) -> Entry { Entry { meal: Meal { kg, pellet } } }
 
+// A transfer from South to Spare, with its own weight.
+pub fn graded(day: Day, count: units.FishCount, weighed: units.FishGrams) -> Movement {
+  Movement { id: 3, day, origin: :pen(1), to: 2, count, weighed }
+}
+
 // A plan for South, with the usual fast.
 pub fn plan_for(day: Day, count: units.FishCount? = none, id: Int = 1) -> Plan {
   Plan { id, day, pen: 1, count, degree_days: 40 }

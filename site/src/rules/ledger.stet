@@ -287,7 +287,7 @@ spec fn count_after(before: [Stock], movements: [Movement], day: Int, pen: Int) 
   (before.get(pen)?.count else 0) + net_moved(movements, day, pen)
 }
 
-// Fish that move weigh their share of the pen, as the earlier movements have left it.
+// Each transfer finds its pen as the earlier movements have left it.
 spec fn grams_after(before: [Stock], movements: [Movement], day: Int, pen: Int) -> Int {
   last = movements.last() else return before.get(pen)?.grams else 0
   earlier = movements[..movements.size - 1]
@@ -295,8 +295,8 @@ spec fn grams_after(before: [Stock], movements: [Movement], day: Int, pen: Int) 
   if last.day != day { return had }
   carried = match last.origin {
     :stocked(each) => last.count * each
-    :pen(from) => weight_of(
-      last.count,
+    :pen(from) => grams_transferred(
+      last,
       count_after(before, earlier, day, from),
       grams_after(before, earlier, day, from),
     )
@@ -305,6 +305,17 @@ spec fn grams_after(before: [Stock], movements: [Movement], day: Int, pen: Int) 
   arrived = if last.to == pen { carried } else { 0 }
   left = if last.origin is :pen(from) and from == pen { carried } else { 0 }
   had + arrived - left
+}
+
+// The fish have the weight that was given, if there are others to have the rest, at a gram or more
+// each. Otherwise they weigh their share of the pen.
+spec fn grams_transferred(movement: Movement, pen_count: Int, pen_grams: Int) -> Int {
+  staying = pen_count - movement.count
+  if movement.weighed is some(each) and 0 < staying <= pen_grams - movement.count * each {
+    return movement.count * each
+  }
+
+  weight_of(movement.count, pen_count, pen_grams)
 }
 
 spec fn is_tended(
@@ -531,7 +542,7 @@ fn move_fish(edit stocks: List<Stock>, movements: [Movement], day: Day) {
           fail Conflict { day, pen: from, reason: :too_few(has, movement.count) }
         }
 
-        transfer(edit stocks, from, movement.to, movement.count)
+        transfer(edit stocks, from, movement)
       }
     }
   }
@@ -543,13 +554,20 @@ spec fn can_move(before: [Stock], movements: [Movement], at: Int, day: Day) -> B
   }
 }
 
-fn transfer(edit stocks: List<Stock>, from: Size, to: Size, count: units.FishCount) {
-  require from < stocks.size and to < stocks.size and count <= stocks[from].count
+// A weight that the pen can't give isn't used, since the total would change. Nor is it refused,
+// since the pen's own weight is an estimate, which a correction or a plan's fast can lower.
+fn transfer(edit stocks: List<Stock>, from: Size, movement: Movement) {
+  require from < stocks.size and movement.to < stocks.size and movement.count <= stocks[from].count
   claim stocks.sum(it => it.count) == (old stocks).sum(it => it.count)
   claim stocks.sum(it => it.grams) == (old stocks).sum(it => it.grams)
 
-  moved = stocks[from].take_out(count)
-  stocks[to].take_in(moved)
+  moved = if movement.weighed is some(each) and stocks[from].can_spare(movement.count, each) {
+    stocks[from].take_graded(movement.count, each)
+  } else {
+    stocks[from].take_out(movement.count)
+  }
+
+  stocks[movement.to].take_in(moved)
 }
 
 // One pen's day, once fish have been moved in and out of it, and before any plan takes them.

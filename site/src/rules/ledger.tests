@@ -1,4 +1,4 @@
-import ./fixtures { fed, plan_for, small_farm }
+import ./fixtures { fed, graded, plan_for, small_farm }
 
 const start: Day = 20_000
 
@@ -157,13 +157,41 @@ test "records are refused exactly when a plain count would go below zero" (steps
 test "a transfer leaves that morning's fish and weight as they'd be without it" (
   count: units.FishCount,
   to: Pen3,
+  weighed: units.FishGrams?,
 ) {
   var farm = small_farm(start)
   before = run(farm, start, start + 3).days[3]
-  farm.movements.push(transfer_of(min(count, 100_000), start + 3, 0, max(to, 1)))
+  farm.movements.push(Movement {
+    ..transfer_of(min(count, 100_000), start + 3, 0, max(to, 1)),
+    weighed,
+  })
+
   after = run(farm, start, start + 3).days[3]
   expect after.sum(pen => pen.fish.count) == 150_000
   expect after.sum(pen => pen.fish.grams) == before.sum(pen => pen.fish.grams)
+}
+
+test "a transfer's weight is used so long as fish stay, with a gram or more each" {
+  (count, weighed, south, spare) = each(
+    (20_000, 2300, 54_000_000, 46_000_000),
+    (49_999, 1, 99_950_001, 49_999),
+    (25_000, 3999, 25_000, 99_975_000),
+    (25_000, 4000, 50_000_000, 50_000_000),
+    (45_000, 2300, 10_000_000, 90_000_000),
+    (50_000, 2001, 0, 100_000_000),
+    (50_000, 1999, 0, 100_000_000),
+  )
+  var farm = small_farm(start)
+  farm.movements.push(graded(start, count, weighed))
+  expect run(farm, start, start).on(start)[1..].map(pen => pen.fish.grams) == [south, spare]
+}
+
+test "a plan's fast can leave a pen too light for a transfer's weight, and nothing is refused" {
+  var farm = small_farm(start)
+  farm.movements.push(graded(start + 3, 48_000, 2100))
+  expect five_days(farm, 2)[3].fish.fish_grams() == 2100
+  farm.plans.push(plan_for(start + 3))
+  expect run_with_plans(farm, start, start, start + 3).on(start + 3)[2].fish.fish_grams() == 2000
 }
 
 fn fish_taken(farm: Farm, today: Day) -> List<Int?> {

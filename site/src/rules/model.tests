@@ -1,8 +1,9 @@
-// Compares the ledger with a slow model of harvests and plans, written from the rules' words.
+// Compares the ledger with a slow model of transfers, harvests and plans, written from the rules'
+// words.
 import ./farm { Entry, Farm, Harvest, Meal, Movement, Plan }
 import ./fixtures { small_farm }
 import ./ledger { Ledger }
-import ./units { Celsius, Day, DegreeDays, FishCount }
+import ./units { Celsius, Day, DegreeDays, FishCount, FishGrams }
 
 const start: Day = 20_000
 const today: Day = start + 20
@@ -14,6 +15,9 @@ type Ahead = Int where -3 <= it <= 12
 type Lots = Int where 1 <= it <= 5
 type Amount = Int where 0 <= it <= 2000
 
+// These are near enough to the pens' own weights that most can be given, though not all.
+type Graded = Int where 500 <= it <= 4000
+
 // A lot is a fifth of South's fish.
 const lot = 10_000
 
@@ -22,7 +26,7 @@ type Step =
   | feed(Pen, Ago, Amount)
   | measure(Pen, Ago, Celsius)
   | mark(Pen, Ahead)
-  | move(Pen, Ago, Lots)
+  | move(Pen, Ago, Lots, Graded?)
   | harvest(Pen, Ago, Lots)
   | plan(Pen, Ahead, Lots?, DegreeDays)
 
@@ -41,12 +45,13 @@ fn record(edit farm: Farm, step: Step, id: Int) {
       change(edit farm, pen, today - ago, it => Entry { ..it, temperature })
     :mark(pen, ahead) =>
       change(edit farm, pen, today + ahead, it => Entry { ..it, is_fasting: true })
-    :move(pen, ago, lots) => farm.movements.push(Movement {
+    :move(pen, ago, lots, grams) => farm.movements.push(Movement {
       id,
       day: today - ago,
       origin: :pen(pen),
       to: 1 - pen,
       count: lots * lot,
+      weighed: grams.map(it => FishGrams(it)),
     })
     :harvest(pen, ago, lots) =>
       farm.harvests.push(Harvest { id, day: today - ago, pen, count: lots * lot })
@@ -91,6 +96,15 @@ fn Fish.remove(edit self, count: Int) -> Fish {
   Fish { count, grams }
 }
 
+// The fish go at their own weight, unless what's left couldn't be fish.
+fn Fish.send(edit self, movement: Movement) -> Int {
+  each = movement.weighed else return @remove(movement.count).grams
+  rest = Fish { count: @count - movement.count, grams: @grams - movement.count * each }
+  if rest.count == 0 or rest.grams / rest.count < 1 { return @remove(movement.count).grams }
+  self = rest
+  movement.count * each
+}
+
 test "counts, weights, rations and hauls agree with a slow model" (steps: List<Step>) {
   farm = farm_after(steps)
   sheet = ledger.run_with_plans(farm, start, last, today)
@@ -99,7 +113,7 @@ test "counts, weights, rations and hauls agree with a slow model" (steps: List<S
     for movement in farm.movements.filter(it => it.day == day) {
       pens[movement.to].grams += match movement.origin {
         :stocked(each) => movement.count * each
-        :pen(from) => pens[from].remove(movement.count).grams
+        :pen(from) => pens[from].send(movement)
       }
 
       pens[movement.to].count += movement.count

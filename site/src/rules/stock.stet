@@ -13,7 +13,8 @@ pub data Tally {
 }
 
 pub type Stock { pub readonly count: Int = 0, pub readonly grams: Int = 0, tally: Tally = Tally {} }
-  claim @count >= 0 and @grams >= 0
+  // No fish ever weighs less than a gram.
+  claim 0 <= @count <= @grams
   claim if @count == 0 { @grams == 0 }
 
 // What a sample weighing showed about the time since the one before.
@@ -79,8 +80,29 @@ pub fn Stock.take_out(edit self, count: Int) -> Stock {
   claim result.grams * old @count <= old @grams * count < (result.grams + 1) * old @count
   claim result.grams == weight_of(count, old @count, old @grams)
 
-  taken = Stock { count, grams: share(@grams, count, @count), tally: @tally.part(count, @count) }
+  @split_off(count, share(@grams, count, @count))
+}
 
+// Whether fish of this weight can leave. Some others have to stay and have the rest of the pen's
+// weight, and that has to be a gram or more for each.
+pub fn Stock.can_spare(self, count: FishCount, each: FishGrams) -> Bool {
+  count < @count and @grams - count * each >= @count - count
+}
+
+// Takes out fish of their own weight. Their part of the tally still goes by their number.
+pub fn Stock.take_graded(edit self, count: FishCount, each: FishGrams) -> Stock {
+  require @can_spare(count, each)
+  claim result.count == count and @count + result.count == old @count
+  claim result.grams == count * each and @grams + result.grams == old @grams
+
+  @split_off(count, count * each)
+}
+
+fn Stock.split_off(edit self, count: Int, grams: Int) -> Stock {
+  require 0 < count <= @count and count <= grams and @count - count <= @grams - grams
+  require count < @count or grams == @grams
+
+  taken = Stock { count, grams, tally: @tally.part(count, @count) }
   @tally = @tally.part(@count - count, @count)
   @grams -= taken.grams
   @count -= count

@@ -61,3 +61,15 @@ test "fish that weren't fed, or didn't grow, have no conversion" {
   stock.feed(100, 100_000, true)
   expect stock.weigh(day + 1, 1050).biological_fcr() is none
 }
+
+test "graded fish take their share of the feed, growth and deaths by number, and none by weight" {
+  var stock = stocked(1100, 1000)
+  stock.lose(100)
+  stock.feed(240, 200_000, false)
+  taken = stock.take_graded(250, 1800)
+  expect (taken.fish_grams(), stock.fish_grams()) == (1800, 1000)
+  expect taken.tally
+    == Tally { since: day, fed: 60_000, assumed: 60_000, gained: 50_000, died: 25_000 }
+  expect stock.tally
+    == Tally { since: day, fed: 180_000, assumed: 180_000, gained: 150_000, died: 75_000 }
+}
