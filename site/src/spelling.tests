@@ -16,6 +16,7 @@ type WholeField =
   | stocked_fish
   | stocked_grams
   | moved_fish
+  | moved_grams
   | harvested_fish
   | harvested_grams
   | planned_fish
@@ -68,6 +69,7 @@ fn WholeField.give(self, tab: BrowserTab, text: Str) {
     :stocked_fish => send_form(tab, "Stocking", [(fish, text), (grams, "100")])
     :stocked_grams => send_form(tab, "Stocking", [(fish, "100"), (grams, text)])
     :moved_fish => send_form(tab, "Transfer", [(fish, text)])
+    :moved_grams => send_form(tab, "Transfer", [(fish, "100"), (grams, text)])
     :harvested_fish => send_form(tab, "Harvest", [(fish, text)])
     :harvested_grams => send_form(tab, "Harvest", [(fish, "100"), (grams, text)])
     :planned_fish => send_form(tab, "Planned harvest", [(fish, text)])
@@ -86,6 +88,7 @@ fn WholeField.found_in(self, farm: Farm) -> Int? {
     :sample => Int(try entry.sample)
     :stocked_fish | :moved_fish => Int(movement.count)
     :stocked_grams => if movement.origin is :stocked(grams) { Int(grams) } else { none }
+    :moved_grams => Int(try movement.weighed)
     :harvested_fish => Int(try farm.harvests.first()?.count)
     :harvested_grams => Int(try farm.harvests.first()?.weighed)
     :planned_fish => Int(try farm.plans.first()?.count)

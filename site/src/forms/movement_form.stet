@@ -6,7 +6,7 @@ import ../rules/farm { Movement, Origin }
 import ../rules/ledger
 import ../rules/meanwhile
 import ../rules/movements
-import ../rules/units
+import ../rules/units { FishGrams }
 import ../rules/words
 import ./frame { DateField, FormDialog, PenField }
 
@@ -16,14 +16,25 @@ pub view MovementForm(is_transfer: Bool, original: Movement?, on.close) {
   var from: Size = if original?.origin is some(:pen(pen)) { pen } else { 0 }
   var to: Size = original?.to else first_empty_pen() else book.farm.pens.size - 1
   var count = original.map(it => "{it.count}") else ""
-  var grams = if original?.origin is some(:stocked(each)) { "{each}" } else { "" }
+  var grams = if original?.origin is some(:stocked(each)) {
+    "{each}"
+  } else {
+    original?.weighed.map(each => "{each}") else ""
+  }
+
   var problem = ""
 
   fn entered() -> Movement {
     fish = amounts.fish_count(@count)
     origin: Origin = if is_transfer { :pen(@from) } else { :stocked(amounts.fish_grams(@grams)) }
+    weighed: FishGrams? = if is_transfer and not @grams.is_blank() {
+      amounts.fish_grams(@grams)
+    } else {
+      none
+    }
+
     id = original?.id else movements.new_id
-    Movement { id, day: frame.chosen_day(@date), origin, to: @to, count: fish }
+    Movement { id, day: frame.chosen_day(@date), origin, to: @to, count: fish, weighed }
   }
 
   fn save() {
@@ -55,15 +66,22 @@ pub view MovementForm(is_transfer: Bool, original: Movement?, on.close) {
       <label>
         "Number of fish" <input inputmode="numeric" required autofocus value={edit @count}/>
       </label>
-      if not is_transfer {
-        <label>
-          "Average weight (g)" <input inputmode="numeric" required value={edit @grams}/>
-        </label>
-      }
+      <label>
+        "Average weight (g)"
+        <input
+          inputmode="numeric"
+          required={not is_transfer}
+          placeholder={if is_transfer { "Optional" } else { none }}
+          value={edit @grams}
+        />
+      </label>
     </div>
     if is_transfer and book.farm.pens.get(@from) is some(source) {
       held = words.number(book.fish.on(book.today)[@from].fish.count)
-      <p class="muted">"{source.name} has {held} fish today. They move at its average weight."</p>
+      <p class="muted">
+        "{source.name} has {held} fish today. "
+        "They move at its average weight, unless you give their own."
+      </p>
     }
     if not @effect.is_empty() {
       <div class="alert effect" role="status">

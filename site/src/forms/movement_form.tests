@@ -1,14 +1,42 @@
-import test_tabs { BrowserTab }
-import ../driver { add, cell, enter, figures, open_farm, open_small_farm, shown, today }
-import ../rules/fixtures { small_farm }
+import test_tabs { BrowserTab, css }
+import ../driver {
+  add, cell, enter, figures, go_to, in_logbook, open_farm, open_small_farm, saved_farm, shown,
+  today,
+}
+import ../rules/fixtures { graded, small_farm }
 
 with test_tabs
 
-fn fill_transfer(tab: BrowserTab, from: Str, to: Str, count: Str) {
+fn fill_transfer(tab: BrowserTab, from: Str, to: Str, count: Str, grams: Str = "") {
   add(tab, "Transfer")
   tab.type("From", from)
   tab.type("To", to)
   tab.type("Number of fish", count)
+  tab.type("Average weight (g)", grams)
+}
+
+fn transfer(tab: BrowserTab, from: Str, to: Str, count: Str, grams: Str = "") {
+  fill_transfer(tab, from, to, count, grams: grams)
+  tab.click("Save transfer")
+}
+
+// Leaves the sheet showing.
+fn change_weight(tab: BrowserTab, record: Str, grams: Str) {
+  in_logbook(tab, "Change", record)
+  tab.type("Average weight (g)", grams)
+  tab.click(css("dialog .primary"))
+  go_to(tab, "Sheet")
+}
+
+// Today's figure for North, South and Spare.
+fn of_each_pen(tab: BrowserTab, measure: Str) -> List<Text> {
+  List.filled_by(3, pen => figures(tab, pen, measure, 1)[0])
+}
+
+// Each pen's fish, weight, pellet and next size, as Growth has them.
+fn pens_today(tab: BrowserTab) -> List<Text> {
+  go_to(tab, "Growth")
+  shown(tab, ".pens-today tbody td").chunks(7).map(row => "{row[1]}|{row[2]}|{row[5]}|{row[6]}")
 }
 
 test "stocking fills the empty pen, which is then fed" {
@@ -71,4 +99,132 @@ test "a stocking takes spaces between thousands, and no comma in its weight" {
   expect shown(tab, "th.pen small")[2] == "120 000 fish"
   expect figures(tab, 2, "feed", 1) == ["1800"]
   expect driver.has_class(tab, cell(2, "feed", 0), "pellet-mm9")
+}
+
+test "graded fish arrive at their own weight, which isn't a sample, and rations and plans follow" {
+  tab = open_small_farm()
+  fill_transfer(tab, "South", "Spare", "20 000", grams: "2 300")
+  expect shown(tab, ".effect p")
+    == ["South then has 30 000 fish of 1 800 g.", "Spare then has 20 000 fish of 2 300 g."]
+  tab.click("Save transfer")
+  expect figures(tab, 1, "feed", 2) == ["540", "544"]
+    and figures(tab, 2, "feed", 2) == ["460", "464"]
+  tab.click(cell(2, "losses", 0))
+  expect shown(tab, ".inspector p")
+    == ["20 000 fish of 2 300 g moved from South to Spare. 20 000 fish are left in the pen."]
+  go_to(tab, "Logbook")
+  expect shown(tab, ".logbook td.wrap").has("20 000 fish of 2 300 g moved from South to Spare")
+  go_to(tab, "Growth")
+  expect tab.is_visible("No samples yet. Type one in a pen's Weight row on the sheet.")
+  add(tab, "Planned harvest")
+  driver.fill(tab, [("Pen", "Spare"), ("Date", "2027-03-08")])
+  expect shown(tab, ".effect p") == ["20 000 fish of 2 356 g, 47.1 t, fasting from Thu 4 Mar."]
+}
+
+test "pellet sizes, empty dates and orders follow a transfer's weight" {
+  tab = open_small_farm()
+  transfer(tab, "North", "Spare", "40 000", grams: "1150")
+  expect of_each_pen(tab, "feed") == ["540", "1000", "460"]
+  expect shown(tab, ".lane-name small")[0] == "Empty Tue 9 Mar"
+  expect shown(tab, ".orders li strong") == ["3.1 t", "30.7 t"]
+  expect pens_today(tab)[0] == "60 000|900 g|6 mm|9 mm from Mon 15 Mar"
+  expect pens_today(tab)[2] == "40 000|1 150 g|9 mm|None in 180 days"
+
+  change_weight(tab, "moved", "")
+  expect of_each_pen(tab, "weight") == ["1000", "2000", "1000"]
+  expect shown(tab, "th.pen .pellet") == ["6 mm", "9 mm", "6 mm"]
+  expect shown(tab, ".orders li strong") == ["Covered", "35.7 t"]
+}
+
+test "the small fish can go too, and join those that are there" {
+  tab = open_small_farm()
+  transfer(tab, "South", "North", "10 000", grams: "1220")
+  expect of_each_pen(tab, "feed") == ["1122", "878", ""]
+  expect pens_today(tab)[..2]
+    == ["110 000|1 020 g|6 mm|9 mm from Tue 2 Mar", "40 000|2 195 g|9 mm|None in 180 days"]
+}
+
+test "a day's transfers go in the order entered, with a weight or without" {
+  (is_graded_first, north, south) = each((true, "1073", "1800"), (false, "1091", "1700"))
+  tab = open_small_farm()
+  if is_graded_first { transfer(tab, "South", "Spare", "20 000", grams: "2300") }
+  transfer(tab, "South", "North", "10 000")
+  if not is_graded_first { transfer(tab, "South", "Spare", "20 000", grams: "2300") }
+  expect shown(tab, "th.pen small") == ["110 000 fish", "20 000 fish", "20 000 fish"]
+  expect of_each_pen(tab, "weight") == [north, south, "2300"]
+}
+
+test "the next samples count a transfer's weight as no growth in either pen" {
+  tab = open_farm(small_farm(today - 10))
+  fill_transfer(tab, "South", "Spare", "20 000", grams: "2400")
+  tab.type("Date", "2027-02-24")
+  tab.click("Save transfer")
+  enter(tab, cell(1, "weight", 0), "1950")
+  enter(tab, cell(2, "weight", 0), "2490")
+  tab.click("Earlier days")
+  expect shown(tab, "[data-pen='1'].line-weight [data-ahead='-5']") == ["1869"]
+  go_to(tab, "Growth")
+  expect shown(tab, ".weighings tbody td").chunks(10).map(row => "{row[1..5].join("|")}|{row[7]}")
+    == ["South|1 950 g|1 945 g|10|1.21", "Spare|2 490 g|2 498 g|10|1.31"]
+}
+
+test "a transfer's weight is changed, cleared and added in the Logbook, and Undo brings it back" {
+  tab = open_small_farm()
+  transfer(tab, "South", "Spare", "20 000", grams: "2 300")
+  in_logbook(tab, "Change", "moved")
+  expect tab.value("Average weight (g)") == "2300"
+  for text in ["0", "20 001", "2300,5"] {
+    tab.type("Average weight (g)", text)
+    tab.click("Save transfer")
+    expect shown(tab, "dialog .danger")
+      == ["The average weight is in whole grams, from 1 to 20 000."]
+    expect saved_farm(tab)?.movements.last() == graded(today, 20_000, 2300)
+  }
+
+  tab.click("Cancel")
+  change_weight(tab, "moved", "2150")
+  expect of_each_pen(tab, "weight") == ["1000", "1900", "2150"]
+  change_weight(tab, "moved", "")
+  expect of_each_pen(tab, "weight") == ["1000", "2000", "2000"]
+  change_weight(tab, "20\u{202f}000 fish moved from South to Spare", "2600")
+  expect of_each_pen(tab, "weight") == ["1000", "1600", "2600"]
+  tab.click("Undo")
+  expect of_each_pen(tab, "weight") == ["1000", "2000", "2000"]
+  for _ in 0..2 { tab.click("Undo") }
+  expect of_each_pen(tab, "weight") == ["1000", "1800", "2300"]
+}
+
+test "moved fish keep their weight through an earlier correction, a reload and a restore" {
+  tab = open_small_farm()
+  transfer(tab, "South", "Spare", "20 000", grams: "2300")
+  change_weight(tab, "stocked in South", "2100")
+  then = each("nothing", "reload", "restore")
+  if then == "reload" { tab.reload() }
+  if then == "restore" {
+    go_to(tab, "Farm")
+    for button in ["Download a backup", "Clear all records", "Clear"] { tab.click(button) }
+    tab.add_file("farm.json", "application/json", tab.downloads()[0].body)
+    tab.type("Restore a backup", "farm.json")
+    tab.click("Restore")
+    go_to(tab, "Sheet")
+  }
+
+  expect of_each_pen(tab, "weight") == ["1000", "1967", "2300"]
+  expect figures(tab, 1, "feed", 1) == ["590"]
+}
+
+test "another tab shows a transfer's new weight, and its open form can't save the old one over it" {
+  first = open_small_farm()
+  transfer(first, "South", "Spare", "20 000", grams: "2300")
+  second = test_tabs.open_tab("/")
+  in_logbook(second, "Change", "moved")
+  second.type("Number of fish", "10 000")
+  change_weight(first, "moved", "2150")
+  second.click("Save transfer")
+  expect shown(second, "dialog .danger")
+    == ["Another tab has changed this record. Close this, and open it again."]
+  second.click("Cancel")
+  go_to(second, "Sheet")
+  expect of_each_pen(second, "weight") == ["1000", "1900", "2150"]
+  expect saved_farm(second)?.movements.last() == graded(today, 20_000, 2150)
 }

@@ -2,7 +2,7 @@
 import ../rules/farm { Entry, Farm, Harvest, Movement, Plan }
 import ../rules/ledger { Ledger, PenDay }
 import ../rules/stock { Weighing }
-import ../rules/units { Day }
+import ../rules/units { Day, FishGrams }
 import ../rules/words { number }
 import ./figures { Line }
 
@@ -56,14 +56,16 @@ pub fn describe(farm: Farm, movement: Movement) -> Text {
   (fish, to) = (number(movement.count), farm.pens[movement.to].name)
   match movement.origin {
     :stocked(grams) => "{fish} fish of {number(grams)} g stocked in {to}"
-    :pen(from) => "{fish} fish moved from {farm.pens[from].name} to {to}"
+    :pen(from) => "{fish} fish{of_weight(movement.weighed)} moved from {farm.pens[from].name} to {to}"
   }
 }
 
 pub fn describe_harvest(farm: Farm, harvest: Harvest) -> Text {
-  each = harvest.weighed.map(grams => " of {number(grams)} g") else ""
+  each = of_weight(harvest.weighed)
   "{number(harvest.count)} fish{each} harvested from {farm.pens[harvest.pen].name}"
 }
+
+fn of_weight(weighed: FishGrams?) -> Text { weighed.map(grams => " of {number(grams)} g") else "" }
 
 // As in "harvest 500 fish from Pen 1", to follow the words "plan to".
 pub fn aim_of(farm: Farm, plan: Plan) -> Text {
