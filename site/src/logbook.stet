@@ -8,6 +8,7 @@ import ./forms/forms
 import ./rules/deliveries
 import ./rules/farm { Farm }
 import ./rules/harvests
+import ./rules/ledger { Ledger }
 import ./rules/movements
 import ./rules/plans
 import ./rules/units { Day }
@@ -27,7 +28,8 @@ pub view Logbook() {
     data_table.column("details", "Details", sortable: false, cell_class: "wrap"),
     data_table.actions_column("Actions", width: 96),
   ]
-  live table = data_table.table(records(book.farm), id_of, @columns, default_sort: "-date")
+  live table =
+    data_table.table(records(book.farm, book.fish), id_of, @columns, default_sort: "-date")
 
   <section class="panel logbook">
     <header>
@@ -79,11 +81,11 @@ fn id_of(record: Record) -> Text { "{record.kind.name} {record.number} {record.d
 
 fn day_of(record: Record) -> Day { record.date.day_number() }
 
-fn records(farm: Farm) -> List<Record> {
+fn records(farm: Farm, fish: Ledger) -> List<Record> {
   var found = farm.movements.map(movement => Record {
     date: units.date_of(movement.day),
     kind: if movement.origin is :pen(_) { :transfer } else { :stocking },
-    details: explain.describe(farm, movement),
+    details: explain.describe_in_full(farm, fish, movement),
     number: movement.id,
   })
 

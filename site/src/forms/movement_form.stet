@@ -8,7 +8,10 @@ import ../rules/meanwhile
 import ../rules/movements
 import ../rules/units { FishGrams }
 import ../rules/words
+import ../sheet/explain
 import ./frame { DateField, FormDialog, PenField }
+
+data Preview { lines: List<Text>, trouble: Text? }
 
 pub view MovementForm(is_transfer: Bool, original: Movement?, on.close) {
   var opened_on = copy book.farm
@@ -50,7 +53,7 @@ pub view MovementForm(is_transfer: Bool, original: Movement?, on.close) {
     on.close()
   }
 
-  live effect: List<Text> = pens_after(entered()) catch _ { [] }
+  live preview: Preview? = preview_of(entered()) catch _ { none }
 
   <FormDialog
     title={if is_transfer { "Transfer fish" } else { "Stock a pen" }}
@@ -83,10 +86,11 @@ pub view MovementForm(is_transfer: Bool, original: Movement?, on.close) {
         "They move at its average weight, unless you give their own."
       </p>
     }
-    if not @effect.is_empty() {
-      <div class="alert effect" role="status">
+    if @preview is some(preview) {
+      <div class="alert effect" class.warning={preview.trouble is not none} role="status">
         <div>
-          for line in @effect { <p>{line}</p> }
+          for line in preview.lines { <p>{line}</p> }
+          if preview.trouble is some(text) { <p>{text}</p> }
         </div>
       </div>
     }
@@ -97,7 +101,7 @@ fn first_empty_pen() -> Size? {
   book.fish.on(book.today).find_where(pen => pen.fish.count == 0)
 }
 
-fn pens_after(movement: Movement) -> List<Text> {
+fn preview_of(movement: Movement) -> Preview {
   var trial = copy book.farm
   movements.put(edit trial, movement, book.today)
   fish = ledger.run(trial, movement.day, movement.day)
@@ -114,5 +118,11 @@ fn pens_after(movement: Movement) -> List<Text> {
     )
   }
 
-  lines
+  id = if movement.id == movements.new_id {
+    trial.movements[trial.movements.size - 1].id
+  } else {
+    movement.id
+  }
+
+  Preview { lines, trouble: fish.misfit_of(id).map(misfit => "{explain.unused_weight(misfit)}.") }
 }

@@ -228,3 +228,31 @@ test "another tab shows a transfer's new weight, and its open form can't save th
   expect of_each_pen(second, "weight") == ["1000", "1900", "2150"]
   expect saved_farm(second)?.movements.last() == graded(today, 20_000, 2150)
 }
+
+test "a weight that the pen can't give is saved but not used, and the form and the records say so" {
+  (count, south, why) = each(
+    ("45 000", "2000", "that weight leaves too little for the fish that stay"),
+    ("50 000", "", "no fish stay to make up the difference"),
+  )
+  trouble = "They count at their pen's average of 2 000 g, since {why}"
+  record = "{count} fish of 2 300 g moved from South to Spare. {trouble}"
+  tab = open_small_farm()
+  fill_transfer(tab, "South", "Spare", count, grams: "2300")
+  expect shown(tab, ".effect.warning p")[1..]
+    == ["Spare then has {count} fish of 2 000 g.", "{trouble}."]
+  tab.click("Save transfer")
+  expect of_each_pen(tab, "weight") == ["1000", south, "2000"]
+  tab.click(cell(2, "losses", 0))
+  expect shown(tab, ".inspector p") == ["{record}. {count} fish are left in the pen."]
+  in_logbook(tab, "Change", "moved")
+  expect shown(tab, ".logbook td.wrap").has(record)
+  expect tab.value("Average weight (g)") == "2300" and tab.count(css(".effect.warning")) == 1
+}
+
+test "a pen can be emptied by two graded transfers that add up to its weight" {
+  tab = open_small_farm()
+  transfer(tab, "South", "Spare", "20 000", grams: "2300")
+  fill_transfer(tab, "South", "North", "30 000", grams: "1800")
+  expect shown(tab, ".effect:not(.warning) p")
+    == ["North then has 130 000 fish of 1 185 g.", "South is then empty."]
+}

@@ -2,7 +2,7 @@
 import ./barge { Forecast }
 import ./farm { Pen }
 import ./fasting { Fast }
-import ./ledger { Ledger }
+import ./ledger { Ledger, Misfit }
 import ./silo { Silo }
 import ./units { Day, Pellet }
 
@@ -30,6 +30,21 @@ pub fn fed_from_nowhere(silos: [Silo], forecast: Forecast, pellet: Pellet, today
   }
 
   kg
+}
+
+// Returns the transfers whose weight wasn't used, unless the pen that they went to has been weighed
+// or empty since.
+pub fn unsettled_misfits(fish: Ledger, today: Day) -> List<Misfit> {
+  fish.misfits.filter(misfit => not is_settled(fish, misfit.movement.to, misfit.movement.day, today))
+}
+
+fn is_settled(fish: Ledger, pen: Size, since: Day, today: Day) -> Bool {
+  for day in since..=today {
+    state = fish.on(day)[pen]
+    if state.weighing is not none or state.fish.count == 0 { return true }
+  }
+
+  false
 }
 
 // Returns the latest day of a fast on which the pen is recorded to have had any feed.

@@ -44,8 +44,17 @@ pub data PenDay {
 pub data Conflict { day: Day, pen: Size, reason: Reason }
 pub type Reason = too_few(has: Int, needs: Int) | nothing_to_feed | nothing_to_weigh
 
+// A transfer whose pen couldn't give its weight, so that its fish moved at `average` grams instead.
+pub data Misfit { movement: Movement, average: Int, is_whole_pen: Bool }
+
 // `days[i][pen]` is that pen on the day `first + i`. Only the `counted` plans take fish.
-pub data Ledger { first: Day, days: List<List<PenDay>>, fasts: List<Fast>, counted: List<Plan> }
+pub data Ledger {
+  first: Day,
+  days: List<List<PenDay>>,
+  fasts: List<Fast>,
+  counted: List<Plan>,
+  misfits: List<Misfit>,
+}
 
 pub fn Ledger.on(self, day: Day) -> read List<PenDay> { @days[day - @first] }
 
@@ -61,6 +70,10 @@ pub fn Ledger.planned(self, plan: Plan) -> Stock? {
 
 pub fn Ledger.fast_of(self, plan_id: Int) -> Fast? {
   @fasts.first_where(fast => fast.plan.id == plan_id)
+}
+
+pub fn Ledger.misfit_of(self, movement_id: Int) -> Misfit? {
+  @misfits.first_where(misfit => misfit.movement.id == movement_id)
 }
 
 // Counts the plans whose day hasn't passed. A wrong clock can leave a record that's dated after one
@@ -165,7 +178,7 @@ pub fn run(farm: Farm, from: Day, to: Day, counted: [Plan] = []) -> Ledger {
   first = min(from, recorded.min() else from)
   last = max(to, recorded.max() else to)
   no_fish = farm.pens.map(_ => PenDay {})
-  var days = List<List<PenDay>>()
+  var days = List<List<PenDay>>(), misfits = List<Misfit>()
 
   // Outside these days there's no record to disagree, and before them there are no fish.
   prove every day: Day { first <= day <= last or census.has_no_record(farm, day) }
@@ -196,13 +209,13 @@ pub fn run(farm: Farm, from: Day, to: Day, counted: [Plan] = []) -> Ledger {
 
     prove if days.size > 0 { have_readings(farm, day - 1, yesterday) }
     spec before = days
-    days.push(next_day(farm, fasts, counted, day, yesterday))
+    days.push(next_day(farm, fasts, counted, day, yesterday, edit misfits))
     prove every i in 0..days.size {
       identical(day_before(farm, days, i), day_before(farm, before, i))
     }
   }
 
-  Ledger { first, days, fasts, counted }
+  Ledger { first, days, fasts, counted, misfits }
 }
 
 spec fn spans(ledger: Ledger, day: Int) -> Bool {
@@ -454,6 +467,7 @@ fn next_day(
   counted: [Plan],
   day: Day,
   yesterday: [PenDay],
+  edit misfits: List<Misfit>,
 ) -> List<PenDay> {
   require yesterday.size == farm.pens.size
   proved require are_counted(farm, counted, day - 1, yesterday)
@@ -471,7 +485,7 @@ fn next_day(
   claim if succeeds { have_readings(farm, day, result) }
 
   var stocks = yesterday.map(pen => pen.night)
-  move_fish(edit stocks, farm.movements, day)
+  move_fish(edit stocks, farm.movements, day, edit misfits)
 
   var today = List<PenDay>()
   for i, pen in farm.pens {
@@ -523,7 +537,12 @@ fn next_day(
   today
 }
 
-fn move_fish(edit stocks: List<Stock>, movements: [Movement], day: Day) {
+fn move_fish(
+  edit stocks: List<Stock>,
+  movements: [Movement],
+  day: Day,
+  edit misfits: List<Misfit>,
+) {
   proved require every movement in movements { movement.is_among(stocks.size) }
   claim stocks.size == old stocks.size
   claim if succeeds { are_moved(old stocks, movements, day, stocks) }
@@ -542,7 +561,10 @@ fn move_fish(edit stocks: List<Stock>, movements: [Movement], day: Day) {
           fail Conflict { day, pen: from, reason: :too_few(has, movement.count) }
         }
 
-        transfer(edit stocks, from, movement)
+        average = transfer(edit stocks, from, movement).fish_grams()
+        if movement.weighed is some(each) and each != average {
+          misfits.push(Misfit { movement, average, is_whole_pen: has == movement.count })
+        }
       }
     }
   }
@@ -556,7 +578,7 @@ spec fn can_move(before: [Stock], movements: [Movement], at: Int, day: Day) -> B
 
 // A weight that the pen can't give isn't used, since the total would change. Nor is it refused,
 // since the pen's own weight is an estimate, which a correction or a plan's fast can lower.
-fn transfer(edit stocks: List<Stock>, from: Size, movement: Movement) {
+fn transfer(edit stocks: List<Stock>, from: Size, movement: Movement) -> Stock {
   require from < stocks.size and movement.to < stocks.size and movement.count <= stocks[from].count
   claim stocks.sum(it => it.count) == (old stocks).sum(it => it.count)
   claim stocks.sum(it => it.grams) == (old stocks).sum(it => it.grams)
@@ -568,6 +590,7 @@ fn transfer(edit stocks: List<Stock>, from: Size, movement: Movement) {
   }
 
   stocks[movement.to].take_in(moved)
+  moved
 }
 
 // One pen's day, once fish have been moved in and out of it, and before any plan takes them.

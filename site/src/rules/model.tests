@@ -111,11 +111,16 @@ test "counts, weights, rations and hauls agree with a slow model" (steps: List<S
   var pens = [Fish {}, Fish {}]
   for day in start..=last {
     for movement in farm.movements.filter(it => it.day == day) {
-      pens[movement.to].grams += match movement.origin {
+      grams: Int = match movement.origin {
         :stocked(each) => movement.count * each
         :pen(from) => pens[from].send(movement)
       }
 
+      // Fish never arrive at another weight than they were given without its being pointed out.
+      average = (grams + movement.count / 2) / movement.count
+      is_other = movement.weighed is some(each) and each != average
+      expect sheet.misfit_of(movement.id)?.average == if is_other { some(average) } else { none }
+      pens[movement.to].grams += grams
       pens[movement.to].count += movement.count
     }
 

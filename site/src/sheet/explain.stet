@@ -1,6 +1,6 @@
 // Says in a sentence where a cell's figure comes from.
 import ../rules/farm { Entry, Farm, Harvest, Movement, Plan }
-import ../rules/ledger { Ledger, PenDay }
+import ../rules/ledger { Ledger, Misfit, PenDay }
 import ../rules/stock { Weighing }
 import ../rules/units { Day, FishGrams }
 import ../rules/words { number }
@@ -9,7 +9,7 @@ import ./figures { Line }
 pub fn cell(farm: Farm, line: Line, day: Day, fish: Ledger, today: Day) -> Text {
   pen = fish.on(day)[line.pen]
   entry = farm.pens[line.pen].entry(day)
-  if line.measure == :losses { return count(farm, line.pen, day, pen) }
+  if line.measure == :losses { return count(farm, fish, line.pen, day) }
   if pen.fish.count == 0 { return "There are no fish in this pen." }
 
   match line.measure {
@@ -38,17 +38,17 @@ fn planned_fast(farm: Farm, fish: Ledger, pen: Size, day: Day) -> Text {
   "Fasting for {names.join(", and for ")}. Press F to mark the day as your own."
 }
 
-fn count(farm: Farm, index: Size, day: Day, pen: PenDay) -> Text {
+fn count(farm: Farm, fish: Ledger, index: Size, day: Day) -> Text {
   var sentences = farm.movements
     .filter(movement => movement.day == day and movement.touches(index))
-    .map(movement => "{describe(farm, movement)}.")
+    .map(movement => "{describe_in_full(farm, fish, movement)}.")
   for harvest in farm.harvests {
     if harvest.day == day and harvest.pen == index {
       sentences.push("{describe_harvest(farm, harvest)}.")
     }
   }
 
-  sentences.push("{number(pen.fish.count)} fish are left in the pen.")
+  sentences.push("{number(fish.on(day)[index].fish.count)} fish are left in the pen.")
   sentences.join(" ")
 }
 
@@ -58,6 +58,22 @@ pub fn describe(farm: Farm, movement: Movement) -> Text {
     :stocked(grams) => "{fish} fish of {number(grams)} g stocked in {to}"
     :pen(from) => "{fish} fish{of_weight(movement.weighed)} moved from {farm.pens[from].name} to {to}"
   }
+}
+
+pub fn describe_in_full(farm: Farm, fish: Ledger, movement: Movement) -> Text {
+  misfit = fish.misfit_of(movement.id) else return describe(farm, movement)
+  "{describe(farm, movement)}. {unused_weight(misfit)}"
+}
+
+// Says why a transfer's weight isn't used, in a sentence that has no full stop yet.
+pub fn unused_weight(misfit: Misfit) -> Text {
+  why = if misfit.is_whole_pen {
+    "no fish stay to make up the difference"
+  } else {
+    "that weight leaves too little for the fish that stay"
+  }
+
+  "They count at their pen's average of {number(misfit.average)} g, since {why}"
 }
 
 pub fn describe_harvest(farm: Farm, harvest: Harvest) -> Text {

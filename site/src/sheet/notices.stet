@@ -4,6 +4,7 @@ import ../forms/forms
 import ../rules/deliveries { Placed }
 import ../rules/fasting { Fast }
 import ../rules/gaps
+import ../rules/ledger { Misfit }
 import ../rules/silo { Delivery }
 import ../rules/units { Pellet }
 import ../rules/words
@@ -23,6 +24,9 @@ pub view Notices() {
   <ul class="notices" aria-label="Needs attention">
     <FirstSteps/>
     <UnrecordedFeed/>
+    for misfit in gaps.unsettled_misfits(book.fish, book.today) key misfit.movement.id {
+      <UnusedWeight misfit={misfit}/>
+    }
     for fast in @fasts key fast.plan.id {
       <PlanNotices fast={fast}/>
     }
@@ -81,6 +85,21 @@ view UnrecordedFeed() {
       cursor.go_to_feed(pen, day)
       Window.focus("pens")
     }
+  />
+}
+
+view UnusedWeight(misfit: Misfit) {
+  movement = misfit.movement
+
+  if not book.farm.movements.has(movement) { return }
+
+  name = "{explain.describe(book.farm, movement)}, {words.day(movement.day)}"
+  to = book.farm.pens[movement.to].name
+
+  <Notice
+    text="{name}. {explain.unused_weight(misfit)}. A sample in {to} would set its weight."
+    button="Change"
+    on.click={forms.open(:movement(movement))}
   />
 }
 

@@ -1,7 +1,7 @@
 import test_tabs { css }
 import ../driver { cell, enter, has_class, levels, open_farm, open_small_farm, shown, today }
 import ../rules/farm { Farm }
-import ../rules/fixtures { fed, plan_for, small_farm }
+import ../rules/fixtures { fed, graded, plan_for, small_farm }
 
 with test_tabs
 
@@ -76,4 +76,35 @@ test "losses are recorded though they leave a plan short, which is pointed out" 
   expect shown(tab, ".notices p") == [
     "The plan to harvest 20 000 fish from South, Wed 10 Mar. It asks for too many, and takes the 19 900 that will be left.",
   ]
+}
+
+test "a correction that leaves a pen too light for a transfer's weight is saved, and pointed out" {
+  var farm = small_farm(today)
+  farm.movements.push(graded(today, 40_000, 2300))
+  tab = open_farm(farm)
+  expect tab.count(css(".notices li")) == 0
+  driver.in_logbook(tab, "Change", "stocked in South")
+  tab.type("Average weight (g)", "1800")
+  tab.click("Save stocking")
+  driver.go_to(tab, "Sheet")
+  expect shown(tab, ".notices p") == [
+    "40 000 fish of 2 300 g moved from South to Spare, Mon 1 Mar. They count at their pen's average of 1 800 g, since that weight leaves too little for the fish that stay. A sample in Spare would set its weight.",
+  ]
+  expect driver.figures(tab, 2, "weight", 1) == ["1800"]
+  tab.click("Change")
+  expect tab.value("Average weight (g)") == "2300"
+  tab.click("Cancel")
+  tab.click("Undo")
+  expect tab.count(css(".notices li")) == 0 and driver.figures(tab, 2, "weight", 1) == ["2300"]
+}
+
+test "a weight that isn't used is pointed out until the fish's new pen is weighed or empty" {
+  var farm = small_farm(today - 40)
+  farm.movements.push(graded(today - 30, 49_000, 3000))
+  tab = open_farm(farm)
+  enter(tab, cell(1, "weight", 0), "2700")
+  expect tab.has_text(css(".notices"), "moved from South to Spare")
+  (measure, text) = each(("weight", "2700"), ("losses", "49 000"))
+  enter(tab, cell(2, measure, 0), text)
+  expect not tab.has_text(css(".notices"), "moved from South to Spare")
 }
