@@ -11,8 +11,8 @@ pub view GrowthScreen() {
   <div class="growth-screen">
     <WeightChart/>
     <Pens/>
-    <Weighings/>
     <Harvests/>
+    <Weighings/>
   </div>
 }
 

@@ -157,3 +157,8 @@ test "pens whose lines end together are named one just under the other" {
     ["North", "South"].map(name => tab.attribute(css(".chart .name", text: name), "y")?.to_float())
   expect heights == [21.5 + 4.0, 21.5 + 19.0]
 }
+
+test "the harvests come before the long list of weighings" {
+  expect shown(open_growth(small_farm(today)), ".growth-screen h2")
+    == ["Average weight", "Pens today", "Harvests", "Sample weighings"]
+}
