@@ -116,6 +116,15 @@ test "a large farm at the end of its cycle can still be worked on" {
   expect has_class(tab, cell(11, "temperature", -1), "current")
 }
 
+test "under Feed only, twelve pens and the first silo's lane fit a window of 1440 by 900" {
+  set_time_limit(3m)
+  tab = open_farm(full_cycle())
+  tab.click("Feed only")
+  expect shown(tab, "th.pen small").size == 12 and shown(tab, "th.pen .pellet").size == 12
+  lane = tab.bounding_box(css(".lane[data-silo='0']"))
+  expect lane.y + lane.height <= 900.0 and tab.bounding_box(css(".masthead")).y == 0.0
+}
+
 test "a large farm with many harvests and plans can still be worked on, and fits a phone" {
   set_time_limit(5m)
   var farm = full_cycle()

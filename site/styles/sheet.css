@@ -85,6 +85,15 @@
     small { font-size: 0.72rem; font-weight: 400 }
   }
 
+  /* Under Feed only, the heading sets the row's height. Twelve pens and a silo fit 1440 by 900. */
+  .pen[rowspan="1"] {
+    padding-block: 2px;
+    line-height: 0.8rem;
+
+    strong { line-height: 1.05rem }
+    .pellet { display: flex }
+  }
+
   .measure {
     color: var(--foreground);
     font-size: 0.72rem;
