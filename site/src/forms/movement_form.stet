@@ -124,5 +124,8 @@ fn preview_of(movement: Movement) -> Preview {
     movement.id
   }
 
-  Preview { lines, trouble: fish.misfit_of(id).map(misfit => "{explain.unused_weight(misfit)}.") }
+  Preview {
+    lines,
+    trouble: fish.misfit_of(id).map(misfit => "{explain.unused_weight(trial, misfit)}."),
+  }
 }

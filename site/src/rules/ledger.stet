@@ -45,7 +45,7 @@ pub data Conflict { day: Day, pen: Size, reason: Reason }
 pub type Reason = too_few(has: Int, needs: Int) | nothing_to_feed | nothing_to_weigh
 
 // A transfer whose pen couldn't give its weight, so that its fish moved at `average` grams instead.
-pub data Misfit { movement: Movement, average: Int, is_whole_pen: Bool }
+pub data Misfit { movement: Movement, from: Size, average: Int, is_whole_pen: Bool }
 
 // `days[i][pen]` is that pen on the day `first + i`. Only the `counted` plans take fish.
 pub data Ledger {
@@ -563,7 +563,7 @@ fn move_fish(
 
         average = transfer(edit stocks, from, movement).fish_grams()
         if movement.weighed is some(each) and each != average {
-          misfits.push(Misfit { movement, average, is_whole_pen: has == movement.count })
+          misfits.push(Misfit { movement, from, average, is_whole_pen: has == movement.count })
         }
       }
     }

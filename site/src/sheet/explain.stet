@@ -62,18 +62,14 @@ pub fn describe(farm: Farm, movement: Movement) -> Text {
 
 pub fn describe_in_full(farm: Farm, fish: Ledger, movement: Movement) -> Text {
   misfit = fish.misfit_of(movement.id) else return describe(farm, movement)
-  "{describe(farm, movement)}. {unused_weight(misfit)}"
+  "{describe(farm, movement)}. {unused_weight(farm, misfit)}"
 }
 
 // Says why a transfer's weight isn't used, in a sentence that has no full stop yet.
-pub fn unused_weight(misfit: Misfit) -> Text {
-  why = if misfit.is_whole_pen {
-    "no fish stay to make up the difference"
-  } else {
-    "that weight leaves too little for the fish that stay"
-  }
-
-  "They count at their pen's average of {number(misfit.average)} g, since {why}"
+pub fn unused_weight(farm: Farm, misfit: Misfit) -> Text {
+  pen = farm.pens[misfit.from].name
+  why = if misfit.is_whole_pen { "No fish stay in {pen}" } else { "{pen} can't spare that weight" }
+  "{why}, so they count at its average, {number(misfit.average)} g"
 }
 
 pub fn describe_harvest(farm: Farm, harvest: Harvest) -> Text {

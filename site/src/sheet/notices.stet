@@ -97,7 +97,7 @@ view UnusedWeight(misfit: Misfit) {
   to = book.farm.pens[movement.to].name
 
   <Notice
-    text="{name}. {explain.unused_weight(misfit)}. A sample in {to} would set its weight."
+    text="{name}. {explain.unused_weight(book.farm, misfit)}. A sample in {to} would set its weight."
     button="Change"
     on.click={forms.open(:movement(movement))}
   />

@@ -88,7 +88,7 @@ test "a correction that leaves a pen too light for a transfer's weight is saved,
   tab.click("Save stocking")
   driver.go_to(tab, "Sheet")
   expect shown(tab, ".notices p") == [
-    "40 000 fish of 2 300 g moved from South to Spare, Mon 1 Mar. They count at their pen's average of 1 800 g, since that weight leaves too little for the fish that stay. A sample in Spare would set its weight.",
+    "40 000 fish of 2 300 g moved from South to Spare, Mon 1 Mar. South can't spare that weight, so they count at its average, 1 800 g. A sample in Spare would set its weight.",
   ]
   expect driver.figures(tab, 2, "weight", 1) == ["1800"]
   tab.click("Change")
