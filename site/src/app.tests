@@ -160,3 +160,46 @@ test "a large farm with many harvests and plans can still be worked on, and fits
   expect totals[0] == "Done: 1 200 000 fish, 24 000.0 t"
   expect totals[1].starts_with("Planned: 629 000 fish")
 }
+
+test "a large farm with many graded transfers, and the most extreme one, can still be worked on" {
+  set_time_limit(5m)
+  var farm = full_cycle()
+  for i in 0..240 {
+    farm.movements.push(Movement {
+      id: 13 + i,
+      day: today - 480 + 2 * i,
+      origin: :pen(i % 12),
+      to: (i + 1) % 12,
+      count: 20_000,
+      weighed: if i % 10 == 0 { 20_000 } else { 1000 },
+    })
+  }
+
+  // One fish stays, and has nearly all of the 40 000 t that were stocked.
+  layout.add_pen(edit farm)
+  farm.movements.push(Movement {
+    id: 300,
+    day: today,
+    origin: :stocked(20_000),
+    to: 12,
+    count: 2_000_000,
+  })
+
+  tab = open_farm(farm)
+  driver.add(tab, "Transfer")
+  driver.fill(tab, [
+    ("From", "Pen 13"), ("To", "Pen 1"), ("Number of fish", "1 999 999"),
+    ("Average weight (g)", "1"),
+  ])
+  expect shown(tab, ".effect p")[1] == "Pen 13 then has 1 fish of 39 998 000 001 g."
+  tab.click("Save transfer")
+  expect shown(tab, "th.pen small")[0] == "2 178 999 fish"
+  expect tab.has_text(css(".notices"), "can't spare that weight")
+  tab.resize(360, 740)
+  for name in ["Sheet", "Logbook", "Growth"] {
+    tab.click(role(:tab, name))
+    expect not tab.overflows_horizontally(css("html"))
+  }
+
+  expect shown(tab, ".pens-today tbody td").chunks(7).last()?.get(3) == "39 998.0 t"
+}

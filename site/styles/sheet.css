@@ -185,6 +185,9 @@
   pointer-events: none;
 }
 
+/* If a graded transfer leaves just a few fish, their weight can be too long for its cell. */
+.line-weight .figure:not(:has(.editor)) { overflow: hidden; text-overflow: ellipsis }
+
 .line-weight .figure.recorded, .figure.sample { border-radius: 4px; background-color: var(--selected) }
 
 #pens {
