@@ -48,7 +48,8 @@ It opens on an example farm. **Start my own** clears that.
   weight can't be used if no fish stay to have the rest, or if those that stay would have under a gram
   each. An earlier correction or a plan's fast can bring that about later, so nothing is refused. The
   weight stays saved, the fish move at their pen's average, and the form, Logbook, the sheet's
-  explanation and a notice say so. The notice ends once the pen that they went to is weighed or empty.
+  explanation and a notice say so, unless the two are the same to the gram. The notice ends once the pen
+  that they went to is weighed or empty.
   When a whole pen is moved, should its weight count as a sample instead?
 
 ## Limits
@@ -86,8 +87,19 @@ those that were moved out, lost or harvested, and never less than zero. On later
 less what plans have taken.
 
 **A transfer preserves total fish and total weight.** That's proved to the gram, for every day. So is
-each pen's weight from one evening to the next: fish that move, die or are harvested take their share of
-it, only a sample replaces it, and it grows by that day's feed over the table's FCR.
+each pen's weight from one evening to the next: fish that die, are harvested or move with no weight of
+their own take their share of it, only a sample replaces it, and it grows by that day's feed over the
+table's FCR.
+
+**Graded fish move at their own weight.** It's proved that they arrive at it and leave the rest in their
+pen, whenever some fish stay and have a gram or more each, and that otherwise they take their share. It's
+also proved that no pen's fish ever average under a gram, that a transfer's weight makes no weighing, and
+that it has no part in whether the records agree. That it counts as no growth, and that a weight which
+isn't used is pointed out, are only tested.
+
+**A transfer's weight stays saved as it was typed.** It's proved that saving a transfer keeps its weight
+as given, and that saving or deleting another movement or a harvest, or removing a pen, leaves it alone.
+The form, Undo, backups and two tabs are only tested, as is that an old backup gives the same figures.
 
 **A harvest's estimated weight and the weight that stays add up to the pen's, to the gram.** That's
 proved, for plans too, and so is that the estimate is those fish's share of the pen.
@@ -157,7 +169,7 @@ is tested, as is the example farm.
 **Only tested,** mostly against figures worked out by hand: a weighing's or a harvest's FCR, Growth's
 rows and totals, a plan's preview, the fish that its notice offers to record, the notices, that a backup
 reads back the same, that an old one opens, the CSV export, the rest of pasting, downloading unreadable
-records, and two tabs at once. Harvests and plans are also tested against a slow model.
+records, and two tabs at once. Transfers, harvests and plans are also tested against a slow model.
 
 ## How the figures are worked out
 
