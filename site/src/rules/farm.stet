@@ -23,8 +23,8 @@ pub data Pen { name: Name, entries: Map<Day, Entry> = Map() }
 // Fish are either stocked from outside, at a known weight, or transferred from another pen.
 pub type Origin = stocked(FishGrams) | pen(Size)
 
-// A pen is known by its position in the farm's list. `weighed` is the average weight of a transfer's
-// fish, by the wellboat that graded them.
+// A pen is known by its position in the farm's list. `weighed` is the average weight of a
+// transfer's fish, by the wellboat that graded them.
 pub data Movement {
   key id: Int,
   day: Day,
@@ -32,8 +32,7 @@ pub data Movement {
   to: Size,
   count: FishCount,
   weighed: FishGrams? = none,
-}
-  where weighed is none or origin is :pen(_)
+} where weighed is none or origin is :pen(_)
 
 // Fish that have gone to slaughter. `weighed` is their average live weight, by the slaughterhouse.
 pub data Harvest { key id: Int, day: Day, pen: Size, count: FishCount, weighed: FishGrams? = none }

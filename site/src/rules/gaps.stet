@@ -35,7 +35,9 @@ pub fn fed_from_nowhere(silos: [Silo], forecast: Forecast, pellet: Pellet, today
 // Returns the transfers whose weight wasn't used, unless the pen that they went to has been weighed
 // or empty since.
 pub fn unsettled_misfits(fish: Ledger, today: Day) -> List<Misfit> {
-  fish.misfits.filter(misfit => not is_settled(fish, misfit.movement.to, misfit.movement.day, today))
+  fish.misfits.filter(
+    misfit => not is_settled(fish, misfit.movement.to, misfit.movement.day, today)
+  )
 }
 
 fn is_settled(fish: Ledger, pen: Size, since: Day, today: Day) -> Bool {

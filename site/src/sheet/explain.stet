@@ -56,7 +56,8 @@ pub fn describe(farm: Farm, movement: Movement) -> Text {
   (fish, to) = (number(movement.count), farm.pens[movement.to].name)
   match movement.origin {
     :stocked(grams) => "{fish} fish of {number(grams)} g stocked in {to}"
-    :pen(from) => "{fish} fish{of_weight(movement.weighed)} moved from {farm.pens[from].name} to {to}"
+    :pen(from) =>
+      "{fish} fish{of_weight(movement.weighed)} moved from {farm.pens[from].name} to {to}"
   }
 }
 
