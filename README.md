@@ -76,9 +76,9 @@ It opens on an example farm. **Start my own** clears that.
 
 ## The rules, and what's proved
 
-The proofs are about the functions in site/src/rules/, and about calls that return, so they don't rule
-out a panic from an absurdly large sum. That the page draws their answers, and sends a key or a button
-to the right pen, day or silo, is only tested.
+The proofs are about the calculations behind the page. That the page draws their answers, and sends a
+key or a button to the right pen, day, silo or row, is only tested. Nor do the proofs rule out a panic
+from an absurdly large sum. REVIEWS.md lists the known bugs.
 
 **Fish counts are whole numbers that change only through recorded stocking, losses, transfers or
 harvests.** Up to and including today, every fish that was stocked is in a pen, lost or in a recorded
@@ -89,13 +89,14 @@ less what plans have taken.
 **A transfer preserves total fish and total weight.** That's proved to the gram, for every day. So is
 each pen's weight from one evening to the next: fish that die, are harvested or move with no weight of
 their own take their share of it, only a sample replaces it, and it grows by that day's feed over the
-table's FCR.
+table's FCR. A sample counts as taken after that day's transfers, so saving a transfer on a day with a
+sample can still change the total that the sheet shows.
 
 **Graded fish move at their own weight.** It's proved that they arrive at it and leave the rest in their
-pen, whenever some fish stay and have a gram or more each, and that otherwise they take their share. It's
-also proved that no pen's fish ever average under a gram, that a transfer's weight makes no weighing, and
-that it has no part in whether the records agree. That it counts as no growth, and that a weight which
-isn't used is pointed out, are only tested.
+pen, whenever some fish stay and have a gram or more each. Otherwise they move at their pen's average.
+It's also proved that no pen's fish ever average under a gram, that a transfer's weight isn't taken as a
+sample, and that it never makes the records disagree. That it counts as no growth, and that a weight
+which isn't used is pointed out, are only tested.
 
 **A transfer's weight stays saved as it was typed.** It's proved that saving a transfer keeps its weight
 as given, and that saving or deleting another movement or a harvest, or removing a pen, leaves it alone.
@@ -112,13 +113,13 @@ doesn't exist, is refused like any damaged one.
 
 **No feed is projected for a day in a plan's fast, or for fish that have left.** That's proved. So is
 that a fast has the fewest days that reach its degree-days, or else 14, by the sheet's own temperatures,
-and that a plan takes what it asks for or what's there, and nothing once its day has passed. If no
-stocking, transfer, harvest, figure or marked day is dated after today, it's proved that every other
-plan is counted. With such a day, that's only tested.
+and that a plan which is counted takes what it asks for or what's there. A plan whose day has passed
+takes nothing. It's proved that all the remaining plans are counted, as long as no fish record, figure or
+marked fasting day is dated after today. If one is, that's only tested.
 
-**Boats get delayed.** It's proved that changing, deleting or completing a plan marks just the days before
-today that the sheet showed as its fast, and takes no mark away, and that completing it replaces it with
-the harvest as that was entered.
+**A plan's past fasting days stay.** It's proved that changing, deleting or completing a plan marks just
+the days before today that the sheet showed as its fast, and takes no mark away. It's also proved that
+completing it replaces it with the harvest as that was entered.
 
 **Projections never overwrite recorded figures.** Projections aren't saved. It's proved that a
 recorded feed, temperature or sample is used just as it was entered, and that the functions behind
@@ -126,43 +127,48 @@ Mark fasting and Fed as planned change no recorded figure. It's also proved that
 with a ~ unless it's blank, a marked fasting day or a recorded figure, and that a pasted blank or
 "fast" leaves a recorded figure alone. That a paste skips whatever has the ~ is only tested.
 
-**Rations.** It's proved that a ration has the pellet size of the table's row for the fish's weight,
-and that row's rate at the day's temperature, and is right to the nearest kilogram, up to 100 t. That
-temperature is the recorded one, or else the estimate from that pen's latest reading. The season's
-normal, and the drift back to it, are only tested.
+**Rations.** It's proved that a projected ration has the pellet size and the rate of the table's row for
+the fish's weight, and is right to the nearest kilogram, up to 100 t. The rate is for the day's
+temperature, and water below 2 °C or above 18 °C gets the rate at that end of the table. The temperature
+is the recorded one, or else the estimate from that pen's latest reading. The season's normal, and the
+drift back to it, are only tested. It isn't proved that recorded feed has the right size for the fish.
+Feed that replaces an earlier figure keeps that figure's size, which is wrong after an empty pen's 0.
 
 **Each pellet size is drawn only from silos that hold it.** It's proved that on every day, what the
 pens get of a size is what leaves the silos of that size, the emptiest first, plus a shortfall that
 only arises once they're all empty. It's also proved that each morning is the recorded level or else
 the last evening's, and then each of that day's deliveries once, that unloading never mixes two
-sizes, that no booking takes a silo past its brim, and that no load is said to fit if it does.
+sizes, and that no booking takes a silo past its brim. That you're warned of a load which doesn't fit
+is only tested.
 
 **Empty dates and orders.** It's proved that a silo's empty date is the first evening with nothing in
 it, and that an order is the period's shortfall, rounded up by less than 100 kg. It's also proved that
 a refill is the first morning after that date on which the silo has feed, that one is found whenever
 the projection has such a morning, and that its own empty date is the first evening from then on with
-nothing in the silo.
+nothing in the silo. Turning the chosen weeks into the period's days is only tested.
 
 **Book.** It's proved that the load it offers can all go into its silo, and that saving it lessens
 that day's shortfall by the whole load or ends it, with no harm to an earlier day. That it lessens the
 whole period's shortfall, and adds to no other size's, is checked on every call, by trying it in the
-forecast. That there's an offer whenever a silo has room on a short day is only tested, and so is the
-choice among such silos.
+forecast. Nothing checks the days after that period, where the load can block a booking. That there's
+an offer whenever a silo has room on a short day is only tested, and so is the choice among such silos.
 
 **A change touches only its own record.** It's proved that a typed figure is recorded as the number
-that was read, leaves the other three alone, and is refused only if it isn't a number in range or its
-day can't have a record. It's also proved that the readers for the forms, a capacity and a usual
-temperature give the number that the sheet would read, and refuse only what isn't a number in range.
-Reading plain digits is proved. Reading spaces and decimals, the feeding table's cells, and that each
-field uses its reader are only tested.
-It's proved that saving or deleting a movement, a harvest or a delivery, moving a booking, adding a pen
-or a silo, and removing a pen leave the other records as they were, each with its own pen or silo. The
-rest of Farm, a silo's level and a corrected pellet size are only tested.
+that was read, and leaves the pen's other three figures for that day alone. It's also proved that saving
+or deleting a stocking, a transfer, a harvest or a delivery, moving a booking, adding a pen or a silo,
+and removing a pen leave the other records as they were, each with its own pen or silo. The feeding
+table, the rest of Farm, a silo's level and a corrected pellet size are only tested.
+
+**Numbers are read alike everywhere.** It's proved that the sheet, the forms, a capacity and a usual
+temperature read a text as the same number, and take any number that's in range. A figure is still
+refused if its day can't have a record, or if the records would then disagree. Reading plain digits is
+proved. Reading spaces and decimals, the feeding table's cells, and that each field is read by the
+right rule are only tested.
 
 **The saved records always agree.** They agree if no pen gives up more fish than it has, and no empty
 pen is fed or weighed. Each change and each backup is checked when it's made or read, and it's proved
-that the check refuses just the farms that disagree, whatever the date, or in which it finds a repeated
-id. Finding those is only tested. It's also proved that no handler, including Undo, Redo and Restore,
+that the check refuses just the farms that disagree, whatever the date, or in which it finds two records
+with one id. Finding those is only tested. It's also proved that nothing, not even Undo, Redo or Restore,
 can save a farm that hasn't passed it. That the page opens what was saved rests on Stet's storage, and
 is tested, as is the example farm.
 
