@@ -1,6 +1,6 @@
 // Steps and questions that the page tests share.
 import json
-import test_tabs { BrowserTab, css, open_blank_tab, role }
+import test_tabs { BrowserTab, css, open_blank_tab, role, wait }
 import ./rules/farm { Farm }
 import ./rules/files
 import ./rules/fixtures
@@ -49,6 +49,13 @@ pub fn enter(tab: BrowserTab, target: Str, text: Str) {
   tab.double_click(target)
   tab.type(css(".editor"), text)
   tab.press("enter")
+}
+
+// Holds the button for as long as a person does, wherever the pointer is, and keeps the mouse still.
+pub fn click_slowly(tab: BrowserTab) {
+  tab.pointer_down()
+  wait(100ms)
+  tab.pointer_up()
 }
 
 pub fn press_each(tab: BrowserTab, keys: Str) {

@@ -1,5 +1,7 @@
 import test_tabs { BrowserTab, css, role }
-import ../driver { cell, figures, has_class, open_small_farm, press_each, saved_farm, shown }
+import ../driver {
+  cell, click_slowly, figures, go_to, has_class, open_small_farm, press_each, saved_farm, shown,
+}
 
 with test_tabs
 
@@ -80,4 +82,32 @@ test "a size is pasted with either decimal mark, and is offered and copied with 
   tab.type(css(".feeding-table select"), "12 mm")
   tab.press("enter")
   expect saved_farm(tab)?.table.bands.last()?.pellet == :mm12
+}
+
+fn open_example(width: Int = 1440, height: Int = 900) -> BrowserTab {
+  tab = test_tabs.open_blank_tab()
+  tab.resize(width, height)
+  tab.visit("/")
+  go_to(tab, "Farm")
+  tab
+}
+
+// The row and the column count from 0.
+fn table_cell(row: Int, column: Int) -> Text {
+  css(".feeding-table tr[aria-rowindex='{row + 2}'] td:nth-child({column + 1})")
+}
+
+const grid_target = css(".feeding-table [role='grid']")
+
+test "a click picks its own row, though the table reaches below the window" {
+  set_time_limit(2m)
+  (width, height) = each((1366, 768), (1440, 900))
+  tab = open_example(width: width, height: height)
+  tab.hover(table_cell(1, 2))
+  click_slowly(tab)
+  if each(false, true) { tab.paste(grid_target, "0,95") } else { press_each(tab, "0 , 9 5 enter") }
+
+  var expected = feeding.standard.bands
+  expected[1].fcr = 0.95
+  expect saved_farm(tab)?.table.bands == expected
 }
