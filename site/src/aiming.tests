@@ -1,0 +1,105 @@
+// Wherever a cell of the sheet or the feeding table is pressed, it's that cell which is picked.
+import random { Rng }
+import test_tabs { BoundingBox, BrowserTab, css }
+import ./driver { click_slowly, go_to, today }
+import ./rules/farm { Entry, Farm, Movement }
+import ./rules/feeding
+import ./rules/files
+import ./rules/fixtures { graded, small_farm }
+import ./rules/layout
+
+with test_tabs
+
+// `frame` is the box that the cells are seen in.
+table Grid | screen: Str | frame: Str {
+  feeding  | "Farm"      | ".feeding-table .data-grid"
+  sheet    | "Sheet"     | "#pens"
+}
+
+// Both grids are taller than a low window. What's above the sheet differs from cell to cell, since
+// some have long explanations, and some a fast to end.
+fn busy_farm() -> Farm {
+  var farm = Farm { ..small_farm(today - 4), table: feeding.standard }
+  for _ in 0..5 { layout.add_pen(edit farm) }
+  for i in 0..60 {
+    farm.movements.push(Movement { ..graded(today - i % 5, 100, 2300), id: 3 + i, to: 2 + i % 6 })
+  }
+
+  for edit pen in farm.pens {
+    for day in today - 4..today + 16 by 2 { pen.set_entry(day, Entry { is_fasting: true }) }
+  }
+
+  farm
+}
+
+fn holds(box: BoundingBox, x: F64, y: F64) -> Bool {
+  box.x <= x < box.x + box.width and box.y <= y < box.y + box.height
+}
+
+// Two times in three it's near an end, where a cell is partly hidden.
+fn somewhere(edit dice: Rng, from: F64, to: F64) -> F64 {
+  match dice.below(3) {
+    0 => from + 2.0 + 20.0 * dice.float()
+    1 => to - 2.0 - 20.0 * dice.float()
+    else => from + (to - from) * dice.float()
+  }
+}
+
+// A point in the cell that the selector finds, counted from the cell's corner.
+data Spot { selector: Text, x: F64, y: F64 }
+
+// Returns none if the point that it draws isn't clearly in one cell.
+fn Grid.draw_spot(self, tab: BrowserTab, window_height: Int, edit dice: Rng) -> Spot? {
+  frame = tab.bounding_box(css(@frame))
+  heading = tab.bounding_box(css("{@frame} thead"))
+  top = max(heading.y + heading.height, 0.0)
+  bottom = min(frame.y + frame.height - 16.0, F64(window_height))
+  if bottom - top < 50.0 { return none }
+
+  boxes = tab.bounding_boxes(css("{@frame} td"))
+  x = somewhere(edit dice, max(frame.x, boxes[0].x), frame.x + frame.width)
+  y = somewhere(edit dice, top, bottom)
+  at = try boxes.find_where(box => holds(box, x - 1.0, y - 1.0))
+  if not holds(boxes[at], x + 1.0, y + 1.0) { return none }
+
+  columns = boxes.count(box => box.y == boxes[0].y)
+  selector = "{@frame} tr:nth-of-type({at / columns + 1}) td:nth-of-type({at % columns + 1})"
+  Spot { selector, x: x - boxes[at].x, y: y - boxes[at].y }
+}
+
+const is_open = ":has(input, select)"
+
+fn has_just(tab: BrowserTab, spot: Spot, state: Str) -> Bool {
+  tab.count(css("td{state}")) == 1 and tab.count(css("{spot.selector}{state}")) == 1
+}
+
+test "a click picks just the cell under it, and a double click opens that, however the page lies" {
+  set_time_limit(5m)
+  grid = each(Grid.all)
+  (width, height) = each((1366, 768), (1120, 500), (820, 600), (375, 640))
+  tab = test_tabs.open_blank_tab()
+  tab.resize(width, height)
+  tab.store(:local, "farm", files.backup(busy_farm()))
+  tab.visit("/")
+  go_to(tab, grid.screen)
+
+  var dice = random.new(width), tried = 0
+  while tried < 16 {
+    tab.scroll_by(css(grid.frame), F64(dice.between(-150, 150)), F64(dice.between(-250, 250)))
+    spot = grid.draw_spot(tab, height, edit dice) else continue
+    if has_just(tab, spot, is_open) { continue }
+    tried += 1
+
+    tab.point_at(css(spot.selector), spot.x, spot.y)
+    if dice.chance(0.5) {
+      click_slowly(tab)
+      expect tab.count(css("td{is_open}")) == 0
+    } else {
+      tab.double_click(css(spot.selector))
+      expect has_just(tab, spot, is_open)
+      if dice.chance(0.5) { tab.press("escape") }
+    }
+
+    expect has_just(tab, spot, "[aria-selected='true']")
+  }
+}
