@@ -18,7 +18,7 @@ It opens on an example farm. **Start my own** clears that.
   with Enter after each. **P** records the projected ration as fed. Blocks of cells can be copied to
   and pasted from a spreadsheet. An estimate or a projected ration is copied with a ~ before it, and
   pasting that changes nothing. A pasted blank or "fast" leaves a recorded figure alone. The line above
-  the grid explains the current cell.
+  the grid explains the current cell, and scrolls if that takes more room than it has.
 - **Numbers** are read alike in every field. A space may set thousands apart, as in 120 000. A comma or
   a point is always a decimal mark, so a field for whole numbers refuses both. The page shows, copies
   and exports decimals with a point.

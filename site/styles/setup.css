@@ -9,6 +9,13 @@
   p.muted { margin: 0.5rem 0 0; font-size: 0.8rem }
 }
 
+/* Nothing may move a cell from under the pointer. So the grid scrolls one only as far as its own edge,
+   its heading or its first column, and the line below it has room for a long message. */
+.feeding-table {
+  .data-grid { margin-inline: 0; padding-inline: 0; scroll-padding: 32px 0 0 96px }
+  @media (width < 700px) { .grid-news { min-height: 3lh } }
+}
+
 .setup-row {
   display: flex;
   gap: 0.5rem;

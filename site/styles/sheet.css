@@ -27,19 +27,24 @@
 .turner { margin-right: auto }
 .turner h2 { margin: 0 0.5rem; font-size: 0.95rem }
 
+/* What's above the grid keeps its size from cell to cell, or a press would move the grid from under
+   the pointer. So the button is as wide as its longer label, and a long explanation scrolls. */
+.fasting-label::after { content: "Mark fasting"; display: block; height: 0; visibility: hidden }
+
 .inspector {
   display: flex;
   align-items: center;
   gap: 0 0.75rem;
-  min-height: 2rem;
+  height: 2rem;
   margin: 0 0.5rem 0.4rem;
   padding: 0 0.25rem 0 0.6rem;
   border-radius: 6px;
   background: var(--secondary);
   font-size: 0.8rem;
+  line-height: 1rem;
 
   strong { white-space: nowrap }
-  p { margin: 0 }
+  p { max-height: 100%; margin: 0; overflow-y: auto }
   select { width: auto; height: 1.6rem; min-height: 0; margin-left: auto; padding-block: 0; font-size: inherit }
 }
 
@@ -224,13 +229,17 @@
   .sheet-screen { grid-template-columns: minmax(0, 1fr) 20.5rem }
 }
 
+@media (width < 1300px) {
+  .inspector { height: 3rem }
+}
+
 @media (width < 700px) {
   .sheet-screen { --pen-width: 4.25rem; --measure-width: 2.75rem }
   .days-table .measure small { display: none }
   .days-table .pen, .days-table .corner { padding-left: 0.4rem }
   .days-table .pen small { font-size: 0.62rem }
-  .inspector { flex-wrap: wrap; align-content: start; min-height: 4.5rem; padding-block: 0.3rem }
-  .inspector p { order: 1; width: 100% }
+  .inspector { flex-wrap: wrap; align-content: start; height: 5.5rem; padding-block: 0.2rem }
+  .inspector p { order: 1; width: 100%; max-height: 3.5rem }
   .toolbar > button svg { display: none }
   .toolbar > button, .toolbar .segmented button { padding-inline: 0.45rem; font-size: 0.78rem }
   .days-table .pellet { font-size: 0.65rem }

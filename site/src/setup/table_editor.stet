@@ -1,4 +1,5 @@
 // The feeding table, as a grid that can be typed or pasted into.
+import browser
 import fields
 import extra/data_table { Column, FilterOption }
 import extra/data_table/grid
@@ -56,6 +57,7 @@ pub view TableEditor() {
       label="Feeding table"
       class="pin-first"
       style.max-height="50rem"
+      on.mount={focus_without_scrolling(element)}
     >
       view cell(row, field) {
         if field == "pellet" {
@@ -70,6 +72,17 @@ pub view TableEditor() {
       }
     </grid.Grid>
   </section>
+}
+
+// The grid takes the focus when a cell is pressed, which would scroll other rows under the pointer.
+// It doesn't if it has the focus already.
+fn focus_without_scrolling(frame: HTMLElement) {
+  frame.on_mousedown(event => {
+    pressed = event.target?.as<Element>() else return
+    if pressed.closest("input, select") is none {
+      pressed.closest("table")?.focus(prevent_scroll: true)
+    }
+  }, capture: true)
 }
 
 // The grid reads a pasted size by its label, so this is among its choices, but isn't shown.

@@ -78,7 +78,9 @@ view BlockButtons() {
     }
   >
     <Icon name={icons.ban}/>
-    if commands.can_end_fast and not commands.can_fast { "End fasting" } else { "Mark fasting" }
+    <span class="fasting-label">
+      if commands.can_end_fast and not commands.can_fast { "End fasting" } else { "Mark fasting" }
+    </span>
   </button>
 }
 
