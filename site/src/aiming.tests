@@ -1,7 +1,7 @@
 // Wherever a cell of the sheet or the feeding table is pressed, it's that cell which is picked.
 import random { Rng }
 import test_tabs { BoundingBox, BrowserTab, css }
-import ./driver { click_slowly, go_to, today }
+import ./driver { cell, click_slowly, go_to, press_each, today }
 import ./rules/farm { Entry, Farm, Movement }
 import ./rules/feeding
 import ./rules/files
@@ -102,4 +102,26 @@ test "a click picks just the cell under it, and a double click opens that, howev
 
     expect has_just(tab, spot, "[aria-selected='true']")
   }
+}
+
+test "a click selects one cell, though the figure that it saves ends a notice above the sheet" {
+  var farm = small_farm(today - 1)
+  farm.pens[1].set_entry(today - 1, fixtures.fed(900, :mm9))
+  tab = driver.open_farm(farm)
+  tab.resize(390, 844)
+  tab.click(cell(0, "feed", -1))
+  press_each(tab, "9 0 0")
+
+  water = cell(0, "temperature", -1)
+  before = tab.bounding_box(water).y
+  tab.point_at(water, 20.0, 15.0)
+  tab.pointer_down()
+  test_tabs.wait(100ms)
+  shift = before - tab.bounding_box(water).y
+  expect shift > 30.0
+
+  // The hand slips by a pixel.
+  tab.point_at(water, 21.0, 15.0 + shift)
+  tab.pointer_up()
+  expect tab.texts(css("td[aria-selected='true']")) == ["10.0"]
 }
