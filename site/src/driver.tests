@@ -51,7 +51,8 @@ pub fn enter(tab: BrowserTab, target: Str, text: Str) {
   tab.press("enter")
 }
 
-// Holds the button for as long as a person does, wherever the pointer is, and keeps the mouse still.
+// Holds the button for as long as a person does, wherever the pointer is, and keeps the mouse
+// still.
 pub fn click_slowly(tab: BrowserTab) {
   tab.pointer_down()
   wait(100ms)

@@ -11,17 +11,20 @@ import ./marks { Marks }
 import ./period
 import ./typing { Editor }
 
-// Whether the pointer was pressed in a cell, and is selecting others as it moves.
-var is_selecting = false
+// The press in a cell from which the pointer is selecting others as it moves.
+var selecting_from: PointerEvent? = none
+
+// A hand may slip by this many pixels during a click.
+const slip = 4.0
 
 // A finger has no double click, so it opens a cell by tapping it when it's already current.
 var is_second_tap = false
 
 task end_selecting {
-  run while @is_selecting
+  run while @selecting_from is not none
 
   await Window.wait_for(["pointerup", "pointercancel", "blur"])
-  @is_selecting = false
+  @selecting_from = none
 }
 
 // Midnight, a narrower window or a booking can turn the sheet. No key or button may then act on a
@@ -105,7 +108,16 @@ fn point_at(target: Cell, pointer: PointerEvent) {
   typing.leave()
   @is_second_tap = pointer.touch and target == cursor.cell
   cursor.go_to(target, extend: pointer.shift)
-  @is_selecting = not pointer.touch
+  @selecting_from = if pointer.touch { none } else { pointer }
+}
+
+// A press can save a figure, which may move the sheet, so it's only a drag if the pointer has
+// moved. This is for `on.mousemove`, since with `on.pointermove` the pressed cell would keep the
+// pointer.
+fn drag_to(target: Cell, pointer: PointerEvent) {
+  start = @selecting_from else return
+  moved = (pointer.client_x - start.client_x).abs() + (pointer.client_y - start.client_y).abs()
+  if moved > slip { cursor.go_to(target, extend: true) }
 }
 
 view DayHeading(day: Day) {
@@ -167,7 +179,7 @@ view FigureCell(index: Size, line: Line, day: Day) {
     aria-selected={@is_selected}
     data-ahead={day - book.today}
     on.pointerdown={point_at(@here, event)}
-    on.pointerenter={if @is_selecting { cursor.go_to(@here, extend: true) }}
+    on.mousemove={drag_to(@here, event)}
     on.dblclick={typing.begin(none)}
   >
     if typing.is_in(@here) { <Editor placeholder={figure.text}/> } else { {figure.text} }
