@@ -111,3 +111,36 @@ test "a click picks its own row, though the table reaches below the window" {
   expected[1].fcr = 0.95
   expect saved_farm(tab)?.table.bands == expected
 }
+
+// The first `columns` cells of each row, with bars between them.
+fn rows_shown(tab: BrowserTab, columns: Size) -> List<Text> {
+  shown(tab, ".feeding-table tbody td").chunks(12).map(row => row[..columns].join("|"))
+}
+
+test "the figures that follow a new row's weight go into that row" {
+  set_time_limit(2m)
+  tab = open_example()
+  tab.click("Add a row")
+  tab.click(table_cell(14, 0))
+  press_each(tab, "7 5 0 tab right 1 , 0 2 tab 0 , 2 0 tab 0 , 4 1 tab 0 , 6 3 tab")
+  tab.reload()
+  go_to(tab, "Farm")
+  expect rows_shown(tab, 1)[4..7] == ["600", "750", "900"]
+  expect rows_shown(tab, 6)[5] == "750|12 mm|1.02|0.20|0.41|0.63"
+  expect rows_shown(tab, 6)[14] == "5500|12 mm|1.40|0.09|0.18|0.27"
+}
+
+test "weights that are typed down the column each keep their row" {
+  set_time_limit(2m)
+  tab = open_example()
+  tab.click(table_cell(1, 0))
+  press_each(tab, "3 0 0 enter 5 0 0 enter 1 0 0 0 enter")
+  go_to(tab, "Sheet")
+  go_to(tab, "Farm")
+  rows = rows_shown(tab, 3)
+  expect rows.size == 14
+  expect rows[..7] == [
+    "0|3 mm|0.85", "300|3 mm|0.88", "500|4.5 mm|0.92", "600|6 mm|1.00", "900|6 mm|1.04",
+    "1000|4.5 mm|0.96", "1200|6 mm|1.08",
+  ]
+}
