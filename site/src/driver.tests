@@ -35,6 +35,11 @@ pub fn cell(pen: Int, measure: Str, ahead: Int) -> Text {
   css("#pens tr.line-{measure}[data-pen='{pen}'] td[data-ahead='{ahead}']")
 }
 
+// A cell of the feeding table, whose rows and columns count from 0.
+pub fn table_cell(row: Int, column: Int) -> Text {
+  css(".feeding-table tr[aria-rowindex='{row + 2}'] td:nth-child({column + 1})")
+}
+
 // A row's figures for today and the days after it.
 pub fn figures(tab: BrowserTab, pen: Int, measure: Str, count: Size) -> List<Text> {
   List.filled_by(count, ahead => tab.texts(cell(pen, measure, ahead)).join("|"))

@@ -1,6 +1,6 @@
 import test_tabs { BrowserTab, css, role }
 import ../driver {
-  cell, click_slowly, figures, go_to, has_class, open_small_farm, press_each, saved_farm, shown,
+  cell, click_slowly, figures, go_to, has_class, open_small_farm, press_each, saved_farm, shown, table_cell,
 }
 
 with test_tabs
@@ -90,11 +90,6 @@ fn open_example(width: Int = 1440, height: Int = 900) -> BrowserTab {
   tab.visit("/")
   go_to(tab, "Farm")
   tab
-}
-
-// The row and the column count from 0.
-fn table_cell(row: Int, column: Int) -> Text {
-  css(".feeding-table tr[aria-rowindex='{row + 2}'] td:nth-child({column + 1})")
 }
 
 const grid_target = css(".feeding-table [role='grid']")
