@@ -38,6 +38,10 @@ It opens on an example farm. **Start my own** clears that.
   when recorded feed has broken its fast.
 - **Farm** has the pens, the silos, the feeding table, backups and a CSV export. The table and the
   usual temperatures that it comes with are made up to be plausible, so replace them with your own.
+- **The feeding table's rows stay put while you work in it,** which includes its two buttons, Ctrl+Z and
+  a visit to another window. Each figure is saved at once, and the sheet always reads the rows by weight.
+  They're shown in that order once you click or tab elsewhere on the page. A new row goes at the foot, as
+  a copy of the heaviest, and **Remove the last row** removes the one that's shown there.
 - **Saved records that can't be read** give a warning, and the example is shown. The warning downloads
   them exactly as they were saved, and so does **Farm** for as long as the browser has them. Of several
   such sets, it's the newest. Once the file is repaired, restore it as a backup.

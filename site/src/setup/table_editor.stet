@@ -6,13 +6,14 @@ import extra/data_table/grid
 import ../book
 import ../parts { PelletBadge }
 import ../rules/feeding { Band, BandGrams, FeedingTable }
-import ../rules/refusal { refuse }
+import ../rules/refusal { Refusal, refuse }
 import ../rules/units { Pellet }
 import ./table_cells { FcrCell, GramsCell, RateCell }
 
-// The grid needs a field for each column, so the rates are named by their temperatures.
+// The grid needs a field for each column, so the rates are named by their temperatures. The
+// cursor keeps to a row by its id, which is the weight that it came with.
 data Row {
-  position: Int,
+  id: Int,
   from_grams: GramsCell,
   pellet: Pellet,
   fcr: FcrCell,
@@ -30,12 +31,46 @@ data Row {
 Row is fields.Fields
 
 pub view TableEditor() {
-  live rows = List.filled_by(book.farm.table.bands.size, i => row_of(i, book.farm.table.bands[i]))
-  live table = data_table.table(@rows, row => "{row.position}", columns(), is_paged: false)
+  // The rows as each change here has left them. The saved table is sorted, so these have the order
+  // that it's shown in, even after an Undo.
+  var versions: List<List<Row>> = []
+
+  live rows: List<Row> = @versions.last_where(it => bands_of(it) == book.farm.table.bands)
+    else book.farm.table.bands.map(band => row_of(band.from_grams, band))
+  live table = data_table.table(@rows, row => "{row.id}", columns(), is_paged: false)
   live cursor =
     grid.cursor(@table, can_edit: (_, _) => true, on.edit: save(value.map(it => it.after)))
 
-  <section class="panel full-width feeding-table">
+  fn change(make_change: fn(edit List<Row>) fails Refusal) {
+    var revised = copy @rows
+    is_saved = book.try_change(farm => {
+      make_change(edit revised)
+      farm.table = table_of(bands_of(revised))
+    })
+
+    if is_saved { @versions.push(revised) }
+  }
+
+  fn save(edited: [Row]) {
+    change(all => all = all.map(row => edited.first_where(it => it.id == row.id) else row))
+  }
+
+  // The focus is nowhere for a moment as it moves within the table. If it's the whole
+  // window that's left, as to copy from a spreadsheet, the table keeps it.
+  action sort_if_left() {
+    restart if running
+
+    _ = await Window.next_frame()
+    if document.active_element?.closest(".feeding-table") is none {
+      for edit version in @versions { version.sort_by(row => row.from_grams.value) }
+    }
+  }
+
+  // A cell's field is removed as it loses the focus, so its `focusout` wouldn't get this far.
+  <section
+    class="panel full-width feeding-table"
+    on.mount={element.on_blur(_ => sort_if_left(), capture: true)}
+  >
     <header>
       <hgroup>
         <h2>"Feeding table"</h2>
@@ -45,8 +80,8 @@ pub view TableEditor() {
         </p>
       </hgroup>
       <div class="row">
-        <button class="small" on.click={add_row()}>"Add a row"</button>
-        <button class="small" disabled={@rows.size == 1} on.click={remove_last_row()}>
+        <button class="small" on.click={change(all => add_row(edit all))}>"Add a row"</button>
+        <button class="small" disabled={@rows.size == 1} on.click={change(all => _ = all.pop())}>
           "Remove the last row"
         </button>
       </div>
@@ -56,6 +91,7 @@ pub view TableEditor() {
       cursor={@cursor}
       label="Feeding table"
       class="pin-first"
+      tabindex="-1"
       style.max-height="50rem"
       on.mount={focus_without_scrolling(element)}
     >
@@ -106,11 +142,11 @@ fn columns() -> List<Column> {
   all
 }
 
-fn row_of(position: Int, band: Band) -> Row {
+fn row_of(id: Int, band: Band) -> Row {
   [at_2, at_4, at_6, at_8, at_10, at_12, at_14, at_16, at_18] =
     band.rates.map(value => RateCell { value }) else panic("a band has nine rates")
   Row {
-    position,
+    id,
     from_grams: GramsCell { value: band.from_grams },
     pellet: band.pellet,
     fcr: FcrCell { value: band.fcr },
@@ -131,28 +167,19 @@ fn Row.band(self) -> Band {
   Band { from_grams: @from_grams.value, pellet: @pellet, fcr: @fcr.value, rates }
 }
 
-fn save(rows: [Row]) {
-  book.try_change(farm => {
-    var bands = copy farm.table.bands
-    for row in rows { bands[row.position] = row.band() }
-    farm.table = table_of(bands)
-  })
+fn bands_of(rows: [Row]) -> List<Band> {
+  rows.map(row => row.band()).sorted_by(band => band.from_grams)
 }
 
-fn add_row() {
-  book.try_change(farm => {
-    last = farm.table.bands[farm.table.bands.size - 1]
-    from_grams = BandGrams.of(last.from_grams + 500) else refuse("The table already reaches 20 kg.")
-    farm.table.bands.push(Band { ..last, from_grams })
-  })
+fn add_row(edit rows: List<Row>) {
+  heaviest = bands_of(rows)[rows.size - 1]
+  from_grams =
+    BandGrams.of(heaviest.from_grams + 500) else refuse("The table already reaches 20 kg.")
+  id = max(from_grams, 1 + (rows.map(row => row.id).max() else 0))
+  rows.push(row_of(id, Band { ..heaviest, from_grams }))
 }
 
-fn remove_last_row() {
-  book.try_change(farm => farm.table = table_of(farm.table.bands[..farm.table.bands.size - 1]))
-}
-
-fn table_of(unsorted: [Band]) -> FeedingTable {
-  bands = unsorted.sorted_by(band => band.from_grams)
+fn table_of(bands: [Band]) -> FeedingTable {
   if not feeding.covers_every_weight(bands) {
     refuse("The table has to start at 0 g, and no two rows can have the same weight.")
   }

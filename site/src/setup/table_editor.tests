@@ -1,7 +1,9 @@
 import test_tabs { BrowserTab, css, role }
 import ../driver {
-  cell, click_slowly, figures, go_to, has_class, open_small_farm, press_each, saved_farm, shown, table_cell,
+  cell, click_slowly, figures, go_to, has_class, open_small_farm, press_each, saved_farm, shown,
+  table_cell,
 }
+import ../rules/files
 
 with test_tabs
 
@@ -138,4 +140,28 @@ test "weights that are typed down the column each keep their row" {
     "0|3 mm|0.85", "300|3 mm|0.88", "500|4.5 mm|0.92", "600|6 mm|1.00", "900|6 mm|1.04",
     "1000|4.5 mm|0.96", "1200|6 mm|1.08",
   ]
+}
+
+test "leaving the table from an open cell saves it and sorts the rows, and the cursor keeps its row" {
+  set_time_limit(2m)
+  tab = open_example()
+  tab.click(table_cell(1, 0))
+  press_each(tab, "5 0 0")
+  tab.click(each("Name of pen 1", css(".feeding-table h2")))
+  expect rows_shown(tab, 1)[..5] == ["0", "250", "400", "500", "600"]
+  tab.press_in(grid_target, "right")
+  press_each(tab, "right 2 enter")
+  expect rows_shown(tab, 3)[1..4] == ["250|4.5 mm|0.92", "400|4.5 mm|0.96", "500|3 mm|2.00"]
+}
+
+test "a figure that follows a new weight keeps what another tab has changed in the table" {
+  tab = open_table()
+  tab.click("Add a row")
+  retype(tab, "1530", "5 0 0 tab right")
+  var theirs = saved_farm(tab) else panic("the saved farm can be read")
+  theirs.table.bands[0].fcr = 0.9
+  tab.store(:local, "farm", files.backup(theirs))
+  tab.click(table_cell(1, 2))
+  press_each(tab, "2 enter")
+  expect rows_shown(tab, 3) == ["0|6 mm|0.90", "500|9 mm|2.00", "1030|9 mm|1.25"]
 }
