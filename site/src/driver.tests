@@ -22,6 +22,15 @@ pub fn open_farm(farm: Farm) -> BrowserTab {
   tab
 }
 
+pub fn open_with_touch(farm: Farm, width: Int, height: Int) -> BrowserTab {
+  tab = open_blank_tab()
+  tab.resize(width, height)
+  tab.add_touch_screen()
+  tab.store(:local, "farm", json.encode(farm))
+  tab.visit("/")
+  tab
+}
+
 pub fn open_small_farm() -> BrowserTab { open_farm(fixtures.small_farm(today)) }
 
 pub fn saved_farm(tab: BrowserTab) -> Farm? { files.read_backup(try tab.stored(:local, "farm")) }

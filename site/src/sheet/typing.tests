@@ -1,5 +1,6 @@
 import test_tabs { css, open_tab }
-import ../driver { cell, enter, figures, has_class, open_small_farm, press_each, shown }
+import ../driver { cell, enter, figures, has_class, open_small_farm, press_each, shown, today }
+import ../rules/fixtures { small_farm }
 
 with test_tabs
 
@@ -107,4 +108,17 @@ test "a figure that begins with its decimal mark keeps it" {
   tab.click(cell(0, "temperature", 0))
   press_each(tab, "{each(",", ".")} 5 enter")
   expect figures(tab, 0, "temperature", 1) == ["0.5"]
+}
+
+test "on a tablet, a tap on the cell under an open one saves that, and picks the one that's tapped" {
+  set_time_limit(2m)
+  (width, height) = each((1024, 768), (820, 1180))
+  tab = driver.open_with_touch(small_farm(today - 10), width, height)
+  for (measure, keys) in [("feed", "6 4 0"), ("losses", "1 2"), ("temperature", "9 , 5 enter")] {
+    for _ in 0..2 { tab.tap(cell(0, measure, 0)) }
+    press_each(tab, keys)
+  }
+
+  expect tab.texts(css("#pens .recorded")) == ["640", "12", "9.5"]
+  expect shown(tab, "th.pen small")[0] == "99 988 fish"
 }
