@@ -16,6 +16,11 @@ table Grid | screen: Str | frame: Str {
   sheet    | "Sheet"     | "#pens"
 }
 
+// The row and the column count from 1.
+fn Grid.cell_at(self, row: Int, column: Int) -> Text {
+  "{@frame} tr:nth-of-type({row}) td:nth-of-type({column})"
+}
+
 // Both grids are taller than a low window. What's above the sheet differs from cell to cell, since
 // some have long explanations, and some a fast to end.
 fn busy_farm() -> Farm {
@@ -63,7 +68,7 @@ fn Grid.draw_spot(self, tab: BrowserTab, window_height: Int, edit dice: Rng) -> 
   if not holds(boxes[at], x + 1.0, y + 1.0) { return none }
 
   columns = boxes.count(box => box.y == boxes[0].y)
-  selector = "{@frame} tr:nth-of-type({at / columns + 1}) td:nth-of-type({at % columns + 1})"
+  selector = @cell_at(at / columns + 1, at % columns + 1)
   Spot { selector, x: x - boxes[at].x, y: y - boxes[at].y }
 }
 
@@ -124,4 +129,43 @@ test "a click selects one cell, though the figure that it saves ends a notice ab
   tab.point_at(water, 21.0, 15.0 + shift)
   tab.pointer_up()
   expect tab.texts(css("td[aria-selected='true']")) == ["10.0"]
+}
+
+// How far along a neighbor's side to press, so as to be just clear of the cell that it's beside.
+fn near_edge(side: F64, offset: Int) -> F64 {
+  if offset == 0 { side / 2.0 } else if offset > 0 { 2.0 } else { side - 2.0 }
+}
+
+fn press_spot(tab: BrowserTab, spot: Spot, is_finger: Bool) {
+  if is_finger {
+    tab.finger_down(css(spot.selector), spot.x, spot.y)
+    tab.finger_up()
+  } else {
+    tab.point_at(css(spot.selector), spot.x, spot.y)
+    click_slowly(tab)
+  }
+}
+
+test "a press on any cell round an open one saves that, and picks the one that's pressed" {
+  set_time_limit(5m)
+  (grid, row, column) = each((Grid.sheet, 2, 2), (Grid.feeding, 2, 3))
+  (width, is_finger) = each((1024, true), (390, true), (1440, false))
+  farm = Farm { ..small_farm(today - 4), table: feeding.standard }
+  tab = driver.open_with_touch(farm, width, 1400)
+  go_to(tab, grid.screen)
+  opened = css(grid.cell_at(row, column))
+
+  for i, (down, right) in [(1, 0), (-1, 0), (0, 1), (0, -1), (1, 1), (-1, -1)] {
+    figure = if grid == :sheet { "{i + 1}" } else { "1.0{i}" }
+    tab.click(opened)
+    for key in figure.chars { tab.press("{key}") }
+
+    selector = grid.cell_at(row + down, column + right)
+    box = tab.bounding_box(css(selector))
+    spot = Spot { selector, x: near_edge(box.width, right), y: near_edge(box.height, down) }
+    press_spot(tab, spot, is_finger)
+    expect tab.texts(opened) == [figure] and tab.count(css("td{is_open}")) == 0
+    expect has_just(tab, spot, "[aria-selected='true']")
+    test_tabs.wait(1s)
+  }
 }
