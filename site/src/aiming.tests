@@ -148,7 +148,7 @@ fn press_spot(tab: BrowserTab, spot: Spot, is_finger: Bool) {
 
 test "a press on any cell round an open one saves that, and picks the one that's pressed" {
   set_time_limit(5m)
-  (grid, row, column) = each((Grid.sheet, 2, 2), (Grid.feeding, 2, 3))
+  (grid, row, column) = each((Grid.sheet, 2, 2), (Grid.sheet, 5, 2), (Grid.feeding, 2, 3))
   (width, is_finger) = each((1024, true), (390, true), (1440, false))
   farm = Farm { ..small_farm(today - 4), table: feeding.standard }
   tab = driver.open_with_touch(farm, width, 1400)

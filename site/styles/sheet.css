@@ -149,6 +149,9 @@
   }
 
   &.fed:not(.recorded)::after { opacity: 0.55 }
+
+  /* They're at the cell's edge, and would draw in a tap from the next one. */
+  &::before, &::after { pointer-events: none }
 }
 
 /* The marks go under the figure, and make their row taller, so they never hide it or each other. */
@@ -207,19 +210,20 @@
   &:focus-within .current { outline-color: var(--ring) }
 }
 
+/* It stays within its cell, or it would take a press that's meant for the next one. */
 .editor {
   position: absolute;
-  inset: -3px -6px;
+  inset: 0;
   z-index: 4;
-  width: calc(100% + 12px);
+  width: 100%;
   max-width: none;
-  height: calc(100% + 6px);
+  height: 100%;
   min-height: 0;
   padding: 0;
   border-radius: 4px;
   background: var(--card);
   color: var(--foreground);
-  font-size: 0.85rem;
+  font-size: 0.8rem;
   font-style: normal;
   font-weight: 600;
   text-align: center;
@@ -243,7 +247,7 @@
   .toolbar > button svg { display: none }
   .toolbar > button, .toolbar .segmented button { padding-inline: 0.45rem; font-size: 0.78rem }
   .days-table .pellet { font-size: 0.65rem }
-  .editor { font-size: 1rem }
+  .editor { font-size: 1rem; letter-spacing: -0.06em }
   .days-table .figure { height: 1.9rem }
   .days-table .line-feed .figure { height: 2.2rem }
 }
