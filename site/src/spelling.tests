@@ -158,3 +158,21 @@ test "every field for decimals takes a comma or a point as the mark, and never b
     expect take_saved(tab) == small_farm(today)
   }
 }
+
+test "figures with a space between them are refused, unless it sets thousands apart" {
+  set_time_limit(2m)
+  tab = open_small_farm()
+  for (field, text) in [
+    (WholeField.feed, "980 12"),
+    (:losses, "12 15 9"),
+    (:moved_fish, "200 00"),
+  ] {
+    field.give(tab, text)
+    expect take_saved(tab) == small_farm(today)
+  }
+
+  for text in ["20 000", "20000"] {
+    WholeField.moved_fish.give(tab, text)
+    expect WholeField.moved_fish.found_in(take_saved(tab)) == 20_000
+  }
+}

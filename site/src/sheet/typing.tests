@@ -1,4 +1,4 @@
-import test_tabs { css, open_tab }
+import test_tabs { BrowserTab, css, open_tab }
 import ../driver { cell, enter, figures, has_class, open_small_farm, press_each, shown, today }
 import ../rules/fixtures { small_farm }
 
@@ -121,4 +121,34 @@ test "on a tablet, a tap on the cell under an open one saves that, and picks the
 
   expect tab.texts(css("#pens .recorded")) == ["640", "12", "9.5"]
   expect shown(tab, "th.pen small")[0] == "99 988 fish"
+}
+
+fn open_and_paste(text: Str) -> BrowserTab {
+  tab = open_small_farm()
+  tab.double_click(cell(0, "feed", 0))
+  tab.paste(css(".editor"), text)
+  tab
+}
+
+test "a column that's pasted into an open cell goes down the sheet, as one step for Undo" {
+  tab = open_and_paste("980\n12\n")
+  expect tab.texts(css("#pens .recorded")) == ["980", "12"]
+  expect shown(tab, "th.pen small")[0] == "99 988 fish"
+  expect figures(tab, 0, "weight", 2) == ["1000", "1010"]
+  expect shown(tab, ".orders li strong")[0] == "Covered"
+  tab.press("ctrl+z")
+  expect tab.count(css("#pens .recorded")) == 0 and tab.is_disabled("Undo")
+}
+
+test "a pasted column isn't one number, even if it would look like one" {
+  tab = open_and_paste("9\r\n120\r\n")
+  tab.press("enter")
+  expect tab.texts(css("#pens .recorded")) == ["9", "120"]
+}
+
+test "one cell that's pasted goes into the open cell" {
+  tab = open_and_paste("1 250\n")
+  expect tab.count(css("#pens .recorded")) == 0
+  tab.press("enter")
+  expect tab.texts(css("#pens .recorded")) == ["1250"]
 }
