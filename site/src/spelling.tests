@@ -1,6 +1,6 @@
 // Every field that takes a number is given the same texts, and has to read them in the same way.
 import test_tabs { BrowserTab, css, role }
-import ./driver { add, cell, enter, open_small_farm, saved_farm, today }
+import ./driver { add, cell, open_small_farm, saved_farm, today }
 import ./rules/farm { Farm }
 import ./rules/files
 import ./rules/fixtures { small_farm }
@@ -33,15 +33,31 @@ fn paste_in_sheet(tab: BrowserTab, measure: Str, text: Str) {
   tab.paste(css("#pens"), text)
 }
 
+// A text of several lines can only be pasted.
+fn put(tab: BrowserTab, field: Str, text: Str) {
+  if text.has('\n') {
+    tab.type(field, "")
+    tab.paste(field, text)
+  } else {
+    tab.type(field, text)
+  }
+}
+
+fn enter(tab: BrowserTab, target: Str, text: Str) {
+  tab.double_click(target)
+  put(tab, css(".editor"), text)
+  tab.press("enter")
+}
+
 fn send_form(tab: BrowserTab, form: Str, entries: [(Str, Str)]) {
   add(tab, form)
-  for (field, text) in entries { tab.type(field, text) }
+  for (field, text) in entries { put(tab, field, text) }
   tab.click(css("dialog .primary"))
 }
 
 fn change_setting(tab: BrowserTab, field: Str, text: Str) {
   tab.click(role(:tab, "Farm"))
-  tab.type(field, text)
+  put(tab, field, text)
   tab.press("enter")
 }
 
@@ -54,7 +70,7 @@ fn change_table(tab: BrowserTab, column: Int, text: Str, is_pasted: Bool) {
     tab.paste(css(".feeding-table [role='grid']"), text)
   } else {
     tab.press("enter")
-    tab.type(css(".feeding-table input"), text)
+    put(tab, css(".feeding-table input"), text)
     tab.press("enter")
   }
 }
@@ -136,11 +152,21 @@ test "every field for whole numbers takes spaces between thousands, and refuses 
     expect field.found_in(take_saved(tab)) == 1250
   }
 
-  for text in ["1,250", "1.250", "1250,0", "2 000 001"] {
+  for text in ["1,250", "1.250", "1250,0", "12 50", "2 000 001"] {
     field.give(tab, text)
     expect tab.screen().contains("whole")
     expect take_saved(tab) == small_farm(today)
   }
+}
+
+test "a pasted column goes down the grid or is refused, and no field reads it as one number" {
+  set_time_limit(10m)
+  field = each(WholeField.all)
+  tab = open_small_farm()
+  field.give(tab, "1\n250\n")
+  is_refused = tab.screen().contains(" cells")
+  found = field.found_in(take_saved(tab))
+  expect found == 1 or (is_refused and found != 1250)
 }
 
 test "every field for decimals takes a comma or a point as the mark, and never between thousands" {
