@@ -17,10 +17,12 @@ It opens on an example farm. **Start my own** clears that.
 - **The daily round.** Pick today's first cell, and type the feed, the losses and the temperature,
   with Enter after each. **P** records the projected ration as fed. Blocks of cells can be copied to
   and pasted from a spreadsheet. An estimate or a projected ration is copied with a ~ before it, and
-  pasting that changes nothing. A pasted blank or "fast" leaves a recorded figure alone. The line above
+  pasting that changes nothing. A pasted blank or "fast" leaves a recorded figure alone. Several cells that are
+  pasted into an open cell go in as if it weren't open, in place of what was being typed. The line above
   the grid explains the current cell, and scrolls if that takes more room than it has.
-- **Numbers** are read alike in every field. A space may set thousands apart, as in 120 000. A comma or
-  a point is always a decimal mark, so a field for whole numbers refuses both. The page shows, copies
+- **Numbers** are read alike in every field. A space may set thousands apart, as in 120 000, and is refused
+  between any other digits. A field for a number in a form or under Farm refuses a paste of several cells,
+  and so does an open cell of the feeding table. A comma or a point is always a decimal mark, so a field for whole numbers refuses both. The page shows, copies
   and exports decimals with a point.
 - **A sample weighing** is typed in a Weight row. **Growth** then shows the feed conversion (FCR).
 - **Fasting.** Select days, or click a date for all the pens, and press **F**.

@@ -8,6 +8,7 @@ import ./book
 import ./forms/forms { AddMenu, OpenForm }
 import ./growth/growth { GrowthScreen }
 import ./logbook { Logbook }
+import ./pasting
 import ./setup/setup { SetupScreen }
 import ./sheet/sheet { SheetScreen }
 import ./silos/ordering
@@ -36,6 +37,7 @@ view Page() {
 
   <div
     class="app"
+    on.beforeinput={pasting.refuse_several_figures(event)}
     on.keydown={
       command = @listener.press(event, commands) else return
       match command {

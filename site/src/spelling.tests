@@ -164,7 +164,7 @@ test "a pasted column goes down the grid or is refused, and no field reads it as
   field = each(WholeField.all)
   tab = open_small_farm()
   field.give(tab, "1\n250\n")
-  is_refused = tab.screen().contains(" cells")
+  is_refused = tab.texts(css(".toast, .grid-news")).any(text => not text.is_empty())
   found = field.found_in(take_saved(tab))
   expect found == 1 or (is_refused and found != 1250)
 }

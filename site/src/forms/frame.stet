@@ -2,6 +2,7 @@
 import time
 import widgets/dialog
 import ../book
+import ../pasting
 import ../rules/refusal { refuse }
 import ../rules/units { Day, Pellet }
 
@@ -16,7 +17,7 @@ pub view FormDialog(
   extra: view(),
 ) {
   <dialog.Dialog class="form-dialog" aria-label={title} on.close={on.close()}>
-    <form on.submit={on.submit()}>
+    <form on.submit={on.submit()} on.paste={pasting.refuse_several_figures(event)}>
       <h2>{title}</h2>
       children()
       if not problem.is_empty() { <p class="alert danger" role="alert">{problem}</p> }

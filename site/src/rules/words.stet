@@ -41,13 +41,12 @@ pub fn days_ahead(count: Int) -> Text {
   }
 }
 
+// A number may have spaces within it only where `number` would write them.
 pub fn read_whole(text: Str) -> Int? {
-  text
-    .replace(narrow_space, "")
-    .replace("\u{2009}", "")
-    .replace("\u{a0}", "")
-    .replace(" ", "")
-    .to_int()
+  spaced = text.replace(narrow_space, " ").replace("\u{2009}", " ").replace("\u{a0}", " ")
+  value = try spaced.replace(" ", "").to_int()
+  written = spaced.trim().replace("+", "").replace(" ", narrow_space)
+  if spaced.trim().has(' ') and written != number(value) { none } else { value }
 }
 
 // The claims about typing rest on `read_whole`, so this says what it reads.

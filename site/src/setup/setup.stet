@@ -3,6 +3,7 @@ import icons { Icon }
 import time
 import widgets/dialog
 import ../book
+import ../pasting
 import ../rules/amounts
 import ../rules/layout
 import ../rules/refusal { refuse }
@@ -10,7 +11,7 @@ import ./keeping { Keeping }
 import ./table_editor { TableEditor }
 
 pub view SetupScreen() {
-  <div class="setup-screen">
+  <div class="setup-screen" on.paste={pasting.refuse_several_figures(event)}>
     <Keeping/>
     <Pens/>
     <Silos/>

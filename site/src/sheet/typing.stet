@@ -1,5 +1,6 @@
 // The field in which a cell's figure is typed.
 import extra/data_table/cells { Cell }
+import extra/data_table/clipboard_text
 import widgets/toasts
 import ../book
 import ../rules/entries
@@ -48,12 +49,27 @@ pub fn leave() {
 fn keep() -> Bool {
   open = @draft else return true
   if @text == open.original { return true }
-  if book.farm.pens.get(open.line.pen)?.name != open.pen_name {
-    toasts.show("Another tab has changed the pens, so {@text} wasn't recorded.", kind: :error)
-    return true
-  }
+  not still_has_its_pen(open, @text) or commands.write_cell(open.line, open.day, @text)
+}
 
-  commands.write_cell(open.line, open.day, @text)
+// If it hasn't, this says that `what` is lost.
+fn still_has_its_pen(open: Draft, what: Str) -> Bool {
+  if book.farm.pens.get(open.line.pen)?.name == open.pen_name { return true }
+  toasts.show("Another tab has changed the pens, so {what} wasn't recorded.", kind: :error)
+  false
+}
+
+// Several cells go in as if the field weren't open. One is left to the field.
+fn paste(event: TextEvent) {
+  open = copy @draft else return
+  if clipboard_text.read(event.text).sum(row => row.size) <= 1 { return }
+  event.prevent_default()
+  close()
+  if not still_has_its_pen(open, "the paste") { return }
+
+  // A cursor that was never moved has gone on to the new day at midnight.
+  if cursor.day != open.day { cursor.go_to(Cell { ..cursor.cell, column: open.day }) }
+  commands.paste(event.text)
 }
 
 fn close() {
@@ -92,6 +108,7 @@ pub view Editor(placeholder: Str) {
     placeholder={placeholder}
     value={edit @text}
     on.keydown={press(event)}
+    on.paste={paste(event)}
     on.blur={leave()}
   />
 }

@@ -1,5 +1,6 @@
 import test_tabs { BrowserTab, css, open_tab }
 import ../driver { cell, enter, figures, has_class, open_small_farm, press_each, shown, today }
+import ../rules/files
 import ../rules/fixtures { small_farm }
 
 with test_tabs
@@ -142,7 +143,6 @@ test "a column that's pasted into an open cell goes down the sheet, as one step 
 
 test "a pasted column isn't one number, even if it would look like one" {
   tab = open_and_paste("9\r\n120\r\n")
-  tab.press("enter")
   expect tab.texts(css("#pens .recorded")) == ["9", "120"]
 }
 
@@ -151,4 +151,24 @@ test "one cell that's pasted goes into the open cell" {
   expect tab.count(css("#pens .recorded")) == 0
   tab.press("enter")
   expect tab.texts(css("#pens .recorded")) == ["1250"]
+}
+
+test "a pasted row replaces what was being typed, in the open cell's day, even after midnight" {
+  tab = open_small_farm()
+  tab.press_in(css("#pens"), "7")
+  test_tabs.wait(24h)
+  tab.paste(css(".editor"), "980\t990")
+  expect [-1, 0].flat_map(ahead => tab.texts(cell(0, "feed", ahead))) == ["980", "990"]
+  expect tab.is_focused(css("#pens")) and tab.count(css(".toast")) == 0
+}
+
+test "cells that are pasted into an open one are refused once its pen is another" {
+  tab = open_small_farm()
+  tab.double_click(cell(0, "feed", 0))
+  var theirs = small_farm(today)
+  theirs.pens[0].name = "East"
+  tab.store(:local, "farm", files.backup(theirs))
+  tab.paste(css(".editor"), "980\n12")
+  expect tab.is_visible("Another tab has changed the pens, so the paste wasn't recorded.")
+  expect driver.saved_farm(tab) == theirs
 }
