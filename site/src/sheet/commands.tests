@@ -2,7 +2,7 @@ import test_tabs { BrowserTab, css }
 import ../driver {
   cell, enter, figures, has_class, open_farm, open_small_farm, press_each, saved_farm, today,
 }
-import ../rules/farm { Entry }
+import ../rules/farm { Entry, Meal }
 import ../rules/fixtures { fed, small_farm }
 import ../rules/ledger
 
@@ -250,4 +250,46 @@ test "a plan's fasting day names its plan, until F marks it as the operator's" {
     and tab.is_visible("A fasting day, with no feed and no growth.")
   tab.press("f")
   expect has_class(tab, thursday, "planned_fast") and saved_farm(tab) == with_plan()
+}
+
+fn move_to_spare(tab: BrowserTab, date: Str) {
+  driver.add(tab, "Transfer")
+  driver.fill(tab, [
+    ("From", "South"),
+    ("To", "Spare"),
+    ("Date", date),
+    ("Number of fish", "20 000"),
+    ("Average weight (g)", "2300"),
+  ])
+  tab.click("Save transfer")
+}
+
+fn spares_meal(tab: BrowserTab, ahead: Int) -> Meal? {
+  (try saved_farm(tab)).pens[2].entry(today + ahead).meal
+}
+
+test "feed that's typed over an empty pen's 0 has the size for the fish that have come" {
+  tab = open_small_farm()
+  enter(tab, cell(2, "feed", 0), "0")
+  move_to_spare(tab, "2027-03-01")
+  expect driver.shown(tab, "th.pen .pellet") == ["6 mm", "9 mm", "9 mm"]
+  enter(tab, cell(2, "feed", 0), "460")
+  expect spares_meal(tab, 0) == Meal { kg: 460, pellet: :mm9 }
+  expect driver.levels(tab, 0, 1) == ["4.0"]
+  expect driver.starboard_label(tab) == "Empty Fri 5 Mar" and driver.order_of_9_mm(tab) == "35.7 t"
+
+  tab.click(cell(2, "feed", 0))
+  tab.type("Pellet that was fed", "6 mm")
+  enter(tab, cell(2, "feed", 0), "470")
+  expect spares_meal(tab, 0) == Meal { kg: 470, pellet: :mm6 }
+}
+
+test "feed that's pasted over an empty pen's zeros has the size for the fish that have come" {
+  tab = open_farm(small_farm(today - 10))
+  for ahead in -2..=0 { enter(tab, cell(2, "feed", ahead), "0") }
+  move_to_spare(tab, "2027-02-27")
+  paste_on(tab, cell(2, "feed", -2), "460\t464\t467")
+  for (ahead, kg) in [(-2, 460), (-1, 464), (0, 467)] {
+    expect spares_meal(tab, ahead) == Meal { kg, pellet: :mm9 }
+  }
 }
