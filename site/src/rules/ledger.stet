@@ -4,6 +4,7 @@
 // the losses are taken out, then the harvests, then a sample is weighed, and the fish are fed. Last
 // of all, the plans take theirs.
 import ./census { agrees, agrees_on, count_on, net_moved }
+import ./entries
 import ./farm { Entry, Farm, Harvest, Meal, Movement, Plan }
 import ./fasting { Fast }
 import ./feeding { FeedingTable, Rate }
@@ -459,6 +460,33 @@ pub proof fn only_fish_that_eat_get_rations(
 
   claim pen.fish.count + fish_in(pen.harvested)
     <= yesterday[at].night.count + net_moved(farm.movements, day, at)
+}
+
+// Typed feed has the size of the table's row for the pen's fish, unless it replaces some real feed.
+pub proof fn typed_feed_has_the_tables_size(
+  farm: Farm,
+  fasts: [Fast],
+  counted: [Plan],
+  day: Day,
+  yesterday: [PenDay],
+  today: [PenDay],
+  at: Size,
+  text: Str,
+  now: Day,
+) {
+  require follows(farm, fasts, counted, day, yesterday, today) and at < farm.pens.size
+
+  spec before = farm.pens[at].entry(day)
+  spec after = entries.typed(before, :feed, text, today[at], day, now) catch _ { Entry {} }
+  claim if after.meal is some(meal) {
+    if before.meal is some(replaced) and replaced.kg > 0 {
+      meal.pellet == replaced.pellet
+    } else {
+      any row, band in farm.table.bands {
+        farm.table.is_row_for(row, today[at].fish.average()) and meal.pellet == band.pellet
+      }
+    }
+  }
 }
 
 fn next_day(

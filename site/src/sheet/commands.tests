@@ -5,6 +5,7 @@ import ../driver {
 import ../rules/farm { Entry, Meal }
 import ../rules/fixtures { fed, small_farm }
 import ../rules/ledger
+import ../rules/units { Pellet }
 
 with test_tabs
 
@@ -291,5 +292,31 @@ test "feed that's pasted over an empty pen's zeros has the size for the fish tha
   paste_on(tab, cell(2, "feed", -2), "460\t464\t467")
   for (ahead, kg) in [(-2, 460), (-1, 464), (0, 467)] {
     expect spares_meal(tab, ahead) == Meal { kg, pellet: :mm9 }
+  }
+}
+
+// What a day has before the paste. Its size is one that the table never gives.
+type Earlier = blank | zero | some_feed
+
+test "pasted feed has the table's size for the fish, unless it replaces real feed" (
+  days: [(Earlier, Kg); 4],
+) {
+  var start = small_farm(today - 4)
+  for i, (earlier, _) in days {
+    if earlier == :blank { continue }
+    start.pens[0].set_entry(today - 4 + i, fed(if earlier == :zero { 0 } else { 10 }, :mm3))
+  }
+
+  start.pens[0].set_entry(today, fed(0, :mm3))
+  tab = open_farm(start)
+  paste_on(tab, cell(0, "feed", -4), days.map(it => "{it.1}").join("\t"))
+  north = saved_farm(tab)?.pens.first() else panic("the saved farm can be read")
+  expect north.entry(today) == start.pens[0].entry(today)
+
+  // North's fish reach 1030 g, and 9 mm, once they've eaten 3 t.
+  for i, (earlier, kg) in days {
+    by_table: Pellet = if days[..i].sum(it => it.1) >= 3000 { :mm9 } else { :mm6 }
+    pellet: Pellet = if earlier == :some_feed { :mm3 } else { by_table }
+    if kg > 0 { expect north.entry(today - 4 + i) == fed(kg, pellet) }
   }
 }
