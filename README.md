@@ -128,7 +128,7 @@ the days before today that the sheet showed as its fast, and takes no mark away.
 completing it replaces it with the harvest as that was entered.
 
 **Projections never overwrite recorded figures.** Projections aren't saved. It's proved that a
-recorded feed, temperature or sample is used just as it was entered, and that the functions behind
+recorded feed, temperature or sample is used just as it was entered, apart from the size of 0 kg, and that the functions behind
 Mark fasting and Fed as planned change no recorded figure. It's also proved that a cell is copied
 with a ~ unless it's blank, a marked fasting day or a recorded figure, and that a pasted blank or
 "fast" leaves a recorded figure alone. That a paste skips whatever has the ~ is only tested.
@@ -137,8 +137,10 @@ with a ~ unless it's blank, a marked fasting day or a recorded figure, and that 
 the fish's weight, and is right to the nearest kilogram, up to 100 t. The rate is for the day's
 temperature, and water below 2 °C or above 18 °C gets the rate at that end of the table. The temperature
 is the recorded one, or else the estimate from that pen's latest reading. The season's normal, and the
-drift back to it, are only tested. It isn't proved that recorded feed has the right size for the fish.
-Feed that replaces an earlier figure keeps that figure's size, which is wrong after an empty pen's 0.
+drift back to it, are only tested.
+**Recorded feed has the table's size for the pen's fish,** unless you choose another, or it replaces more
+than 0 kg, whose size it keeps. That's proved for typed feed, and so is that Fed as planned records the
+projected ration with its size. For pasted feed it's only tested.
 
 **Each pellet size is drawn only from silos that hold it.** It's proved that on every day, what the
 pens get of a size is what leaves the silos of that size, the emptiest first, plus a shortfall that
@@ -197,6 +199,7 @@ records, and two tabs at once. Transfers, harvests and plans are also tested aga
 - A past day with no feed recorded is assumed to have had its ration, and is marked. Nothing can be
   recorded for a day to come, or typed for one over three years ago.
 - Recorded feed keeps the pellet size that the sheet showed, which can be corrected above the grid.
+  A 0 has no size to keep or correct, so its day shows the table's, and feed that replaces it gets that.
   Pasted feed gets the table's size for the fish as the whole paste leaves them.
 - A weighing's FCR covers the time since the fish were last weighed or stocked. Fish that are moved
   or harvested take their share of the feed, growth and deaths with them, by their number.

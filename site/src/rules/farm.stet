@@ -65,6 +65,11 @@ pub Harvest is Json
 pub Plan is Json
 pub Farm is Json
 
+// The recorded feed, unless it's 0 kg, which has no pellet size to keep.
+pub fn Entry.feed_given(self) -> Meal? {
+  if @meal is some(meal) and meal.kg > 0 { meal } else { none }
+}
+
 pub fn Movement.is_among(self, pen_count: Size) -> Bool {
   if @origin is :pen(from) and (from >= pen_count or from == @to) { return false }
   @to < pen_count

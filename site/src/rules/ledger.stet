@@ -353,9 +353,15 @@ spec fn grams_stocked(movement: Movement, day: Int) -> Int {
   if movement.day == day and movement.origin is :stocked(each) { movement.count * each } else { 0 }
 }
 
-// A recorded figure is used as it is, and only a blank one is projected.
+// A recorded figure is used as it is, and only a blank one is projected. A day has the table's
+// pellet size unless some feed is recorded.
 spec fn honors(entry: Entry, is_in_fast: Bool, pen: PenDay) -> Bool {
-  (if entry.meal is some(meal) { pen.meal == meal })
+  (if entry.meal is some(meal) { pen.meal.kg == meal.kg })
+    and (if entry.meal is some(meal) and meal.kg > 0 {
+      pen.meal.pellet == meal.pellet
+    } else {
+      pen.meal.pellet == pen.ration.pellet
+    })
     and (pen.basis == :recorded) == (entry.meal is not none)
     and (if entry.temperature is some(reading) { pen.temperature == reading })
     and (if entry.sample is some(each) { pen.fish.grams == pen.fish.count * each })
@@ -364,7 +370,6 @@ spec fn honors(entry: Entry, is_in_fast: Bool, pen: PenDay) -> Bool {
       pen.meal == pen.ration
     })
     and (if pen.fish.count == 0 { pen.meal.kg == 0 })
-    and (if entry.meal is none { pen.meal.pellet == pen.ration.pellet })
     and (pen.basis == :empty) == (entry.meal is none and pen.fish.count == 0)
     and (pen.basis == :fasting) == (entry.meal is none and pen.fish.count > 0 and entry.is_fasting)
     and (pen.basis == :planned_fast)
@@ -664,7 +669,7 @@ fn tend(
   rate = band.rate_at(temperature)
   ration = Meal { kg: feeding.ration(stock.grams, rate), pellet: band.pellet }
   basis = basis_of(entry, is_in_fast, stock)
-  meal = entry.meal else if basis == :projected { ration } else { Meal { ..ration, kg: 0 } }
+  meal = entry.feed_given() else if basis == :projected { ration } else { Meal { ..ration, kg: 0 } }
 
   var evening = stock
   if meal.kg > 0 {

@@ -102,12 +102,15 @@ pub fn paste(text: Str) {
 }
 
 // A paste changes how the fish grew, so its feed gets the sizes that follow from all of it. Feed
-// that was already recorded keeps its own. A size has no effect on growth, so one pass is enough.
+// that replaces more than 0 kg keeps that size. A size has no effect on growth, so one pass is
+// enough.
 fn size_new_feed(edit farm: Farm) {
   fish = checked.project(farm, book.today, book.today).fish
   for index, edit pen in farm.pens {
     for day, edit entry in pen.entries {
-      if book.farm.pens[index].entry(day).meal is none and edit entry.meal is some(meal) {
+      before = book.farm.pens[index].entry(day)
+      is_new = entry.meal != before.meal and before.feed_given() is none
+      if is_new and edit entry.meal is some(meal) {
         meal.pellet = fish.on(day)[index].ration.pellet
       }
     }

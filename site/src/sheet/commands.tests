@@ -313,9 +313,9 @@ test "pasted feed has the table's size for the fish, unless it replaces real fee
   north = saved_farm(tab)?.pens.first() else panic("the saved farm can be read")
   expect north.entry(today) == start.pens[0].entry(today)
 
-  // North's fish reach 1030 g, and 9 mm, once they've eaten 3 t.
+  // After 2950 kg, North's fish are 1030 g to the nearest gram, and get 9 mm.
   for i, (earlier, kg) in days {
-    by_table: Pellet = if days[..i].sum(it => it.1) >= 3000 { :mm9 } else { :mm6 }
+    by_table: Pellet = if days[..i].sum(it => it.1) >= 2950 { :mm9 } else { :mm6 }
     pellet: Pellet = if earlier == :some_feed { :mm3 } else { by_table }
     if kg > 0 { expect north.entry(today - 4 + i) == fed(kg, pellet) }
   }

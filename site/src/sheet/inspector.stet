@@ -12,7 +12,7 @@ pub view Inspector() {
   <div class="inspector">
     <strong>"{pen.name}, {words.day(cursor.day)}"</strong>
     <p role="status">{explain.cell(book.farm, cursor.line, cursor.day, book.fish, book.today)}</p>
-    if cursor.line.measure == :feed and pen.entry(cursor.day).meal is some(meal) {
+    if cursor.line.measure == :feed and pen.entry(cursor.day).feed_given() is some(meal) {
       <select aria-label="Pellet that was fed" value={meal.pellet} on.change={set_pellet(value)}>
         for pellet in Pellet.all { <option value={pellet.name}>{pellet.label()}</option> }
       </select>

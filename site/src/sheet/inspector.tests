@@ -60,3 +60,15 @@ test "recorded, missing and estimated figures each say what they are" {
   expect explained(tab, cell(1, "weight", 1))
     == "Estimated from the feed, for 101.6 t of fish in all."
 }
+
+test "a 0 has no size to correct, and its day shows the table's" {
+  var farm = small_farm(today)
+  farm.pens[0].set_entry(today, fed(0, :mm3))
+  farm.pens[1].set_entry(today, fed(1, :mm3))
+  tab = open_farm(farm)
+  expect shown(tab, "th.pen .pellet") == ["6 mm", "3 mm"]
+  for pen in [0, 1] {
+    tab.click(cell(pen, "feed", 0))
+    expect tab.is_visible("Pellet that was fed") == (pen == 1)
+  }
+}

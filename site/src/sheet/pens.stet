@@ -156,8 +156,8 @@ view PenHeading(pen: Size, rows: Size) {
   </th>
 }
 
-// A browser moves a tap to the nearest element that hears the mouse. So each cell needs a handler of
-// its own for that, or an open cell's field would get its neighbors' taps.
+// A browser moves a tap to the nearest element that hears the mouse. So each cell needs a handler
+// of its own for that, or an open cell's field would get its neighbors' taps.
 view FigureCell(index: Size, line: Line, day: Day) {
   live here = Cell { line: index, column: day }
   live is_current = cursor.cell == @here
