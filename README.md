@@ -50,13 +50,8 @@ It opens on an example farm. **Start my own** clears that.
 
 ## Open questions
 
-- **A transfer's weight that its pen can't give.** A transfer has to preserve the total weight, so a
-  weight can't be used if no fish stay to have the rest, or if those that stay would have under a gram
-  each. An earlier correction or a plan's fast can bring that about later, so nothing is refused. The
-  weight stays saved, the fish move at their pen's average, and the form, Logbook, the sheet's
-  explanation and a notice say so, unless the two are the same to the gram. The notice ends once the pen
-  that they went to is weighed or empty.
-  When a whole pen is moved, should its weight count as a sample instead?
+- **Should the left and right arrows leave an open cell?** They move within its text, so 12, the right
+  arrow and 15 record 1215. A spreadsheet would go to the next cell, if the edit began by typing.
 
 ## Limits
 
@@ -65,6 +60,12 @@ It opens on an example farm. **Start my own** clears that.
 - **A plan that gives way to a later record takes no fish.** A backup from a device whose clock was
   ahead can hold losses, feed or the like for a day to come. If a plan would take the fish that such a
   record needs, the plan keeps its fast and takes none, and a notice says so.
+- **A whole pen's transfer weight doesn't count as a sample,** and nor is any weight used that its pen
+  can't give. A transfer has to preserve the total weight, so some fish have to stay to have the rest, at
+  a gram or more each. An earlier correction or a plan's fast can change that later, so nothing is refused.
+  The weight stays saved, the moved fish count at their old pen's average, and the form, Logbook, the
+  sheet's explanation and a notice say so, unless the two are the same to the gram. The notice ends once
+  the pen that they went to is weighed or empty.
 - **A transfer's weight isn't checked for being likely.** The fish that stay get all the rest, so if
   they're few, a small error makes them far too light or heavy. The form's preview shows it.
 - **Deaths to come aren't projected,** so an order errs a little on the high side. Orders have no margin

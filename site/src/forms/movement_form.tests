@@ -231,10 +231,10 @@ test "another tab shows a transfer's new weight, and its open form can't save th
 
 test "a weight that the pen can't give is saved but not used, and the form and the records say so" {
   (count, south, why) = each(
-    ("45 000", "2000", "South can't spare that weight"),
-    ("50 000", "", "No fish stay in South"),
+    ("45 000", "2000", "South can't spare that weight, so they"),
+    ("50 000", "", "No fish stay in South, so the moved fish"),
   )
-  trouble = "{why}, so they count at its average, 2 000 g"
+  trouble = "{why} count at its average, 2 000 g"
   record = "{count} fish of 2 300 g moved from South to Spare. {trouble}"
   tab = open_small_farm()
   fill_transfer(tab, "South", "Spare", count, grams: "2300")

@@ -69,8 +69,13 @@ pub fn describe_in_full(farm: Farm, fish: Ledger, movement: Movement) -> Text {
 // Says why a transfer's weight isn't used, in a sentence that has no full stop yet.
 pub fn unused_weight(farm: Farm, misfit: Misfit) -> Text {
   pen = farm.pens[misfit.from].name
-  why = if misfit.is_whole_pen { "No fish stay in {pen}" } else { "{pen} can't spare that weight" }
-  "{why}, so they count at its average, {number(misfit.average)} g"
+  why = if misfit.is_whole_pen {
+    "No fish stay in {pen}, so the moved fish"
+  } else {
+    "{pen} can't spare that weight, so they"
+  }
+
+  "{why} count at its average, {number(misfit.average)} g"
 }
 
 pub fn describe_harvest(farm: Farm, harvest: Harvest) -> Text {
