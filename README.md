@@ -14,16 +14,17 @@ experimental, and it has only been tried in Chromium.
 
 It opens on an example farm. **Start my own** clears that.
 
-- **The daily round.** Pick today's first cell, and type the feed, the losses and the temperature,
-  with Enter after each. **P** records the projected ration as fed. Blocks of cells can be copied to
-  and pasted from a spreadsheet. An estimate or a projected ration is copied with a ~ before it, and
-  pasting that changes nothing. A pasted blank or "fast" leaves a recorded figure alone. Several cells that are
+- **The daily round.** Pick today's first cell, and type the feed, the losses and the temperature, with
+  Enter after each. **P** records the projected ration as fed. Blocks of cells can be copied to and
+  pasted from a spreadsheet. An estimate or a projected ration is copied with a ~ before it, and pasting
+  that changes nothing. A pasted blank or "fast" leaves a recorded figure alone. Several cells that are
   pasted into an open cell go in as if it weren't open, in place of what was being typed. The line above
   the grid explains the current cell, and scrolls if that takes more room than it has.
-- **Numbers** are read alike in every field. A space may set thousands apart, as in 120 000, and is refused
-  between any other digits. A field for a number in a form or under Farm refuses a paste of several cells,
-  and so does an open cell of the feeding table. A comma or a point is always a decimal mark, so a field for whole numbers refuses both. The page shows, copies
-  and exports decimals with a point.
+- **Numbers** are read alike in every field. A space may set thousands apart, as in 120 000, and is
+  refused between any other digits. A field for a number in a form or under Farm refuses a paste of
+  several cells, and so does an open cell of the feeding table. A comma or a point is always a decimal
+  mark, so a field for whole numbers refuses both. The page shows, copies and exports decimals with a
+  point.
 - **A sample weighing** is typed in a Weight row. **Growth** then shows the feed conversion (FCR).
 - **Fasting.** Select days, or click a date for all the pens, and press **F**.
 - **Deliveries.** Press **Book** beside an amount to order. Drag a booking along its silo's lane, or
@@ -68,6 +69,9 @@ It opens on an example farm. **Start my own** clears that.
   the pen that they went to is weighed or empty.
 - **A transfer's weight isn't checked for being likely.** The fish that stay get all the rest, so if
   they're few, a small error makes them far too light or heavy. The form's preview shows it.
+- **In a window under 700 pixels wide, the notices are above the sheet.** If a tap saves a figure that ends
+  one while the page is at its top, the sheet moves up. The tap still picks its own cell, but a second
+  one in the same place picks another.
 - **Deaths to come aren't projected,** so an order errs a little on the high side. Orders have no margin
   or lead time.
 - **Book leaves existing bookings alone,** and cuts its load down to last until the next delivery, even
@@ -85,7 +89,7 @@ It opens on an example farm. **Start my own** clears that.
 
 The proofs are about the calculations behind the page. That the page draws their answers, and sends a
 key or a button to the right pen, day, silo or row, is only tested. Nor do the proofs rule out a panic
-from an absurdly large sum. REVIEWS.md lists the known bugs.
+from an absurdly large sum. Of the bugs in REVIEWS.md, 3, 4, 5, 10 and 11 are still open.
 
 **Fish counts are whole numbers that change only through recorded stocking, losses, transfers or
 harvests.** Up to and including today, every fish that was stocked is in a pen, lost or in a recorded
@@ -128,20 +132,20 @@ marked fasting day is dated after today. If one is, that's only tested.
 the days before today that the sheet showed as its fast, and takes no mark away. It's also proved that
 completing it replaces it with the harvest as that was entered.
 
-**Projections never overwrite recorded figures.** Projections aren't saved. It's proved that a
-recorded feed, temperature or sample is used just as it was entered, apart from the size of 0 kg, and that the functions behind
-Mark fasting and Fed as planned change no recorded figure. It's also proved that a cell is copied
-with a ~ unless it's blank, a marked fasting day or a recorded figure, and that a pasted blank or
-"fast" leaves a recorded figure alone. That a paste skips whatever has the ~ is only tested.
+**Projections never overwrite recorded figures.** Projections aren't saved. It's proved that a recorded
+feed, temperature or sample is used just as it was entered, apart from the size of 0 kg, and that the
+functions behind Mark fasting and Fed as planned change no recorded figure. It's also proved that a cell
+is copied with a ~ unless it's blank, a marked fasting day or a recorded figure, and that a pasted blank
+or "fast" leaves a recorded figure alone. That a paste skips whatever has the ~ is only tested.
 
 **Rations.** It's proved that a projected ration has the pellet size and the rate of the table's row for
 the fish's weight, and is right to the nearest kilogram, up to 100 t. The rate is for the day's
 temperature, and water below 2 °C or above 18 °C gets the rate at that end of the table. The temperature
 is the recorded one, or else the estimate from that pen's latest reading. The season's normal, and the
-drift back to it, are only tested.
-**Recorded feed has the table's size for the pen's fish,** unless you choose another, or it replaces more
-than 0 kg, whose size it keeps. That's proved for typed feed, and so is that Fed as planned records the
-projected ration with its size. For pasted feed it's only tested.
+drift back to it, are only tested. **Feed is recorded with the table's size for the pen's fish,** unless
+you choose another, or it replaces more than 0 kg, whose size it keeps. That's proved for typed feed,
+and so is that Fed as planned records the projected ration with its size. For pasted feed it's only
+tested.
 
 **Each pellet size is drawn only from silos that hold it.** It's proved that on every day, what the
 pens get of a size is what leaves the silos of that size, the emptiest first, plus a shortfall that
@@ -167,6 +171,13 @@ that was read, and leaves the pen's other three figures for that day alone. It's
 or deleting a stocking, a transfer, a harvest or a delivery, moving a booking, adding a pen or a silo,
 and removing a pen leave the other records as they were, each with its own pen or silo. The feeding
 table, the rest of Farm, a silo's level and a corrected pellet size are only tested.
+
+**A figure goes into the cell that was clicked, tapped or keyed to, and changes no other.** That's only
+tested, in Chromium: with clicks at drawn points of both grids as the page is scrolled, with a mouse and
+an emulated finger round an open cell, and with the feeding table against a plain list of rows.
+
+**Two figures aren't recorded as one number.** That's only tested, with drawn groups of digits, and with
+a column that's pasted into the fields for whole numbers. Typing 9, a space and 120 does give 9120.
 
 **Numbers are read alike everywhere.** It's proved that the sheet, the forms, a capacity and a usual
 temperature read a text as the same number, and take any number that's in range. A figure is still
@@ -237,6 +248,7 @@ Stet's own parts. These were left:
 
 - **extra/data_table's `Grid`, for the main sheet.** It needs a record field for each column, and the
   sheet's columns are days that turn. The sheet has its own markup on that package's rules for cells
-  and the clipboard. The feeding table does use `Grid`.
+  and the clipboard. The feeding table does use `Grid`, which table_editor.stet and setup.css keep from
+  scrolling under the pointer.
 - **extra/sortable's lists, for deliveries,** which move to a date and not to a place in an order. They
   use its `dragging` helper.

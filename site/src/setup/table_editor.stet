@@ -55,8 +55,8 @@ pub view TableEditor() {
     change(all => all = all.map(row => edited.first_where(it => it.id == row.id) else row))
   }
 
-  // The focus is nowhere for a moment as it moves within the table. If it's the whole
-  // window that's left, as to copy from a spreadsheet, the table keeps it.
+  // The focus is nowhere for a moment as it moves within the table. If it's the whole window that's
+  // left, as to copy from a spreadsheet, the table keeps it.
   action sort_if_left() {
     restart if running
 
@@ -66,7 +66,7 @@ pub view TableEditor() {
     }
   }
 
-  // A cell's field is removed as it loses the focus, so its `focusout` wouldn't get this far.
+  // A cell's field is removed as it loses the focus, so `on.focusout` wouldn't hear of that.
   <section
     class="panel full-width feeding-table"
     on.mount={element.on_blur(_ => sort_if_left(), capture: true)}
