@@ -165,3 +165,9 @@ test "a figure that follows a new weight keeps what another tab has changed in t
   press_each(tab, "2 enter")
   expect rows_shown(tab, 3) == ["0|6 mm|0.90", "500|9 mm|2.00", "1030|9 mm|1.25"]
 }
+
+test "a drag selects just the block that it crosses" {
+  tab = open_example(width: 1366, height: 768)
+  tab.drag(table_cell(1, 2), table_cell(3, 4))
+  expect tab.count(css(".feeding-table td[aria-selected='true']")) == 9
+}
