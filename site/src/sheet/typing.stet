@@ -70,6 +70,7 @@ fn paste(event: TextEvent) {
   // A cursor that was never moved has gone on to the new day at midnight.
   if cursor.day != open.day { cursor.go_to(Cell { ..cursor.cell, column: open.day }) }
   commands.paste(event.text)
+  Window.scroll_into_view(cursor.id_of(cursor.cell))
 }
 
 fn close() {
