@@ -298,9 +298,7 @@ test "feed that's pasted over an empty pen's zeros has the size for the fish tha
 // What a day has before the paste. Its size is one that the table never gives.
 type Earlier = blank | zero | some_feed
 
-test "pasted feed has the table's size for the fish, unless it replaces real feed" (
-  days: [(Earlier, Kg); 4],
-) {
+fn paste_and_check_sizes(days: [(Earlier, Kg); 4]) {
   var start = small_farm(today - 4)
   for i, (earlier, _) in days {
     if earlier == :blank { continue }
@@ -319,4 +317,14 @@ test "pasted feed has the table's size for the fish, unless it replaces real fee
     pellet: Pellet = if earlier == :some_feed { :mm3 } else { by_table }
     if kg > 0 { expect north.entry(today - 4 + i) == fed(kg, pellet) }
   }
+}
+
+test "pasted feed has the table's size for the fish, unless it replaces real feed" (
+  days: [(Earlier, Kg); 4],
+) {
+  paste_and_check_sizes(days)
+}
+
+test "feed that's pasted over a 0 has the table's size on either side of a change" {
+  paste_and_check_sizes([(:some_feed, 2949), (:zero, 1), (:zero, 1), (:blank, 1)])
 }
