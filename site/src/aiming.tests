@@ -1,7 +1,7 @@
 // Wherever a cell of the sheet or the feeding table is pressed, it's that cell which is picked.
 import random { Rng }
 import test_tabs { BoundingBox, BrowserTab, css }
-import ./driver { cell, click_slowly, go_to, press_each, today }
+import ./driver { cell, click_slowly, go_to, open_farm, open_with_touch, press_each, today }
 import ./rules/farm { Entry, Farm, Movement }
 import ./rules/feeding
 import ./rules/files
@@ -112,7 +112,7 @@ test "a click picks just the cell under it, and a double click opens that, howev
 test "a click selects one cell, though the figure that it saves ends a notice above the sheet" {
   var farm = small_farm(today - 1)
   farm.pens[1].set_entry(today - 1, fixtures.fed(900, :mm9))
-  tab = driver.open_farm(farm)
+  tab = open_farm(farm)
   tab.resize(390, 844)
   tab.click(cell(0, "feed", -1))
   press_each(tab, "9 0 0")
@@ -151,7 +151,7 @@ test "a press on any cell round an open one saves that, and picks the one that's
   (grid, row, column) = each((Grid.sheet, 2, 2), (Grid.sheet, 5, 2), (Grid.feeding, 2, 3))
   (width, is_finger) = each((1024, true), (390, true), (1440, false))
   farm = Farm { ..small_farm(today - 4), table: feeding.standard }
-  tab = driver.open_with_touch(farm, width, 1400)
+  tab = open_with_touch(farm, width, 1400)
   go_to(tab, grid.screen)
   opened = css(grid.cell_at(row, column))
 

@@ -1,5 +1,7 @@
-import test_tabs { css, role, wait }
-import ./driver { cell, figures, has_class, open_blank, open_farm, open_small_farm, shown, today }
+import test_tabs { css, wait }
+import ./driver {
+  add, cell, figures, fill, go_to, has_class, open_blank, open_farm, open_small_farm, shown, today,
+}
 import ./rules/farm { Entry, Farm, Harvest, Movement, Pen, Plan }
 import ./rules/files
 import ./rules/fixtures { fed, small_farm }
@@ -55,7 +57,7 @@ test "every screen fits a phone" {
   tab.resize(360, 740)
   tab.visit("/")
   for name in ["Sheet", "Growth", "Logbook", "Farm"] {
-    tab.click(role(:tab, name))
+    go_to(tab, name)
     expect not tab.overflows_horizontally(css("html"))
   }
 }
@@ -145,14 +147,14 @@ test "a large farm with many harvests and plans can still be worked on, and fits
   })
 
   tab = open_farm(farm)
-  driver.add(tab, "Planned harvest")
-  driver.fill(tab, [("Date", "2027-08-28"), ("Number of fish", "2 000 000")])
+  add(tab, "Planned harvest")
+  fill(tab, [("Date", "2027-08-28"), ("Number of fish", "2 000 000")])
   expect shown(tab, ".effect p")[1]
     == "It asks for too many, and takes the 29 000 that will be left."
   tab.click("Save plan")
   tab.resize(360, 740)
   for name in ["Sheet", "Logbook", "Growth"] {
-    tab.click(role(:tab, name))
+    go_to(tab, name)
     expect not tab.overflows_horizontally(css("html"))
   }
 
@@ -186,8 +188,8 @@ test "a large farm with many graded transfers, and the most extreme one, can sti
   })
 
   tab = open_farm(farm)
-  driver.add(tab, "Transfer")
-  driver.fill(tab, [
+  add(tab, "Transfer")
+  fill(tab, [
     ("From", "Pen 13"), ("To", "Pen 1"), ("Number of fish", "1 999 999"),
     ("Average weight (g)", "1"),
   ])
@@ -197,7 +199,7 @@ test "a large farm with many graded transfers, and the most extreme one, can sti
   expect tab.has_text(css(".notices"), "can't spare that weight")
   tab.resize(360, 740)
   for name in ["Sheet", "Logbook", "Growth"] {
-    tab.click(role(:tab, name))
+    go_to(tab, name)
     expect not tab.overflows_horizontally(css("html"))
   }
 

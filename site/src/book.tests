@@ -1,5 +1,5 @@
-import test_tabs { BrowserTab, css, role }
-import ./driver { cell, enter, figures, open_small_farm, saved_farm, today }
+import test_tabs { BrowserTab }
+import ./driver { add, cell, enter, figures, go_to, open_blank, open_small_farm, saved_farm, today }
 import ./rules/farm { Entry }
 import ./rules/fixtures { small_farm }
 
@@ -31,18 +31,18 @@ fn change_by(tab: BrowserTab, way: Way) {
   match way {
     :cell => enter(tab, cell(0, "feed", 0), "400")
     :form => {
-      driver.add(tab, "Silo level")
+      add(tab, "Silo level")
       tab.type("Amount (kg)", "100")
       tab.click("Save level")
     }
     :setup => {
-      tab.click(role(:tab, "Farm"))
+      go_to(tab, "Farm")
       tab.click("Add a pen")
     }
     :undo => tab.click("Undo")
     :redo => tab.click("Redo")
     :clear => {
-      tab.click(role(:tab, "Farm"))
+      go_to(tab, "Farm")
       tab.click("Clear all records")
       tab.click("Clear")
     }
@@ -76,7 +76,7 @@ test "a refused Undo leaves no steps to take over the other tab's records" {
 }
 
 test "the example isn't taken for another tab's work, even on the next day" {
-  tab = driver.open_blank()
+  tab = open_blank()
   tab.store(:local, "farm", each(none, some("\{broken")))
   tab.visit("/")
   test_tabs.wait(24h)

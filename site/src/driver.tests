@@ -58,10 +58,20 @@ pub fn has_class(tab: BrowserTab, target: Str, name: Str) -> Bool {
   (tab.attribute(target, "class") else "").words().any(word => word == name)
 }
 
-// Types into a cell with the keyboard, as an operator would.
+// Replaces what's in a field. A text of several lines can't be typed, so it's pasted.
+pub fn put_in(tab: BrowserTab, field: Str, text: Str) {
+  if text.has('\n') {
+    tab.type(field, "")
+    tab.paste(field, text)
+  } else {
+    tab.type(field, text)
+  }
+}
+
+// Opens a cell of the sheet, and saves a figure in it, as an operator would.
 pub fn enter(tab: BrowserTab, target: Str, text: Str) {
   tab.double_click(target)
-  tab.type(css(".editor"), text)
+  put_in(tab, css(".editor"), text)
   tab.press("enter")
 }
 
@@ -110,8 +120,9 @@ pub fn in_logbook(tab: BrowserTab, button: Str, words: Str) {
 
 pub fn south_count(tab: BrowserTab) -> Text { shown(tab, "th.pen small")[1] }
 
-pub fn starboard_label(tab: BrowserTab) -> Text {
-  shown(tab, ".lane[data-silo='1'] .lane-name small")[0]
+// The dates under a silo's name. On the small farm, Port is 0, Starboard is 1 and Aft is 2.
+pub fn lane_label(tab: BrowserTab, silo: Int) -> Text {
+  shown(tab, ".lane[data-silo='{silo}'] .lane-name small")[0]
 }
 
 pub fn order_of_9_mm(tab: BrowserTab) -> Text { shown(tab, ".orders li strong")[1] }
@@ -126,4 +137,10 @@ pub fn harvest_rows(tab: BrowserTab) -> List<Text> {
 pub fn plan_south(tab: BrowserTab, date: Str, fish: Str = "") {
   add(tab, "Planned harvest")
   fill(tab, [("Pen", "South"), ("Date", date), ("Number of fish", fish)])
+}
+
+// Picks a cell, and returns what the line above the grid says of it.
+pub fn explained(tab: BrowserTab, target: Str) -> Text {
+  tab.click(target)
+  shown(tab, ".inspector p").join("|")
 }

@@ -1,5 +1,5 @@
-import test_tabs { BrowserTab, css, role }
-import ./driver { levels, open_farm, shown, today }
+import test_tabs { BrowserTab, css }
+import ./driver { go_to, levels, open_farm, shown, today }
 import ./rules/farm { Movement }
 import ./rules/fixtures { small_farm }
 import ./rules/silo { Delivery }
@@ -11,7 +11,7 @@ fn open_logbook() -> BrowserTab {
   farm.movements.push(Movement { id: 3, day: today - 1, origin: :pen(0), to: 2, count: 400 })
   farm.silos[2].deliveries.push(Delivery { id: 1, day: today + 3, pellet: :mm9, kg: 8000 })
   tab = open_farm(farm)
-  tab.click(role(:tab, "Logbook"))
+  go_to(tab, "Logbook")
   tab
 }
 
@@ -31,7 +31,7 @@ test "a record is corrected in place" {
   tab.click(css("[aria-label^='Change'][aria-label$='stocked in North']"))
   tab.type("Number of fish", "90000")
   tab.click("Save stocking")
-  tab.click(role(:tab, "Sheet"))
+  go_to(tab, "Sheet")
   expect shown(tab, "th.pen small") == ["89 600 fish", "50 000 fish", "400 fish"]
 }
 
@@ -43,7 +43,7 @@ test "a stocking can't be deleted while a transfer depends on it" {
   tab.click("Delete 400 fish moved from North to Spare")
   tab.click(stocking)
   tab.click(css("[aria-label^='Delete'][aria-label$='found in Starboard']"))
-  tab.click(role(:tab, "Sheet"))
+  go_to(tab, "Sheet")
   expect shown(tab, "th.pen small") == ["No fish", "50 000 fish", "No fish"]
   expect levels(tab, 0, 1) == ["5.0"] and levels(tab, 1, 1) == [""]
 }

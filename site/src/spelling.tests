@@ -1,6 +1,6 @@
 // Every field that takes a number is given the same texts, and has to read them in the same way.
-import test_tabs { BrowserTab, css, role }
-import ./driver { add, cell, open_small_farm, saved_farm, today }
+import test_tabs { BrowserTab, css }
+import ./driver { add, cell, enter, go_to, open_small_farm, put_in, saved_farm, today }
 import ./rules/farm { Farm }
 import ./rules/files
 import ./rules/fixtures { small_farm }
@@ -33,44 +33,28 @@ fn paste_in_sheet(tab: BrowserTab, measure: Str, text: Str) {
   tab.paste(css("#pens"), text)
 }
 
-// A text of several lines can only be pasted.
-fn put(tab: BrowserTab, field: Str, text: Str) {
-  if text.has('\n') {
-    tab.type(field, "")
-    tab.paste(field, text)
-  } else {
-    tab.type(field, text)
-  }
-}
-
-fn enter(tab: BrowserTab, target: Str, text: Str) {
-  tab.double_click(target)
-  put(tab, css(".editor"), text)
-  tab.press("enter")
-}
-
 fn send_form(tab: BrowserTab, form: Str, entries: [(Str, Str)]) {
   add(tab, form)
-  for (field, text) in entries { put(tab, field, text) }
+  for (field, text) in entries { put_in(tab, field, text) }
   tab.click(css("dialog .primary"))
 }
 
 fn change_setting(tab: BrowserTab, field: Str, text: Str) {
-  tab.click(role(:tab, "Farm"))
-  put(tab, field, text)
+  go_to(tab, "Farm")
+  put_in(tab, field, text)
   tab.press("enter")
 }
 
 // The columns count from 1, and it's the second row that's changed.
 fn change_table(tab: BrowserTab, column: Int, text: Str, is_pasted: Bool) {
-  tab.click(role(:tab, "Farm"))
+  go_to(tab, "Farm")
   tab.click(css(".feeding-table td", text: "1030"))
   for _ in 1..column { tab.press("right") }
   if is_pasted {
     tab.paste(css(".feeding-table [role='grid']"), text)
   } else {
     tab.press("enter")
-    put(tab, css(".feeding-table input"), text)
+    put_in(tab, css(".feeding-table input"), text)
     tab.press("enter")
   }
 }

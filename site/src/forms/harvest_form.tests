@@ -1,7 +1,7 @@
 import test_tabs { BrowserTab, css }
 import ../driver {
-  cell, enter, figures, go_to, harvest_south, in_logbook, open_farm, open_small_farm, order_of_9_mm,
-  saved_farm, shown, south_count, starboard_label, today,
+  cell, enter, explained, figures, go_to, harvest_rows, harvest_south, has_class, in_logbook,
+  lane_label, open_farm, open_small_farm, order_of_9_mm, saved_farm, shown, south_count, today,
 }
 import ../rules/farm { Farm }
 import ../rules/fixtures { plan_for, small_farm }
@@ -10,7 +10,7 @@ with test_tabs
 
 test "harvested fish aren't lost, and no feed is ordered for them" {
   tab = open_small_farm()
-  expect starboard_label(tab) == "Empty Fri 5 Mar" and order_of_9_mm(tab) == "35.7 t"
+  expect lane_label(tab, 1) == "Empty Fri 5 Mar" and order_of_9_mm(tab) == "35.7 t"
   harvest_south(tab, "50 001")
   expect shown(tab, "dialog .danger")
     == ["South would have 50 000 fish on Mon 1 Mar, so 50 001 can't leave it."]
@@ -19,11 +19,9 @@ test "harvested fish aren't lost, and no feed is ordered for them" {
   expect south_count(tab) == "30 000 fish"
   expect ["weight", "losses", "feed"].flat_map(row => figures(tab, 1, row, 1))
     == ["2000", "", "600"]
-  expect starboard_label(tab) == "Empty Sun 7 Mar" and order_of_9_mm(tab) == "26.6 t"
-  tab.click(cell(1, "losses", 0))
-  expect shown(tab, ".inspector p") == [
-    "50 000 fish of 2 000 g stocked in South. 20 000 fish harvested from South. 30 000 fish are left in the pen.",
-  ]
+  expect lane_label(tab, 1) == "Empty Sun 7 Mar" and order_of_9_mm(tab) == "26.6 t"
+  expect explained(tab, cell(1, "losses", 0))
+    == "50 000 fish of 2 000 g stocked in South. 20 000 fish harvested from South. 30 000 fish are left in the pen."
 }
 
 test "a corrected harvest can take what the day's losses leave, and no more" {
@@ -60,8 +58,8 @@ fn fasts(tab: BrowserTab, from: Int, through: Int) -> Text {
   List
     .filled_by(through - from + 1, i => {
       feed = cell(1, "feed", from + i)
-      if driver.has_class(tab, feed, "fasting") { return "f" }
-      if driver.has_class(tab, feed, "planned_fast") { "p" } else { "-" }
+      if has_class(tab, feed, "fasting") { return "f" }
+      if has_class(tab, feed, "planned_fast") { "p" } else { "-" }
     })
     .join("")
 }
@@ -97,8 +95,7 @@ test "a plan is moved, moved back, missed and then completed, and its fast so fa
   tab.click("Save harvest")
   expect south_count(tab) == "No fish" and saved_farm(tab)?.plans.size == 0
   expect fasts(tab, -6, 0) == "-ffff--"
-  expect driver.harvest_rows(tab)
-    == ["8 Mar 2027|South|Done|50 000|2 048 g|2 050 g|102.5 t|1.21|1.21"]
+  expect harvest_rows(tab) == ["8 Mar 2027|South|Done|50 000|2 048 g|2 050 g|102.5 t|1.21|1.21"]
 }
 
 test "a plan that's due offers the fish that it would take, and stays if the harvest is refused" {

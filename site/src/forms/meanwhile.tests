@@ -1,5 +1,5 @@
-import test_tabs { BrowserTab, css, role }
-import ../driver { add, cell, open_farm, saved_farm, today }
+import test_tabs { BrowserTab, css }
+import ../driver { add, cell, go_to, open_farm, saved_farm, today }
 import ../rules/deliveries
 import ../rules/farm { Entry, Farm, Harvest, Movement, Pen }
 import ../rules/files
@@ -69,7 +69,7 @@ fn begin(tab: BrowserTab, work: Work) {
       tab.type("To", "South")
     }
     :correction => {
-      tab.click(role(:tab, "Logbook"))
+      go_to(tab, "Logbook")
       tab.click(css("[aria-label^='Change'][aria-label$='stocked in North']"))
     }
     :booking | :level => {

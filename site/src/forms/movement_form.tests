@@ -1,7 +1,7 @@
 import test_tabs { BrowserTab, css }
 import ../driver {
-  add, cell, enter, figures, go_to, in_logbook, open_farm, open_small_farm, saved_farm, shown,
-  today,
+  add, cell, enter, explained, figures, fill, go_to, has_class, in_logbook, lane_label, open_farm,
+  open_small_farm, saved_farm, shown, today,
 }
 import ../rules/fixtures { graded, small_farm }
 
@@ -98,7 +98,7 @@ test "a stocking takes spaces between thousands, and no comma in its weight" {
   tab.click("Save stocking")
   expect shown(tab, "th.pen small")[2] == "120 000 fish"
   expect figures(tab, 2, "feed", 1) == ["1800"]
-  expect driver.has_class(tab, cell(2, "feed", 0), "pellet-mm9")
+  expect has_class(tab, cell(2, "feed", 0), "pellet-mm9")
 }
 
 test "graded fish arrive at their own weight, which isn't a sample, and rations and plans follow" {
@@ -109,15 +109,14 @@ test "graded fish arrive at their own weight, which isn't a sample, and rations 
   tab.click("Save transfer")
   expect figures(tab, 1, "feed", 2) == ["540", "544"]
     and figures(tab, 2, "feed", 2) == ["460", "464"]
-  tab.click(cell(2, "losses", 0))
-  expect shown(tab, ".inspector p")
-    == ["20 000 fish of 2 300 g moved from South to Spare. 20 000 fish are left in the pen."]
+  expect explained(tab, cell(2, "losses", 0))
+    == "20 000 fish of 2 300 g moved from South to Spare. 20 000 fish are left in the pen."
   go_to(tab, "Logbook")
   expect shown(tab, ".logbook td.wrap").has("20 000 fish of 2 300 g moved from South to Spare")
   go_to(tab, "Growth")
   expect tab.is_visible("No samples yet. Type one in a pen's Weight row on the sheet.")
   add(tab, "Planned harvest")
-  driver.fill(tab, [("Pen", "Spare"), ("Date", "2027-03-08")])
+  fill(tab, [("Pen", "Spare"), ("Date", "2027-03-08")])
   expect shown(tab, ".effect p") == ["20 000 fish of 2 356 g, 47.1 t, fasting from Thu 4 Mar."]
 }
 
@@ -125,7 +124,7 @@ test "pellet sizes, empty dates and orders follow a transfer's weight" {
   tab = open_small_farm()
   transfer(tab, "North", "Spare", "40 000", grams: "1150")
   expect of_each_pen(tab, "feed") == ["540", "1000", "460"]
-  expect shown(tab, ".lane-name small")[0] == "Empty Tue 9 Mar"
+  expect lane_label(tab, 0) == "Empty Tue 9 Mar"
   expect shown(tab, ".orders li strong") == ["3.1 t", "30.7 t"]
   expect pens_today(tab)[0] == "60 000|900 g|6 mm|9 mm from Mon 15 Mar"
   expect pens_today(tab)[2] == "40 000|1 150 g|9 mm|None in 180 days"
@@ -242,8 +241,7 @@ test "a weight that the pen can't give is saved but not used, and the form and t
     == ["Spare then has {count} fish of 2 000 g.", "{trouble}."]
   tab.click("Save transfer")
   expect of_each_pen(tab, "weight") == ["1000", south, "2000"]
-  tab.click(cell(2, "losses", 0))
-  expect shown(tab, ".inspector p") == ["{record}. {count} fish are left in the pen."]
+  expect explained(tab, cell(2, "losses", 0)) == "{record}. {count} fish are left in the pen."
   in_logbook(tab, "Change", "moved")
   expect shown(tab, ".logbook td.wrap").has(record)
   expect tab.value("Average weight (g)") == "2300" and tab.count(css(".effect.warning")) == 1

@@ -1,7 +1,7 @@
 import test_tabs { BrowserTab, css }
 import ../driver {
-  cell, enter, figures, go_to, in_logbook, open_small_farm, order_of_9_mm, plan_south, saved_farm,
-  shown, south_count, starboard_label, today,
+  cell, enter, explained, figures, go_to, in_logbook, lane_label, open_small_farm, order_of_9_mm,
+  plan_south, saved_farm, shown, south_count, today,
 }
 import ../rules/fixtures { small_farm }
 
@@ -24,7 +24,7 @@ test "a plan fasts its pen and then empties it, and the silos and orders follow"
   expect shown(tab, ".effect p") == ["50 000 fish of 2 048 g, 102.4 t, fasting from Thu 4 Mar."]
   tab.click("Save plan")
   expect figures(tab, 1, "feed", 10).join("|") == "1000|1008|1016|fast|fast|fast|fast|fast||"
-  expect starboard_label(tab) == "Empty Sun 7 Mar" and order_of_9_mm(tab) == "15.9 t"
+  expect lane_label(tab, 1) == "Empty Sun 7 Mar" and order_of_9_mm(tab) == "15.9 t"
   expect south_count(tab) == "50 000 fish"
   tab.click("Book 9 mm")
   expect tab.value("Amount (kg)") == "15900"
@@ -54,8 +54,7 @@ test "a plan's fast, date and fish have to be in range" {
 
 fn feed_on_23_march(tab: BrowserTab) -> Text {
   tab.click("Later days")
-  tab.click(cell(1, "feed", 22))
-  explanation = shown(tab, ".inspector p")[0]
+  explanation = explained(tab, cell(1, "feed", 22))
   tab.click("Go to today")
   explanation
 }

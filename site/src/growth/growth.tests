@@ -1,5 +1,8 @@
-import test_tabs { BrowserTab, css, role }
-import ../driver { harvest_rows, harvest_south, open_farm, shown, today }
+import test_tabs { BrowserTab, css }
+import ../driver {
+  cell, enter, go_to, harvest_rows, harvest_south, open_blank, open_farm, open_small_farm, shown,
+  today,
+}
 import ../rules/farm { Entry, Farm, Harvest, Plan }
 import ../rules/fixtures { fed, plan_for, small_farm }
 
@@ -7,7 +10,7 @@ with test_tabs
 
 fn open_growth(farm: Farm) -> BrowserTab {
   tab = open_farm(farm)
-  tab.click(role(:tab, "Growth"))
+  go_to(tab, "Growth")
   tab
 }
 
@@ -63,16 +66,16 @@ test "the week's losses are today's and those of the six days before" {
 }
 
 test "the example's next sizes are shown whole" {
-  tab = driver.open_blank()
+  tab = open_blank()
   tab.resize(each(1440, 1100, 800), 900)
   tab.visit("/")
-  tab.click(role(:tab, "Growth"))
+  go_to(tab, "Growth")
   expect tab.is_visible("9 mm from Mon 17 May")
   expect not tab.overflows_horizontally(css(".pens-today td"))
 }
 
 test "a harvest with no weight goes by its estimate, and has no FCR" {
-  tab = driver.open_small_farm()
+  tab = open_small_farm()
   harvest_south(tab, "20 000")
   expect harvest_rows(tab) == ["1 Mar 2027|South|Done|20 000|2 000 g|–|40.0 t|–|–"]
   expect shown(tab, ".harvests hgroup p") == ["Done: 20 000 fish, 40.0 t", "Planned: 0 fish, 0.0 t"]
@@ -90,9 +93,9 @@ test "the slaughterhouse's weight gives its fish both FCRs, and leaves those tha
     expect shown(tab, ".pens-today tbody td")[7..10].join("|") == "South|29 500|2 166 g"
   }
 
-  driver.go_to(tab, "Sheet")
-  driver.enter(tab, driver.cell(1, "weight", 0), "2180")
-  driver.go_to(tab, "Growth")
+  go_to(tab, "Sheet")
+  enter(tab, cell(1, "weight", 0), "2180")
+  go_to(tab, "Growth")
   sample = shown(tab, ".weighings tbody td")
   expect sample[7] == "1.15" and sample[9] == "1.30"
 }
@@ -107,7 +110,7 @@ test "a pen that a plan empties has no next size, a line that ends, and no harve
   expect path.cut_last('L').1?.starts_with("103.2 ") == true
   expect shown(tab, ".chart .name")[1] == "South"
 
-  driver.go_to(tab, "Farm")
+  go_to(tab, "Farm")
   tab.click("Export as CSV")
   expect tab.downloads()[0]
     .text()
@@ -127,7 +130,7 @@ test "plans are listed with the fish that they take, also after a reload or a re
   tab = open_farm(farm)
   expect harvest_rows(tab) == rows
 
-  driver.go_to(tab, "Farm")
+  go_to(tab, "Farm")
   for button in ["Download a backup", "Clear all records", "Clear"] { tab.click(button) }
   tab.add_file("farm.json", "application/json", tab.downloads()[0].body)
   tab.type("Restore a backup", "farm.json")

@@ -1,5 +1,7 @@
-import test_tabs { BrowserTab, css, role }
-import ../driver { cell, enter, open_blank, open_farm, open_small_farm, saved_farm, shown, today }
+import test_tabs { BrowserTab, css }
+import ../driver {
+  cell, enter, go_to, open_blank, open_farm, open_small_farm, saved_farm, shown, today,
+}
 import ../rules/farm { Entry, Farm, Movement }
 import ../rules/fixtures { small_farm }
 
@@ -7,27 +9,27 @@ with test_tabs
 
 test "a backup brings back what was cleared" {
   tab = open_small_farm()
-  tab.click(role(:tab, "Farm"))
+  go_to(tab, "Farm")
   tab.click("Download a backup")
   tab.click("Export as CSV")
   expect tab.downloads().map(file => file.name)
     == ["feed-sheet-2027-03-01.json", "feed-sheet-2027-03-01.csv"]
   tab.click("Clear all records")
   tab.click("Clear")
-  tab.click(role(:tab, "Sheet"))
+  go_to(tab, "Sheet")
   expect shown(tab, "th.pen small") == ["No fish", "No fish", "No fish"]
 
-  tab.click(role(:tab, "Farm"))
+  go_to(tab, "Farm")
   tab.add_file("farm.json", "application/json", tab.downloads()[0].body)
   tab.type("Restore a backup", "farm.json")
   tab.click("Restore")
-  tab.click(role(:tab, "Sheet"))
+  go_to(tab, "Sheet")
   expect shown(tab, "th.pen small") == ["100 000 fish", "50 000 fish", "No fish"]
 }
 
 test "a file that isn't a backup changes nothing" {
   tab = open_small_farm()
-  tab.click(role(:tab, "Farm"))
+  go_to(tab, "Farm")
   tab.add_file("notes.json", "application/json", "[1, 2]".bytes)
   tab.type("Restore a backup", "notes.json")
   expect tab.is_visible("That file isn't a feed sheet's backup, or it's damaged.")
@@ -56,7 +58,7 @@ test "saved records that can't be read are reported, and not passed off as the e
 }
 
 fn choose_backup(tab: BrowserTab, farm: Farm) {
-  tab.click(role(:tab, "Farm"))
+  go_to(tab, "Farm")
   tab.add_file("farm.json", "application/json", files.backup(farm).bytes)
   tab.type("Restore a backup", "farm.json")
 }
@@ -82,7 +84,7 @@ test "Undo and Redo go through a restore, and save each farm whole" {
   enter(tab, cell(1, "losses", 0), "5")
   choose_backup(tab, other)
   tab.click("Restore")
-  tab.click(role(:tab, "Sheet"))
+  go_to(tab, "Sheet")
   steps = [("Undo", typed), ("Undo", small_farm(today)), ("Redo", typed), ("Redo", other)]
   for (button, expected) in steps {
     tab.click(button)
@@ -101,7 +103,7 @@ test "records that can't be read are downloaded from the warning, and later from
   tab.click(css(".notices button", text: "Download them"))
   enter(tab, cell(0, "feed", 0), "640")
   tab.reload()
-  tab.click(role(:tab, "Farm"))
+  go_to(tab, "Farm")
   tab.click(download_unread)
   expect tab.downloads().map(file => file.text()) == ["\{broken", "\{broken"]
 }
@@ -109,7 +111,7 @@ test "records that can't be read are downloaded from the warning, and later from
 test "a farm that reads well has no unreadable records to offer" {
   tab = open_small_farm()
   enter(tab, cell(0, "feed", 0), "640")
-  tab.click(role(:tab, "Farm"))
+  go_to(tab, "Farm")
   expect tab.is_visible("Download a backup") and not tab.is_visible(download_unread)
 }
 
@@ -127,7 +129,7 @@ test "whatever follows, Farm offers the newest unreadable records, exactly as th
   set_time_limit(10m)
   events = [each(Event.damage, Event.change, Event.failed_change), each(Event.all), Event.change]
   tab = open_small_farm()
-  tab.click(role(:tab, "Farm"))
+  go_to(tab, "Farm")
   var newest = damaged(0)
   tab.store(:local, "farm", newest)
   expect_offer(tab, newest)
@@ -148,7 +150,7 @@ test "whatever follows, Farm offers the newest unreadable records, exactly as th
       }
       :reload => {
         tab.reload()
-        tab.click(role(:tab, "Farm"))
+        go_to(tab, "Farm")
       }
     }
 
@@ -160,7 +162,7 @@ test "the newest of many unreadable sets is offered, also in a tab that didn't p
   set_time_limit(3m)
   first = open_small_farm()
   second = test_tabs.open_tab("/")
-  for tab in [first, second] { tab.click(role(:tab, "Farm")) }
+  for tab in [first, second] { go_to(tab, "Farm") }
   for number in 1..=11 {
     first.store(:local, "farm", damaged(number))
     first.click("Add a pen")

@@ -1,5 +1,5 @@
-import test_tabs { BrowserTab, css, role }
-import ../driver { figures, open_farm, open_small_farm, saved_farm, shown, today }
+import test_tabs { BrowserTab, css }
+import ../driver { cell, figures, go_to, open_farm, open_small_farm, saved_farm, shown, today }
 import ../rules/farm { Movement, Pen }
 import ../rules/fixtures { small_farm }
 
@@ -12,12 +12,12 @@ fn change(tab: BrowserTab, field: Str, text: Str) {
 
 test "pens are added and renamed, but not to a blank" {
   tab = open_small_farm()
-  tab.click(role(:tab, "Farm"))
+  go_to(tab, "Farm")
   tab.click("Add a pen")
   change(tab, "Name of pen 1", " Merd Å ")
   change(tab, "Name of pen 2", " ")
   expect tab.value("Name of pen 2") == "South"
-  tab.click(role(:tab, "Sheet"))
+  go_to(tab, "Sheet")
   expect shown(tab, "th.pen strong") == ["Merd Å", "South", "Spare", "Pen 4"]
 }
 
@@ -28,43 +28,43 @@ test "removing an unused pen leaves the others with their own fish" {
   farm.movements.push(Movement { id: 3, day: today, origin: :pen(0), to: 3, count: 500 })
   farm.movements.push(Movement { id: 4, day: today, origin: :pen(3), to: 4, count: 200 })
   tab = open_farm(farm)
-  tab.click(driver.cell(4, "weight", 0))
-  tab.click(role(:tab, "Farm"))
+  tab.click(cell(4, "weight", 0))
+  go_to(tab, "Farm")
   tab.click("Remove West")
   expect tab.is_visible("West has had fish, so it has to stay in the records.")
   tab.click("Remove Spare")
-  tab.click(role(:tab, "Sheet"))
+  go_to(tab, "Sheet")
   expect shown(tab, "th.pen small") == ["99 500 fish", "50 000 fish", "300 fish", "200 fish"]
 }
 
 test "a silo with records is only removed after a question" {
   tab = open_small_farm()
-  tab.click(role(:tab, "Farm"))
+  go_to(tab, "Farm")
   tab.click("Remove Aft")
   tab.click("Remove Port")
   tab.click("Cancel")
   tab.click("Remove Starboard")
   tab.click("Remove")
   change(tab, "Capacity of Port", "10000")
-  tab.click(role(:tab, "Sheet"))
+  go_to(tab, "Sheet")
   expect shown(tab, ".lane-name strong") == ["Port"]
   expect tab.attribute(css(".barge .feed rect"), "height")?.to_float() == 35.0
 }
 
 test "a long barge is drawn in sections" {
   tab = open_small_farm()
-  tab.click(role(:tab, "Farm"))
+  go_to(tab, "Farm")
   for _ in 0..4 { tab.click("Add a silo") }
-  tab.click(role(:tab, "Sheet"))
+  go_to(tab, "Sheet")
   expect tab.count(css(".barge svg")) == 2 and tab.count(css(".barge .tonnes")) == 7
 }
 
 test "the usual temperatures set the appetite where there's no reading" {
   tab = open_small_farm()
-  tab.click(role(:tab, "Farm"))
+  go_to(tab, "Farm")
   change(tab, "February", "4")
   change(tab, "March", "6")
-  tab.click(role(:tab, "Sheet"))
+  go_to(tab, "Sheet")
   expect figures(tab, 0, "temperature", 1) == ["5.0"] and figures(tab, 0, "feed", 1) == ["500"]
 }
 
@@ -73,7 +73,7 @@ test "a usual temperature takes a decimal comma, and a capacity takes a space" {
   farm.normals.months[2] = 6.5
   farm.silos[2].capacity = 25_000
   tab = open_small_farm()
-  tab.click(role(:tab, "Farm"))
+  go_to(tab, "Farm")
   change(tab, "March", "6,5")
   change(tab, "Capacity of Aft", "25 000")
   expect saved_farm(tab) == farm

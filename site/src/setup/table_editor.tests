@@ -1,4 +1,4 @@
-import test_tabs { BrowserTab, css, role }
+import test_tabs { BrowserTab, css }
 import ../driver {
   cell, click_slowly, figures, go_to, has_class, open_small_farm, press_each, saved_farm, shown,
   table_cell,
@@ -9,7 +9,7 @@ with test_tabs
 
 fn open_table() -> BrowserTab {
   tab = open_small_farm()
-  tab.click(role(:tab, "Farm"))
+  go_to(tab, "Farm")
   tab
 }
 
@@ -30,7 +30,7 @@ test "a changed rate and a changed weight both reach the sheet" {
   tab = open_table()
   retype(tab, "1.25", "right right right right right 2 enter")
   retype(tab, "1.25", "left left 1 0 0 5 enter")
-  tab.click(role(:tab, "Sheet"))
+  go_to(tab, "Sheet")
   expect figures(tab, 0, "feed", 2) == ["1000", "2020"]
   expect has_class(tab, cell(0, "feed", 1), "pellet-mm9")
 }
@@ -58,7 +58,7 @@ test "a supplier's figures are pasted with their decimal commas" {
   tab.paste(css(".feeding-table [role='grid']"), "1,30\t0,25\t0,45\t0,65\t0,85\t1,15")
   expect shown(tab, ".feeding-table tbody td")[12..].join("|")
     == "1030|9 mm|1.30|0.25|0.45|0.65|0.85|1.15|1.20|1.40|1.60|1.80"
-  tab.click(role(:tab, "Sheet"))
+  go_to(tab, "Sheet")
   expect figures(tab, 1, "feed", 2) == ["1150", "1160"]
   expect figures(tab, 1, "weight", 2) == ["2000", "2018"]
 }

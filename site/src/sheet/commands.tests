@@ -1,6 +1,7 @@
 import test_tabs { BrowserTab, css }
 import ../driver {
-  cell, enter, figures, has_class, open_farm, open_small_farm, press_each, saved_farm, today,
+  add, cell, enter, figures, fill, has_class, lane_label, levels, open_farm, open_small_farm,
+  order_of_9_mm, press_each, saved_farm, shown, today,
 }
 import ../rules/farm { Entry, Meal }
 import ../rules/fixtures { fed, small_farm }
@@ -138,7 +139,7 @@ test "feed that's pasted with a sample has the size for the fish that were weigh
   tab.paste(css("#pens"), "1000\t1200\t1200\n\t\t\n\t\t\n\t1200\t\n")
   expect [-2, -1, 0].map(ahead => has_class(tab, cell(0, "feed", ahead), "pellet-mm9"))
     == [false, true, true]
-  expect driver.levels(tab, 0, 1) == ["4.0"]
+  expect levels(tab, 0, 1) == ["4.0"]
 }
 
 type Kg = Int where 0 <= it <= 4000
@@ -254,8 +255,8 @@ test "a plan's fasting day names its plan, until F marks it as the operator's" {
 }
 
 fn move_to_spare(tab: BrowserTab, date: Str) {
-  driver.add(tab, "Transfer")
-  driver.fill(tab, [
+  add(tab, "Transfer")
+  fill(tab, [
     ("From", "South"),
     ("To", "Spare"),
     ("Date", date),
@@ -273,11 +274,11 @@ test "feed that's typed over an empty pen's 0 has the size for the fish that hav
   tab = open_small_farm()
   enter(tab, cell(2, "feed", 0), "0")
   move_to_spare(tab, "2027-03-01")
-  expect driver.shown(tab, "th.pen .pellet") == ["6 mm", "9 mm", "9 mm"]
+  expect shown(tab, "th.pen .pellet") == ["6 mm", "9 mm", "9 mm"]
   enter(tab, cell(2, "feed", 0), "460")
   expect spares_meal(tab, 0) == Meal { kg: 460, pellet: :mm9 }
-  expect driver.levels(tab, 0, 1) == ["4.0"]
-  expect driver.starboard_label(tab) == "Empty Fri 5 Mar" and driver.order_of_9_mm(tab) == "35.7 t"
+  expect levels(tab, 0, 1) == ["4.0"]
+  expect lane_label(tab, 1) == "Empty Fri 5 Mar" and order_of_9_mm(tab) == "35.7 t"
 
   tab.click(cell(2, "feed", 0))
   tab.type("Pellet that was fed", "6 mm")

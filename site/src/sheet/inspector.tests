@@ -1,14 +1,9 @@
-import test_tabs { BrowserTab }
-import ../driver { cell, enter, has_class, open_farm, open_small_farm, shown, today }
+import test_tabs
+import ../driver { cell, enter, explained, has_class, open_farm, open_small_farm, shown, today }
 import ../rules/farm { Entry, Movement }
 import ../rules/fixtures { fed, small_farm }
 
 with test_tabs
-
-fn explained(tab: BrowserTab, target: Str) -> Text {
-  tab.click(target)
-  shown(tab, ".inspector p")[0]
-}
 
 test "a ration is shown with its working" {
   tab = open_small_farm()

@@ -1,5 +1,5 @@
 import test_tabs { css }
-import ../driver { cell, open_farm, today }
+import ../driver { cell, enter, figures, open_farm, saved_farm, today }
 import ../rules/farm { Farm, Harvest }
 import ../rules/fixtures { plan_for, small_farm }
 
@@ -31,15 +31,15 @@ test "each harvest and plan is marked on its day, and a click opens it" {
     tab.click(mark)
     expect tab.value("Number of fish") == fish
     tab.click(button)
-    expect driver.saved_farm(tab) == busy_farm()
+    expect saved_farm(tab) == busy_farm()
   }
 }
 
 test "a marked cell can still be typed in" {
   tab = open_farm(Farm { ..small_farm(today), plans: [plan_for(today)] })
   expect not tab.overflows_horizontally(cell(1, "feed", 0))
-  driver.enter(tab, cell(1, "feed", 0), "900")
-  expect driver.figures(tab, 1, "feed", 1) == ["900"]
+  enter(tab, cell(1, "feed", 0), "900")
+  expect figures(tab, 1, "feed", 1) == ["900"]
 }
 
 test "a pen that a plan empties doesn't change its pellet size" {

@@ -1,5 +1,8 @@
 import test_tabs { css }
-import ../driver { cell, enter, has_class, levels, open_farm, open_small_farm, shown, today }
+import ../driver {
+  cell, enter, figures, go_to, has_class, in_logbook, levels, open_farm, open_small_farm, shown,
+  south_count, today,
+}
 import ../rules/farm { Farm }
 import ../rules/fixtures { fed, graded, plan_for, small_farm }
 
@@ -56,8 +59,8 @@ test "feed in a plan's fast counts as usual, and is pointed out unless it's zero
     due,
     "The plan to harvest all the fish from South, Mon 1 Mar. Its fast was broken by feed on Mon 1 Mar.",
   ]
-  expect driver.south_count(tab) == "50 000 fish"
-  expect driver.figures(tab, 1, "weight", 2) == ["2000", ""]
+  expect south_count(tab) == "50 000 fish"
+  expect figures(tab, 1, "weight", 2) == ["2000", ""]
   tab.click("Change")
   expect shown(tab, ".effect p")[0].contains(" 100.7 t,")
   tab.click("Cancel")
@@ -69,10 +72,10 @@ test "losses are recorded though they leave a plan short, which is pointed out" 
   var farm = small_farm(today)
   farm.plans = [plan_for(today + 7, count: 30_000), plan_for(today + 9, count: 20_000, id: 2)]
   tab = open_farm(farm)
-  expect driver.figures(tab, 1, "feed", 11)[2..].join("|") == "1016|{"fast|".repeat(7)}"
+  expect figures(tab, 1, "feed", 11)[2..].join("|") == "1016|{"fast|".repeat(7)}"
   expect tab.count(css(".notices li")) == 0
   enter(tab, cell(1, "losses", 0), "100")
-  expect driver.south_count(tab) == "49 900 fish"
+  expect south_count(tab) == "49 900 fish"
   expect shown(tab, ".notices p") == [
     "The plan to harvest 20 000 fish from South, Wed 10 Mar. It asks for too many, and takes the 19 900 that will be left.",
   ]
@@ -83,19 +86,19 @@ test "a correction that leaves a pen too light for a transfer's weight is saved,
   farm.movements.push(graded(today, 40_000, 2300))
   tab = open_farm(farm)
   expect tab.count(css(".notices li")) == 0
-  driver.in_logbook(tab, "Change", "stocked in South")
+  in_logbook(tab, "Change", "stocked in South")
   tab.type("Average weight (g)", "1800")
   tab.click("Save stocking")
-  driver.go_to(tab, "Sheet")
+  go_to(tab, "Sheet")
   expect shown(tab, ".notices p") == [
     "40 000 fish of 2 300 g moved from South to Spare, Mon 1 Mar. South can't spare that weight, so they count at its average, 1 800 g. A sample in Spare would set its weight.",
   ]
-  expect driver.figures(tab, 2, "weight", 1) == ["1800"]
+  expect figures(tab, 2, "weight", 1) == ["1800"]
   tab.click("Change")
   expect tab.value("Average weight (g)") == "2300"
   tab.click("Cancel")
   tab.click("Undo")
-  expect tab.count(css(".notices li")) == 0 and driver.figures(tab, 2, "weight", 1) == ["2300"]
+  expect tab.count(css(".notices li")) == 0 and figures(tab, 2, "weight", 1) == ["2300"]
 }
 
 test "a weight that isn't used is pointed out until the fish's new pen is weighed or empty" {

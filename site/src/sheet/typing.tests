@@ -1,5 +1,8 @@
 import test_tabs { BrowserTab, css, open_tab }
-import ../driver { cell, enter, figures, has_class, open_small_farm, press_each, shown, today }
+import ../driver {
+  cell, enter, figures, has_class, open_blank, open_small_farm, open_with_touch, press_each,
+  saved_farm, shown, today,
+}
 import ../rules/files
 import ../rules/fixtures { small_farm }
 
@@ -95,7 +98,7 @@ test "two tabs keep each other's figures, and neither can undo the other's" {
 }
 
 test "a finger selects with one tap and types with a second" {
-  tab = driver.open_blank()
+  tab = open_blank()
   tab.add_touch_screen()
   tab.visit("/")
   tab.tap(cell(1, "losses", 0))
@@ -114,7 +117,7 @@ test "a figure that begins with its decimal mark keeps it" {
 test "on a tablet, a tap on the cell under an open one saves that, and picks the one that's tapped" {
   set_time_limit(2m)
   (width, height) = each((1024, 768), (820, 1180))
-  tab = driver.open_with_touch(small_farm(today - 10), width, height)
+  tab = open_with_touch(small_farm(today - 10), width, height)
   for (measure, keys) in [("feed", "6 4 0"), ("losses", "1 2"), ("temperature", "9 , 5 enter")] {
     for _ in 0..2 { tab.tap(cell(0, measure, 0)) }
     press_each(tab, keys)
@@ -170,5 +173,5 @@ test "cells that are pasted into an open one are refused once its pen is another
   tab.store(:local, "farm", files.backup(theirs))
   tab.paste(css(".editor"), "980\n12")
   expect tab.is_visible("Another tab has changed the pens, so the paste wasn't recorded.")
-  expect driver.saved_farm(tab) == theirs
+  expect saved_farm(tab) == theirs
 }

@@ -1,5 +1,7 @@
 import test_tabs { BrowserTab, css }
-import ../driver { cell, enter, levels, open_farm, open_small_farm, press_each, shown, today }
+import ../driver {
+  add, cell, enter, lane_label, levels, open_farm, open_small_farm, press_each, shown, today,
+}
 import ../rules/barge
 import ../rules/fixtures { small_farm }
 import ../rules/ledger
@@ -28,7 +30,7 @@ test "fasting days put off the empty date" {
   press_each(tab, "shift+right shift+right f")
 
   // The 7 000 kg go 1 000 on Monday, 1 030 on Thursday, 2 047 on Friday and 2 063 on Saturday.
-  expect shown(tab, ".lane-name small")[1] == "Empty Sun 7 Mar"
+  expect lane_label(tab, 1) == "Empty Sun 7 Mar"
 }
 
 test "recorded feed is drawn only from the silo that holds its size" {
@@ -43,7 +45,7 @@ test "a delivery shows on its day, and raises the level" {
   tab = open_farm(farm)
   expect tab.is_visible("10.0 t of 9 mm to Starboard on Wed 3 Mar")
   expect levels(tab, 1, 3) == ["6.0", "5.0", "14.0"]
-  expect shown(tab, ".lane-name small")[1] == "Empty Wed 10 Mar"
+  expect lane_label(tab, 1) == "Empty Wed 10 Mar"
 }
 
 test "two deliveries on one day can both be reached" {
@@ -67,7 +69,7 @@ test "the day's total is what's really fed" {
 
 fn open_with_booking(silo: Str, pellet: Str, date: Str, kg: Str) -> BrowserTab {
   tab = open_small_farm()
-  driver.add(tab, "Feed delivery")
+  add(tab, "Feed delivery")
   for (field, text) in [("Silo", silo), ("Pellet", pellet), ("Date", date), ("Amount (kg)", kg)] {
     tab.type(field, text)
   }
@@ -76,39 +78,37 @@ fn open_with_booking(silo: Str, pellet: Str, date: Str, kg: Str) -> BrowserTab {
   tab
 }
 
-fn label(tab: BrowserTab, silo: Size) -> Text { shown(tab, ".lane-name small")[silo] }
-
 test "an empty silo gives the dates of its booking, which follow a move" {
   tab = open_with_booking("Aft", "9 mm", "2027-03-04", "10000")
-  expect label(tab, 2) == "Empty now, refilled Thu 4 Mar, empty again Wed 10 Mar"
+  expect lane_label(tab, 2) == "Empty now, refilled Thu 4 Mar, empty again Wed 10 Mar"
   tab.focus(css(".delivery"))
   press_each(tab, "right right right right")
-  expect label(tab, 2) == "Empty now, refilled Mon 8 Mar, empty again Fri 12 Mar"
+  expect lane_label(tab, 2) == "Empty now, refilled Mon 8 Mar, empty again Fri 12 Mar"
   tab.click(css(".delivery"))
   tab.click("Delete")
-  expect label(tab, 2) == "Empty now"
+  expect lane_label(tab, 2) == "Empty now"
 }
 
 test "a booking is only named as a refill if it comes after the empty date" {
   tab = open_with_booking("Starboard", "9 mm", "2027-03-08", "10000")
-  expect label(tab, 1) == "Empty Fri 5 Mar, refilled Mon 8 Mar, empty again Fri 12 Mar"
+  expect lane_label(tab, 1) == "Empty Fri 5 Mar, refilled Mon 8 Mar, empty again Fri 12 Mar"
   tab.focus(css(".delivery"))
   press_each(tab, "left left left left")
-  expect label(tab, 1) == "Empty Wed 10 Mar"
+  expect lane_label(tab, 1) == "Empty Wed 10 Mar"
 }
 
 test "a refill that no pen eats lasts past the projection" {
   tab = open_with_booking("Aft", "6 mm", "2027-03-08", "5000")
-  expect label(tab, 2) == "Empty now, refilled Mon 8 Mar, lasts past 28 Aug"
+  expect lane_label(tab, 2) == "Empty now, refilled Mon 8 Mar, lasts past 28 Aug"
 }
 
 test "a refill's empty date follows fasting and Undo" {
   tab = open_with_booking("Starboard", "9 mm", "2027-03-08", "10000")
   tab.click("Tue 9 Mar")
   tab.click("Mark fasting")
-  expect label(tab, 1) == "Empty Fri 5 Mar, refilled Mon 8 Mar, empty again Sat 13 Mar"
+  expect lane_label(tab, 1) == "Empty Fri 5 Mar, refilled Mon 8 Mar, empty again Sat 13 Mar"
   tab.click("Undo")
-  expect label(tab, 1) == "Empty Fri 5 Mar, refilled Mon 8 Mar, empty again Fri 12 Mar"
+  expect lane_label(tab, 1) == "Empty Fri 5 Mar, refilled Mon 8 Mar, empty again Fri 12 Mar"
 }
 
 // A slow model of the label, which goes through the days and notes the first three things to

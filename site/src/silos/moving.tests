@@ -1,5 +1,5 @@
 import test_tabs { BrowserTab, css }
-import ../driver { levels, open_farm, press_each, shown, today }
+import ../driver { lane_label, levels, open_farm, press_each, today }
 import ../rules/fixtures { small_farm }
 
 with test_tabs
@@ -17,19 +17,17 @@ fn hold_over(tab: BrowserTab, ahead: Int) {
   tab.point_at(css(".lane[data-silo='1'] .level[data-ahead='{ahead}']"), 20.0, 40.0)
 }
 
-fn empty_date(tab: BrowserTab) -> Text { shown(tab, ".lane-name small")[1] }
-
 test "the empty date follows a drag, and the drop is one step for Undo" {
   tab = open_with_delivery(false)
-  expect empty_date(tab) == "Empty Wed 10 Mar"
+  expect lane_label(tab, 1) == "Empty Wed 10 Mar"
   hold_over(tab, 7)
-  expect empty_date(tab) == "Empty Fri 5 Mar, refilled Mon 8 Mar, empty again Fri 12 Mar"
+  expect lane_label(tab, 1) == "Empty Fri 5 Mar, refilled Mon 8 Mar, empty again Fri 12 Mar"
   expect tab.is_disabled("Undo")
   tab.pointer_up()
   expect tab.is_visible("10.0 t of 9 mm to Starboard on Mon 8 Mar")
     and tab.count(css("dialog")) == 0
   tab.click("Undo")
-  expect empty_date(tab) == "Empty Wed 10 Mar" and tab.is_disabled("Undo")
+  expect lane_label(tab, 1) == "Empty Wed 10 Mar" and tab.is_disabled("Undo")
 }
 
 test "Escape puts a dragged delivery back" {
@@ -37,7 +35,7 @@ test "Escape puts a dragged delivery back" {
   hold_over(tab, 7)
   tab.press("escape")
   tab.pointer_up()
-  expect empty_date(tab) == "Empty Wed 10 Mar" and tab.is_disabled("Undo")
+  expect lane_label(tab, 1) == "Empty Wed 10 Mar" and tab.is_disabled("Undo")
 }
 
 test "a booking can't be dragged into the past" {
