@@ -1,7 +1,9 @@
 // Wherever a cell of the sheet or the feeding table is pressed, it's that cell which is picked.
 import random { Rng }
 import test_tabs { BoundingBox, BrowserTab, css }
-import ./driver { cell, click_slowly, go_to, open_farm, open_with_touch, press_each, today }
+import ./driver {
+  cell, click_slowly, go_to, open_farm, open_with_touch, press_each, today, type_keys,
+}
 import ./rules/farm { Entry, Farm, Movement }
 import ./rules/feeding
 import ./rules/files
@@ -158,7 +160,7 @@ test "a press on any cell round an open one saves that, and picks the one that's
   for i, (down, right) in [(1, 0), (-1, 0), (0, 1), (0, -1), (1, 1), (-1, -1)] {
     figure = if grid == :sheet { "{i + 1}" } else { "1.0{i}" }
     tab.click(opened)
-    for key in figure.chars { tab.press("{key}") }
+    type_keys(tab, figure)
 
     selector = grid.cell_at(row + down, column + right)
     box = tab.bounding_box(css(selector))

@@ -1,6 +1,7 @@
 import test_tabs { css, wait }
 import ./driver {
-  add, cell, figures, fill, go_to, has_class, open_blank, open_farm, open_small_farm, shown, today,
+  cell, figures, fill_form, go_to, has_class, open_blank, open_farm, open_small_farm, shown, today,
+  transfer_fields,
 }
 import ./rules/farm { Entry, Farm, Harvest, Movement, Pen, Plan }
 import ./rules/files
@@ -147,8 +148,7 @@ test "a large farm with many harvests and plans can still be worked on, and fits
   })
 
   tab = open_farm(farm)
-  add(tab, "Planned harvest")
-  fill(tab, [("Date", "2027-08-28"), ("Number of fish", "2 000 000")])
+  fill_form(tab, :plan, [("Date", "2027-08-28"), ("Number of fish", "2 000 000")])
   expect shown(tab, ".effect p")[1]
     == "It asks for too many, and takes the 29 000 that will be left."
   tab.click("Save plan")
@@ -188,11 +188,7 @@ test "a large farm with many graded transfers, and the most extreme one, can sti
   })
 
   tab = open_farm(farm)
-  add(tab, "Transfer")
-  fill(tab, [
-    ("From", "Pen 13"), ("To", "Pen 1"), ("Number of fish", "1 999 999"),
-    ("Average weight (g)", "1"),
-  ])
+  fill_form(tab, :transfer, transfer_fields("Pen 13", "Pen 1", "1 999 999", grams: "1"))
   expect shown(tab, ".effect p")[1] == "Pen 13 then has 1 fish of 39 998 000 001 g."
   tab.click("Save transfer")
   expect shown(tab, "th.pen small")[0] == "2 178 999 fish"

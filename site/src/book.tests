@@ -1,5 +1,7 @@
 import test_tabs { BrowserTab }
-import ./driver { add, cell, enter, figures, go_to, open_blank, open_small_farm, saved_farm, today }
+import ./driver {
+  cell, enter, figures, go_to, open_blank, open_small_farm, saved_farm, send_form, today,
+}
 import ./rules/farm { Entry }
 import ./rules/fixtures { small_farm }
 
@@ -30,11 +32,7 @@ type Way = cell | form | setup | undo | redo | clear
 fn change_by(tab: BrowserTab, way: Way) {
   match way {
     :cell => enter(tab, cell(0, "feed", 0), "400")
-    :form => {
-      add(tab, "Silo level")
-      tab.type("Amount (kg)", "100")
-      tab.click("Save level")
-    }
+    :form => send_form(tab, :level, [("Amount (kg)", "100")])
     :setup => {
       go_to(tab, "Farm")
       tab.click("Add a pen")

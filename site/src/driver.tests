@@ -83,6 +83,10 @@ pub fn click_slowly(tab: BrowserTab) {
   tab.pointer_up()
 }
 
+pub fn type_keys(tab: BrowserTab, text: Str) {
+  for key in text.chars { tab.press("{key}") }
+}
+
 pub fn press_each(tab: BrowserTab, keys: Str) {
   for key in keys.words() { tab.press(key) }
 }
@@ -95,22 +99,19 @@ pub fn levels(tab: BrowserTab, silo: Int, count: Size) -> List<Text> {
   )
 }
 
-pub fn add(tab: BrowserTab, what: Str) {
-  tab.click("Add")
-  tab.click(role(:menuitem, what))
+// Pastes on the sheet, from this cell on.
+pub fn paste_on(tab: BrowserTab, target: Str, text: Str) {
+  tab.click(target)
+  tab.paste(css("#pens"), text)
 }
 
-pub fn fill(tab: BrowserTab, fields: [(Str, Str)]) {
-  for (field, text) in fields { tab.type(field, text) }
+// Changes a field under Farm, which saves it at Enter.
+pub fn change_setting(tab: BrowserTab, field: Str, text: Str) {
+  put_in(tab, field, text)
+  tab.press("enter")
 }
 
 pub fn go_to(tab: BrowserTab, screen: Str) { tab.click(role(:tab, screen)) }
-
-pub fn harvest_south(tab: BrowserTab, fish: Str, grams: Str = "") {
-  add(tab, "Harvest")
-  fill(tab, [("Pen", "South"), ("Number of fish", fish), ("Average weight (g)", grams)])
-  tab.click("Save harvest")
-}
 
 // Presses Change or Delete on the Logbook's one row that has these words.
 pub fn in_logbook(tab: BrowserTab, button: Str, words: Str) {
@@ -133,14 +134,42 @@ pub fn harvest_rows(tab: BrowserTab) -> List<Text> {
   shown(tab, ".harvests tbody td").chunks(9).map(row => row.join("|"))
 }
 
-// Stops just short of saving.
-pub fn plan_south(tab: BrowserTab, date: Str, fish: Str = "") {
-  add(tab, "Planned harvest")
-  fill(tab, [("Pen", "South"), ("Date", date), ("Number of fish", fish)])
-}
-
 // Picks a cell, and returns what the line above the grid says of it.
 pub fn explained(tab: BrowserTab, target: Str) -> Text {
   tab.click(target)
   shown(tab, ".inspector p").join("|")
+}
+
+// The forms under Add, each with its name in that menu and the button that saves it.
+pub table AddForm | item: Str         | button: Str {
+  delivery        | "Feed delivery"   | "Save delivery"
+  level           | "Silo level"      | "Save level"
+  stocking        | "Stocking"        | "Save stocking"
+  transfer        | "Transfer"        | "Save transfer"
+  harvest         | "Harvest"         | "Save harvest"
+  plan            | "Planned harvest" | "Save plan"
+}
+
+// Opens a form and fills it in, but stops short of saving.
+pub fn fill_form(tab: BrowserTab, form: AddForm, fields: [(Str, Str)]) {
+  tab.click("Add")
+  tab.click(role(:menuitem, form.item))
+  for (field, text) in fields { put_in(tab, field, text) }
+}
+
+pub fn send_form(tab: BrowserTab, form: AddForm, fields: [(Str, Str)]) {
+  fill_form(tab, form, fields)
+  tab.click(form.button)
+}
+
+pub fn transfer_fields(from: Str, to: Str, fish: Str, grams: Str = "") -> List<(Str, Str)> {
+  [("From", from), ("To", to), ("Number of fish", fish), ("Average weight (g)", grams)]
+}
+
+pub fn harvest_south(tab: BrowserTab, fish: Str, grams: Str = "") {
+  send_form(tab, :harvest, [
+    ("Pen", "South"),
+    ("Number of fish", fish),
+    ("Average weight (g)", grams),
+  ])
 }

@@ -1,6 +1,9 @@
 // Every field that takes a number is given the same texts, and has to read them in the same way.
 import test_tabs { BrowserTab, css }
-import ./driver { add, cell, enter, go_to, open_small_farm, put_in, saved_farm, today }
+import ./driver {
+  cell, change_setting, enter, go_to, open_small_farm, paste_on, put_in, saved_farm, send_form,
+  today,
+}
 import ./rules/farm { Farm }
 import ./rules/files
 import ./rules/fixtures { small_farm }
@@ -28,23 +31,6 @@ type WholeField =
 
 type DecimalField = water | pasted_water | normal | fcr | rate | pasted_rate
 
-fn paste_in_sheet(tab: BrowserTab, measure: Str, text: Str) {
-  tab.click(cell(0, measure, 0))
-  tab.paste(css("#pens"), text)
-}
-
-fn send_form(tab: BrowserTab, form: Str, entries: [(Str, Str)]) {
-  add(tab, form)
-  for (field, text) in entries { put_in(tab, field, text) }
-  tab.click(css("dialog .primary"))
-}
-
-fn change_setting(tab: BrowserTab, field: Str, text: Str) {
-  go_to(tab, "Farm")
-  put_in(tab, field, text)
-  tab.press("enter")
-}
-
 // The columns count from 1, and it's the second row that's changed.
 fn change_table(tab: BrowserTab, column: Int, text: Str, is_pasted: Bool) {
   go_to(tab, "Farm")
@@ -63,19 +49,22 @@ fn WholeField.give(self, tab: BrowserTab, text: Str) {
   (fish, grams, kg) = ("Number of fish", "Average weight (g)", "Amount (kg)")
   match self {
     :feed => enter(tab, cell(0, "feed", 0), text)
-    :pasted_feed => paste_in_sheet(tab, "feed", text)
+    :pasted_feed => paste_on(tab, cell(0, "feed", 0), text)
     :losses => enter(tab, cell(0, "losses", 0), text)
     :sample => enter(tab, cell(0, "weight", 0), text)
-    :stocked_fish => send_form(tab, "Stocking", [(fish, text), (grams, "100")])
-    :stocked_grams => send_form(tab, "Stocking", [(fish, "100"), (grams, text)])
-    :moved_fish => send_form(tab, "Transfer", [(fish, text)])
-    :moved_grams => send_form(tab, "Transfer", [(fish, "100"), (grams, text)])
-    :harvested_fish => send_form(tab, "Harvest", [(fish, text)])
-    :harvested_grams => send_form(tab, "Harvest", [(fish, "100"), (grams, text)])
-    :planned_fish => send_form(tab, "Planned harvest", [(fish, text)])
-    :delivery => send_form(tab, "Feed delivery", [(kg, text)])
-    :level => send_form(tab, "Silo level", [(kg, text)])
-    :capacity => change_setting(tab, "Capacity of Aft", text)
+    :stocked_fish => send_form(tab, :stocking, [(fish, text), (grams, "100")])
+    :stocked_grams => send_form(tab, :stocking, [(fish, "100"), (grams, text)])
+    :moved_fish => send_form(tab, :transfer, [(fish, text)])
+    :moved_grams => send_form(tab, :transfer, [(fish, "100"), (grams, text)])
+    :harvested_fish => send_form(tab, :harvest, [(fish, text)])
+    :harvested_grams => send_form(tab, :harvest, [(fish, "100"), (grams, text)])
+    :planned_fish => send_form(tab, :plan, [(fish, text)])
+    :delivery => send_form(tab, :delivery, [(kg, text)])
+    :level => send_form(tab, :level, [(kg, text)])
+    :capacity => {
+      go_to(tab, "Farm")
+      change_setting(tab, "Capacity of Aft", text)
+    }
     :row_weight | :pasted_row_weight => change_table(tab, 1, text, self != :row_weight)
   }
 }
@@ -102,8 +91,11 @@ fn WholeField.found_in(self, farm: Farm) -> Int? {
 fn DecimalField.give(self, tab: BrowserTab, text: Str) {
   match self {
     :water => enter(tab, cell(0, "temperature", 0), text)
-    :pasted_water => paste_in_sheet(tab, "temperature", text)
-    :normal => change_setting(tab, "March", text)
+    :pasted_water => paste_on(tab, cell(0, "temperature", 0), text)
+    :normal => {
+      go_to(tab, "Farm")
+      change_setting(tab, "March", text)
+    }
     :fcr => change_table(tab, 3, text, false)
     :rate | :pasted_rate => change_table(tab, 4, text, self != :rate)
   }

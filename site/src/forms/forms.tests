@@ -1,21 +1,18 @@
-import test_tabs { BrowserTab, css }
-import ../driver { add, levels, open_farm, open_small_farm, saved_farm, shown, today }
+import test_tabs { css }
+import ../driver {
+  fill_form, levels, open_farm, open_small_farm, saved_farm, send_form, shown, today,
+}
 import ../rules/files
 import ../rules/fixtures { small_farm }
 import ../rules/silo { Delivery }
 
 with test_tabs
 
-fn fill_delivery(tab: BrowserTab, silo: Str, date: Str, kg: Str) {
-  add(tab, "Feed delivery")
-  tab.type("Silo", silo)
-  tab.type("Date", date)
-  tab.type("Amount (kg)", kg)
-}
-
 test "a delivery is previewed, booked, changed and deleted" {
   tab = open_small_farm()
-  fill_delivery(tab, "Starboard", "2027-03-03", "10000")
+  fill_form(tab, :delivery, [
+    ("Silo", "Starboard"), ("Date", "2027-03-03"), ("Amount (kg)", "10000"),
+  ])
   expect shown(tab, ".effect") == ["With these 10.0 t, Starboard runs empty on Wed 10 Mar."]
   tab.click("Save delivery")
   tab.click("10.0 t of 9 mm to Starboard on Wed 3 Mar")
@@ -29,7 +26,7 @@ test "a delivery is previewed, booked, changed and deleted" {
 
 test "the form warns of a load that won't fit or would mix sizes" {
   tab = open_small_farm()
-  fill_delivery(tab, "Port", "2027-03-02", "19000")
+  fill_form(tab, :delivery, [("Silo", "Port"), ("Date", "2027-03-02"), ("Amount (kg)", "19000")])
   expect shown(tab, ".effect") == ["3.0 t of it won't fit, and isn't counted."]
   tab.type("Pellet", "9 mm")
   expect shown(tab, ".effect") == ["It can't go in on top of 4.0 t of 6 mm, so it isn't counted."]
@@ -39,22 +36,19 @@ test "the form warns of a load that won't fit or would mix sizes" {
 
 test "a delivery can't have arrived tomorrow, and a canceled form changes nothing" {
   tab = open_small_farm()
-  fill_delivery(tab, "Port", "2027-03-02", "1000")
+  fill_form(tab, :delivery, [("Silo", "Port"), ("Date", "2027-03-02"), ("Amount (kg)", "1000")])
   tab.click("It has arrived")
   tab.click("Save delivery")
   expect tab.is_visible("Tue 2 Mar hasn't come yet, so nothing can be recorded for it.")
   tab.click("Cancel")
   expect tab.is_disabled("Undo")
-  add(tab, "Feed delivery")
+  fill_form(tab, :delivery, [])
   expect tab.value("Amount (kg)") == ""
 }
 
 test "a silo's level replaces the estimate, up to its capacity" {
   tab = open_small_farm()
-  add(tab, "Silo level")
-  tab.type("Silo", "Starboard")
-  tab.type("Amount (kg)", "20001")
-  tab.click("Save level")
+  send_form(tab, :level, [("Silo", "Starboard"), ("Amount (kg)", "20001")])
   expect shown(tab, "dialog .alert") == ["Starboard holds 20 000 kg at most."]
   tab.type("Amount (kg)", "2500")
   tab.click("Save level")
@@ -80,7 +74,9 @@ test "a form doesn't save over a delivery that has taken its number in another t
 
 test "a delivery that has arrived is counted in full, with a warning if the silo can't hold it" {
   tab = open_small_farm()
-  fill_delivery(tab, "Starboard", "2027-03-01", "120000")
+  fill_form(tab, :delivery, [
+    ("Silo", "Starboard"), ("Date", "2027-03-01"), ("Amount (kg)", "120000"),
+  ])
   tab.click("It has arrived")
   expect shown(tab, ".effect.warning") == [
     "It's counted in full, which is 107.0 t more than the silo holds. Check the amount and the level.",
@@ -91,16 +87,13 @@ test "a delivery that has arrived is counted in full, with a warning if the silo
 
 test "a delivery and a level take spaces between thousands, and no comma" {
   tab = open_small_farm()
-  fill_delivery(tab, "Aft", "2027-03-04", "10,000")
-  tab.click("Save delivery")
+  send_form(tab, :delivery, [("Silo", "Aft"), ("Date", "2027-03-04"), ("Amount (kg)", "10,000")])
   expect shown(tab, "dialog .alert") == ["A delivery is in whole kilograms, from 1 to 1 000 000."]
   expect tab.is_disabled("Undo")
   tab.type("Amount (kg)", "10 000")
   tab.click("Save delivery")
   expect shown(tab, ".delivery") == ["10.0 t"]
 
-  add(tab, "Silo level")
-  tab.type("Amount (kg)", "4 500")
-  tab.click("Save level")
+  send_form(tab, :level, [("Amount (kg)", "4 500")])
   expect levels(tab, 0, 1) == ["3.5"]
 }

@@ -1,5 +1,5 @@
 import test_tabs { BrowserTab, css }
-import ../driver { add, cell, go_to, open_farm, saved_farm, today }
+import ../driver { cell, fill_form, in_logbook, open_farm, saved_farm, today }
 import ../rules/deliveries
 import ../rules/farm { Entry, Farm, Harvest, Movement, Pen }
 import ../rules/files
@@ -58,28 +58,15 @@ fn begin(tab: BrowserTab, work: Work) {
       tab.click(cell(1, "losses", 0))
       tab.press("7")
     }
-    :stocking => {
-      add(tab, "Stocking")
-      tab.type("Pen", "North")
-      tab.type("Average weight (g)", "100")
-    }
-    :transfer => {
-      add(tab, "Transfer")
-      tab.type("From", "North")
-      tab.type("To", "South")
-    }
-    :correction => {
-      go_to(tab, "Logbook")
-      tab.click(css("[aria-label^='Change'][aria-label$='stocked in North']"))
-    }
-    :booking | :level => {
-      add(tab, if work == :level { "Silo level" } else { "Feed delivery" })
-      tab.type("Silo", "Port")
-    }
+    :stocking => fill_form(tab, :stocking, [("Pen", "North"), ("Average weight (g)", "100")])
+    :transfer => fill_form(tab, :transfer, [("From", "North"), ("To", "South")])
+    :correction => in_logbook(tab, "Change", "stocked in North")
+    :booking => fill_form(tab, :delivery, [("Silo", "Port")])
+    :level => fill_form(tab, :level, [("Silo", "Port")])
     :rebooking | :deletion => tab.click(css(".delivery"))
-    :harvest => add(tab, "Harvest")
+    :harvest => fill_form(tab, :harvest, [])
     :changed_harvest => tab.click("30 fish harvested from South")
-    :plan => add(tab, "Planned harvest")
+    :plan => fill_form(tab, :plan, [])
     :changed_plan => tab.click("Plan to harvest 40 fish from North")
     :completion => tab.click("Record it")
   }

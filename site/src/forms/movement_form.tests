@@ -1,24 +1,11 @@
 import test_tabs { BrowserTab, css }
 import ../driver {
-  add, cell, enter, explained, figures, fill, go_to, has_class, in_logbook, lane_label, open_farm,
-  open_small_farm, saved_farm, shown, today,
+  cell, enter, explained, figures, fill_form, go_to, has_class, in_logbook, lane_label, open_farm,
+  open_small_farm, saved_farm, send_form, shown, today, transfer_fields,
 }
 import ../rules/fixtures { graded, small_farm }
 
 with test_tabs
-
-fn fill_transfer(tab: BrowserTab, from: Str, to: Str, count: Str, grams: Str = "") {
-  add(tab, "Transfer")
-  tab.type("From", from)
-  tab.type("To", to)
-  tab.type("Number of fish", count)
-  tab.type("Average weight (g)", grams)
-}
-
-fn transfer(tab: BrowserTab, from: Str, to: Str, count: Str, grams: Str = "") {
-  fill_transfer(tab, from, to, count, grams: grams)
-  tab.click("Save transfer")
-}
 
 // Leaves the sheet showing.
 fn change_weight(tab: BrowserTab, record: Str, grams: Str) {
@@ -41,17 +28,14 @@ fn pens_today(tab: BrowserTab) -> List<Text> {
 
 test "stocking fills the empty pen, which is then fed" {
   tab = open_small_farm()
-  add(tab, "Stocking")
-  tab.type("Number of fish", "120000")
-  tab.type("Average weight (g)", "150")
-  tab.click("Save stocking")
+  send_form(tab, :stocking, [("Number of fish", "120000"), ("Average weight (g)", "150")])
   expect shown(tab, "th.pen small")[2] == "120 000 fish"
   expect figures(tab, 2, "feed", 1) == ["180"]
 }
 
 test "a transfer keeps the fish and their weight, and mixes the averages" {
   tab = open_small_farm()
-  fill_transfer(tab, "South", "North", "25000")
+  fill_form(tab, :transfer, transfer_fields("South", "North", "25000"))
   expect shown(tab, ".effect p")
     == ["North then has 125 000 fish of 1 200 g.", "South then has 25 000 fish of 2 000 g."]
   expect shown(tab, "dialog .muted")[0].starts_with("South has 50 000 fish today.")
@@ -62,8 +46,7 @@ test "a transfer keeps the fish and their weight, and mixes the averages" {
 
 test "a transfer needs two pens, whole fish, and enough of them" {
   tab = open_small_farm()
-  fill_transfer(tab, "South", "South", "10")
-  tab.click("Save transfer")
+  send_form(tab, :transfer, transfer_fields("South", "South", "10"))
   expect tab.is_visible("Choose two different pens.")
   tab.type("To", "Spare")
   tab.type("Number of fish", "10.5")
@@ -79,7 +62,7 @@ test "a transfer needs two pens, whole fish, and enough of them" {
 test "an earlier transfer can't take fish that were lost later" {
   tab = open_farm(small_farm(today - 3))
   enter(tab, cell(1, "losses", 0), "7")
-  fill_transfer(tab, "South", "Spare", "50000")
+  fill_form(tab, :transfer, transfer_fields("South", "Spare", "50000"))
   tab.type("Date", "2027-02-27")
   tab.click("Save transfer")
   expect shown(tab, "dialog .danger")
@@ -88,10 +71,7 @@ test "an earlier transfer can't take fish that were lost later" {
 
 test "a stocking takes spaces between thousands, and no comma in its weight" {
   tab = open_small_farm()
-  add(tab, "Stocking")
-  tab.type("Number of fish", "120 000")
-  tab.type("Average weight (g)", "12,500")
-  tab.click("Save stocking")
+  send_form(tab, :stocking, [("Number of fish", "120 000"), ("Average weight (g)", "12,500")])
   expect shown(tab, "dialog .danger") == ["The average weight is in whole grams, from 1 to 20 000."]
   expect tab.is_disabled("Undo")
   tab.type("Average weight (g)", "1 500")
@@ -103,7 +83,7 @@ test "a stocking takes spaces between thousands, and no comma in its weight" {
 
 test "graded fish arrive at their own weight, which isn't a sample, and rations and plans follow" {
   tab = open_small_farm()
-  fill_transfer(tab, "South", "Spare", "20 000", grams: "2 300")
+  fill_form(tab, :transfer, transfer_fields("South", "Spare", "20 000", grams: "2 300"))
   expect shown(tab, ".effect p")
     == ["South then has 30 000 fish of 1 800 g.", "Spare then has 20 000 fish of 2 300 g."]
   tab.click("Save transfer")
@@ -115,14 +95,13 @@ test "graded fish arrive at their own weight, which isn't a sample, and rations 
   expect shown(tab, ".logbook td.wrap").has("20 000 fish of 2 300 g moved from South to Spare")
   go_to(tab, "Growth")
   expect tab.is_visible("No samples yet. Type one in a pen's Weight row on the sheet.")
-  add(tab, "Planned harvest")
-  fill(tab, [("Pen", "Spare"), ("Date", "2027-03-08")])
+  fill_form(tab, :plan, [("Pen", "Spare"), ("Date", "2027-03-08")])
   expect shown(tab, ".effect p") == ["20 000 fish of 2 356 g, 47.1 t, fasting from Thu 4 Mar."]
 }
 
 test "pellet sizes, empty dates and orders follow a transfer's weight" {
   tab = open_small_farm()
-  transfer(tab, "North", "Spare", "40 000", grams: "1150")
+  send_form(tab, :transfer, transfer_fields("North", "Spare", "40 000", grams: "1150"))
   expect of_each_pen(tab, "feed") == ["540", "1000", "460"]
   expect lane_label(tab, 0) == "Empty Tue 9 Mar"
   expect shown(tab, ".orders li strong") == ["3.1 t", "30.7 t"]
@@ -137,7 +116,7 @@ test "pellet sizes, empty dates and orders follow a transfer's weight" {
 
 test "the small fish can go too, and join those that are there" {
   tab = open_small_farm()
-  transfer(tab, "South", "North", "10 000", grams: "1220")
+  send_form(tab, :transfer, transfer_fields("South", "North", "10 000", grams: "1220"))
   expect of_each_pen(tab, "feed") == ["1122", "878", ""]
   expect pens_today(tab)[..2]
     == ["110 000|1 020 g|6 mm|9 mm from Tue 2 Mar", "40 000|2 195 g|9 mm|None in 180 days"]
@@ -146,16 +125,22 @@ test "the small fish can go too, and join those that are there" {
 test "a day's transfers go in the order entered, with a weight or without" {
   (is_graded_first, north, south) = each((true, "1073", "1800"), (false, "1091", "1700"))
   tab = open_small_farm()
-  if is_graded_first { transfer(tab, "South", "Spare", "20 000", grams: "2300") }
-  transfer(tab, "South", "North", "10 000")
-  if not is_graded_first { transfer(tab, "South", "Spare", "20 000", grams: "2300") }
+  if is_graded_first {
+    send_form(tab, :transfer, transfer_fields("South", "Spare", "20 000", grams: "2300"))
+  }
+
+  send_form(tab, :transfer, transfer_fields("South", "North", "10 000"))
+  if not is_graded_first {
+    send_form(tab, :transfer, transfer_fields("South", "Spare", "20 000", grams: "2300"))
+  }
+
   expect shown(tab, "th.pen small") == ["110 000 fish", "20 000 fish", "20 000 fish"]
   expect of_each_pen(tab, "weight") == [north, south, "2300"]
 }
 
 test "the next samples count a transfer's weight as no growth in either pen" {
   tab = open_farm(small_farm(today - 10))
-  fill_transfer(tab, "South", "Spare", "20 000", grams: "2400")
+  fill_form(tab, :transfer, transfer_fields("South", "Spare", "20 000", grams: "2400"))
   tab.type("Date", "2027-02-24")
   tab.click("Save transfer")
   enter(tab, cell(1, "weight", 0), "1950")
@@ -169,7 +154,7 @@ test "the next samples count a transfer's weight as no growth in either pen" {
 
 test "a transfer's weight is changed, cleared and added in the Logbook, and Undo brings it back" {
   tab = open_small_farm()
-  transfer(tab, "South", "Spare", "20 000", grams: "2 300")
+  send_form(tab, :transfer, transfer_fields("South", "Spare", "20 000", grams: "2 300"))
   in_logbook(tab, "Change", "moved")
   expect tab.value("Average weight (g)") == "2300"
   for text in ["0", "20 001", "2300,5"] {
@@ -195,7 +180,7 @@ test "a transfer's weight is changed, cleared and added in the Logbook, and Undo
 
 test "moved fish keep their weight through an earlier correction, a reload and a restore" {
   tab = open_small_farm()
-  transfer(tab, "South", "Spare", "20 000", grams: "2300")
+  send_form(tab, :transfer, transfer_fields("South", "Spare", "20 000", grams: "2300"))
   change_weight(tab, "stocked in South", "2100")
   then = each("nothing", "reload", "restore")
   if then == "reload" { tab.reload() }
@@ -214,7 +199,7 @@ test "moved fish keep their weight through an earlier correction, a reload and a
 
 test "another tab shows a transfer's new weight, and its open form can't save the old one over it" {
   first = open_small_farm()
-  transfer(first, "South", "Spare", "20 000", grams: "2300")
+  send_form(first, :transfer, transfer_fields("South", "Spare", "20 000", grams: "2300"))
   second = test_tabs.open_tab("/")
   in_logbook(second, "Change", "moved")
   second.type("Number of fish", "10 000")
@@ -236,7 +221,7 @@ test "a weight that the pen can't give is saved but not used, and the form and t
   trouble = "{why} count at its average, 2 000 g"
   record = "{count} fish of 2 300 g moved from South to Spare. {trouble}"
   tab = open_small_farm()
-  fill_transfer(tab, "South", "Spare", count, grams: "2300")
+  fill_form(tab, :transfer, transfer_fields("South", "Spare", count, grams: "2300"))
   expect shown(tab, ".effect.warning p")[1..]
     == ["Spare then has {count} fish of 2 000 g.", "{trouble}."]
   tab.click("Save transfer")
@@ -249,8 +234,8 @@ test "a weight that the pen can't give is saved but not used, and the form and t
 
 test "a pen can be emptied by two graded transfers that add up to its weight" {
   tab = open_small_farm()
-  transfer(tab, "South", "Spare", "20 000", grams: "2300")
-  fill_transfer(tab, "South", "North", "30 000", grams: "1800")
+  send_form(tab, :transfer, transfer_fields("South", "Spare", "20 000", grams: "2300"))
+  fill_form(tab, :transfer, transfer_fields("South", "North", "30 000", grams: "1800"))
   expect shown(tab, ".effect:not(.warning) p")
     == ["North then has 130 000 fish of 1 185 g.", "South is then empty."]
 }

@@ -1,7 +1,7 @@
 import test_tabs { BrowserTab, css }
 import ../driver {
-  cell, enter, explained, figures, go_to, in_logbook, lane_label, open_small_farm, order_of_9_mm,
-  plan_south, saved_farm, shown, south_count, today,
+  cell, enter, explained, figures, fill_form, go_to, in_logbook, lane_label, open_small_farm,
+  order_of_9_mm, saved_farm, shown, south_count, today,
 }
 import ../rules/fixtures { small_farm }
 
@@ -19,7 +19,7 @@ fn change_fast(tab: BrowserTab, degree_days: Str) -> List<Text> {
 
 test "a plan fasts its pen and then empties it, and the silos and orders follow" {
   tab = open_small_farm()
-  plan_south(tab, "2027-03-08")
+  fill_form(tab, :plan, [("Pen", "South"), ("Date", "2027-03-08")])
   expect tab.value("Fast (degree-days)") == "40"
   expect shown(tab, ".effect p") == ["50 000 fish of 2 048 g, 102.4 t, fasting from Thu 4 Mar."]
   tab.click("Save plan")
@@ -46,7 +46,7 @@ test "a plan's fast, date and fish have to be in range" {
     ("Number of fish", "0", "The number of fish is a whole number, from 1 to 2 000 000."),
   )
   tab = open_small_farm()
-  plan_south(tab, "2027-03-08")
+  fill_form(tab, :plan, [("Pen", "South"), ("Date", "2027-03-08")])
   tab.type(field, text)
   tab.click("Save plan")
   expect shown(tab, "dialog .danger") == [refusal] and saved_farm(tab) == small_farm(today)
@@ -61,7 +61,7 @@ fn feed_on_23_march(tab: BrowserTab) -> Text {
 
 test "a cold reading moves the start of the fast, and the fish that stay are fed again" {
   tab = open_small_farm()
-  plan_south(tab, "2027-03-22", fish: "20 000")
+  fill_form(tab, :plan, [("Pen", "South"), ("Date", "2027-03-22"), ("Number of fish", "20 000")])
   expect shown(tab, ".effect p")[0].ends_with("45.8 t, fasting from Thu 18 Mar.")
   tab.click("Save plan")
   feed = feed_on_23_march(tab)
@@ -75,7 +75,7 @@ test "a cold reading moves the start of the fast, and the fish that stay are fed
 
 test "a plan for a pen with no fish gets a warning, and can still be saved" {
   tab = open_small_farm()
-  plan_south(tab, "2027-03-08", fish: "All")
+  fill_form(tab, :plan, [("Pen", "South"), ("Date", "2027-03-08"), ("Number of fish", "All")])
   tab.type("Pen", "Spare")
   expect shown(tab, ".effect.warning p") == ["Spare will have no fish left for it."]
   tab.click("Save plan")

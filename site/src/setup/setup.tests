@@ -1,21 +1,18 @@
-import test_tabs { BrowserTab, css }
-import ../driver { cell, figures, go_to, open_farm, open_small_farm, saved_farm, shown, today }
+import test_tabs { css }
+import ../driver {
+  cell, change_setting, figures, go_to, open_farm, open_small_farm, saved_farm, shown, today,
+}
 import ../rules/farm { Movement, Pen }
 import ../rules/fixtures { small_farm }
 
 with test_tabs
 
-fn change(tab: BrowserTab, field: Str, text: Str) {
-  tab.type(field, text)
-  tab.press("enter")
-}
-
 test "pens are added and renamed, but not to a blank" {
   tab = open_small_farm()
   go_to(tab, "Farm")
   tab.click("Add a pen")
-  change(tab, "Name of pen 1", " Merd Å ")
-  change(tab, "Name of pen 2", " ")
+  change_setting(tab, "Name of pen 1", " Merd Å ")
+  change_setting(tab, "Name of pen 2", " ")
   expect tab.value("Name of pen 2") == "South"
   go_to(tab, "Sheet")
   expect shown(tab, "th.pen strong") == ["Merd Å", "South", "Spare", "Pen 4"]
@@ -45,7 +42,7 @@ test "a silo with records is only removed after a question" {
   tab.click("Cancel")
   tab.click("Remove Starboard")
   tab.click("Remove")
-  change(tab, "Capacity of Port", "10000")
+  change_setting(tab, "Capacity of Port", "10000")
   go_to(tab, "Sheet")
   expect shown(tab, ".lane-name strong") == ["Port"]
   expect tab.attribute(css(".barge .feed rect"), "height")?.to_float() == 35.0
@@ -62,8 +59,8 @@ test "a long barge is drawn in sections" {
 test "the usual temperatures set the appetite where there's no reading" {
   tab = open_small_farm()
   go_to(tab, "Farm")
-  change(tab, "February", "4")
-  change(tab, "March", "6")
+  change_setting(tab, "February", "4")
+  change_setting(tab, "March", "6")
   go_to(tab, "Sheet")
   expect figures(tab, 0, "temperature", 1) == ["5.0"] and figures(tab, 0, "feed", 1) == ["500"]
 }
@@ -74,10 +71,10 @@ test "a usual temperature takes a decimal comma, and a capacity takes a space" {
   farm.silos[2].capacity = 25_000
   tab = open_small_farm()
   go_to(tab, "Farm")
-  change(tab, "March", "6,5")
-  change(tab, "Capacity of Aft", "25 000")
+  change_setting(tab, "March", "6,5")
+  change_setting(tab, "Capacity of Aft", "25 000")
   expect saved_farm(tab) == farm
-  change(tab, "March", "6,55")
+  change_setting(tab, "March", "6,55")
   expect tab.is_visible("A temperature is from -2 to 30 °C, with one decimal at most.")
   expect saved_farm(tab) == farm
   expect tab.value("March") == "6.5" and tab.value("Capacity of Aft") == "25000"

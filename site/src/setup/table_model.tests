@@ -1,7 +1,7 @@
 // Works in the feeding table at random, beside a plain list of rows that only leaving it sorts.
 import random { Rng }
 import test_tabs { BrowserTab, css }
-import ../driver { go_to, open_farm, press_each, saved_farm, shown, table_cell, today }
+import ../driver { go_to, open_farm, press_each, saved_farm, shown, table_cell, today, type_keys }
 import ../rules/farm { Farm }
 import ../rules/feeding { Band, FeedingTable }
 import ../rules/fixtures { small_farm }
@@ -33,10 +33,6 @@ fn Model.press_enter(edit self, tab: BrowserTab) {
 fn Model.click_a_weight(edit self, tab: BrowserTab, edit dice: Rng) {
   @line = dice.below(@rows.size)
   tab.click(table_cell(@line, 0))
-}
-
-fn type_keys(tab: BrowserTab, text: Str) {
-  for key in text.chars { tab.press("{key}") }
 }
 
 // There are few weights, so that some are refused, and some go from one row to another.

@@ -1,7 +1,7 @@
 import test_tabs { BrowserTab, css }
 import ../driver {
-  add, cell, enter, figures, fill, has_class, lane_label, levels, open_farm, open_small_farm,
-  order_of_9_mm, press_each, saved_farm, shown, today,
+  cell, enter, figures, has_class, lane_label, levels, open_farm, open_small_farm, order_of_9_mm,
+  paste_on, press_each, saved_farm, send_form, shown, today, transfer_fields,
 }
 import ../rules/farm { Entry, Meal }
 import ../rules/fixtures { fed, small_farm }
@@ -49,8 +49,7 @@ test "Fed as planned fills only blank days that have come" {
 
 test "cells are copied to a spreadsheet and pasted from one" {
   tab = open_farm(small_farm(today - 1))
-  tab.click(cell(0, "feed", -1))
-  tab.paste(css("#pens"), "900\t950\n3\t4\n9,5\t9,0\n")
+  paste_on(tab, cell(0, "feed", -1), "900\t950\n3\t4\n9,5\t9,0\n")
   expect tab.texts(css("#pens .recorded")) == ["900", "950", "3", "4", "9.5", "9.0"]
   press_each(tab, "shift+right shift+down ctrl+c")
   expect tab.copied()?.trim() == "900\t950\r\n3\t4"
@@ -58,8 +57,7 @@ test "cells are copied to a spreadsheet and pasted from one" {
 
 test "a paste with one bad cell changes nothing" {
   tab = open_small_farm()
-  tab.click(cell(0, "feed", 0))
-  tab.paste(css("#pens"), "900\n2.5")
+  paste_on(tab, cell(0, "feed", 0), "900\n2.5")
   expect tab.is_visible("Losses are a whole number of fish.")
   expect tab.count(css("#pens .recorded")) == 0
 }
@@ -89,8 +87,7 @@ test "a block that's copied and pasted back invents no weighing, reading or feed
 test "pasting with no text on the clipboard, as when it has a picture, clears nothing" {
   tab = open_small_farm()
   enter(tab, cell(0, "feed", 0), "640")
-  tab.click(cell(0, "feed", 0))
-  tab.paste(css("#pens"), "")
+  paste_on(tab, cell(0, "feed", 0), "")
   expect figures(tab, 0, "feed", 1) == ["640"]
 }
 
@@ -135,8 +132,7 @@ test "estimates and projected rations are marked when they're copied" {
 
 test "feed that's pasted with a sample has the size for the fish that were weighed" {
   tab = open_farm(small_farm(today - 2))
-  tab.click(cell(0, "feed", -2))
-  tab.paste(css("#pens"), "1000\t1200\t1200\n\t\t\n\t\t\n\t1200\t\n")
+  paste_on(tab, cell(0, "feed", -2), "1000\t1200\t1200\n\t\t\n\t\t\n\t1200\t\n")
   expect [-2, -1, 0].map(ahead => has_class(tab, cell(0, "feed", ahead), "pellet-mm9"))
     == [false, true, true]
   expect levels(tab, 0, 1) == ["4.0"]
@@ -158,8 +154,7 @@ fn paste_and_type(amounts: [Kg; 5]) {
   }
 
   tab = open_farm(start)
-  tab.click(cell(0, "feed", -4))
-  tab.paste(css("#pens"), amounts.map(kg => "{kg}").join("\t"))
+  paste_on(tab, cell(0, "feed", -4), amounts.map(kg => "{kg}").join("\t"))
   expect saved_farm(tab) == typed
 }
 
@@ -173,11 +168,6 @@ fn copy_from(tab: BrowserTab, target: Str) -> Text {
   tab.click(target)
   tab.press("ctrl+c")
   tab.copied() else panic("the cell was copied")
-}
-
-fn paste_on(tab: BrowserTab, target: Str, text: Str) {
-  tab.click(target)
-  tab.paste(css("#pens"), text)
 }
 
 test "a copied ration neither replaces recorded feed nor becomes it, but a plain number does" {
@@ -254,18 +244,6 @@ test "a plan's fasting day names its plan, until F marks it as the operator's" {
   expect has_class(tab, thursday, "planned_fast") and saved_farm(tab) == with_plan()
 }
 
-fn move_to_spare(tab: BrowserTab, date: Str) {
-  add(tab, "Transfer")
-  fill(tab, [
-    ("From", "South"),
-    ("To", "Spare"),
-    ("Date", date),
-    ("Number of fish", "20 000"),
-    ("Average weight (g)", "2300"),
-  ])
-  tab.click("Save transfer")
-}
-
 fn spares_meal(tab: BrowserTab, ahead: Int) -> Meal? {
   (try saved_farm(tab)).pens[2].entry(today + ahead).meal
 }
@@ -273,7 +251,7 @@ fn spares_meal(tab: BrowserTab, ahead: Int) -> Meal? {
 test "feed that's typed over an empty pen's 0 has the size for the fish that have come" {
   tab = open_small_farm()
   enter(tab, cell(2, "feed", 0), "0")
-  move_to_spare(tab, "2027-03-01")
+  send_form(tab, :transfer, transfer_fields("South", "Spare", "20 000", grams: "2300"))
   expect shown(tab, "th.pen .pellet") == ["6 mm", "9 mm", "9 mm"]
   enter(tab, cell(2, "feed", 0), "460")
   expect spares_meal(tab, 0) == Meal { kg: 460, pellet: :mm9 }
@@ -289,7 +267,8 @@ test "feed that's typed over an empty pen's 0 has the size for the fish that hav
 test "feed that's pasted over an empty pen's zeros has the size for the fish that have come" {
   tab = open_farm(small_farm(today - 10))
   for ahead in -2..=0 { enter(tab, cell(2, "feed", ahead), "0") }
-  move_to_spare(tab, "2027-02-27")
+  fields = transfer_fields("South", "Spare", "20 000", grams: "2300")
+  send_form(tab, :transfer, fields + [("Date", "2027-02-27")])
   paste_on(tab, cell(2, "feed", -2), "460\t464\t467")
   for (ahead, kg) in [(-2, 460), (-1, 464), (0, 467)] {
     expect spares_meal(tab, ahead) == Meal { kg, pellet: :mm9 }

@@ -1,6 +1,6 @@
 import test_tabs { BrowserTab, css }
 import ../driver {
-  add, cell, enter, lane_label, levels, open_farm, open_small_farm, press_each, shown, today,
+  cell, enter, lane_label, levels, open_farm, open_small_farm, press_each, send_form, shown, today,
 }
 import ../rules/barge
 import ../rules/fixtures { small_farm }
@@ -69,12 +69,8 @@ test "the day's total is what's really fed" {
 
 fn open_with_booking(silo: Str, pellet: Str, date: Str, kg: Str) -> BrowserTab {
   tab = open_small_farm()
-  add(tab, "Feed delivery")
-  for (field, text) in [("Silo", silo), ("Pellet", pellet), ("Date", date), ("Amount (kg)", kg)] {
-    tab.type(field, text)
-  }
-
-  tab.click("Save delivery")
+  fields = [("Silo", silo), ("Pellet", pellet), ("Date", date), ("Amount (kg)", kg)]
+  send_form(tab, :delivery, fields)
   tab
 }
 
