@@ -1,12 +1,9 @@
 // Wherever a cell of the sheet or the feeding table is pressed, it's that cell which is picked.
 import random { Rng }
 import test_tabs { BoundingBox, BrowserTab, css }
-import ./driver {
-  cell, click_slowly, go_to, open_farm, open_with_touch, press_each, today, type_keys,
-}
+import ./driver { cell, click_slowly, go_to, open_farm, press_each, today, type_keys }
 import ./rules/farm { Entry, Farm, Movement }
 import ./rules/feeding
-import ./rules/files
 import ./rules/fixtures { graded, small_farm }
 import ./rules/layout
 
@@ -84,10 +81,7 @@ test "a click picks just the cell under it, and a double click opens that, howev
   set_time_limit(5m)
   grid = each(Grid.all)
   (width, height) = each((1366, 768), (1120, 500), (820, 600), (375, 640))
-  tab = test_tabs.open_blank_tab()
-  tab.resize(width, height)
-  tab.store(:local, "farm", files.backup(busy_farm()))
-  tab.visit("/")
+  tab = open_farm(busy_farm(), width: width, height: height)
   go_to(tab, grid.screen)
 
   var dice = random.new(width), tried = 0
@@ -153,7 +147,7 @@ test "a press on any cell round an open one saves that, and picks the one that's
   (grid, row, column) = each((Grid.sheet, 2, 2), (Grid.sheet, 5, 2), (Grid.feeding, 2, 3))
   (width, is_finger) = each((1024, true), (390, true), (1440, false))
   farm = Farm { ..small_farm(today - 4), table: feeding.standard }
-  tab = open_with_touch(farm, width, 1400)
+  tab = open_farm(farm, width: width, height: 1400, has_touch: true)
   go_to(tab, grid.screen)
   opened = css(grid.cell_at(row, column))
 

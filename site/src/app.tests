@@ -1,7 +1,7 @@
 import test_tabs { css, wait }
 import ./driver {
-  cell, figures, fill_form, go_to, has_class, open_blank, open_farm, open_small_farm, shown, today,
-  transfer_fields,
+  cell, figures, fill_form, go_to, has_class, open_example, open_farm, open_small_farm, shown,
+  today, transfer_fields,
 }
 import ./rules/farm { Entry, Farm, Harvest, Movement, Pen, Plan }
 import ./rules/files
@@ -12,8 +12,7 @@ import ./rules/silo { Delivery }
 with test_tabs
 
 test "a first visit shows the example farm" {
-  tab = open_blank()
-  tab.visit("/")
+  tab = open_example()
   expect shown(tab, "th.pen strong") == ["Pen 1", "Pen 2", "Pen 3", "Pen 4", "Pen 5"]
 }
 
@@ -54,9 +53,7 @@ test "the sheet turns by a week, and moves on at midnight" {
 }
 
 test "every screen fits a phone" {
-  tab = open_blank()
-  tab.resize(360, 740)
-  tab.visit("/")
+  tab = open_example(width: 360, height: 740)
   for name in ["Sheet", "Growth", "Logbook", "Farm"] {
     go_to(tab, name)
     expect not tab.overflows_horizontally(css("html"))

@@ -1,22 +1,18 @@
 import test_tabs { BrowserTab }
 import ./driver {
-  cell, enter, figures, go_to, open_blank, open_small_farm, saved_farm, send_form, today,
+  cell, clear_records, enter, figures, go_to, open_blank, open_small_farm, save_as_another_tab,
+  saved_farm, send_form, today,
 }
 import ./rules/farm { Entry }
 import ./rules/fixtures { small_farm }
 
 with test_tabs
 
-// A tab that the browser has frozen doesn't hear what another one saves.
-fn save_unheard(tab: BrowserTab, theirs: Farm) {
-  tab.store(:local, "farm", files.backup(theirs), is_heard: false)
-}
-
 test "a tab that missed another's figure shows it, and then saves its own beside it" {
   tab = open_small_farm()
   var both = small_farm(today)
   both.pens[1].set_entry(today, Entry { losses: 12 })
-  save_unheard(tab, both)
+  save_as_another_tab(tab, both, is_heard: false)
   enter(tab, cell(0, "losses", 0), "4")
   expect saved_farm(tab) == both
   expect tab.is_visible("Another tab has changed the records. Check them, and try again.")
@@ -39,11 +35,7 @@ fn change_by(tab: BrowserTab, way: Way) {
     }
     :undo => tab.click("Undo")
     :redo => tab.click("Redo")
-    :clear => {
-      go_to(tab, "Farm")
-      tab.click("Clear all records")
-      tab.click("Clear")
-    }
+    :clear => clear_records(tab)
   }
 }
 
@@ -60,7 +52,7 @@ test "nothing that a tab does erases records that it hasn't shown" {
 
   var theirs = small_farm(today)
   theirs.pens[1].set_entry(today, Entry { losses: 12 })
-  tab.store(:local, "farm", files.backup(theirs), is_heard: was_full)
+  save_as_another_tab(tab, theirs, is_heard: was_full)
   change_by(tab, way)
   expect saved_farm(tab) == theirs
 }
@@ -68,7 +60,7 @@ test "nothing that a tab does erases records that it hasn't shown" {
 test "a refused Undo leaves no steps to take over the other tab's records" {
   tab = open_small_farm()
   for losses in ["1", "2"] { enter(tab, cell(0, "losses", 0), losses) }
-  save_unheard(tab, small_farm(today - 1))
+  save_as_another_tab(tab, small_farm(today - 1), is_heard: false)
   tab.click("Undo")
   expect tab.is_disabled("Undo") and tab.is_disabled("Redo")
 }

@@ -9,24 +9,28 @@ import ./rules/units { Day }
 // A test's clock starts on this Monday, 1 March 2027.
 pub const today: Day = 20_878
 
-pub fn open_blank() -> BrowserTab {
+// The page isn't loaded yet, so that a test can prepare the device or its storage.
+pub fn open_blank(width: Int = 1440, height: Int = 900) -> BrowserTab {
   tab = open_blank_tab()
-  tab.resize(1440, 900)
+  tab.resize(width, height)
   tab
 }
 
-pub fn open_farm(farm: Farm) -> BrowserTab {
-  tab = open_blank()
-  tab.store(:local, "farm", json.encode(farm))
+pub fn open_example(width: Int = 1440, height: Int = 900) -> BrowserTab {
+  tab = open_blank(width: width, height: height)
   tab.visit("/")
   tab
 }
 
-pub fn open_with_touch(farm: Farm, width: Int, height: Int) -> BrowserTab {
-  tab = open_blank_tab()
-  tab.resize(width, height)
-  tab.add_touch_screen()
-  tab.store(:local, "farm", json.encode(farm))
+pub fn open_farm(
+  farm: Farm,
+  width: Int = 1440,
+  height: Int = 900,
+  has_touch: Bool = false,
+) -> BrowserTab {
+  tab = open_blank(width: width, height: height)
+  if has_touch { tab.add_touch_screen() }
+  save_as_another_tab(tab, farm)
   tab.visit("/")
   tab
 }
@@ -34,6 +38,41 @@ pub fn open_with_touch(farm: Farm, width: Int, height: Int) -> BrowserTab {
 pub fn open_small_farm() -> BrowserTab { open_farm(fixtures.small_farm(today)) }
 
 pub fn saved_farm(tab: BrowserTab) -> Farm? { files.read_backup(try tab.stored(:local, "farm")) }
+
+// A tab that the browser has frozen doesn't hear what another one saves.
+pub fn save_as_another_tab(tab: BrowserTab, theirs: Farm, is_heard: Bool = true) {
+  tab.store(:local, "farm", json.encode(theirs), is_heard: is_heard)
+}
+
+// Stops at the question whether to restore it.
+pub fn choose_backup(tab: BrowserTab, contents: [u8]) {
+  go_to(tab, "Farm")
+  tab.add_file("farm.json", "application/json", contents)
+  tab.type("Restore a backup", "farm.json")
+}
+
+pub fn restore_backup(tab: BrowserTab, contents: [u8]) {
+  choose_backup(tab, contents)
+  tab.click("Restore")
+}
+
+pub fn clear_records(tab: BrowserTab) {
+  go_to(tab, "Farm")
+  tab.click("Clear all records")
+  tab.click("Clear")
+}
+
+pub fn download_backup(tab: BrowserTab) -> List<u8> {
+  go_to(tab, "Farm")
+  tab.click("Download a backup")
+  tab.downloads().last()?.body else panic("the backup was downloaded")
+}
+
+pub fn clear_and_restore(tab: BrowserTab) {
+  backup = download_backup(tab)
+  clear_records(tab)
+  restore_backup(tab, backup)
+}
 
 // The texts of whatever matches, with ordinary spaces in their numbers.
 pub fn shown(tab: BrowserTab, selector: Str) -> List<Text> {

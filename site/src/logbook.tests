@@ -1,5 +1,5 @@
-import test_tabs { BrowserTab, css }
-import ./driver { go_to, levels, open_farm, shown, today }
+import test_tabs { BrowserTab }
+import ./driver { go_to, in_logbook, levels, open_farm, shown, today }
 import ./rules/farm { Movement }
 import ./rules/fixtures { small_farm }
 import ./rules/silo { Delivery }
@@ -28,7 +28,7 @@ test "the logbook lists every record, newest first" {
 
 test "a record is corrected in place" {
   tab = open_logbook()
-  tab.click(css("[aria-label^='Change'][aria-label$='stocked in North']"))
+  in_logbook(tab, "Change", "stocked in North")
   tab.type("Number of fish", "90000")
   tab.click("Save stocking")
   go_to(tab, "Sheet")
@@ -37,12 +37,11 @@ test "a record is corrected in place" {
 
 test "a stocking can't be deleted while a transfer depends on it" {
   tab = open_logbook()
-  stocking = css("[aria-label^='Delete'][aria-label$='stocked in North']")
-  tab.click(stocking)
+  in_logbook(tab, "Delete", "stocked in North")
   expect tab.is_visible("North would have 0 fish on Sun 28 Feb, so 400 can't leave it.")
   tab.click("Delete 400 fish moved from North to Spare")
-  tab.click(stocking)
-  tab.click(css("[aria-label^='Delete'][aria-label$='found in Starboard']"))
+  in_logbook(tab, "Delete", "stocked in North")
+  in_logbook(tab, "Delete", "found in Starboard")
   go_to(tab, "Sheet")
   expect shown(tab, "th.pen small") == ["No fish", "50 000 fish", "No fish"]
   expect levels(tab, 0, 1) == ["5.0"] and levels(tab, 1, 1) == [""]

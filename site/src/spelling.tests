@@ -1,11 +1,10 @@
 // Every field that takes a number is given the same texts, and has to read them in the same way.
 import test_tabs { BrowserTab, css }
 import ./driver {
-  cell, change_setting, enter, go_to, open_small_farm, paste_on, put_in, saved_farm, send_form,
-  today,
+  cell, change_setting, enter, go_to, open_small_farm, paste_on, put_in, save_as_another_tab,
+  saved_farm, send_form, today,
 }
 import ./rules/farm { Farm }
-import ./rules/files
 import ./rules/fixtures { small_farm }
 import ./rules/units { Hundredths }
 
@@ -114,7 +113,7 @@ fn DecimalField.found_in(self, farm: Farm) -> Hundredths? {
 // Returns what has been saved, and opens the small farm afresh.
 fn take_saved(tab: BrowserTab) -> Farm {
   farm = saved_farm(tab) else panic("the saved farm can be read")
-  tab.store(:local, "farm", files.backup(small_farm(today)))
+  save_as_another_tab(tab, small_farm(today))
   tab.reload()
   farm
 }

@@ -1,8 +1,8 @@
 import test_tabs { css }
 import ../driver {
-  fill_form, levels, open_farm, open_small_farm, saved_farm, send_form, shown, today,
+  fill_form, levels, open_farm, open_small_farm, save_as_another_tab, saved_farm, send_form, shown,
+  today,
 }
-import ../rules/files
 import ../rules/fixtures { small_farm }
 import ../rules/silo { Delivery }
 
@@ -65,7 +65,7 @@ test "a form doesn't save over a delivery that has taken its number in another t
   farm.silos[0].deliveries = [
     Delivery { id: 1, day: today, pellet: :mm6, kg: 3000, has_arrived: true },
   ]
-  tab.store(:local, "farm", files.backup(farm))
+  save_as_another_tab(tab, farm)
   tab.click("Save delivery")
   expect saved_farm(tab) == farm
   expect shown(tab, "dialog .alert.danger")

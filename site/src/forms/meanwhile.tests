@@ -1,8 +1,7 @@
 import test_tabs { BrowserTab, css }
-import ../driver { cell, fill_form, in_logbook, open_farm, saved_farm, today }
+import ../driver { cell, fill_form, in_logbook, open_farm, save_as_another_tab, saved_farm, today }
 import ../rules/deliveries
 import ../rules/farm { Entry, Farm, Harvest, Movement, Pen }
-import ../rules/files
 import ../rules/fixtures { plan_for, small_farm }
 import ../rules/layout
 import ../rules/movements
@@ -154,7 +153,7 @@ fn after_interruption(work: Work, meanwhile: Meanwhile) -> Farm? {
   tab = open_farm(farm)
   begin(tab, work)
   happen(edit farm, meanwhile)
-  tab.store(:local, "farm", files.backup(farm))
+  save_as_another_tab(tab, farm)
   finish(tab, work)
   saved_farm(tab)
 }

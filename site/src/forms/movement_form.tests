@@ -1,7 +1,7 @@
 import test_tabs { BrowserTab, css }
 import ../driver {
-  cell, enter, explained, figures, fill_form, go_to, has_class, in_logbook, lane_label, open_farm,
-  open_small_farm, saved_farm, send_form, shown, today, transfer_fields,
+  cell, clear_and_restore, enter, explained, figures, fill_form, go_to, has_class, in_logbook,
+  lane_label, open_farm, open_small_farm, saved_farm, send_form, shown, today, transfer_fields,
 }
 import ../rules/fixtures { graded, small_farm }
 
@@ -185,11 +185,7 @@ test "moved fish keep their weight through an earlier correction, a reload and a
   then = each("nothing", "reload", "restore")
   if then == "reload" { tab.reload() }
   if then == "restore" {
-    go_to(tab, "Farm")
-    for button in ["Download a backup", "Clear all records", "Clear"] { tab.click(button) }
-    tab.add_file("farm.json", "application/json", tab.downloads()[0].body)
-    tab.type("Restore a backup", "farm.json")
-    tab.click("Restore")
+    clear_and_restore(tab)
     go_to(tab, "Sheet")
   }
 

@@ -1,7 +1,7 @@
 import test_tabs { BrowserTab, css }
 import ../driver {
-  cell, enter, go_to, harvest_rows, harvest_south, open_blank, open_farm, open_small_farm, shown,
-  today,
+  cell, clear_and_restore, enter, go_to, harvest_rows, harvest_south, open_example, open_farm,
+  open_small_farm, shown, today,
 }
 import ../rules/farm { Entry, Farm, Harvest, Plan }
 import ../rules/fixtures { fed, plan_for, small_farm }
@@ -66,9 +66,7 @@ test "the week's losses are today's and those of the six days before" {
 }
 
 test "the example's next sizes are shown whole" {
-  tab = open_blank()
-  tab.resize(each(1440, 1100, 800), 900)
-  tab.visit("/")
+  tab = open_example(width: each(1440, 1100, 800))
   go_to(tab, "Growth")
   expect tab.is_visible("9 mm from Mon 17 May")
   expect not tab.overflows_horizontally(css(".pens-today td"))
@@ -130,11 +128,7 @@ test "plans are listed with the fish that they take, also after a reload or a re
   tab = open_farm(farm)
   expect harvest_rows(tab) == rows
 
-  go_to(tab, "Farm")
-  for button in ["Download a backup", "Clear all records", "Clear"] { tab.click(button) }
-  tab.add_file("farm.json", "application/json", tab.downloads()[0].body)
-  tab.type("Restore a backup", "farm.json")
-  tab.click("Restore")
+  clear_and_restore(tab)
   tab.reload()
   expect harvest_rows(tab) == rows
   expect shown(tab, ".harvests hgroup p")

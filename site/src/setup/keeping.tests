@@ -1,6 +1,7 @@
 import test_tabs { BrowserTab, css }
 import ../driver {
-  cell, enter, go_to, open_blank, open_farm, open_small_farm, saved_farm, shown, today,
+  cell, choose_backup, clear_records, download_backup, enter, go_to, open_blank, open_example,
+  open_farm, open_small_farm, restore_backup, saved_farm, shown, today,
 }
 import ../rules/farm { Entry, Farm, Movement }
 import ../rules/fixtures { small_farm }
@@ -9,36 +10,28 @@ with test_tabs
 
 test "a backup brings back what was cleared" {
   tab = open_small_farm()
-  go_to(tab, "Farm")
-  tab.click("Download a backup")
+  backup = download_backup(tab)
   tab.click("Export as CSV")
   expect tab.downloads().map(file => file.name)
     == ["feed-sheet-2027-03-01.json", "feed-sheet-2027-03-01.csv"]
-  tab.click("Clear all records")
-  tab.click("Clear")
+  clear_records(tab)
   go_to(tab, "Sheet")
   expect shown(tab, "th.pen small") == ["No fish", "No fish", "No fish"]
 
-  go_to(tab, "Farm")
-  tab.add_file("farm.json", "application/json", tab.downloads()[0].body)
-  tab.type("Restore a backup", "farm.json")
-  tab.click("Restore")
+  restore_backup(tab, backup)
   go_to(tab, "Sheet")
   expect shown(tab, "th.pen small") == ["100 000 fish", "50 000 fish", "No fish"]
 }
 
 test "a file that isn't a backup changes nothing" {
   tab = open_small_farm()
-  go_to(tab, "Farm")
-  tab.add_file("notes.json", "application/json", "[1, 2]".bytes)
-  tab.type("Restore a backup", "notes.json")
+  choose_backup(tab, "[1, 2]")
   expect tab.is_visible("That file isn't a feed sheet's backup, or it's damaged.")
   expect tab.is_disabled("Undo")
 }
 
 test "the example gives way to an empty farm, which says what to do first" {
-  tab = open_blank()
-  tab.visit("/")
+  tab = open_example()
   tab.click("Start my own")
   tab.click("Clear")
   expect shown(tab, ".notices button") == ["Stock a pen", "Enter level"]
@@ -50,17 +43,16 @@ test "the example gives way to an empty farm, which says what to do first" {
   expect shown(tab, "th.pen small")[0] == "1 000 fish"
 }
 
-test "saved records that can't be read are reported, and not passed off as the example" {
+fn open_unreadable() -> BrowserTab {
   tab = open_blank()
   tab.store(:local, "farm", "\{broken")
   tab.visit("/")
-  expect tab.has_text(css(".notices"), "The saved records couldn't be read")
+  tab
 }
 
-fn choose_backup(tab: BrowserTab, farm: Farm) {
-  go_to(tab, "Farm")
-  tab.add_file("farm.json", "application/json", files.backup(farm).bytes)
-  tab.type("Restore a backup", "farm.json")
+test "saved records that can't be read are reported, and not passed off as the example" {
+  tab = open_unreadable()
+  expect tab.has_text(css(".notices"), "The saved records couldn't be read")
 }
 
 test "records that disagree are neither opened nor restored" {
@@ -68,7 +60,7 @@ test "records that disagree are neither opened nor restored" {
   farm.pens[1].set_entry(today + 400, Entry { losses: 50_001 })
   tab = open_farm(farm)
   expect tab.has_text(css(".notices"), "The saved records couldn't be read")
-  choose_backup(tab, farm)
+  choose_backup(tab, files.backup(farm))
   expect tab.is_visible("That file isn't a feed sheet's backup, or it's damaged.")
   expect tab.is_disabled("Undo")
 }
@@ -82,8 +74,7 @@ test "Undo and Redo go through a restore, and save each farm whole" {
 
   tab = open_small_farm()
   enter(tab, cell(1, "losses", 0), "5")
-  choose_backup(tab, other)
-  tab.click("Restore")
+  restore_backup(tab, files.backup(other))
   go_to(tab, "Sheet")
   steps = [("Undo", typed), ("Undo", small_farm(today)), ("Redo", typed), ("Redo", other)]
   for (button, expected) in steps {
@@ -97,9 +88,7 @@ test "Undo and Redo go through a restore, and save each farm whole" {
 const download_unread = "Download the unreadable records"
 
 test "records that can't be read are downloaded from the warning, and later from Farm" {
-  tab = open_blank()
-  tab.store(:local, "farm", "\{broken")
-  tab.visit("/")
+  tab = open_unreadable()
   tab.click(css(".notices button", text: "Download them"))
   enter(tab, cell(0, "feed", 0), "640")
   tab.reload()
@@ -144,10 +133,7 @@ test "whatever follows, Farm offers the newest unreadable records, exactly as th
         tab.click("Add a pen")
         tab.set_storage_full(false)
       }
-      :clear => {
-        tab.click("Clear all records")
-        tab.click("Clear")
-      }
+      :clear => clear_records(tab)
       :reload => {
         tab.reload()
         go_to(tab, "Farm")

@@ -1,9 +1,8 @@
 import test_tabs { BrowserTab, css }
 import ../driver {
-  cell, click_slowly, figures, go_to, has_class, open_small_farm, press_each, saved_farm, shown,
-  table_cell,
+  cell, click_slowly, figures, go_to, has_class, open_example, open_small_farm, press_each,
+  save_as_another_tab, saved_farm, shown, table_cell,
 }
-import ../rules/files
 
 with test_tabs
 
@@ -86,10 +85,8 @@ test "a size is pasted with either decimal mark, and is offered and copied with 
   expect saved_farm(tab)?.table.bands.last()?.pellet == :mm12
 }
 
-fn open_example(width: Int = 1440, height: Int = 900) -> BrowserTab {
-  tab = test_tabs.open_blank_tab()
-  tab.resize(width, height)
-  tab.visit("/")
+fn open_example_table(width: Int = 1440, height: Int = 900) -> BrowserTab {
+  tab = open_example(width: width, height: height)
   go_to(tab, "Farm")
   tab
 }
@@ -99,7 +96,7 @@ const grid_target = css(".feeding-table [role='grid']")
 test "a click picks its own row, though the table reaches below the window" {
   set_time_limit(2m)
   (width, height) = each((1366, 768), (1440, 900))
-  tab = open_example(width: width, height: height)
+  tab = open_example_table(width: width, height: height)
   tab.hover(table_cell(1, 2))
   click_slowly(tab)
   if each(false, true) { tab.paste(grid_target, "0,95") } else { press_each(tab, "0 , 9 5 enter") }
@@ -116,7 +113,7 @@ fn rows_shown(tab: BrowserTab, columns: Size) -> List<Text> {
 
 test "the figures that follow a new row's weight go into that row" {
   set_time_limit(2m)
-  tab = open_example()
+  tab = open_example_table()
   tab.click("Add a row")
   tab.click(table_cell(14, 0))
   press_each(tab, "7 5 0 tab right 1 , 0 2 tab 0 , 2 0 tab 0 , 4 1 tab 0 , 6 3 tab")
@@ -129,7 +126,7 @@ test "the figures that follow a new row's weight go into that row" {
 
 test "weights that are typed down the column each keep their row" {
   set_time_limit(2m)
-  tab = open_example()
+  tab = open_example_table()
   tab.click(table_cell(1, 0))
   press_each(tab, "3 0 0 enter 5 0 0 enter 1 0 0 0 enter")
   go_to(tab, "Sheet")
@@ -144,7 +141,7 @@ test "weights that are typed down the column each keep their row" {
 
 test "leaving the table from an open cell saves it and sorts the rows, and the cursor keeps its row" {
   set_time_limit(2m)
-  tab = open_example()
+  tab = open_example_table()
   tab.click(table_cell(1, 0))
   press_each(tab, "5 0 0")
   tab.click(each("Name of pen 1", css(".feeding-table h2")))
@@ -160,14 +157,14 @@ test "a figure that follows a new weight keeps what another tab has changed in t
   retype(tab, "1530", "5 0 0 tab right")
   var theirs = saved_farm(tab) else panic("the saved farm can be read")
   theirs.table.bands[0].fcr = 0.9
-  tab.store(:local, "farm", files.backup(theirs))
+  save_as_another_tab(tab, theirs)
   tab.click(table_cell(1, 2))
   press_each(tab, "2 enter")
   expect rows_shown(tab, 3) == ["0|6 mm|0.90", "500|9 mm|2.00", "1030|9 mm|1.25"]
 }
 
 test "a drag selects just the block that it crosses" {
-  tab = open_example(width: 1366, height: 768)
+  tab = open_example_table(width: 1366, height: 768)
   tab.drag(table_cell(1, 2), table_cell(3, 4))
   expect tab.count(css(".feeding-table td[aria-selected='true']")) == 9
 }

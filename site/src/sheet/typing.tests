@@ -1,9 +1,8 @@
 import test_tabs { BrowserTab, css, open_tab }
 import ../driver {
-  cell, enter, figures, has_class, open_blank, open_small_farm, open_with_touch, press_each,
-  saved_farm, shown, today,
+  cell, enter, figures, has_class, open_blank, open_farm, open_small_farm, press_each,
+  save_as_another_tab, saved_farm, shown, today,
 }
-import ../rules/files
 import ../rules/fixtures { small_farm }
 
 with test_tabs
@@ -117,7 +116,7 @@ test "a figure that begins with its decimal mark keeps it" {
 test "on a tablet, a tap on the cell under an open one saves that, and picks the one that's tapped" {
   set_time_limit(2m)
   (width, height) = each((1024, 768), (820, 1180))
-  tab = open_with_touch(small_farm(today - 10), width, height)
+  tab = open_farm(small_farm(today - 10), width: width, height: height, has_touch: true)
   for (measure, keys) in [("feed", "6 4 0"), ("losses", "1 2"), ("temperature", "9 , 5 enter")] {
     for _ in 0..2 { tab.tap(cell(0, measure, 0)) }
     press_each(tab, keys)
@@ -170,7 +169,7 @@ test "cells that are pasted into an open one are refused once its pen is another
   tab.double_click(cell(0, "feed", 0))
   var theirs = small_farm(today)
   theirs.pens[0].name = "East"
-  tab.store(:local, "farm", files.backup(theirs))
+  save_as_another_tab(tab, theirs)
   tab.paste(css(".editor"), "980\n12")
   expect tab.is_visible("Another tab has changed the pens, so the paste wasn't recorded.")
   expect saved_farm(tab) == theirs
