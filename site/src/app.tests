@@ -1,7 +1,7 @@
-import test_tabs { css, wait }
+import test_tabs { BrowserTab, css, wait }
 import ./driver {
-  cell, figures, fill_form, go_to, has_class, open_example, open_farm, open_small_farm, shown,
-  today, transfer_fields,
+  cell, figures, fill_form, go_to, has_class, lane_label, open_example, open_farm, open_small_farm,
+  press_each, shown, today, transfer_fields,
 }
 import ./rules/farm { Entry, Farm, Harvest, Movement, Pen, Plan }
 import ./rules/files
@@ -14,6 +14,37 @@ with test_tabs
 test "a first visit shows the example farm" {
   tab = open_example()
   expect shown(tab, "th.pen strong") == ["Pen 1", "Pen 2", "Pen 3", "Pen 4", "Pen 5"]
+}
+
+// The first three steps of the example in README.md.
+fn start_own_farm(tab: BrowserTab) {
+  for button in ["Start my own", "Clear", "Stock a pen"] { tab.click(button) }
+  tab.type("Number of fish", "100 000")
+  tab.type("Average weight (g)", "1000")
+  tab.click("Save stocking")
+
+  tab.click("Enter level")
+  tab.type("Pellet", "6 mm")
+  tab.type("Amount (kg)", "10 000")
+  tab.click("Save level")
+
+  tab.click(cell(0, "feed", 0))
+  press_each(tab, "9 5 0 enter 2 0 enter 9 , 5 enter")
+}
+
+test "the README's example goes from an empty farm to an order that's covered" {
+  tab = open_example()
+  start_own_farm(tab)
+  expect shown(tab, "th.pen small")[0] == "99 980 fish"
+  expect figures(tab, 0, "weight", 2)[1] == "1009" and figures(tab, 0, "feed", 2)[1] == "928"
+  expect lane_label(tab, 0) == "Empty Thu 11 Mar"
+  expect shown(tab, ".orders li :is(.pellet, strong)") == ["6 mm", "9.8 t"]
+
+  tab.click("Book 6 mm")
+  expect ["Silo", "Date", "Amount (kg)"].map(field => tab.value(field))
+    == ["0", "2027-03-11", "9800"]
+  tab.click("Save delivery")
+  expect shown(tab, ".orders li strong") == ["Covered"]
 }
 
 test "the sheet projects each pen's rations and weights" {

@@ -1,7 +1,7 @@
 import test_tabs { css }
 import ../driver {
-  fill_form, levels, open_farm, open_small_farm, save_as_another_tab, saved_farm, send_form, shown,
-  today,
+  AddForm, fill_form, go_to, lane_label, levels, open_farm, open_small_farm, order_of_9_mm,
+  save_as_another_tab, saved_farm, send_form, shown, today,
 }
 import ../rules/fixtures { small_farm }
 import ../rules/silo { Delivery }
@@ -96,4 +96,47 @@ test "a delivery and a level take spaces between thousands, and no comma" {
 
   send_form(tab, :level, [("Amount (kg)", "4 500")])
   expect levels(tab, 0, 1) == ["3.5"]
+}
+
+test "a delivery that has arrived replaces another size, after a warning" {
+  tab = open_small_farm()
+  fill_form(tab, :delivery, [("Silo", "Port"), ("Pellet", "9 mm"), ("Amount (kg)", "8000")])
+  tab.click("It has arrived")
+  expect shown(tab, ".effect.warning")
+    == ["The 5.0 t of 6 mm that the silo was thought to hold is written off."]
+  tab.click("Save delivery")
+  expect levels(tab, 0, 1) == ["8.0"] and lane_label(tab, 0) == "Empty Tue 9 Mar"
+  expect shown(tab, ".orders li strong") == ["3.1 t", "27.7 t"]
+}
+
+test "a level is for a day that has come, and replaces that silo's level for the day" {
+  tab = open_small_farm()
+  send_form(tab, :level, [("Silo", "Starboard"), ("Date", "2027-03-02"), ("Amount (kg)", "0")])
+  expect shown(tab, "dialog .danger")
+    == ["Tue 2 Mar hasn't come yet, so nothing can be recorded for it."]
+  tab.type("Date", "2027-03-01")
+  tab.click("Save level")
+  expect lane_label(tab, 1) == "Empty now" and order_of_9_mm(tab) == "42.7 t"
+
+  send_form(tab, :level, [("Silo", "Starboard"), ("Amount (kg)", "20 000")])
+  go_to(tab, "Logbook")
+  expect shown(tab, ".logbook td.wrap").filter(text => text.contains("Starboard"))
+    == ["20 000 kg of 9 mm found in Starboard"]
+}
+
+test "each form opens on its first number, and says which of its numbers may be left blank" {
+  (form, first, placeholder) = each(
+    (AddForm.delivery, "Amount (kg)", ""),
+    (AddForm.level, "Amount (kg)", ""),
+    (AddForm.stocking, "Number of fish", ""),
+    (AddForm.transfer, "Number of fish", "Optional"),
+    (AddForm.harvest, "Number of fish", "Optional"),
+    (AddForm.plan, "Number of fish", "All"),
+  )
+  tab = open_small_farm()
+  fill_form(tab, form, [])
+  expect tab.is_focused(first)
+  optional = css("dialog [inputmode='numeric']:not([required])")
+  expect tab.count(optional) == if placeholder.is_empty() { 0 } else { 1 }
+  if not placeholder.is_empty() { expect tab.attribute(optional, "placeholder") == placeholder }
 }

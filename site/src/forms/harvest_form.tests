@@ -1,9 +1,11 @@
 import test_tabs { BrowserTab, css }
 import ../driver {
-  cell, enter, explained, figures, go_to, harvest_rows, harvest_south, has_class, in_logbook,
-  lane_label, open_farm, open_small_farm, order_of_9_mm, saved_farm, shown, south_count, today,
+  cell, download_backup, enter, explained, figures, go_to, harvest_rows, harvest_south, has_class,
+  in_logbook, lane_label, open_farm, open_small_farm, order_of_9_mm, saved_farm, send_form, shown,
+  south_count, today,
 }
 import ../rules/farm { Farm }
+import ../rules/files
 import ../rules/fixtures { plan_for, small_farm }
 
 with test_tabs
@@ -115,4 +117,18 @@ test "a plan that's due offers the fish that it would take, and stays if the har
   farm.plans.truncate(1)
   farm.harvests = [Harvest { id: 1, day: today, pen: 1, count: 29_000 }]
   expect saved_farm(tab) == farm
+}
+
+test "a new harvest's id follows the highest, and plans have ids of their own" {
+  tab = open_small_farm()
+  for fish in ["100", "200", "300"] { harvest_south(tab, fish) }
+  in_logbook(tab, "Delete", "200 fish harvested")
+  harvest_south(tab, "400")
+  send_form(tab, :plan, [("Pen", "South"), ("Date", "2027-03-08")])
+  go_to(tab, "Sheet")
+  expect south_count(tab) == "49 200 fish"
+
+  backup = files.read_backup(download_backup(tab).utf8_lossy()) else panic("a backup can be read")
+  expect backup.harvests.map(it => (Int(it.count), it.id)) == [(100, 1), (300, 3), (400, 4)]
+  expect backup.plans.map(it => it.id) == [1]
 }

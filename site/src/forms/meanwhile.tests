@@ -1,5 +1,8 @@
 import test_tabs { BrowserTab, css }
-import ../driver { cell, fill_form, in_logbook, open_farm, save_as_another_tab, saved_farm, today }
+import ../driver {
+  AddForm, cell, fill_form, in_logbook, open_farm, open_small_farm, save_as_another_tab, saved_farm,
+  send_form, shown, today,
+}
 import ../rules/deliveries
 import ../rules/farm { Entry, Farm, Harvest, Movement, Pen }
 import ../rules/fixtures { plan_for, small_farm }
@@ -156,4 +159,31 @@ fn after_interruption(work: Work, meanwhile: Meanwhile) -> Farm? {
   save_as_another_tab(tab, farm)
   finish(tab, work)
   saved_farm(tab)
+}
+
+fn expect_refusal(tab: BrowserTab, button: Str, theirs: Farm, what: Str) {
+  save_as_another_tab(tab, theirs)
+  tab.click(button)
+  expect shown(tab, "dialog .danger")
+    == ["Another tab has changed {what}. Close this, and open it again."]
+  expect saved_farm(tab) == theirs
+}
+
+test "a form says so if another tab has deleted its harvest or its plan" {
+  (form, record, what) = each(
+    (AddForm.harvest, "harvested from", "this harvest"),
+    (AddForm.plan, "Plan to", "this plan"),
+  )
+  tab = open_small_farm()
+  send_form(tab, form, [("Number of fish", "100")])
+  in_logbook(tab, "Change", record)
+  expect_refusal(tab, form.button, small_farm(today), what)
+}
+
+test "a silo's level is refused once another tab has removed a silo" {
+  tab = open_small_farm()
+  fill_form(tab, :level, [("Amount (kg)", "100")])
+  var theirs = small_farm(today)
+  theirs.silos.truncate(2)
+  expect_refusal(tab, "Save level", theirs, "the silos")
 }

@@ -235,3 +235,15 @@ test "a pen can be emptied by two graded transfers that add up to its weight" {
   expect shown(tab, ".effect:not(.warning) p")
     == ["North then has 130 000 fish of 1 185 g.", "South is then empty."]
 }
+
+test "a preview warns of its own transfer's weight, and not of another's" {
+  tab = open_small_farm()
+  send_form(tab, :transfer, transfer_fields("South", "Spare", "45 000", grams: "2300"))
+  fill_form(tab, :transfer, transfer_fields("North", "Spare", "5000"))
+  expect shown(tab, ".effect:not(.warning) p")
+    == ["North then has 95 000 fish of 1 000 g.", "Spare then has 50 000 fish of 1 900 g."]
+  tab.click("Save transfer")
+  in_logbook(tab, "Change", "moved from South")
+  expect shown(tab, ".effect.warning p").last()
+    == "South can't spare that weight, so they count at its average, 2 000 g."
+}

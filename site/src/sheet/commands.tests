@@ -62,6 +62,13 @@ test "a paste with one bad cell changes nothing" {
   expect tab.count(css("#pens .recorded")) == 0
 }
 
+test "a paste that runs past the last row changes nothing" {
+  tab = open_small_farm()
+  paste_on(tab, cell(2, "temperature", 0), "9\n1\n2")
+  expect tab.is_visible("That has more cells than there's room for, so nothing was pasted.")
+  expect saved_farm(tab) == small_farm(today)
+}
+
 test "with only the feed showing, the cursor stays with its pen" {
   tab = open_small_farm()
   tab.click(cell(1, "temperature", 0))

@@ -67,3 +67,15 @@ test "a 0 has no size to correct, and its day shows the table's" {
     expect tab.is_visible("Pellet that was fed") == (pen == 1)
   }
 }
+
+test "a normal, a reading, an empty pen and a sample with no growth each say what they are" {
+  tab = open_farm(small_farm(today - 1))
+  water = cell(0, "temperature", 0)
+  expect explained(tab, water) == "This is the season's normal, until the pen has a reading."
+  enter(tab, water, "8")
+  expect explained(tab, water) == "Measured at 8.0 °C."
+  expect explained(tab, cell(2, "feed", 0)) == "There are no fish in this pen."
+  enter(tab, cell(0, "weight", 0), "990")
+  expect explained(tab, cell(0, "weight", 0))
+    == "Weighed at 990 g, against an estimate of 1 010 g. The feed made no growth."
+}
