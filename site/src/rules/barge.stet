@@ -1,6 +1,7 @@
 // Follows the feed in every silo, one day after another. Each morning a sounding comes first, then
 // the deliveries, and then the pens are fed.
-import ./ledger { Ledger, PenDay }
+import ./ledger { Ledger }
+import ./pen_day { PenDay }
 import ./silo { Contents, Delivery, Level, Outcome, Silo, stored }
 import ./units { Day, Pellet }
 

@@ -1,7 +1,9 @@
 // What typing in the sheet, and its buttons, do to a pen's entry for a day.
 import ./amounts
-import ./farm { Entry, Meal }
-import ./ledger { PenDay }
+import ./farm { Entry, Farm, Meal, Plan }
+import ./fasting { Fast }
+import ./ledger
+import ./pen_day { PenDay }
 import ./refusal { refuse }
 import ./units { DailyKg, Day, FishGrams, Losses, Pellet }
 import ./words
@@ -59,7 +61,34 @@ pub fn typed(
   }
 }
 
-// The same for a text that's pasted, except that only a number replaces a recorded figure.
+// Typed feed has the size of the table's row for the pen's fish, unless it replaces some real feed.
+pub proof fn typed_feed_has_the_tables_size(
+  farm: Farm,
+  fasts: [Fast],
+  counted: [Plan],
+  day: Day,
+  yesterday: [PenDay],
+  today: [PenDay],
+  at: Size,
+  text: Str,
+  now: Day,
+) {
+  require ledger.follows(farm, fasts, counted, day, yesterday, today) and at < farm.pens.size
+
+  spec before = farm.pens[at].entry(day)
+  spec after = typed(before, :feed, text, today[at], day, now) catch _ { Entry {} }
+  claim if after.meal is some(meal) {
+    if before.meal is some(replaced) and replaced.kg > 0 {
+      meal.pellet == replaced.pellet
+    } else {
+      any row, band in farm.table.bands {
+        farm.table.is_row_for(row, today[at].fish.average()) and meal.pellet == band.pellet
+      }
+    }
+  }
+}
+
+// Like `typed`, for a text that's pasted, except that only a number replaces a recorded figure.
 pub fn pasted(
   entry: Entry,
   measure: Measure,

@@ -1,49 +1,17 @@
 // Works out every pen's fish, weight and feed, one day after another, from the farm's records.
 //
 // Within a day, fish are first stocked and transferred, in the order that those were recorded. Then
-// the losses are taken out, then the harvests, then a sample is weighed, and the fish are fed. Last
-// of all, the plans take theirs.
+// each pen has its own day, which is in pen_day.stet.
 import ./census { agrees, agrees_on, count_on, net_moved }
-import ./entries
-import ./farm { Entry, Farm, Harvest, Meal, Movement, Plan }
+import ./farm { Farm, Harvest, Movement, Plan }
 import ./fasting { Fast }
-import ./feeding { FeedingTable, Rate }
-import ./sea { Reading }
-import ./stock { Stock, Weighing, weight_of }
-import ./units { Celsius, Day }
-
-// Where a day's feed figure comes from. The operator marks a `fasting` day, and a plan projects a
-// `planned_fast`.
-pub type Basis = recorded | projected | fasting | planned_fast | empty
-
-// The fish that left a pen in the harvest, or the plan, with this id.
-pub data Haul { id: Int, fish: Stock }
-
-pub data PenDay {
-  // These are the fish after the stockings and transfers, which only claims need.
-  morning: ProofOnly<Stock> = proof_only(Stock()),
-  harvested: List<Haul> = [],
-  // These are the fish as they were at feeding time.
-  fish: Stock = Stock(),
-  evening: Stock = Stock(),
-  planned: List<Haul> = [],
-  // These are the fish that the day's plans leave.
-  night: Stock = Stock(),
-  // This is how many fish plans have taken from the pen so far, which only claims need.
-  gone: Int = 0,
-  weighing: Weighing? = none,
-  latest_reading: Reading? = none,
-  temperature: Celsius = 0.0,
-  rate: Rate = 0.0,
-  // This is what the feeding table gives, whatever was really fed.
-  ration: Meal = Meal { kg: 0, pellet: :mm3 },
-  meal: Meal = Meal { kg: 0, pellet: :mm3 },
-  basis: Basis = :empty,
-}
+import ./feeding
+import ./pen_day { PenDay, Reason, fish_in, is_as_planned, is_tended }
+import ./stock { Stock, weight_of }
+import ./units { Day }
 
 // A record that can't be true, given those before it.
 pub data Conflict { day: Day, pen: Size, reason: Reason }
-pub type Reason = too_few(has: Int, needs: Int) | nothing_to_feed | nothing_to_weigh
 
 // A transfer whose pen couldn't give its weight, so that its fish moved at `average` grams instead.
 pub data Misfit { movement: Movement, from: Size, average: Int, is_whole_pen: Bool }
@@ -249,7 +217,7 @@ spec fn day_before(farm: Farm, days: [List<PenDay>], index: Int) -> [PenDay] {
 }
 
 // Whether a day's counts and weights follow from the evening before and the day's records.
-spec fn follows(
+pub spec fn follows(
   farm: Farm,
   fasts: [Fast],
   counted: [Plan],
@@ -332,114 +300,8 @@ spec fn grams_transferred(movement: Movement, pen_count: Int, pen_grams: Int) ->
   weight_of(movement.count, pen_count, pen_grams)
 }
 
-spec fn is_tended(
-  farm: Farm,
-  day: Day,
-  entry: Entry,
-  harvests: [Harvest],
-  is_in_fast: Bool,
-  earlier: Reading?,
-  pen: PenDay,
-) -> Bool {
-  opaque
-
-  honors(entry, is_in_fast, pen)
-    and is_thinned(entry, harvests, pen)
-    and is_tempered(farm, day, entry, earlier, pen)
-    and is_fed(farm.table, pen)
-}
-
 spec fn grams_stocked(movement: Movement, day: Int) -> Int {
   if movement.day == day and movement.origin is :stocked(each) { movement.count * each } else { 0 }
-}
-
-// A recorded figure is used as it is, and only a blank one is projected. A day has the table's
-// pellet size unless some feed is recorded.
-spec fn honors(entry: Entry, is_in_fast: Bool, pen: PenDay) -> Bool {
-  (if entry.meal is some(meal) { pen.meal.kg == meal.kg })
-    and (if entry.meal is some(meal) and meal.kg > 0 {
-      pen.meal.pellet == meal.pellet
-    } else {
-      pen.meal.pellet == pen.ration.pellet
-    })
-    and (pen.basis == :recorded) == (entry.meal is not none)
-    and (if entry.temperature is some(reading) { pen.temperature == reading })
-    and (if entry.sample is some(each) { pen.fish.grams == pen.fish.count * each })
-    and (if entry.meal is none and (entry.is_fasting or is_in_fast) { pen.meal.kg == 0 })
-    and (if entry.meal is none and not entry.is_fasting and not is_in_fast {
-      pen.meal == pen.ration
-    })
-    and (if pen.fish.count == 0 { pen.meal.kg == 0 })
-    and (pen.basis == :empty) == (entry.meal is none and pen.fish.count == 0)
-    and (pen.basis == :fasting) == (entry.meal is none and pen.fish.count > 0 and entry.is_fasting)
-    and (pen.basis == :planned_fast)
-      == (entry.meal is none and pen.fish.count > 0 and not entry.is_fasting and is_in_fast)
-}
-
-// The dead take their share of the weight with them, then each harvest does, and the rest is the
-// estimate. Only a sample replaces that.
-spec fn is_thinned(entry: Entry, harvests: [Harvest], pen: PenDay) -> Bool {
-  losses = entry.losses else 0
-  alive = pen.morning.count - losses
-  alive_grams = pen.morning.grams - weight_of(losses, pen.morning.count, pen.morning.grams)
-  estimate = alive_grams - grams_in(pen.harvested)
-  are_harvested(harvests, alive, alive_grams, pen.harvested)
-    and pen.fish.count == alive - fish_in(pen.harvested)
-    and pen.weighing?.measured == entry.sample
-    and pen.fish.grams == estimate + (pen.weighing?.correction else 0)
-}
-
-// Each harvest has its own number of fish, which weigh their share of what the earlier ones left.
-spec fn are_harvested(harvests: [Harvest], count: Int, grams: Int, hauls: [Haul]) -> Bool {
-  hauls.size == harvests.size and every at, haul in hauls {
-    haul.id == harvests[at].id
-      and haul.fish.count == harvests[at].count
-      and haul.fish.grams
-        == weight_of(haul.fish.count, count - fish_in(hauls[..at]), grams - grams_in(hauls[..at]))
-  }
-}
-
-// The fish that plans take are gone by night, with their weight, and no others are.
-spec fn is_as_planned(plans: [Plan], pen: PenDay) -> Bool {
-  are_planned(plans, pen.evening.count, pen.evening.grams, pen.planned)
-    and pen.night.count + fish_in(pen.planned) == pen.evening.count
-    and pen.night.grams + grams_in(pen.planned) == pen.evening.grams
-}
-
-// Each plan takes what it asks for, or else all that the earlier ones left.
-spec fn are_planned(plans: [Plan], count: Int, grams: Int, hauls: [Haul]) -> Bool {
-  hauls.size == plans.size and every at, haul in hauls {
-    left = count - fish_in(hauls[..at])
-    haul.id == plans[at].id
-      and haul.fish.count
-        == (if plans[at].count is some(asked) and asked <= left { asked } else { left })
-      and haul.fish.grams == weight_of(haul.fish.count, left, grams - grams_in(hauls[..at]))
-  }
-}
-
-spec fn fish_in(hauls: [Haul]) -> Int { hauls.sum(haul => haul.fish.count) }
-
-spec fn grams_in(hauls: [Haul]) -> Int { hauls.sum(haul => haul.fish.grams) }
-
-// The water's temperature is estimated from this pen's own latest reading.
-spec fn is_tempered(farm: Farm, day: Day, entry: Entry, earlier: Reading?, pen: PenDay) -> Bool {
-  if entry.temperature is some(temperature) {
-    pen.latest_reading == Reading { day, temperature }
-  } else {
-    pen.latest_reading == earlier and pen.temperature == farm.normals.estimate(day, earlier)
-  }
-}
-
-// The ration comes from the row for the fish's weight at feeding time, at the day's temperature. By
-// evening the fish have grown on what they were really fed, at that row's FCR.
-spec fn is_fed(table: FeedingTable, pen: PenDay) -> Bool {
-  pen.evening.count == pen.fish.count and any row, band in table.bands {
-    table.is_row_for(row, pen.fish.average())
-      and pen.ration.pellet == band.pellet
-      and pen.rate == band.rate_at(pen.temperature)
-      and feeding.is_ration(pen.ration.kg, pen.fish.grams, pen.rate)
-      and feeding.is_growth(pen.evening.grams - pen.fish.grams, pen.meal.kg, band.fcr)
-  }
 }
 
 // No feed is projected for a day in a plan's fast, or for a pen whose fish have all left. Any other
@@ -465,33 +327,6 @@ pub proof fn only_fish_that_eat_get_rations(
 
   claim pen.fish.count + fish_in(pen.harvested)
     <= yesterday[at].night.count + net_moved(farm.movements, day, at)
-}
-
-// Typed feed has the size of the table's row for the pen's fish, unless it replaces some real feed.
-pub proof fn typed_feed_has_the_tables_size(
-  farm: Farm,
-  fasts: [Fast],
-  counted: [Plan],
-  day: Day,
-  yesterday: [PenDay],
-  today: [PenDay],
-  at: Size,
-  text: Str,
-  now: Day,
-) {
-  require follows(farm, fasts, counted, day, yesterday, today) and at < farm.pens.size
-
-  spec before = farm.pens[at].entry(day)
-  spec after = entries.typed(before, :feed, text, today[at], day, now) catch _ { Entry {} }
-  claim if after.meal is some(meal) {
-    if before.meal is some(replaced) and replaced.kg > 0 {
-      meal.pellet == replaced.pellet
-    } else {
-      any row, band in farm.table.bands {
-        farm.table.is_row_for(row, today[at].fish.average()) and meal.pellet == band.pellet
-      }
-    }
-  }
 }
 
 fn next_day(
@@ -546,7 +381,7 @@ fn next_day(
         and done.gone == yesterday[at].gone + fish_in(done.planned)
     }
 
-    var tended = tend(
+    var tended = pen_day.tend(
       farm,
       day,
       pen.entry(day),
@@ -559,7 +394,7 @@ fn next_day(
     }
 
     due = counted.filter(it => it.day == day and it.pen == i)
-    tended.planned = take_planned(edit tended.night, due)
+    tended.planned = pen_day.take_planned(edit tended.night, due)
     tended.gone = yesterday[i].gone + tended.evening.count - tended.night.count
     prove if every plan in counted { plan.day > day } { tended.planned.is_empty() }
     prove stocks[i].count == yesterday[i].night.count + net_moved(farm.movements, day, i)
@@ -624,114 +459,4 @@ fn transfer(edit stocks: List<Stock>, from: Size, movement: Movement) -> Stock {
 
   stocks[movement.to].take_in(moved)
   moved
-}
-
-// One pen's day, once fish have been moved in and out of it, and before any plan takes them.
-fn tend(
-  farm: Farm,
-  day: Day,
-  entry: Entry,
-  harvests: [Harvest],
-  is_in_fast: Bool,
-  take stock: Stock,
-  earlier: Reading?,
-) -> PenDay {
-  claim if succeeds {
-    identical(result.morning, old stock) and identical(result.night, result.evening)
-  }
-
-  claim if succeeds { result.fish.count == result.evening.count }
-
-  claim if succeeds {
-    result.evening.count == old stock.count - (entry.losses else 0) - harvests.sum(it => it.count)
-  }
-
-  claim if succeeds {
-    is_tended(farm, day, entry, harvests, is_in_fast, earlier, result)
-  }
-
-  // Only a record that can't be true is refused.
-  claim succeeds == census.is_possible(entry, old stock.count, harvests.sum(it => it.count))
-
-  spec morning = stock
-  losses = entry.losses else 0
-  if losses > stock.count { fail Reason.too_few(stock.count, losses) }
-  stock.lose(losses)
-  harvested = take_harvests(edit stock, harvests)
-
-  if stock.count == 0 and entry.sample is not none { fail Reason.nothing_to_weigh }
-  if stock.count == 0 and (entry.meal?.kg else 0) > 0 { fail Reason.nothing_to_feed }
-  weighing = entry.sample.map(measured => stock.weigh(day, measured))
-
-  latest_reading = entry.temperature.map(temperature => Reading { day, temperature }) else earlier
-  temperature = farm.normals.estimate(day, latest_reading)
-  band = farm.table.bands[farm.table.row_for(stock.fish_grams())]
-  rate = band.rate_at(temperature)
-  ration = Meal { kg: feeding.ration(stock.grams, rate), pellet: band.pellet }
-  basis = basis_of(entry, is_in_fast, stock)
-  meal = entry.feed_given() else if basis == :projected { ration } else { Meal { ..ration, kg: 0 } }
-
-  var evening = stock
-  if meal.kg > 0 {
-    evening.feed(meal.kg, feeding.growth(meal.kg, band.fcr), basis == :recorded)
-  }
-
-  PenDay {
-    morning: proof_only(morning),
-    harvested,
-    fish: stock,
-    evening,
-    night: evening,
-    weighing,
-    latest_reading,
-    temperature,
-    rate,
-    ration,
-    meal,
-    basis,
-  }
-}
-
-fn take_harvests(edit stock: Stock, harvests: [Harvest]) -> List<Haul> {
-  claim succeeds == (harvests.sum(it => it.count) <= old stock.count)
-  claim if succeeds {
-    are_harvested(harvests, old stock.count, old stock.grams, result)
-  }
-
-  claim if succeeds { fish_in(result) == harvests.sum(it => it.count) }
-
-  // No fish and no gram goes missing.
-  claim if succeeds {
-    stock.count + fish_in(result) == old stock.count
-      and stock.grams + grams_in(result) == old stock.grams
-  }
-
-  var hauls = List<Haul>()
-  for harvest in harvests {
-    if harvest.count > stock.count { fail Reason.too_few(stock.count, harvest.count) }
-    hauls.push(Haul { id: harvest.id, fish: stock.take_out(harvest.count) })
-  }
-
-  hauls
-}
-
-fn take_planned(edit stock: Stock, plans: [Plan]) -> List<Haul> {
-  claim are_planned(plans, old stock.count, old stock.grams, result)
-  claim stock.count + fish_in(result) == old stock.count
-  claim stock.grams + grams_in(result) == old stock.grams
-
-  var hauls = List<Haul>()
-  for plan in plans {
-    count = plan.takes_of(stock.count)
-    hauls.push(Haul { id: plan.id, fish: if count > 0 { stock.take_out(count) } else { Stock() } })
-  }
-
-  hauls
-}
-
-fn basis_of(entry: Entry, is_in_fast: Bool, stock: Stock) -> Basis {
-  if entry.meal is not none { return :recorded }
-  if stock.count == 0 { return :empty }
-  if entry.is_fasting { return :fasting }
-  if is_in_fast { :planned_fast } else { :projected }
 }

@@ -1,3 +1,4 @@
+import ./farm { Entry }
 import ./fixtures { fed, graded, plan_for, small_farm }
 
 const start: Day = 20_000

@@ -2,7 +2,8 @@
 // order.
 import ./barge { BargeDay, Forecast }
 import ./deliveries { Placed }
-import ./ledger { Ledger, PenDay }
+import ./ledger { Ledger }
+import ./pen_day { PenDay }
 import ./silo { Contents, Delivery, Silo, stored }
 import ./units { Day, Pellet }
 

@@ -1,6 +1,7 @@
 // Says in a sentence where a cell's figure comes from.
 import ../rules/farm { Entry, Farm, Harvest, Movement, Plan }
-import ../rules/ledger { Ledger, Misfit, PenDay }
+import ../rules/ledger { Ledger, Misfit }
+import ../rules/pen_day { PenDay }
 import ../rules/stock { Weighing }
 import ../rules/units { Day, FishGrams }
 import ../rules/words { number }

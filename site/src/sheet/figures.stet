@@ -1,7 +1,7 @@
 // What each cell of the sheet holds.
 import ../rules/entries { Measure }
 import ../rules/farm { Entry }
-import ../rules/ledger { PenDay }
+import ../rules/pen_day { PenDay }
 import ../rules/units { Day }
 
 // A row of the sheet.
