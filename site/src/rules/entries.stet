@@ -65,24 +65,24 @@ pub fn typed(
 pub proof fn typed_feed_has_the_tables_size(
   farm: Farm,
   fasts: [Fast],
-  counted: [Plan],
+  counted_plans: [Plan],
   day: Day,
-  yesterday: [PenDay],
-  today: [PenDay],
+  pens_before: [PenDay],
+  pens: [PenDay],
   at: Size,
   text: Str,
-  now: Day,
+  today: Day,
 ) {
-  require ledger.follows(farm, fasts, counted, day, yesterday, today) and at < farm.pens.size
+  require ledger.follows(farm, fasts, counted_plans, day, pens_before, pens) and at < farm.pens.size
 
   spec before = farm.pens[at].entry(day)
-  spec after = typed(before, :feed, text, today[at], day, now) catch _ { Entry {} }
+  spec after = typed(before, :feed, text, pens[at], day, today) catch _ { Entry {} }
   claim if after.meal is some(meal) {
     if before.meal is some(replaced) and replaced.kg > 0 {
       meal.pellet == replaced.pellet
     } else {
       any row, band in farm.table.bands {
-        farm.table.is_row_for(row, today[at].fish.average()) and meal.pellet == band.pellet
+        farm.table.is_row_for(row, pens[at].fish.average()) and meal.pellet == band.pellet
       }
     }
   }

@@ -1,7 +1,8 @@
 // Works out every pen's fish, weight and feed, one day after another, from the farm's records.
 //
 // Within a day, fish are first stocked and transferred, in the order that those were recorded. Then
-// each pen has its own day, which is in pen_day.stet.
+// each pen has its own day, which is in pen_day.stet. The words that the claims use, such as
+// `follows`, are defined in specs/ledger.stet.
 import ./census { agrees, agrees_on, count_on, net_moved }
 import ./farm { Farm, Harvest, Movement, Plan }
 import ./fasting { Fast }
@@ -10,18 +11,20 @@ import ./pen_day { PenDay, Reason, fish_in, is_as_planned, is_tended }
 import ./stock { Stock, weight_of }
 import ./units { Day }
 
+part specs/ledger
+
 // A record that can't be true, given those before it.
 pub data Conflict { day: Day, pen: Size, reason: Reason }
 
 // A transfer whose pen couldn't give its weight, so that its fish moved at `average` grams instead.
 pub data Misfit { movement: Movement, from: Size, average: Int, is_whole_pen: Bool }
 
-// `days[i][pen]` is that pen on the day `first + i`. Only the `counted` plans take fish.
+// `days[i][pen]` is that pen on the day `first + i`. Only the `counted_plans` take fish.
 pub data Ledger {
   first: Day,
   days: List<List<PenDay>>,
   fasts: List<Fast>,
-  counted: List<Plan>,
+  counted_plans: List<Plan>,
   misfits: List<Misfit>,
 }
 
@@ -49,13 +52,16 @@ pub fn Ledger.misfit_of(self, movement_id: Int) -> Misfit? {
 // of them, and needs its fish. Then the plan gives way, so that the record is never refused.
 pub fn run_with_plans(farm: Farm, from: Day, to: Day, today: Day) -> Ledger {
   claim succeeds == agrees(farm)
-  claim if succeeds { result == run(farm, from, to, counted: result.counted) }
   claim if succeeds {
-    every plan in result.counted { farm.plans.has(plan) and plan.day >= today }
+    result == run(farm, from, to, counted_plans: result.counted_plans)
+  }
+
+  claim if succeeds {
+    every plan in result.counted_plans { farm.plans.has(plan) and plan.day >= today }
   }
 
   claim if succeeds and census.has_no_record_after(farm, today) {
-    result.counted == farm.plans.filter(plan => plan.day >= today)
+    result.counted_plans == farm.plans.filter(plan => plan.day >= today)
   }
 
   // Up to and including today, a pen's fish follow from the records alone.
@@ -67,28 +73,29 @@ pub fn run_with_plans(farm: Farm, from: Day, to: Day, today: Day) -> Ledger {
     }
   }
 
-  var counted = farm.plans.filter(plan => plan.day >= today)
+  var counted_plans = farm.plans.filter(plan => plan.day >= today)
   loop {
-    invariant every plan in counted { farm.plans.has(plan) and plan.day >= today }
+    invariant every plan in counted_plans { farm.plans.has(plan) and plan.day >= today }
     invariant if census.has_no_record_after(farm, today) and agrees(farm) {
-      counted == farm.plans.filter(plan => plan.day >= today)
+      counted_plans == farm.plans.filter(plan => plan.day >= today)
     }
 
-    return run(farm, from, to, counted: counted) catch conflict {
-      at = counted.find_last_where(plan => plan.pen == conflict.pen and plan.day < conflict.day)
-        else return run(farm, from, to)
-      _ = counted.remove(at)
+    return run(farm, from, to, counted_plans: counted_plans) catch conflict {
+      at = counted_plans.find_last_where(
+        plan => plan.pen == conflict.pen and plan.day < conflict.day
+      ) else return run(farm, from, to)
+      _ = counted_plans.remove(at)
       continue
     }
   }
 }
 
 // Runs from the first record, or from `from` if that's earlier, through the last record or `to`.
-pub fn run(farm: Farm, from: Day, to: Day, counted: [Plan] = []) -> Ledger {
+pub fn run(farm: Farm, from: Day, to: Day, counted_plans: [Plan] = []) -> Ledger {
   // Whether it's refused depends on the records alone, and not on the days that were asked for,
   // unless a record comes after a plan that's counted.
-  claim if succeeds { agrees(farm) and result.counted == counted }
-  claim if every plan in counted { census.has_no_record_after(farm, plan.day) } {
+  claim if succeeds { agrees(farm) and result.counted_plans == counted_plans }
+  claim if every plan in counted_plans { census.has_no_record_after(farm, plan.day) } {
     succeeds == agrees(farm)
   }
 
@@ -124,12 +131,19 @@ pub fn run(farm: Farm, from: Day, to: Day, counted: [Plan] = []) -> Ledger {
 
   claim if succeeds {
     every i, pens in result.days {
-      follows(farm, result.fasts, counted, result.first + i, day_before(farm, result.days, i), pens)
+      follows(
+        farm,
+        result.fasts,
+        counted_plans,
+        result.first + i,
+        day_before(farm, result.days, i),
+        pens,
+      )
     }
   }
 
   claim if succeeds {
-    every i, pens in result.days { are_counted(farm, counted, result.first + i, pens) }
+    every i, pens in result.days { match_census(farm, counted_plans, result.first + i, pens) }
   }
 
   // Every plan has its fast, which goes by the temperatures that the sheet shows.
@@ -162,211 +176,76 @@ pub fn run(farm: Farm, from: Day, to: Day, counted: [Plan] = []) -> Ledger {
     invariant every earlier: Day { earlier >= day or agrees_on(farm, earlier) }
     invariant days.size == day - first
     invariant every i, pens in days {
-      follows(farm, fasts, counted, first + i, day_before(farm, days, i), pens)
+      follows(farm, fasts, counted_plans, first + i, day_before(farm, days, i), pens)
     }
 
-    invariant every i, pens in days { are_counted(farm, counted, first + i, pens) }
+    invariant every i, pens in days { match_census(farm, counted_plans, first + i, pens) }
     invariant every i, pens in days { have_readings(farm, first + i, pens) }
 
-    yesterday = if days.is_empty() { no_fish[..] } else { days[days.size - 1][..] }
-    prove if days.size > 0 { are_counted(farm, counted, day - 1, days[days.size - 1]) }
-    prove if days.size > 0 { are_counted(farm, counted, day - 1, yesterday) }
-    prove if days.size == 0 { are_counted(farm, counted, day - 1, yesterday) }
+    pens_before = if days.is_empty() { no_fish[..] } else { days[days.size - 1][..] }
+    prove if days.size > 0 {
+      match_census(farm, counted_plans, day - 1, days[days.size - 1])
+    }
+
+    prove if days.size > 0 { match_census(farm, counted_plans, day - 1, pens_before) }
+    prove if days.size == 0 { match_census(farm, counted_plans, day - 1, pens_before) }
     prove if days.size == 0 {
       every pen in farm.pens { fasting.latest_reading(pen, day - 1) is none }
     }
 
-    prove if days.size > 0 { have_readings(farm, day - 1, yesterday) }
+    prove if days.size > 0 { have_readings(farm, day - 1, pens_before) }
     spec before = days
-    days.push(next_day(farm, fasts, counted, day, yesterday, edit misfits))
+    days.push(next_day(farm, fasts, counted_plans, day, pens_before, edit misfits))
     prove every i in 0..days.size {
       identical(day_before(farm, days, i), day_before(farm, before, i))
     }
   }
 
-  Ledger { first, days, fasts, counted, misfits }
+  Ledger { first, days, fasts, counted_plans, misfits }
 }
 
-spec fn spans(ledger: Ledger, day: Int) -> Bool {
-  ledger.first <= day < ledger.first + ledger.days.size
-}
-
-// Each pen has the fish that the records give it, less those that plans have taken. None are taken
-// before the end of the first plan's day.
-spec fn are_counted(farm: Farm, counted: [Plan], day: Int, pens: [PenDay]) -> Bool {
-  pens.size == farm.pens.size and every at, pen in pens { is_counted(farm, counted, day, at, pen) }
-}
-
-spec fn is_counted(farm: Farm, counted: [Plan], day: Int, at: Int, pen: PenDay) -> Bool {
-  pen.gone >= 0
-    and pen.night.count + pen.gone == count_on(farm, at, day)
-    and (if every plan in counted { plan.day > day } { pen.gone == 0 })
-    and (if every plan in counted { plan.day >= day } { pen.fish.count == count_on(farm, at, day) })
-}
-
-spec fn have_readings(farm: Farm, day: Int, pens: [PenDay]) -> Bool {
-  Day.of(day) is some(known) and pens.size == farm.pens.size and every at, pen in pens {
-    pen.latest_reading == fasting.latest_reading(farm.pens[at], day)
-      and pen.temperature == farm.normals.estimate(known, pen.latest_reading)
-  }
-}
-
-// Every pen is empty before the ledger's first day.
-spec fn day_before(farm: Farm, days: [List<PenDay>], index: Int) -> [PenDay] {
-  if days.get(index - 1) is some(pens) { pens } else { farm.pens.map(_ => PenDay {}) }
-}
-
-// Whether a day's counts and weights follow from the evening before and the day's records.
-pub spec fn follows(
-  farm: Farm,
-  fasts: [Fast],
-  counted: [Plan],
-  day: Int,
-  yesterday: [PenDay],
-  today: [PenDay],
-) -> Bool {
-  opaque
-
-  claim if result { today.size == farm.pens.size }
-
-  Day.of(day) is some(known)
-    and yesterday.size == farm.pens.size
-    and today.size == farm.pens.size
-    and are_moved(
-      yesterday.map(pen => pen.night),
-      farm.movements,
-      day,
-      today.map(pen => pen.morning),
-    )
-    and every i, pen in farm.pens {
-      is_tended(
-        farm,
-        known,
-        pen.entry(known),
-        census.harvests_of(farm, i, day),
-        fasts.any(fast => fast.covers(i, known)),
-        yesterday[i].latest_reading,
-        today[i],
-      )
-        and is_as_planned(counted.filter(it => it.day == day and it.pen == i), today[i])
-        and today[i].gone == yesterday[i].gone + fish_in(today[i].planned)
-    }
-}
-
-// Each pen has last night's fish and those that came, less those that left. The farm's fish only
-// get heavier here by what's stocked, so transfers neither add nor lose any weight.
-spec fn are_moved(before: [Stock], movements: [Movement], day: Int, after: [Stock]) -> Bool {
-  after.size == before.size
-    and (every pen, stock in after {
-      stock.count == count_after(before, movements, day, pen)
-        and stock.grams == grams_after(before, movements, day, pen)
-    })
-    and after.sum(it => it.grams)
-      == before.sum(it => it.grams) + movements.sum(it => grams_stocked(it, day))
-}
-
-spec fn count_after(before: [Stock], movements: [Movement], day: Int, pen: Int) -> Int {
-  (before.get(pen)?.count else 0) + net_moved(movements, day, pen)
-}
-
-// Each transfer finds its pen as the earlier movements have left it.
-spec fn grams_after(before: [Stock], movements: [Movement], day: Int, pen: Int) -> Int {
-  last = movements.last() else return before.get(pen)?.grams else 0
-  earlier = movements[..movements.size - 1]
-  had = grams_after(before, earlier, day, pen)
-  if last.day != day { return had }
-  carried = match last.origin {
-    :stocked(each) => last.count * each
-    :pen(from) => grams_transferred(
-      last,
-      count_after(before, earlier, day, from),
-      grams_after(before, earlier, day, from),
-    )
-  }
-
-  arrived = if last.to == pen { carried } else { 0 }
-  left = if last.origin is :pen(from) and from == pen { carried } else { 0 }
-  had + arrived - left
-}
-
-// The fish have the weight that was given, if there are others to have the rest, at a gram or more
-// each. Otherwise they weigh their share of the pen.
-spec fn grams_transferred(movement: Movement, pen_count: Int, pen_grams: Int) -> Int {
-  staying = pen_count - movement.count
-  if movement.weighed is some(each) and 0 < staying <= pen_grams - movement.count * each {
-    return movement.count * each
-  }
-
-  weight_of(movement.count, pen_count, pen_grams)
-}
-
-spec fn grams_stocked(movement: Movement, day: Int) -> Int {
-  if movement.day == day and movement.origin is :stocked(each) { movement.count * each } else { 0 }
-}
-
-// No feed is projected for a day in a plan's fast, or for a pen whose fish have all left. Any other
-// ration is for just the fish that are there.
-pub proof fn only_fish_that_eat_get_rations(
-  farm: Farm,
-  fasts: [Fast],
-  counted: [Plan],
-  day: Day,
-  yesterday: [PenDay],
-  today: [PenDay],
-  at: Size,
-) {
-  require follows(farm, fasts, counted, day, yesterday, today) and at < farm.pens.size
-
-  spec pen = today[at]
-  claim if pen.fish.count == 0 { pen.meal.kg == 0 }
-  claim if farm.pens[at].entry(day).meal is none and pen.meal.kg > 0 {
-    feeding.is_ration(pen.meal.kg, pen.fish.grams, pen.rate) and every fast in fasts {
-      fast.plan.pen != at or day < fast.first or day > fast.plan.day
-    }
-  }
-
-  claim pen.fish.count + fish_in(pen.harvested)
-    <= yesterday[at].night.count + net_moved(farm.movements, day, at)
-}
-
+// Returns every pen on `day`, given each as it was on the day before.
 fn next_day(
   farm: Farm,
   fasts: [Fast],
-  counted: [Plan],
+  counted_plans: [Plan],
   day: Day,
-  yesterday: [PenDay],
+  pens_before: [PenDay],
   edit misfits: List<Misfit>,
 ) -> List<PenDay> {
-  require yesterday.size == farm.pens.size
-  proved require are_counted(farm, counted, day - 1, yesterday)
-  proved require every at, pen in yesterday {
+  require pens_before.size == farm.pens.size
+  proved require match_census(farm, counted_plans, day - 1, pens_before)
+  proved require every at, pen in pens_before {
     pen.latest_reading == fasting.latest_reading(farm.pens[at], day - 1)
   }
 
   claim if succeeds { agrees_on(farm, day) }
-  claim if census.has_no_record(farm, day) or every plan in counted { plan.day >= day } {
+  claim if census.has_no_record(farm, day) or every plan in counted_plans { plan.day >= day } {
     succeeds == agrees_on(farm, day)
   }
 
-  claim if succeeds { follows(farm, fasts, counted, day, yesterday, result) }
-  claim if succeeds { are_counted(farm, counted, day, result) }
+  claim if succeeds {
+    follows(farm, fasts, counted_plans, day, pens_before, result)
+  }
+
+  claim if succeeds { match_census(farm, counted_plans, day, result) }
   claim if succeeds { have_readings(farm, day, result) }
 
-  var stocks = yesterday.map(pen => pen.night)
+  var stocks = pens_before.map(pen => pen.night)
   move_fish(edit stocks, farm.movements, day, edit misfits)
 
-  var today = List<PenDay>()
+  var pens = List<PenDay>()
   for i, pen in farm.pens {
-    invariant today.size == i
-    invariant every at, done in today {
+    invariant pens.size == i
+    invariant every at, done in pens {
       census.is_possible(
         farm.pens[at].entry(day),
         stocks[at].count,
         census.fish_harvested(farm, at, day),
-      ) and is_counted(farm, counted, day, at, done)
+      ) and matches_census(farm, counted_plans, day, at, done)
     }
 
-    invariant every at, done in today {
+    invariant every at, done in pens {
       identical(done.morning, stocks[at])
         and is_tended(
           farm,
@@ -374,11 +253,11 @@ fn next_day(
           farm.pens[at].entry(day),
           census.harvests_of(farm, at, day),
           fasts.any(fast => fast.covers(at, day)),
-          yesterday[at].latest_reading,
+          pens_before[at].latest_reading,
           done,
         )
-        and is_as_planned(counted.filter(it => it.day == day and it.pen == at), done)
-        and done.gone == yesterday[at].gone + fish_in(done.planned)
+        and is_as_planned(counted_plans.filter(it => it.day == day and it.pen == at), done)
+        and done.gone == pens_before[at].gone + fish_in(done.planned)
     }
 
     var tended = pen_day.tend(
@@ -388,21 +267,21 @@ fn next_day(
       farm.harvests.filter(it => it.day == day and it.pen == i),
       fasts.any(fast => fast.covers(i, day)),
       stocks[i],
-      yesterday[i].latest_reading,
+      pens_before[i].latest_reading,
     ) catch Reason(reason) {
       fail Conflict { day, pen: i, reason }
     }
 
-    due = counted.filter(it => it.day == day and it.pen == i)
+    due = counted_plans.filter(it => it.day == day and it.pen == i)
     tended.planned = pen_day.take_planned(edit tended.night, due)
-    tended.gone = yesterday[i].gone + tended.evening.count - tended.night.count
-    prove if every plan in counted { plan.day > day } { tended.planned.is_empty() }
-    prove stocks[i].count == yesterday[i].night.count + net_moved(farm.movements, day, i)
-    prove is_counted(farm, counted, day, i, tended)
-    today.push(tended)
+    tended.gone = pens_before[i].gone + tended.evening.count - tended.night.count
+    prove if every plan in counted_plans { plan.day > day } { tended.planned.is_empty() }
+    prove stocks[i].count == pens_before[i].night.count + net_moved(farm.movements, day, i)
+    prove matches_census(farm, counted_plans, day, i, tended)
+    pens.push(tended)
   }
 
-  today
+  pens
 }
 
 fn move_fish(
@@ -435,12 +314,6 @@ fn move_fish(
         }
       }
     }
-  }
-}
-
-spec fn can_move(before: [Stock], movements: [Movement], at: Int, day: Day) -> Bool {
-  if movements.get(at) is some(movement) and movement.day == day and movement.origin is :pen(from) {
-    movement.count <= count_after(before, movements[..at], day, from)
   }
 }
 
