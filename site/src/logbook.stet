@@ -8,6 +8,7 @@ import ./forms/forms
 import ./rules/deliveries
 import ./rules/farm { Farm }
 import ./rules/harvests
+import ./rules/ids
 import ./rules/ledger { Ledger }
 import ./rules/movements
 import ./rules/plans
@@ -124,10 +125,9 @@ fn records(farm: Farm, fish: Ledger) -> List<Record> {
 fn change(record: Record) {
   id = record.number
   forms.open(match record.kind {
-    :stocking | :transfer =>
-      :movement(book.farm.movements.first_where(it => it.id == id) else return)
-    :harvest => :harvest(book.farm.harvests.first_where(it => it.id == id) else return)
-    :plan => :plan(book.farm.plans.first_where(it => it.id == id) else return)
+    :stocking | :transfer => :movement(ids.find(book.farm.movements, id) else return)
+    :harvest => :harvest(ids.find(book.farm.harvests, id) else return)
+    :plan => :plan(ids.find(book.farm.plans, id) else return)
     :delivery | :booking => :delivery(deliveries.find(book.farm.silos, id) else return)
     :level => return
   })

@@ -4,6 +4,7 @@ import ../book
 import ../rules/amounts
 import ../rules/barge
 import ../rules/deliveries { Placed }
+import ../rules/ids
 import ../rules/meanwhile
 import ../rules/orders
 import ../rules/silo { Delivery }
@@ -22,8 +23,8 @@ pub view DeliveryForm(original: Placed?, on.close) {
   var kg = original.map(it => "{it.delivery.kg}") else ""
   var has_arrived = original?.delivery.has_arrived else false
   var problem = ""
-  live id = original?.delivery.id else deliveries.new_id
-  live is_new = @id == deliveries.new_id
+  live id = original?.delivery.id else ids.new_id
+  live is_new = @id == ids.new_id
 
   fn entered() -> Placed {
     load = amounts.load_kg(@kg, "A delivery")
@@ -36,7 +37,7 @@ pub view DeliveryForm(original: Placed?, on.close) {
 
   fn finish(is_deleted: Bool = false) {
     book.change(farm => {
-      meanwhile.check_delivery(@opened_on, farm, @id)
+      meanwhile.check(@opened_on, farm, :delivery(@id))
       if is_deleted {
         deliveries.remove(edit farm.silos, @id)
       } else {

@@ -4,6 +4,7 @@ import ../book
 import ../rules/amounts
 import ../rules/farm { Harvest, Plan }
 import ../rules/harvests
+import ../rules/ids
 import ../rules/meanwhile
 import ../rules/plans
 import ../rules/units { FishGrams }
@@ -20,16 +21,16 @@ pub view HarvestForm(original: Harvest? = none, completes: Plan? = none, on.clos
   fn entered() -> Harvest {
     fish = amounts.fish_count(@count)
     weighed: FishGrams? = if @grams.is_blank() { none } else { amounts.fish_grams(@grams) }
-    id = original?.id else harvests.new_id
+    id = original?.id else ids.new_id
     Harvest { id, day: frame.chosen_day(@date), pen: @pen, count: fish, weighed }
   }
 
   fn save() {
     book.change(farm => {
       harvest = entered()
-      meanwhile.check_harvest(@opened_on, farm, harvest.id)
+      meanwhile.check(@opened_on, farm, :harvest(harvest.id))
       if completes is some(plan) {
-        meanwhile.check_plan(@opened_on, farm, plan.id)
+        meanwhile.check(@opened_on, farm, :plan(plan.id))
         plans.complete(edit farm, plan.id, harvest, book.fish, book.today)
       } else {
         harvests.put(edit farm, harvest, book.today)

@@ -6,6 +6,7 @@ import ../driver {
 import ../rules/deliveries
 import ../rules/farm { Entry, Farm, Harvest, Movement, Pen }
 import ../rules/fixtures { plan_for, small_farm }
+import ../rules/ids
 import ../rules/layout
 import ../rules/movements
 import ../rules/silo { Delivery, Silo }
@@ -103,8 +104,8 @@ fn happen(edit farm: Farm, meanwhile: Meanwhile) {
     }
     :new_numbers => {
       movements.remove(edit farm, 3)
-      movements.put(edit farm, Movement { ..farm.movements[0], id: movements.new_id }, today)
-      delivery = Delivery { id: deliveries.new_id, day: today, pellet: :mm9, kg: 900 }
+      movements.put(edit farm, Movement { ..farm.movements[0], id: ids.new_id }, today)
+      delivery = Delivery { id: ids.new_id, day: today, pellet: :mm9, kg: 900 }
       deliveries.remove(edit farm.silos, 1)
       deliveries.put(edit farm.silos, deliveries.Placed { silo: 2, delivery }, today)
       farm.harvests.clear()

@@ -3,6 +3,7 @@ import time
 import ../book
 import ../rules/amounts
 import ../rules/farm { Movement, Origin }
+import ../rules/ids
 import ../rules/ledger
 import ../rules/meanwhile
 import ../rules/movements
@@ -36,14 +37,14 @@ pub view MovementForm(is_transfer: Bool, original: Movement?, on.close) {
       none
     }
 
-    id = original?.id else movements.new_id
+    id = original?.id else ids.new_id
     Movement { id, day: frame.chosen_day(@date), origin, to: @to, count: fish, weighed }
   }
 
   fn save() {
     book.change(farm => {
       movement = entered()
-      meanwhile.check_movement(@opened_on, farm, movement.id)
+      meanwhile.check(@opened_on, farm, :movement(movement.id))
       movements.put(edit farm, movement, book.today)
     }) catch refused {
       @problem = refused.message
@@ -103,7 +104,7 @@ fn first_empty_pen() -> Size? {
 
 fn preview_of(movement: Movement) -> Preview {
   var trial = copy book.farm
-  movements.put(edit trial, movement, book.today)
+  id = movements.put(edit trial, movement, book.today)
   fish = ledger.run(trial, movement.day, movement.day)
   var lines = List<Text>()
   for index, pen in fish.on(movement.day) {
@@ -116,12 +117,6 @@ fn preview_of(movement: Movement) -> Preview {
         "{name} then has {count} fish of {words.number(pen.fish.fish_grams())} g."
       }
     )
-  }
-
-  id = if movement.id == movements.new_id {
-    trial.movements[trial.movements.size - 1].id
-  } else {
-    movement.id
   }
 
   Preview {

@@ -3,6 +3,7 @@ import time
 import ../book
 import ../rules/amounts
 import ../rules/farm { Plan }
+import ../rules/ids
 import ../rules/ledger
 import ../rules/meanwhile
 import ../rules/plans
@@ -25,7 +26,7 @@ pub view PlanForm(original: Plan?, on.close) {
     is_all = @count.trim().lower_ascii() is "" | "all"
     fish: FishCount? = if is_all { none } else { amounts.fish_count(@count) }
     Plan {
-      id: original?.id else plans.new_id,
+      id: original?.id else ids.new_id,
       day: frame.chosen_day(@date),
       pen: @pen,
       count: fish,
@@ -36,7 +37,7 @@ pub view PlanForm(original: Plan?, on.close) {
   fn save() {
     book.change(farm => {
       plan = entered()
-      meanwhile.check_plan(@opened_on, farm, plan.id)
+      meanwhile.check(@opened_on, farm, :plan(plan.id))
       plans.put(edit farm, plan, book.fish, book.today)
     }) catch refused {
       @problem = refused.message

@@ -19,7 +19,7 @@ pub view SoundingForm(first_choice: Size, on.close) {
 
   fn save() {
     book.change(farm => {
-      meanwhile.check_silos(@opened_on, farm)
+      meanwhile.check(@opened_on, farm, :level)
       day = frame.chosen_day(@date)
       check_has_come(day, book.today)
       found = amounts.level_kg(@kg)

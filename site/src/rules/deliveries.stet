@@ -1,10 +1,8 @@
 // Books, moves and removes deliveries.
+import ./ids { new_id }
 import ./refusal { check_has_come, refuse }
 import ./silo { Delivery, Silo }
 import ./units { Day }
-
-// A delivery that hasn't been saved yet has this id.
-pub const new_id = 0
 
 // A delivery, and the position of the silo that it's for.
 pub data Placed { silo: Size, delivery: Delivery }
@@ -47,15 +45,23 @@ pub fn put(edit silos: List<Silo>, placed: Placed, today: Day) -> ignorable Int 
       and is_added(old silos, silos, placed.silo, Delivery { ..placed.delivery, id: result })
   }
 
+  // Its id is above every other, in any silo.
+  claim if succeeds and placed.delivery.id == new_id {
+    result > new_id and every silo in old silos {
+      every other in silo.deliveries { other.id < result }
+    }
+  }
+
   day = placed.delivery.day
   if placed.silo >= silos.size { refuse("That silo has been removed.") }
   if day > today + units.days_ahead { refuse("Deliveries can be booked up to 180 days ahead.") }
   if placed.delivery.has_arrived or day < today { check_has_come(day, today) }
 
-  id = if placed.delivery.id == new_id { unused_id(silos) } else { placed.delivery.id }
+  is_new = placed.delivery.id == new_id
+  id = if is_new { ids.unused_id(all(silos).map(it => it.delivery.id)) } else { placed.delivery.id }
   remove(edit silos, id)
   prove every silo in silos { silo.deliveries.filter(it => it.id == id) == [] }
-  prove if placed.delivery.id == new_id {
+  prove if is_new {
     every at, was in old silos { silos[at].deliveries == was.deliveries }
   }
 
@@ -91,15 +97,6 @@ pub spec fn is_added(before: [Silo], after: [Silo], to: Size, delivery: Delivery
     identical(after[at], Silo { ..was, deliveries: after[at].deliveries })
       and after[at].deliveries == was.deliveries + if at == to { [delivery] } else { [] }
   }
-}
-
-fn unused_id(silos: [Silo]) -> Int {
-  claim result > new_id
-  claim every silo in silos {
-    every delivery in silo.deliveries { delivery.id < result }
-  }
-
-  max(all(silos).map(it => it.delivery.id).max() else new_id, new_id) + 1
 }
 
 pub fn remove(edit silos: List<Silo>, id: Int) {

@@ -2,6 +2,7 @@
 // estimates: those are worked out from it each time, so they have nowhere to overwrite it.
 import json { Json }
 import ./feeding { FeedingTable }
+import ./ids
 import ./sea { Normals }
 import ./silo { Silo }
 import ./units { Celsius, DailyKg, Day, DegreeDays, FishCount, FishGrams, Losses, Name, Pellet }
@@ -64,6 +65,24 @@ pub Movement is Json
 pub Harvest is Json
 pub Plan is Json
 pub Farm is Json
+
+pub Movement is ids.Record {
+  fn record_id(self) -> Int { @id }
+
+  fn with_id(self, id: Int) -> Movement { Movement { ..self, id } }
+}
+
+pub Harvest is ids.Record {
+  fn record_id(self) -> Int { @id }
+
+  fn with_id(self, id: Int) -> Harvest { Harvest { ..self, id } }
+}
+
+pub Plan is ids.Record {
+  fn record_id(self) -> Int { @id }
+
+  fn with_id(self, id: Int) -> Plan { Plan { ..self, id } }
+}
 
 // The recorded feed, unless it's 0 kg, which has no pellet size to keep.
 pub fn Entry.feed_given(self) -> Meal? {

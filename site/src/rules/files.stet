@@ -4,13 +4,9 @@ import json
 import ./checked
 import ./deliveries
 import ./farm { Farm }
-import ./harvests
+import ./ids
 import ./ledger { Ledger }
-import ./movements
-import ./plans
 import ./units { Day }
-
-const largest_id = 1 << 62
 
 pub fn backup(farm: Farm) -> Text { json.encode(farm) }
 
@@ -30,14 +26,11 @@ pub fn read_backup(text: Str) -> Farm? {
   found
 }
 
-// A backup that was made elsewhere may count from 0, which a form would take for a new record, or
-// have a number so large that there's no next one.
 fn has_unusable_id(farm: Farm) -> Bool {
-  farm.movements.any(it => it.id == movements.new_id or it.id > largest_id)
-    or farm.harvests.any(it => it.id == harvests.new_id or it.id > largest_id)
-    or farm.plans.any(it => it.id == plans.new_id or it.id > largest_id)
-    or deliveries.all(farm.silos)
-      .any(it => it.delivery.id == deliveries.new_id or it.delivery.id > largest_id)
+  farm.movements.any(it => not ids.is_usable(it.id))
+    or farm.harvests.any(it => not ids.is_usable(it.id))
+    or farm.plans.any(it => not ids.is_usable(it.id))
+    or deliveries.all(farm.silos).any(it => not ids.is_usable(it.delivery.id))
 }
 
 fn number_records(edit farm: Farm) {

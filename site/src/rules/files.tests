@@ -1,6 +1,7 @@
 import ./example
 import ./farm { Entry, Harvest, Movement }
 import ./fixtures { fed, graded, small_farm }
+import ./movements
 import ./silo { Delivery }
 
 const today: Day = 20_878
@@ -63,7 +64,7 @@ test "a backup whose record has the largest number there is can be added to" {
   var made = small_farm(today)
   made.movements[0].id = Int.max_value()
   var farm = read_backup(backup(made)) else panic("its records agree")
-  movements.put(edit farm, Movement { ..farm.movements[0], id: movements.new_id }, today)
+  movements.put(edit farm, Movement { ..farm.movements[0], id: ids.new_id }, today)
   expect farm.movements.size == 3
 }
 
@@ -78,10 +79,10 @@ fn without_numbers(farm: Farm) -> Farm {
 }
 
 test "however a backup numbers its records, each is kept, and can be corrected or added to" (
-  ids: Set<Int>,
+  numbers: Set<Int>,
 ) {
   var made = Farm { ..small_farm(today), movements: [] }
-  for id in ids {
+  for id in numbers {
     count = made.movements.size + 1
     made.movements.push(Movement { id, day: today, origin: :stocked(100), to: 0, count })
     made.silos[count % 3].deliveries.push(Delivery { id, day: today, pellet: :mm6, kg: count })
@@ -90,19 +91,20 @@ test "however a backup numbers its records, each is kept, and can be corrected o
   var farm = read_backup(backup(made)) else panic("its records agree")
   expect without_numbers(farm) == without_numbers(made)
   for movement in copy farm.movements {
-    for id in [movement.id, movements.new_id] {
+    for id in [movement.id, ids.new_id] {
       movements.put(edit farm, Movement { ..movement, id }, today)
     }
   }
 
   for placed in deliveries.all(farm.silos) {
-    for id in [placed.delivery.id, deliveries.new_id] {
+    for id in [placed.delivery.id, ids.new_id] {
       delivery = Delivery { ..placed.delivery, id }
       deliveries.put(edit farm.silos, deliveries.Placed { ..placed, delivery }, today)
     }
   }
 
-  expect farm.movements.size == 2 * ids.size and deliveries.all(farm.silos).size == 2 * ids.size
+  expect farm.movements.size == 2 * numbers.size
+    and deliveries.all(farm.silos).size == 2 * numbers.size
   expect read_backup(backup(farm)).map(without_numbers) == without_numbers(farm)
 }
 

@@ -1,27 +1,20 @@
 // Records harvests.
 import ./farm { Farm, Harvest }
+import ./ids { new_id }
 import ./refusal { check_has_come, refuse }
 import ./units { Day }
 
-// A harvest that hasn't been saved yet has this id.
-pub const new_id = 0
-
-// Adds a harvest, or replaces the one that has its id. That keeps its place, since those on one day
-// happen in the order that they were recorded.
-pub fn put(edit farm: Farm, harvest: Harvest, today: Day) {
+// Adds a harvest, or replaces the one that has its id, and returns that id.
+pub fn put(edit farm: Farm, harvest: Harvest, today: Day) -> ignorable Int {
   claim succeeds == (refusal.can_be_recorded(harvest.day, today) and harvest.pen < farm.pens.size)
   claim if fails { identical(farm, old farm) }
   claim identical(farm, Farm { ..old farm, harvests: farm.harvests })
   claim if succeeds { is_put(old farm.harvests, harvest, farm.harvests) }
+  claim if succeeds { farm.harvests.has(Harvest { ..harvest, id: result }) }
 
   check_has_come(harvest.day, today)
   if harvest.pen >= farm.pens.size { refuse("That pen has been removed.") }
-
-  if harvest.id != new_id and farm.harvests.find_where(it => it.id == harvest.id) is some(at) {
-    farm.harvests[at] = harvest
-  } else {
-    farm.harvests.push(Harvest { ..harvest, id: unused_id(farm.harvests.map(it => it.id)) })
-  }
+  ids.put(edit farm.harvests, harvest)
 }
 
 // It's there as it was entered, and every other harvest keeps its place, its pen and its fish.
@@ -34,12 +27,6 @@ pub spec fn is_put(before: [Harvest], harvest: Harvest, after: [Harvest]) -> Boo
       and added.id != new_id
       and every other in before { other.id != added.id }
   }
-}
-
-pub fn unused_id(ids: [Int]) -> Int {
-  claim result > new_id and every id in ids { id < result }
-
-  max(ids.max() else new_id, new_id) + 1
 }
 
 pub fn remove(edit farm: Farm, id: Int) {

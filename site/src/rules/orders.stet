@@ -2,6 +2,7 @@
 // order.
 import ./barge { BargeDay, Forecast }
 import ./deliveries { Placed }
+import ./ids
 import ./ledger { Ledger }
 import ./pen_day { PenDay }
 import ./silo { Contents, Delivery, Silo, stored }
@@ -96,7 +97,7 @@ pub fn order(days: [BargeDay], today: Day, pellet: Pellet) -> Order {
 pub fn offer(silos: [Silo], fish: Ledger, today: Day, through: Day, pellet: Pellet) -> Placed? {
   require fish.first <= today <= through
   claim if result is some(Placed { silo: at, delivery: load }) {
-    load.id == deliveries.new_id
+    load.id == ids.new_id
       and load.pellet == pellet
       and not load.has_arrived
       and today <= load.day <= through
@@ -145,7 +146,7 @@ fn shortfall(days: [BargeDay], pellet: Pellet) -> Int {
 fn propose(silos: [Silo], days: [BargeDay], today: Day, pellet: Pellet) -> (Size, Delivery)? {
   require days.all(day => day.silos.size == silos.size and day.demand(pellet).lacking >= 0)
   claim if result is some((at, load)) {
-    load.id == deliveries.new_id
+    load.id == ids.new_id
       and load.pellet == pellet
       and not load.has_arrived
       and today <= load.day < today + days.size
@@ -172,7 +173,7 @@ fn propose(silos: [Silo], days: [BargeDay], today: Day, pellet: Pellet) -> (Size
     room = silos[best].capacity - mornings[best].kg
     fitting = if room < order_step_kg { room } else { room / order_step_kg * order_step_kg }
     kg = min(order(days[ahead..], day, pellet).kg, fitting)
-    return (best, Delivery { id: deliveries.new_id, day, pellet, kg })
+    return (best, Delivery { id: ids.new_id, day, pellet, kg })
   }
 
   none

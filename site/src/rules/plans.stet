@@ -2,18 +2,15 @@
 // shows, from before the change.
 import ./farm { Entry, Farm, Harvest, Pen, Plan }
 import ./harvests
+import ./ids { new_id }
 import ./ledger { Ledger }
 import ./refusal { refuse }
 import ./units { Day, DegreeDays }
 import ./words
 
-// A plan that hasn't been saved yet has this id.
-pub const new_id = harvests.new_id
-
 pub const usual_degree_days: DegreeDays = 40
 
-// Adds a plan, or replaces the one that has its id, and returns that id. A plan keeps its place,
-// since those on one day take their fish in the order that they were made.
+// Adds a plan, or replaces the one that has its id, and returns that id.
 pub fn put(edit farm: Farm, plan: Plan, fish: Ledger, today: Day) -> ignorable Int {
   claim succeeds == (today <= plan.day <= today + 180 and plan.pen < old farm.pens.size)
   claim if fails { identical(farm, old farm) }
@@ -42,15 +39,11 @@ pub fn put(edit farm: Farm, plan: Plan, fish: Ledger, today: Day) -> ignorable I
 
   if plan.pen >= farm.pens.size { refuse("That pen has been removed.") }
 
-  if plan.id != new_id and farm.plans.find_where(it => it.id == plan.id) is some(at) {
-    if farm.plans[at] != plan { mark_past_fast(edit farm.pens, plan.id, fish, today) }
-    farm.plans[at] = plan
-    return plan.id
+  if plan.id != new_id and ids.find(farm.plans, plan.id) is some(was) and was != plan {
+    mark_past_fast(edit farm.pens, plan.id, fish, today)
   }
 
-  id = harvests.unused_id(farm.plans.map(it => it.id))
-  farm.plans.push(Plan { ..plan, id })
-  id
+  ids.put(edit farm.plans, plan)
 }
 
 pub fn remove(edit farm: Farm, id: Int, fish: Ledger, today: Day) {
