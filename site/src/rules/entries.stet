@@ -5,7 +5,7 @@ import ./fasting { Fast }
 import ./ledger
 import ./pen_day { PenDay }
 import ./refusal { refuse }
-import ./units { DailyKg, Day, FishGrams, Losses, Pellet }
+import ./units { Day, Pellet }
 import ./words
 
 // The sheet has one row of each for every pen.
@@ -52,12 +52,12 @@ pub fn typed(
 
   match measure {
     :feed => {
-      meal = Meal { kg: read_feed(text), pellet: shown.meal.pellet }
+      meal = Meal { kg: amounts.feed_kg(text), pellet: shown.meal.pellet }
       Entry { ..entry, meal, is_fasting: false }
     }
-    :losses => Entry { ..entry, losses: read_losses(text) }
+    :losses => Entry { ..entry, losses: amounts.losses(text) }
     :temperature => Entry { ..entry, temperature: amounts.temperature(text) }
-    :weight => Entry { ..entry, sample: read_sample(text) }
+    :weight => Entry { ..entry, sample: amounts.sample_grams(text) }
   }
 }
 
@@ -201,18 +201,4 @@ spec fn keeps_records(before: Entry, after: Entry) -> Bool {
     and after.losses == before.losses
     and after.temperature == before.temperature
     and after.sample == before.sample
-}
-
-fn read_feed(text: Str) -> DailyKg {
-  DailyKg.of(words.read_whole(text) else -1)
-    else refuse("Feed is a whole number of kilograms, from 0 to 100 000.")
-}
-
-fn read_losses(text: Str) -> Losses {
-  Losses.of(words.read_whole(text) else -1) else refuse("Losses are a whole number of fish.")
-}
-
-fn read_sample(text: Str) -> FishGrams {
-  FishGrams.of(words.read_whole(text) else -1)
-    else refuse("A sample is the average fish in whole grams, from 1 to 20 000.")
 }

@@ -1,6 +1,6 @@
 import ./fixtures { fed }
 import ./refusal { Refusal }
-import ./units { Celsius }
+import ./units { Celsius, DailyKg, FishGrams }
 
 const today: Day = 20_826
 const shown = PenDay { meal: Meal { kg: 900, pellet: :mm9 }, basis: :projected }
