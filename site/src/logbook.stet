@@ -4,6 +4,7 @@ import icons { Icon }
 import time
 import extra/data_table { DataTable }
 import ./book
+import ./describe
 import ./forms/forms
 import ./rules/deliveries
 import ./rules/farm { Farm }
@@ -14,7 +15,6 @@ import ./rules/movements
 import ./rules/plans
 import ./rules/units { Day }
 import ./rules/words
-import ./sheet/explain
 
 type Kind = stocking | transfer | harvest | plan | delivery | booking | level
 
@@ -86,12 +86,12 @@ fn records(farm: Farm, fish: Ledger) -> List<Record> {
   var found = farm.movements.map(movement => Record {
     date: units.date_of(movement.day),
     kind: if movement.origin is :pen(_) { :transfer } else { :stocking },
-    details: explain.describe_in_full(farm, fish, movement),
+    details: describe.movement_in_full(farm, fish, movement),
     number: movement.id,
   })
 
   for harvest in farm.harvests {
-    details = explain.describe_harvest(farm, harvest)
+    details = describe.harvest(farm, harvest)
     found.push(Record {
       date: units.date_of(harvest.day),
       kind: :harvest,
@@ -102,7 +102,7 @@ fn records(farm: Farm, fish: Ledger) -> List<Record> {
 
   for plan in farm.plans {
     fast = plan.degree_days.with_noun("degree-day", "degree-days")
-    details = "Plan to {explain.aim_of(farm, plan)}, with a fast of {fast}"
+    details = "Plan to {describe.aim_of(farm, plan)}, with a fast of {fast}"
     found.push(Record { date: units.date_of(plan.day), kind: :plan, details, number: plan.id })
   }
 

@@ -1,6 +1,7 @@
 // Records a stocking or a transfer, or changes one, and shows the pens as it would leave them.
 import time
 import ../book
+import ../describe
 import ../rules/amounts
 import ../rules/farm { Movement, Origin }
 import ../rules/ids
@@ -9,7 +10,6 @@ import ../rules/meanwhile
 import ../rules/movements
 import ../rules/units { FishGrams }
 import ../rules/words
-import ../sheet/explain
 import ./frame { DateField, FormDialog, PenField }
 
 data Preview { lines: List<Text>, trouble: Text? }
@@ -121,6 +121,6 @@ fn preview_of(movement: Movement) -> Preview {
 
   Preview {
     lines,
-    trouble: fish.misfit_of(id).map(misfit => "{explain.unused_weight(trial, misfit)}."),
+    trouble: fish.misfit_of(id).map(misfit => "{describe.unused_weight(trial, misfit)}."),
   }
 }

@@ -1,6 +1,7 @@
 // Plans a harvest or changes a plan, and shows its fish and its fast before it's saved.
 import time
 import ../book
+import ../describe
 import ../rules/amounts
 import ../rules/farm { Plan }
 import ../rules/ids
@@ -9,7 +10,6 @@ import ../rules/meanwhile
 import ../rules/plans
 import ../rules/units { FishCount }
 import ../rules/words { number }
-import ../sheet/explain
 import ./frame { DateField, FormDialog, PenField }
 
 data Preview { text: Text?, trouble: Text? }
@@ -85,7 +85,7 @@ fn preview_of(entered: Plan) -> Preview? {
   plan = Plan { ..entered, id }
   fish = ledger.run_with_plans(trial, book.today, plan.day, book.today)
   fast = try fish.fast_of(id)
-  trouble = explain.plan_trouble(trial, fish, plan, book.today)
+  trouble = describe.plan_trouble(trial, fish, plan, book.today)
   if fish.planned(plan) is some(taken) and taken.count > 0 {
     load = "{number(taken.count)} fish of {number(taken.fish_grams())} g, {words.tonnes(taken.grams / 1000)}"
     return Preview { text: "{load}, fasting from {words.day(fast.first)}.", trouble }

@@ -1,9 +1,10 @@
 // Says in a sentence where a cell's figure comes from.
-import ../rules/farm { Entry, Farm, Harvest, Movement, Plan }
-import ../rules/ledger { Ledger, Misfit }
+import ../describe
+import ../rules/farm { Entry, Farm }
+import ../rules/ledger { Ledger }
 import ../rules/pen_day { PenDay }
 import ../rules/stock { Weighing }
-import ../rules/units { Day, FishGrams }
+import ../rules/units { Day }
 import ../rules/words { number }
 import ./figures { Line }
 
@@ -35,75 +36,22 @@ fn feed(pen: PenDay, has_passed: Bool) -> Text {
 fn planned_fast(farm: Farm, fish: Ledger, pen: Size, day: Day) -> Text {
   names = fish.fasts
     .filter(fast => fast.covers(pen, day))
-    .map(fast => "the plan to {aim_of(farm, fast.plan)} on {words.day(fast.plan.day)}")
+    .map(fast => "the plan to {describe.aim_of(farm, fast.plan)} on {words.day(fast.plan.day)}")
   "Fasting for {names.join(", and for ")}. Press F to mark the day as your own."
 }
 
 fn count(farm: Farm, fish: Ledger, index: Size, day: Day) -> Text {
   var sentences = farm.movements
     .filter(movement => movement.day == day and movement.touches(index))
-    .map(movement => "{describe_in_full(farm, fish, movement)}.")
+    .map(movement => "{describe.movement_in_full(farm, fish, movement)}.")
   for harvest in farm.harvests {
     if harvest.day == day and harvest.pen == index {
-      sentences.push("{describe_harvest(farm, harvest)}.")
+      sentences.push("{describe.harvest(farm, harvest)}.")
     }
   }
 
   sentences.push("{number(fish.on(day)[index].fish.count)} fish are left in the pen.")
   sentences.join(" ")
-}
-
-pub fn describe(farm: Farm, movement: Movement) -> Text {
-  (fish, to) = (number(movement.count), farm.pens[movement.to].name)
-  match movement.origin {
-    :stocked(grams) => "{fish} fish of {number(grams)} g stocked in {to}"
-    :pen(from) =>
-      "{fish} fish{of_weight(movement.weighed)} moved from {farm.pens[from].name} to {to}"
-  }
-}
-
-pub fn describe_in_full(farm: Farm, fish: Ledger, movement: Movement) -> Text {
-  misfit = fish.misfit_of(movement.id) else return describe(farm, movement)
-  "{describe(farm, movement)}. {unused_weight(farm, misfit)}"
-}
-
-// Says why a transfer's weight isn't used, in a sentence that has no full stop yet.
-pub fn unused_weight(farm: Farm, misfit: Misfit) -> Text {
-  pen = farm.pens[misfit.from].name
-  why = if misfit.is_whole_pen {
-    "No fish stay in {pen}, so the moved fish"
-  } else {
-    "{pen} can't spare that weight, so they"
-  }
-
-  "{why} count at its average, {number(misfit.average)} g"
-}
-
-pub fn describe_harvest(farm: Farm, harvest: Harvest) -> Text {
-  each = of_weight(harvest.weighed)
-  "{number(harvest.count)} fish{each} harvested from {farm.pens[harvest.pen].name}"
-}
-
-fn of_weight(weighed: FishGrams?) -> Text { weighed.map(grams => " of {number(grams)} g") else "" }
-
-// As in "harvest 500 fish from Pen 1", to follow the words "plan to".
-pub fn aim_of(farm: Farm, plan: Plan) -> Text {
-  fish = plan.count.map(count => number(count)) else "all the"
-  "harvest {fish} fish from {farm.pens[plan.pen].name}"
-}
-
-// Returns why a plan doesn't get the fish that it asks for, if it doesn't.
-pub fn plan_trouble(farm: Farm, fish: Ledger, plan: Plan, today: Day) -> Text? {
-  pen = farm.pens[plan.pen].name
-  if plan.day < today { return "Its day has passed, so it isn't counted." }
-  taken = fish.planned(plan)
-    else return "It isn't counted, since {pen} has a later record that needs fish."
-  if taken.count == 0 { return "{pen} will have no fish left for it." }
-  if plan.count is some(asked) and asked > taken.count {
-    return "It asks for too many, and takes the {number(taken.count)} that will be left."
-  }
-
-  none
 }
 
 fn temperature(entry: Entry, pen: PenDay) -> Text {

@@ -1,9 +1,9 @@
 // The marks for a pen's harvests and plans on one day, each of which opens its form.
 import icons { Icon }
 import ../book
+import ../describe
 import ../forms/forms { Form }
 import ../rules/units { Day }
-import ./explain
 
 pub view Marks(pen: Size, day: Day) {
   harvests = book.farm.harvests.filter(it => it.day == day and it.pen == pen)
@@ -13,10 +13,10 @@ pub view Marks(pen: Size, day: Day) {
 
   <span class="marks">
     for harvest in harvests {
-      <Mark label={explain.describe_harvest(book.farm, harvest)} form={:harvest(harvest)}/>
+      <Mark label={describe.harvest(book.farm, harvest)} form={:harvest(harvest)}/>
     }
     for plan in plans {
-      <Mark label="Plan to {explain.aim_of(book.farm, plan)}" form={:plan(plan)}/>
+      <Mark label="Plan to {describe.aim_of(book.farm, plan)}" form={:plan(plan)}/>
     }
   </span>
 }

@@ -1,5 +1,6 @@
 // What the operator should look at, since the forecast depends on it.
 import ../book
+import ../describe
 import ../forms/forms
 import ../rules/deliveries { Placed }
 import ../rules/fasting { Fast }
@@ -12,7 +13,6 @@ import ../setup/keeping
 import ../setup/unread
 import ../silos/outlook
 import ./cursor
-import ./explain
 
 live awaited = deliveries.all(book.farm.silos)
   .filter(it => not it.delivery.has_arrived)
@@ -93,11 +93,11 @@ view UnusedWeight(misfit: Misfit) {
 
   if not book.farm.movements.has(movement) { return }
 
-  name = "{explain.describe(book.farm, movement)}, {words.day(movement.day)}"
+  name = "{describe.movement(book.farm, movement)}, {words.day(movement.day)}"
   to = book.farm.pens[movement.to].name
 
   <Notice
-    text="{name}. {explain.unused_weight(book.farm, misfit)}. A sample in {to} would set its weight."
+    text="{name}. {describe.unused_weight(book.farm, misfit)}. A sample in {to} would set its weight."
     button="Change"
     on.click={forms.open(:movement(movement))}
   />
@@ -108,7 +108,7 @@ view PlanNotices(fast: Fast) {
 
   if not book.farm.plans.has(plan) { return }
 
-  name = "The plan to {explain.aim_of(book.farm, plan)}"
+  name = "The plan to {describe.aim_of(book.farm, plan)}"
   dated = "{name}, {words.day(plan.day)}."
 
   if plan.day == book.today {
@@ -118,7 +118,7 @@ view PlanNotices(fast: Fast) {
       on.click={forms.open(:completion(plan))}
     />
   }
-  if explain.plan_trouble(book.farm, book.fish, plan, book.today) is some(why) {
+  if describe.plan_trouble(book.farm, book.fish, plan, book.today) is some(why) {
     if plan.day < book.today {
       <Notice text="{dated} {why}" button="Record it" on.click={forms.open(:completion(plan))}/>
     } else {
