@@ -5,24 +5,20 @@ import ../rules/amounts
 import ../rules/barge
 import ../rules/deliveries { Placed }
 import ../rules/ids
-import ../rules/meanwhile
 import ../rules/orders
 import ../rules/silo { Delivery }
 import ../rules/units
 import ../rules/words
 import ../silos/outlook
-import ./frame { DateField, FormDialog, PelletField, SiloField }
-
-data Effect { text: Text, is_trouble: Bool }
+import ./frame { DateField, FormDialog, PelletField, Preview, SiloField, WholeField }
 
 pub view DeliveryForm(original: Placed?, on.close) {
-  var opened_on = copy book.farm
+  live form = frame.opening(on.close: on.close())
   var silo: Size = original?.silo else 0
   var date: time.Date? = units.date_of(original?.delivery.day else book.today)
   var pellet = original?.delivery.pellet else frame.usual_pellet(0)
   var kg = original.map(it => "{it.delivery.kg}") else ""
   var has_arrived = original?.delivery.has_arrived else false
-  var problem = ""
   live id = original?.delivery.id else ids.new_id
   live is_new = @id == ids.new_id
 
@@ -36,29 +32,24 @@ pub view DeliveryForm(original: Placed?, on.close) {
   }
 
   fn finish(is_deleted: Bool = false) {
-    book.change(farm => {
-      meanwhile.check(@opened_on, farm, :delivery(@id))
+    @form.save(farm => {
+      @form.check_other_tabs(farm, :delivery(@id))
       if is_deleted {
         deliveries.remove(edit farm.silos, @id)
       } else {
         deliveries.put(edit farm.silos, entered(), book.today)
       }
-    }) catch refused {
-      @problem = refused.message
-      return
-    }
-
-    on.close()
+    })
   }
 
-  live effect: Effect? = effect_of(entered()) catch _ { none }
+  live preview: Preview? = preview_of(entered()) catch _ { none }
 
   <FormDialog
+    form={@form}
     title={if @is_new { "Add a delivery" } else { "Change this delivery" }}
     accept="Save delivery"
-    problem={@problem}
+    preview={@preview}
     on.submit={finish()}
-    on.close={on.close()}
   >
     view extra() {
       if not @is_new {
@@ -74,21 +65,18 @@ pub view DeliveryForm(original: Placed?, on.close) {
       />
       <DateField date={edit @date}/>
       <PelletField pellet={edit @pellet}/>
-      <label>"Amount (kg)" <input inputmode="numeric" required autofocus value={edit @kg}/></label>
+      <WholeField label="Amount (kg)" text={edit @kg} required autofocus/>
     </div>
     <label><input type="checkbox" checked={edit @has_arrived}/>"It has arrived"</label>
-    if @effect is some(effect) {
-      <p class="alert effect" class.warning={effect.is_trouble} role="status">{effect.text}</p>
-    }
   </FormDialog>
 }
 
-fn effect_of(placed: Placed) -> Effect? {
+fn preview_of(placed: Placed) -> Preview? {
   var silos = copy book.farm.silos
   id = deliveries.put(edit silos, placed, book.today)
   trial = barge.run(silos, book.fish, book.today)
   arrival = try trial.arrival(placed.silo, Delivery { ..placed.delivery, id })
-  if outlook.trouble(arrival) is some(text) { return Effect { text, is_trouble: true } }
+  if outlook.trouble(arrival) is some(trouble) { return Preview { trouble } }
 
   from = max(placed.delivery.day, book.today)
   lasting = match orders.prospect(trial.between(from, book.last_day), from, placed.silo) {
@@ -98,5 +86,5 @@ fn effect_of(placed: Placed) -> Effect? {
   }
 
   text = "With these {words.tonnes(placed.delivery.kg)}, {silos[placed.silo].name} {lasting}."
-  Effect { text, is_trouble: false }
+  Preview { lines: [text] }
 }

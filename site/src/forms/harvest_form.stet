@@ -5,18 +5,16 @@ import ../rules/amounts
 import ../rules/farm { Harvest, Plan }
 import ../rules/harvests
 import ../rules/ids
-import ../rules/meanwhile
 import ../rules/plans
 import ../rules/units { FishGrams }
-import ./frame { DateField, FormDialog, PenField }
+import ./frame { DateField, FormDialog, PenField, WholeField }
 
 pub view HarvestForm(original: Harvest? = none, completes: Plan? = none, on.close) {
-  var opened_on = copy book.farm
+  live form = frame.opening(on.close: on.close())
   var pen: Size = original?.pen else completes?.pen else frame.first_pen_with_fish()
   var date: time.Date? = units.date_of(original?.day else completes?.day else book.today)
   var count = original.map(it => "{it.count}") else completes.map(fish_to_offer) else ""
   var grams = if original?.weighed is some(each) { "{each}" } else { "" }
-  var problem = ""
 
   fn entered() -> Harvest {
     fish = amounts.fish_count(@count)
@@ -26,39 +24,24 @@ pub view HarvestForm(original: Harvest? = none, completes: Plan? = none, on.clos
   }
 
   fn save() {
-    book.change(farm => {
+    @form.save(farm => {
       harvest = entered()
-      meanwhile.check(@opened_on, farm, :harvest(harvest.id))
+      @form.check_other_tabs(farm, :harvest(harvest.id))
       if completes is some(plan) {
-        meanwhile.check(@opened_on, farm, :plan(plan.id))
+        @form.check_other_tabs(farm, :plan(plan.id))
         plans.complete(edit farm, plan.id, harvest, book.fish, book.today)
       } else {
         harvests.put(edit farm, harvest, book.today)
       }
-    }) catch refused {
-      @problem = refused.message
-      return
-    }
-
-    on.close()
+    })
   }
 
-  <FormDialog
-    title="Record a harvest"
-    accept="Save harvest"
-    problem={@problem}
-    on.submit={save()}
-    on.close={on.close()}
-  >
+  <FormDialog form={@form} title="Record a harvest" accept="Save harvest" on.submit={save()}>
     <div class="pair">
       <PenField label="Pen" pen={edit @pen}/>
       <DateField date={edit @date}/>
-      <label>
-        "Number of fish" <input inputmode="numeric" required autofocus value={edit @count}/>
-      </label>
-      <label>
-        "Average weight (g)" <input inputmode="numeric" placeholder="Optional" value={edit @grams}/>
-      </label>
+      <WholeField label="Number of fish" text={edit @count} required autofocus/>
+      <WholeField label="Average weight (g)" text={edit @grams} placeholder="Optional"/>
     </div>
     <p class="muted">
       "The weight is the slaughterhouse's live weight, and can be added later. "

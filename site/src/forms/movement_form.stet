@@ -6,16 +6,13 @@ import ../rules/amounts
 import ../rules/farm { Movement, Origin }
 import ../rules/ids
 import ../rules/ledger
-import ../rules/meanwhile
 import ../rules/movements
 import ../rules/units { FishGrams }
 import ../rules/words
-import ./frame { DateField, FormDialog, PenField }
-
-data Preview { lines: List<Text>, trouble: Text? }
+import ./frame { DateField, FormDialog, PenField, Preview, WholeField }
 
 pub view MovementForm(is_transfer: Bool, original: Movement?, on.close) {
-  var opened_on = copy book.farm
+  live form = frame.opening(on.close: on.close())
   var date: time.Date? = units.date_of(original?.day else book.today)
   var from: Size = if original?.origin is some(:pen(pen)) { pen } else { 0 }
   var to: Size = original?.to else first_empty_pen() else book.farm.pens.size - 1
@@ -25,8 +22,6 @@ pub view MovementForm(is_transfer: Bool, original: Movement?, on.close) {
   } else {
     original?.weighed.map(each => "{each}") else ""
   }
-
-  var problem = ""
 
   fn entered() -> Movement {
     fish = amounts.fish_count(@count)
@@ -42,43 +37,33 @@ pub view MovementForm(is_transfer: Bool, original: Movement?, on.close) {
   }
 
   fn save() {
-    book.change(farm => {
+    @form.save(farm => {
       movement = entered()
-      meanwhile.check(@opened_on, farm, :movement(movement.id))
+      @form.check_other_tabs(farm, :movement(movement.id))
       movements.put(edit farm, movement, book.today)
-    }) catch refused {
-      @problem = refused.message
-      return
-    }
-
-    on.close()
+    })
   }
 
   live preview: Preview? = preview_of(entered()) catch _ { none }
 
   <FormDialog
+    form={@form}
     title={if is_transfer { "Transfer fish" } else { "Stock a pen" }}
     accept={if is_transfer { "Save transfer" } else { "Save stocking" }}
-    problem={@problem}
+    preview={@preview}
     on.submit={save()}
-    on.close={on.close()}
   >
     <div class="pair">
       if is_transfer { <PenField label="From" pen={edit @from}/> }
       <PenField label={if is_transfer { "To" } else { "Pen" }} pen={edit @to}/>
       <DateField date={edit @date}/>
-      <label>
-        "Number of fish" <input inputmode="numeric" required autofocus value={edit @count}/>
-      </label>
-      <label>
-        "Average weight (g)"
-        <input
-          inputmode="numeric"
-          required={not is_transfer}
-          placeholder={if is_transfer { "Optional" } else { none }}
-          value={edit @grams}
-        />
-      </label>
+      <WholeField label="Number of fish" text={edit @count} required autofocus/>
+      <WholeField
+        label="Average weight (g)"
+        text={edit @grams}
+        required={not is_transfer}
+        placeholder={if is_transfer { "Optional" } else { none }}
+      />
     </div>
     if is_transfer and book.farm.pens.get(@from) is some(source) {
       held = words.number(book.fish.on(book.today)[@from].fish.count)
@@ -86,14 +71,6 @@ pub view MovementForm(is_transfer: Bool, original: Movement?, on.close) {
         "{source.name} has {held} fish today. "
         "They move at its average weight, unless you give their own."
       </p>
-    }
-    if @preview is some(preview) {
-      <div class="alert effect" class.warning={preview.trouble is not none} role="status">
-        <div>
-          for line in preview.lines { <p>{line}</p> }
-          if preview.trouble is some(text) { <p>{text}</p> }
-        </div>
-      </div>
     }
   </FormDialog>
 }

@@ -6,21 +6,17 @@ import ../rules/amounts
 import ../rules/farm { Plan }
 import ../rules/ids
 import ../rules/ledger
-import ../rules/meanwhile
 import ../rules/plans
 import ../rules/units { FishCount }
 import ../rules/words { number }
-import ./frame { DateField, FormDialog, PenField }
-
-data Preview { text: Text?, trouble: Text? }
+import ./frame { DateField, FormDialog, PenField, Preview, WholeField }
 
 pub view PlanForm(original: Plan?, on.close) {
-  var opened_on = copy book.farm
+  live form = frame.opening(on.close: on.close())
   var pen: Size = original?.pen else frame.first_pen_with_fish()
   var date: time.Date? = units.date_of(original?.day else book.today)
   var count = if original?.count is some(fish) { "{fish}" } else { "" }
   var degree_days = "{original?.degree_days else plans.usual_degree_days}"
-  var problem = ""
 
   fn entered() -> Plan {
     is_all = @count.trim().lower_ascii() is "" | "all"
@@ -35,47 +31,29 @@ pub view PlanForm(original: Plan?, on.close) {
   }
 
   fn save() {
-    book.change(farm => {
+    @form.save(farm => {
       plan = entered()
-      meanwhile.check(@opened_on, farm, :plan(plan.id))
+      @form.check_other_tabs(farm, :plan(plan.id))
       plans.put(edit farm, plan, book.fish, book.today)
-    }) catch refused {
-      @problem = refused.message
-      return
-    }
-
-    on.close()
+    })
   }
 
   live preview: Preview? = preview_of(entered()) catch _ { none }
 
   <FormDialog
+    form={@form}
     title={if original is none { "Plan a harvest" } else { "Change this plan" }}
     accept="Save plan"
-    problem={@problem}
+    preview={@preview}
     on.submit={save()}
-    on.close={on.close()}
   >
     <div class="pair">
       <PenField label="Pen" pen={edit @pen}/>
       <DateField date={edit @date}/>
-      <label>
-        "Number of fish"
-        <input inputmode="numeric" placeholder="All" autofocus value={edit @count}/>
-      </label>
-      <label>
-        "Fast (degree-days)" <input inputmode="numeric" required value={edit @degree_days}/>
-      </label>
+      <WholeField label="Number of fish" text={edit @count} placeholder="All" autofocus/>
+      <WholeField label="Fast (degree-days)" text={edit @degree_days} required/>
     </div>
     <p class="muted">"Leave the number blank for all the fish. The whole pen fasts either way."</p>
-    if @preview is some(preview) {
-      <div class="alert effect" class.warning={preview.trouble is not none} role="status">
-        <div>
-          if preview.text is some(text) { <p>{text}</p> }
-          if preview.trouble is some(text) { <p>{text}</p> }
-        </div>
-      </div>
-    }
   </FormDialog>
 }
 
@@ -88,8 +66,8 @@ fn preview_of(entered: Plan) -> Preview? {
   trouble = describe.plan_trouble(trial, fish, plan, book.today)
   if fish.planned(plan) is some(taken) and taken.count > 0 {
     load = "{number(taken.count)} fish of {number(taken.fish_grams())} g, {words.tonnes(taken.grams / 1000)}"
-    return Preview { text: "{load}, fasting from {words.day(fast.first)}.", trouble }
+    return Preview { lines: ["{load}, fasting from {words.day(fast.first)}."], trouble }
   }
 
-  Preview { text: none, trouble }
+  Preview { trouble }
 }

@@ -2,24 +2,22 @@
 import time
 import ../book
 import ../rules/amounts
-import ../rules/meanwhile
 import ../rules/refusal { check_has_come, refuse }
 import ../rules/silo { Sounding }
 import ../rules/units
 import ../rules/words
-import ./frame { DateField, FormDialog, PelletField, SiloField }
+import ./frame { DateField, FormDialog, PelletField, SiloField, WholeField }
 
 pub view SoundingForm(first_choice: Size, on.close) {
-  var opened_on = copy book.farm
+  live form = frame.opening(on.close: on.close())
   var silo = first_choice
   var date: time.Date? = units.date_of(book.today)
   var pellet = frame.usual_pellet(first_choice)
   var kg = ""
-  var problem = ""
 
   fn save() {
-    book.change(farm => {
-      meanwhile.check(@opened_on, farm, :level)
+    @form.save(farm => {
+      @form.check_other_tabs(farm, :level)
       day = frame.chosen_day(@date)
       check_has_come(day, book.today)
       found = amounts.level_kg(@kg)
@@ -29,21 +27,10 @@ pub view SoundingForm(first_choice: Size, on.close) {
       }
 
       chosen.soundings[day] = Sounding { pellet: @pellet, kg: found }
-    }) catch refused {
-      @problem = refused.message
-      return
-    }
-
-    on.close()
+    })
   }
 
-  <FormDialog
-    title="Record a silo's level"
-    accept="Save level"
-    problem={@problem}
-    on.submit={save()}
-    on.close={on.close()}
-  >
+  <FormDialog form={@form} title="Record a silo's level" accept="Save level" on.submit={save()}>
     <p class="muted">
       "Enter what it held in the morning, before that day's deliveries and feeding."
     </p>
@@ -51,7 +38,7 @@ pub view SoundingForm(first_choice: Size, on.close) {
       <SiloField silo={edit @silo} on.change={@pellet = frame.usual_pellet(@silo)}/>
       <DateField date={edit @date}/>
       <PelletField pellet={edit @pellet}/>
-      <label>"Amount (kg)" <input inputmode="numeric" required autofocus value={edit @kg}/></label>
+      <WholeField label="Amount (kg)" text={edit @kg} required autofocus/>
     </div>
   </FormDialog>
 }
