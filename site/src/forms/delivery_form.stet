@@ -12,7 +12,7 @@ import ../rules/words
 import ../silos/outlook
 import ./frame { DateField, FormDialog, PelletField, Preview, SiloField, WholeField }
 
-pub view DeliveryForm(original: Placed?, on.close) {
+pub view DeliveryForm(original: Placed? = none, on.close) {
   live form = frame.opening(on.close: on.close())
   var silo: Size = original?.silo else 0
   var date: time.Date? = units.date_of(original?.delivery.day else book.today)

@@ -6,7 +6,7 @@ import ../rules/deliveries { Placed }
 import ../rules/farm { Harvest, Movement, Plan }
 import ./delivery_form { DeliveryForm }
 import ./harvest_form { HarvestForm }
-import ./movement_form { MovementForm }
+import ./movement_forms { StockingForm, TransferForm }
 import ./plan_form { PlanForm }
 import ./sounding_form { SoundingForm }
 
@@ -33,28 +33,18 @@ pub view OpenForm() {
   form = @current else return
 
   match form {
-    :new_stocking => <MovementForm
-      key={form}
-      is_transfer={false}
-      original={none}
-      on.close={close()}
-    />
-    :new_transfer => <MovementForm
-      key={form}
-      is_transfer={true}
-      original={none}
-      on.close={close()}
-    />
-    :movement(original) => {
-      is_transfer = original.origin is :pen(_)
-      <MovementForm key={form} is_transfer={is_transfer} original={original} on.close={close()}/>
+    :new_stocking => <StockingForm key={form} on.close={close()}/>
+    :new_transfer => <TransferForm key={form} on.close={close()}/>
+    :movement(original) => match original.origin {
+      :stocked(_) => <StockingForm key={form} original={original} on.close={close()}/>
+      :pen(_) => <TransferForm key={form} original={original} on.close={close()}/>
     }
     :new_harvest => <HarvestForm key={form} on.close={close()}/>
     :harvest(original) => <HarvestForm key={form} original={original} on.close={close()}/>
-    :new_plan => <PlanForm key={form} original={none} on.close={close()}/>
+    :new_plan => <PlanForm key={form} on.close={close()}/>
     :plan(original) => <PlanForm key={form} original={original} on.close={close()}/>
     :completion(plan) => <HarvestForm key={form} completes={plan} on.close={close()}/>
-    :new_delivery => <DeliveryForm key={form} original={none} on.close={close()}/>
+    :new_delivery => <DeliveryForm key={form} on.close={close()}/>
     :delivery(placed) => <DeliveryForm key={form} original={placed} on.close={close()}/>
     :sounding(silo) => <SoundingForm key={form} first_choice={silo} on.close={close()}/>
   }

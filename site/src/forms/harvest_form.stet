@@ -6,7 +6,7 @@ import ../rules/farm { Harvest, Plan }
 import ../rules/harvests
 import ../rules/ids
 import ../rules/plans
-import ../rules/units { FishGrams }
+import ../rules/units
 import ./frame { DateField, FormDialog, PenField, WholeField }
 
 pub view HarvestForm(original: Harvest? = none, completes: Plan? = none, on.close) {
@@ -18,7 +18,7 @@ pub view HarvestForm(original: Harvest? = none, completes: Plan? = none, on.clos
 
   fn entered() -> Harvest {
     fish = amounts.fish_count(@count)
-    weighed: FishGrams? = if @grams.is_blank() { none } else { amounts.fish_grams(@grams) }
+    weighed = amounts.optional_fish_grams(@grams)
     id = original?.id else ids.new_id
     Harvest { id, day: frame.chosen_day(@date), pen: @pen, count: fish, weighed }
   }

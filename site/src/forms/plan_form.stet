@@ -11,7 +11,7 @@ import ../rules/units { FishCount }
 import ../rules/words { number }
 import ./frame { DateField, FormDialog, PenField, Preview, WholeField }
 
-pub view PlanForm(original: Plan?, on.close) {
+pub view PlanForm(original: Plan? = none, on.close) {
   live form = frame.opening(on.close: on.close())
   var pen: Size = original?.pen else frame.first_pen_with_fish()
   var date: time.Date? = units.date_of(original?.day else book.today)

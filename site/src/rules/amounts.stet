@@ -44,6 +44,10 @@ pub fn fish_grams(text: Str) -> FishGrams {
   refuse("The average weight is in whole grams, from 1 to 20 000.")
 }
 
+pub fn optional_fish_grams(text: Str) -> FishGrams? {
+  if text.is_blank() { none } else { fish_grams(text) }
+}
+
 pub fn degree_days(text: Str) -> DegreeDays {
   claim succeeds == (read_whole(text) is some(0..=200))
   claim if succeeds { read_whole(text) == result }
