@@ -8,7 +8,7 @@ import ./book
 import ./forms/forms { AddMenu, OpenForm }
 import ./growth/growth { GrowthScreen }
 import ./logbook { Logbook }
-import ./pasting
+import ./paste_guard
 import ./setup/setup { SetupScreen }
 import ./sheet/sheet { SheetScreen }
 import ./silos/ordering
@@ -37,7 +37,7 @@ view Page() {
 
   <div
     class="app"
-    on.beforeinput={pasting.refuse_several_figures(event)}
+    on.beforeinput={paste_guard.refuse_several_figures(event)}
     on.keydown={
       command = @listener.press(event, commands) else return
       match command {

@@ -1,7 +1,7 @@
 // Steps and questions that the page tests share.
 import json
 import test_tabs { BrowserTab, css, open_blank_tab, role, wait }
-import ./rules/farm { Farm }
+import ./rules/farm { Farm, Meal }
 import ./rules/files
 import ./rules/fixtures
 import ./rules/units { Day }
@@ -38,6 +38,11 @@ pub fn open_farm(
 pub fn open_small_farm() -> BrowserTab { open_farm(fixtures.small_farm(today)) }
 
 pub fn saved_farm(tab: BrowserTab) -> Farm? { files.read_backup(try tab.stored(:local, "farm")) }
+
+// The feed that's saved for a pen, on the day that's `ahead` of today.
+pub fn saved_meal(tab: BrowserTab, pen: Size, ahead: Int) -> Meal? {
+  (try saved_farm(tab)).pens[pen].entry(today + ahead).meal
+}
 
 // A tab that the browser has frozen doesn't hear what another one saves.
 pub fn save_as_another_tab(tab: BrowserTab, theirs: Farm, is_heard: Bool = true) {

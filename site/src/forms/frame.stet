@@ -2,7 +2,7 @@
 import time
 import widgets/dialog
 import ../book
-import ../pasting
+import ../paste_guard
 import ../rules/farm { Farm }
 import ../rules/meanwhile { Subject }
 import ../rules/refusal { Refusal, refuse }
@@ -47,7 +47,7 @@ pub view FormDialog(
   extra: view(),
 ) {
   <dialog.Dialog class="form-dialog" aria-label={title} on.close={form.close()}>
-    <form on.submit={on.submit()} on.paste={pasting.refuse_several_figures(event)}>
+    <form on.submit={on.submit()} on.paste={paste_guard.refuse_several_figures(event)}>
       <h2>{title}</h2>
       children()
       if preview is some(shown) { <PreviewBox preview={shown}/> }

@@ -3,7 +3,7 @@ import icons { Icon }
 import time
 import widgets/dialog
 import ../book
-import ../pasting
+import ../paste_guard
 import ../rules/amounts
 import ../rules/layout
 import ../rules/refusal { refuse }
@@ -11,7 +11,7 @@ import ./keeping { Keeping }
 import ./table_editor { TableEditor }
 
 pub view SetupScreen() {
-  <div class="setup-screen" on.paste={pasting.refuse_several_figures(event)}>
+  <div class="setup-screen" on.paste={paste_guard.refuse_several_figures(event)}>
     <Keeping/>
     <Pens/>
     <Silos/>

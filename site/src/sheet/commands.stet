@@ -1,16 +1,14 @@
-// The changes that are made through the sheet's cells. Each is one step for Undo.
-import extra/data_table/cells
-import extra/data_table/clipboard_text
+// What typing, Delete and the toolbar's buttons do to the sheet's cells. Each is one step for Undo.
 import widgets/toasts
 import ../book
-import ../rules/checked
 import ../rules/entries
-import ../rules/farm { Farm }
-import ../rules/refusal { refuse }
+import ../rules/farm { Entry, Farm }
+import ../rules/pen_day { PenDay }
+import ../rules/refusal { Refusal }
 import ../rules/units { Day }
 import ./cursor
 import ./explain
-import ./figures { Figure, Line }
+import ./figures { Line }
 
 // Fasting and confirming apply to a pen's whole day, whichever of its rows are selected.
 live selected: List<(Size, Day)> = pen_days(cursor.selected_lines(), cursor.selected_days())
@@ -54,7 +52,7 @@ pub fn toggle_fasting() {
   book.try_change(farm => {
     for (pen, day) in @selected {
       if book.fish.on(day)[pen].basis == :empty { continue }
-      farm.pens[pen].set_entry(day, entries.fasting(farm.pens[pen].entry(day), is_fasting))
+      change_entry(edit farm, pen, day, (entry, _) => entries.fasting(entry, is_fasting))
     }
   })
 }
@@ -62,74 +60,28 @@ pub fn toggle_fasting() {
 pub fn confirm_rations() {
   book.try_change(farm => {
     for (pen, day) in @selected {
-      shown = book.fish.on(day)[pen]
-      farm.pens[pen].set_entry(
+      change_entry(
+        edit farm,
+        pen,
         day,
-        entries.confirmed(farm.pens[pen].entry(day), shown, day, book.today),
+        (entry, shown) => entries.confirmed(entry, shown, day, book.today),
       )
     }
   })
 }
 
-pub action copy_block() {
-  skip if running
-
-  days = cursor.selected_days()
-  rows = cursor.selected_lines().map(line => days.map(day => figure_at(line, day).copied()))
-  if not await Clipboard.write(clipboard_text.write(rows)) {
-    toasts.show("This browser wouldn't copy the cells.", kind: :error)
-  }
-}
-
-pub fn paste(text: Str) {
-  if text.is_empty() { return }
-  block = cursor.block
-  lines = List.filled_by(cursor.lines.size - block.top, i => Size(block.top + i))
-  room = book.last_day - block.left + 1
-  (height, width) = (block.bottom - block.top + 1, block.right - block.left + 1)
-  book.try_change(farm => {
-    rows = cells.paste(clipboard_text.read(text), lines, room, height, width)
-      else refuse("That has more cells than there's room for, so nothing was pasted.")
-    for row in rows {
-      for i, typed in row.texts {
-        if typed.starts_with(figures.estimate_mark) { continue }
-        paste_cell(edit farm, cursor.lines[row.row], block.left + i, typed)
-      }
-    }
-
-    size_new_feed(edit farm)
+fn write(edit farm: Farm, line: Line, day: Day, text: Str) {
+  change_entry(edit farm, line.pen, day, (entry, shown) => {
+    entries.typed(entry, line.measure, text, shown, day, book.today)
   })
 }
 
-// A paste changes how the fish grew, so its feed gets the sizes that follow from all of it. Feed
-// that replaces more than 0 kg keeps that size. A size has no effect on growth, so one pass is
-// enough.
-fn size_new_feed(edit farm: Farm) {
-  fish = checked.project(farm, book.today, book.today).fish
-  for index, edit pen in farm.pens {
-    for day, edit entry in pen.entries {
-      before = book.farm.pens[index].entry(day)
-      is_new = entry.meal != before.meal and before.feed_given() is none
-      if is_new and edit entry.meal is some(meal) {
-        meal.pellet = fish.on(day)[index].ration.pellet
-      }
-    }
-  }
-}
-
-pub fn figure_at(line: Line, day: Day) -> Figure {
-  entry = book.farm.pens[line.pen].entry(day)
-  figures.figure(line.measure, entry, book.fish.on(day)[line.pen], day, book.today)
-}
-
-fn write(edit farm: Farm, line: Line, day: Day, text: Str) {
-  shown = book.fish.on(day)[line.pen]
-  entry = entries.typed(farm.pens[line.pen].entry(day), line.measure, text, shown, day, book.today)
-  farm.pens[line.pen].set_entry(day, entry)
-}
-
-fn paste_cell(edit farm: Farm, line: Line, day: Day, text: Str) {
-  shown = book.fish.on(day)[line.pen]
-  entry = entries.pasted(farm.pens[line.pen].entry(day), line.measure, text, shown, day, book.today)
-  farm.pens[line.pen].set_entry(day, entry)
+// `revise` gets the pen's entry for the day, and that day as the sheet shows it.
+pub fn change_entry(
+  edit farm: Farm,
+  pen: Size,
+  day: Day,
+  revise: fn(Entry, PenDay) -> Entry fails Refusal,
+) {
+  farm.pens[pen].set_entry(day, revise(farm.pens[pen].entry(day), book.fish.on(day)[pen]))
 }

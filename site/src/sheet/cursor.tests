@@ -1,5 +1,5 @@
 import test_tabs { BrowserTab, css, wait }
-import ../driver { cell, open_farm, press_each, saved_farm, today }
+import ../driver { cell, open_farm, press_each, saved_meal, today }
 import ../rules/fixtures { fed, small_farm }
 import ../rules/silo { Delivery }
 
@@ -15,16 +15,11 @@ fn open_at_the_edge() -> BrowserTab {
   tab
 }
 
-fn first_feed(tab: BrowserTab) -> Int? {
-  meal = try (try saved_farm(tab)).pens[0].entry(today - 4).meal
-  Int(meal.kg)
-}
-
 test "Delete doesn't clear a figure that moving a booking has turned out of sight" {
   tab = open_at_the_edge()
   tab.press_in(css(".delivery"), "right")
   tab.press_in(css("#pens"), "delete")
-  expect first_feed(tab) == 900
+  expect saved_meal(tab, 0, -4)?.kg == 900
 }
 
 test "a figure that's being typed at midnight isn't lost" {
@@ -32,7 +27,7 @@ test "a figure that's being typed at midnight isn't lost" {
   tab.press("7")
   wait(24h)
   press_each(tab, "5 enter")
-  expect first_feed(tab) == 75
+  expect saved_meal(tab, 0, -4)?.kg == 75
 }
 
 type Turn = midnight | narrowing | booking | later | earlier | arrows | end

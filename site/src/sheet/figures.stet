@@ -1,6 +1,7 @@
 // What each cell of the sheet holds.
 import ../rules/entries { Measure }
-import ../rules/farm { Entry }
+import ../rules/farm { Entry, Farm }
+import ../rules/ledger { Ledger }
 import ../rules/pen_day { PenDay }
 import ../rules/units { Day }
 
@@ -38,7 +39,11 @@ pub fn Figure.copied(self) -> Text {
   if @kind is :projected | :missing | :planned_fast { "{estimate_mark}{@text}" } else { @text }
 }
 
-pub fn figure(measure: Measure, entry: Entry, pen: PenDay, day: Day, today: Day) -> Figure {
+pub fn at(farm: Farm, line: Line, day: Day, fish: Ledger, today: Day) -> Figure {
+  figure(line.measure, farm.pens[line.pen].entry(day), fish.on(day)[line.pen], day, today)
+}
+
+fn figure(measure: Measure, entry: Entry, pen: PenDay, day: Day, today: Day) -> Figure {
   recorded = recorded_text(measure, entry)
   if not recorded.is_empty() { return Figure { text: recorded, kind: :recorded } }
   if pen.basis == :empty { return Figure { text: "", kind: :blank } }

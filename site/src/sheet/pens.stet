@@ -4,6 +4,7 @@ import ../book
 import ../parts { PelletBadge }
 import ../rules/units { Day }
 import ../rules/words
+import ./clipboard
 import ./commands
 import ./cursor
 import ./figures { Line }
@@ -51,7 +52,7 @@ pub view PenGrid() {
     on.keydown={if not event.in_text_field and press(event) { event.prevent_default() }}
     on.click={if replace(edit @is_second_tap, false) { typing.begin(none) }}
     on.pointercancel={@is_second_tap = false}
-    on.paste={if not event.in_text_field { commands.paste(event.text) }}
+    on.paste={if not event.in_text_field { clipboard.paste(event.text) }}
   >
     <colgroup><col class="pen-column"/><col class="measure-column"/></colgroup>
     <thead>
@@ -84,7 +85,7 @@ fn press(key: KeyEvent) -> Bool {
   }
 
   if is_command and key.key == "c" {
-    commands.copy_block()
+    clipboard.copy_block()
     return true
   }
 
@@ -166,7 +167,7 @@ view FigureCell(index: Size, line: Line, day: Day) {
   if line.pen >= book.farm.pens.size { return }
 
   pen = book.fish.on(day)[line.pen]
-  figure = commands.figure_at(line, day)
+  figure = figures.at(book.farm, line, day, book.fish, book.today)
   is_fed = line.measure == :feed and pen.meal.kg > 0
 
   <td

@@ -6,6 +6,7 @@ import ../book
 import ../rules/entries
 import ../rules/units { Day }
 import ../rules/words
+import ./clipboard
 import ./commands
 import ./cursor
 import ./figures { Line }
@@ -69,7 +70,7 @@ fn paste(event: TextEvent) {
 
   // A cursor that was never moved has gone on to the new day at midnight.
   if cursor.day != open.day { cursor.go_to(Cell { ..cursor.cell, column: open.day }) }
-  commands.paste(event.text)
+  clipboard.paste(event.text)
   Window.scroll_into_view(cursor.id_of(cursor.cell))
 }
 

@@ -1,4 +1,5 @@
-// A field joins the lines that are pasted in it, so a column of 9 and 120 would be read as 9 120.
+// Keeps several cells from being pasted into a field for one number. A field joins the lines that
+// are pasted in it, so a column of 9 and 120 would be read as 9 120.
 import browser
 import widgets/toasts
 
