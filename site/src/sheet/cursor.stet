@@ -34,6 +34,9 @@ pub fn go_to(target: Cell, extend: Bool = false) {
   period.reveal_day(@day)
 }
 
+// It stays in its row.
+pub fn go_to_day(which: Day) { go_to(Cell { ..@cell, column: which }) }
+
 pub fn select_day(which: Day, extend: Bool) {
   from = if extend { (@anchor else @cell).column } else { Size(which) }
   @anchor = Cell { line: @lines.size - 1, column: from }
@@ -53,12 +56,12 @@ pub fn go_to_feed(pen: Size, which: Day) {
 // The cursor goes along, so that no button or key acts on a day that's out of sight.
 pub fn turn_sheet(by_days: Int) {
   period.turn(by_days)
-  go_to(Cell { ..@cell, column: (@day + by_days).clamp(period.first, period.last) })
+  go_to_day((@day + by_days).clamp(period.first, period.last))
 }
 
 pub fn go_to_today() {
   period.follow_today()
-  go_to(Cell { ..@cell, column: book.today })
+  go_to_day(book.today)
 }
 
 pub fn step(move: Move, extend: Bool = false) {
@@ -87,3 +90,5 @@ pub fn selected_days() -> List<Day> {
 }
 
 pub fn id_of(which: Cell) -> HtmlName { "cell-{which.line}-{which.column}" }
+
+pub fn scroll_into_view() { Window.scroll_into_view(id_of(@cell)) }

@@ -1,44 +1,17 @@
-// The grid of pens and days.
+// Draws the grid of pens and days.
 import extra/data_table/cells { Cell }
 import ../book
 import ../parts { PelletBadge }
 import ../rules/units { Day }
 import ../rules/words
 import ./clipboard
-import ./commands
 import ./cursor
 import ./figures { Line }
+import ./keyboard
 import ./marks { Marks }
 import ./period
+import ./pointing
 import ./typing { Editor }
-
-// The press in a cell from which the pointer is selecting others as it moves.
-var selecting_from: PointerEvent? = none
-
-// A hand may slip by this many pixels during a click.
-const slip = 4.0
-
-// A finger has no double click, so it opens a cell by tapping it when it's already current.
-var is_second_tap = false
-
-task end_selecting {
-  run while @selecting_from is not none
-
-  await Window.wait_for(["pointerup", "pointercancel", "blur"])
-  @selecting_from = none
-}
-
-// Midnight, a narrower window or a booking can turn the sheet. No key or button may then act on a
-// day that's out of sight, so the cursor goes along, unless a figure is being typed in it.
-task keep_cursor_in_sight {
-  run while cursor.day < period.first or cursor.day > period.last
-
-  if typing.is_in(cursor.cell) {
-    period.reveal_day(cursor.day)
-  } else {
-    cursor.go_to(Cell { ..cursor.cell, column: Int(cursor.day).clamp(period.first, period.last) })
-  }
-}
 
 pub view PenGrid() {
   <table
@@ -49,9 +22,9 @@ pub view PenGrid() {
     aria-label="Pens and days"
     aria-multiselectable="true"
     aria-activedescendant={cursor.id_of(cursor.cell)}
-    on.keydown={if not event.in_text_field and press(event) { event.prevent_default() }}
-    on.click={if replace(edit @is_second_tap, false) { typing.begin(none) }}
-    on.pointercancel={@is_second_tap = false}
+    on.keydown={if not event.in_text_field and keyboard.press(event) { event.prevent_default() }}
+    on.click={pointing.open_if_second_tap()}
+    on.pointercancel={pointing.cancel_tap()}
     on.paste={if not event.in_text_field { clipboard.paste(event.text) }}
   >
     <colgroup><col class="pen-column"/><col class="measure-column"/></colgroup>
@@ -73,52 +46,6 @@ pub view PenGrid() {
       }
     </tbody>
   </table>
-}
-
-// Returns whether the key meant something to the grid.
-fn press(key: KeyEvent) -> Bool {
-  is_command = key.ctrl or key.meta
-  if cells.move_for(key.key, is_command, false) is some(move) {
-    cursor.step(move, extend: key.shift)
-    Window.scroll_into_view(cursor.id_of(cursor.cell))
-    return true
-  }
-
-  if is_command and key.key == "c" {
-    clipboard.copy_block()
-    return true
-  }
-
-  if is_command or key.alt { return false }
-  match key.key {
-    "Enter" | "F2" => typing.begin(none)
-    "Delete" | "Backspace" => commands.clear()
-    "f" | "F" => commands.toggle_fasting()
-    "p" | "P" => commands.confirm_rations()
-    else => {
-      if key.key.size != 1 or key.key[0] is not ('0'..='9' | '-' | ',' | '.') { return false }
-      typing.begin(key.key)
-    }
-  }
-
-  true
-}
-
-fn point_at(target: Cell, pointer: PointerEvent) {
-  if pointer.button != 0 or typing.is_in(target) { return }
-  typing.leave()
-  @is_second_tap = pointer.touch and target == cursor.cell
-  cursor.go_to(target, extend: pointer.shift)
-  @selecting_from = if pointer.touch { none } else { pointer }
-}
-
-// A press can save a figure, which may move the sheet, so it's only a drag if the pointer has
-// moved. This is for `on.mousemove`, since with `on.pointermove` the pressed cell would keep the
-// pointer.
-fn drag_to(target: Cell, pointer: PointerEvent) {
-  start = @selecting_from else return
-  moved = (pointer.client_x - start.client_x).abs() + (pointer.client_y - start.client_y).abs()
-  if moved > slip { cursor.go_to(target, extend: true) }
 }
 
 view DayHeading(day: Day) {
@@ -181,8 +108,8 @@ view FigureCell(index: Size, line: Line, day: Day) {
     class.current={@is_current}
     aria-selected={@is_selected}
     data-ahead={day - book.today}
-    on.pointerdown={point_at(@here, event)}
-    on.mousemove={drag_to(@here, event)}
+    on.pointerdown={pointing.press(@here, event)}
+    on.mousemove={pointing.drag_to(@here, event)}
     on.dblclick={typing.begin(none)}
   >
     if typing.is_in(@here) { <Editor placeholder={figure.text}/> } else { {figure.text} }

@@ -11,6 +11,19 @@ import ./key { Key }
 import ./notices { Notices }
 import ./pens { PenGrid }
 import ./period
+import ./typing
+
+// Midnight, a narrower window or a booking can turn the sheet. No key or button may then act on a
+// day that's out of sight, so the cursor goes along, unless a figure is being typed in it.
+task keep_cursor_in_sight {
+  run while cursor.day < period.first or cursor.day > period.last
+
+  if typing.is_in(cursor.cell) {
+    period.reveal_day(cursor.day)
+  } else {
+    cursor.go_to_day(cursor.day.clamp(period.first, period.last))
+  }
+}
 
 pub view SheetScreen() {
   <div class="sheet-screen">

@@ -69,9 +69,9 @@ fn paste(event: TextEvent) {
   if not still_has_its_pen(open, "the paste") { return }
 
   // A cursor that was never moved has gone on to the new day at midnight.
-  if cursor.day != open.day { cursor.go_to(Cell { ..cursor.cell, column: open.day }) }
+  if cursor.day != open.day { cursor.go_to_day(open.day) }
   clipboard.paste(event.text)
-  Window.scroll_into_view(cursor.id_of(cursor.cell))
+  cursor.scroll_into_view()
 }
 
 fn close() {
@@ -93,7 +93,7 @@ fn press(key: KeyEvent) {
     else => {}
   }
 
-  Window.scroll_into_view(cursor.id_of(cursor.cell))
+  cursor.scroll_into_view()
 }
 
 pub view Editor(placeholder: Str) {
