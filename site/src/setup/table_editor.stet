@@ -10,9 +10,10 @@ import ../rules/refusal { Refusal, refuse }
 import ../rules/units { Pellet }
 import ./table_cells { FcrCell, GramsCell, RateCell }
 
-// The grid needs a field for each column, so the rates are named by their temperatures. The
-// cursor keeps to a row by its id, which is the weight that it came with.
+// The grid needs a field for each column, so the rates are named by their temperatures.
 data Row {
+  // The cursor keeps to a row by this, so it stays the same when the row's weight is retyped. A row
+  // that's read from the saved table starts with its weight, and a new one with `id_for_new_row`.
   id: Int,
   from_grams: GramsCell,
   pellet: Pellet,
@@ -175,8 +176,14 @@ fn add_row(edit rows: List<Row>) {
   heaviest = bands_of(rows)[rows.size - 1]
   from_grams =
     BandGrams.of(heaviest.from_grams + 500) else refuse("The table already reaches 20 kg.")
-  id = max(from_grams, 1 + (rows.map(row => row.id).max() else 0))
-  rows.push(row_of(id, Band { ..heaviest, from_grams }))
+  rows.push(row_of(id_for_new_row(rows, from_grams), Band { ..heaviest, from_grams }))
+}
+
+// Its weight is the id that it would get if another tab's change had the rows read again, so the
+// cursor can stay with it. But a row that has been made lighter may still have that id, so the new
+// one is also above all the others.
+fn id_for_new_row(rows: [Row], from_grams: BandGrams) -> Int {
+  max(from_grams, 1 + (rows.map(row => row.id).max() else 0))
 }
 
 fn table_of(bands: [Band]) -> FeedingTable {

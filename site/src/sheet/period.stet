@@ -2,6 +2,9 @@
 import ../book
 import ../rules/units { Day }
 
+// A day's column needs this many pixels.
+const day_width = 41
+
 var window_width = Window.size().0
 
 // This is none while the sheet follows today.
@@ -24,10 +27,11 @@ task follow_the_window {
   }
 }
 
-// These widths in pixels go with those in style.css.
+// These widths in pixels go with those in styles/sheet.css. The page's margins and the rows' labels
+// are narrower under 700, and from 1100 the barge and the orders take their room beside the sheet.
 fn days_that_fit(width: Int) -> Int {
   taken = if width >= 1100 { 560 } else if width >= 700 { 210 } else { 130 }
-  ((width - taken) / 41).clamp(4, 35)
+  ((width - taken) / day_width).clamp(4, 35)
 }
 
 pub fn turn(by_days: Int) { start_at(@first + by_days) }
