@@ -2,6 +2,7 @@
 @import "./styles/sheet.css";
 @import "./styles/lanes.css";
 @import "./styles/barge.css";
+@import "./styles/aside.css";
 @import "./styles/growth.css";
 @import "./styles/setup.css";
 
