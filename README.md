@@ -49,39 +49,68 @@ It opens on an example farm. **Start my own** clears that.
   them exactly as they were saved, and so does **Farm** for as long as the browser has them. Of several
   such sets, it's the newest. Once the file is repaired, restore it as a backup.
 
-## Open questions
+## Known faults
 
-- **Should the left and right arrows leave an open cell?** They move within its text, so 12, the right
-  arrow and 15 record 1215. A spreadsheet would go to the next cell, if the edit began by typing.
+These are mistakes that haven't been mended yet. Those that can give a wrong order or figure come first.
+
+- **A harvest that's recorded under Add leaves its plan standing.** The fish are then taken twice and
+  too little is ordered, with no warning. Delete the plan in Logbook. From the plan's day on, use
+  **Record it** in its notice instead, which replaces the plan.
+- **Book's load can shut out a booking that's just after the order's period.** What's left of the load
+  keeps another size out of that silo, and a notice only says so once it's saved. Choose a period that
+  includes that booking before you press Book, or lower the amount.
+- **Moving a plan that was saved for today leaves past days marked as fasting,** if they have no feed
+  recorded, so the fish are estimated too light. The form offers today, so set the date before you save.
+  Afterward, select those days and press **End fasting**.
+- **A shorter feeding table that's pasted over the old one is mixed with the rows that are left.** Before
+  you paste, add or remove rows until there are as many as yours has.
+- **Moved fish don't take their water's temperature along.** Their ration goes by the new pen's latest
+  reading, or by the season's normal, so type a reading for that pen.
+- **A sample that was taken before the same day's grading is applied after it,** with no warning, so the
+  pen's weight and FCR come out wrong. Type it on the day before, or date the transfer a day later.
+- **Ctrl+X does nothing on the sheet, and nor does Ctrl+C while Caps Lock is on.** The next paste then
+  records whatever was copied earlier. Turn Caps Lock off, and cut with Ctrl+C and then Delete.
+- **Pasting on the sheet does nothing while text is selected elsewhere on the page.** Click on some text
+  outside the grid to end that selection, and paste again.
+- **In a window under 700 pixels wide, a tap can move the sheet.** That happens if the page is at its top,
+  and the tap saves a figure that ends a notice. The tap still picks its own cell, but a second one in the
+  same place picks another, so look before you tap again.
+- **The feeding table ignores typing after its window was left with a cell open.** That cell's figure is
+  saved. Click a cell to go on.
+- **Today can still be yesterday for up to a minute,** after midnight or when a laptop wakes. Wait, or
+  reload the page.
+- **Dropping a dragged booking can open its form.** The move is already saved, so press Cancel.
+- **Growth's chart can lose the names of pens with small fish,** if there are many of them. The table
+  under it has every pen's weight.
+- **Clearing the example renames the farm "My farm",** even if you had named it, so name it afterward.
 
 ## Limits
 
-- **An older version of the page drops transfers' weights** if it saves, and a still older one drops
-  harvests and plans, so reload any tab that has been open since before this one.
-- **A plan that gives way to a later record takes no fish.** A backup from a device whose clock was
-  ahead can hold losses, feed or the like for a day to come. If a plan would take the fish that such a
-  record needs, the plan keeps its fast and takes none, and a notice says so.
-- **A whole pen's transfer weight doesn't count as a sample,** and nor is any weight used that its pen
-  can't give. A transfer has to preserve the total weight, so some fish have to stay to have the rest, at
-  a gram or more each. An earlier correction or a plan's fast can change that later, so nothing is refused.
-  The weight stays saved, the moved fish count at their old pen's average, and the form, Logbook, the
-  sheet's explanation and a notice say so, unless the two are the same to the gram. The notice ends once
-  the pen that they went to is weighed or empty.
-- **A transfer's weight isn't checked for being likely.** The fish that stay get all the rest, so if
-  they're few, a small error makes them far too light or heavy. The form's preview shows it.
-- **In a window under 700 pixels wide, the notices are above the sheet.** If a tap saves a figure that ends
-  one while the page is at its top, the sheet moves up. The tap still picks its own cell, but a second
-  one in the same place picks another.
+These were chosen, or come with keeping the records in a browser.
+
+- **The browser has the only copy of the records,** so download a backup now and then. If it's killed, as
+  in a power cut, it can lose its last minute of saves.
 - **Deaths to come aren't projected,** so an order errs a little on the high side. Orders have no margin
   or lead time.
-- **Book leaves existing bookings alone,** and cuts its load down to last until the next delivery, even
-  if it's then small. If no silo is free on any short day, Book says so and offers nothing.
-- **Fish move before they're fed,** so a pen can't be emptied on a day for which it has feed or a
-  sample. Record those in the pen that they went to, or date the move or the harvest a day later.
-- **A killed browser can lose its last minute of saves,** as in a power cut. It has the only copy.
+- **No weight is checked for being likely,** whether it's a sample's, the slaughterhouse's or a
+  transfer's. A sample is shown beside the estimate as it's saved, so compare the two. A small error in a
+  transfer's weight can leave a few remaining fish far too light or heavy, so read the form's preview.
+- **The left and right arrows stay within an open cell,** so 12, the right arrow and 15 record 1215. Tab
+  goes to the next day.
+- **A pen can't be emptied on a day for which it has feed or a sample,** since fish move before they're
+  fed. Record those in the pen that they went to, or date the move or the harvest a day later.
+- **A whole pen's transfer weight isn't used,** since no fish stay to have the rest. Type it as a sample
+  in the pen that they went to, if they're alone there.
+- **Water below 2 °C or above 18 °C gets the rate at that end of the feeding table,** so a heat wave
+  doesn't lower the ration.
+- **A plan takes no fish if a later record needs them.** That can happen with a backup from a device
+  whose clock was ahead. The plan keeps its fast, feed is still ordered for its fish, and a notice says so.
+- **A pasted blank ends a marked fasting day,** which is then assumed to be fed. Press F to mark it again.
+- **A spreadsheet can't sum copied estimates or rations,** because of their ~.
 - **Removing a pen that never had fish asks no question.** Its temperatures and plans go with it, and
   Undo brings them back.
-- **A spreadsheet can't sum copied estimates or rations,** because of their ~.
+- **An older version of the page drops transfers' weights if it saves,** without a word, and a still older
+  one drops harvests and plans. Reload any tab that has been open since before an update.
 - **An unreadable set of records is kept only once.** If the very same text turns up again after
   another set, it still counts as the older one once it has been saved over.
 
@@ -89,7 +118,7 @@ It opens on an example farm. **Start my own** clears that.
 
 The proofs are about the calculations behind the page. That the page draws their answers, and sends a
 key or a button to the right pen, day, silo or row, is only tested. Nor do the proofs rule out a panic
-from an absurdly large sum. Of the bugs in REVIEWS.md, 3, 4, 5, 10 and 11 are still open.
+from an absurdly large sum.
 
 **Fish counts are whole numbers that change only through recorded stocking, losses, transfers or
 harvests.** Up to and including today, every fish that was stocked is in a pen, lost or in a recorded
@@ -232,9 +261,14 @@ records, and two tabs at once. Transfers, harvests and plans are also tested aga
 - The projection runs 180 days ahead, and assumes that the fish get their rations even where the
   silos fall short.
 - Undo goes back 100 steps. It's cleared by a reload, or by a change in another tab.
-- A tab that has missed another's change refuses its own next one, and catches up. An open form or cell
-  is refused if another tab has changed its record, or has removed or renamed a pen or silo that it
-  offers.
+- A tab that has missed another's change refuses its own next one, and catches up. An open form is refused
+  if another tab has changed its record, or has removed or renamed a pen or silo that it offers. An open
+  cell is only refused if its pen has been renamed or removed.
+- A transfer's weight that its pen can't give stays saved, and isn't refused. The form, Logbook, the sheet's
+  explanation and a notice say that it isn't used, unless it's the same as the average to the gram. The
+  notice ends once the pen that the fish went to is weighed or empty.
+- Book cuts its load down to last until the silo's next delivery in the period, even if it's then small.
+  If no silo is free on any short day, Book says so and offers nothing.
 
 ## The code
 
