@@ -1,288 +1,345 @@
 # Salmon Pen Feed Sheet
 
-A page for the operator of a feed barge. It has a grid of pens and days, projects the fish's growth
-and appetite from the water's temperature, and shows when each silo runs empty and what to order.
-It has no server, and keeps its records in the browser. It's written in Stet, whose pages are
-experimental, and it has only been tried in Chromium.
+This is a web page for the operator of a feed barge. You type each pen's feed, losses and water
+temperature every day. From those and the farm's feeding table, the page estimates what the fish
+weigh and what they will eat. It then shows when each silo runs empty, and how much of each pellet
+size to order.
 
-    stet run --watch    # serves it at http://127.0.0.1:8080
-    stet test           # runs the tests
-    stet prove          # proves the claims
-    stet release        # writes the site to site/dist
+It has no server, and keeps its records in the browser. Before you order by it, read [Known
+faults](#known-faults).
 
-## Using it
+## Running it
 
-It opens on an example farm. **Start my own** clears that.
+The page is written in Stet, whose web pages are experimental, and it has only been tried in
+Chromium. You need Stet and Node 22.15 or later, and the tests need Chromium. Run these in this
+folder.
 
-- **The daily round.** Pick today's first cell, and type the feed, the losses and the temperature, with
-  Enter after each. **P** records the projected ration as fed. Blocks of cells can be copied to and
-  pasted from a spreadsheet. An estimate or a projected ration is copied with a ~ before it, and pasting
-  that changes nothing. A pasted blank or "fast" leaves a recorded figure alone. Several cells that are
-  pasted into an open cell go in as if it weren't open, in place of what was being typed. The line above
-  the grid explains the current cell, and scrolls if that takes more room than it has.
-- **Numbers** are read alike in every field. A space may set thousands apart, as in 120 000, and is
-  refused between any other digits. A field for a number in a form or under Farm refuses a paste of
-  several cells, and so does an open cell of the feeding table. A comma or a point is always a decimal
-  mark, so a field for whole numbers refuses both. The page shows, copies and exports decimals with a
-  point.
-- **A sample weighing** is typed in a Weight row. **Growth** then shows the feed conversion (FCR).
-- **Fasting.** Select days, or click a date for all the pens, and press **F**.
-- **Deliveries.** Press **Book** beside an amount to order. Drag a booking along its silo's lane, or
-  use the arrow keys, and the empty dates and amounts follow. If a silo gets feed after its empty date,
-  its lane also gives the first such day, and when it's empty again. The picture has just the first date.
-- **Add** records a stocking, a transfer, a harvest, a delivery or a silo's level, or plans a harvest.
-  **Logbook** corrects and deletes them.
-- **Graded fish.** Give a transfer the wellboat's average weight, and the fish arrive at that. Left
-  blank, they move at their pen's average. It can be added, changed or cleared in **Logbook**.
-- **Harvests and plans** are marked in the pen's Feed row, where a click opens them, and **Growth**
-  lists and totals them. A plan with no number takes all the fish. A plan's fast is a projection,
-  which is copied as ~fast, and **F** makes it your own. From a plan's day on, a notice offers to
-  record the harvest, which replaces the plan. Notices also say when a plan finds too few fish, and
-  when recorded feed has broken its fast.
-- **Farm** has the pens, the silos, the feeding table, backups and a CSV export. The table and the
-  usual temperatures that it comes with are made up to be plausible, so replace them with your own.
-- **The feeding table's rows stay put while you work in it,** which includes its two buttons, Ctrl+Z and
-  a visit to another window. Each figure is saved at once, and the sheet always reads the rows by weight.
-  They're shown in that order once you click or tab elsewhere on the page. A new row goes at the foot, as
-  a copy of the heaviest, and **Remove the last row** removes the one that's shown there.
-- **Saved records that can't be read** give a warning, and the example is shown. The warning downloads
-  them exactly as they were saved, and so does **Farm** for as long as the browser has them. Of several
-  such sets, it's the newest. Once the file is repaired, restore it as a backup.
+    stet run --watch    # This serves the page at http://127.0.0.1:8080.
+    stet test           # This runs the tests, which take about ten minutes.
+    stet prove          # This proves the claims.
+    stet release        # This does both, and writes the site to site/dist.
+
+## From an empty farm to an order
+
+The page opens on an example farm. The figures below are for Monday 1 March 2027.
+
+1. Press **Start my own**, and then **Clear**.
+2. Press **Stock a pen**. Enter 100 000 fish of 1000 g for Pen 1, and press **Save stocking**.
+3. Press **Enter level**. Enter 10 000 kg of 6 mm for Silo 1, and press **Save level**.
+4. Click Pen 1's Feed for today. Type 950, 20 and 9,5, with Enter after each. That records 950 kg of
+   feed, 20 dead fish and water of 9.5 °C.
+5. Read the sheet. Pen 1 has 99 980 fish, which tomorrow weigh 1009 g and get 928 kg. Silo 1 is
+   empty Thu 11 Mar. For 3 weeks, **To order** asks for 9.8 t of 6 mm.
+6. Press **Book**, which offers 9800 kg for Silo 1 on 11 March. Press **Save delivery**, and 6 mm is
+   covered.
+
+On any other date you also get 99 980 fish and 1009 g. Tomorrow's ration, the empty date, the order
+and the booking depend on the date, because the projection follows the season's temperatures. In
+July, for instance, the order is about 14 t.
+
+For a real farm, set up your pens and silos under **Farm** after step 1. The feeding table and the
+usual temperatures there are made up to be plausible, so replace them with your own.
+
+## The daily round
+
+1. Pick the first pen's Feed for today. Type the feed, the losses and the temperature, with Enter
+   after each, and the cursor goes on to the next pen. If a pen got just its projected ration, press
+   **P** or **Fed as planned** to record that.
+2. If you have weighed a sample, type its average in the pen's Weight row. **Growth** then shows the
+   feed conversion ratio (FCR), which is the kilograms of feed that went into one of growth.
+3. Read the notices. They point out missing feed figures, deliveries that are due, and plans in
+   trouble.
+4. Read the silos' empty dates and **To order**, and press **Book** beside an amount to book it.
+
+Recorded figures are bold, and projected ones are in italics. The line above the grid explains the
+current cell, and scrolls if it needs more room.
+
+## Other jobs
+
+- **To fast a pen,** select its days and press **F**. Click a date to select it for all the pens.
+- **To move a booking,** drag it along its silo's lane, or use the arrow keys on it.
+- **To record a stocking, a transfer, a harvest, a delivery or a silo's level,** use **Add**.
+  **Logbook** corrects and deletes them. A level is corrected by entering another for the same silo
+  and day.
+- **To move graded fish,** give their transfer the wellboat's average weight. You can add, change or
+  clear that later in Logbook.
+- **To plan a harvest,** use **Add** too. Harvests and plans are marked in the pen's Feed row, where
+  a click opens them, and Growth lists and totals them. From a plan's day on, a notice offers to
+  record it.
+- **To work with a spreadsheet,** copy and paste blocks of cells, or export a CSV file under
+  **Farm**.
+- **To back up the records or restore them,** use the buttons under **Farm**.
+
+## The brief's rules
+
+These four come from [SPEC.md](SPEC.md). A rule that's *proved* holds for every input, and one
+that's *only tested* has been tried on examples, mostly against figures that were worked out by
+hand.
+
+The proofs are about the calculations behind the page. That the page draws their answers, and sends
+a key or a button to the right pen, day, silo or row, is only tested. Nor do the proofs rule out a
+panic from an absurdly large sum.
+
+**Fish counts are whole numbers that change only through recorded stocking, losses, transfers or
+harvests.** It's proved that up to and including today, each pen has all the fish that were stocked
+or moved in, less those that were moved out, lost or harvested, and never less than zero. On later
+days it has that, less what plans have taken.
+
+**A transfer preserves total fish and total weight.** That's proved to the gram, for every day. On a
+day with a sample, saving a transfer can still change the total that the sheet shows, since the
+sample then replaces the estimate.
+
+**Projections never overwrite recorded figures.** They aren't saved, but are worked out afresh from
+the records. It's proved that a recorded feed, temperature or sample is used just as it was entered,
+apart from the pellet size of 0 kg, and that the functions behind Mark fasting and Fed as planned
+change no recorded figure.
+
+**Each pellet size is drawn only from silos that hold it.** It's proved that on every day, what the
+pens get of a size is what leaves the silos of that size, the emptiest first, plus a shortfall that
+only arises once they're all empty.
+
+## The other rules
+
+### Fish and feed
+
+- **A pen's day has a fixed order.** Stockings and transfers come first, then losses, recorded
+  harvests, the sample and feeding, and planned harvests come last. Those of one kind go in the
+  order that they were entered. Transfers, harvests and plans are tested against a slow model,
+  besides what's proved below.
+- **A pen's weight follows from the evening before.** Fish that die, are harvested, are taken by a
+  plan or move with no weight of their own take their share of it, and the rest stays, to the gram.
+  Only a sample replaces it. It grows by the day's feed divided by the table's FCR, so fasting fish
+  neither gain nor lose. That's proved.
+- **A ration is the pen's weight times the table's rate.** It's proved that it has the pellet size
+  and the rate of the row for the fish's weight, read between the two temperatures nearest to the
+  day's, and that it's right to the nearest kilogram, up to 100 t. A past day with no feed recorded
+  is assumed to have had its ration, and is marked.
+- **A day's temperature is the recorded one, or else an estimate from that pen's latest reading.**
+  That's proved. The estimate drifts to the season's normal in 60 days. The normal and the drift are
+  only tested.
+- **Feed is recorded with the table's size for the pen's fish,** unless it replaces more than 0 kg,
+  whose size it keeps. You can correct the size above the grid. A 0 has no size to keep or correct,
+  so its day shows the table's. This is proved for typed feed, and so is that Fed as planned records
+  the projected ration with its size. Pasted feed is sized for the fish as the whole paste leaves
+  them, which is only tested.
+- **A weighing's FCR covers the time since the fish were last weighed or stocked.** Fish that are
+  moved or harvested take their share of the feed, growth and deaths with them, by their number.
+  That's only tested.
+- **The slaughterhouse's weight gives a harvest its two FCRs and its tonnes,** and changes nothing
+  for the fish that stay. Without it, the tonnes go by the estimate. Those figures, and all of
+  Growth's rows and totals, are only tested.
+
+### Graded fish
+
+- **Graded fish arrive at their own weight, and leave the rest in their pen,** whatever is corrected
+  before that, as long as some fish stay and have a gram or more each. Otherwise they move at their
+  pen's average. That's proved, and so is that no pen's fish ever average under a gram.
+- **A transfer's weight isn't a sample.** Nor is it refused if its pen can't give it, since a
+  correction or a plan's fast can change that later. That's proved. That it counts as no growth in
+  either pen is only tested.
+- **The weight stays saved as it was typed, even if it isn't used.** It's proved that saving a
+  transfer keeps it as given, and that saving or deleting another movement or a harvest, or removing
+  a pen, leaves it alone. The form, Undo, backups and two tabs are only tested.
+- **A weight that isn't used is pointed out** by the form, Logbook, the sheet's explanation and a
+  notice, unless it's the same as the average to the gram. The notice ends once the pen that the
+  fish went to is weighed or empty. That's only tested.
+
+### Planned harvests
+
+- **A plan takes the fish that it asks for, or those that are there.** With no number, it takes them
+  all. It's made for a day from today to the projection's end, and once that day has passed it takes
+  none, but keeps its fast. That's proved. So is that all the other plans take their fish, as long
+  as no fish record, figure or marked fasting day is dated after today. If one is, that's only
+  tested, and Limits has the exception.
+- **A plan fasts the whole pen** on its own day, and on the fewest days just before it whose
+  temperatures add up to its degree-days, but on no more than 14 of those. It goes by the sheet's
+  own temperatures, even on a day when the pen is empty. Feed that's recorded in a fast counts as
+  usual, but none is projected there, or for fish that have left. That's proved.
+- **A plan's fast is a projection until it's marked,** so the CSV's Fasting column leaves it out.
+  **F** marks a day as your own. It's proved that changing, deleting or completing a plan marks just
+  the days before today that the sheet showed as its fast, and takes no mark away.
+- **A plan never changes a recorded figure or a count up to today, and never causes a record or a
+  backup to be refused.** That's proved, and so is that completing a plan replaces it with the
+  harvest as that was entered. A backup whose plan is itself damaged, as by a repeated id or a pen
+  that doesn't exist, is refused like any damaged one.
+- **Notices say when a plan finds too few fish, and when recorded feed has broken its fast.**
+  They're only tested, as are all the other notices, a plan's preview, and the fish that its notice
+  offers to record.
+
+### Silos and orders
+
+- **A silo's morning is its recorded level, or else the last evening's.** Deliveries that have
+  arrived then go in, followed by bookings, each of them once, and then the pens are fed. That's
+  proved.
+- **A booking counts only as far as it fits,** and not at all on top of another size, or once its
+  day has passed. A delivery that has arrived counts in full, and replaces any other size. That's
+  proved, so two sizes are never mixed. A load that doesn't fit is marked, and its form says so,
+  which is only tested.
+- **The projection runs 180 days ahead,** and assumes that the fish get their rations even where the
+  silos fall short.
+- **A silo's empty date is the first evening with nothing in it.** If it has feed on a later
+  morning, its lane also gives the first such day, and the first evening from then on when it's
+  empty again. Those three dates are proved. The picture of the barge has just the first.
+- **An order is the period's shortfall, rounded up by less than 100 kg.** That's proved. Turning the
+  chosen weeks into the period's days is only tested.
+- **Book offers a load that can all go into its silo.** That's proved, and so is that saving it
+  lessens that day's shortfall by the whole load or ends it, with no harm to an earlier day. That it
+  lessens the whole period's shortfall, and adds to no other size's, is checked on every call, by
+  trying it in the forecast.
+- **Book leaves existing bookings alone.** If its load would crowd out one in the period, it's cut
+  down to last until the next delivery, even if it's then small. If no silo is free on any short
+  day, Book says so and offers nothing. That there's an offer whenever a silo has room on a short
+  day is only tested, and so is the choice among such silos.
+
+### Typing and pasting
+
+- **Numbers are read alike everywhere.** A space may set thousands apart, as in 120 000, and is
+  refused between any other digits. A comma or a point is always a decimal mark, so a field for
+  whole numbers refuses both. The page shows, copies and exports decimals with a point. It's proved
+  that the sheet, the forms, a capacity and a usual temperature read a text as the same number and
+  take any that's in range, and that plain digits are read rightly. Spaces, decimals, the feeding
+  table's cells, and that each field is read by the right rule are only tested.
+- **Nothing can be recorded for a day to come, or typed for one over three years ago.** That's
+  proved for typed figures, stockings, transfers, harvests and deliveries that have arrived. That a
+  silo's level and a paste go through the same check isn't proved.
+- **A figure goes into the cell that was clicked, tapped or keyed to, and changes no other.** That's
+  only tested, with clicks at random points of both grids as the page is scrolled, and with a mouse
+  and an emulated finger round an open cell. No real touch screen has been tried.
+- **Two figures aren't recorded as one number.** Several cells that are pasted into an open cell of
+  the sheet go in as if it weren't open, in place of what was being typed. A field for a number in a
+  form or under Farm refuses them, and so does an open cell of the feeding table. That's only
+  tested. Typing 9, a space and 120 does give 9120.
+- **A paste doesn't turn a projection into a record.** It's proved that a cell is copied with a ~
+  before it, as in ~928 or ~fast, unless it's blank, a marked fasting day or a recorded figure. It's
+  also proved that a pasted blank or "fast" leaves a recorded figure alone. That a paste skips
+  whatever has the ~ is only tested, as is the rest of pasting.
+- **The feeding table's rows stay put while you work in it,** which includes its two buttons, Ctrl+Z
+  and a visit to another window. Each figure is saved at once, and the sheet always reads the rows
+  by weight. They're shown in that order once you click or tab elsewhere on the page. A new row goes
+  at the foot, as a copy of the heaviest, and **Remove the last row** removes the one that's shown
+  there. That's only tested, against a plain list of rows.
+
+### Saving
+
+- **A change touches only its own record.** It's proved that a typed figure is recorded as the
+  number that was read, and leaves the pen's other three figures for that day alone. It's also
+  proved that saving or deleting a stocking, a transfer, a harvest or a delivery, moving a booking,
+  adding a pen or a silo, and removing a pen leave the other records as they were, each with its own
+  pen or silo. The feeding table, the rest of Farm, a silo's level and a corrected pellet size are
+  only tested.
+- **The saved records always agree.** They agree if no pen gives up more fish than it has, and no
+  empty pen is fed or weighed. Each change and each backup is checked when it's made or read. It's
+  proved that the check refuses just the farms that disagree, whatever the date, or in which it
+  finds two records with one id. Finding those is only tested. It's also proved that nothing, not
+  even Undo, Redo or Restore, can save a farm that hasn't passed it.
+- **The page opens what was saved, and a backup reads back the same.** That's only tested, as are
+  the example farm, the CSV export, and that an old backup opens with the same figures.
+- **Undo goes back 100 steps.** It's cleared by a reload, or by a change in another tab.
+- **A tab that has missed another's change refuses its own next one, and catches up.** An open form
+  is refused if another tab has changed its record, or has removed or renamed a pen or silo that it
+  offers. An open cell is only refused if its pen has been renamed or removed, or has moved up
+  because an earlier one was. That's only tested.
+- **Saved records that can't be read give a warning, and the example is shown.** The warning
+  downloads them exactly as they were saved, and so does **Farm** for as long as the browser has
+  them. Of several such sets, it's the newest. Once the file is repaired, restore it as a backup.
+  That's only tested.
 
 ## Known faults
 
-These are mistakes that haven't been mended yet. Those that can give a wrong order or figure come first.
+These are mistakes that haven't been mended yet. Those that can give a wrong order or figure come
+first.
 
-- **A harvest that's recorded under Add leaves its plan standing.** The fish are then taken twice and
-  too little is ordered, with no warning. Delete the plan in Logbook. From the plan's day on, use
+- **A harvest that's recorded under Add leaves its plan standing.** The fish are then taken twice
+  and too little is ordered, until you delete the plan in Logbook. From the plan's day on, use
   **Record it** in its notice instead, which replaces the plan.
-- **Book's load can shut out a booking that's just after the order's period.** What's left of the load
-  keeps another size out of that silo, and a notice only says so once it's saved. Choose a period that
-  includes that booking before you press Book, or lower the amount.
-- **Moving a plan that was saved for today leaves past days marked as fasting,** if they have no feed
-  recorded, so the fish are estimated too light. The form offers today, so set the date before you save.
-  Afterward, select those days and press **End fasting**.
-- **A shorter feeding table that's pasted over the old one is mixed with the rows that are left.** Before
-  you paste, add or remove rows until there are as many as yours has.
-- **Moved fish don't take their water's temperature along.** Their ration goes by the new pen's latest
-  reading, or by the season's normal, so type a reading for that pen.
-- **A sample that was taken before the same day's grading is applied after it,** with no warning, so the
-  pen's weight and FCR come out wrong. Type it on the day before, or date the transfer a day later.
-- **Ctrl+X does nothing on the sheet, and nor does Ctrl+C while Caps Lock is on.** The next paste then
-  records whatever was copied earlier. Turn Caps Lock off, and cut with Ctrl+C and then Delete.
-- **Pasting on the sheet does nothing while text is selected elsewhere on the page.** Click on some text
-  outside the grid to end that selection, and paste again.
-- **In a window under 700 pixels wide, a tap can move the sheet.** That happens if the page is at its top,
-  and the tap saves a figure that ends a notice. The tap still picks its own cell, but a second one in the
-  same place picks another, so look before you tap again.
-- **The feeding table ignores typing after its window was left with a cell open.** That cell's figure is
-  saved. Click a cell to go on.
-- **Today can still be yesterday for up to a minute,** after midnight or when a laptop wakes. Wait, or
-  reload the page.
+- **Book's load can shut out a booking that's just after the order's period.** What's left of the
+  load keeps another size out of that silo, and a notice only says so once it's saved. Choose a
+  period that includes that booking before you press Book, or lower the amount.
+- **Moving a plan that was saved for today leaves past days marked as fasting,** if they have no
+  feed recorded, so the fish are estimated too light. The form offers today, so set the date before
+  you save. Afterward, select those days and press **End fasting**.
+- **A shorter feeding table that's pasted over the old one is mixed with the rows that are left.**
+  Before you paste, add or remove rows until there are as many as yours has.
+- **Moved fish don't take their water's temperature along.** Their ration goes by the new pen's
+  latest reading, or by the season's normal, so type a reading for that pen.
+- **A sample that was taken before the same day's grading is applied after it,** with no warning, so
+  the pen's weight and FCR come out wrong. Type it on the day before instead.
+- **Ctrl+X does nothing on the sheet, and nor does Ctrl+C while Caps Lock is on.** The next paste
+  then records whatever was copied earlier. Turn Caps Lock off, and cut with Ctrl+C and then Delete.
+- **Pasting on the sheet does nothing while text is selected elsewhere on the page.** Click on some
+  text outside the grid to end that selection, and paste again.
+- **In a window under 700 pixels wide, a tap can move the sheet.** That happens if the page is at
+  its top, and the tap saves a figure that ends a notice. The tap still picks its own cell, but a
+  second one in the same place picks another, so look before you tap again.
+- **The feeding table ignores typing after its window was left with a cell open.** That cell's
+  figure is saved. Click a cell to go on.
+- **Today can still be yesterday for up to a minute,** after midnight or when a laptop wakes. Wait,
+  or reload the page.
 - **Dropping a dragged booking can open its form.** The move is already saved, so press Cancel.
-- **Growth's chart can lose the names of pens with small fish,** if there are many of them. The table
-  under it has every pen's weight.
-- **Clearing the example renames the farm "My farm",** even if you had named it, so name it afterward.
+- **Growth's chart can lose the names of pens with small fish,** if there are many of them. The
+  table under it has every pen's weight.
+- **Clearing the example renames the farm "My farm",** even if you had named it, so name it
+  afterward.
 
 ## Limits
 
 These were chosen, or come with keeping the records in a browser.
 
-- **The browser has the only copy of the records,** so download a backup now and then. If it's killed, as
-  in a power cut, it can lose its last minute of saves.
-- **Deaths to come aren't projected,** so an order errs a little on the high side. Orders have no margin
-  or lead time.
+- **The browser has the only copy of the records,** so download a backup now and then. If it's
+  killed, as in a power cut, it can lose its last minute of saves.
+- **Deaths to come aren't projected,** so an order errs a little on the high side. Orders have no
+  margin or lead time.
 - **No weight is checked for being likely,** whether it's a sample's, the slaughterhouse's or a
-  transfer's. A sample is shown beside the estimate as it's saved, so compare the two. A small error in a
-  transfer's weight can leave a few remaining fish far too light or heavy, so read the form's preview.
-- **The left and right arrows stay within an open cell,** so 12, the right arrow and 15 record 1215. Tab
-  goes to the next day.
-- **A pen can't be emptied on a day for which it has feed or a sample,** since fish move before they're
-  fed. Record those in the pen that they went to, or date the move or the harvest a day later.
-- **A whole pen's transfer weight isn't used,** since no fish stay to have the rest. Type it as a sample
-  in the pen that they went to, if they're alone there.
+  transfer's. A sample is shown beside the estimate when it's saved, so compare the two. A small
+  error in a transfer's weight can leave a few remaining fish far too light or heavy, so read the
+  form's preview.
+- **The left and right arrows stay within an open cell,** so 12, the right arrow and 15 record 1215.
+  Tab goes to the next day.
+- **A pen can't be emptied on a day for which it has feed or a sample,** since fish move before
+  they're fed. Record those in the pen that they went to, or date the move or the harvest a day
+  later.
+- **Moving a whole pen doesn't weigh it,** even if the transfer has a weight. Type that as a sample
+  in the pen that the fish went to, if they're alone there.
 - **Water below 2 °C or above 18 °C gets the rate at that end of the feeding table,** so a heat wave
   doesn't lower the ration.
 - **A plan takes no fish if a later record needs them.** That can happen with a backup from a device
-  whose clock was ahead. The plan keeps its fast, feed is still ordered for its fish, and a notice says so.
-- **A pasted blank ends a marked fasting day,** which is then assumed to be fed. Press F to mark it again.
+  whose clock was ahead. The plan keeps its fast, feed is still ordered for its fish, and a notice
+  says so.
+- **A pasted blank ends a marked fasting day,** which is then assumed to be fed. Press F to mark it
+  again.
 - **A spreadsheet can't sum copied estimates or rations,** because of their ~.
-- **Removing a pen that never had fish asks no question.** Its temperatures and plans go with it, and
-  Undo brings them back.
-- **An older version of the page drops transfers' weights if it saves,** without a word, and a still older
-  one drops harvests and plans. Reload any tab that has been open since before an update.
+- **Removing a pen that never had fish asks no question.** Its temperatures and plans go with it,
+  and Undo brings them back.
+- **An older version of the page drops transfers' weights if it saves,** without a word, and a still
+  older one drops harvests and plans. Reload any tab that has been open since before an update.
 - **An unreadable set of records is kept only once.** If the very same text turns up again after
   another set, it still counts as the older one once it has been saved over.
 
-## The rules, and what's proved
-
-The proofs are about the calculations behind the page. That the page draws their answers, and sends a
-key or a button to the right pen, day, silo or row, is only tested. Nor do the proofs rule out a panic
-from an absurdly large sum.
-
-**Fish counts are whole numbers that change only through recorded stocking, losses, transfers or
-harvests.** Up to and including today, every fish that was stocked is in a pen, lost or in a recorded
-harvest. It's proved that on those days each pen has all the fish that were stocked or moved in, less
-those that were moved out, lost or harvested, and never less than zero. On later days it has that,
-less what plans have taken.
-
-**A transfer preserves total fish and total weight.** That's proved to the gram, for every day. So is
-each pen's weight from one evening to the next: fish that die, are harvested or move with no weight of
-their own take their share of it, only a sample replaces it, and it grows by that day's feed over the
-table's FCR. A sample counts as taken after that day's transfers, so saving a transfer on a day with a
-sample can still change the total that the sheet shows.
-
-**Graded fish move at their own weight.** It's proved that they arrive at it and leave the rest in their
-pen, whenever some fish stay and have a gram or more each. Otherwise they move at their pen's average.
-It's also proved that no pen's fish ever average under a gram, that a transfer's weight isn't taken as a
-sample, and that it never makes the records disagree. That it counts as no growth, and that a weight
-which isn't used is pointed out, are only tested.
-
-**A transfer's weight stays saved as it was typed.** It's proved that saving a transfer keeps its weight
-as given, and that saving or deleting another movement or a harvest, or removing a pen, leaves it alone.
-The form, Undo, backups and two tabs are only tested, as is that an old backup gives the same figures.
-
-**A harvest's estimated weight and the weight that stays add up to the pen's, to the gram.** That's
-proved, for plans too, and so is that the estimate is those fish's share of the pen.
-
-**A plan never changes a recorded figure or a count up to today, and never causes a record or a backup
-to be refused.** It's proved that the counts up to today, and whether the records agree, follow from the
-records alone, and that making, changing, deleting or completing a plan changes no pen's recorded feed,
-losses, temperature or sample. A backup whose plan is itself damaged, as by a repeated id or a pen that
-doesn't exist, is refused like any damaged one.
-
-**No feed is projected for a day in a plan's fast, or for fish that have left.** That's proved. So is
-that a fast has the fewest days that reach its degree-days, or else 14, by the sheet's own temperatures,
-and that a plan which is counted takes what it asks for or what's there. A plan whose day has passed
-takes nothing. It's proved that all the remaining plans are counted, as long as no fish record, figure or
-marked fasting day is dated after today. If one is, that's only tested.
-
-**A plan's past fasting days stay.** It's proved that changing, deleting or completing a plan marks just
-the days before today that the sheet showed as its fast, and takes no mark away. It's also proved that
-completing it replaces it with the harvest as that was entered.
-
-**Projections never overwrite recorded figures.** Projections aren't saved. It's proved that a recorded
-feed, temperature or sample is used just as it was entered, apart from the size of 0 kg, and that the
-functions behind Mark fasting and Fed as planned change no recorded figure. It's also proved that a cell
-is copied with a ~ unless it's blank, a marked fasting day or a recorded figure, and that a pasted blank
-or "fast" leaves a recorded figure alone. That a paste skips whatever has the ~ is only tested.
-
-**Rations.** It's proved that a projected ration has the pellet size and the rate of the table's row for
-the fish's weight, and is right to the nearest kilogram, up to 100 t. The rate is for the day's
-temperature, and water below 2 °C or above 18 °C gets the rate at that end of the table. The temperature
-is the recorded one, or else the estimate from that pen's latest reading. The season's normal, and the
-drift back to it, are only tested. **Feed is recorded with the table's size for the pen's fish,** unless
-you choose another, or it replaces more than 0 kg, whose size it keeps. That's proved for typed feed,
-and so is that Fed as planned records the projected ration with its size. For pasted feed it's only
-tested.
-
-**Each pellet size is drawn only from silos that hold it.** It's proved that on every day, what the
-pens get of a size is what leaves the silos of that size, the emptiest first, plus a shortfall that
-only arises once they're all empty. It's also proved that each morning is the recorded level or else
-the last evening's, and then each of that day's deliveries once, that unloading never mixes two
-sizes, and that no booking takes a silo past its brim. That you're warned of a load which doesn't fit
-is only tested.
-
-**Empty dates and orders.** It's proved that a silo's empty date is the first evening with nothing in
-it, and that an order is the period's shortfall, rounded up by less than 100 kg. It's also proved that
-a refill is the first morning after that date on which the silo has feed, that one is found whenever
-the projection has such a morning, and that its own empty date is the first evening from then on with
-nothing in the silo. Turning the chosen weeks into the period's days is only tested.
-
-**Book.** It's proved that the load it offers can all go into its silo, and that saving it lessens
-that day's shortfall by the whole load or ends it, with no harm to an earlier day. That it lessens the
-whole period's shortfall, and adds to no other size's, is checked on every call, by trying it in the
-forecast. Nothing checks the days after that period, where the load can block a booking. That there's
-an offer whenever a silo has room on a short day is only tested, and so is the choice among such silos.
-
-**A change touches only its own record.** It's proved that a typed figure is recorded as the number
-that was read, and leaves the pen's other three figures for that day alone. It's also proved that saving
-or deleting a stocking, a transfer, a harvest or a delivery, moving a booking, adding a pen or a silo,
-and removing a pen leave the other records as they were, each with its own pen or silo. The feeding
-table, the rest of Farm, a silo's level and a corrected pellet size are only tested.
-
-**A figure goes into the cell that was clicked, tapped or keyed to, and changes no other.** That's only
-tested, in Chromium: with clicks at drawn points of both grids as the page is scrolled, with a mouse and
-an emulated finger round an open cell, and with the feeding table against a plain list of rows.
-
-**Two figures aren't recorded as one number.** That's only tested, with drawn groups of digits, and with
-a column that's pasted into the fields for whole numbers. Typing 9, a space and 120 does give 9120.
-
-**Numbers are read alike everywhere.** It's proved that the sheet, the forms, a capacity and a usual
-temperature read a text as the same number, and take any number that's in range. A figure is still
-refused if its day can't have a record, or if the records would then disagree. Reading plain digits is
-proved. Reading spaces and decimals, the feeding table's cells, and that each field is read by the
-right rule are only tested.
-
-**The saved records always agree.** They agree if no pen gives up more fish than it has, and no empty
-pen is fed or weighed. Each change and each backup is checked when it's made or read, and it's proved
-that the check refuses just the farms that disagree, whatever the date, or in which it finds two records
-with one id. Finding those is only tested. It's also proved that nothing, not even Undo, Redo or Restore,
-can save a farm that hasn't passed it. That the page opens what was saved rests on Stet's storage, and
-is tested, as is the example farm.
-
-**Only tested,** mostly against figures worked out by hand: a weighing's or a harvest's FCR, Growth's
-rows and totals, a plan's preview, the fish that its notice offers to record, the notices, that a backup
-reads back the same, that an old one opens, the CSV export, the rest of pasting, downloading unreadable
-records, and two tabs at once. Transfers, harvests and plans are also tested against a slow model.
-
-## How the figures are worked out
-
-- A pen's day goes: stockings and transfers, losses, recorded harvests, the sample, feeding, and then
-  planned harvests. Those of one kind go in the order that they were entered. Fish that die or are
-  harvested are of the pen's average weight, and so are those that move with no weight of their own.
-- Fish that move with a weight arrive at it, whatever is corrected before that, and those that stay have
-  the rest of their pen's weight. It isn't a sample, and counts as no growth in either pen.
-- A ration is the biomass times the table's rate, from the row for the fish's weight, read between
-  the two nearest temperatures. Growth is the feed divided by that row's FCR. Fasting fish neither
-  eat nor lose weight.
-- Without a reading, a pen's temperature drifts from its last one to the season's normal in 60 days.
-- A past day with no feed recorded is assumed to have had its ration, and is marked. Nothing can be
-  recorded for a day to come, or typed for one over three years ago.
-- Recorded feed keeps the pellet size that the sheet showed, which can be corrected above the grid.
-  A 0 has no size to keep or correct, so its day shows the table's, and feed that replaces it gets that.
-  Pasted feed gets the table's size for the fish as the whole paste leaves them.
-- A weighing's FCR covers the time since the fish were last weighed or stocked. Fish that are moved
-  or harvested take their share of the feed, growth and deaths with them, by their number.
-- The slaughterhouse's weight gives a harvest its two FCRs and its tonnes, and changes nothing for the
-  fish that stay. Without it, the tonnes go by the estimate.
-- A plan is for a day from today to the projection's end, and takes the fish that it asks for, or those
-  that are there. Once its day has passed it takes none, but keeps its fast.
-- A plan fasts the whole pen on its own day, and on the fewest days just before it whose temperatures
-  add up to its degree-days, but on no more than 14 of those. A day on which the pen is empty counts with
-  the temperature that it would show. Feed that's recorded in a fast counts as usual.
-- When a plan is changed, deleted or completed, its fasting days before today are marked, as F would
-  mark them. Until then they're projections, so the CSV's Fasting column leaves them out.
-- A silo's day goes: its recorded level, deliveries that have arrived, bookings, and then feeding. Of
-  two silos with one size, the emptier is used first.
-- A booking counts only as far as it fits, not at all on top of another size, and not once its day
-  has passed. One that's marked as arrived counts in full, and replaces any other size. If that's
-  more than the silo holds, the delivery is marked, and its form says so.
-- The projection runs 180 days ahead, and assumes that the fish get their rations even where the
-  silos fall short.
-- Undo goes back 100 steps. It's cleared by a reload, or by a change in another tab.
-- A tab that has missed another's change refuses its own next one, and catches up. An open form is refused
-  if another tab has changed its record, or has removed or renamed a pen or silo that it offers. An open
-  cell is only refused if its pen has been renamed or removed.
-- A transfer's weight that its pen can't give stays saved, and isn't refused. The form, Logbook, the sheet's
-  explanation and a notice say that it isn't used, unless it's the same as the average to the gram. The
-  notice ends once the pen that the fish went to is weighed or empty.
-- Book cuts its load down to last until the silo's next delivery in the period, even if it's then small.
-  If no silo is free on any short day, Book says so and offers nothing.
-
 ## The code
 
-site/src/rules/ has the rules and their claims, with no vars or views. Begin with ledger.stet for
-the fish and barge.stet for the silos. census.stet says what it means for records to agree, fasting.stet
-when a plan's fast begins, and words.stet how a number is read. book.stet holds the open farm, and the
-rest of site/src/ is the screens.
+site/src/rules/ has the rules and their claims, with no vars or views. Read these first, in this
+order.
+
+1. farm.stet has everything that's saved.
+2. pen_day.stet works out one pen's day, and ledger.stet runs all the pens from day to day.
+3. barge.stet draws their feed from the silos, and orders.stet finds the empty dates and the orders.
+
+Beside them, fasting.stet says when a plan's fast begins, ids.stet how a record gets its id, and
+words.stet and amounts.stet how a number is read. census.stet and specs/ define the words that the
+claims use, and model.tests has the slow model. Keep those apart from the code that they check,
+however alike they look.
+
+site/src/book.stet holds the open farm, and every change goes through it. The rest of site/src/ is
+the screens, which are in sheet/, silos/, forms/, growth/, setup/ and logbook.stet. Their styles are
+in site/style.css and site/styles/. A file's tests are beside it, and the page tests take their
+steps from driver.tests.
 
 The tables, dialogs, menus, tabs, toasts, tooltips, shortcuts, undo, file button and dragging are
-Stet's own parts. These were left:
+Stet's own parts. Two were left out.
 
-- **extra/data_table's `Grid`, for the main sheet.** It needs a record field for each column, and the
-  sheet's columns are days that turn. The sheet has its own markup on that package's rules for cells
-  and the clipboard. The feeding table does use `Grid`, which table_editor.stet and setup.css keep from
-  scrolling under the pointer.
-- **extra/sortable's lists, for deliveries,** which move to a date and not to a place in an order. They
-  use its `dragging` helper.
+- **The main sheet doesn't use extra/data_table's `Grid`,** which needs a record field for each
+  column, while the sheet's columns are days that turn. The sheet has its own markup on that
+  package's rules for cells and the clipboard. The feeding table does use `Grid`, which
+  table_editor.stet and setup.css keep from scrolling under the pointer.
+- **Deliveries don't use extra/sortable's lists,** since they move to a date and not to a place in
+  an order. They use its `dragging` helper.

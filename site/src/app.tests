@@ -16,7 +16,7 @@ test "a first visit shows the example farm" {
   expect shown(tab, "th.pen strong") == ["Pen 1", "Pen 2", "Pen 3", "Pen 4", "Pen 5"]
 }
 
-// The first three steps of the example in README.md.
+// The first four steps of the example in README.md.
 fn start_own_farm(tab: BrowserTab) {
   for button in ["Start my own", "Clear", "Stock a pen"] { tab.click(button) }
   tab.type("Number of fish", "100 000")

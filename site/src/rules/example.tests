@@ -1,5 +1,7 @@
 import ./barge
 import ./checked
+import ./fixtures { fed }
+import ./layout
 import ./orders
 
 test "in every season the example has been fed from its silos, and has feed to order" {
@@ -17,4 +19,20 @@ test "in every season the example has been fed from its silos, and has feed to o
 test "the example can be made on every day of a year" {
   set_time_limit(2m)
   for day in 20_826..20_826 + 366 { expect farm_on(day).silos.size == 4 }
+}
+
+test "the README's example has the same fish in any season, and an order that follows the season" {
+  // These are 1 March and 1 July 2027.
+  (day, order_kg) = each((Day(20_878), 9800), (21_000, 14_000))
+  var made = farm_on(day)
+  layout.clear_records(edit made)
+  made.movements.push(Movement { id: 1, day, origin: :stocked(1000), to: 0, count: 100_000 })
+  made.silos[0].soundings[day] = Sounding { pellet: :mm6, kg: 10_000 }
+  made.pens[0].set_entry(day, Entry { ..fed(950, :mm6), losses: 20, temperature: 9.5 })
+
+  fish = ledger.run(made, day, day + 20)
+  tomorrow = fish.on(day + 1)[0].fish
+  expect tomorrow.count == 99_980 and tomorrow.fish_grams() == 1009
+  days = barge.run(made.silos, fish, day).between(day, day + 20)
+  expect orders.order(days, day, :mm6).kg == order_kg
 }
