@@ -18,8 +18,6 @@ pub fn find<T: Record + Copy>(records: [T], id: Int) -> T? {
 // Adds a record, or replaces the one that has its id, and returns that id. A replaced one keeps its
 // place, since those on one day happen in the order that they were entered.
 pub fn put<T: Record + Copy + Owned>(edit records: List<T>, record: T) -> Int {
-  from record
-
   id = record.record_id()
   if id != new_id and records.find_where(it => it.record_id() == id) is some(at) {
     records[at] = record
